@@ -1,0 +1,48 @@
+# Notes
+
+## Open questions
+The brief doesn't settle these. Each says what the app does for now.
+
+- **What does a late joiner pay?** Every question of the season that they didn't answer counts as a skip, even one that closed before they joined. Otherwise the newest person would lead, with a total of 0.
+- **What does a skip cost if nobody answered?** Nothing, since there's no worst answer.
+- **One wild answer makes a skip very dear.** That follows from the brief. To bound it, the lead gives each question a lowest and a highest figure that a range may use.
+- **Should different units be weighted?** They aren't. A knot, a millimeter and a hectopascal each cost one point, so a question with a wide spread counts for more.
+- **May the lead play?** No, since the lead decides the reading.
+- **Who may join?** Anyone who can reach the server and confirm an email address, so one person could hold two accounts. share/joining.stet can make it by invitation only.
+
+## Rules that must always hold
+
+### Who may see and do what
+- A **visitor** sees nothing of the contest.
+- A **forecaster** sees every question, who has answered it, the results and the standings. They enter, change and withdraw their own ranges, and nobody else's.
+- A **lead** sees the same, and enters no ranges. Only a lead posts or edits a question, records a reading, calls a question off or finishes a season. A lead also invites and disables forecasters.
+- An **admin** is a lead who also gives out roles.
+
+### Ranges
+- Until the deadline, nobody else can see my range or my reasoning, not even a lead or an admin.
+- From the deadline on, no range is added, changed or withdrawn.
+- Once anyone could have seen my range it can't change, even if the server's clock is set back.
+- A range's low is never above its high, and both are within the question's limits.
+
+### Questions
+- A new deadline is always in the future, and a question never closes before its deadline or reopens.
+- Once someone has answered a question, all that can be edited is its deadline, and only to a later one.
+- A reading is only recorded after the deadline. If it's corrected, the earlier one stays on show.
+- Nobody records the reading of a question that they answered, or calls it off.
+
+### Charges and standings
+- I'm charged the width of my range, plus the question's multiple times the distance by which the reading missed it.
+- A reading exactly on either end of my range is inside it.
+- Skipping a question costs the same as the worst answer given to it.
+- The lowest total ranks first, and equal totals share a rank.
+- Someone who has a range in a season stays in its standings.
+- A finished season's questions, players and totals never change.
+
+## Other rules that a user would notice
+- Figures have up to two decimals, may be negative, and are under 100,000 in size. Sums are exact.
+- The multiple is a whole number from 2 to 100, which the lead picks for each question.
+- A reading may be outside the question's limits, since the weather doesn't keep to them.
+- A question that's called off charges nobody, shows nobody else's range, and can't be brought back.
+- Every forecaster plays in the current season, from when they join or are invited. One who is disabled or made a lead drops out of it if they have no range in it. Otherwise they stay, and pay for what they skip.
+- A season can be finished once it has a scored question, and all its others are scored or called off. The next begins at once, with everyone at 0.
+- Times are entered and shown in the device's time zone, and a deadline is also shown in UTC.
