@@ -10,6 +10,8 @@ pub type Figure = Amount
 // With 1, a miss would cost no more than the width that covers it.
 pub type Multiple = Int where 2 <= it <= 100, "Choose a multiple from 2 to 100."
 
+pub data Range { low: Figure, high: Figure } where low <= high, "The low can't be above the high."
+
 // Writes 1012.50 as "1,012.5".
 pub fn written(amount: Amount) -> Text { amount.text().without_trailing_zeros().with_commas() }
 
