@@ -10,7 +10,8 @@ pub data Posting { terms: Terms, deadline: Moment }
 export mutation post(_: Staff, edit db: State, edit tx: Tx, posting: Posting) -> Int {
   check_deadline(posting.deadline, tx.now)
   number = db.questions.size() + 1
-  db.questions.insert(number, Question { terms: posting.terms, deadline: posting.deadline })
+  Posting { terms, deadline } = posting
+  db.questions.insert(number, Question { season: db.season, terms, deadline })
   number
 }
 

@@ -1,18 +1,34 @@
 // The questions, as everyone reads them.
+import unicode
 import server/backend { User }
 import ../share/terms { Terms }
 import ./access
-import ./state { State }
+import ./account
+import ./state { Question, State }
 
-pub data QuestionSheet { key number: Int, terms: Terms, deadline: Moment }
+pub data Player { id: Text, name: Text, is_you: Bool }
+
+// One player's line on a question.
+pub data Entry { player: Player }
+
+pub data Sheet { key number: Int, terms: Terms, deadline: Moment, entries: List<Entry> }
 
 // The nearest deadline comes first.
-export query list(user: User, db: State) -> List<QuestionSheet> {
+export query list(user: User, db: State) -> List<Sheet> {
+  players = players_in(db, user, db.season)
   access.questions(db, user)
-    .map(((number, question)) => QuestionSheet {
-      number,
-      terms: question.terms,
-      deadline: question.deadline,
-    })
+    .map(((number, question)) => sheet_for(number, question, players))
     .sorted_by(sheet => sheet.deadline)
+}
+
+// In order of name.
+fn players_in(db: State, user: User, season: Int) -> List<Player> {
+  access.players(db, user, season)
+    .map(id => Player { id, name: account.name_of(db, id), is_you: id == user.id })
+    .sorted_by(player => unicode.name_key(player.name))
+}
+
+fn sheet_for(number: Int, question: Question, players: [Player]) -> Sheet {
+  entries = players.map(player => Entry { player })
+  Sheet { number, terms: question.terms, deadline: question.deadline, entries }
 }

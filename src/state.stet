@@ -10,12 +10,14 @@ import ./roles { Role }
 pub type UserName = Text
   where not it.is_blank() and it.char_count() <= 100, "Enter a name of up to 100 characters."
 
-pub data Question { terms: Terms, deadline: Moment }
+pub data Question { season: Int, terms: Terms, deadline: Moment }
 
 pub type State {
   // By user id. Show these to others, and not email addresses.
   pub names: store.Table<Text, UserName> = store.Table(),
   pub questions: store.Table<Int, Question> = store.Table(),  // by number, counting from 1
+  pub season: Int = 1,                                        // the current one
+  pub players: store.Table<(Int, Text), ()> = store.Table(),  // by season and user id
 }
 
 pub State is store.Tables
@@ -41,7 +43,7 @@ pub State is saved_state.Stored {
   // This runs after every change, whichever mutation, job or sign-up made it. If a rule is broken,
   // nothing is saved. `stet prove` shows that no change breaks one that has a `proved require`.
   fn rules(before: State, after: State, edit tx: saved_state.Tx) {
-    State { names, questions } = after
+    State { names, questions, season, players } = after
     is_lead = tx.role >= Role.lead.rank()
 
     only_own_name = names.all_changes(before.names, (member_id, _, _) => member_id == tx.user_id)
@@ -54,5 +56,15 @@ pub State is saved_state.Stored {
     )
     kept_posting = tx.keeps_rule("only a lead posts, and never after the deadline", posted_in_time)
     proved require kept_posting
+
+    roster_is_guarded = players.all_changes(before.players, ((in_season, user_id), _, player) => {
+      in_season == season and (is_lead or (user_id == tx.user_id and player is not none))
+    })
+
+    kept_roster = tx.keeps_rule(
+      "only the current roster changes, by a lead or by someone joining",
+      roster_is_guarded,
+    )
+    proved require kept_roster
   }
 }

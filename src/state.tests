@@ -5,6 +5,7 @@ const morning = Moment.epoch() + 9h
 const noon = Moment.epoch() + 12h
 
 const gust = Question {
+  season: 1,
   terms: Terms { title: "Strongest gust", unit: "kt", lowest: 0, highest: 120 },
   deadline: noon,
 }
@@ -13,7 +14,8 @@ const gust = Question {
 // forecasters.
 fn is_allowed(user_id: Str, now: Moment, make_edit: fn(edit State)) -> Bool {
   role: Role = if user_id == "lee" { :lead } else { :forecaster }
-  before = State {}
+  var before = State {}
+  before.players.put((1, "ann"), ())
   var after = copy before, tx = saved_state.fake_tx(user_id, now, role.rank())
   make_edit(edit after)
   saved_state.run_rules(before, after, edit tx)
@@ -29,4 +31,12 @@ test "only a lead posts, and never after the deadline" {
   expect is_allowed("lee", morning, db => db.questions.put(1, gust))
   expect not is_allowed("ann", morning, db => db.questions.put(1, gust))
   expect not is_allowed("lee", noon, db => db.questions.put(1, gust))
+}
+
+test "only the current roster changes, by a lead or by someone joining" {
+  expect is_allowed(each("bo", "lee"), morning, db => db.players.put((1, "bo"), ()))
+  expect not is_allowed("ann", morning, db => db.players.put((1, "bo"), ()))
+  expect not is_allowed("lee", morning, db => db.players.put((2, "bo"), ()))
+  expect is_allowed("lee", morning, db => db.players.remove((1, "ann")))
+  expect not is_allowed(each("ann", "bo"), morning, db => db.players.remove((1, "ann")))
 }

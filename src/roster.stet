@@ -1,0 +1,21 @@
+// Who plays in the current season. A query can't read accounts, and a finished season has to keep
+// its players whatever becomes of them, so each season's are saved.
+import server/backend { Tx }
+import ./roles { Role }
+import ./state { State }
+
+pub fn add(edit db: State, user_id: Str) { db.players.put((db.season, user_id), ()) }
+
+// Call this after any change to an account's role or standing.
+pub fn follow_account(edit db: State, tx: Tx, user_id: Str) {
+  if is_active_forecaster(tx, user_id) {
+    add(edit db, user_id)
+  } else {
+    db.players.remove((db.season, user_id))
+  }
+}
+
+fn is_active_forecaster(tx: Tx, user_id: Str) -> Bool {
+  member = tx.members.get(user_id) else return false
+  member.role == Role.forecaster.rank() and not member.disabled
+}

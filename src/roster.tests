@@ -1,0 +1,47 @@
+import server/scenarios { TestClient }
+import ./account { joined, signed_in }
+import ./main { play }
+import ./people { id_of, invited }
+import ./posting { post_gust }
+import ./questions
+
+// Who is expected to answer the first question.
+fn playing(viewer: TestClient) -> List<Text> {
+  viewer.send(Server.questions.list())[0].entries.map(entry => entry.player.name)
+}
+
+test "forecasters play from when they join or are invited, and leads don't" with scenarios {
+  play(() => {
+    admin = signed_in("admin")
+    _ = post_gust(admin)
+    expect playing(admin).is_empty()
+    _ = (joined("bo"), invited("ann"), invited("lee", :lead))
+    expect playing(admin) == ["ann", "bo"]
+  })
+}
+
+test "the roster follows a change of role, and an account that's disabled" with scenarios {
+  play(() => {
+    (admin, (_, ann_id)) = (signed_in("admin"), invited("ann"))
+    _ = post_gust(admin)
+    admin.send(Server.people.set_role(ann_id, :lead))
+    expect playing(admin).is_empty()
+    admin.send(Server.people.set_role(ann_id, :forecaster))
+    expect playing(admin) == ["ann"]
+    admin.send(Server.people.set_disabled(ann_id, true))
+    expect playing(admin).is_empty()
+    admin.send(Server.people.set_disabled(ann_id, false))
+    expect playing(admin) == ["ann"]
+  })
+}
+
+test "someone whose invitation is withdrawn leaves the roster" with scenarios {
+  play(() => {
+    admin = signed_in("admin")
+    _ = post_gust(admin)
+    admin.send(Server.people.invite("cy", "cy@example.com", :forecaster))
+    expect playing(admin) == ["cy"]
+    admin.send(Server.people.withdraw(id_of(admin, "cy")))
+    expect playing(admin).is_empty()
+  })
+}
