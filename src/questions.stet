@@ -4,19 +4,30 @@ import server/backend { User }
 import ../share/terms { Terms }
 import ./access
 import ./account
-import ./state { Question, State }
+import ./state { Question, Stage, State }
 
 pub data Player { id: Text, name: Text, is_you: Bool }
 
 // One player's line on a question.
 pub data Entry { player: Player }
 
-pub data Sheet { key number: Int, terms: Terms, deadline: Moment, entries: List<Entry> }
+pub data Sheet {
+  key number: Int,
+  terms: Terms,
+  deadline: Moment,
+  stage: Stage,
+  entries: List<Entry>,
+}
+
+export query one(user: User, db: State, number: Int) -> Sheet {
+  question = access.question(db, user, number)
+  sheet_for(number, question, players_in(db, user, question.season))
+}
 
 // The nearest deadline comes first.
 export query list(user: User, db: State) -> List<Sheet> {
   players = players_in(db, user, db.season)
-  access.questions(db, user)
+  access.questions(db, user, db.season)
     .map(((number, question)) => sheet_for(number, question, players))
     .sorted_by(sheet => sheet.deadline)
 }
@@ -30,5 +41,11 @@ fn players_in(db: State, user: User, season: Int) -> List<Player> {
 
 fn sheet_for(number: Int, question: Question, players: [Player]) -> Sheet {
   entries = players.map(player => Entry { player })
-  Sheet { number, terms: question.terms, deadline: question.deadline, entries }
+  Sheet {
+    number,
+    terms: question.terms,
+    deadline: question.deadline,
+    stage: question.stage,
+    entries,
+  }
 }

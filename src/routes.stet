@@ -3,6 +3,7 @@ import server/backend
 import server/http
 import ./account
 import ./account_mail
+import ./closing
 import ./people
 import ./posting
 import ./questions
@@ -24,6 +25,7 @@ pub fn add(edit router: backend.Router) {
   questions.add_routes(edit router)
   reset.add_routes(edit router)
   backend.add_sign_out(edit router, database)
+  router.background(() => closing.close_questions_when_due())
   router.background(() => account_mail.send_codes(database))
   router.background(() => account_mail.send_links(database))
 }

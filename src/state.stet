@@ -10,12 +10,25 @@ import ./roles { Role }
 pub type UserName = Text
   where not it.is_blank() and it.char_count() <= 100, "Enter a name of up to 100 characters."
 
-pub data Question { season: Int, terms: Terms, deadline: Moment }
+pub type Stage = open | closed
+
+pub data Question { season: Int, terms: Terms, deadline: Moment, stage: Stage = :open }
+
+pub data QuestionIndexes { season: store.Index<Int>, closes: store.Due }
+
+pub QuestionIndexes is store.Indexes<Int, Question> {
+  fn add_keys(edit self, _number: Int, question: Question) {
+    @season.add(question.season)
+    if question.stage is :open { @closes.add(question.deadline) }
+  }
+}
 
 pub type State {
   // By user id. Show these to others, and not email addresses.
   pub names: store.Table<Text, UserName> = store.Table(),
-  pub questions: store.Table<Int, Question> = store.Table(),  // by number, counting from 1
+
+  // By number, counting from 1.
+  pub questions: store.Table<Int, Question, store.InMemory, QuestionIndexes> = store.Table(),
   pub season: Int = 1,                                        // the current one
   pub players: store.Table<(Int, Text), ()> = store.Table(),  // by season and user id
 }
@@ -57,6 +70,15 @@ pub State is saved_state.Stored {
     kept_posting = tx.keeps_rule("only a lead posts, and never after the deadline", posted_in_time)
     proved require kept_posting
 
+    stages_in_order = questions.all_changes(before.questions, (_, was, is_now) => {
+      question = is_now else return false
+      may_follow(was?.stage, question.stage, is_due: tx.now >= question.deadline)
+    })
+
+    kept_stages =
+      tx.keeps_rule("a question never closes early, reopens or disappears", stages_in_order)
+    proved require kept_stages
+
     roster_is_guarded = players.all_changes(before.players, ((in_season, user_id), _, player) => {
       in_season == season and (is_lead or (user_id == tx.user_id and player is not none))
     })
@@ -67,4 +89,11 @@ pub State is saved_state.Stored {
     )
     proved require kept_roster
   }
+}
+
+// A new question has no earlier stage.
+table may_follow(earlier: Stage?, later: Stage, is_due: Bool) -> Bool {
+  none or some(:open) | :open   | _    => true
+  some(:open)         | :closed | true => true
+  _                   | _       | _    => false
 }

@@ -1,0 +1,18 @@
+// Closes each question at its deadline. Ranges are shown once that has been saved, and not by the
+// clock, so setting the clock back can't let anyone change a range after seeing the others.
+import server/backend { Tx }
+import server/jobs
+import ./state { database, State }
+
+// Runs until the server stops.
+pub fn close_questions_when_due() {
+  jobs.when_due(database, db => db.questions.times(it => it.closes), close)
+}
+
+fn close(edit db: State, edit tx: Tx, number: Int) {
+  var question = db.questions.get(number) else panic("a question that's due is there")
+  if question.stage is :open and question.deadline <= tx.now {
+    question.stage = :closed
+    db.questions.put(number, question)
+  }
+}
