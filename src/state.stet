@@ -5,6 +5,7 @@ import server/saved_state
 import server/store
 import ../share/terms { Terms }
 import ./roles { Role }
+import ./rules
 
 // A form shows the message that follows each `where`.
 pub type UserName = Text
@@ -56,44 +57,19 @@ pub State is saved_state.Stored {
   // This runs after every change, whichever mutation, job or sign-up made it. If a rule is broken,
   // nothing is saved. `stet prove` shows that no change breaks one that has a `proved require`.
   fn rules(before: State, after: State, edit tx: saved_state.Tx) {
-    State { names, questions, season, players } = after
-    is_lead = tx.role >= Role.lead.rank()
+    names = rules.names_are_guarded(before, after, tx)
+    tx.guard_rule("only a lead can set someone else's name", names)
 
-    only_own_name = names.all_changes(before.names, (member_id, _, _) => member_id == tx.user_id)
-    tx.guard_rule("only a lead can set someone else's name", only_own_name or is_lead)
+    roster = rules.roster_is_guarded(before, after, tx)
+    kept_roster = tx.keeps_rule("only the current roster changes, by a lead or by joining", roster)
+    proved require kept_roster
 
-    posted_in_time = questions.all_new_values(
-      before.questions,
-      question => (question.terms, question.deadline),
-      ((_, deadline)) => is_lead and tx.now < deadline,
-    )
-    kept_posting = tx.keeps_rule("only a lead posts, and never after the deadline", posted_in_time)
+    posting = rules.posted_in_time(before, after, tx)
+    kept_posting = tx.keeps_rule("only a lead posts, and never after the deadline", posting)
     proved require kept_posting
 
-    stages_in_order = questions.all_changes(before.questions, (_, was, is_now) => {
-      question = is_now else return false
-      may_follow(was?.stage, question.stage, is_due: tx.now >= question.deadline)
-    })
-
-    kept_stages =
-      tx.keeps_rule("a question never closes early, reopens or disappears", stages_in_order)
+    stages = rules.stages_are_in_order(before, after, tx)
+    kept_stages = tx.keeps_rule("a question never closes early, reopens or disappears", stages)
     proved require kept_stages
-
-    roster_is_guarded = players.all_changes(before.players, ((in_season, user_id), _, player) => {
-      in_season == season and (is_lead or (user_id == tx.user_id and player is not none))
-    })
-
-    kept_roster = tx.keeps_rule(
-      "only the current roster changes, by a lead or by someone joining",
-      roster_is_guarded,
-    )
-    proved require kept_roster
   }
-}
-
-// A new question has no earlier stage.
-table may_follow(earlier: Stage?, later: Stage, is_due: Bool) -> Bool {
-  none or some(:open) | :open   | _    => true
-  some(:open)         | :closed | true => true
-  _                   | _       | _    => false
 }

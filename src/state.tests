@@ -35,7 +35,7 @@ test "only a lead posts, and never after the deadline" {
   expect not is_allowed("lee", noon, db => db.questions.put(9, gust))
 }
 
-test "only the current roster changes, by a lead or by someone joining" {
+test "only the current roster changes, by a lead or by joining" {
   expect is_allowed(each("bo", "lee"), morning, db => db.players.put((1, "bo"), ()))
   expect not is_allowed("ann", morning, db => db.players.put((1, "bo"), ()))
   expect not is_allowed("lee", morning, db => db.players.put((2, "bo"), ()))
