@@ -1,8 +1,12 @@
 // Who may see and do what. Queries and mutations get their rows from these functions, and don't
 // test the user themselves. An export that's only for leads takes `Staff` in place of `User`.
 import calls
-import server/backend { User }
-import ./state { Question, State }
+import server/backend { Tx, User }
+import server/private_rows
+import ./roles { Role }
+import ./state { Forecast, Question, State }
+
+// ## Reading
 
 // Everyone who is signed in may read every question.
 pub fn question(db: State, _user: User, number: Int) -> Question { find_question(db, number) }
@@ -19,4 +23,44 @@ fn find_question(db: State, number: Int) -> Question {
 // The ids of a season's players, whom everyone may know.
 pub fn players(db: State, _user: User, season: Int) -> List<Text> {
   db.players.all().under(season).keys().map(((_, user_id)) => user_id)
+}
+
+// Everyone may know who has answered a question, though not what.
+pub fn has_answered(db: State, _user: User, number: Int, owner_id: Str) -> Bool {
+  db.forecasts.has((number, Text(owner_id)))
+}
+
+// Returns none if they have no forecast, or if `user` may not see it.
+pub fn forecast(db: State, user: User, number: Int, owner_id: Str) -> Forecast? {
+  claim if db.questions.row(number)?.stage == :open and owner_id != user.id { result is none }
+
+  question = try db.questions.get(number)
+  if owner_id != user.id and question.stage is :open { return none }
+  stored = try db.forecasts.get((number, Text(owner_id)))
+  copy try stored.read(private_rows.read_as(owner_id))
+}
+
+// ## Answering
+
+// A lead decides the readings, and so doesn't play.
+pub fn may_answer(role: Int) -> Bool { role < Role.lead.rank() }
+
+pub fn question_to_answer(db: State, tx: Tx, number: Int) -> Question {
+  // The rules would all hold if every range were refused, so this says just when one is let in.
+  claim succeeds
+    == (tx.role < Role.lead.rank()
+      and db.questions.row(number) is some(asked)
+      and asked.stage is :open
+      and tx.now < asked.deadline)
+
+  if not may_answer(tx.role) {
+    fail calls.forbidden("Leads run the contest, and don't enter it.")
+  }
+
+  found = find_question(db, number)
+  if found.stage is not :open or tx.now >= found.deadline {
+    fail calls.invalid("The deadline has passed, so ranges can no longer change.")
+  }
+
+  found
 }

@@ -2,6 +2,7 @@ import server/access_test { Customer }
 import server/scenarios { anonymous }
 import server/two_worlds
 import ./account { joined, signed_in }
+import ./forecasts { answer, first_range }
 import ./main { play }
 import ./people { invited }
 import ./posting { post_gust }
@@ -14,13 +15,28 @@ test "each route keeps users apart" with scenarios {
     :shared("/_calls/account/join"),
     :shared("/_calls/reset/*"),
     :shared("/_calls/questions/*"),
+    :shared_input("/_calls/forecasts/*", "number"),
   ])
 }
 
 // The test above lets a `:shared` route send anything. This one plays a scene twice, changing only
-// a secret, and fails if any route then sends an outsider something different. Copy it for each
-// thing that your app hides, such as a private title or a bid.
-test "only staff can tell what a member's email address is" with scenarios {
+// a secret, and fails if any route then sends an outsider something different.
+test "until the deadline, not even a lead can tell what a range is" with scenarios {
+  set_time_limit(5m)
+  two_worlds.run(play, worlds => {
+    (admin, ann, bo) = (signed_in("admin"), joined("ann"), joined("bo"))
+    number = post_gust(admin)
+    answer(bo, number, 35, 45)
+    _ = worlds.secretly_either(
+      owner: ann,
+      outsiders: [admin, bo, anonymous()],
+      () => ann.post_call(first_range(number, 30, 40, "A squall line")),
+      () => ann.post_call(first_range(number, 0, 120, "No idea")),
+    )
+  })
+}
+
+test "only a lead can tell what a member's email address is" with scenarios {
   set_time_limit(5m)
   two_worlds.run(play, worlds => {
     (admin, (bo, _)) = (signed_in("admin"), invited("bo"))
@@ -46,7 +62,7 @@ fn set_up_users(name: Str) -> Customer {
   expect signed_out.post("/_calls/sign_out", "").status() == 204
   ((clerk, _), (leaver, leaver_id)) =
     (invited("clerk-{name}", :lead), invited("left-{name}", :lead))
-  _ = post_gust(admin)
+  answer(user, post_gust(admin), 30, 40, reasoning: "{name} expects a squall")
   Customer {
     people: [user],
     staff: [copy admin, copy clerk],  // They may see every user's data.

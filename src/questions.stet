@@ -4,12 +4,13 @@ import server/backend { User }
 import ../share/terms { Terms }
 import ./access
 import ./account
+import ./forecasts { Answer }
 import ./state { Question, Stage, State }
 
 pub data Player { id: Text, name: Text, is_you: Bool }
 
-// One player's line on a question.
-pub data Entry { player: Player }
+// One player's line on a question. `answer` is also none while it's hidden.
+pub data Entry { player: Player, has_answered: Bool, answer: Answer? }
 
 pub data Sheet {
   key number: Int,
@@ -21,14 +22,14 @@ pub data Sheet {
 
 export query one(user: User, db: State, number: Int) -> Sheet {
   question = access.question(db, user, number)
-  sheet_for(number, question, players_in(db, user, question.season))
+  sheet_for(db, user, number, question, players_in(db, user, question.season))
 }
 
 // The nearest deadline comes first.
 export query list(user: User, db: State) -> List<Sheet> {
   players = players_in(db, user, db.season)
   access.questions(db, user, db.season)
-    .map(((number, question)) => sheet_for(number, question, players))
+    .map(((number, question)) => sheet_for(db, user, number, question, players))
     .sorted_by(sheet => sheet.deadline)
 }
 
@@ -39,8 +40,13 @@ fn players_in(db: State, user: User, season: Int) -> List<Player> {
     .sorted_by(player => unicode.name_key(player.name))
 }
 
-fn sheet_for(number: Int, question: Question, players: [Player]) -> Sheet {
-  entries = players.map(player => Entry { player })
+fn sheet_for(db: State, user: User, number: Int, question: Question, players: [Player]) -> Sheet {
+  entries = players.map(player => Entry {
+    player,
+    has_answered: access.has_answered(db, user, number, player.id),
+    answer: forecasts.answer_of(db, user, number, player.id),
+  })
+
   Sheet {
     number,
     terms: question.terms,

@@ -10,7 +10,7 @@ pub fn add(edit db: State, user_id: Str) { db.players.put((db.season, user_id), 
 pub fn follow_account(edit db: State, tx: Tx, user_id: Str) {
   if is_active_forecaster(tx, user_id) {
     add(edit db, user_id)
-  } else {
+  } else if not db.has_played(user_id) {
     db.players.remove((db.season, user_id))
   }
 }

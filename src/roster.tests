@@ -1,5 +1,6 @@
 import server/scenarios { TestClient }
 import ./account { joined, signed_in }
+import ./forecasts { answer }
 import ./main { play }
 import ./people { id_of, invited }
 import ./posting { post_gust }
@@ -43,5 +44,17 @@ test "someone whose invitation is withdrawn leaves the roster" with scenarios {
     expect playing(admin) == ["cy"]
     admin.send(Server.people.withdraw(id_of(admin, "cy")))
     expect playing(admin).is_empty()
+  })
+}
+
+test "someone who has played stays on the roster" with scenarios {
+  play(() => {
+    (admin, (ann, ann_id), (bo, bo_id)) = (signed_in("admin"), invited("ann"), invited("bo"))
+    number = post_gust(admin)
+    answer(ann, number, 30, 40)
+    answer(bo, number, 30, 40)
+    admin.send(Server.people.set_role(ann_id, :lead))
+    admin.send(Server.people.set_disabled(bo_id, true))
+    expect playing(admin) == ["ann", "bo"]
   })
 }

@@ -4,6 +4,7 @@ import server/http
 import ./account
 import ./account_mail
 import ./closing
+import ./forecasts
 import ./people
 import ./posting
 import ./questions
@@ -20,6 +21,7 @@ pub fn config() -> http.Config {
 // A file's add_routes serves its queries and mutations.
 pub fn add(edit router: backend.Router) {
   account.add_routes(edit router)
+  forecasts.add_routes(edit router)
   people.add_routes(edit router)
   posting.add_routes(edit router)
   questions.add_routes(edit router)

@@ -1,7 +1,9 @@
 // The rules that `State.rules` holds every change to. Each compares the State before and after it.
+import server/private_rows { Private }
 import server/saved_state { Tx }
+import ../share/terms { Terms }
 import ./roles { Role }
-import ./state { Stage, State }
+import ./state { Forecast, Stage, State }
 
 fn is_lead(tx: Tx) -> Bool { tx.role >= Role.lead.rank() }
 
@@ -15,6 +17,18 @@ pub fn roster_is_guarded(before: State, after: State, tx: Tx) -> Bool {
   after.players.all_changes(before.players, ((season, user_id), _, player) => {
     season == after.season and (is_lead(tx) or (user_id == tx.user_id and player is not none))
   })
+}
+
+pub fn players_stay(before: State, after: State) -> Bool {
+  leavers_have_not_played = after.players.all_changes(before.players, ((_, user_id), _, player) => {
+    player is not none or not after.has_played(user_id)
+  })
+
+  leavers_have_not_played
+    and after.forecasts.all_changes(before.forecasts, ((number, user_id), _, _) => {
+      after.questions.get(number) is some(question)
+        and after.players.has((question.season, user_id))
+    })
 }
 
 // ## Questions
@@ -39,4 +53,31 @@ table may_follow(earlier: Stage?, later: Stage, is_due: Bool) -> Bool {
   none or some(:open) | :open   | _    => true
   some(:open)         | :closed | true => true
   _                   | _       | _    => false
+}
+
+// ## Forecasts
+
+pub fn forecasts_are_own(before: State, after: State, tx: Tx) -> Bool {
+  after.forecasts.all_changes(before.forecasts, ((_, user_id), _, stored) => {
+    user_id == tx.user_id and not is_lead(tx) and (stored is none or stored?.owner == user_id)
+  })
+}
+
+pub fn forecasts_are_in_time(before: State, after: State, tx: Tx) -> Bool {
+  after.forecasts.all_changes(before.forecasts, ((number, _), _, _) => {
+    question = before.questions.get(number) else return false
+    question.stage is :open and tx.now < question.deadline
+  })
+}
+
+pub fn forecasts_are_within_limits(before: State, after: State) -> Bool {
+  after.forecasts.all_changes(before.forecasts, ((number, _), _, new_row) => {
+    stored = new_row else return true
+    after.questions.get(number) is some(question) and is_within_limits(stored, question.terms)
+  })
+}
+
+fn is_within_limits(stored: Private<Forecast>, terms: Terms) -> Bool {
+  forecast = stored.read(private_rows.read_as(stored.owner)) else return false
+  terms.lowest <= forecast.range.low and forecast.range.high <= terms.highest
 }

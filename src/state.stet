@@ -1,9 +1,11 @@
 // What the server saves, and the rules that it follows. Rows are held in memory, and each change is
 // synced to a log on disk before the reply is sent.
 import server/members
+import server/private_rows { Private }
 import server/saved_state
 import server/store
-import ../share/terms { Terms }
+import ../share/figures { Range }
+import ../share/terms { Remark, Terms }
 import ./roles { Role }
 import ./rules
 
@@ -24,6 +26,8 @@ pub QuestionIndexes is store.Indexes<Int, Question> {
   }
 }
 
+pub data Forecast { range: Range, reasoning: Remark = "" }
+
 pub type State {
   // By user id. Show these to others, and not email addresses.
   pub names: store.Table<Text, UserName> = store.Table(),
@@ -32,9 +36,18 @@ pub type State {
   pub questions: store.Table<Int, Question, store.InMemory, QuestionIndexes> = store.Table(),
   pub season: Int = 1,                                        // the current one
   pub players: store.Table<(Int, Text), ()> = store.Table(),  // by season and user id
+
+  // By question number and user id.
+  pub forecasts: store.Table<(Int, Text), Private<Forecast>> = store.Table(),
 }
 
 pub State is store.Tables
+
+// Whether they have a range on any question of the current season.
+pub fn State.has_played(self, user_id: Str) -> Bool {
+  numbers = @questions.all_with_key(it => it.season, @season).keys()
+  numbers.any(number => @forecasts.has((number, Text(user_id))))
+}
 
 pub const database = saved_state.Database<State>.new()
 
@@ -71,5 +84,19 @@ pub State is saved_state.Stored {
     stages = rules.stages_are_in_order(before, after, tx)
     kept_stages = tx.keeps_rule("a question never closes early, reopens or disappears", stages)
     proved require kept_stages
+
+    owners = rules.forecasts_are_own(before, after, tx)
+    kept_owners = tx.keeps_rule("only a forecaster has ranges, and only they change them", owners)
+    proved require kept_owners
+
+    in_time = rules.forecasts_are_in_time(before, after, tx)
+    kept_in_time = tx.keeps_rule("from the deadline on, no range changes", in_time)
+    proved require kept_in_time
+
+    limits = rules.forecasts_are_within_limits(before, after)
+    tx.guard_rule("a range is within its question's limits", limits)
+
+    players = rules.players_stay(before, after)
+    tx.guard_rule("someone who has a range in a season is one of its players", players)
   }
 }

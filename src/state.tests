@@ -1,5 +1,6 @@
 // These tests break each rule in `State.rules` on purpose. The mutations never do, so nothing else
 // would notice if a rule were weakened or removed.
+import ../share/figures { Figure }
 
 const morning = Moment.epoch() + 9h
 const noon = Moment.epoch() + 12h
@@ -10,14 +11,21 @@ const gust = Question {
   deadline: noon,
 }
 
+fn force_range(edit db: State, number: Int, user_id: Str, low: Figure, high: Figure) {
+  db.forecasts.put((number, user_id), Private(user_id, Forecast { range: Range { low, high } }))
+}
+
 // Returns whether the rules let `user_id` make this edit. Lee is a lead, and the rest are
-// forecasters. Question 1 is open until noon, and question 2 has closed.
+// forecasters. Question 1 is open until noon, and question 2 has closed. Ann and Cy are playing,
+// and Cy has answered both.
 fn is_allowed(user_id: Str, now: Moment, make_edit: fn(edit State)) -> Bool {
   role: Role = if user_id == "lee" { :lead } else { :forecaster }
   var before = State {}
   before.players.put((1, "ann"), ())
+  before.players.put((1, "cy"), ())
   before.questions.put(1, gust)
   before.questions.put(2, Question { ..gust, stage: :closed })
+  for number in 1..=2 { force_range(edit before, number, "cy", 30, 40) }
   var after = copy before, tx = saved_state.fake_tx(user_id, now, role.rank())
   make_edit(edit after)
   saved_state.run_rules(before, after, edit tx)
@@ -50,4 +58,33 @@ test "a question never closes early, reopens or disappears" {
   expect not is_allowed("lee", morning, db => db.questions.put(9, closed))
   expect not is_allowed("lee", morning, db => db.questions.put(2, gust))
   expect not is_allowed("lee", morning, db => db.questions.remove(1))
+}
+
+test "only a forecaster has ranges, and only they change them" {
+  expect is_allowed("cy", morning, db => force_range(edit db, 1, "cy", 1, 2))
+  expect not is_allowed(each("ann", "lee"), morning, db => force_range(edit db, 1, "cy", 1, 2))
+  expect not is_allowed(each("ann", "lee"), morning, db => db.forecasts.remove((1, "cy")))
+  expect not is_allowed("lee", morning, db => {
+    db.players.put((1, "lee"), ())
+    force_range(edit db, 1, "lee", 1, 2)
+  })
+}
+
+test "from the deadline on, no range changes" {
+  who = each("ann", "cy")
+  expect is_allowed(who, noon - 1ms, db => force_range(edit db, 1, who, 1, 2))
+  expect not is_allowed(who, noon, db => force_range(edit db, 1, who, 1, 2))
+  expect not is_allowed(who, morning, db => force_range(edit db, 2, who, 1, 2))
+  expect not is_allowed("cy", noon, db => db.forecasts.remove((1, "cy")))
+}
+
+test "a range is within its question's limits" {
+  expect is_allowed("ann", morning, db => force_range(edit db, 1, "ann", 0, 120))
+  expect not is_allowed("ann", morning, db => force_range(edit db, 1, "ann", -0.01, 120))
+  expect not is_allowed("ann", morning, db => force_range(edit db, 1, "ann", 0, 120.01))
+}
+
+test "someone who has a range in a season is one of its players" {
+  expect not is_allowed("lee", morning, db => db.players.remove((1, "cy")))
+  expect not is_allowed("bo", morning, db => force_range(edit db, 1, "bo", 1, 2))
 }

@@ -1,0 +1,137 @@
+import calls { ExportCall }
+import tasks
+import server/scenarios { TestClient, anonymous, kill, move_clock, start, wait }
+import ../share/figures { Figure }
+import ./account { joined, signed_in }
+import ./main { play }
+import ./posting { gust_terms, post_gust }
+import ./questions
+
+fn an_answer(low: Figure, high: Figure, reasoning: Str = "") -> Answer? {
+  Answer { range: Range { low, high }, reasoning }
+}
+
+// The call for someone's first range on a question from `post_gust`.
+pub fn first_range(
+  number: Int,
+  low: Figure,
+  high: Figure,
+  reasoning: Str = "",
+) -> ExportCall<Answer?> {
+  change = Edit<Answer?>.of(none, an_answer(low, high, reasoning))
+  Server.forecasts.enter(number, Seen.of(gust_terms), change)
+}
+
+// Enters or changes their range, from a screen that's up to date.
+pub fn answer(player: TestClient, number: Int, low: Figure, high: Figure, reasoning: Str = "") {
+  sheet = player.send(Server.questions.one(number))
+  saved = sheet.entries.first_where(entry => entry.player.is_you)?.answer
+  change = Edit.of(saved, an_answer(low, high, reasoning))
+  _ = player.send(Server.forecasts.enter(number, Seen.of(sheet.terms), change))
+}
+
+// What the viewer is told of each player's range.
+pub fn ranges_seen(viewer: TestClient, number: Int) -> List<Text> {
+  viewer.send(Server.questions.one(number)).entries.map(entry => match entry.answer?.range {
+    some(range) => "{written(range.low)} to {written(range.high)}"
+    none => Text(if entry.has_answered { "hidden" } else { "none" })
+  })
+}
+
+fn withdrawing(number: Int, low: Figure, high: Figure) -> ExportCall<()> {
+  Server.forecasts.withdraw(number, Seen.of(Range { low, high }))
+}
+
+test "a range is hidden from everyone else until the deadline" with scenarios {
+  play(() => {
+    (lead, ann, bo) = (signed_in("admin"), joined("ann"), joined("bo"))
+    number = post_gust(lead)
+    answer(ann, number, 30, 40)
+    wait(1h - 5s)
+    expect ranges_seen(ann, number) == ["30 to 40", "none"]
+    for other in [copy lead, copy bo] { expect ranges_seen(other, number) == ["hidden", "none"] }
+    wait(6s)
+    for other in [lead, bo] { expect ranges_seen(other, number) == ["30 to 40", "none"] }
+  })
+}
+
+test "a range can be changed and withdrawn until the deadline, and not after" with scenarios {
+  play(() => {
+    (lead, ann, bo) = (signed_in("admin"), joined("ann"), joined("bo"))
+    number = post_gust(lead)
+    answer(ann, number, 20, 25)
+    answer(ann, number, 30, 40)
+    answer(bo, number, 35, 35)
+    bo.send(withdrawing(number, 35, 35))
+    wait(1h)
+
+    too_late = "The deadline has passed, so ranges can no longer change."
+    expect answer(ann, number, 33, 36) fails e and e.message == too_late
+    expect answer(bo, number, 33, 36) fails e and e.message == too_late
+    expect ann.send(withdrawing(number, 30, 40)) fails e and e.message == too_late
+    expect ranges_seen(lead, number) == ["30 to 40", "none"]
+  })
+}
+
+test "neither a restart nor setting the clock back lets a shown range change" with scenarios {
+  play(() => {
+    (lead, ann) = (signed_in("admin"), joined("ann"))
+    number = post_gust(lead)
+    answer(ann, number, 30, 40)
+    wait(61m)
+    kill()
+    move_clock(-30m)
+    start([])
+    expect answer(ann, number, 33, 36) fails e and e.message.contains("The deadline has passed")
+    expect ranges_seen(lead, number) == ["30 to 40"]
+  })
+}
+
+test "a lead, a visitor and a range outside the limits are refused" with scenarios {
+  play(() => {
+    (lead, ann) = (signed_in("admin"), joined("ann"))
+    number = post_gust(lead)
+    expect answer(lead, number, 30, 40) fails e and e.kind is :forbidden
+    expect anonymous().send(first_range(number, 30, 40)) fails e and e.kind is :signed_out
+    expect ann.send(first_range(number + 1, 30, 40)) fails e and e.kind is :not_found
+    expect answer(ann, number, -0.01, 40) fails e and e.message == "Go no lower than 0."
+    expect answer(ann, number, 30, 120.01) fails e and e.message == "Go no higher than 120."
+    answer(ann, number, 0, 120)
+  })
+}
+
+test "a screen that's out of date can't replace or withdraw a newer range" with scenarios {
+  play(() => {
+    (number, ann) = (post_gust(signed_in("admin")), joined("ann"))
+    answer(ann, number, 30, 40)
+    expect ann.send(first_range(number, 1, 2)) fails e and e.code == "changed_elsewhere"
+    expect ann.send(withdrawing(number, 1, 2)) fails e and e.code == "changed_elsewhere"
+    expect ranges_seen(ann, number) == ["30 to 40"]
+  })
+}
+
+test "of ranges that race the deadline, just those that were accepted are shown" with scenarios {
+  play(() => {
+    players = ["ann", "bo", "cy", "di", "ed"].map(name => joined(name))
+    number = post_gust(signed_in("admin"))
+    wait(players[0].send(Server.questions.one(number)).deadline - Clock.now() - 200ms)
+    replies = tasks.map_index(players.size, i => {
+      _ = tasks.sleep(100ms * i)
+      players[i].post_call(first_range(number, 30, 40))
+    })
+
+    accepted = replies.map(reply => reply.status() == 200)
+    expect accepted[0] and not accepted[4]
+    expect ranges_seen(players[0], number).map(seen => seen == "30 to 40") == accepted
+  })
+}
+
+test "a range is saved once, even if the server crashes or its disk fails" with scenarios {
+  play(() => {
+    (number, ann) = (post_gust(signed_in("admin")), joined("ann"))
+    same_call = ann.with_header("idempotency-key", "k1")
+    _ = simulate(() => same_call.post_call(first_range(number, 30, 40)))
+    _ = same_call.send(first_range(number, 30, 40))
+    expect ranges_seen(ann, number) == ["30 to 40"]
+  })
+}
