@@ -16,3 +16,17 @@ fieldset[name=code] { display: contents }
 .field-row { display: grid; grid-auto-flow: column; grid-auto-columns: minmax(0, 1fr); gap: 1rem }
 .short-form { max-width: 28rem }
 .question-form { max-width: 44rem }
+.figures input { font-size: 1.5rem; font-weight: 600; height: auto; padding-block: 0.4rem }
+
+/* Layout and text */
+.with-aside { display: grid; grid-template-columns: minmax(0, 1fr) 19rem; gap: 1.5rem; align-items: start }
+.eyebrow { font-size: 0.75rem; font-weight: 600; letter-spacing: 0.06em; text-transform: uppercase; color: var(--primary-text) }
+.remark { white-space: pre-line; overflow-wrap: anywhere }
+.facts { display: flex; flex-wrap: wrap; gap: 0.75rem 2.5rem }
+.facts dt { font-size: 0.8rem; color: var(--muted-foreground) }
+.facts dd { margin: 0; font-weight: 550 }
+.list.compact > li { padding-block: 0.4rem; min-height: 0 }
+
+@media (width < 56rem) {
+  .with-aside { grid-template-columns: minmax(0, 1fr) }
+}

@@ -1,6 +1,7 @@
 import calls { ExportCall }
 import tasks
-import server/scenarios { TestClient, anonymous, kill, move_clock, start, wait }
+import test_tabs { BrowserTab, css }
+import server/scenarios { TestClient, anonymous, becomes_true, kill, move_clock, start, wait }
 import ../share/figures { Figure }
 import ./account { joined, signed_in }
 import ./main { play }
@@ -133,5 +134,90 @@ test "a range is saved once, even if the server crashes or its disk fails" with 
     _ = simulate(() => same_call.post_call(first_range(number, 30, 40)))
     _ = same_call.send(first_range(number, 30, 40))
     expect ranges_seen(ann, number) == ["30 to 40"]
+  })
+}
+
+// ## Through the page
+
+pub fn type_range(tab: BrowserTab, low: Str, high: Str) {
+  tab.type("Low (kt)", low)
+  tab.type("High (kt)", high)
+}
+
+test "a forecaster seals a range, changes it and withdraws it" with scenarios, test_tabs {
+  play(() => {
+    (number, ann) = (post_gust(signed_in("admin")), joined("ann"))
+    tab = ann.open_tab("/questions/{number}")
+    type_range(tab, "30", "40.5")
+    tab.click("Seal my range")
+    expect tab.is_visible("Sealed: 30 to 40.5 kt")
+
+    tab.type("Low (kt)", "32")
+    tab.click("Save changes")
+    expect ranges_seen(ann, number) == ["32 to 40.5"]
+
+    tab.click("Withdraw")
+    tab.click("Withdraw it")
+    expect ranges_seen(ann, number) == ["none"]
+    expect tab.value("Low (kt)") == "" and tab.is_visible("Seal my range")
+  })
+}
+
+test "each mistake in a range is explained, and what was typed stays" with scenarios, test_tabs {
+  play(() => {
+    (number, ann) = (post_gust(signed_in("admin")), joined("ann"))
+    tab = ann.open_tab("/questions/{number}")
+    mistakes = [
+      ("40", "30", "The low can't be above the high."),
+      ("30", "400", "Go no higher than 120."),
+      ("-1", "40", "Go no lower than 0."),
+    ]
+    for (low, high, reason) in mistakes {
+      type_range(tab, low, high)
+      tab.click("Seal my range")
+      expect tab.has_text(css("form"), reason) and tab.value("High (kt)") == high
+    }
+
+    expect ranges_seen(ann, number) == ["none"]
+  })
+}
+
+test "a lead watches who has answered, and gets no form" with scenarios, test_tabs {
+  play(() => {
+    (lead, ann, _) = (signed_in("admin"), joined("ann"), joined("bo"))
+    number = post_gust(lead)
+    tab = lead.open_tab("/questions/{number}")
+    answer(ann, number, 30, 40)
+    expect becomes_true(5s, () => tab.is_visible("1 of 2 answered"))
+    expect tab.texts(css("aside li > :not(.avatar)")) == ["ann", "Sealed", "bo", "Not yet"]
+    expect tab.count(css("form")) == 0
+  })
+}
+
+test "a range is sealed once, whatever the network does" with scenarios, test_tabs {
+  play(() => {
+    (number, ann) = (post_gust(signed_in("admin")), joined("ann"))
+    tab = ann.open_tab("/questions/{number}")
+    type_range(tab, "30", "40")
+    tab.set_network(each(:lost_request(1), :lost_reply(1), :repeat(5s)))
+    tab.click("Seal my range")
+    wait(45s)
+    expect tab.is_visible("Sealed: 30 to 40 kt") and tab.count(css(".form-error")) == 0
+  })
+}
+
+test "a range that's still on its way at the deadline is refused" with scenarios, test_tabs {
+  play(() => {
+    (number, ann) = (post_gust(signed_in("admin")), joined("ann"))
+
+    // The page tries again after two seconds, which has to be too late as well.
+    wait(1h - 1500ms)
+    tab = ann.open_tab("/questions/{number}")
+    type_range(tab, "30", "40")
+    tab.set_network(:late_request(5s))
+    tab.click("Seal my range")
+    wait(8s)
+    expect tab.has_text(css("body"), "The deadline has passed, so ranges can no longer change.")
+    expect ranges_seen(ann, number) == ["none"]
   })
 }

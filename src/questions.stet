@@ -18,6 +18,7 @@ pub data Sheet {
   deadline: Moment,
   stage: Stage,
   entries: List<Entry>,
+  may_answer: Bool,
 }
 
 export query one(user: User, db: State, number: Int) -> Sheet {
@@ -53,5 +54,6 @@ fn sheet_for(db: State, user: User, number: Int, question: Question, players: [P
     deadline: question.deadline,
     stage: question.stage,
     entries,
+    may_answer: access.may_answer(user.role),
   }
 }

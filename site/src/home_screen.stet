@@ -17,7 +17,13 @@ view HomeScreen() at "/" in Shell {
   </header>
   <ul class="list">
     for sheet in @sheets {
-      <li><div>{sheet.terms.title} <small>{wording.deadline(sheet.deadline)}</small></div></li>
+      <li>
+        <div>
+          <a href="/questions/{sheet.number}">{sheet.terms.title}</a> <small>
+            {wording.deadline(sheet.deadline)}
+          </small>
+        </div>
+      </li>
     }
   </ul>
 }

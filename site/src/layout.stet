@@ -2,7 +2,9 @@
 import avatar { Avatar }
 import icons { Icon }
 import router
+import widgets/dialog
 import widgets/menus
+import widgets/toasts
 import ../../src/account
 import ./sign_in { SignInAgain }
 
@@ -32,7 +34,7 @@ pub view Shell(children: view()) in Layout {
     <header>
       <a class="brand" href="/"><Icon name={icons.tornado}/>"Narrowest Forecast Wins"</a>
       <nav>
-        <NavLink href="/" section="" icon={icons.wind}>"Questions"</NavLink>
+        <NavLink href="/" section="questions" icon={icons.wind}>"Questions"</NavLink>
         if @is_lead {
           <NavLink href="/people" section="people" icon={icons.users}>"People"</NavLink>
         }
@@ -48,11 +50,13 @@ pub view Shell(children: view()) in Layout {
     </header>
     <main class="flow">children()</main>
   </div>
+  <dialog.ConfirmDialog/>
+  <toasts.ToastList/>
 }
 
 // `section` is how the addresses that belong to this link begin.
 view NavLink(section: Str, icon: icons.Drawing, children: view(), ...a) {
-  <a aria-current={if (router.segments().first() else "") == section { "page" }} ...>
+  <a aria-current={if (router.segments().first() else "questions") == section { "page" }} ...>
     <Icon name={icon}/>
     children()
   </a>

@@ -14,9 +14,9 @@ view PostScreen() at "/post" in Shell {
     edits={edit @draft}
     key={1}
     on.submit={
-      _ = await Server.posting.post(form)
+      number = await Server.posting.post(form)
       form.reset()
-      router.push("/")
+      router.push("/questions/{number}")
     }
   >
     <TermsFields posting={edit @draft}/>

@@ -1,5 +1,15 @@
 // How figures and times are written on every screen.
 import locale
+import ../../share/figures { Range, written }
+import ../../src/questions { Sheet }
+
+pub fn range(range: Range, unit: Str) -> Text {
+  "{written(range.low)} to {written(range.high)} {unit}"
+}
+
+pub fn turnout(sheet: Sheet) -> Text {
+  "{sheet.entries.count(entry => entry.has_answered)} of {sheet.entries.size} answered"
+}
 
 // As in "Mar 1, 9:30 PM".
 pub fn day_and_time(at: Moment) -> Text {

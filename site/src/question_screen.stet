@@ -1,0 +1,79 @@
+// One question, at whatever stage it has reached.
+import avatar { Avatar }
+import icons { Icon }
+import widgets/relative_time { RelativeTime }
+import ../../share/figures { written }
+import ../../src/questions { Sheet }
+import ./answer_form { AnswerForm }
+import ./layout { Shell }
+import ./wording
+
+view QuestionScreen(number: Int) at "/questions/{number}" in Shell {
+  live sheet = await Server.questions.one(number)
+
+  <title>{@sheet.terms.title}</title>
+  <header>
+    <hgroup>
+      <p class="eyebrow">"Question {number}"</p>
+      <h1>{@sheet.terms.title}</h1>
+      if not @sheet.terms.detail.is_blank() { <p class="remark">{@sheet.terms.detail}</p> }
+    </hgroup>
+  </header>
+  <Facts sheet={@sheet}/>
+  if @sheet.stage is :open {
+    <div class="with-aside">
+      if @sheet.may_answer { <AnswerForm sheet={@sheet}/> } else { <SealedNotice/> }
+      <WhoHasAnswered sheet={@sheet}/>
+    </div>
+  }
+}
+
+view Facts(sheet: Sheet) {
+  live terms = sheet.terms
+
+  <dl class="facts">
+    <div>
+      <dt>
+        if sheet.stage is :open {
+          "Closes " <RelativeTime at={sheet.deadline}/>
+        } else {
+          "Deadline"
+        }
+      </dt>
+      <dd>{wording.deadline(sheet.deadline)}</dd>
+    </div>
+    <div><dt>"Charge"</dt><dd>"Width + {@terms.multiple} × miss"</dd></div>
+    <div>
+      <dt>"Limits"</dt>
+      <dd>"{written(@terms.lowest)} to {written(@terms.highest)} {@terms.unit}"</dd>
+    </div>
+  </dl>
+}
+
+view SealedNotice() {
+  <div class="card empty">
+    <Icon name={icons.lock}/>
+    <h2>"The ranges are sealed"</h2>
+    <p>"They're hidden from everyone, including you, and appear here at the deadline."</p>
+  </div>
+}
+
+view WhoHasAnswered(sheet: Sheet) {
+  <aside class="card stack" aria-label="Who has answered">
+    <h2>{wording.turnout(sheet)}</h2>
+    <ul class="list compact">
+      for entry in sheet.entries key entry.player.id {
+        <li>
+          <Avatar name={entry.player.name} aria-hidden="true"/>
+          <div>{entry.player.name}</div>
+          if entry.has_answered {
+            <span class="badge success"><Icon name={icons.lock}/>"Sealed"</span>
+          } else {
+            <small class="muted">"Not yet"</small>
+          }
+        </li>
+      }
+    </ul>
+    <small class="muted">"Whoever skips pays the same as the worst answer."</small>
+  </aside>
+}
