@@ -152,6 +152,7 @@ test "a forecaster seals a range, changes it and withdraws it" with scenarios, t
     tab.click("Seal my range")
     expect tab.is_visible("Sealed: 30 to 40.5 kt")
 
+    expect tab.value("Low (kt)") == "30" and tab.value("High (kt)") == "40.5"
     tab.type("Low (kt)", "32")
     tab.click("Save changes")
     expect ranges_seen(ann, number) == ["32 to 40.5"]
@@ -160,6 +161,40 @@ test "a forecaster seals a range, changes it and withdraws it" with scenarios, t
     tab.click("Withdraw it")
     expect ranges_seen(ann, number) == ["none"]
     expect tab.value("Low (kt)") == "" and tab.is_visible("Seal my range")
+  })
+}
+
+test "the slider and the fields follow each other, and the cost is quoted and drawn"
+    with scenarios, test_tabs {
+  play(() => {
+    (number, ann) = (post_gust(signed_in("admin")), joined("ann"))
+    tab = ann.open_tab("/questions/{number}")
+    type_range(tab, "30", "42.5")
+    expect tab.value("Low handle") == "30" and tab.value("High handle") == "42"
+    expect tab.texts(css(".quote"))
+      == ["You pay 12.5 if the reading is 30 to 42.5 kt, and 10 more for every 1 kt outside."]
+
+    tab.type("Low handle", "24")
+    expect tab.value("Low (kt)") == "24" and tab.value("High (kt)") == "42.5"
+    tab.type("High handle", "36")
+
+    // Readings of 0, 24, 36 and 120 would cost 252, 12, 12 and 852, on a scale where 120 is 100.
+    expect tab.attribute(css(".cost-curve polyline"), "points")
+      == "0.00,-90.00 20.00,110.00 30.00,110.00 100.00,-590.00"
+    expect tab.has_text(css("form"), "a range that you're 80% sure of")
+    tab.click("Seal my range")
+    expect ranges_seen(ann, number) == ["24 to 36"]
+  })
+}
+
+test "a first range can be chosen with the slider alone" with scenarios, test_tabs {
+  play(() => {
+    (number, ann) = (post_gust(signed_in("admin")), joined("ann"))
+    tab = ann.open_tab("/questions/{number}")
+    tab.type("Low handle", "24")
+    tab.type("High handle", "36")
+    tab.click("Seal my range")
+    expect ranges_seen(ann, number) == ["24 to 36"]
   })
 }
 
@@ -179,6 +214,22 @@ test "each mistake in a range is explained, and what was typed stays" with scena
     }
 
     expect ranges_seen(ann, number) == ["none"]
+  })
+}
+
+test "a change from another device isn't overwritten unasked" with scenarios, test_tabs {
+  play(() => {
+    (number, ann) = (post_gust(signed_in("admin")), joined("ann"))
+    answer(ann, number, 30, 40)
+    tab = ann.open_tab("/questions/{number}")
+    tab.type("Low (kt)", "35")
+    answer(ann, number, 30, 50)
+    wait(3s)
+    tab.click("Save changes")
+    expect ranges_seen(ann, number) == ["30 to 50"]
+    tab.click("Use theirs")
+    tab.click("Save changes")
+    expect ranges_seen(ann, number) == ["35 to 50"]
   })
 }
 

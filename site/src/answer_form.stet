@@ -4,9 +4,11 @@ import editing { Draft }
 import widgets/dialog
 import widgets/toasts
 import ../../share/figures { Range }
+import ../../share/scoring
 import ../../src/forecasts { Answer }
 import ../../src/questions { Sheet }
 import ./layout { Field }
+import ./range_picker { RangePicker, enter_figure }
 import ./wording
 
 pub fn your_answer(sheet: Sheet) -> Answer? {
@@ -17,7 +19,10 @@ pub view AnswerForm(sheet: Sheet) {
   live saved = your_answer(sheet)
   live terms_seen = calls.deciding_on(sheet.terms)
   live unit = sheet.terms.unit
-  var draft = Draft.of(@saved)
+  var draft = Draft.of(@saved).preset((edit start) => if @saved is some(answer) {
+    enter_figure(edit start.range.low, answer.range.low)
+    enter_figure(edit start.range.high, answer.range.high)
+  })
 
   <form
     class="card answer-form"
@@ -25,6 +30,7 @@ pub view AnswerForm(sheet: Sheet) {
     key={sheet.number}
     on.submit={
       await Server.forecasts.enter(sheet.number, @terms_seen.seen, form)
+      form.reset()
       toasts.show("Your range is sealed. You can change it until the deadline.", kind: :success)
     }
   >
@@ -38,6 +44,11 @@ pub view AnswerForm(sheet: Sheet) {
       <Field label="Low ({@unit})" value={edit @draft.range.low} autocomplete="off" required/>
       <Field label="High ({@unit})" value={edit @draft.range.high} autocomplete="off" required/>
     </div>
+    <RangePicker terms={sheet.terms} range={edit @draft.range}/>
+    <small class="muted advice">
+      "At {sheet.terms.multiple} × miss, you do best with a range that you're "
+      "{scoring.best_hit_rate(sheet.terms.multiple).to_fixed(0)}% sure of."
+    </small>
     <label>
       "Your reasoning"
       <textarea

@@ -1,0 +1,109 @@
+// A slider for a range, under a drawing of what that range would cost for each possible reading.
+import editing { Draft }
+import widgets/range_slider
+import ../../share/figures { Amount, Figure, Range, written }
+import ../../share/scoring
+import ../../share/terms { Terms }
+import ./axis { Axis }
+import ./wording
+
+pub view RangePicker(terms: Terms, edit range: Draft<Range>) {
+  live scale = axis.spanning(terms.lowest, terms.highest)
+  live notch = notch_for(terms)
+  live ends = range_slider.Range {
+    low: terms.lowest.units.ceil_div(@notch),
+    high: terms.highest.units.floor_div(@notch),
+  }
+
+  live typed = @range.value()
+  var thumbs = @ends
+
+  task follow_fields {
+    restart on @typed, @ends
+
+    if @typed is some(chosen) { @thumbs = thumbs_for(chosen, @notch, @ends) }
+  }
+
+  // A thumb that hasn't moved leaves its field alone, which may be between two notches.
+  fn follow_thumbs() {
+    was = @typed.map(chosen => thumbs_for(chosen, @notch, @ends))
+    if was?.low != @thumbs.low {
+      enter_figure(edit @range.low, Amount.units(@thumbs.low * @notch))
+    }
+
+    if was?.high != @thumbs.high {
+      enter_figure(edit @range.high, Amount.units(@thumbs.high * @notch))
+    }
+  }
+
+  <div class="range-picker">
+    <div class="cost-curve">
+      if @typed is some(chosen) {
+        <CostCurve range={chosen} terms={terms} scale={@scale}/>
+      } else {
+        <p class="muted">"Type a range, or drag the handles, to see what it would cost."</p>
+      }
+    </div>
+    <range_slider.Slider
+      aria-label="Range"
+      low_label="Low handle"
+      high_label="High handle"
+      min={@ends.low}
+      max={@ends.high}
+      value={edit @thumbs}
+      on.input={follow_thumbs()}
+    />
+    <axis.Labels scale={@scale}/>
+  </div>
+  if @typed is some(chosen) {
+    <p class="quote" role="status">
+      "You pay "
+      <strong>{written(scoring.width(chosen))}</strong>
+      " if the reading is {wording.range(chosen, terms.unit)}, and "
+      <strong>"{terms.multiple} more"</strong>
+      " for every 1 {terms.unit} outside."
+    </p>
+  }
+}
+
+// A draft's own `set` would show 24 as "24.00".
+pub fn enter_figure(edit field: Draft<Figure>, figure: Amount) {
+  editing.enter(edit field, figure.text().without_trailing_zeros())
+}
+
+// How far a thumb moves at a time, in hundredths.
+fn notch_for(terms: Terms) -> Int {
+  span = terms.highest - terms.lowest
+  if span > 30 { 100 } else if span > 3 { 10 } else { 1 }
+}
+
+fn thumbs_for(range: Range, notch: Int, ends: range_slider.Range) -> range_slider.Range {
+  range_slider.Range {
+    low: range.low.units.floor_div(notch).clamp(ends.low, ends.high),
+    high: range.high.units.floor_div(notch).clamp(ends.low, ends.high),
+  }
+}
+
+// A valley, whose floor is as high as the range is wide, and whose walls rise by the multiple.
+view CostCurve(range: Range, terms: Terms, scale: Axis) {
+  live readings = corners(range, terms)
+  live curve = @readings.map(reading => {
+    cost = scoring.cost(range, reading, terms.multiple)
+    point(scale.place(reading), scale.place(terms.lowest + cost))
+  })
+
+  <svg viewBox="0 0 100 120" preserveAspectRatio="none" role="img" aria-label="Cost by reading">
+    <polygon class="ground" points="0,130 {@curve.join(" ")} 100,130"/>
+    <rect class="inside" x={scale.place(range.low)} y="0" width={scale.length(range)} height="120"/>
+    <polyline points={@curve.join(" ")}/>
+  </svg>
+  <small>"Cost"</small>
+}
+
+// The readings at which the curve bends or ends.
+fn corners(range: Range, terms: Terms) -> List<Figure> {
+  [min(terms.lowest, range.low), range.low, range.high, max(terms.highest, range.high)]
+}
+
+// Both are percentages of the question's span, so the widest range just fits in the drawing.
+fn point(reading: F64, cost: F64) -> Text { "{reading.to_fixed(2)},{(120.0 - cost).to_fixed(2)}" }
