@@ -64,3 +64,18 @@ pub fn question_to_answer(db: State, tx: Tx, number: Int) -> Question {
 
   found
 }
+
+// ## Judging
+
+// Someone who was a forecaster earlier in the season may have a range on the question.
+pub fn may_judge(db: State, user_id: Str, role: Int, number: Int) -> Bool {
+  role >= Role.lead.rank() and not db.forecasts.has((number, Text(user_id)))
+}
+
+pub fn question_to_judge(db: State, tx: Tx, number: Int) -> Question {
+  if not may_judge(db, tx.user_id, tx.role, number) {
+    fail calls.forbidden("You answered this question, so another lead has to decide it.")
+  }
+
+  find_question(db, number)
+}

@@ -1,6 +1,8 @@
 // The questions, as everyone reads them.
 import unicode
 import server/backend { User }
+import ../share/figures { Amount, Figure }
+import ../share/scoring
 import ../share/terms { Terms }
 import ./access
 import ./account
@@ -9,8 +11,11 @@ import ./state { Question, Stage, State }
 
 pub data Player { id: Text, name: Text, is_you: Bool }
 
-// One player's line on a question. `answer` is also none while it's hidden.
-pub data Entry { player: Player, has_answered: Bool, answer: Answer? }
+// One player's line on a question. `answer` is also none while it's hidden, and `cost` is none
+// until there's a reading.
+pub data Entry { player: Player, has_answered: Bool, answer: Answer?, cost: Amount? = none }
+
+pub data Recorded { value: Figure, lead_name: Text, at: Moment }
 
 pub data Sheet {
   key number: Int,
@@ -18,7 +23,9 @@ pub data Sheet {
   deadline: Moment,
   stage: Stage,
   entries: List<Entry>,
+  readings: List<Recorded>,
   may_answer: Bool,
+  may_judge: Bool,
 }
 
 export query one(user: User, db: State, number: Int) -> Sheet {
@@ -53,7 +60,24 @@ fn sheet_for(db: State, user: User, number: Int, question: Question, players: [P
     terms: question.terms,
     deadline: question.deadline,
     stage: question.stage,
-    entries,
+    entries: charged(entries, question),
+    readings: question.readings.map(reading => Recorded {
+      value: reading.value,
+      lead_name: account.name_of(db, reading.lead_id),
+      at: reading.at,
+    }),
     may_answer: access.may_answer(user.role),
+    may_judge: access.may_judge(db, user.id, user.role, number),
   }
+}
+
+// Costs are never saved, so a corrected reading can't leave one behind.
+fn charged(take entries: List<Entry>, question: Question) -> List<Entry> {
+  :scored(reading) = question.stage else return entries
+  ranges = entries.map(entry => entry.answer?.range)
+  for i, cost in scoring.charges(ranges, reading, question.terms.multiple) {
+    entries[i].cost = cost
+  }
+
+  entries
 }

@@ -8,6 +8,7 @@ import ./forecasts
 import ./people
 import ./posting
 import ./questions
+import ./readings
 import ./reset
 import ./state { database }
 
@@ -25,6 +26,7 @@ pub fn add(edit router: backend.Router) {
   people.add_routes(edit router)
   posting.add_routes(edit router)
   questions.add_routes(edit router)
+  readings.add_routes(edit router)
   reset.add_routes(edit router)
   backend.add_sign_out(edit router, database)
   router.background(() => closing.close_questions_when_due())

@@ -3,7 +3,7 @@ import server/private_rows { Private }
 import server/saved_state { Tx }
 import ../share/terms { Terms }
 import ./roles { Role }
-import ./state { Forecast, Stage, State }
+import ./state { Forecast, Reading, Stage, State }
 
 fn is_lead(tx: Tx) -> Bool { tx.role >= Role.lead.rank() }
 
@@ -50,9 +50,30 @@ pub fn stages_are_in_order(before: State, after: State, tx: Tx) -> Bool {
 
 // A new question has no earlier stage.
 table may_follow(earlier: Stage?, later: Stage, is_due: Bool) -> Bool {
-  none or some(:open) | :open   | _    => true
-  some(:open)         | :closed | true => true
-  _                   | _       | _    => false
+  none or some(:open)               | :open      | _    => true
+  some(:open)                       | :closed    | true => true
+  some(:closed) or some(:scored(_)) | :scored(_) | _    => true
+  _                                 | _          | _    => false
+}
+
+pub fn judges_are_neutral(before: State, after: State, tx: Tx) -> Bool {
+  after.questions.all_changes(before.questions, (number, _, new_question) => {
+    question = new_question else return true
+    question.stage is :open | :closed
+      or (is_lead(tx) and not before.forecasts.has((number, tx.user_id)))
+  })
+}
+
+pub fn readings_are_logged(before: State, after: State, tx: Tx) -> Bool {
+  after.questions.all_changes(before.questions, (_, old_question, new_question) => {
+    question = new_question else return true
+    var expected: List<Reading> = old_question?.readings else []
+    if question.stage is :scored(value) and old_question?.stage != question.stage {
+      expected.push(Reading { value, lead_id: tx.user_id, at: tx.now })
+    }
+
+    question.readings == expected
+  })
 }
 
 // ## Forecasts

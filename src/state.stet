@@ -4,7 +4,7 @@ import server/members
 import server/private_rows { Private }
 import server/saved_state
 import server/store
-import ../share/figures { Range }
+import ../share/figures { Figure, Range }
 import ../share/terms { Remark, Terms }
 import ./roles { Role }
 import ./rules
@@ -13,9 +13,17 @@ import ./rules
 pub type UserName = Text
   where not it.is_blank() and it.char_count() <= 100, "Enter a name of up to 100 characters."
 
-pub type Stage = open | closed
+pub type Stage = open | closed | scored(Figure)
 
-pub data Question { season: Int, terms: Terms, deadline: Moment, stage: Stage = :open }
+pub data Reading { value: Figure, lead_id: Text, at: Moment }
+
+pub data Question {
+  season: Int,
+  terms: Terms,
+  deadline: Moment,
+  stage: Stage = :open,
+  readings: List<Reading> = [],  // The first that was recorded, and then each correction.
+}
 
 pub data QuestionIndexes { season: store.Index<Int>, closes: store.Due }
 
@@ -84,6 +92,14 @@ pub State is saved_state.Stored {
     stages = rules.stages_are_in_order(before, after, tx)
     kept_stages = tx.keeps_rule("a question never closes early, reopens or disappears", stages)
     proved require kept_stages
+
+    judges = rules.judges_are_neutral(before, after, tx)
+    kept_judges = tx.keeps_rule("only a lead who didn't answer a question decides it", judges)
+    proved require kept_judges
+
+    readings = rules.readings_are_logged(before, after, tx)
+    kept_readings = tx.keeps_rule("every reading stays on show, with who recorded it", readings)
+    proved require kept_readings
 
     owners = rules.forecasts_are_own(before, after, tx)
     kept_owners = tx.keeps_rule("only a forecaster has ranges, and only they change them", owners)

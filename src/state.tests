@@ -1,6 +1,5 @@
 // These tests break each rule in `State.rules` on purpose. The mutations never do, so nothing else
 // would notice if a rule were weakened or removed.
-import ../share/figures { Figure }
 
 const morning = Moment.epoch() + 9h
 const noon = Moment.epoch() + 12h
@@ -15,16 +14,22 @@ fn force_range(edit db: State, number: Int, user_id: Str, low: Figure, high: Fig
   db.forecasts.put((number, user_id), Private(user_id, Forecast { range: Range { low, high } }))
 }
 
-// Returns whether the rules let `user_id` make this edit. Lee is a lead, and the rest are
-// forecasters. Question 1 is open until noon, and question 2 has closed. Ann and Cy are playing,
-// and Cy has answered both.
+fn scored_by(lead_id: Str, value: Figure) -> Question {
+  Question { ..gust, stage: :scored(value), readings: [Reading { value, lead_id, at: noon }] }
+}
+
+// Returns whether the rules let `user_id` make this edit. Question 1 is open until noon, 2 has
+// closed and 3 is scored. Ann and Cy are playing, and Cy has answered the first two. Lee and Max
+// are leads, and Max answered question 2 before becoming one.
 fn is_allowed(user_id: Str, now: Moment, make_edit: fn(edit State)) -> Bool {
-  role: Role = if user_id == "lee" { :lead } else { :forecaster }
+  role: Role = if user_id is "lee" | "max" { :lead } else { :forecaster }
   var before = State {}
   before.players.put((1, "ann"), ())
   before.players.put((1, "cy"), ())
   before.questions.put(1, gust)
   before.questions.put(2, Question { ..gust, stage: :closed })
+  before.questions.put(3, scored_by("lee", 35))
+  force_range(edit before, 2, "max", 30, 40)
   for number in 1..=2 { force_range(edit before, number, "cy", 30, 40) }
   var after = copy before, tx = saved_state.fake_tx(user_id, now, role.rank())
   make_edit(edit after)
@@ -87,4 +92,19 @@ test "a range is within its question's limits" {
 test "someone who has a range in a season is one of its players" {
   expect not is_allowed("lee", morning, db => db.players.remove((1, "cy")))
   expect not is_allowed("bo", morning, db => force_range(edit db, 1, "bo", 1, 2))
+}
+
+test "only a lead who didn't answer a question decides it, and only once it has closed" {
+  expect is_allowed("lee", noon, db => db.questions.put(2, scored_by("lee", 35)))
+  expect not is_allowed("lee", noon, db => db.questions.put(1, scored_by("lee", 35)))
+  who = each("ann", "max")
+  expect not is_allowed(who, noon, db => db.questions.put(2, scored_by(who, 35)))
+}
+
+test "every reading stays on show, with who recorded it" {
+  var corrected = scored_by("max", 36)
+  expect not is_allowed("max", noon, db => db.questions.put(3, corrected))
+  corrected.readings.insert(0, scored_by("lee", 35).readings[0])
+  expect is_allowed("max", noon, db => db.questions.put(3, corrected))
+  expect not is_allowed("lee", noon, db => db.questions.put(3, corrected))
 }
