@@ -1,5 +1,6 @@
 import tasks
-import server/scenarios { TestClient, wait }
+import test_tabs { BrowserTab, css }
+import server/scenarios { TestClient, becomes_true, wait }
 import ../share/figures { Amount }
 import ./account { joined, signed_in }
 import ./forecasts { answer }
@@ -75,5 +76,86 @@ test "of two leads who record at once, one is told of the other's reading" with 
       expect replies.count(reply => reply.contains("Another reading has just been recorded")) == 1
       expect leads[0].send(Server.questions.one(number)).readings.size == 1
     })
+  })
+}
+
+// ## Through the page
+
+// Ann, Bo and Cy answer, and Di skips. The axis then runs from 15 to 75.
+fn three_answers() -> (TestClient, List<TestClient>) {
+  (lead, players) = (signed_in("admin"), ["ann", "bo", "cy", "di"].map(name => joined(name)))
+  number = post_gust(lead)
+  answer(players[0], number, 45, 70, reasoning: "A squall line by dusk")
+  answer(players[1], number, 20, 30)
+  answer(players[2], number, 30, 42)
+  (lead, players)
+}
+
+// Where each match begins and ends on that axis, as Chromium draws it.
+fn drawn(tab: BrowserTab, selector: Str) -> List<Text> {
+  track = tab.bounding_boxes(css("li .track"))[0]
+  tab.bounding_boxes(css(selector)).map(box => {
+    from = 15.0 + 60.0 * (box.x - track.x) / track.width
+    "{from.to_fixed(0)} to {(from + 60.0 * box.width / track.width).to_fixed(0)}"
+  })
+}
+
+test "the ranges appear by themselves at the deadline, lowest first" with scenarios, test_tabs {
+  play(() => {
+    (_, players) = three_answers()
+    wait(1h - 10s)
+    tab = players[3].open_tab("/questions/1")
+    expect tab.is_visible("Seal my range") and not tab.has_text(css("main"), "squall")
+    expect becomes_true(15s, () => tab.is_visible("Waiting for the reading"))
+    expect tab.texts(css(".who"))
+      == ["bo 20 to 30 kt", "cy 30 to 42 kt", "ann 45 to 70 kt", "di (you) Skipped"]
+    expect tab.is_visible("You skipped it, so you'll pay the same as the worst answer.")
+    expect tab.is_visible("A squall line by dusk") and tab.count(css("form")) == 0
+  })
+}
+
+test "the chart draws and charges each range, cheapest first" with scenarios, test_tabs {
+  play(() => {
+    (lead, _) = three_answers()
+    wait(61m)
+    tab = lead.open_tab("/questions/1")
+    tab.type("Reading (kt)", "42")
+    tab.click("Record the reading")
+    expect tab.texts(css("li.chart-row")) == [
+      "cy 30 to 42 kt 12 inside",
+      "ann 45 to 70 kt 55 25 + 10 × 3",
+      "bo 20 to 30 kt 130 10 + 10 × 12",
+      "di Skipped 130 as the worst",
+    ]
+    expect tab.texts(css(".who:has(.best) .name")) == ["cy"]
+    expect drawn(tab, ".bar") == ["30 to 42", "45 to 70", "20 to 30"]
+    expect drawn(tab, ".miss") == ["42 to 45", "30 to 42"]
+    expect drawn(tab, ".reading").all(line => line == "42 to 42")
+    expect tab.texts(css(".axis span")) == ["20", "30", "40", "50", "60", "70"]
+  })
+}
+
+test "each player is told what they pay, and sees a correction" with scenarios, test_tabs {
+  play(() => {
+    (lead, players) = three_answers()
+    wait(61m)
+    score(lead, 1, 24)
+    office = lead.open_tab("/questions/1")
+    office.click("Correct the reading")
+    office.type("Reading (kt)", "42")
+    office.click("Save the correction")
+
+    tabs = players.map(player => player.open_tab("/questions/1"))
+    expect tabs.flat_map(tab => tab.texts(css(".verdict"))) == [
+      "It was 3 kt below your range, so you pay 55.",
+      "It was 12 kt above your range, so you pay 130.",
+      "It was inside your range, so you pay 12.",
+      "You skipped it, so you pay 130, as the worst answer did.",
+    ]
+    expect tabs[0].texts(css(".reading-log li")) == [
+      "Recorded as 24 kt by Admin, Mar 1, 10:01 AM",
+      "Corrected to 42 kt by Admin, Mar 1, 10:01 AM",
+    ]
+    expect tabs[0].count(css(".reading-log button")) == 0
   })
 }

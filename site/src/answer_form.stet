@@ -5,18 +5,15 @@ import widgets/dialog
 import widgets/toasts
 import ../../share/figures { Range }
 import ../../share/scoring
-import ../../src/forecasts { Answer }
+import ../../src/forecasts
 import ../../src/questions { Sheet }
 import ./layout { Field }
 import ./range_picker { RangePicker, enter_figure }
+import ./sheets
 import ./wording
 
-pub fn your_answer(sheet: Sheet) -> Answer? {
-  sheet.entries.first_where(entry => entry.player.is_you)?.answer
-}
-
 pub view AnswerForm(sheet: Sheet) {
-  live saved = your_answer(sheet)
+  live saved = sheets.your_entry(sheet)?.answer
   live terms_seen = calls.deciding_on(sheet.terms)
   live unit = sheet.terms.unit
   var draft = Draft.of(@saved).preset((edit start) => if @saved is some(answer) {

@@ -10,6 +10,13 @@ pub fn spanning(low: Amount, high: Amount) -> Axis {
   Axis { from: low, to: high, step: Amount.units(round_step((high - low).units)) }
 }
 
+// Shows all of the values, with some room on each side.
+pub fn around(values: [Amount]) -> Axis {
+  (low, high) = (values.min() else 0, values.max() else 0)
+  room: Amount = if low == high { 1 } else { (high - low).div(10, :up) }
+  spanning(low - room, high + room)
+}
+
 // How far along the axis a value is, in percent.
 pub fn Axis.place(self, value: Amount) -> F64 {
   100.0 * F64((value - @from).units) / F64((@to - @from).units)
@@ -48,3 +55,6 @@ expect spanning(0, 120).ticks() == [0, 20, 40, 60, 80, 100, 120]
 expect spanning(-7.5, 13).ticks() == [-5, 0, 5, 10]
 expect spanning(0, 0.01).ticks() == [0, 0.01]
 expect spanning(880, 1040).place(1000) == 75.0
+expect around([40, 20, 30]) == spanning(18, 42)
+expect around([7, 7]) == spanning(6, 8)
+expect around([0, 0.01]) == spanning(-0.01, 0.02)

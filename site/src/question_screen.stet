@@ -6,6 +6,7 @@ import ../../share/figures { written }
 import ../../src/questions { Sheet }
 import ./answer_form { AnswerForm }
 import ./layout { Shell }
+import ./reveal { Reveal }
 import ./wording
 
 view QuestionScreen(number: Int) at "/questions/{number}" in Shell {
@@ -25,6 +26,8 @@ view QuestionScreen(number: Int) at "/questions/{number}" in Shell {
       if @sheet.may_answer { <AnswerForm sheet={@sheet}/> } else { <SealedNotice/> }
       <WhoHasAnswered sheet={@sheet}/>
     </div>
+  } else {
+    <Reveal sheet={@sheet}/>
   }
 }
 

@@ -1,7 +1,13 @@
 // How figures and times are written on every screen.
 import locale
-import ../../share/figures { Range, written }
-import ../../src/questions { Sheet }
+import ../../share/figures { Figure, Range, written }
+import ../../share/scoring
+import ../../src/questions { Player, Sheet }
+import ./sheets
+
+pub fn name(player: Player) -> Text {
+  if player.is_you { "{player.name} (you)" } else { player.name }
+}
 
 pub fn range(range: Range, unit: Str) -> Text {
   "{written(range.low)} to {written(range.high)} {unit}"
@@ -9,6 +15,28 @@ pub fn range(range: Range, unit: Str) -> Text {
 
 pub fn turnout(sheet: Sheet) -> Text {
   "{sheet.entries.count(entry => entry.has_answered)} of {sheet.entries.size} answered"
+}
+
+// How a question that has closed went, for the reader if they're playing.
+pub fn verdict(sheet: Sheet) -> Text {
+  if sheet.entries.all(entry => not entry.has_answered) {
+    return "Nobody answered, so nobody pays."
+  }
+
+  entry = sheets.your_entry(sheet) else return "{turnout(sheet)}."
+  match (entry.answer, entry.cost, sheets.reading(sheet)) {
+    (some(answer), some(cost), some(reading)) =>
+      "{outcome(answer.range, reading, sheet.terms.unit)}, so you pay {written(cost)}."
+    (some(answer), _, _) => "You said {range(answer.range, sheet.terms.unit)}."
+    (none, some(cost), _) => "You skipped it, so you pay {written(cost)}, as the worst answer did."
+    (none, none, _) => "You skipped it, so you'll pay the same as the worst answer."
+  }
+}
+
+fn outcome(given: Range, reading: Figure, unit: Str) -> Text {
+  miss = scoring.miss(given, reading)
+  if miss == 0 { return "It was inside your range" }
+  "It was {written(miss)} {unit} {if reading > given.high { "above" } else { "below" }} your range"
 }
 
 // As in "Mar 1, 9:30 PM".
