@@ -14,6 +14,9 @@ fieldset[name=code] { display: contents }
 /* Forms */
 .field { display: grid; gap: 0.3rem; align-content: start }
 .field-row { display: grid; grid-auto-flow: column; grid-auto-columns: minmax(0, 1fr); gap: 1rem }
+fieldset.bare { min-width: 0; margin: 0; padding: 0; border: 0 }
+.hint { margin-top: -0.6rem }
+input.short { max-width: 15rem }
 .short-form { max-width: 28rem }
 .question-form { max-width: 44rem }
 .figures input { font-size: 1.5rem; font-weight: 600; height: auto; padding-block: 0.4rem }

@@ -1,7 +1,7 @@
 // Who may see and do what. Queries and mutations get their rows from these functions, and don't
 // test the user themselves. An export that's only for leads takes `Staff` in place of `User`.
 import calls
-import server/backend { Tx, User }
+import server/backend { Staff, Tx, User }
 import server/private_rows
 import ./roles { Role }
 import ./state { Forecast, Question, State }
@@ -58,14 +58,23 @@ pub fn question_to_answer(db: State, tx: Tx, number: Int) -> Question {
   }
 
   found = find_question(db, number)
-  if found.stage is not :open or tx.now >= found.deadline {
+  if not found.is_open_at(tx.now) {
     fail calls.invalid("The deadline has passed, so ranges can no longer change.")
   }
 
   found
 }
 
-// ## Judging
+// ## Leading
+
+pub fn question_to_revise(db: State, _lead: Staff, now: Moment, number: Int) -> Question {
+  found = find_question(db, number)
+  if not found.is_open_at(now) {
+    fail calls.invalid("This question has closed, so it can't be edited.")
+  }
+
+  found
+}
 
 // Someone who was a forecaster earlier in the season may have a range on the question.
 pub fn may_judge(db: State, user_id: Str, role: Int, number: Int) -> Bool {

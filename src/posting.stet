@@ -1,10 +1,16 @@
-// A lead posts questions.
-import calls
-import server/backend { Staff, Tx }
+// A lead posts questions, and edits those that are still open.
+import calls { Edit }
+import server/backend { Now, Staff, Tx }
 import ../share/terms { Terms }
+import ./access
 import ./state { Question, State }
 
 pub data Posting { terms: Terms, deadline: Moment }
+
+pub data Revisable { posting: Posting, is_answered: Bool }
+
+// The screen for posting awaits this, so that only a lead is shown its form.
+export query check_lead(_: Staff) -> Bool { true }
 
 // Returns the new question's number.
 export mutation post(_: Staff, edit db: State, edit tx: Tx, posting: Posting) -> Int {
@@ -13,6 +19,44 @@ export mutation post(_: Staff, edit db: State, edit tx: Tx, posting: Posting) ->
   Posting { terms, deadline } = posting
   db.questions.insert(number, Question { season: db.season, terms, deadline })
   number
+}
+
+export query to_revise(staff: Staff, db: State, now: Now, number: Int) -> Revisable {
+  Question { terms, deadline, .. } = access.question_to_revise(db, staff, now, number)
+  Revisable { posting: Posting { terms, deadline }, is_answered: db.is_answered(number) }
+}
+
+export mutation revise(
+  staff: Staff,
+  edit db: State,
+  edit tx: Tx,
+  number: Int,
+  change: Edit<Posting>,
+) -> Posting {
+  question = access.question_to_revise(db, staff, tx.now, number)
+  revised = change.over(Posting { terms: question.terms, deadline: question.deadline })
+  check_deadline(revised.deadline, tx.now)
+  if db.is_answered(number) { check_only_postponed(question, revised) }
+  db.questions.put(number, Question {
+    ..question,
+    terms: revised.terms,
+    deadline: revised.deadline,
+  })
+
+  revised
+}
+
+fn check_only_postponed(question: Question, revised: Posting) {
+  if revised.terms != question.terms {
+    fail calls.invalid("Someone has answered, so only the deadline can change.")
+  }
+
+  if revised.deadline < question.deadline {
+    fail calls.invalid(
+      "Someone has answered, so the deadline can only be later.",
+      field: "deadline",
+    )
+  }
 }
 
 fn check_deadline(deadline: Moment, now: Moment) {

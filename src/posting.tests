@@ -1,6 +1,7 @@
 import test_tabs { css, open_blank_tab }
-import server/scenarios { TestClient, anonymous, kill, start }
+import server/scenarios { TestClient, anonymous, becomes_true, kill, start, wait }
 import ./account { joined, sign_in_by_form, signed_in }
+import ./forecasts { answer, first_range, ranges_seen }
 import ./main { play }
 import ./questions
 
@@ -33,6 +34,44 @@ test "a question is posted once, even if it's sent again after a restart" with s
   })
 }
 
+fn revise_to(lead: TestClient, terms: Terms, closes_in: Duration) {
+  saved = lead.send(Server.posting.to_revise(1)).posting
+  revised = Posting { terms, deadline: Clock.now() + closes_in }
+  _ = lead.send(Server.posting.revise(1, Edit.of(saved, revised)))
+}
+
+test "a range that was meant for other terms is refused" with scenarios {
+  play(() => {
+    (lead, ann) = (signed_in("admin"), joined("ann"))
+    number = post_gust(lead)
+    revise_to(lead, Terms { ..gust_terms, unit: "km/h" }, 30m)
+    expect ann.send(first_range(number, 30, 40)) fails e and e.message.contains("has edited this")
+  })
+}
+
+test "once it's answered, a question can only be postponed, and only while it's open"
+    with scenarios {
+  play(() => {
+    (lead, ann) = (signed_in("admin"), joined("ann"))
+    answer(ann, post_gust(lead), 30, 40)
+    expect revise_to(lead, Terms { ..gust_terms, multiple: 20 }, 2h) fails e
+      and e.message == "Someone has answered, so only the deadline can change."
+    expect revise_to(lead, gust_terms, 30m) fails e and e.message.contains("can only be later")
+    expect revise_to(ann, gust_terms, 2h) fails e and e.kind is :forbidden
+
+    revise_to(lead, gust_terms, 2h)
+    saved = lead.send(Server.posting.to_revise(1)).posting
+    wait(90m)
+    expect ranges_seen(lead, 1) == ["hidden"]
+    wait(31m)
+    reopened = Posting { ..saved, deadline: Clock.now() + 1h }
+    expect lead.send(Server.posting.revise(1, Edit.of(saved, reopened))) fails e
+      and e.message == "This question has closed, so it can't be edited."
+  })
+}
+
+// ## Through the page
+
 test "a lead is told of each mistake in the form, and then posts" with scenarios, test_tabs {
   play(() => {
     tab = open_blank_tab()
@@ -44,7 +83,7 @@ test "a lead is told of each mistake in the form, and then posts" with scenarios
     tab.type("Unit", "kt")
     tab.type("Lowest figure", "150")
     tab.type("Highest figure", "120")
-    tab.type(css("[type=datetime-local]"), "2027-03-01T18:00")
+    tab.type("Deadline", "2027-03-01T18:00")
     tab.click("Post")
     expect tab.has_text(css("form"), "The lowest figure has to be below the highest.")
 
@@ -53,13 +92,45 @@ test "a lead is told of each mistake in the form, and then posts" with scenarios
     tab.click("Post")
     expect tab.is_visible("That time has already passed.")
 
-    tab.type(css("[type=datetime-local]"), "2072-03-01T21:30")
+    tab.type("Deadline", "2072-03-01T21:30")
     tab.click("Post")
     expect tab.is_visible("That's over a year away. Check the date.")
 
-    tab.type(css("[type=datetime-local]"), "2027-03-01T21:30")
+    tab.type("Deadline", "2027-03-01T21:30")
     tab.click("Post")
     expect tab.has_text(css("main"), "Strongest gust")
     expect tab.has_text(css("main"), "Mar 1, 9:30 PM (12:00 UTC)")
+  })
+}
+
+test "a lead posts from a template in two clicks, and then edits it" with scenarios, test_tabs {
+  play(() => {
+    tab = signed_in("admin").open_tab("/post")
+    tab.click("Pressure")
+    tab.click("Post")
+    expect tab.texts(css(".facts dd"))
+      == ["Mar 2, 12:00 AM (00:00 UTC)", "Width + 10 × miss", "960 to 1,040 hPa"]
+
+    tab.click("Edit")
+    tab.type("Multiple for a miss", "4")
+    expect tab.is_visible("This rewards ranges that hold the reading 50% of the time.")
+    tab.click("Save")
+    expect tab.is_visible("Width + 4 × miss")
+    expect joined("ann").open_tab("/post").count(css("form")) == 0
+  })
+}
+
+test "a lead who is editing when the first answer comes can still postpone"
+    with scenarios, test_tabs {
+  play(() => {
+    (lead, ann) = (signed_in("admin"), joined("ann"))
+    tab = lead.open_tab("/questions/{post_gust(lead)}/edit")
+    tab.type("Unit", "km/h")
+    answer(ann, 1, 30, 40)
+    expect becomes_true(5s, () => tab.is_disabled("Unit"))
+    tab.type("Deadline", "2027-03-01T15:00")
+    tab.click("Save")
+    expect tab.texts(css(".facts dd"))
+      == ["Mar 1, 3:00 PM (15:00 UTC)", "Width + 10 × miss", "0 to 120 kt"]
   })
 }

@@ -41,6 +41,17 @@ pub fn posted_in_time(before: State, after: State, tx: Tx) -> Bool {
   )
 }
 
+pub fn terms_hold(before: State, after: State, tx: Tx) -> Bool {
+  after.questions.all_changes(before.questions, (number, old_question, new_question) => {
+    (some(was), some(question)) = (old_question, new_question) else return true
+    if question.terms == was.terms and question.deadline == was.deadline { return true }
+    is_postponed = question.terms == was.terms and question.deadline > was.deadline
+    was.stage is :open
+      and tx.now < was.deadline
+      and (is_postponed or before.forecasts.count_under(number) == 0)
+  })
+}
+
 pub fn stages_are_in_order(before: State, after: State, tx: Tx) -> Bool {
   after.questions.all_changes(before.questions, (_, old_question, new_question) => {
     question = new_question else return false

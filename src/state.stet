@@ -25,6 +25,9 @@ pub data Question {
   readings: List<Reading> = [],  // The first that was recorded, and then each correction.
 }
 
+// Its stage may lag a moment behind the clock.
+pub fn Question.is_open_at(self, now: Moment) -> Bool { @stage is :open and now < @deadline }
+
 pub data QuestionIndexes { season: store.Index<Int>, closes: store.Due }
 
 pub QuestionIndexes is store.Indexes<Int, Question> {
@@ -50,6 +53,8 @@ pub type State {
 }
 
 pub State is store.Tables
+
+pub fn State.is_answered(self, number: Int) -> Bool { @forecasts.count_under(number) > 0 }
 
 // Whether they have a range on any question of the current season.
 pub fn State.has_played(self, user_id: Str) -> Bool {
@@ -88,6 +93,10 @@ pub State is saved_state.Stored {
     posting = rules.posted_in_time(before, after, tx)
     kept_posting = tx.keeps_rule("only a lead posts, and never after the deadline", posting)
     proved require kept_posting
+
+    terms = rules.terms_hold(before, after, tx)
+    kept_terms = tx.keeps_rule("once it's answered, a question can only be postponed", terms)
+    proved require kept_terms
 
     stages = rules.stages_are_in_order(before, after, tx)
     kept_stages = tx.keeps_rule("a question never closes early, reopens or disappears", stages)

@@ -108,3 +108,15 @@ test "every reading stays on show, with who recorded it" {
   expect is_allowed("max", noon, db => db.questions.put(3, corrected))
   expect not is_allowed("lee", noon, db => db.questions.put(3, corrected))
 }
+
+test "once it's answered, a question can only be postponed" {
+  postponed = Question { ..gust, deadline: noon + 1h }
+  expect is_allowed("lee", morning, db => db.questions.put(1, postponed))
+  expect not is_allowed("lee", noon, db => db.questions.put(1, postponed))
+
+  hurried = Question { ..gust, deadline: noon - 1h }
+  expect not is_allowed("lee", morning, db => db.questions.put(1, hurried))
+
+  harsher = Question { ..postponed, terms: Terms { ..gust.terms, multiple: 20 } }
+  expect not is_allowed("lee", morning, db => db.questions.put(1, harsher))
+}

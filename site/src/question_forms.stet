@@ -1,11 +1,36 @@
-// The screen where a lead posts a question.
+// The screens where a lead posts a question, and edits one.
 import editing { Draft }
+import locale
 import router
+import time
+import ../../share/figures { Figure, Multiple }
+import ../../share/scoring
+import ../../share/terms { Terms }
 import ../../src/posting { Posting }
 import ./layout { Field, Shell }
+import ./range_picker { enter_figure }
+
+table Template | label: Str    | title: Str                                        | unit: Str | lowest: Figure | highest: Figure {
+  gust         | "Gust"        | "Tomorrow's strongest gust at the airport"        | "kt"      | 0              | 120
+  rain         | "Rainfall"    | "Tomorrow's rainfall at the airport"              | "mm"      | 0              | 300
+  pressure     | "Pressure"    | "Tomorrow's lowest pressure at the airport"       | "hPa"     | 960            | 1040
+  heat         | "Temperature" | "Tomorrow's highest temperature at the airport"   | "°C"      | 15             | 45
+  waves        | "Waves"       | "Tomorrow's highest significant wave at the buoy" | "m"       | 0              | 12
+}
 
 view PostScreen() at "/post" in Shell {
-  var draft = Draft<Posting>.blank()
+  live _is_lead = await Server.posting.check_lead()
+  var midnight = next_midnight(Clock.now())
+  var draft = Draft<Posting>.blank().preset((edit new) => {
+    if @midnight is some(deadline) { new.deadline.set(deadline) }
+  })
+
+  fn fill_in(template: Template) {
+    @draft.terms.title.set(template.title)
+    @draft.terms.unit.set(template.unit)
+    enter_figure(edit @draft.terms.lowest, template.lowest)
+    enter_figure(edit @draft.terms.highest, template.highest)
+  }
 
   <title>"Post a question"</title>
   <h1>"Post a question"</h1>
@@ -19,40 +44,100 @@ view PostScreen() at "/post" in Shell {
       router.push("/questions/{number}")
     }
   >
-    <TermsFields posting={edit @draft}/>
-    <DeadlineField posting={edit @draft}/>
+    <div class="row" role="group" aria-label="Start from">
+      <span class="muted">"Start from"</span>
+      for template in Template.all {
+        <button type="button" class="small" on.click={fill_in(template)}>{template.label}</button>
+      }
+    </div>
+    <TermsFields terms={edit @draft.terms}/>
+    <DeadlineField deadline={edit @draft.deadline}/>
     <footer><button class="primary">"Post"</button></footer>
   </form>
 }
 
-view TermsFields(edit posting: Draft<Posting>) {
-  <Field
-    label="Question"
-    value={edit @posting.terms.title}
-    placeholder="Tomorrow's strongest gust at the airport"
-    required
-  />
-  <label>
-    "How it will be measured"
-    <textarea
-      value={edit @posting.terms.detail}
-      placeholder="Optional, such as the station, the period and the instrument"
-    ></textarea>
-  </label>
-  <div class="field-row">
-    <Field label="Unit" value={edit @posting.terms.unit} required/>
-    <Field label="Lowest figure" value={edit @posting.terms.lowest} required/>
-    <Field label="Highest figure" value={edit @posting.terms.highest} required/>
-  </div>
-  <Field label="Multiple for a miss" type="number" value={edit @posting.terms.multiple} required/>
+fn next_midnight(now: Moment) -> Moment? {
+  tomorrow = try (try locale.local_date(now)).plus_days(1)
+  locale.moment_at(tomorrow, try time.TimeOfDay.read("00:00"))
 }
 
-view DeadlineField(edit posting: Draft<Posting>) {
+view EditScreen(number: Int) at "/questions/{number}/edit" in Shell {
+  live saved = await Server.posting.to_revise(number)
+  var draft = Draft.of(@saved.posting)
+
+  // If the first answer comes in meanwhile, what was typed could never be saved.
+  task put_back_fixed_terms {
+    run while @saved.is_answered
+
+    @draft.terms.set(@saved.posting.terms)
+  }
+
+  <title>"Edit question {number}"</title>
+  <h1>"Edit question {number}"</h1>
+  <form
+    class="card question-form"
+    edits={edit @draft}
+    key={number}
+    on.submit={
+      await Server.posting.revise(number, form)
+      router.push("/questions/{number}")
+    }
+  >
+    if @saved.is_answered {
+      <p class="alert">
+        "Someone has answered, so all that you can do is make the deadline later."
+      </p>
+    }
+    <TermsFields terms={edit @draft.terms} disabled={@saved.is_answered}/>
+    <DeadlineField deadline={edit @draft.deadline}/>
+    <footer>
+      <button class="primary">"Save"</button>
+      <button type="button" on.click={router.push("/questions/{number}")}>"Cancel"</button>
+    </footer>
+  </form>
+}
+
+view TermsFields(edit terms: Draft<Terms>, ...fieldset) {
+  <fieldset class="bare stack" ...>
+    <Field label="Question" value={edit @terms.title} required/>
+    <label>
+      "How it will be measured"
+      <textarea
+        value={edit @terms.detail}
+        placeholder="Optional, such as the station, the period and the instrument"
+      ></textarea>
+    </label>
+    <div class="field-row">
+      <Field label="Unit" value={edit @terms.unit} required/>
+      <Field label="Lowest figure" value={edit @terms.lowest} required/>
+      <Field label="Highest figure" value={edit @terms.highest} required/>
+    </div>
+    <small class="muted hint">
+      "Every range has to fit between those figures, so leave room for a surprise."
+    </small>
+    <Field
+      label="Multiple for a miss"
+      class="short"
+      type="number"
+      value={edit @terms.multiple}
+      hint={multiple_hint(@terms.multiple.value())}
+      required
+    />
+  </fieldset>
+}
+
+fn multiple_hint(multiple: Multiple?) -> Text {
+  chosen = multiple else return "A miss costs this many times its distance."
+  "This rewards ranges that hold the reading {scoring.best_hit_rate(chosen).to_fixed(0)}% of the time."
+}
+
+view DeadlineField(edit deadline: Draft<Moment>) {
   <Field
     label="Deadline"
+    class="short"
     hint="In this device's time zone. Everyone's ranges are hidden until then."
     type="datetime-local"
-    value={edit @posting.deadline}
+    value={edit @deadline}
     required
   />
 }

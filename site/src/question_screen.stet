@@ -19,6 +19,9 @@ view QuestionScreen(number: Int) at "/questions/{number}" in Shell {
       <h1>{@sheet.terms.title}</h1>
       if not @sheet.terms.detail.is_blank() { <p class="remark">{@sheet.terms.detail}</p> }
     </hgroup>
+    if @sheet.may_judge and @sheet.stage is :open {
+      <a class="button" href="/questions/{number}/edit"><Icon name={icons.pencil}/>"Edit"</a>
+    }
   </header>
   <Facts sheet={@sheet}/>
   if @sheet.stage is :open {
