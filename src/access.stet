@@ -25,6 +25,10 @@ pub fn players(db: State, _user: User, season: Int) -> List<Text> {
   db.players.all().under(season).keys().map(((_, user_id)) => user_id)
 }
 
+fn check_not_called_off(found: Question) {
+  if found.stage is :called_off(_) { fail calls.invalid("This question has been called off.") }
+}
+
 // Everyone may know who has answered a question, though not what.
 pub fn has_answered(db: State, _user: User, number: Int, owner_id: Str) -> Bool {
   db.forecasts.has((number, Text(owner_id)))
@@ -32,10 +36,14 @@ pub fn has_answered(db: State, _user: User, number: Int, owner_id: Str) -> Bool 
 
 // Returns none if they have no forecast, or if `user` may not see it.
 pub fn forecast(db: State, user: User, number: Int, owner_id: Str) -> Forecast? {
-  claim if db.questions.row(number)?.stage == :open and owner_id != user.id { result is none }
+  claim if result is not none and owner_id != user.id {
+    db.questions.row(number) is some(asked) and asked.stage is :closed | :scored(_)
+  }
 
   question = try db.questions.get(number)
-  if owner_id != user.id and question.stage is :open { return none }
+
+  // A question that's called off may be asked again, so its ranges stay hidden too.
+  if owner_id != user.id and question.stage is :open | :called_off(_) { return none }
   stored = try db.forecasts.get((number, Text(owner_id)))
   copy try stored.read(private_rows.read_as(owner_id))
 }
@@ -58,6 +66,7 @@ pub fn question_to_answer(db: State, tx: Tx, number: Int) -> Question {
   }
 
   found = find_question(db, number)
+  check_not_called_off(found)
   if not found.is_open_at(tx.now) {
     fail calls.invalid("The deadline has passed, so ranges can no longer change.")
   }
@@ -69,6 +78,7 @@ pub fn question_to_answer(db: State, tx: Tx, number: Int) -> Question {
 
 pub fn question_to_revise(db: State, _lead: Staff, now: Moment, number: Int) -> Question {
   found = find_question(db, number)
+  check_not_called_off(found)
   if not found.is_open_at(now) {
     fail calls.invalid("This question has closed, so it can't be edited.")
   }
@@ -76,15 +86,24 @@ pub fn question_to_revise(db: State, _lead: Staff, now: Moment, number: Int) -> 
   found
 }
 
-// Someone who was a forecaster earlier in the season may have a range on the question.
-pub fn may_judge(db: State, user_id: Str, role: Int, number: Int) -> Bool {
-  role >= Role.lead.rank() and not db.forecasts.has((number, Text(user_id)))
+// The page asks this too, so that it offers only what the server would allow.
+pub fn may_judge(db: State, user: User, number: Int) -> Bool {
+  check_judge(db, user.id, user.role, number) catch _ { return false }
+  true
 }
 
 pub fn question_to_judge(db: State, tx: Tx, number: Int) -> Question {
-  if not may_judge(db, tx.user_id, tx.role, number) {
+  check_judge(db, tx.user_id, tx.role, number)
+  find_question(db, number)
+}
+
+fn check_judge(db: State, user_id: Str, role: Int, number: Int) {
+  roles.check_at_least(role, :lead)
+  found = find_question(db, number)
+  check_not_called_off(found)
+
+  // They may have been a forecaster earlier in the season.
+  if db.forecasts.has((number, Text(user_id))) {
     fail calls.forbidden("You answered this question, so another lead has to decide it.")
   }
-
-  find_question(db, number)
 }

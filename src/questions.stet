@@ -67,7 +67,7 @@ fn sheet_for(db: State, user: User, number: Int, question: Question, players: [P
       at: reading.at,
     }),
     may_answer: access.may_answer(user.role),
-    may_judge: access.may_judge(db, user.id, user.role, number),
+    may_judge: access.may_judge(db, user, number),
   }
 }
 

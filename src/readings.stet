@@ -1,9 +1,9 @@
-// A lead records what really happened.
+// A lead records what really happened, or calls the question off.
 import calls { Seen }
 import server/backend { Staff, Tx }
 import ../share/figures { Figure }
 import ./access
-import ./state { Reading, Stage, State }
+import ./state { Reading, Reason, Stage, State }
 
 // Records the reading, or corrects it. `seen` keeps two leads from overwriting each other unawares.
 export mutation record(
@@ -23,5 +23,20 @@ export mutation record(
   if question.stage == :scored(reading) { return }
   question.stage = :scored(reading)
   question.readings.push(Reading { value: reading, lead_id: tx.user_id, at: tx.now })
+  db.questions.put(number, question)
+}
+
+// For a question that was badly put, or whose instrument failed.
+export mutation call_off(
+  _: Staff,
+  edit db: State,
+  edit tx: Tx,
+  number: Int,
+  seen: Seen<Stage>,
+  reason: Reason,
+) {
+  var question = access.question_to_judge(db, tx, number)
+  seen.check_unchanged(question.stage)
+  question.stage = :called_off(reason)
   db.questions.put(number, question)
 }

@@ -3,7 +3,7 @@ import test_tabs { BrowserTab, css }
 import server/scenarios { TestClient, becomes_true, wait }
 import ../share/figures { Amount }
 import ./account { joined, signed_in }
-import ./forecasts { answer }
+import ./forecasts { answer, ranges_seen }
 import ./main { play }
 import ./people { invited }
 import ./posting { post_gust }
@@ -13,6 +13,11 @@ import ./questions
 pub fn score(lead: TestClient, number: Int, reading: Figure) {
   stage = lead.send(Server.questions.one(number)).stage
   lead.send(Server.readings.record(number, Seen.of(stage), reading))
+}
+
+pub fn scrap(lead: TestClient, number: Int) {
+  stage = lead.send(Server.questions.one(number)).stage
+  lead.send(Server.readings.call_off(number, Seen.of(stage), "The mast blew down"))
 }
 
 fn costs(viewer: TestClient, number: Int) -> List<Amount> {
@@ -76,6 +81,20 @@ test "of two leads who record at once, one is told of the other's reading" with 
       expect replies.count(reply => reply.contains("Another reading has just been recorded")) == 1
       expect leads[0].send(Server.questions.one(number)).readings.size == 1
     })
+  })
+}
+
+test "a question that's called off shows no ranges, and takes nothing more" with scenarios {
+  play(() => {
+    (lead, ann) = (signed_in("admin"), joined("ann"))
+    number = post_gust(lead)
+    answer(ann, number, 30, 40)
+    expect scrap(ann, number) fails e and e.kind is :forbidden
+    scrap(lead, number)
+    expect answer(ann, number, 1, 2) fails e and e.message == "This question has been called off."
+    wait(61m)
+    expect score(lead, number, 35) fails e and e.message == "This question has been called off."
+    expect ranges_seen(lead, number) == ["hidden"] and costs(ann, number).is_empty()
   })
 }
 
@@ -157,5 +176,20 @@ test "each player is told what they pay, and sees a correction" with scenarios, 
       "Corrected to 42 kt by Admin, Mar 1, 10:01 AM",
     ]
     expect tabs[0].count(css(".reading-log button")) == 0
+  })
+}
+
+test "a lead calls off a scored question, and everyone is told why" with scenarios, test_tabs {
+  play(() => {
+    (lead, players) = three_answers()
+    wait(61m)
+    score(lead, 1, 42)
+    (office, desk) = (lead.open_tab("/questions/1"), players[0].open_tab("/questions/1"))
+    expect not desk.is_visible("Call off")
+    office.click("Call off")
+    office.type("Reason", "The anemometer was faulty")
+    office.click("Call it off")
+    expect becomes_true(5s, () => desk.is_visible("The anemometer was faulty"))
+    expect office.count(css("dialog")) == 0 and costs(lead, 1).is_empty()
   })
 }

@@ -13,7 +13,10 @@ import ./rules
 pub type UserName = Text
   where not it.is_blank() and it.char_count() <= 100, "Enter a name of up to 100 characters."
 
-pub type Stage = open | closed | scored(Figure)
+pub type Reason = Text
+  where not it.is_blank() and it.char_count() <= 200, "Give a reason of up to 200 characters."
+
+pub type Stage = open | closed | scored(Figure) | called_off(Reason)
 
 pub data Reading { value: Figure, lead_id: Text, at: Moment }
 

@@ -19,8 +19,8 @@ fn scored_by(lead_id: Str, value: Figure) -> Question {
 }
 
 // Returns whether the rules let `user_id` make this edit. Question 1 is open until noon, 2 has
-// closed and 3 is scored. Ann and Cy are playing, and Cy has answered the first two. Lee and Max
-// are leads, and Max answered question 2 before becoming one.
+// closed, 3 is scored and 4 is called off. Ann and Cy are playing, and Cy has answered the first
+// two. Lee and Max are leads, and Max answered question 2 before becoming one.
 fn is_allowed(user_id: Str, now: Moment, make_edit: fn(edit State)) -> Bool {
   role: Role = if user_id is "lee" | "max" { :lead } else { :forecaster }
   var before = State {}
@@ -29,6 +29,7 @@ fn is_allowed(user_id: Str, now: Moment, make_edit: fn(edit State)) -> Bool {
   before.questions.put(1, gust)
   before.questions.put(2, Question { ..gust, stage: :closed })
   before.questions.put(3, scored_by("lee", 35))
+  before.questions.put(4, Question { ..gust, stage: :called_off("A typo") })
   force_range(edit before, 2, "max", 30, 40)
   for number in 1..=2 { force_range(edit before, number, "cy", 30, 40) }
   var after = copy before, tx = saved_state.fake_tx(user_id, now, role.rank())
@@ -99,6 +100,13 @@ test "only a lead who didn't answer a question decides it, and only once it has 
   expect not is_allowed("lee", noon, db => db.questions.put(1, scored_by("lee", 35)))
   who = each("ann", "max")
   expect not is_allowed(who, noon, db => db.questions.put(2, scored_by(who, 35)))
+}
+
+test "only a lead who didn't answer a question calls it off, and that's final" {
+  called_off = Question { ..gust, stage: :called_off("No data") }
+  expect is_allowed("lee", morning, db => db.questions.put(each(1, 2), called_off))
+  expect not is_allowed(each("ann", "max"), morning, db => db.questions.put(2, called_off))
+  expect not is_allowed("lee", noon, db => db.questions.put(4, scored_by("lee", 35)))
 }
 
 test "every reading stays on show, with who recorded it" {

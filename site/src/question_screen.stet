@@ -5,6 +5,7 @@ import widgets/relative_time { RelativeTime }
 import ../../share/figures { written }
 import ../../src/questions { Sheet }
 import ./answer_form { AnswerForm }
+import ./call_off { CallOffButton }
 import ./layout { Shell }
 import ./reveal { Reveal }
 import ./wording
@@ -19,18 +20,25 @@ view QuestionScreen(number: Int) at "/questions/{number}" in Shell {
       <h1>{@sheet.terms.title}</h1>
       if not @sheet.terms.detail.is_blank() { <p class="remark">{@sheet.terms.detail}</p> }
     </hgroup>
-    if @sheet.may_judge and @sheet.stage is :open {
-      <a class="button" href="/questions/{number}/edit"><Icon name={icons.pencil}/>"Edit"</a>
+    if @sheet.may_judge {
+      <CallOffButton sheet={@sheet}/>
+      if @sheet.stage is :open {
+        <a class="button" href="/questions/{number}/edit"><Icon name={icons.pencil}/>"Edit"</a>
+      }
     }
   </header>
   <Facts sheet={@sheet}/>
-  if @sheet.stage is :open {
-    <div class="with-aside">
+  match @sheet.stage {
+    :open => <div class="with-aside">
       if @sheet.may_answer { <AnswerForm sheet={@sheet}/> } else { <SealedNotice/> }
       <WhoHasAnswered sheet={@sheet}/>
     </div>
-  } else {
-    <Reveal sheet={@sheet}/>
+    :closed | :scored(_) => <Reveal sheet={@sheet}/>
+    :called_off(reason) => <div class="card empty">
+      <Icon name={icons.ban}/>
+      <h2>"Called off, so nobody pays"</h2>
+      <p class="remark">{reason}</p>
+    </div>
   }
 }
 

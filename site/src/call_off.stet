@@ -1,0 +1,26 @@
+// The button with which a lead calls a question off.
+import calls
+import widgets/dialog
+import ../../src/questions { Sheet }
+import ../../src/readings
+import ./layout { Field }
+
+pub view CallOffButton(sheet: Sheet) {
+  live decision = calls.deciding_on(sheet.stage)
+  var is_asking = false
+
+  <button class="ghost" on.click={@is_asking = true}>"Call off"</button>
+  if @is_asking {
+    <dialog.Dialog aria-label="Call off this question?" on.close={@is_asking = false}>
+      <form on.submit={await Server.readings.call_off(sheet.number, @decision.seen, form)}>
+        <h2>"Call off this question?"</h2>
+        <p>"Nobody will pay for it, and it can't be brought back."</p>
+        <Field label="Reason" name="reason" hint="Everyone will see this." autofocus required/>
+        <footer>
+          <button type="button" on.click={@is_asking = false}>"Keep it"</button>
+          <button class="danger">"Call it off"</button>
+        </footer>
+      </form>
+    </dialog.Dialog>
+  }
+}
