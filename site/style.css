@@ -23,6 +23,9 @@ input.short { max-width: 15rem }
 
 /* Layout and text */
 .with-aside { display: grid; grid-template-columns: minmax(0, 1fr) 19rem; gap: 1.5rem; align-items: start }
+.aside-first > aside { order: 1 }
+.shortcuts-list { display: grid; gap: 0.6rem; list-style: none; margin: 0; padding: 0 }
+.shortcuts-list button { text-align: start; white-space: normal }
 .eyebrow { font-size: 0.75rem; font-weight: 600; letter-spacing: 0.06em; text-transform: uppercase; color: var(--primary-text) }
 .remark { white-space: pre-line; overflow-wrap: anywhere }
 .facts { display: flex; flex-wrap: wrap; gap: 0.75rem 2.5rem }
@@ -32,6 +35,7 @@ input.short { max-width: 15rem }
 
 @media (width < 56rem) {
   .with-aside { grid-template-columns: minmax(0, 1fr) }
+  .aside-first > aside { order: 0 }
 }
 
 /* Charts. Blue is always width, and orange is always a miss. */

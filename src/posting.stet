@@ -9,8 +9,16 @@ pub data Posting { terms: Terms, deadline: Moment }
 
 pub data Revisable { posting: Posting, is_answered: Bool }
 
-// The screen for posting awaits this, so that only a lead is shown its form.
-export query check_lead(_: Staff) -> Bool { true }
+// The terms of the last few different questions, newest first, for asking one again.
+export query recent_terms(_: Staff, db: State) -> List<Terms> {
+  var recent = List<Terms>()
+  for question in db.questions.all().reversed().limit(50).values() {
+    if recent.all(terms => terms.title != question.terms.title) { recent.push(question.terms) }
+  }
+
+  recent.truncate(6)
+  recent
+}
 
 // Returns the new question's number.
 export mutation post(_: Staff, edit db: State, edit tx: Tx, posting: Posting) -> Int {

@@ -106,7 +106,7 @@ test "a lead is told of each mistake in the form, and then posts" with scenarios
 test "a lead posts from a template in two clicks, and then edits it" with scenarios, test_tabs {
   play(() => {
     tab = signed_in("admin").open_tab("/post")
-    tab.click("Pressure")
+    tab.click("Tomorrow's lowest pressure")
     tab.click("Post")
     expect tab.texts(css(".facts dd"))
       == ["Mar 2, 12:00 AM (00:00 UTC)", "Width + 10 × miss", "960 to 1,040 hPa"]
@@ -117,6 +117,25 @@ test "a lead posts from a template in two clicks, and then edits it" with scenar
     tab.click("Save")
     expect tab.is_visible("Width + 4 × miss")
     expect joined("ann").open_tab("/post").count(css("form")) == 0
+  })
+}
+
+test "a lead asks a recent question again, on its latest terms" with scenarios, test_tabs {
+  play(() => {
+    lead = signed_in("admin")
+    _ = post_gust(lead)
+    for terms in [
+      Terms { ..gust_terms, multiple: 20 },
+      Terms { ..gust_terms, title: "Mean wind" },
+    ] {
+      _ = lead.send(Server.posting.post(Posting { terms, deadline: Clock.now() + 1h }))
+    }
+
+    tab = lead.open_tab("/post")
+    expect tab.texts(css("[aria-label='Ask again'] li")) == ["Mean wind", "Strongest gust"]
+    tab.click("Strongest gust")
+    tab.click("Post")
+    expect tab.is_visible("Question 4") and tab.is_visible("Width + 20 × miss")
   })
 }
 

@@ -3,57 +3,70 @@ import editing { Draft }
 import locale
 import router
 import time
-import ../../share/figures { Figure, Multiple }
+import ../../share/figures { Multiple }
 import ../../share/scoring
 import ../../share/terms { Terms }
 import ../../src/posting { Posting }
 import ./layout { Field, Shell }
 import ./range_picker { enter_figure }
 
-table Template | label: Str    | title: Str                                        | unit: Str | lowest: Figure | highest: Figure {
-  gust         | "Gust"        | "Tomorrow's strongest gust at the airport"        | "kt"      | 0              | 120
-  rain         | "Rainfall"    | "Tomorrow's rainfall at the airport"              | "mm"      | 0              | 300
-  pressure     | "Pressure"    | "Tomorrow's lowest pressure at the airport"       | "hPa"     | 960            | 1040
-  heat         | "Temperature" | "Tomorrow's highest temperature at the airport"   | "°C"      | 15             | 45
-  waves        | "Waves"       | "Tomorrow's highest significant wave at the buoy" | "m"       | 0              | 12
-}
+const templates: List<Terms> = [
+  Terms { title: "Tomorrow's strongest gust at the airport", unit: "kt", lowest: 0, highest: 120 },
+  Terms { title: "Tomorrow's rainfall at the airport", unit: "mm", lowest: 0, highest: 300 },
+  Terms { title: "Tomorrow's lowest pressure", unit: "hPa", lowest: 960, highest: 1040 },
+  Terms { title: "Tomorrow's highest temperature", unit: "°C", lowest: 15, highest: 45 },
+  Terms { title: "Tomorrow's wave height at the buoy", unit: "m", lowest: 0, highest: 12 },
+]
 
 view PostScreen() at "/post" in Shell {
-  live _is_lead = await Server.posting.check_lead()
+  live recent = await Server.posting.recent_terms()
   var midnight = next_midnight(Clock.now())
   var draft = Draft<Posting>.blank().preset((edit new) => {
     if @midnight is some(deadline) { new.deadline.set(deadline) }
   })
 
-  fn fill_in(template: Template) {
-    @draft.terms.title.set(template.title)
-    @draft.terms.unit.set(template.unit)
-    enter_figure(edit @draft.terms.lowest, template.lowest)
-    enter_figure(edit @draft.terms.highest, template.highest)
+  fn fill_in(terms: Terms) {
+    @draft.terms.set(terms)
+    enter_figure(edit @draft.terms.lowest, terms.lowest)
+    enter_figure(edit @draft.terms.highest, terms.highest)
   }
 
   <title>"Post a question"</title>
   <h1>"Post a question"</h1>
-  <form
-    class="card question-form"
-    edits={edit @draft}
-    key={1}
-    on.submit={
-      number = await Server.posting.post(form)
-      form.reset()
-      router.push("/questions/{number}")
-    }
-  >
-    <div class="row" role="group" aria-label="Start from">
-      <span class="muted">"Start from"</span>
-      for template in Template.all {
-        <button type="button" class="small" on.click={fill_in(template)}>{template.label}</button>
+  <div class="with-aside aside-first">
+    <aside class="card stack" aria-label="Shortcuts">
+      if not @recent.is_empty() {
+        <Shortcuts heading="Ask again" choices={@recent} on.pick={fill_in(value)}/>
       }
-    </div>
-    <TermsFields terms={edit @draft.terms}/>
-    <DeadlineField deadline={edit @draft.deadline}/>
-    <footer><button class="primary">"Post"</button></footer>
-  </form>
+      unused = templates.filter(template => @recent.all(terms => terms.title != template.title))
+      if not unused.is_empty() {
+        <Shortcuts heading="Start from a template" choices={unused} on.pick={fill_in(value)}/>
+      }
+    </aside>
+    <form
+      class="card"
+      edits={edit @draft}
+      key={1}
+      on.submit={
+        number = await Server.posting.post(form)
+        form.reset()
+        router.push("/questions/{number}")
+      }
+    >
+      <TermsFields terms={edit @draft.terms}/>
+      <DeadlineField deadline={edit @draft.deadline}/>
+      <footer><button class="primary">"Post"</button></footer>
+    </form>
+  </div>
+}
+
+view Shortcuts(heading: Str, choices: List<Terms>, on.pick: Terms) {
+  <h2>{heading}</h2>
+  <ul class="shortcuts-list" aria-label={heading}>
+    for terms in choices key terms.title {
+      <li><button class="link" on.click={on.pick(terms)}>{terms.title}</button></li>
+    }
+  </ul>
 }
 
 fn next_midnight(now: Moment) -> Moment? {
