@@ -35,14 +35,24 @@ export query one(user: User, db: State, number: Int) -> Sheet {
 
 // The nearest deadline comes first.
 export query list(user: User, db: State) -> List<Sheet> {
-  players = players_in(db, user, db.season)
-  access.questions(db, user, db.season)
-    .map(((number, question)) => sheet_for(db, user, number, question, players))
-    .sorted_by(sheet => sheet.deadline)
+  sheets_in(db, user, db.season).sorted_by(sheet => sheet.deadline)
+}
+
+pub fn sheets_in(db: State, user: User, season: Int) -> List<Sheet> {
+  players = players_in(db, user, season)
+  access.questions(db, user, season)
+    .map(((number, question)) => { sheet_for(db, user, number, question, players) })
+}
+
+// Just the scored sheets, by when each got its first reading.
+pub fn in_scoring_order(take sheets: List<Sheet>) -> List<Sheet> {
+  sheets.retain(sheet => sheet.stage is :scored(_))
+  sheets.sort_by(sheet => sheet.readings[0].at)
+  sheets
 }
 
 // In order of name.
-fn players_in(db: State, user: User, season: Int) -> List<Player> {
+pub fn players_in(db: State, user: User, season: Int) -> List<Player> {
   access.players(db, user, season)
     .map(id => Player { id, name: account.name_of(db, id), is_you: id == user.id })
     .sorted_by(player => unicode.name_key(player.name))

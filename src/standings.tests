@@ -1,0 +1,87 @@
+import server/scenarios { TestClient, wait }
+import ../share/figures { Figure, written }
+import ./account { joined, signed_in }
+import ./forecasts { answer }
+import ./main { play }
+import ./posting { post_gust }
+import ./readings { score, scrap }
+
+// Plays a whole question. `ranges` has each player's, or none for a skip.
+pub fn play_round(
+  lead: TestClient,
+  players: [TestClient],
+  ranges: [(Figure, Figure)?],
+  reading: Figure,
+) {
+  number = post_gust(lead)
+  for i, range in ranges {
+    if range is some((low, high)) { answer(players[i], number, low, high) }
+  }
+
+  wait(61m)
+  score(lead, number, reading)
+}
+
+// Three questions, with readings of 40, 21 and 50. Worked out by hand, they cost:
+// - Ann: 10 (on her high end), 4 + 10 × 3 = 34, and 20, for 64.
+// - Bo: 3 + 10 × 2 = 23, 2, and 5 + 10 × 1.5 = 20, for 45.
+// - Cy: 23 (a skip), 21, and 20 (a skip), for 64.
+pub fn short_season() -> (TestClient, List<TestClient>) {
+  (lead, players) = (signed_in("admin"), ["ann", "bo", "cy"].map(name => joined(name)))
+  play_round(lead, players, [(30, 40), (42, 45), none], 40)
+  play_round(lead, players, [(14, 18), (21, 23), (10, 31)], 21)
+  play_round(lead, players, [(40, 60), (43.5, 48.5), none], 50)
+  (lead, players)
+}
+
+fn places(viewer: TestClient) -> List<Text> {
+  viewer.send(Server.standings.table()).rows
+    .map(row => { "{row.rank} {row.player.name} {written(row.tally.total)}" })
+}
+
+test "the lowest total ranks first, and equal totals share a rank" with scenarios {
+  play(() => {
+    (lead, _) = short_season()
+    expect places(lead) == ["1 bo 45", "2 ann 64", "2 cy 64"]
+    expect lead.send(Server.standings.table()).rows.map(row => row.tally) == [
+      Tally { total: 45, for_width: 10, for_misses: 35, inside: 1, above: 1, below: 1 },
+      Tally { total: 64, for_width: 34, for_misses: 30, inside: 2, above: 1 },
+      Tally { total: 64, for_width: 21, for_skips: 43, inside: 1, skipped: 2 },
+    ]
+  })
+}
+
+test "someone who joins late pays for the questions that they missed" with scenarios {
+  play(() => {
+    _ = short_season()
+    expect places(joined("di")) == ["1 bo 45", "2 ann 64", "2 cy 64", "4 di 77"]
+  })
+}
+
+test "a question counts only while it's scored, at its latest reading" with scenarios {
+  play(() => {
+    (lead, players) = short_season()
+    answer(players[1], post_gust(lead), 0, 120)
+    wait(61m)
+    answer(players[1], post_gust(lead), 0, 120)
+    expect places(lead) == ["1 bo 45", "2 ann 64", "2 cy 64"]
+    scrap(lead, 2)
+    expect places(lead) == ["1 ann 30", "2 bo 43", "2 cy 43"]
+    score(lead, 3, 45)
+    expect places(lead) == ["1 bo 28", "2 ann 30", "3 cy 43"]
+  })
+}
+
+test "a climb is measured over the question that was scored last" with scenarios {
+  play(() => {
+    (lead, ann, bo) = (signed_in("admin"), joined("ann"), joined("bo"))
+    slow = post_gust(lead)
+    answer(ann, slow, 0, 50)
+    answer(bo, slow, 20, 30)
+    play_round(lead, [ann, bo], [(20, 25), (20, 30)], 22)
+    expect lead.send(Server.standings.table()).rows.map(row => row.climb) == [0, 0]
+    score(lead, slow, 25)
+    expect places(lead) == ["1 bo 20", "2 ann 55"]
+    expect lead.send(Server.standings.table()).rows.map(row => row.climb) == [1, -1]
+  })
+}
