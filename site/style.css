@@ -93,3 +93,16 @@ input.short { max-width: 15rem }
   .chart-row { grid-template: "who cost" "track track" / minmax(0, 1fr) auto }
   .chart-head > .cost { display: none }
 }
+
+/* Standings */
+tr:has(.person.yours) { --row-background: var(--selected) }
+.person { display: inline-flex; align-items: center; gap: 0.6rem; font-weight: 550 }
+.place { display: inline-flex; align-items: baseline; gap: 0.4rem; font-weight: 650 }
+.place small { font-size: 0.7rem }
+.paid-for { width: 36% }
+.breakdown { display: flex; min-width: 8rem; height: 0.9rem; print-color-adjust: exact }
+.for-width { background: var(--width-color) }
+.for-misses { background: var(--miss-color) }
+.for-skips { background: repeating-linear-gradient(135deg, var(--input) 0 2px, var(--border) 2px 5px) }
+.legend { display: flex; justify-content: end; gap: 1.25rem; font-size: 0.85rem; color: var(--muted-foreground) }
+.legend i { display: inline-block; width: 0.75rem; height: 0.75rem; margin-inline-end: 0.4rem; border-radius: 2px; vertical-align: -1px }

@@ -1,3 +1,4 @@
+import test_tabs { css }
 import server/scenarios { TestClient, wait }
 import ../share/figures { Figure, written }
 import ./account { joined, signed_in }
@@ -83,5 +84,40 @@ test "a climb is measured over the question that was scored last" with scenarios
     score(lead, slow, 25)
     expect places(lead) == ["1 bo 20", "2 ann 55"]
     expect lead.send(Server.standings.table()).rows.map(row => row.climb) == [1, -1]
+  })
+}
+
+// ## Through the page
+
+test "the standings show each total, and draw what it was paid for" with scenarios, test_tabs {
+  play(() => {
+    (_, players) = short_season()
+    tab = players[2].open_tab("/")
+    tab.click("Standings")
+    expect tab.is_visible("The lowest total wins. 3 questions scored.")
+
+    // Before the last question, Ann and Cy were level too.
+    expect tab.texts(css("tbody tr"))
+      == ["1 b bo 45 – 1 of 3 0", "2 a ann 64 +19 2 of 3 0", "2 c cy (you) 64 +19 1 of 1 2"]
+
+    room = tab.bounding_boxes(css(".breakdown"))[0].width
+    parts =
+      tab.bounding_boxes(css(".breakdown i")).map(box => (64.0 * box.width / room).to_fixed(0))
+    expect parts.filter(part => part != "0") == ["10", "35", "34", "30", "21", "43"]
+    expect tab.name_of(css("tr:has(.yours) .breakdown")) == "Width 21, misses 0, skips 43"
+  })
+}
+
+test "the standings follow a corrected reading, and mark who has moved" with scenarios, test_tabs {
+  play(() => {
+    (lead, ann, bo) = (signed_in("admin"), joined("ann"), joined("bo"))
+    play_round(lead, [ann, bo], [(20, 25), (20, 30)], 22)
+    play_round(lead, [ann, bo], [(24, 26), (20, 30)], 25)
+    tab = ann.open_tab("/standings")
+    expect tab.texts(css(".place")) == ["1", "2"]
+    score(lead, 2, 30)
+    wait(3s)
+    expect tab.texts(css(".place")) == ["1 ▲1", "2 ▼1"]
+    expect tab.texts(css(".person > :last-child")) == ["bo", "ann (you)"]
   })
 }

@@ -5,6 +5,7 @@ import router
 import widgets/dialog
 import widgets/menus
 import widgets/toasts
+import widgets/tooltips
 import ../../src/account
 import ./sign_in { SignInAgain }
 
@@ -35,6 +36,7 @@ pub view Shell(children: view()) in Layout {
       <a class="brand" href="/"><Icon name={icons.tornado}/>"Narrowest Forecast Wins"</a>
       <nav>
         <NavLink href="/" section="questions" icon={icons.wind}>"Questions"</NavLink>
+        <NavLink href="/standings" section="standings" icon={icons.trophy}>"Standings"</NavLink>
         if @is_lead {
           <NavLink href="/people" section="people" icon={icons.users}>"People"</NavLink>
         }
@@ -52,6 +54,7 @@ pub view Shell(children: view()) in Layout {
   </div>
   <dialog.ConfirmDialog/>
   <toasts.ToastList/>
+  <tooltips.Tooltips/>
 }
 
 // `section` is how the addresses that belong to this link begin.

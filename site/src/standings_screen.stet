@@ -1,0 +1,108 @@
+// Everyone's totals for a season, and what they paid for.
+import avatar { Avatar }
+import fields
+import icons { Icon }
+import extra/data_table
+import ../../share/figures { Amount, written }
+import ../../src/standings { Standing, Tally }
+import ./layout { Shell }
+import ./wording
+
+view StandingsScreen() at "/standings" in Shell {
+  live table = await Server.standings.table()
+
+  <title>"Standings"</title>
+  <header>
+    <hgroup>
+      <h1>"Standings"</h1>
+      <p>
+        "The lowest total wins. {@table.scored_count.with_noun("question", "questions")} scored."
+      </p>
+    </hgroup>
+  </header>
+  if @table.scored_count == 0 {
+    <div class="card empty">
+      <Icon name={icons.trophy}/>
+      <p>"Everyone is on 0 until the first reading is recorded."</p>
+    </div>
+  } else {
+    <StandingsTable rows={@table.rows}/>
+  }
+}
+
+// The table sorts by its rows' own fields.
+data Line { standing: Standing, behind: Amount }
+
+Line is fields.Fields
+
+view StandingsTable(rows: List<Standing>) {
+  live lowest = rows.first()?.tally.total else 0
+  live highest = rows.last()?.tally.total else 0
+  live lines = rows.map(standing => Line { standing, behind: standing.tally.total - @lowest })
+  live columns = [
+    data_table.column("standing.rank", "Rank", cell_class: "card-top"),
+    data_table.column("standing.player.name", "Forecaster", cell_class: "card-top"),
+    data_table.column("standing.tally.total", "Total"),
+    data_table.column("behind", "Behind"),
+    data_table.column("paid_for", "Paid for", cell_class: "paid-for", has_data: false),
+    data_table.column("standing.tally.inside", "Inside"),
+    data_table.column("standing.tally.skipped", "Skipped"),
+  ]
+  live table = data_table.table(
+    @lines,
+    line => line.standing.player.id,
+    @columns,
+    default_sort: "standing.rank",
+    is_paged: false,
+  )
+
+  <data_table.Table table={@table} label="Standings" class="standings">
+    view cell(line, field) {
+      Standing { player, rank, climb, tally } = line.standing
+      match field {
+        "standing.rank" => <span class="place">"{rank}" <Climb places={climb}/></span>
+        "standing.player.name" => <span class="person" class.yours={player.is_you}>
+          <Avatar name={player.name} aria-hidden="true"/>
+          <span>{wording.name(player)}</span>
+        </span>
+        "standing.tally.total" => <strong>{written(tally.total)}</strong>
+        "behind" => if line.behind > 0 { "+{written(line.behind)}" } else { "–" }
+        "paid_for" => <Breakdown tally={tally} longest={@highest}/>
+        "standing.tally.inside" => "{tally.inside} of {tally.inside + tally.above + tally.below}"
+        else => "{tally.skipped}"
+      }
+    }
+  </data_table.Table>
+  <Legend/>
+}
+
+view Climb(places: Int) {
+  if places > 0 {
+    <small class="success" role="img" aria-label="Up {places}">"▲{places}"</small>
+  } else if places < 0 {
+    <small class="danger" role="img" aria-label="Down {-places}">"▼{-places}"</small>
+  }
+}
+
+// A total as a bar, in which `longest` would fill the room.
+view Breakdown(tally: Tally, longest: Amount) {
+  live words = "Width {written(tally.for_width)}, misses {written(tally.for_misses)}, skips {written(tally.for_skips)}"
+
+  <span class="breakdown" role="img" aria-label={@words} data-tip={@words}>
+    if longest > 0 {
+      <i class="for-width" style.width="{percent(tally.for_width, longest)}%"></i>
+      <i class="for-misses" style.width="{percent(tally.for_misses, longest)}%"></i>
+      <i class="for-skips" style.width="{percent(tally.for_skips, longest)}%"></i>
+    }
+  </span>
+}
+
+fn percent(part: Amount, whole: Amount) -> F64 { 100.0 * F64(part.units) / F64(whole.units) }
+
+view Legend() {
+  <p class="legend">
+    <span><i class="for-width"></i>"Width"</span>
+    <span><i class="for-misses"></i>"Misses"</span>
+    <span><i class="for-skips"></i>"Skips"</span>
+  </p>
+}
