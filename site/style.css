@@ -106,3 +106,5 @@ tr:has(.person.yours) { --row-background: var(--selected) }
 .for-skips { background: repeating-linear-gradient(135deg, var(--input) 0 2px, var(--border) 2px 5px) }
 .legend { display: flex; justify-content: end; gap: 1.25rem; font-size: 0.85rem; color: var(--muted-foreground) }
 .legend i { display: inline-block; width: 0.75rem; height: 0.75rem; margin-inline-end: 0.4rem; border-radius: 2px; vertical-align: -1px }
+.season-picker { width: auto; max-width: 16rem }
+.winners { display: flex; align-items: center; gap: 0.75rem; max-width: none; padding: 1rem 1.25rem; border-radius: var(--radius); background: var(--warning-soft); font-size: 1.15rem; font-weight: 600 }

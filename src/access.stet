@@ -20,12 +20,22 @@ fn find_question(db: State, number: Int) -> Question {
   db.questions.get(number) else fail calls.not_found("There's no such question.")
 }
 
+// Returns none for the current season.
+pub fn season_name(db: State, _user: User, season: Int) -> Text? {
+  if season == db.season { return none }
+  db.season_names.get(season) else fail calls.not_found("There's no such season.")
+}
+
 // The ids of a season's players, whom everyone may know.
 pub fn players(db: State, _user: User, season: Int) -> List<Text> {
   db.players.all().under(season).keys().map(((_, user_id)) => user_id)
 }
 
-fn check_not_called_off(found: Question) {
+fn check_in_play(db: State, found: Question) {
+  if found.season != db.season {
+    fail calls.invalid("That season is finished, so it can't change.")
+  }
+
   if found.stage is :called_off(_) { fail calls.invalid("This question has been called off.") }
 }
 
@@ -58,6 +68,7 @@ pub fn question_to_answer(db: State, tx: Tx, number: Int) -> Question {
   claim succeeds
     == (tx.role < Role.lead.rank()
       and db.questions.row(number) is some(asked)
+      and asked.season == db.season
       and asked.stage is :open
       and tx.now < asked.deadline)
 
@@ -66,7 +77,7 @@ pub fn question_to_answer(db: State, tx: Tx, number: Int) -> Question {
   }
 
   found = find_question(db, number)
-  check_not_called_off(found)
+  check_in_play(db, found)
   if not found.is_open_at(tx.now) {
     fail calls.invalid("The deadline has passed, so ranges can no longer change.")
   }
@@ -78,7 +89,7 @@ pub fn question_to_answer(db: State, tx: Tx, number: Int) -> Question {
 
 pub fn question_to_revise(db: State, _lead: Staff, now: Moment, number: Int) -> Question {
   found = find_question(db, number)
-  check_not_called_off(found)
+  check_in_play(db, found)
   if not found.is_open_at(now) {
     fail calls.invalid("This question has closed, so it can't be edited.")
   }
@@ -100,7 +111,7 @@ pub fn question_to_judge(db: State, tx: Tx, number: Int) -> Question {
 fn check_judge(db: State, user_id: Str, role: Int, number: Int) {
   roles.check_at_least(role, :lead)
   found = find_question(db, number)
-  check_not_called_off(found)
+  check_in_play(db, found)
 
   // They may have been a forecaster earlier in the season.
   if db.forecasts.has((number, Text(user_id))) {

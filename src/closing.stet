@@ -11,6 +11,7 @@ pub fn close_questions_when_due() {
 
 fn close(edit db: State, edit tx: Tx, number: Int) {
   var question = db.questions.get(number) else panic("a question that's due is there")
+  if question.season != db.season { panic("a season has no open questions when it's finished") }
   if question.stage is :open and question.deadline <= tx.now {
     question.stage = :closed
     db.questions.put(number, question)

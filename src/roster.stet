@@ -6,6 +6,13 @@ import ./state { State }
 
 pub fn add(edit db: State, user_id: Str) { db.players.put((db.season, user_id), ()) }
 
+// Fills a new season's roster.
+pub fn add_everyone(edit db: State, tx: Tx) {
+  for user_id in db.names.all().keys() {
+    if is_active_forecaster(tx, user_id) { add(edit db, user_id) }
+  }
+}
+
 // Call this after any change to an account's role or standing.
 pub fn follow_account(edit db: State, tx: Tx, user_id: Str) {
   if is_active_forecaster(tx, user_id) {

@@ -114,3 +114,29 @@ fn is_within_limits(stored: Private<Forecast>, terms: Terms) -> Bool {
   forecast = stored.read(private_rows.read_as(stored.owner)) else return false
   terms.lowest <= forecast.range.low and forecast.range.high <= terms.highest
 }
+
+// ## Seasons
+
+// `roster_is_guarded` covers its players.
+pub fn past_is_fixed(before: State, after: State) -> Bool {
+  after.questions.all_old_rows(before.questions, question => question.season == before.season)
+    and after.questions.all_new_values(
+      before.questions,
+      question => question.season,
+      season => season == before.season,
+    )
+    and after.forecasts.all_changes(before.forecasts, ((number, _), _, _) => {
+      before.questions.get(number)?.season == before.season
+    })
+    and after.season_names.all_changes(
+      before.season_names,
+      (season, _, _) => season == before.season,
+    )
+}
+
+pub fn finished_in_order(before: State, after: State, tx: Tx) -> Bool {
+  after.season == before.season
+    or (after.season - 1 == before.season
+      and is_lead(tx)
+      and before.first_unsettled(before.season) is none)
+}

@@ -4,6 +4,7 @@ import ../share/figures { Amount }
 import ../share/scoring
 import ./questions { Player, Sheet }
 import ./ranking
+import ./seasons { Season }
 import ./state { State }
 
 // What one player has paid, and for what. `above` and `below` count the readings that were above
@@ -22,12 +23,13 @@ pub data Tally {
 // `climb` is how many places they gained on the latest question.
 pub data Standing { player: Player, rank: Int, climb: Int, tally: Tally }
 
-pub data Standings { scored_count: Int, rows: List<Standing> }
+pub data Standings { season: Season, scored_count: Int, rows: List<Standing> }
 
-export query table(user: User, db: State) -> Standings {
-  players = questions.players_in(db, user, db.season)
-  scored = questions.in_scoring_order(questions.sheets_in(db, user, db.season))
-  Standings { scored_count: scored.size, rows: rank_players(players, scored) }
+export query table(user: User, db: State, number: Int?) -> Standings {
+  season = seasons.find(db, user, number)
+  players = questions.players_in(db, user, season.number)
+  scored = questions.in_scoring_order(questions.sheets_in(db, user, season.number))
+  Standings { season, scored_count: scored.size, rows: rank_players(players, scored) }
 }
 
 // Each sheet's entries are in the order of `players`.

@@ -35,8 +35,8 @@ pub fn short_season() -> (TestClient, List<TestClient>) {
   (lead, players)
 }
 
-fn places(viewer: TestClient) -> List<Text> {
-  viewer.send(Server.standings.table()).rows
+pub fn places(viewer: TestClient, season: Int? = none) -> List<Text> {
+  viewer.send(Server.standings.table(season)).rows
     .map(row => { "{row.rank} {row.player.name} {written(row.tally.total)}" })
 }
 
@@ -44,7 +44,7 @@ test "the lowest total ranks first, and equal totals share a rank" with scenario
   play(() => {
     (lead, _) = short_season()
     expect places(lead) == ["1 bo 45", "2 ann 64", "2 cy 64"]
-    expect lead.send(Server.standings.table()).rows.map(row => row.tally) == [
+    expect lead.send(Server.standings.table(none)).rows.map(row => row.tally) == [
       Tally { total: 45, for_width: 10, for_misses: 35, inside: 1, above: 1, below: 1 },
       Tally { total: 64, for_width: 34, for_misses: 30, inside: 2, above: 1 },
       Tally { total: 64, for_width: 21, for_skips: 43, inside: 1, skipped: 2 },
@@ -80,10 +80,10 @@ test "a climb is measured over the question that was scored last" with scenarios
     answer(ann, slow, 0, 50)
     answer(bo, slow, 20, 30)
     play_round(lead, [ann, bo], [(20, 25), (20, 30)], 22)
-    expect lead.send(Server.standings.table()).rows.map(row => row.climb) == [0, 0]
+    expect lead.send(Server.standings.table(none)).rows.map(row => row.climb) == [0, 0]
     score(lead, slow, 25)
     expect places(lead) == ["1 bo 20", "2 ann 55"]
-    expect lead.send(Server.standings.table()).rows.map(row => row.climb) == [1, -1]
+    expect lead.send(Server.standings.table(none)).rows.map(row => row.climb) == [1, -1]
   })
 }
 

@@ -13,6 +13,9 @@ import ./rules
 pub type UserName = Text
   where not it.is_blank() and it.char_count() <= 100, "Enter a name of up to 100 characters."
 
+pub type SeasonName = Text
+  where not it.is_blank() and it.char_count() <= 60, "Enter a name of up to 60 characters."
+
 pub type Reason = Text
   where not it.is_blank() and it.char_count() <= 200, "Give a reason of up to 200 characters."
 
@@ -48,8 +51,9 @@ pub type State {
 
   // By number, counting from 1.
   pub questions: store.Table<Int, Question, store.InMemory, QuestionIndexes> = store.Table(),
-  pub season: Int = 1,                                        // the current one
-  pub players: store.Table<(Int, Text), ()> = store.Table(),  // by season and user id
+  pub season: Int = 1,                                             // the current one
+  pub season_names: store.Table<Int, SeasonName> = store.Table(),  // of those that are finished
+  pub players: store.Table<(Int, Text), ()> = store.Table(),       // by season and user id
 
   // By question number and user id.
   pub forecasts: store.Table<(Int, Text), Private<Forecast>> = store.Table(),
@@ -58,6 +62,12 @@ pub type State {
 pub State is store.Tables
 
 pub fn State.is_answered(self, number: Int) -> Bool { @forecasts.count_under(number) > 0 }
+
+// The number of the season's first question that's neither scored nor called off.
+pub fn State.first_unsettled(self, season: Int) -> Int? {
+  questions = @questions.all_with_key(it => it.season, season).to_list()
+  questions.first_where(((_, question)) => question.stage is :open | :closed)?.0
+}
 
 // Whether they have a range on any question of the current season.
 pub fn State.has_played(self, user_id: Str) -> Bool {
@@ -120,6 +130,14 @@ pub State is saved_state.Stored {
     in_time = rules.forecasts_are_in_time(before, after, tx)
     kept_in_time = tx.keeps_rule("from the deadline on, no range changes", in_time)
     proved require kept_in_time
+
+    past = rules.past_is_fixed(before, after)
+    kept_past = tx.keeps_rule("a finished season never changes", past)
+    proved require kept_past
+
+    finishing = rules.finished_in_order(before, after, tx)
+    kept_finishing = tx.keeps_rule("only a lead finishes a season, once it's settled", finishing)
+    proved require kept_finishing
 
     limits = rules.forecasts_are_within_limits(before, after)
     tx.guard_rule("a range is within its question's limits", limits)

@@ -22,7 +22,6 @@ fn scored_by(lead_id: Str, value: Figure) -> Question {
 // closed, 3 is scored and 4 is called off. Ann and Cy are playing, and Cy has answered the first
 // two. Lee and Max are leads, and Max answered question 2 before becoming one.
 fn is_allowed(user_id: Str, now: Moment, make_edit: fn(edit State)) -> Bool {
-  role: Role = if user_id is "lee" | "max" { :lead } else { :forecaster }
   var before = State {}
   before.players.put((1, "ann"), ())
   before.players.put((1, "cy"), ())
@@ -32,6 +31,11 @@ fn is_allowed(user_id: Str, now: Moment, make_edit: fn(edit State)) -> Bool {
   before.questions.put(4, Question { ..gust, stage: :called_off("A typo") })
   force_range(edit before, 2, "max", 30, 40)
   for number in 1..=2 { force_range(edit before, number, "cy", 30, 40) }
+  passes_rules(before, user_id, now, make_edit)
+}
+
+fn passes_rules(before: State, user_id: Str, now: Moment, make_edit: fn(edit State)) -> Bool {
+  role: Role = if user_id is "lee" | "max" { :lead } else { :forecaster }
   var after = copy before, tx = saved_state.fake_tx(user_id, now, role.rank())
   make_edit(edit after)
   saved_state.run_rules(before, after, edit tx)
@@ -127,4 +131,29 @@ test "once it's answered, a question can only be postponed" {
 
   harsher = Question { ..postponed, terms: Terms { ..gust.terms, multiple: 20 } }
   expect not is_allowed("lee", morning, db => db.questions.put(1, harsher))
+}
+
+// Whether Lee may make this edit once season 1 is over.
+fn is_allowed_later(make_edit: fn(edit State)) -> Bool {
+  var before = State { season: 2 }
+  before.season_names.put(1, "Dry season")
+  before.questions.put(1, scored_by("lee", 35))
+  passes_rules(before, "lee", morning, make_edit)
+}
+
+test "a finished season never changes" {
+  expect is_allowed_later(db => db.questions.put(2, Question { ..gust, season: 2 }))
+  expect not is_allowed_later(db => db.questions.put(2, gust))
+  expect not is_allowed_later(db => db.season_names.put(1, "Wet season"))
+  expect not is_allowed_later(db => db.players.put((1, "bo"), ()))
+  called_off = Question { ..scored_by("lee", 35), stage: :called_off("No data") }
+  expect not is_allowed_later(db => db.questions.put(1, called_off))
+}
+
+test "only a lead finishes a season, once it's settled" {
+  expect is_allowed_later(db => db.season = 3)
+  other = each(1, 4)
+  expect not is_allowed_later(db => db.season = other)
+  expect not is_allowed("lee", morning, db => db.season = 2)
+  expect not passes_rules(State {}, "ann", morning, db => db.season = 2)
 }

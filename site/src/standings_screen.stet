@@ -2,24 +2,37 @@
 import avatar { Avatar }
 import fields
 import icons { Icon }
+import locale
 import extra/data_table
 import ../../share/figures { Amount, written }
+import ../../src/account
+import ../../src/seasons
 import ../../src/standings { Standing, Tally }
 import ./layout { Shell }
+import ./season_controls { FinishButton, SeasonPicker }
 import ./wording
 
-view StandingsScreen() at "/standings" in Shell {
-  live table = await Server.standings.table()
+view StandingsScreen(edit season: Int? = none) at "/standings" in Shell {
+  live table = await Server.standings.table(@season)
+  live all_seasons = await Server.seasons.list()
+  live is_lead = await Server.account.is_lead()
+  live is_finished = @table.season.name is not none
 
   <title>"Standings"</title>
   <header>
     <hgroup>
+      <p class="eyebrow">{wording.season(@table.season)}</p>
       <h1>"Standings"</h1>
       <p>
         "The lowest total wins. {@table.scored_count.with_noun("question", "questions")} scored."
       </p>
     </hgroup>
+    <SeasonPicker seasons={@all_seasons} shown={@table.season} on.pick={@season = value}/>
+    if @is_lead and not @is_finished and @table.scored_count > 0 {
+      <FinishButton season={@table.season}/>
+    }
   </header>
+  if @is_finished { <Winners rows={@table.rows}/> }
   if @table.scored_count == 0 {
     <div class="card empty">
       <Icon name={icons.trophy}/>
@@ -28,6 +41,16 @@ view StandingsScreen() at "/standings" in Shell {
   } else {
     <StandingsTable rows={@table.rows}/>
   }
+}
+
+view Winners(rows: List<Standing>) {
+  best = rows.first() else return
+  names = rows.filter(row => row.rank == 1).map(row => row.player.name)
+
+  <p class="winners">
+    <Icon name={icons.trophy} class="best"/>
+    <span>"{locale.list(names)} won, with {written(best.tally.total)}."</span>
+  </p>
 }
 
 // The table sorts by its rows' own fields.

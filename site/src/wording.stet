@@ -3,7 +3,10 @@ import locale
 import ../../share/figures { Figure, Range, written }
 import ../../share/scoring
 import ../../src/questions { Player, Sheet }
+import ../../src/seasons { Season }
 import ./sheets
+
+pub fn season(season: Season) -> Text { season.name else "This season" }
 
 pub fn name(player: Player) -> Text {
   if player.is_you { "{player.name} (you)" } else { player.name }

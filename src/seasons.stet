@@ -1,0 +1,40 @@
+// The seasons, and how a lead finishes one.
+import calls { Seen }
+import server/backend { Staff, Tx, User }
+import ./access
+import ./roster
+import ./state { SeasonName, State }
+
+// The current season has no name until it's finished.
+pub data Season { key number: Int, name: Text? }
+
+// The current one comes first.
+export query list(user: User, db: State) -> List<Season> {
+  List.filled_by(db.season, i => find(db, user, db.season - i))
+}
+
+// With no number, this finds the current season.
+pub fn find(db: State, user: User, number: Int?) -> Season {
+  wanted = number else db.season
+  Season { number: wanted, name: access.season_name(db, user, wanted) }
+}
+
+// Fixes the season's standings for good, and begins the next.
+export mutation finish(_: Staff, edit db: State, edit tx: Tx, seen: Seen<Int>, name: SeasonName) {
+  seen.check_unchanged(db.season, "That season has already been finished.")
+  check_complete(db)
+  db.season_names.put(db.season, name)
+  db.season += 1
+  roster.add_everyone(edit db, tx)
+}
+
+fn check_complete(db: State) {
+  if db.first_unsettled(db.season) is some(number) {
+    fail calls.invalid("Question {number} has no reading yet. Record one, or call it off.")
+  }
+
+  questions = db.questions.all_with_key(it => it.season, db.season).values()
+  if not questions.any(question => question.stage is :scored(_)) {
+    fail calls.invalid("Nothing has been scored this season, so there's nothing to finish.")
+  }
+}

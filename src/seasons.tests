@@ -1,0 +1,61 @@
+import test_tabs { css }
+import server/scenarios { TestClient, wait }
+import ./account { joined, signed_in }
+import ./main { play }
+import ./people { id_of }
+import ./posting { post_gust }
+import ./readings { score, scrap }
+import ./standings { places, play_round, short_season }
+import ./questions
+
+pub fn finish_first(lead: TestClient) { lead.send(Server.seasons.finish(Seen.of(1), "Dry season")) }
+
+test "a season is finished once, by a lead, when all of its questions are settled" with scenarios {
+  play(() => {
+    (lead, ann) = (signed_in("admin"), joined("ann"))
+    expect finish_first(lead) fails e and e.message.contains("Nothing has been scored")
+    play_round(lead, [ann], [(30, 40)], 35)
+    pending = post_gust(lead)
+    expect finish_first(lead) fails e and e.message.contains("Question 2 has no reading yet")
+    wait(61m)
+    expect finish_first(lead) fails e and e.message.contains("Question 2 has no reading yet")
+    scrap(lead, pending)
+    expect finish_first(ann) fails e and e.kind is :forbidden
+    finish_first(lead)
+    expect finish_first(lead) fails e and e.message == "That season has already been finished."
+  })
+}
+
+test "a finished season never changes, and the next begins from 0" with scenarios {
+  play(() => {
+    (lead, players) = short_season()
+    lead.send(Server.people.set_disabled(id_of(lead, "cy"), true))
+    finish_first(lead)
+    expect places(lead) == ["1 ann 0", "1 bo 0"]
+
+    _ = joined("di")
+    play_round(lead, players, [(30, 40), (0, 50)], 35)
+    expect score(lead, 1, 99) fails e and e.message.contains("season is finished")
+    expect scrap(lead, 1) fails e and e.message.contains("season is finished")
+    expect not lead.send(Server.questions.one(1)).may_judge
+    expect places(lead) == ["1 ann 10", "2 bo 50", "2 di 50"]
+    expect places(lead, season: 1) == ["1 bo 45", "2 ann 64", "2 cy 64"]
+    expect places(lead, season: 3) fails e and e.kind is :not_found
+  })
+}
+
+test "a lead finishes a season, and its winner can be looked up" with scenarios, test_tabs {
+  play(() => {
+    (lead, players) = short_season()
+    office = lead.open_tab("/standings")
+    office.click("Finish the season")
+    office.type("A name to remember it by", "Dry season")
+    office.click("Finish it")
+    expect office.is_visible("bo won, with 45.") and not office.is_visible("Finish the season")
+
+    tab = players[0].open_tab("/standings")
+    expect tab.is_visible("Everyone is on 0 until the first reading is recorded.")
+    tab.type("Season", "1")
+    expect tab.texts(css("tbody strong")) == ["45", "64", "64"]
+  })
+}
