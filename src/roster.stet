@@ -9,6 +9,10 @@ pub fn add(edit db: State, user_id: Str) { db.players.put((db.season, user_id), 
 // Fills a new season's roster.
 pub fn add_everyone(edit db: State, tx: Tx) {
   for user_id in db.names.all().keys() {
+    invariant every key: (Int, Text) {
+      key.0 == db.season or db.players.row(key) == (old db).players.row(key)
+    }
+
     if is_active_forecaster(tx, user_id) { add(edit db, user_id) }
   }
 }

@@ -140,7 +140,8 @@ pub State is saved_state.Stored {
     proved require kept_finishing
 
     limits = rules.forecasts_are_within_limits(before, after)
-    tx.guard_rule("a range is within its question's limits", limits)
+    kept_limits = tx.keeps_rule("a range is within its question's limits", limits)
+    proved require kept_limits
 
     players = rules.players_stay(before, after)
     tx.guard_rule("someone who has a range in a season is one of its players", players)
