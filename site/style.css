@@ -94,6 +94,22 @@ input.short { max-width: 15rem }
   .chart-head > .cost { display: none }
 }
 
+/* The first screen */
+.roomy { --gap: 1.25rem }
+.roomy > * { --gap: 0.75rem }
+.question-cards { display: grid; gap: 0.75rem; list-style: none; margin: 0; padding: 0 }
+.question-cards:empty { display: none }
+.question-card { position: relative; display: flex; flex-wrap: wrap; align-items: center; gap: 0.5rem 1rem }
+.question-card > div { flex: 1 1 16rem; min-width: 0 }
+.question-card:hover { border-color: var(--ring) }
+.question-card.needs-you { border-color: var(--ring); background: var(--selected) }
+.question-card h2 a { color: inherit; text-decoration: none }
+.question-card h2 a::after { content: ""; position: absolute; inset: 0 }
+.next-step { display: inline-flex; align-items: center; gap: 0.35rem; font-weight: 600; color: var(--primary-text) }
+.leaders .yours { font-weight: 600; color: var(--primary-text) }
+.contest-rules { display: grid; gap: 0.5rem; list-style: none; margin: 0; padding: 0 }
+.contest-rules li { display: flex; align-items: baseline; gap: 0.2rem }
+
 /* Standings */
 tr:has(.person.yours) { --row-background: var(--selected) }
 .person { display: inline-flex; align-items: center; gap: 0.6rem; font-weight: 550 }
@@ -105,6 +121,6 @@ tr:has(.person.yours) { --row-background: var(--selected) }
 .for-misses { background: var(--miss-color) }
 .for-skips { background: repeating-linear-gradient(135deg, var(--input) 0 2px, var(--border) 2px 5px) }
 .legend { display: flex; justify-content: end; gap: 1.25rem; font-size: 0.85rem; color: var(--muted-foreground) }
-.legend i { display: inline-block; width: 0.75rem; height: 0.75rem; margin-inline-end: 0.4rem; border-radius: 2px; vertical-align: -1px }
+:is(.legend, .contest-rules) i { flex: none; display: inline-block; width: 0.75rem; height: 0.75rem; margin-inline-end: 0.4rem; border-radius: 2px; vertical-align: -1px }
 .season-picker { width: auto; max-width: 16rem }
 .winners { display: flex; align-items: center; gap: 0.75rem; max-width: none; padding: 1rem 1.25rem; border-radius: var(--radius); background: var(--warning-soft); font-size: 1.15rem; font-weight: 600 }

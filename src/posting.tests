@@ -17,8 +17,8 @@ test "only a lead posts a question, and only those who are signed in see it" wit
     ann = joined("ann")
     expect post_gust(ann) fails e and e.kind is :forbidden
     expect post_gust(signed_in("admin")) == 1
-    expect ann.send(Server.questions.list()).size == 1
-    expect anonymous().send(Server.questions.list()) fails e and e.kind is :signed_out
+    expect ann.send(Server.questions.board()).under_way.size == 1
+    expect anonymous().send(Server.questions.board()) fails e and e.kind is :signed_out
   })
 }
 

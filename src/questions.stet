@@ -33,9 +33,16 @@ export query one(user: User, db: State, number: Int) -> Sheet {
   sheet_for(db, user, number, question, players_in(db, user, question.season))
 }
 
-// The nearest deadline comes first.
-export query list(user: User, db: State) -> List<Sheet> {
-  sheets_in(db, user, db.season).sorted_by(sheet => sheet.deadline)
+// `under_way` has the open questions and then those that await a reading, each by deadline.
+pub data Board { under_way: List<Sheet>, latest_result: Sheet? }
+
+export query board(user: User, db: State) -> Board {
+  sheets = sheets_in(db, user, db.season)
+  under_way = sheets
+    .filter(sheet => sheet.stage is :open | :closed)
+    .sorted_by(sheet => (sheet.stage is :closed, sheet.deadline))
+
+  Board { under_way, latest_result: in_scoring_order(sheets).last() }
 }
 
 pub fn sheets_in(db: State, user: User, season: Int) -> List<Sheet> {

@@ -8,7 +8,7 @@ import ./questions
 
 // Who is expected to answer the first question.
 fn playing(viewer: TestClient) -> List<Text> {
-  viewer.send(Server.questions.list())[0].entries.map(entry => entry.player.name)
+  viewer.send(Server.questions.one(1)).entries.map(entry => entry.player.name)
 }
 
 test "forecasters play from when they join or are invited, and leads don't" with scenarios {

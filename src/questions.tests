@@ -1,0 +1,64 @@
+import test_tabs { css }
+import server/scenarios { becomes_true, wait }
+import ./account { joined, signed_in }
+import ./forecasts { answer }
+import ./main { play }
+import ./posting { Posting, gust_terms, post_gust }
+import ./readings { scrap }
+import ./standings { play_round, short_season }
+
+test "an empty contest says what comes next, and a new question appears" with scenarios, test_tabs {
+  play(() => {
+    tab = joined("ann").open_tab("/")
+    expect tab.is_visible("All quiet") and not tab.is_visible("Post a question")
+    _ = post_gust(signed_in("admin"))
+    expect becomes_true(5s, () => tab.is_visible("Enter your range"))
+    tab.click("Strongest gust")
+    expect tab.is_visible("Seal my range")
+  })
+}
+
+test "the first screen tells each person what's waiting for them" with scenarios, test_tabs {
+  play(() => {
+    (lead, ann, _) = (signed_in("admin"), joined("ann"), joined("bo"))
+    for (title, closes_in) in [("Closed", 1m), ("Later", 5h), ("Sooner", 2h), ("Scrapped", 3h)] {
+      posting = Posting { terms: Terms { ..gust_terms, title }, deadline: Clock.now() + closes_in }
+      _ = lead.send(Server.posting.post(posting))
+    }
+
+    answer(ann, 2, 30, 40)
+    scrap(lead, 4)
+    wait(11m + 30s)
+    expect ann.open_tab("/").texts(css(".question-card")) == [
+      "Sooner Closes in 1 hour · 0 of 2 answered Enter your range",
+      "Later Closes in 4 hours · 1 of 2 answered 30 to 40 kt",
+      "Closed Closed 10 minutes ago · 0 of 2 answered Waiting for the reading",
+    ]
+    expect lead.open_tab("/").texts(css(".question-card > span"))
+      == ["Open", "Open", "Record the reading"]
+  })
+}
+
+test "the first screen has the latest result, and who is ahead" with scenarios, test_tabs {
+  play(() => {
+    (_, players) = short_season()
+    tab = players[0].open_tab("/")
+    expect tab.is_visible("It was inside your range, so you pay 20.")
+    expect tab.texts(css(".reading-flag")) == ["50 kt"]
+    expect tab.texts(css(".leaders li")) == ["1 bo 45", "2 ann (you) 64", "2 cy 64"]
+  })
+}
+
+test "someone who isn't in the first five still sees their place" with scenarios, test_tabs {
+  play(() => {
+    players = ["a", "b", "c", "d", "e", "f", "g"].map(name => joined(name))
+    play_round(
+      signed_in("admin"),
+      players,
+      [(0, 1), (0, 2), (0, 3), (0, 4), (0, 5), (0, 6), (0, 7)],
+      0,
+    )
+    expect players[6].open_tab("/").texts(css(".leaders li"))
+      == ["1 a 1", "2 b 2", "3 c 3", "4 d 4", "5 e 5", "7 g (you) 7"]
+  })
+}
