@@ -10,6 +10,7 @@ import ./posting
 import ./questions
 import ./readings
 import ./reset
+import ./results
 import ./seasons
 import ./standings
 import ./state { database }
@@ -30,6 +31,7 @@ pub fn add(edit router: backend.Router) {
   questions.add_routes(edit router)
   readings.add_routes(edit router)
   reset.add_routes(edit router)
+  results.add_routes(edit router)
   seasons.add_routes(edit router)
   standings.add_routes(edit router)
   backend.add_sign_out(edit router, database)

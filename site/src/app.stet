@@ -9,6 +9,7 @@ import ./people_screen
 import ./question_forms
 import ./question_screen
 import ./reset_screens
+import ./results_screen
 import ./sign_in { SignInForm }
 import ./standings_screen
 

@@ -1,0 +1,37 @@
+import test_tabs { css }
+import server/scenarios
+import ./main { play }
+import ./posting { post_gust }
+import ./readings { scrap }
+import ./seasons { finish_first }
+import ./standings { play_round, short_season }
+
+test "the results list each settled question, newest first" with scenarios, test_tabs {
+  play(() => {
+    (lead, players) = short_season()
+    play_round(lead, players, [], 12.5)
+    scrap(lead, post_gust(lead))
+    _ = post_gust(lead)
+    tab = players[2].open_tab("/results")
+    expect tab.texts(css("tbody tr")) == [
+      "Strongest gust Mar 1, 2027 Called off",
+      "Strongest gust Mar 1, 2027 12.5 kt 0",
+      "Strongest gust Mar 1, 2027 50 kt ann and bo 20 20",
+      "Strongest gust Mar 1, 2027 21 kt bo 2 21",
+      "Strongest gust Mar 1, 2027 40 kt ann 10 23",
+    ]
+  })
+}
+
+test "a finished season's results can still be opened" with scenarios, test_tabs {
+  play(() => {
+    (lead, _) = short_season()
+    finish_first(lead)
+    tab = lead.open_tab("/results")
+    expect tab.is_visible("Each question is listed here once its reading is in.")
+    tab.type("Season", "1")
+    expect tab.count(css("tbody tr")) == 3 and not tab.is_visible("Your cost")
+    tab.click(css("tbody tr a[href='/questions/2']"))
+    expect tab.is_visible("The reading was 21 kt") and not tab.is_visible("Correct the reading")
+  })
+}
