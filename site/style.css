@@ -124,3 +124,8 @@ tr:has(.person.yours) { --row-background: var(--selected) }
 :is(.legend, .contest-rules) i { flex: none; display: inline-block; width: 0.75rem; height: 0.75rem; margin-inline-end: 0.4rem; border-radius: 2px; vertical-align: -1px }
 .season-picker { width: auto; max-width: 16rem }
 .winners { display: flex; align-items: center; gap: 0.75rem; max-width: none; padding: 1rem 1.25rem; border-radius: var(--radius); background: var(--warning-soft); font-size: 1.15rem; font-weight: 600 }
+
+/* A player's record, in which the readings line up */
+.drawn { width: 26% }
+.drawn .track { min-width: 8rem }
+.drawn .rule { display: none }

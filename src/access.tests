@@ -15,6 +15,7 @@ test "each route keeps users apart" with scenarios {
     :shared("/_calls/account/join"),
     :shared("/_calls/reset/*"),
     :shared("/_calls/questions/*"),
+    :shared("/_calls/records/*"),
     :shared("/_calls/standings/*"),
     :shared_input("/_calls/forecasts/*", "number"),
   ])

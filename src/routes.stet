@@ -9,6 +9,7 @@ import ./people
 import ./posting
 import ./questions
 import ./readings
+import ./records
 import ./reset
 import ./results
 import ./seasons
@@ -30,6 +31,7 @@ pub fn add(edit router: backend.Router) {
   posting.add_routes(edit router)
   questions.add_routes(edit router)
   readings.add_routes(edit router)
+  records.add_routes(edit router)
   reset.add_routes(edit router)
   results.add_routes(edit router)
   seasons.add_routes(edit router)

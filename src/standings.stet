@@ -33,7 +33,7 @@ export query table(user: User, db: State, number: Int?) -> Standings {
 }
 
 // Each sheet's entries are in the order of `players`.
-fn rank_players(players: [Player], scored: [Sheet]) -> List<Standing> {
+pub fn rank_players(players: [Player], scored: [Sheet]) -> List<Standing> {
   tallies = tallies_of(players, scored)
   ranks = ranks_of(tallies)
   earlier = if scored.size > 1 {

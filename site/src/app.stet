@@ -8,6 +8,7 @@ import ./home_screen
 import ./people_screen
 import ./question_forms
 import ./question_screen
+import ./record_screen
 import ./reset_screens
 import ./results_screen
 import ./sign_in { SignInForm }

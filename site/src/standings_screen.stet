@@ -39,7 +39,7 @@ view StandingsScreen(edit season: Int? = none) at "/standings" in Shell {
       <p>"Everyone is on 0 until the first reading is recorded."</p>
     </div>
   } else {
-    <StandingsTable rows={@table.rows}/>
+    <StandingsTable rows={@table.rows} season={@table.season.number}/>
   }
 }
 
@@ -58,7 +58,7 @@ data Line { standing: Standing, behind: Amount }
 
 Line is fields.Fields
 
-view StandingsTable(rows: List<Standing>) {
+view StandingsTable(rows: List<Standing>, season: Int) {
   live lowest = rows.first()?.tally.total else 0
   live highest = rows.last()?.tally.total else 0
   live lines = rows.map(standing => Line { standing, behind: standing.tally.total - @lowest })
@@ -86,7 +86,7 @@ view StandingsTable(rows: List<Standing>) {
         "standing.rank" => <span class="place">"{rank}" <Climb places={climb}/></span>
         "standing.player.name" => <span class="person" class.yours={player.is_you}>
           <Avatar name={player.name} aria-hidden="true"/>
-          <span>{wording.name(player)}</span>
+          <a href="/standings/{player.id}?season={season}">{wording.name(player)}</a>
         </span>
         "standing.tally.total" => <strong>{written(tally.total)}</strong>
         "behind" => if line.behind > 0 { "+{written(line.behind)}" } else { "–" }
@@ -109,7 +109,7 @@ view Climb(places: Int) {
 
 // A total as a bar, in which `longest` would fill the room.
 view Breakdown(tally: Tally, longest: Amount) {
-  live words = "Width {written(tally.for_width)}, misses {written(tally.for_misses)}, skips {written(tally.for_skips)}"
+  live words = wording.breakdown(tally)
 
   <span class="breakdown" role="img" aria-label={@words} data-tip={@words}>
     if longest > 0 {

@@ -4,6 +4,7 @@ import ../../share/figures { Figure, Range, written }
 import ../../share/scoring
 import ../../src/questions { Player, Sheet }
 import ../../src/seasons { Season }
+import ../../src/standings { Tally }
 import ./sheets
 
 pub fn season(season: Season) -> Text { season.name else "This season" }
@@ -14,6 +15,11 @@ pub fn name(player: Player) -> Text {
 
 pub fn range(range: Range, unit: Str) -> Text {
   "{written(range.low)} to {written(range.high)} {unit}"
+}
+
+pub fn breakdown(tally: Tally) -> Text {
+  Tally { for_width, for_misses, for_skips, .. } = tally
+  "Width {written(for_width)}, misses {written(for_misses)}, skips {written(for_skips)}"
 }
 
 pub fn turnout(sheet: Sheet) -> Text {

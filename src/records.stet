@@ -1,0 +1,55 @@
+// One player's record in a season, question by question.
+import calls
+import fields
+import server/backend { User }
+import ../share/figures { Amount, Figure, Multiple, Range }
+import ./questions { Sheet }
+import ./seasons { Season }
+import ./standings { Standing }
+import ./state { State }
+
+// `range` is none for a skip. `reach` is the farthest that anyone's range got from the reading,
+// which gives a scale to draw this one on.
+pub data RecordLine {
+  number: Int,
+  title: Text,
+  deadline: Moment,
+  unit: Text,
+  multiple: Multiple,
+  range: Range?,
+  reading: Figure,
+  reach: Amount,
+  cost: Amount,
+}
+
+pub RecordLine is fields.Fields
+
+pub data Record { season: Season, standing: Standing, player_count: Int, lines: List<RecordLine> }
+
+export query of_player(user: User, db: State, player_id: Text, season_number: Int?) -> Record {
+  season = seasons.find(db, user, season_number)
+  players = questions.players_in(db, user, season.number)
+  scored = questions.in_scoring_order(questions.sheets_in(db, user, season.number))
+  standing = standings.rank_players(players, scored).first_where(row => row.player.id == player_id)
+    else fail calls.not_found("They didn't play in that season.")
+
+  lines = scored.filter_map(sheet => record_line(sheet, player_id))
+  Record { season, standing, player_count: players.size, lines }
+}
+
+fn record_line(sheet: Sheet, player_id: Str) -> RecordLine? {
+  :scored(reading) = sheet.stage else return none
+  entry = try sheet.entries.first_where(it => it.player.id == player_id)
+  ranges = sheet.entries.filter_map(it => it.answer?.range)
+  RecordLine {
+    number: sheet.number,
+    title: sheet.terms.title,
+    deadline: sheet.deadline,
+    unit: sheet.terms.unit,
+    multiple: sheet.terms.multiple,
+    range: entry.answer?.range,
+    reading,
+    reach: ranges.map(range => max(reading - range.low, range.high - reading)).max() else 0,
+    cost: try entry.cost,
+  }
+}

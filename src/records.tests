@@ -1,0 +1,49 @@
+import test_tabs { css }
+import server/scenarios
+import ./account { joined }
+import ./forecasts { answer }
+import ./main { play }
+import ./people { id_of }
+import ./posting { post_gust }
+import ./seasons { finish_first }
+import ./standings { short_season }
+
+test "a record has each scored question, and nothing of an open one" with scenarios, test_tabs {
+  play(() => {
+    (lead, players) = short_season()
+    answer(players[1], post_gust(lead), 77, 88)
+    tab = players[0].open_tab("/standings")
+    tab.click("bo")
+    expect tab.texts(css(".stats > div")) == [
+      "Rank 1 of 3",
+      "Total 45 Width 10, misses 35, skips 0",
+      "Readings inside 1 of 3 Aim for 80%",
+      "Misses 2 1 above the range, 1 below",
+    ]
+    expect tab.texts(css("tbody tr")) == [
+      "Strongest gust Mar 1 43.5 to 48.5 kt 50 kt 20",
+      "Strongest gust Mar 1 21 to 23 kt 21 kt 2",
+      "Strongest gust Mar 1 42 to 45 kt 40 kt 23",
+    ]
+
+    // Ann's range reached 10 kt from the last reading, so that row's track runs from 38 to 62.
+    (track, bar) = (tab.bounding_boxes(css(".track"))[0], tab.bounding_boxes(css(".bar"))[0])
+    ends =
+      [bar.x, bar.x + bar.width].map(x => (38.0 + 24.0 * (x - track.x) / track.width).to_fixed(1))
+    expect ends == ["43.5", "48.5"]
+  })
+}
+
+test "a finished season keeps its records, with their skips" with scenarios, test_tabs {
+  play(() => {
+    (lead, _) = short_season()
+    finish_first(lead)
+    tab = joined("di").open_tab("/standings?season=1")
+    tab.click("cy")
+    expect tab.is_visible("Dry season") and tab.is_visible("1 of 1")
+    expect tab.texts(css("tbody .badge")) == ["Skipped", "Skipped"]
+    expect tab.texts(css("tbody strong")) == ["20", "21", "23"]
+    expect lead.send(Server.records.of_player(id_of(lead, "di"), 1)) fails e
+      and e.kind is :not_found
+  })
+}
