@@ -62,7 +62,7 @@ input.short { max-width: 15rem }
 /* The stacked ranges */
 .range-chart { margin: 0 }
 .range-chart ol { list-style: none; margin: 0; padding: 0 }
-.chart-row { display: grid; grid-template: "who track cost" / 12rem minmax(0, 1fr) 8rem; column-gap: 1rem; padding-inline: 0.75rem; border-radius: var(--radius) }
+.chart-row { display: grid; grid-template: "who track cost" / var(--name-width, 11rem) minmax(0, 1fr) var(--cost-width, 7.5rem); column-gap: 1rem; padding-inline: 0.75rem; border-radius: var(--radius) }
 .chart-row.yours { background: var(--selected) }
 .chart-row > .who { grid-area: who }
 .chart-row > :is(.track, .axis) { grid-area: track }
@@ -129,3 +129,18 @@ tr:has(.person.yours) { --row-background: var(--selected) }
 .drawn { width: 26% }
 .drawn .track { min-width: 8rem }
 .drawn .rule { display: none }
+
+/* The visitor's screen */
+.welcome { display: grid; grid-template: "title title" auto "example form" 1fr / minmax(0, 1fr) 22rem; align-items: start; gap: 2rem 1.5rem; max-width: 68rem; margin-inline: auto; padding: clamp(1.5rem, 9vh, 6rem) 1rem 2rem }
+.welcome > hgroup { grid-area: title; display: grid; gap: 0.5rem }
+.welcome > .sign-in { grid-area: form }
+.welcome > .example { grid-area: example }
+.welcome h1 { font-size: clamp(2rem, 5vw, 3.25rem); line-height: 1.1 }
+.welcome h1 + p { font-size: 1.15rem }
+.welcome .eyebrow { display: flex; align-items: center; gap: 0.5rem }
+.welcome .chart-row { --name-width: 6.5rem; --cost-width: 5.5rem }
+
+@media (width < 56rem) {
+  .welcome { grid-template: "title" "form" "example" / minmax(0, 1fr) }
+  .welcome > .sign-in { max-width: none }
+}

@@ -1,4 +1,4 @@
-import test_tabs { css }
+import test_tabs { css, open_tab }
 import server/scenarios { becomes_true, wait }
 import ./account { joined, signed_in }
 import ./forecasts { answer }
@@ -6,6 +6,15 @@ import ./main { play }
 import ./posting { Posting, gust_terms, post_gust }
 import ./readings { scrap }
 import ./standings { play_round, short_season }
+
+test "a visitor gets a worked example, and nothing of the contest" with scenarios, test_tabs {
+  play(() => {
+    _ = post_gust(signed_in("admin"))
+    tab = open_tab("/questions/1")
+    expect tab.is_visible("Sign in") and not tab.is_visible("Question 1")
+    expect tab.texts(css(".cost strong")) == ["8", "23", "34", "34"]
+  })
+}
 
 test "an empty contest says what comes next, and a new question appears" with scenarios, test_tabs {
   play(() => {

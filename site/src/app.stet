@@ -1,8 +1,9 @@
 // The page. Each screen is a view with an address. To add one, write it in a file of its own and
 // import that file here.
 import calls { CallError }
+import icons { Icon }
 import site
-import ./layout { Plain }
+import ./layout { Layout }
 import ./account_screen
 import ./home_screen
 import ./people_screen
@@ -11,20 +12,24 @@ import ./question_screen
 import ./record_screen
 import ./reset_screens
 import ./results_screen
-import ./sign_in { SignInForm }
 import ./standings_screen
+import ./welcome { Welcome }
 
-// The page's settings, which an ordinary app leaves as they are.
 const config = site.Config {}
 
 // This takes a screen's place if there's no such address, or if a query that the screen awaits is
 // refused.
-view ErrorPage(error: CallError) at else in Plain {
+view ErrorPage(error: CallError) at else in Layout {
   // If a session has just ended, the layout is already offering a sign-in.
   if error.kind is :signed_out and not Server.session_ended {
-    <SignInForm/>
+    <Welcome/>
   } else {
-    <h1>{error.message}</h1>
-    <a href="/">"Go to the questions"</a>
+    <main class="flow narrow">
+      <div class="card empty">
+        <Icon name={icons.cloud_off}/>
+        <h1>{error.message}</h1>
+        <a class="button" href="/">"Go to the questions"</a>
+      </div>
+    </main>
   }
 }
