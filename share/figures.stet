@@ -12,8 +12,8 @@ pub type Multiple = Int where 2 <= it <= 100, "Choose a multiple from 2 to 100."
 
 pub data Range { low: Figure, high: Figure } where low <= high, "The low can't be above the high."
 
-// Writes 1012.50 as "1,012.5".
-pub fn written(amount: Amount) -> Text { amount.text().without_trailing_zeros().with_commas() }
+// Writes 1012.50 as "1012.5", as a forecaster would.
+pub fn written(amount: Amount) -> Text { amount.text().without_trailing_zeros() }
 
-expect written(1012.50) == "1,012.5"
+expect written(1012.50) == "1012.5"
 expect written(100) == "100" and written(0) == "0" and written(-0.05) == "-0.05"

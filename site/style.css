@@ -11,6 +11,9 @@
 .sign-in-again::backdrop { background: var(--background) }
 fieldset[name=code] { display: contents }
 
+.masthead { --background: #0c2740; --popover: #12324f; --secondary: #1b4166; --accent: #1b4166; --border: #1b4166; --muted-foreground: #b4c7d9; background: var(--background) }
+.alert { max-width: none }
+
 /* Forms */
 .field { display: grid; gap: 0.3rem; align-content: start }
 .field-row { display: grid; grid-auto-flow: column; grid-auto-columns: minmax(0, 1fr); gap: 1rem }
@@ -28,7 +31,7 @@ input.short { max-width: 15rem }
 .shortcuts-list button { text-align: start; white-space: normal }
 .eyebrow { font-size: 0.75rem; font-weight: 600; letter-spacing: 0.06em; text-transform: uppercase; color: var(--primary-text) }
 .remark { white-space: pre-line; overflow-wrap: anywhere }
-.facts { display: flex; flex-wrap: wrap; gap: 0.75rem 2.5rem }
+.facts { display: flex; flex-wrap: wrap; gap: 0.75rem 2.5rem; padding-bottom: 0.5rem }
 .facts dt { font-size: 0.8rem; color: var(--muted-foreground) }
 .facts dd { margin: 0; font-weight: 550 }
 .list.compact > li { padding-block: 0.4rem; min-height: 0; align-items: center }
@@ -55,8 +58,8 @@ input.short { max-width: 15rem }
 .cost-curve { position: relative; display: grid; place-items: center; height: 8rem; overflow: hidden; border-radius: var(--radius); background: var(--muted); text-align: center }
 .cost-curve > svg { position: absolute; inset: 0; width: 100%; height: 100% }
 .cost-curve > small { position: absolute; inset: 0.35rem auto auto 0.6rem; color: var(--muted-foreground) }
-.cost-curve .ground { fill: var(--miss-color); opacity: 0.14 }
-.cost-curve .inside { fill: var(--width-color); opacity: 0.25 }
+.cost-curve .ground { fill: light-dark(#fde6d2, #46301f) }
+.cost-curve .inside { fill: light-dark(#c4e1f6, #23455f) }
 .cost-curve polyline { fill: none; stroke: var(--foreground); stroke-width: 2; stroke-linejoin: round; vector-effect: non-scaling-stroke }
 
 /* The stacked ranges */
@@ -92,6 +95,9 @@ input.short { max-width: 15rem }
 @media (width < 44rem) {
   .chart-row { grid-template: "who cost" "track track" / minmax(0, 1fr) auto }
   .chart-head > .cost { display: none }
+  li.chart-row { padding-bottom: 0.4rem; border-top: 1px solid var(--border); border-radius: 0 }
+  .reading-form { display: grid; justify-content: stretch }
+  .reading-form > button { margin-top: 0 }
 }
 
 /* The first screen */
@@ -100,7 +106,7 @@ input.short { max-width: 15rem }
 .question-cards { display: grid; gap: 0.75rem; list-style: none; margin: 0; padding: 0 }
 .question-cards:empty { display: none }
 .question-card { position: relative; display: flex; flex-wrap: wrap; align-items: center; gap: 0.5rem 1rem }
-.question-card > div { flex: 1 1 16rem; min-width: 0 }
+.question-card > div { flex: 1 1 16rem; display: grid; gap: 0.15rem; min-width: 0 }
 .question-card:hover { border-color: var(--ring) }
 .question-card.needs-you { border-color: var(--ring); background: var(--selected) }
 .question-card h2 a { color: inherit; text-decoration: none }
@@ -113,24 +119,32 @@ input.short { max-width: 15rem }
 /* Standings */
 tr:has(.person.yours) { --row-background: var(--selected) }
 .person { display: inline-flex; align-items: center; gap: 0.6rem; font-weight: 550 }
-.place { display: inline-flex; align-items: baseline; gap: 0.4rem; font-weight: 650 }
+.place { display: inline-grid; grid-template-columns: auto 1.6rem; align-items: baseline; gap: 0.4rem; text-align: start; font-weight: 650 }
 .place small { font-size: 0.7rem }
-.paid-for { width: 36% }
-.breakdown { display: flex; min-width: 8rem; height: 0.9rem; print-color-adjust: exact }
+@media (width >= 56rem) { .paid-for { width: 36% } .drawn { width: 26% } }
+.standings .rank { flex: none }
+.standings .forecaster { flex: 1 1 0; min-width: 0; text-align: start; white-space: normal }
+.breakdown { position: relative; z-index: 1; display: flex; min-width: 8rem; height: 0.9rem; print-color-adjust: exact }
 .for-width { background: var(--width-color) }
 .for-misses { background: var(--miss-color) }
 .for-skips { background: repeating-linear-gradient(135deg, var(--input) 0 2px, var(--border) 2px 5px) }
-.legend { display: flex; justify-content: end; gap: 1.25rem; font-size: 0.85rem; color: var(--muted-foreground) }
+.legend { display: flex; justify-content: end; max-width: none; gap: 1.25rem; font-size: 0.85rem; color: var(--muted-foreground) }
 :is(.legend, .contest-rules) i { flex: none; display: inline-block; width: 0.75rem; height: 0.75rem; margin-inline-end: 0.4rem; border-radius: 2px; vertical-align: -1px }
 .season-picker { width: auto; max-width: 16rem }
 .winners { display: flex; align-items: center; gap: 0.75rem; max-width: none; padding: 1rem 1.25rem; border-radius: var(--radius); background: var(--warning-soft); font-size: 1.15rem; font-weight: 600 }
 
 /* A player's record, in which the readings line up */
-.drawn { width: 26% }
 .drawn .track { min-width: 8rem }
 .drawn .rule { display: none }
 
-/* The visitor's screen */
+/* The visitor's screen, under a few isobars */
+body:has(.welcome) {
+  min-height: 100dvh;
+  background:
+    radial-gradient(circle at 88% 4%, transparent, var(--background) 75%),
+    repeating-radial-gradient(circle at 88% 4%, transparent 0 46px, color-mix(in srgb, var(--width-color) 45%, transparent) 47px, transparent 48.5px),
+    var(--selected);
+}
 .welcome { display: grid; grid-template: "title title" auto "example form" 1fr / minmax(0, 1fr) 22rem; align-items: start; gap: 2rem 1.5rem; max-width: 68rem; margin-inline: auto; padding: clamp(1.5rem, 9vh, 6rem) 1rem 2rem }
 .welcome > hgroup { grid-area: title; display: grid; gap: 0.5rem }
 .welcome > .sign-in { grid-area: form }

@@ -109,7 +109,7 @@ test "a lead posts from a template in two clicks, and then edits it" with scenar
     tab.click("Tomorrow's lowest pressure")
     tab.click("Post")
     expect tab.texts(css(".facts dd"))
-      == ["Mar 2, 12:00 AM (00:00 UTC)", "Width + 10 × miss", "960 to 1,040 hPa"]
+      == ["Mar 2, 12:00 AM (00:00 UTC)", "Width + 10 × miss", "960 to 1040 hPa"]
 
     tab.click("Edit")
     tab.type("Multiple for a miss", "4")

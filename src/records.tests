@@ -18,7 +18,7 @@ test "a record has each scored question, and nothing of an open one" with scenar
       "Rank 1 of 3",
       "Total 45 Width 10, misses 35, skips 0",
       "Readings inside 1 of 3 Aim for 80%",
-      "Misses 2 1 above the range, 1 below",
+      "Misses 2 1 too low, 1 too high",
     ]
     expect tab.texts(css("tbody tr")) == [
       "Strongest gust Mar 1 43.5 to 48.5 kt 50 kt 20",
@@ -39,6 +39,9 @@ test "a finished season keeps its records, with their skips" with scenarios, tes
     (lead, _) = short_season()
     finish_first(lead)
     tab = joined("di").open_tab("/standings?season=1")
+    tab.click("ann")
+    expect tab.is_visible("1 too low, 0 too high")
+    tab.back()
     tab.click("cy")
     expect tab.is_visible("Dry season") and tab.is_visible("1 of 1")
     expect tab.texts(css("tbody .badge")) == ["Skipped", "Skipped"]

@@ -1,5 +1,6 @@
 // The button with which a lead calls a question off.
 import calls
+import icons { Icon }
 import widgets/dialog
 import ../../src/questions { Sheet }
 import ../../src/readings
@@ -9,7 +10,7 @@ pub view CallOffButton(sheet: Sheet) {
   live decision = calls.deciding_on(sheet.stage)
   var is_asking = false
 
-  <button class="ghost" on.click={@is_asking = true}>"Call off"</button>
+  <button on.click={@is_asking = true}><Icon name={icons.ban}/>"Call off"</button>
   if @is_asking {
     <dialog.Dialog aria-label="Call off this question?" on.close={@is_asking = false}>
       <form on.submit={await Server.readings.call_off(sheet.number, @decision.seen, form)}>

@@ -1,7 +1,9 @@
 // What the screens share.
 import avatar { Avatar }
+import fields
 import icons { Icon }
 import router
+import extra/data_table
 import widgets/dialog
 import widgets/menus
 import widgets/toasts
@@ -32,7 +34,7 @@ pub view Shell(children: view()) in Layout {
   task live { await Server.follow_changes() }
 
   <div class="shell">
-    <header>
+    <header class="dark masthead">
       <a class="brand" href="/"><Icon name={icons.tornado}/>"Narrowest Forecast Wins"</a>
       <nav>
         <NavLink href="/" section="questions" icon={icons.wind}>"Questions"</NavLink>
@@ -73,4 +75,9 @@ pub view Field(label: Str, hint: Str = "", ...input) {
     <label>{label} <input .../></label>
     if not hint.is_empty() { <small class="muted">{hint}</small> }
   </div>
+}
+
+// A table's buttons for paging, if it needs any.
+pub view Pages<T: fields.Fields + Owned + Copy>(table: data_table.table<T>) {
+  if (table.total else 0) > 25 { <data_table.Footer table={table}/> }
 }

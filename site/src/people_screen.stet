@@ -7,7 +7,7 @@ import widgets/toasts
 import ../../src/account
 import ../../src/people { Person }
 import ../../src/roles { Role }
-import ./layout { Field, Shell }
+import ./layout { Field, Pages, Shell }
 
 view PeopleScreen() at "/people" in Shell {
   live everyone = await Server.people.list()
@@ -21,7 +21,7 @@ view PeopleScreen() at "/people" in Shell {
     </hgroup>
   </header>
   <div class="with-aside">
-    <PeopleTable everyone={@everyone} is_admin={@is_admin}/>
+    <div class="stack"><PeopleTable everyone={@everyone} is_admin={@is_admin}/></div>
     <InviteForm is_admin={@is_admin}/>
   </div>
 }
@@ -39,8 +39,7 @@ view PeopleTable(everyone: List<Person>, is_admin: Bool) {
     data_table.column("role", "Role"),
     data_table.actions_column("Changes"),
   ]
-  live table =
-    data_table.table(everyone, person => person.id, @columns, default_sort: "name", is_paged: false)
+  live table = data_table.table(everyone, person => person.id, @columns, default_sort: "name")
 
   <data_table.Table table={@table} label="People">
     view cell(person, field) {
@@ -59,6 +58,7 @@ view PeopleTable(everyone: List<Person>, is_admin: Bool) {
       }
     }
   </data_table.Table>
+  <Pages table={@table}/>
 }
 
 view PersonMenu(person: Person, is_admin: Bool) {

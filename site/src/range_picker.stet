@@ -68,7 +68,7 @@ pub view RangePicker(terms: Terms, edit range: Draft<Range>) {
 
 // A draft's own `set` would show 24 as "24.00".
 pub fn enter_figure(edit field: Draft<Figure>, figure: Amount) {
-  editing.enter(edit field, figure.text().without_trailing_zeros())
+  editing.enter(edit field, written(figure))
 }
 
 // How far a thumb moves at a time, in hundredths.

@@ -6,7 +6,7 @@ import ../../share/scoring
 import ../../src/records { Record, RecordLine }
 import ./axis
 import ./coaching
-import ./layout { Shell }
+import ./layout { Pages, Shell }
 import ./range_chart { Track }
 import ./wording
 
@@ -46,7 +46,7 @@ view Summary(record: Record) {
     <div>
       <dt>"Misses"</dt>
       <dd>"{@tally.above + @tally.below}"</dd>
-      <dd>"{@tally.above} above the range, {@tally.below} below"</dd>
+      <dd>"{@tally.above} too low, {@tally.below} too high"</dd>
     </div>
   </dl>
   if coaching.advice(@tally, @aim) is some(advice) { <p class="alert primary">{advice}</p> }
@@ -59,7 +59,7 @@ view RecordTable(lines: List<RecordLine>) {
     data_table.column("given", "Range", has_data: false),
     data_table.column("drawn", "Against the reading", cell_class: "drawn", has_data: false),
     data_table.column("reading", "Reading"),
-    data_table.column("cost", "Cost"),
+    data_table.column("cost", "Cost", cell_class: "card-top"),
   ]
   live table = data_table.table(lines, line => "{line.number}", @columns, default_sort: "-deadline")
 
@@ -83,5 +83,5 @@ view RecordTable(lines: List<RecordLine>) {
       }
     }
   </data_table.Table>
-  <data_table.Footer table={@table}/>
+  <Pages table={@table}/>
 }

@@ -5,7 +5,7 @@ import extra/data_table
 import ../../share/figures { written }
 import ../../src/results { ResultLine }
 import ../../src/seasons
-import ./layout { Shell }
+import ./layout { Pages, Shell }
 import ./season_controls { SeasonPicker }
 import ./wording
 
@@ -38,7 +38,7 @@ view ResultsTable(lines: List<ResultLine>) {
     data_table.column("deadline", "Deadline"),
     data_table.column("reading", "Reading"),
     data_table.column("best", "Best answer", cell_class: "wrap", has_data: false),
-    data_table.column("best_cost", "Best cost"),
+    data_table.column("best_cost", "Best cost", cell_class: "wide-only"),
     data_table.column("your_cost", "Your cost", hidden: not @has_played),
   ]
   live table = data_table.table(lines, line => "{line.number}", @columns, default_sort: "-deadline")
@@ -60,5 +60,5 @@ view ResultsTable(lines: List<ResultLine>) {
       }
     }
   </data_table.Table>
-  <data_table.Footer table={@table}/>
+  <Pages table={@table}/>
 }

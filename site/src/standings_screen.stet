@@ -8,7 +8,7 @@ import ../../share/figures { Amount, written }
 import ../../src/account
 import ../../src/seasons
 import ../../src/standings { Standing, Tally }
-import ./layout { Shell }
+import ./layout { Pages, Shell }
 import ./season_controls { FinishButton, SeasonPicker }
 import ./wording
 
@@ -63,20 +63,19 @@ view StandingsTable(rows: List<Standing>, season: Int) {
   live highest = rows.last()?.tally.total else 0
   live lines = rows.map(standing => Line { standing, behind: standing.tally.total - @lowest })
   live columns = [
-    data_table.column("standing.rank", "Rank", cell_class: "card-top"),
-    data_table.column("standing.player.name", "Forecaster", cell_class: "card-top"),
-    data_table.column("standing.tally.total", "Total"),
-    data_table.column("behind", "Behind"),
+    data_table.column("standing.rank", "Rank", width: 80, cell_class: "card-top rank"),
+    data_table.column("standing.player.name", "Forecaster", cell_class: "card-top forecaster"),
+    data_table.column("standing.tally.total", "Total", cell_class: "card-top"),
+    data_table.column("behind", "Behind", cell_class: "wide-only"),
     data_table.column("paid_for", "Paid for", cell_class: "paid-for", has_data: false),
     data_table.column("standing.tally.inside", "Inside"),
-    data_table.column("standing.tally.skipped", "Skipped"),
+    data_table.column("standing.tally.skipped", "Skipped", cell_class: "wide-only"),
   ]
   live table = data_table.table(
     @lines,
     line => line.standing.player.id,
     @columns,
     default_sort: "standing.rank",
-    is_paged: false,
   )
 
   <data_table.Table table={@table} label="Standings" class="standings">
@@ -86,7 +85,9 @@ view StandingsTable(rows: List<Standing>, season: Int) {
         "standing.rank" => <span class="place">"{rank}" <Climb places={climb}/></span>
         "standing.player.name" => <span class="person" class.yours={player.is_you}>
           <Avatar name={player.name} aria-hidden="true"/>
-          <a href="/standings/{player.id}?season={season}">{wording.name(player)}</a>
+          <a class="row-link" href="/standings/{player.id}?season={season}">
+            {wording.name(player)}
+          </a>
         </span>
         "standing.tally.total" => <strong>{written(tally.total)}</strong>
         "behind" => if line.behind > 0 { "+{written(line.behind)}" } else { "–" }
@@ -96,6 +97,7 @@ view StandingsTable(rows: List<Standing>, season: Int) {
       }
     }
   </data_table.Table>
+  <Pages table={@table}/>
   <Legend/>
 }
 
