@@ -133,6 +133,23 @@ test "the ranges appear by themselves at the deadline, lowest first" with scenar
   })
 }
 
+test "anyone can try a reading before it's recorded, which saves nothing"
+    with scenarios, test_tabs {
+  play(() => {
+    (lead, players) = three_answers()
+    wait(61m)
+    for (viewer, field) in [(copy lead, "Reading (kt)"), (copy players[0], "Try a reading (kt)")] {
+      tab = viewer.open_tab("/questions/1")
+      tab.type(field, "30")
+      expect tab.texts(css(".cost strong")) == ["10", "12", "175", "175"]
+      tab.type(field, "3o")
+      expect tab.count(css(".cost strong")) == 0
+    }
+
+    expect lead.send(Server.questions.one(1)).stage is :closed
+  })
+}
+
 test "the chart draws and charges each range, cheapest first" with scenarios, test_tabs {
   play(() => {
     (lead, _) = three_answers()

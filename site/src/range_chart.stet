@@ -11,6 +11,7 @@ pub view RangeChart(entries: List<Entry>, terms: Terms, reading: Figure?) {
   live scale = axis.around(figures_in(entries, reading))
   live lowest_cost = entries.filter_map(entry => entry.cost).min()
 
+  if entries.all(entry => not entry.has_answered) { return }
   <figure class="range-chart">
     <div class="chart-row chart-head">
       <div class="track">

@@ -1,7 +1,7 @@
 // What a question's screen shows after the deadline.
 import avatar { Avatar }
 import calls
-import ../../share/figures { written }
+import ../../share/figures { Figure, written }
 import ../../src/questions { Sheet }
 import ../../src/readings
 import ./layout { Field }
@@ -10,34 +10,60 @@ import ./sheets
 import ./wording
 
 pub view Reveal(sheet: Sheet) {
-  live reading = sheets.reading(sheet)
-
-  if @reading is none and sheet.may_judge {
-    <div class="card stack">
-      <h2>"What was the reading?"</h2>
-      <ReadingForm sheet={sheet} verb="Record the reading"/>
-    </div>
+  if sheets.reading(sheet) is some(reading) {
+    <Scored sheet={sheet} reading={reading}/>
+  } else {
+    <Waiting sheet={sheet}/>
   }
-  <div class="card stack">
-    <hgroup>
-      <h2>
-        if @reading is some(value) {
-          "The reading was {written(value)} {sheet.terms.unit}"
-        } else {
-          "Waiting for the reading"
-        }
-      </h2>
-      <p class="verdict">{wording.verdict(sheet)}</p>
-    </hgroup>
-    if sheet.entries.any(entry => entry.has_answered) {
-      <RangeChart entries={sheet.entries} terms={sheet.terms} reading={@reading}/>
-    }
-    if @reading is not none { <ReadingLog sheet={sheet}/> }
-  </div>
   <Reasoning sheet={sheet}/>
 }
 
-view ReadingForm(sheet: Sheet, verb: Str, on.save) {
+view Scored(sheet: Sheet, reading: Figure) {
+  <div class="card stack">
+    <Heading sheet={sheet}>"The reading was {written(reading)} {sheet.terms.unit}"</Heading>
+    <RangeChart entries={sheet.entries} terms={sheet.terms} reading={reading}/>
+    <ReadingLog sheet={sheet}/>
+  </div>
+}
+
+// Whatever is typed is drawn at once. Players can follow the day's weather by it, and a lead can
+// spot a slip before recording it.
+view Waiting(sheet: Sheet) {
+  var typed = ""
+  live trial = figures.read(@typed)
+
+  <div class="card stack">
+    <Heading sheet={sheet}>"Waiting for the reading"</Heading>
+    if sheet.may_judge {
+      <ReadingForm sheet={sheet} verb="Record the reading" on.type={@typed = value}/>
+    } else {
+      <Field
+        label="Try a reading ({sheet.terms.unit})"
+        class="short"
+        value={edit @typed}
+        data-never-store=""
+      />
+    }
+    if @trial is some(reading) {
+      <p class="muted" role="status">
+        "Nothing is recorded yet. This is what that reading would cost."
+      </p>
+      <RangeChart
+        entries={sheets.charged(sheet.entries, sheet.terms, reading)}
+        terms={sheet.terms}
+        reading={reading}
+      />
+    } else {
+      <RangeChart entries={sheet.entries} terms={sheet.terms} reading={none}/>
+    }
+  </div>
+}
+
+view Heading(sheet: Sheet, children: view()) {
+  <hgroup><h2>children()</h2><p class="verdict">{wording.verdict(sheet)}</p></hgroup>
+}
+
+view ReadingForm(sheet: Sheet, verb: Str, on.type: Text, on.save) {
   live decision = calls.deciding_on(sheet.stage)
 
   <form
@@ -48,7 +74,13 @@ view ReadingForm(sheet: Sheet, verb: Str, on.save) {
       on.save()
     }
   >
-    <Field label="Reading ({sheet.terms.unit})" name="reading" autocomplete="off" required/>
+    <Field
+      label="Reading ({sheet.terms.unit})"
+      name="reading"
+      autocomplete="off"
+      required
+      on.input={on.type(value)}
+    />
     <button class="primary">{verb}</button>
   </form>
 }

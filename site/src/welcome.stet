@@ -1,12 +1,12 @@
 // What a visitor sees: the contest in a picture, and the form to sign in.
 import icons { Icon }
 import ../../share/figures { Figure, Range }
-import ../../share/scoring
 import ../../share/terms { Terms }
 import ../../src/forecasts { Answer }
 import ../../src/questions { Entry, Player }
 import ./range_chart { RangeChart }
 import ./rules_card { Rules }
+import ./sheets
 import ./sign_in { SignInForm }
 
 const example_terms = Terms { title: "Strongest gust", unit: "kt", lowest: 0, highest: 120 }
@@ -29,19 +29,20 @@ pub view Welcome() {
 }
 
 fn example_entries() -> List<Entry> {
-  names = ["Sharp", "Cautious", "Bold", "Absent"]
-  ranges: List<Range?> = [
-    Range { low: 33, high: 41 },
-    Range { low: 25, high: 48 },
-    Range { low: 31, high: 35 },
-    none,
+  entries = [
+    example_entry("Sharp", Range { low: 33, high: 41 }),
+    example_entry("Cautious", Range { low: 25, high: 48 }),
+    example_entry("Bold", Range { low: 31, high: 35 }),
+    example_entry("Absent", none),
   ]
 
-  costs = scoring.charges(ranges, example_reading, example_terms.multiple)
-  List.filled_by(names.size, i => Entry {
-    player: Player { id: names[i], name: names[i], is_you: false },
-    has_answered: ranges[i] is not none,
-    answer: ranges[i].map(range => Answer { range }),
-    cost: costs[i],
-  })
+  sheets.charged(entries, example_terms, example_reading)
+}
+
+fn example_entry(name: Str, range: Range?) -> Entry {
+  Entry {
+    player: Player { id: name, name, is_you: false },
+    has_answered: range is not none,
+    answer: range.map(given => Answer { range: given }),
+  }
 }
