@@ -133,6 +133,18 @@ tr:has(.person.yours) { --row-background: var(--selected) }
 .season-picker { width: auto; max-width: 16rem }
 .winners { display: flex; align-items: center; gap: 0.75rem; max-width: none; padding: 1rem 1.25rem; border-radius: var(--radius); background: var(--warning-soft); font-size: 1.15rem; font-weight: 600 }
 
+.race { display: grid; grid-template: "lines names" "axis ." / minmax(0, 1fr) fit-content(30%); gap: 0.25rem 0.5rem; margin: 0 0 0 0.75rem }
+.race > svg { grid-area: lines; width: 100%; height: 0; min-height: 100% }
+.race > .axis { grid-area: axis }
+.race > ol { grid-area: names; list-style: none; margin: 0; padding: 0 }
+.race li { overflow: hidden; line-height: 2rem; text-overflow: ellipsis; white-space: nowrap; cursor: default }
+.race li.yours { font-weight: 600; color: var(--primary-text) }
+.race :is(line, polyline) { fill: none; stroke-linejoin: round; vector-effect: non-scaling-stroke }
+.race line { stroke: var(--border) }
+.race polyline { stroke: var(--input); stroke-width: 1.5; opacity: 0.6 }
+.race polyline.yours { stroke: var(--width-color); stroke-width: 3.5; opacity: 1 }
+.race polyline.pointed-at { stroke: var(--foreground); stroke-width: 3.5; opacity: 1 }
+
 /* A player's record, in which the readings line up */
 .drawn .track { min-width: 8rem }
 .drawn .rule { display: none }

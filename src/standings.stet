@@ -20,47 +20,46 @@ pub data Tally {
   skipped: Int = 0,
 }
 
-// `climb` is how many places they gained on the latest question.
-pub data Standing { player: Player, rank: Int, climb: Int, tally: Tally }
+// `recent_ranks` has their rank after each of the `recent_questions`.
+pub data Standing { player: Player, rank: Int, recent_ranks: List<Int>, tally: Tally }
 
-pub data Standings { season: Season, scored_count: Int, rows: List<Standing> }
+pub data Standings {
+  season: Season,
+  scored_count: Int,
+  recent_questions: List<Int>,
+  rows: List<Standing>,
+}
+
+const recent_count = 10
 
 export query table(user: User, db: State, number: Int?) -> Standings {
   season = seasons.find(db, user, number)
   players = questions.players_in(db, user, season.number)
   scored = questions.in_scoring_order(questions.sheets_in(db, user, season.number))
-  Standings { season, scored_count: scored.size, rows: rank_players(players, scored) }
+  Standings {
+    season,
+    scored_count: scored.size,
+    recent_questions: scored[first_recent(scored)..].map(sheet => sheet.number),
+    rows: rank_players(players, scored),
+  }
 }
+
+fn first_recent(scored: [Sheet]) -> Int { max(0, scored.size - recent_count) }
 
 // Each sheet's entries are in the order of `players`.
 pub fn rank_players(players: [Player], scored: [Sheet]) -> List<Standing> {
-  tallies = tallies_of(players, scored)
-  ranks = ranks_of(tallies)
-  earlier = if scored.size > 1 {
-    ranks_of(tallies_of(players, scored[..scored.size - 1]))
-  } else {
-    copy ranks
+  var rows = players.map(player => Standing { player, rank: 1, recent_ranks: [], tally: Tally {} })
+  for step, sheet in scored {
+    for i, edit row in rows { row.tally.add(sheet, i) }
+    if step < first_recent(scored) { continue }
+    ranks = ranking.ranks(rows.map(row => row.tally.total))
+    for i, edit row in rows {
+      row.rank = ranks[i]
+      row.recent_ranks.push(ranks[i])
+    }
   }
-
-  rows = List.filled_by(players.size, i => Standing {
-    player: players[i],
-    rank: ranks[i],
-    climb: earlier[i] - ranks[i],
-    tally: tallies[i],
-  })
 
   rows.sorted_by(row => row.rank)
-}
-
-fn ranks_of(tallies: [Tally]) -> List<Int> { ranking.ranks(tallies.map(tally => tally.total)) }
-
-fn tallies_of(players: [Player], scored: [Sheet]) -> List<Tally> {
-  var tallies = List.filled(players.size, Tally {})
-  for sheet in scored {
-    for i, edit tally in tallies { tally.add(sheet, i) }
-  }
-
-  tallies
 }
 
 fn Tally.add(edit self, sheet: Sheet, position: Int) {

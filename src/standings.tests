@@ -1,6 +1,7 @@
+import random
 import test_tabs { css }
 import server/scenarios { TestClient, wait }
-import ../share/figures { Figure, written }
+import ../share/figures { Amount, Figure, written }
 import ./account { joined, signed_in }
 import ./forecasts { answer }
 import ./main { play }
@@ -73,17 +74,56 @@ test "a question counts only while it's scored, at its latest reading" with scen
   })
 }
 
-test "a climb is measured over the question that was scored last" with scenarios {
+test "ranks are followed in the order that questions were scored" with scenarios {
   play(() => {
     (lead, ann, bo) = (signed_in("admin"), joined("ann"), joined("bo"))
     slow = post_gust(lead)
     answer(ann, slow, 0, 50)
     answer(bo, slow, 20, 30)
     play_round(lead, [ann, bo], [(20, 25), (20, 30)], 22)
-    expect lead.send(Server.standings.table(none)).rows.map(row => row.climb) == [0, 0]
     score(lead, slow, 25)
     expect places(lead) == ["1 bo 20", "2 ann 55"]
-    expect lead.send(Server.standings.table(none)).rows.map(row => row.climb) == [1, -1]
+    standings = lead.send(Server.standings.table(none))
+    expect standings.recent_questions == [2, 1]
+    expect standings.rows.map(row => row.recent_ranks) == [[2, 1], [1, 2]]
+  })
+}
+
+// The brief's rule, written again without the app's scoring.
+fn model_cost(range: (Int, Int), reading: Int) -> Int {
+  (low, high) = range
+  high - low + 10 * ((low - reading).clamp(0, 99) + (reading - high).clamp(0, 99))
+}
+
+fn whole(number: Int) -> Figure { Amount.units(100 * number) }
+
+// The figures are small, so that there are many ties, and readings on an end.
+test "a random season's standings match a plain model" with scenarios {
+  seed = each(1..=3)
+  play(() => {
+    (lead, names) = (signed_in("admin"), ["ann", "bo", "cy", "di"])
+    players = names.map(name => joined(name))
+    var rng = random.new(seed), totals = [0; 4]
+    for _ in 0..12 {
+      reading = rng.below(5)
+      ranges: List<(Int, Int)?> = List.filled_by(4, _ => {
+        low = rng.below(4)
+        if rng.below(3) == 0 { none } else { (low, low + rng.below(3)) }
+      })
+
+      costs = ranges.map(range => range.map(it => model_cost(it, reading)))
+      worst = costs.filter_map(cost => cost).max() else 0
+      for i, cost in costs { totals[i] += cost else worst }
+      entered = ranges.map(range => range.map(((low, high)) => (whole(low), whole(high))))
+      play_round(lead, players, entered, whole(reading))
+    }
+
+    in_order = totals.sorted()
+    expected =
+      List.filled_by(4, i => "{1 + (in_order.find(totals[i]) else never)} {names[i]} {totals[i]}")
+    expect places(lead) == expected.sorted()
+    expect lead.send(Server.standings.table(none)).recent_questions
+      == [3, 4, 5, 6, 7, 8, 9, 10, 11, 12]
   })
 }
 
@@ -105,6 +145,11 @@ test "the standings show each total, and draw what it was paid for" with scenari
       tab.bounding_boxes(css(".breakdown i")).map(box => (64.0 * box.width / room).to_fixed(0))
     expect parts.filter(part => part != "0") == ["10", "35", "34", "30", "21", "43"]
     expect tab.name_of(css("tr:has(.yours) .breakdown")) == "Width 21, misses 0, skips 43"
+
+    expect tab.texts(css(".race li")) == ["bo", "ann", "cy (you)"]
+    expect tab.texts(css(".race .axis span")) == ["Q1", "Q2", "Q3"]
+    expect tab.attribute(css(".race polyline:nth-of-type(2)"), "points") == "0,1 1,2 2,2 2.4,2"
+    expect tab.attribute(css(".race polyline.yours"), "points") == "0,2 1,2 2,2 2.4,3"
   })
 }
 

@@ -9,6 +9,7 @@ import ../../src/account
 import ../../src/seasons
 import ../../src/standings { Standing, Tally }
 import ./layout { Pages, Shell }
+import ./race_chart { RaceChart }
 import ./season_controls { FinishButton, SeasonPicker }
 import ./wording
 
@@ -40,6 +41,12 @@ view StandingsScreen(edit season: Int? = none) at "/standings" in Shell {
     </div>
   } else {
     <StandingsTable rows={@table.rows} season={@table.season.number}/>
+    if @table.scored_count > 1 and @table.rows.size > 1 {
+      <div class="card stack">
+        <h2>"Rank after each question"</h2>
+        <RaceChart rows={@table.rows} numbers={@table.recent_questions}/>
+      </div>
+    }
   }
 }
 
@@ -80,9 +87,9 @@ view StandingsTable(rows: List<Standing>, season: Int) {
 
   <data_table.Table table={@table} label="Standings" class="standings">
     view cell(line, field) {
-      Standing { player, rank, climb, tally } = line.standing
+      Standing { player, rank, recent_ranks, tally } = line.standing
       match field {
-        "standing.rank" => <span class="place">"{rank}" <Climb places={climb}/></span>
+        "standing.rank" => <span class="place">"{rank}" <Climb ranks={recent_ranks}/></span>
         "standing.player.name" => <span class="person" class.yours={player.is_you}>
           <Avatar name={player.name} aria-hidden="true"/>
           <a class="row-link" href="/standings/{player.id}?season={season}">
@@ -101,7 +108,12 @@ view StandingsTable(rows: List<Standing>, season: Int) {
   <Legend/>
 }
 
-view Climb(places: Int) {
+// How many places someone gained or lost on the latest question.
+view Climb(ranks: List<Int>) {
+  if ranks.size < 2 { return }
+
+  places = ranks[ranks.size - 2] - ranks[ranks.size - 1]
+
   if places > 0 {
     <small class="success" role="img" aria-label="Up {places}">"▲{places}"</small>
   } else if places < 0 {
