@@ -198,6 +198,17 @@ test "a first range can be chosen with the slider alone" with scenarios, test_ta
   })
 }
 
+test "a handle leaves the other end as it was typed" with scenarios, test_tabs {
+  play(() => {
+    (number, ann) = (post_gust(signed_in("admin")), joined("ann"))
+    tab = ann.open_tab("/questions/{number}")
+    tab.type("Low (kt)", "30.5")
+    tab.type("High handle", "36")
+    tab.click("Seal my range")
+    expect ranges_seen(ann, number) == ["30.5 to 36"]
+  })
+}
+
 test "each mistake in a range is explained, and what was typed stays" with scenarios, test_tabs {
   play(() => {
     (number, ann) = (post_gust(signed_in("admin")), joined("ann"))

@@ -7,31 +7,36 @@ import ../../share/terms { Terms }
 import ./axis { Axis }
 import ./wording
 
+// Where the two thumbs are, in notches.
+type Thumbs = range_slider.Range
+
 pub view RangePicker(terms: Terms, edit range: Draft<Range>) {
   live scale = axis.spanning(terms.lowest, terms.highest)
   live notch = notch_for(terms)
-  live ends = range_slider.Range {
+  live ends = Thumbs {
     low: terms.lowest.units.ceil_div(@notch),
     high: terms.highest.units.floor_div(@notch),
   }
 
   live typed = @range.value()
-  var thumbs = @ends
+  live (low, high) = (@range.low.value(), @range.high.value())
+  live resting = thumbs_for(@low else terms.lowest, @high else terms.highest, @notch, @ends)
+  var thumbs = @resting
 
   task follow_fields {
-    restart on @typed, @ends
+    restart on @resting
 
-    if @typed is some(chosen) { @thumbs = thumbs_for(chosen, @notch, @ends) }
+    @thumbs = @resting
   }
 
-  // A thumb that hasn't moved leaves its field alone, which may be between two notches.
+  // A thumb that hasn't moved leaves what's in its field, which may be between two notches.
   fn follow_thumbs() {
-    was = @typed.map(chosen => thumbs_for(chosen, @notch, @ends))
-    if was?.low != @thumbs.low {
+    was = copy @resting
+    if @low is none or was.low != @thumbs.low {
       enter_figure(edit @range.low, Amount.units(@thumbs.low * @notch))
     }
 
-    if was?.high != @thumbs.high {
+    if @high is none or was.high != @thumbs.high {
       enter_figure(edit @range.high, Amount.units(@thumbs.high * @notch))
     }
   }
@@ -77,11 +82,9 @@ fn notch_for(terms: Terms) -> Int {
   if span > 30 { 100 } else if span > 3 { 10 } else { 1 }
 }
 
-fn thumbs_for(range: Range, notch: Int, ends: range_slider.Range) -> range_slider.Range {
-  range_slider.Range {
-    low: range.low.units.floor_div(notch).clamp(ends.low, ends.high),
-    high: range.high.units.floor_div(notch).clamp(ends.low, ends.high),
-  }
+fn thumbs_for(low: Figure, high: Figure, notch: Int, ends: Thumbs) -> Thumbs {
+  low_thumb = low.units.floor_div(notch).clamp(ends.low, ends.high)
+  Thumbs { low: low_thumb, high: high.units.floor_div(notch).clamp(low_thumb, ends.high) }
 }
 
 // A valley, whose floor is as high as the range is wide, and whose walls rise by the multiple.
