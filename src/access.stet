@@ -31,14 +31,6 @@ pub fn players(db: State, _user: User, season: Int) -> List<Text> {
   db.players.all().under(season).keys().map(((_, user_id)) => user_id)
 }
 
-fn check_in_play(db: State, found: Question) {
-  if found.season != db.season {
-    fail calls.invalid("That season is finished, so it can't change.")
-  }
-
-  if found.stage is :called_off(_) { fail calls.invalid("This question has been called off.") }
-}
-
 // Everyone may know who has answered a question, though not what.
 pub fn has_answered(db: State, _user: User, number: Int, owner_id: Str) -> Bool {
   db.forecasts.has((number, Text(owner_id)))
@@ -48,6 +40,13 @@ pub fn has_answered(db: State, _user: User, number: Int, owner_id: Str) -> Bool 
 pub fn forecast(db: State, user: User, number: Int, owner_id: Str) -> Forecast? {
   claim if result is not none and owner_id != user.id {
     db.questions.row(number) is some(asked) and asked.stage is :closed | :scored(_)
+  }
+
+  // Hiding one after the deadline would charge its owner for a skip.
+  claim if db.questions.row(number) is some(asked)
+      and (owner_id == user.id or asked.stage is :closed | :scored(_))
+      and db.forecasts.row((number, Text(owner_id)))?.owner == owner_id {
+    result is not none
   }
 
   question = try db.questions.get(number)
@@ -83,6 +82,14 @@ pub fn question_to_answer(db: State, tx: Tx, number: Int) -> Question {
   }
 
   found
+}
+
+fn check_in_play(db: State, found: Question) {
+  if found.season != db.season {
+    fail calls.invalid("That season is finished, so it can't change.")
+  }
+
+  if found.stage is :called_off(_) { fail calls.invalid("This question has been called off.") }
 }
 
 // ## Leading

@@ -5,6 +5,7 @@ import server/private_rows { Private }
 import ../share/figures { Range, written }
 import ../share/terms { Remark, Terms }
 import ./access
+import ./roster
 import ./state { Forecast, State }
 
 // A forecast as the page has it.
@@ -34,6 +35,9 @@ export mutation enter(
   check_limits(entered.range, question.terms)
   forecast = Forecast { range: entered.range, reasoning: entered.reasoning }
   db.forecasts.put((number, tx.user_id), Private(tx.user_id, forecast))
+
+  // They're normally there already, but a range that isn't on the roster would never be charged.
+  roster.add(edit db, tx.user_id)
   entered
 }
 

@@ -101,6 +101,19 @@ test "a lead, a visitor and a range outside the limits are refused" with scenari
   })
 }
 
+test "a call that the page would never make is refused" with scenarios {
+  play(() => {
+    (number, ann) = (post_gust(signed_in("admin")), joined("ann"))
+    honest = first_range(number, 30, 40)
+    for low in ["41", "30.001", "1e30", "null"] {
+      expect ann.post(honest.path, honest.body.replace("30.00", low)).status() == 400
+    }
+
+    expect ranges_seen(ann, number) == ["none"]
+    expect ann.post(honest.path, honest.body).status() == 200
+  })
+}
+
 test "a screen that's out of date can't replace or withdraw a newer range" with scenarios {
   play(() => {
     (number, ann) = (post_gust(signed_in("admin")), joined("ann"))

@@ -10,7 +10,8 @@ pub fn add(edit db: State, user_id: Str) { db.players.put((db.season, user_id), 
 pub fn add_everyone(edit db: State, tx: Tx) {
   for user_id in db.names.all().keys() {
     invariant every key: (Int, Text) {
-      key.0 == db.season or db.players.row(key) == (old db).players.row(key)
+      db.players.row(key) == (old db).players.row(key)
+        or (key.0 == db.season and db.players.row(key) is not none)
     }
 
     if is_active_forecaster(tx, user_id) { add(edit db, user_id) }

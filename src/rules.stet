@@ -25,7 +25,8 @@ pub fn players_stay(before: State, after: State) -> Bool {
   })
 
   leavers_have_not_played
-    and after.forecasts.all_changes(before.forecasts, ((number, user_id), _, _) => {
+    and after.forecasts.all_changes(before.forecasts, ((number, user_id), _, stored) => {
+      if stored is none { return true }
       after.questions.get(number) is some(question)
         and after.players.has((question.season, user_id))
     })

@@ -96,6 +96,9 @@ pub State is saved_state.Stored {
   // This runs after every change, whichever mutation, job or sign-up made it. If a rule is broken,
   // nothing is saved. `stet prove` shows that no change breaks one that has a `proved require`.
   fn rules(before: State, after: State, edit tx: saved_state.Tx) {
+    // A new table won't compile until it's listed here, as a reminder to give it a rule.
+    State { names: _, questions: _, season: _, season_names: _, players: _, forecasts: _ } = after
+
     names = rules.names_are_guarded(before, after, tx)
     tx.guard_rule("only a lead can set someone else's name", names)
 
@@ -144,6 +147,8 @@ pub State is saved_state.Stored {
     proved require kept_limits
 
     players = rules.players_stay(before, after)
-    tx.guard_rule("someone who has a range in a season is one of its players", players)
+    kept_players =
+      tx.keeps_rule("someone who has a range in a season is one of its players", players)
+    proved require kept_players
   }
 }
