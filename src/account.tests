@@ -94,3 +94,15 @@ test "a new name shows in the standings" with scenarios, test_tabs {
     expect places(ann) == ["1 Ann Lee 0"]
   })
 }
+
+test "someone joins by the form, and a sign-out clears every tab" with scenarios, test_tabs {
+  play(() => {
+    tab = open_tab("/")
+    join_by_form(tab, "ann")
+    expect tab.is_visible("All quiet")
+    other = open_tab("/")
+    other.click("Your account")
+    other.click("Sign out")
+    expect tab.is_visible("Sign in") and not tab.is_visible("All quiet")
+  })
+}

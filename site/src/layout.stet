@@ -44,20 +44,24 @@ pub view Shell(children: view()) in Layout {
           <NavLink href="/people" section="people" icon={icons.users}>"People"</NavLink>
         }
       </nav>
-      <menus.Menu class="ghost" aria-label="Your account">
-        view label() {
-          <Avatar name={@name}/>
-          <span class="wide-only">{@name}</span>
-        }
-        <menus.MenuLink href="/account">"Account settings"</menus.MenuLink>
-        <menus.MenuItem on.click={Server.sign_out("/")}>"Sign out"</menus.MenuItem>
-      </menus.Menu>
+      <div class="row"><AccountMenu name={@name}/></div>
     </header>
     <main class="flow">children()</main>
   </div>
   <dialog.ConfirmDialog/>
   <toasts.ToastList/>
   <tooltips.Tooltips/>
+}
+
+view AccountMenu(name: Str) {
+  <menus.Menu class="ghost" aria-label="Your account">
+    view label() {
+      <Avatar name={name}/>
+      <span class="wide-only">{name}</span>
+    }
+    <menus.MenuLink href="/account">"Account settings"</menus.MenuLink>
+    <menus.MenuItem on.click={Server.sign_out("/")}>"Sign out"</menus.MenuItem>
+  </menus.Menu>
 }
 
 // `section` is how the addresses that belong to this link begin.

@@ -68,7 +68,7 @@ view SealedNotice() {
   <div class="card empty">
     <Icon name={icons.lock}/>
     <h2>"The ranges are sealed"</h2>
-    <p>"They're hidden from everyone, including you, and appear here at the deadline."</p>
+    <p>"Not even a lead can see them. They appear here at the deadline."</p>
   </div>
 }
 

@@ -1,0 +1,28 @@
+/* The first screen */
+.roomy { --gap: 1.25rem }
+.roomy > * { --gap: 0.75rem }
+.question-cards { display: grid; gap: 0.75rem; list-style: none; margin: 0; padding: 0 }
+.question-cards:empty { display: none }
+.question-card {
+  position: relative;
+  display: flex;
+  flex-wrap: wrap;
+  align-items: center;
+  gap: 0.5rem 1rem;
+}
+.question-card > div { flex: 1 1 16rem; min-width: 0 }
+.question-card h2 { margin-bottom: 0.15rem; overflow-wrap: anywhere }
+.question-card:hover { border-color: var(--ring) }
+.question-card.needs-you { border-color: var(--ring); background: var(--selected) }
+.question-card h2 a { color: inherit; text-decoration: none }
+.question-card h2 a::after { content: ""; position: absolute; inset: 0 }
+.next-step {
+  display: inline-flex;
+  align-items: center;
+  gap: 0.35rem;
+  font-weight: 600;
+  color: var(--primary-text);
+}
+.leaders .yours { font-weight: 600; color: var(--primary-text) }
+.contest-rules { display: grid; gap: 0.5rem; list-style: none; margin: 0; padding: 0 }
+.contest-rules li { display: flex; align-items: baseline; gap: 0.2rem }
