@@ -44,6 +44,17 @@ test "a finished season never changes, and the next begins from 0" with scenario
   })
 }
 
+test "a finished season still names someone whose invitation is then withdrawn" with scenarios {
+  play(() => {
+    (lead, _) = short_season()
+    lead.send(Server.people.invite("di", "di@example.com", :forecaster))
+    finish_first(lead)
+    lead.send(Server.people.withdraw(id_of(lead, "di")))
+    expect places(lead, season: 1).last() == "4 di 77"
+    expect places(lead) == ["1 ann 0", "1 bo 0", "1 cy 0"]
+  })
+}
+
 test "a lead finishes a season, and its winner can be looked up" with scenarios, test_tabs {
   play(() => {
     (lead, players) = short_season()
