@@ -12,6 +12,11 @@ pub fn post_gust(lead: TestClient) -> Int {
   lead.send(Server.posting.post(Posting { terms: gust_terms, deadline: Clock.now() + 1h }))
 }
 
+pub fn post_with_multiple(lead: TestClient, multiple: Int) -> Int {
+  terms = Terms { ..gust_terms, multiple }
+  lead.send(Server.posting.post(Posting { terms, deadline: Clock.now() + 1h }))
+}
+
 test "only a lead posts a question, and only those who are signed in see it" with scenarios {
   play(() => {
     ann = joined("ann")

@@ -6,7 +6,7 @@ import ./account { joined, signed_in }
 import ./forecasts { answer, ranges_seen }
 import ./main { play }
 import ./people { invited }
-import ./posting { post_gust }
+import ./posting { post_gust, post_with_multiple }
 import ./questions
 
 // Records or corrects the reading, from a screen that's up to date.
@@ -168,6 +168,21 @@ test "the chart draws and charges each range, cheapest first" with scenarios, te
     expect drawn(tab, ".miss") == ["42 to 45", "30 to 42"]
     expect drawn(tab, ".reading").all(line => line == "42 to 42")
     expect tab.texts(css(".axis span")) == ["20", "30", "40", "50", "60", "70"]
+  })
+}
+
+test "a question's own multiple is quoted, previewed and charged" with scenarios, test_tabs {
+  play(() => {
+    (lead, ann) = (signed_in("admin"), joined("ann"))
+    answer(ann, post_with_multiple(lead, 4), 30, 40)
+    tab = ann.open_tab("/questions/1")
+    expect tab.has_text(css(".quote"), "and 4 more") and tab.has_text(css("form"), "50% sure")
+    wait(61m)
+    tab.type("Try a reading (kt)", "43")
+    expect tab.texts(css("li .cost")) == ["22 10 + 4 × 3"]
+    score(lead, 1, 28.5)
+    tab.reload()
+    expect tab.texts(css("li .cost")) == ["16 10 + 4 × 1.5"]
   })
 }
 

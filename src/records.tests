@@ -1,10 +1,12 @@
 import test_tabs { css }
-import server/scenarios
-import ./account { joined }
+import server/scenarios { wait }
+import ../share/figures { Amount }
+import ./account { joined, signed_in }
 import ./forecasts { answer }
 import ./main { play }
 import ./people { id_of }
-import ./posting { post_gust }
+import ./posting { post_gust, post_with_multiple }
+import ./readings { score }
 import ./seasons { finish_first }
 import ./standings { short_season }
 
@@ -48,5 +50,20 @@ test "a finished season keeps its records, with their skips" with scenarios, tes
     expect tab.texts(css("tbody strong")) == ["20", "21", "23"]
     expect lead.send(Server.records.of_player(id_of(lead, "di"), 1)) fails e
       and e.kind is :not_found
+  })
+}
+
+test "the aim and the advice go by the questions that were answered" with scenarios, test_tabs {
+  play(() => {
+    (lead, ann) = (signed_in("admin"), joined("ann"))
+    for multiple in [4, 10, 10, 20, 20] { answer(ann, post_with_multiple(lead, multiple), 30, 40) }
+    _ = post_with_multiple(lead, 100)
+    wait(61m)
+    for i, reading in [35, 45, 45, 25, 25, 35] { score(lead, i + 1, Amount.units(100 * reading)) }
+
+    // That's the mean of 50, 80, 80, 90 and 90.
+    tab = ann.open_tab("/standings/{id_of(lead, "ann")}")
+    expect tab.is_visible("Aim for 78%")
+    expect tab.is_visible("These ranges miss often, so wider ones may cost less.")
   })
 }
