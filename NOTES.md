@@ -26,7 +26,7 @@ The brief doesn't settle these. Each says what the app does for now.
 
 ### Questions
 - A new deadline is always in the future, and a question never closes before its deadline or reopens.
-- Once someone has answered a question, all that can be edited is its deadline, and only to a later one.
+- While a question has an answer, all that can be edited is its deadline, and only to a later one.
 - A reading is only recorded after the deadline. If it's corrected, the earlier one stays on show.
 - Nobody records the reading of a question that they answered, or calls it off.
 
@@ -41,8 +41,10 @@ The brief doesn't settle these. Each says what the app does for now.
 ## Other rules that a user would notice
 - Figures have up to two decimals, may be negative, and are under 100,000 in size. Sums are exact.
 - The multiple is a whole number from 2 to 100, which the lead picks for each question.
+- A deadline can be up to a year ahead.
 - A reading may be outside the question's limits, since the weather doesn't keep to them.
 - A question that's called off charges nobody, shows nobody else's range, and can't be brought back.
 - Every forecaster plays in the current season, from when they join or are invited. One who is disabled or made a lead drops out of it if they have no range in it. Otherwise they stay, and pay for what they skip.
 - A season can be finished once it has a scored question, and all its others are scored or called off. The next begins at once, with everyone at 0.
+- A player's record offers advice once they've answered five scored questions, if their misses lean one way or their hit rate is far from the best one for those multiples.
 - Times are entered and shown in the device's time zone, and a deadline is also shown in UTC.

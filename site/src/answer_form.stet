@@ -22,7 +22,7 @@ pub view AnswerForm(sheet: Sheet) {
   })
 
   <form
-    class="card answer-form"
+    class="card"
     edits={edit @draft}
     key={sheet.number}
     on.submit={

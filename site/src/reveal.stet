@@ -118,7 +118,7 @@ view Reasoning(sheet: Sheet) {
 
   if not @explained.is_empty() {
     <h2>"What they were thinking"</h2>
-    <ul class="list reasoning">
+    <ul class="list">
       for entry in @explained key entry.player.id {
         answer = entry.answer else continue
         <li>
