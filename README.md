@@ -12,7 +12,7 @@ Open http://127.0.0.1:8081, and sign in with those to post the first question. C
 
 - **Charges** (share/scoring.stet). An answer costs its width plus the multiple times its miss, and a reading on either end is inside. A miss always costs more than stretching the range to cover it would have. A skip costs the same as the worst answer, or 0 if there was none.
 - **Ranks** (src/ranking.stet). A lower total always ranks ahead, and equal totals share a rank.
-- **Hidden ranges** (src/access.stet). Apart from the rule that checks its limits, only one function can read a saved range. That gives it to nobody but its owner until the question has closed, and to every user while the question is closed or scored.
+- **Hidden ranges** (src/access.stet). Apart from the rules that check each change, only one function can read a saved range. That gives it to nobody but its owner until the question has closed, and to every user while the question is closed or scored.
 - **Every change to the saved data** (src/rules.stet), which is also checked as it's saved:
   - Only its owner adds, changes or withdraws a range, within the question's limits, and never from the deadline on. A lead enters none.
   - A question never closes early, reopens or is deleted. While it has an answer, it can be postponed, but its terms are fixed.

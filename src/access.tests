@@ -1,3 +1,4 @@
+import calls { Seen }
 import server/access_test { Customer }
 import server/scenarios { anonymous }
 import server/two_worlds
@@ -6,6 +7,9 @@ import ./forecasts { answer, first_range }
 import ./main { play }
 import ./people { invited }
 import ./posting { post_gust }
+import ./readings
+import ./seasons
+import ./state { Stage }
 
 // This fails if a user can see or change what's another's, or use what's only for staff. It finds
 // each export by itself, so only what everyone is meant to share is listed here.
@@ -35,6 +39,11 @@ test "until the deadline, not even a lead can tell what a range is" with scenari
       () => ann.post_call(first_range(number, 30, 40, "A squall line")),
       () => ann.post_call(first_range(number, 0, 120, "No idea")),
     )
+
+    // The test can't make up these calls by itself, and a lead could learn from how they're
+    // refused.
+    _ = admin.post_call(Server.readings.record(number, Seen.of(Stage.open), 50))
+    _ = admin.post_call(Server.seasons.finish(Seen.of(1), "Dry season"))
   })
 }
 
@@ -67,7 +76,7 @@ fn set_up_users(name: Str) -> Customer {
   answer(user, post_gust(admin), 30, 40, reasoning: "{name} expects a squall")
   Customer {
     people: [user],
-    staff: [copy admin, copy clerk],  // They may see every user's data.
+    staff: [copy admin, copy clerk],  // The test above shows that they can't see sealed ranges.
     staff_only: [
       "/_calls/people/*", "/_calls/posting/*", "/_calls/readings/*", "/_calls/seasons/finish",
     ],

@@ -62,11 +62,12 @@ pub fn stages_are_in_order(before: State, after: State, tx: Tx) -> Bool {
 
 // A new question has no earlier stage.
 table may_follow(earlier: Stage?, later: Stage, is_due: Bool) -> Bool {
-  none or some(:open)               | :open                         | _    => true
-  some(:open)                       | :closed                       | true => true
-  some(:closed) or some(:scored(_)) | :scored(_)                    | _    => true
-  some(:open) or some(:closed) or some(:scored(_)) | :called_off(_) | _    => true
-  _                                 | _                             | _    => false
+  none or some(:open)               | :open          | _    => true
+  some(:open)                       | :closed        | true => true
+  some(:closed) or some(:scored(_)) | :scored(_)     | _    => true
+  some(:open) or some(:closed)      | :called_off(_) | _    => true
+  some(:scored(_))                  | :called_off(_) | _    => true
+  _                                 | _              | _    => false
 }
 
 pub fn judges_are_neutral(before: State, after: State, tx: Tx) -> Bool {

@@ -65,12 +65,29 @@ pub fn State.is_answered(self, number: Int) -> Bool { @forecasts.count_under(num
 
 // The number of the season's first question that's neither scored nor called off.
 pub fn State.first_unsettled(self, season: Int) -> Int? {
+  // A rule and the code both call this, so only this claim would notice a question that it missed.
+  claim if result is none {
+    every number: Int {
+      if @questions.row(number) is some(asked) and asked.season == season {
+        asked.stage is :scored(_) | :called_off(_)
+      }
+    }
+  }
+
   questions = @questions.all_with_key(it => it.season, season).to_list()
   questions.first_where(((_, question)) => question.stage is :open | :closed)?.0
 }
 
 // Whether they have a range on any question of the current season.
 pub fn State.has_played(self, user_id: Str) -> Bool {
+  // As above, a rule shares this with the code.
+  claim every asked: Int {
+    if @questions.row(asked)?.season == @season
+        and @forecasts.row((asked, Text(user_id))) is not none {
+      result
+    }
+  }
+
   numbers = @questions.all_with_key(it => it.season, @season).keys()
   numbers.any(number => @forecasts.has((number, Text(user_id))))
 }
