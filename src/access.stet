@@ -2,7 +2,7 @@
 // test the user themselves. An export that's only for leads takes `Staff` in place of `User`.
 import calls
 import server/backend { Staff, Tx, User }
-import server/private_rows
+import server/private_rows { Private }
 import ./roles { Role }
 import ./state { Forecast, Question, State }
 
@@ -38,6 +38,11 @@ pub fn has_answered(db: State, _user: User, number: Int, owner_id: Str) -> Bool 
 
 // Returns none if they have no forecast, or if `user` may not see it.
 pub fn forecast(db: State, user: User, number: Int, owner_id: Str) -> Forecast? {
+  // It's the one that was asked for, and not another player's or another question's.
+  claim if result is some(found) {
+    db.forecasts.row((number, Text(owner_id))) == Private(owner_id, found)
+  }
+
   claim if result is not none and owner_id != user.id {
     db.questions.row(number) is some(asked) and asked.stage is :closed | :scored(_)
   }
