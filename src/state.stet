@@ -117,7 +117,8 @@ pub State is saved_state.Stored {
     State { names: _, questions: _, season: _, season_names: _, players: _, forecasts: _ } = after
 
     names = rules.names_are_guarded(before, after, tx)
-    tx.guard_rule("only a lead can set someone else's name", names)
+    kept_names = tx.keeps_rule("only a lead can set someone else's name", names)
+    proved require kept_names
 
     roster = rules.roster_is_guarded(before, after, tx)
     kept_roster = tx.keeps_rule("only the current roster changes, by a lead or by joining", roster)
