@@ -27,6 +27,34 @@ export mutation enter(
   terms: Seen<Terms>,
   change: Edit<Answer?>,
 ) -> Answer? {
+  // What's saved is just what they typed, and no other range is touched.
+  claim if succeeds {
+    every was: Answer?, typed: Answer? {
+      if identical(change, Edit.of(was, typed)) {
+        result == typed
+          and typed is some(Answer { range, reasoning })
+          and db.forecasts.row((number, tx.user_id))
+            == Private(tx.user_id, Forecast { range, reasoning })
+      }
+    }
+  }
+
+  claim db.forecasts.differs_only_at(old db.forecasts, (number, tx.user_id))
+
+  // A range is never taken for a question that they haven't read as it now stands.
+  claim if succeeds { db.questions.row(number)?.terms == terms.value }
+
+  // A valid range is accepted, from a screen that's up to date.
+  claim every typed: Answer {
+    if access.takes_ranges(old db, old tx, number)
+        and db.questions.row(number)?.terms == terms.value
+        and identical(change, Edit.of(answer_of(old db, user, number, user.id), some(typed)))
+        and terms.value.lowest <= typed.range.low
+        and typed.range.high <= terms.value.highest {
+      succeeds
+    }
+  }
+
   question = access.question_to_answer(db, tx, number)
   terms.check_unchanged(question.terms, "The lead has edited this question. Read it again first.")
   entered = change.over(answer_of(db, user, number, user.id))
@@ -42,9 +70,16 @@ export mutation enter(
 }
 
 export mutation withdraw(user: User, edit db: State, edit tx: Tx, number: Int, seen: Seen<Range>) {
+  claim if succeeds { db.forecasts.row((number, tx.user_id)) is none }
+  claim db.forecasts.differs_only_at(old db.forecasts, (number, tx.user_id))
+
+  // It's only refused if it's too late, or if the range isn't the one that they were looking at.
+  claim succeeds
+    == (access.takes_ranges(old db, old tx, number)
+      and (answer_of(old db, user, number, user.id)?.range else seen.value) == seen.value)
+
   _ = access.question_to_answer(db, tx, number)
-  saved = access.forecast(db, user, number, user.id) else return
-  seen.check_unchanged(saved.range)
+  if access.forecast(db, user, number, user.id) is some(saved) { seen.check_unchanged(saved.range) }
   db.forecasts.remove((number, tx.user_id))
 }
 
