@@ -118,6 +118,14 @@ pub fn may_judge(db: State, user: User, number: Int) -> Bool {
   true
 }
 
+pub spec fn may_decide(db: State, tx: Tx, number: Int) -> Bool {
+  tx.role >= Role.lead.rank()
+    and db.questions.row(number) is some(asked)
+    and asked.season == db.season
+    and asked.stage is not :called_off(_)
+    and db.forecasts.row((number, tx.user_id)) is none
+}
+
 pub fn question_to_judge(db: State, tx: Tx, number: Int) -> Question {
   check_judge(db, tx.user_id, tx.role, number)
   find_question(db, number)

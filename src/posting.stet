@@ -22,6 +22,16 @@ export query recent_terms(_: Staff, db: State) -> List<Terms> {
 
 // Returns the new question's number.
 export mutation post(_: Staff, edit db: State, edit tx: Tx, posting: Posting) -> Int {
+  claim succeeds == (tx.now < posting.deadline <= tx.now + 24h * 366)
+
+  // It's saved as it was entered, and takes no other question's place.
+  claim if succeeds {
+    (old db).questions.row(result) is none
+      and db.questions.row(result)
+        == Question { season: db.season, terms: posting.terms, deadline: posting.deadline }
+      and db.questions.differs_only_at(old db.questions, result)
+  }
+
   check_deadline(posting.deadline, tx.now)
   number = db.questions.size() + 1
   Posting { terms, deadline } = posting
@@ -41,6 +51,19 @@ export mutation revise(
   number: Int,
   change: Edit<Posting>,
 ) -> Posting {
+  // It's saved as it was entered, and no other question is touched.
+  claim if succeeds {
+    every was: Posting, typed: Posting {
+      if identical(change, Edit.of(was, typed)) {
+        db.questions.row(number) is some(saved)
+          and saved.terms == typed.terms
+          and saved.deadline == typed.deadline
+      }
+    }
+  }
+
+  claim db.questions.differs_only_at(old db.questions, number)
+
   question = access.question_to_revise(db, staff, tx.now, number)
   revised = change.over(Posting { terms: question.terms, deadline: question.deadline })
   check_deadline(revised.deadline, tx.now)

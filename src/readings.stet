@@ -14,6 +14,16 @@ export mutation record(
   seen: Seen<Stage>,
   reading: Figure,
 ) {
+  // The question is scored by just the figure that was entered, and no other question is touched.
+  claim if succeeds { db.questions.row(number)?.stage == :scored(reading) }
+  claim db.questions.differs_only_at(old db.questions, number)
+
+  // Any reading is accepted after the deadline, from a screen that's up to date.
+  claim succeeds
+    == (access.may_decide(old db, old tx, number)
+      and (old db).questions.row(number)?.stage == seen.value
+      and seen.value is not :open)
+
   var question = access.question_to_judge(db, tx, number)
   if question.stage is :open {
     fail calls.invalid("The reading can't be recorded until the deadline has passed.")
@@ -35,6 +45,12 @@ export mutation call_off(
   seen: Seen<Stage>,
   reason: Reason,
 ) {
+  claim if succeeds { db.questions.row(number)?.stage == :called_off(reason) }
+  claim db.questions.differs_only_at(old db.questions, number)
+  claim succeeds
+    == (access.may_decide(old db, old tx, number)
+      and (old db).questions.row(number)?.stage == seen.value)
+
   var question = access.question_to_judge(db, tx, number)
   seen.check_unchanged(question.stage)
   question.stage = :called_off(reason)
