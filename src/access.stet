@@ -1,8 +1,11 @@
 // Who may see and do what. Queries and mutations get their rows from these functions, and don't
 // test the user themselves. An export that's only for leads takes `Staff` in place of `User`.
+part proofs/access
+
 import calls
 import server/backend { Staff, Tx, User }
 import server/private_rows { Private }
+import ./owed
 import ./roles { Role }
 import ./state { Forecast, Question, State }
 
@@ -13,7 +16,11 @@ pub fn question(db: State, _user: User, number: Int) -> Question { find_question
 
 // A season's questions with their numbers, oldest first.
 pub fn questions(db: State, _user: User, season: Int) -> List<(Int, Question)> {
-  db.questions.all_with_key(it => it.season, season).to_list()
+  claim result == owed.questions(db, season)
+
+  found = db.questions.all_with_key(it => it.season, season).to_list()
+  proof is_every_question(db, season, found)
+  found
 }
 
 fn find_question(db: State, number: Int) -> Question {
@@ -28,7 +35,11 @@ pub fn season_name(db: State, _user: User, season: Int) -> Text? {
 
 // The ids of a season's players, whom everyone may know.
 pub fn players(db: State, _user: User, season: Int) -> List<Text> {
-  db.players.all().under(season).keys().map(((_, user_id)) => user_id)
+  claim result == owed.roster(db, season)
+
+  keys = db.players.all().under(season).keys()
+  proof is_every_player(db, season, keys)
+  keys.map(key => key.1)
 }
 
 // Everyone may know who has answered a question, though not what.

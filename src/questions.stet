@@ -1,12 +1,15 @@
 // The questions, as everyone reads them.
+part proofs/questions
+
 import unicode
 import server/backend { User }
-import ../share/figures { Amount, Figure }
+import ../share/figures { Amount, Figure, Range }
 import ../share/scoring
 import ../share/terms { Terms }
 import ./access
 import ./account
 import ./forecasts { Answer }
+import ./owed
 import ./state { Question, Stage, State }
 
 pub data Player { id: Text, name: Text, is_you: Bool }
@@ -28,7 +31,39 @@ pub data Sheet {
   may_judge: Bool,
 }
 
+// Whether the sheet has the saved question, and a true entry for each of its season's players.
+pub spec fn is_true_sheet(db: State, sheet: Sheet) -> Bool {
+  db.questions.row(sheet.number) is some(question)
+    and (sheet.terms, sheet.deadline, sheet.stage)
+      == (question.terms, question.deadline, question.stage)
+    and is_roster(db, question.season, sheet.entries.map(entry => entry.player))
+    and every entry in sheet.entries { is_true_entry(db, sheet.number, question, entry) }
+}
+
+// Whether it has that player's own range, once ranges are shown, and their own charge.
+pub spec fn is_true_entry(db: State, number: Int, question: Question, entry: Entry) -> Bool {
+  is_own = entry.answer?.range == owed.range_of(db, number, entry.player.id)
+  if entry.has_answered != (db.forecasts.row((number, entry.player.id)) is not none) {
+    return false
+  }
+
+  match question.stage {
+    :scored(_) => is_own
+      and entry.cost is some(cost)
+      and cost.units == owed.charge(db, number, question, entry.player.id)
+    :closed => is_own and entry.cost is none
+    :open | :called_off(_) => (is_own or entry.answer is none) and entry.cost is none
+  }
+}
+
+pub spec fn is_roster(db: State, season: Int, players: [Player]) -> Bool {
+  is_permutation(players.map(player => player.id), owed.roster(db, season))
+}
+
 export query one(user: User, db: State, number: Int) -> Sheet {
+  claim succeeds == (db.questions.row(number) is not none)
+  claim if succeeds { result.number == number and is_true_sheet(db, result) }
+
   question = access.question(db, user, number)
   sheet_for(db, user, number, question, players_in(db, user, question.season))
 }
@@ -37,6 +72,9 @@ export query one(user: User, db: State, number: Int) -> Sheet {
 pub data Board { under_way: List<Sheet>, latest_result: Sheet? }
 
 export query board(user: User, db: State) -> Board {
+  claim succeeds and every sheet in result.under_way { is_true_sheet(db, sheet) }
+  claim if succeeds and result.latest_result is some(sheet) { is_true_sheet(db, sheet) }
+
   sheets = sheets_in(db, user, db.season)
   under_way = sheets
     .filter(sheet => sheet.stage is :open | :closed)
@@ -46,6 +84,12 @@ export query board(user: User, db: State) -> Board {
 }
 
 pub fn sheets_in(db: State, user: User, season: Int) -> List<Sheet> {
+  claim result.map(sheet => sheet.number) == owed.questions(db, season).map(((number, _)) => number)
+  claim every sheet in result {
+    is_true_sheet(db, sheet)
+      and sheet.entries.map(entry => entry.player) == players_in(db, user, season)
+  }
+
   players = players_in(db, user, season)
   access.questions(db, user, season)
     .map(((number, question)) => { sheet_for(db, user, number, question, players) })
@@ -53,6 +97,8 @@ pub fn sheets_in(db: State, user: User, season: Int) -> List<Sheet> {
 
 // Just the scored sheets, by when each got its first reading.
 pub fn in_scoring_order(take sheets: List<Sheet>) -> List<Sheet> {
+  claim is_permutation(result, (old sheets).filter(sheet => sheet.stage is :scored(_)))
+
   sheets.retain(sheet => sheet.stage is :scored(_))
   sheets.sort_by(sheet => sheet.readings[0].at)
   sheets
@@ -60,17 +106,37 @@ pub fn in_scoring_order(take sheets: List<Sheet>) -> List<Sheet> {
 
 // In order of name.
 pub fn players_in(db: State, user: User, season: Int) -> List<Player> {
-  access.players(db, user, season)
+  claim is_roster(db, season, result)
+
+  players = access.players(db, user, season)
     .map(id => Player { id, name: account.name_of(db, id), is_you: id == user.id })
-    .sorted_by(player => unicode.name_key(player.name))
+  spec by_id = players
+  by_name = players.sorted_by(player => unicode.name_key(player.name))
+  proof permutation_map(by_name, by_id, player => player.id)
+  by_name
 }
 
 fn sheet_for(db: State, user: User, number: Int, question: Question, players: [Player]) -> Sheet {
+  proved require db.questions.row(number) == question and is_roster(db, question.season, players)
+  claim result.number == number and is_true_sheet(db, result)
+  claim result.entries.map(entry => entry.player) == players
+
   entries = players.map(player => Entry {
     player,
     has_answered: access.has_answered(db, user, number, player.id),
     answer: forecasts.answer_of(db, user, number, player.id),
   })
+
+  proof if question.stage is :scored(reading) {
+    charges_are_owed(
+      db,
+      number,
+      question,
+      reading,
+      players.map(player => player.id),
+      entries.map(entry => entry.answer?.range),
+    )
+  }
 
   Sheet {
     number,
@@ -90,6 +156,19 @@ fn sheet_for(db: State, user: User, number: Int, question: Question, players: [P
 
 // Costs are never saved, so a corrected reading can't leave one behind.
 fn charged(take entries: List<Entry>, question: Question) -> List<Entry> {
+  claim result.size == (old entries).size
+  claim every i, entry in result { entry == Entry { ..(old entries)[i], cost: entry.cost } }
+  claim if question.stage is :scored(reading) {
+    result.map(entry => entry.cost)
+      == scoring.charges(
+        (old entries).map(entry => entry.answer?.range),
+        reading,
+        question.terms.multiple,
+      ).map(cost => some(cost))
+  } else {
+    result == old entries
+  }
+
   :scored(reading) = question.stage else return entries
   ranges = entries.map(entry => entry.answer?.range)
   for i, cost in scoring.charges(ranges, reading, question.terms.multiple) {

@@ -1,0 +1,59 @@
+// What each player owes by the brief, worked out from the saved rows alone. Only claims use this,
+// and it calls none of the code that they check, so keep the two apart. Sums are in hundredths.
+import server/private_rows
+import ../share/figures { Figure, Multiple, Range }
+import ./state { Question, State }
+
+pub spec fn range_of(db: State, number: Int, player_id: Text) -> Range? {
+  stored = try db.forecasts.row((number, player_id))
+  stored.read(private_rows.read_as(player_id))?.range
+}
+
+pub spec fn price(range: Range, reading: Figure, multiple: Multiple) -> Int {
+  miss = max(0, range.low.units - reading.units) + max(0, reading.units - range.high.units)
+  range.high.units - range.low.units + multiple * miss
+}
+
+// What their own range costs, or 0 if they have none or the question isn't scored.
+pub spec fn for_range(db: State, number: Int, question: Question, player_id: Text) -> Int {
+  claim result >= 0
+
+  :scored(reading) = question.stage else return 0
+  range = range_of(db, number, player_id) else return 0
+  price(range, reading, question.terms.multiple)
+}
+
+// A season's questions, with their numbers.
+pub spec fn questions(db: State, season: Int) -> List<(Int, Question)> {
+  db.questions.entries().filter(((_, question)) => question.season == season)
+}
+
+// The ids of a season's players.
+pub spec fn roster(db: State, season: Int) -> List<Text> {
+  claim every id: Text { result.has(id) == (db.players.row((season, id)) is not none) }
+
+  db.players.entries().map(((key, _)) => key).filter(key => key.0 == season).map(key => key.1)
+}
+
+// The most that any of the season's players pays for their range.
+pub spec fn for_skip(db: State, number: Int, question: Question) -> Int {
+  opaque
+  spec players = roster(db, question.season)
+  claim result >= 0 and every id in players { for_range(db, number, question, id) <= result }
+  claim result == 0 or any id in players { for_range(db, number, question, id) == result }
+
+  largest(roster(db, question.season).map(id => for_range(db, number, question, id)))
+}
+
+spec fn largest(prices: [Int]) -> Int {
+  claim result >= 0 and every it in prices { it <= result }
+  claim result == 0 or any it in prices { it == result }
+
+  last = prices.last() else return 0
+  max(largest(prices[..prices.size - 1]), last)
+}
+
+pub spec fn charge(db: State, number: Int, question: Question, player_id: Text) -> Int {
+  if range_of(db, number, player_id) is none { return for_skip(db, number, question) }
+  for_range(db, number, question, player_id)
+}
