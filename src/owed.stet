@@ -57,3 +57,15 @@ pub spec fn charge(db: State, number: Int, question: Question, player_id: Text) 
   if range_of(db, number, player_id) is none { return for_skip(db, number, question) }
   for_range(db, number, question, player_id)
 }
+
+// The sum of their charges for the season's scored questions.
+pub spec fn total(db: State, season: Int, player_id: Text) -> Int {
+  questions(db, season)
+    .filter(((_, question)) => question.stage is :scored(_))
+    .sum(((number, question)) => charge(db, number, question, player_id))
+}
+
+// One more than the number of players whose total is lower.
+pub spec fn rank(db: State, season: Int, player_id: Text) -> Int {
+  1 + roster(db, season).count(other => total(db, season, other) < total(db, season, player_id))
+}

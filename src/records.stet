@@ -28,13 +28,12 @@ pub data Record { season: Season, standing: Standing, player_count: Int, lines: 
 
 export query of_player(user: User, db: State, player_id: Text, season_number: Int?) -> Record {
   season = seasons.find(db, user, season_number)
-  players = questions.players_in(db, user, season.number)
-  scored = questions.in_scoring_order(questions.sheets_in(db, user, season.number))
-  standing = standings.rank_players(players, scored).first_where(row => row.player.id == player_id)
+  (scored, rows) = standings.add_up(db, user, season.number)
+  standing = rows.first_where(row => row.player.id == player_id)
     else fail calls.not_found("They didn't play in that season.")
 
   lines = scored.filter_map(sheet => record_line(sheet, player_id))
-  Record { season, standing, player_count: players.size, lines }
+  Record { season, standing, player_count: rows.size, lines }
 }
 
 fn record_line(sheet: Sheet, player_id: Str) -> RecordLine? {

@@ -1,7 +1,10 @@
 // A season's totals. They're added up from the same sheets that people see, each time they're read.
+part proofs/standings
+
 import server/backend { User }
 import ../share/figures { Amount }
 import ../share/scoring
+import ./owed
 import ./questions { Player, Sheet }
 import ./ranking
 import ./seasons { Season }
@@ -33,23 +36,101 @@ pub data Standings {
 const recent_count = 10
 
 export query table(user: User, db: State, number: Int?) -> Standings {
+  spec asked = number else db.season
+  claim succeeds == (asked == db.season or db.season_names.row(asked) is not none)
+  claim if succeeds {
+    result.season.number == asked and are_true_standings(db, asked, result.rows)
+  }
+
+  // Nobody is ranked or listed behind someone who paid more, or ranked behind an equal.
+  claim if succeeds {
+    every i, first in result.rows {
+      every second in result.rows[i..] {
+        first.tally.total <= second.tally.total
+          and (first.rank < second.rank) == (first.tally.total < second.tally.total)
+          and first.rank <= second.rank
+      }
+    }
+  }
+
   season = seasons.find(db, user, number)
-  players = questions.players_in(db, user, season.number)
-  scored = questions.in_scoring_order(questions.sheets_in(db, user, season.number))
+  (scored, rows) = add_up(db, user, season.number)
   Standings {
     season,
     scored_count: scored.size,
     recent_questions: scored[first_recent(scored)..].map(sheet => sheet.number),
-    rows: rank_players(players, scored),
+    rows,
+  }
+}
+
+// Whether each of the season's players has one row, with the total and the rank that they're due.
+pub spec fn are_true_standings(db: State, season: Int, rows: [Standing]) -> Bool {
+  questions.is_roster(db, season, rows.map(row => row.player)) and every row in rows {
+    row.tally.total.units == owed.total(db, season, row.player.id)
+      and row.rank == owed.rank(db, season, row.player.id)
+  }
+}
+
+// Returns the season's scored sheets, and the standings that they add up to.
+pub fn add_up(db: State, user: User, season: Int) -> (List<Sheet>, List<Standing>) {
+  claim are_true_standings(db, season, result.1) and is_ranked(result.1)
+
+  players = questions.players_in(db, user, season)
+  sheets = questions.sheets_in(db, user, season)
+  spec every_sheet = sheets
+  scored = questions.in_scoring_order(sheets)
+  rows = rank_players(players, scored)
+  prove every i, player in players { paid(scored, i) == owed.total(db, season, player.id) } by {
+    paid_is_owed(db, season, players, every_sheet, scored, i)
+  }
+
+  proof ranks_are_owed(db, season, players, rows)
+  (scored, rows)
+}
+
+// Whether the rows are in order of total, and each rank counts the lower totals.
+pub spec fn is_ranked(rows: [Standing]) -> Bool {
+  every i, row in rows {
+    row.rank == 1 + rows.count(other => other.tally.total < row.tally.total)
+      and every later in rows[i..] { row.tally.total <= later.tally.total }
   }
 }
 
 fn first_recent(scored: [Sheet]) -> Int { max(0, scored.size - recent_count) }
 
+// What the player in that position was charged, on all of the sheets.
+spec fn paid(scored: [Sheet], position: Int) -> Int {
+  scored.sum(sheet => paid_on(sheet, position))
+}
+
+spec fn paid_on(sheet: Sheet, position: Int) -> Int {
+  sheet.entries.get(position)?.cost?.units else 0
+}
+
 // Each sheet's entries are in the order of `players`.
-pub fn rank_players(players: [Player], scored: [Sheet]) -> List<Standing> {
+fn rank_players(players: [Player], scored: [Sheet]) -> List<Standing> {
+  claim is_permutation(result.map(row => row.player), players)
+  claim every row in result {
+    any i, player in players {
+      row.player == player and row.tally.total.units == paid(scored, i)
+    }
+  }
+
+  claim is_ranked(result)
+
   var rows = players.map(player => Standing { player, rank: 1, recent_ranks: [], tally: Tally {} })
   for step, sheet in scored {
+    invariant rows.size == players.size
+    invariant every i, row in rows {
+      row.player == players[i] and row.tally.total.units == paid(scored[..step], i)
+    }
+
+    invariant if step == 0 or step == scored.size {
+      every row in rows {
+        row.rank == 1 + rows.count(other => other.tally.total < row.tally.total)
+      }
+    }
+
     for i, edit row in rows { row.tally.add(sheet, i) }
     if step < first_recent(scored) { continue }
     ranks = ranking.ranks(rows.map(row => row.tally.total))
@@ -63,6 +144,8 @@ pub fn rank_players(players: [Player], scored: [Sheet]) -> List<Standing> {
 }
 
 fn Tally.add(edit self, sheet: Sheet, position: Int) {
+  claim @total.units == (old @total).units + paid_on(sheet, position)
+
   entry = sheet.entries[position]
   (:scored(reading), some(cost)) =
     (sheet.stage, entry.cost) else panic("only a scored sheet is added")

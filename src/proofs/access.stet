@@ -14,8 +14,6 @@ proof fn is_every_question(db: State, season: Int, found: [(Int, Question)]) {
 
   claim found == wanted
 
-  prove every row in found { wanted.has(row) }
-  prove wanted.strictly_sorted((a, b) => a.0 < b.0)
   same_members_sorted(found, wanted, (a, b) => a.0 < b.0)
 }
 
@@ -29,7 +27,6 @@ proof fn is_every_player(db: State, season: Int, keys: [(Int, Text)]) {
   claim keys.map(key => key.1) == owed.roster(db, season)
 
   spec wanted = db.players.entries().map(((key, _)) => key).filter(key => key.0 == season)
-  prove every key in keys { wanted.has(key) }
   prove every key in wanted { key.0 == season and db.players.row(key) is not none }
   prove every key in wanted { keys.has(key) }
   prove wanted.strictly_sorted((a, b) => a < b)

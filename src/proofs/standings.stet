@@ -1,0 +1,61 @@
+// The lemmas for standings.stet.
+part of standings
+
+// Adding up one position on a season's scored sheets, in any order, gives that player's total.
+proof fn paid_is_owed(
+  db: State,
+  season: Int,
+  players: [Player],
+  sheets: [Sheet],
+  scored: [Sheet],
+  position: Int,
+) {
+  require 0 <= position < players.size
+  require sheets.map(sheet => sheet.number)
+    == owed.questions(db, season).map(((number, _)) => number)
+  require every sheet in sheets {
+    questions.is_true_sheet(db, sheet) and sheet.entries.map(entry => entry.player) == players
+  }
+
+  require is_permutation(scored, sheets.filter(sheet => sheet.stage is :scored(_)))
+  claim paid(scored, position) == owed.total(db, season, players[position].id)
+
+  spec id = players[position].id
+  spec asked = owed.questions(db, season)
+  spec on_sheets =
+    sheets.map(sheet => if sheet.stage is :scored(_) { paid_on(sheet, position) } else { 0 })
+  spec by_rows = asked.map(((number, question)) => if question.stage is :scored(_) {
+    owed.charge(db, number, question, id)
+  } else {
+    0
+  })
+
+  prove on_sheets == by_rows
+  prove paid(scored, position) == on_sheets.sum()
+}
+
+// Rows that have the right totals, and are ranked by them, have the right ranks.
+proof fn ranks_are_owed(db: State, season: Int, players: [Player], rows: [Standing]) {
+  require questions.is_roster(db, season, players)
+    and is_permutation(rows.map(row => row.player), players)
+  require is_ranked(rows)
+  require every row in rows {
+    row.tally.total.units == owed.total(db, season, row.player.id)
+  }
+
+  claim are_true_standings(db, season, rows)
+
+  spec ids = rows.map(row => row.player).map(player => player.id)
+  permutation_map(rows.map(row => row.player), players, player => player.id)
+  permutation_transitive(ids, players.map(player => player.id), owed.roster(db, season))
+  prove every row in rows { row.rank == owed.rank(db, season, row.player.id) } by {
+    spec mine = owed.total(db, season, row.player.id)
+    count_same(
+      rows,
+      other => other.tally.total < row.tally.total,
+      other => owed.total(db, season, other.player.id) < mine,
+    )
+    prove rows.count(other => owed.total(db, season, other.player.id) < mine)
+      == ids.count(id => owed.total(db, season, id) < mine)
+  }
+}
