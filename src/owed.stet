@@ -28,6 +28,12 @@ pub spec fn questions(db: State, season: Int) -> List<(Int, Question)> {
   db.questions.entries().filter(((_, question)) => question.season == season)
 }
 
+pub spec fn is_scored_in(db: State, season: Int, number: Int) -> Bool {
+  db.questions.row(number) is some(question)
+    and question.season == season
+    and question.stage is :scored(_)
+}
+
 // The ids of a season's players.
 pub spec fn roster(db: State, season: Int) -> List<Text> {
   claim every id: Text { result.has(id) == (db.players.row((season, id)) is not none) }

@@ -107,6 +107,7 @@ pub fn in_scoring_order(take sheets: List<Sheet>) -> List<Sheet> {
 // In order of name.
 pub fn players_in(db: State, user: User, season: Int) -> List<Player> {
   claim is_roster(db, season, result)
+  claim every player in result { player.is_you == (player.id == user.id) }
 
   players = access.players(db, user, season)
     .map(id => Player { id, name: account.name_of(db, id), is_you: id == user.id })

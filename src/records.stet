@@ -3,6 +3,7 @@ import calls
 import fields
 import server/backend { User }
 import ../share/figures { Amount, Figure, Multiple, Range }
+import ./owed
 import ./questions { Sheet }
 import ./seasons { Season }
 import ./standings { Standing }
@@ -27,13 +28,44 @@ pub RecordLine is fields.Fields
 pub data Record { season: Season, standing: Standing, player_count: Int, lines: List<RecordLine> }
 
 export query of_player(user: User, db: State, player_id: Text, season_number: Int?) -> Record {
+  spec asked = season_number else db.season
+  claim if succeeds {
+    result.standing.player.id == player_id
+      and result.standing.tally.total.units == owed.total(db, asked, player_id)
+      and result.standing.rank == owed.rank(db, asked, player_id)
+      and every line in result.lines { is_true_line(db, player_id, line) }
+  }
+
+  // It has a line for each of the season's scored questions, and for no other.
+  claim if succeeds {
+    every number: Int {
+      (any line in result.lines { line.number == number }) == owed.is_scored_in(db, asked, number)
+    }
+  }
+
   season = seasons.find(db, user, season_number)
   (scored, rows) = standings.add_up(db, user, season.number)
   standing = rows.first_where(row => row.player.id == player_id)
     else fail calls.not_found("They didn't play in that season.")
 
+  prove db.players.row((season.number, player_id)) is not none
+  prove every sheet in scored {
+    any entry in sheet.entries { entry.player.id == player_id }
+  } by {
+    questions.has_an_entry(db, sheet, player_id)
+  }
+
+  prove every sheet in scored { record_line(sheet, player_id)?.number == sheet.number }
   lines = scored.filter_map(sheet => record_line(sheet, player_id))
   Record { season, standing, player_count: rows.size, lines }
+}
+
+// Whether it has the question's reading, and that player's own range and charge.
+spec fn is_true_line(db: State, player_id: Text, line: RecordLine) -> Bool {
+  db.questions.row(line.number) is some(question)
+    and question.stage == :scored(line.reading)
+    and line.range == owed.range_of(db, line.number, player_id)
+    and line.cost.units == owed.charge(db, line.number, question, player_id)
 }
 
 fn record_line(sheet: Sheet, player_id: Str) -> RecordLine? {

@@ -1,7 +1,10 @@
 // A season's settled questions.
+part proofs/results
+
 import fields
 import server/backend { User }
 import ../share/figures { Amount, Figure }
+import ./owed
 import ./questions { Sheet }
 import ./seasons { Season }
 import ./state { State }
@@ -23,10 +26,43 @@ pub ResultLine is fields.Fields
 pub data Results { season: Season, lines: List<ResultLine> }
 
 export query list(user: User, db: State, season_number: Int?) -> Results {
+  claim if succeeds {
+    every line in result.lines { is_true_line(db, user.id, line) }
+  }
+
+  // No scored question is left out.
+  claim if succeeds {
+    every number: Int {
+      if owed.is_scored_in(db, season_number else db.season, number) {
+        any line in result.lines { line.number == number }
+      }
+    }
+  }
+
   season = seasons.find(db, user, season_number)
   sheets = questions.sheets_in(db, user, season.number)
   settled = sheets.filter(sheet => sheet.stage is :scored(_) | :called_off(_))
+  prove every sheet in sheets {
+    every entry in sheet.entries { entry.player.is_you == (entry.player.id == user.id) }
+  }
+
+  prove every sheet in settled { is_true_line(db, user.id, result_line(sheet)) } by {
+    line_is_true(db, user.id, sheet)
+  }
+
   Results { season, lines: settled.map(result_line) }
+}
+
+// Whether it has the question's reading, and the user's own charge if they played in its season.
+spec fn is_true_line(db: State, user_id: Text, line: ResultLine) -> Bool {
+  question = db.questions.row(line.number) else return false
+  :scored(reading) = question.stage else return line.reading is none and line.your_cost is none
+  line.reading == reading
+    and if db.players.row((question.season, user_id)) is none {
+      line.your_cost is none
+    } else {
+      line.your_cost is some(cost) and cost.units == owed.charge(db, line.number, question, user_id)
+    }
 }
 
 fn result_line(sheet: Sheet) -> ResultLine {

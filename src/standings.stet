@@ -74,6 +74,15 @@ pub spec fn are_true_standings(db: State, season: Int, rows: [Standing]) -> Bool
 // Returns the season's scored sheets, and the standings that they add up to.
 pub fn add_up(db: State, user: User, season: Int) -> (List<Sheet>, List<Standing>) {
   claim are_true_standings(db, season, result.1) and is_ranked(result.1)
+  claim every sheet in result.0 {
+    questions.is_true_sheet(db, sheet) and owed.is_scored_in(db, season, sheet.number)
+  }
+
+  claim every number: Int {
+    if owed.is_scored_in(db, season, number) {
+      any sheet in result.0 { sheet.number == number }
+    }
+  }
 
   players = questions.players_in(db, user, season)
   sheets = questions.sheets_in(db, user, season)

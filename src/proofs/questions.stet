@@ -24,3 +24,17 @@ proof fn charges_are_owed(
     }
   }
 }
+
+// Someone has an entry on a true sheet just if they play in its season.
+pub proof fn has_an_entry(db: State, sheet: Sheet, player_id: Text) {
+  require is_true_sheet(db, sheet)
+  claim if db.questions.row(sheet.number) is some(question) {
+    (any entry in sheet.entries { entry.player.id == player_id })
+      == (db.players.row((question.season, player_id)) is not none)
+  }
+
+  if db.questions.row(sheet.number) is some(question) {
+    spec ids = sheet.entries.map(entry => entry.player).map(player => player.id)
+    permutation_has_same_items(ids, owed.roster(db, question.season))
+  }
+}
