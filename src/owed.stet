@@ -64,6 +64,18 @@ pub spec fn charge(db: State, number: Int, question: Question, player_id: Text) 
   for_range(db, number, question, player_id)
 }
 
+// A skip costs the same as the worst of all the ranges that were saved, or 0 if there are none.
+pub proof fn a_skip_costs_the_worst(db: State, number: Int, question: Question, skipper: Text) {
+  require db.counts_every_range() and db.questions.row(number) == question
+  require db.forecasts.row((number, skipper)) is none
+
+  spec skip = charge(db, number, question, skipper)
+  claim every other: Text { for_range(db, number, question, other) <= skip }
+  claim skip == 0 or any other: Text {
+    db.forecasts.row((number, other)) is not none and for_range(db, number, question, other) == skip
+  }
+}
+
 // The sum of their charges for the season's scored questions.
 pub spec fn total(db: State, season: Int, player_id: Text) -> Int {
   questions(db, season)

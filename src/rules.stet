@@ -98,6 +98,15 @@ pub fn forecasts_are_own(before: State, after: State, tx: Tx) -> Bool {
   })
 }
 
+pub fn forecasts_are_counted(before: State, after: State) -> Bool {
+  after.forecasts.all_changes(before.forecasts, ((number, user_id), _, new_row) => {
+    stored = new_row else return true
+    stored.owner == user_id
+      and after.questions.get(number) is some(question)
+      and after.players.has((question.season, user_id))
+  })
+}
+
 pub fn forecasts_are_in_time(before: State, after: State, tx: Tx) -> Bool {
   after.forecasts.all_changes(before.forecasts, ((number, _), _, _) => {
     question = before.questions.get(number) else return false

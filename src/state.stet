@@ -92,6 +92,20 @@ pub fn State.has_played(self, user_id: Str) -> Bool {
   numbers.any(number => @forecasts.has((number, Text(user_id))))
 }
 
+// Whether every range is saved under its owner's id, and they play in its question's season. A
+// range that wasn't would never be charged, or count as the worst.
+pub spec fn State.counts_every_range(self) -> Bool {
+  every number: Int, user_id: Text {
+    if @forecasts.row((number, user_id)) is some(stored) {
+      stored.owner == user_id
+        and @questions.row(number) is some(asked)
+        and @players.row((asked.season, user_id)) is not none
+    }
+  }
+}
+
+pub proof fn new_state_counts_every_range() { claim State {}.counts_every_range() }
+
 pub const database = saved_state.Database<State>.new()
 
 // Users sign in with an email address that they've shown is theirs. Their session is in a cookie.
@@ -168,5 +182,15 @@ pub State is saved_state.Stored {
     kept_players =
       tx.keeps_rule("someone who has a range in a season is one of its players", players)
     proved require kept_players
+  }
+
+  // This runs after every change too, and at a start, on rows that another release has saved.
+  fn invariants(before: State, after: State, edit checks: saved_state.Checks) {
+    counted = rules.forecasts_are_counted(before, after)
+    kept_counted = checks.keeps_rule("every range belongs to one of its season's players", counted)
+    proved require kept_counted
+    proved require if before.counts_every_range() and checks.have_passed() {
+      after.counts_every_range()
+    }
   }
 }

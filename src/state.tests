@@ -157,3 +157,21 @@ test "only a lead finishes a season, once it's settled" {
   expect not is_allowed("lee", morning, db => db.season = 2)
   expect not passes_rules(State {}, "ann", morning, db => db.season = 2)
 }
+
+// A start tests the saved rows like this, as one change from an empty State.
+fn may_start_after(make_edit: fn(edit State)) -> Bool {
+  var saved = State { season: 2 }
+  saved.questions.put(1, scored_by("lee", 35))
+  saved.players.put((1, "ann"), ())
+  saved.players.put((2, "bo"), ())
+  make_edit(edit saved)
+  rules.forecasts_are_counted(State {}, saved)
+}
+
+test "every range belongs to one of its season's players" {
+  expect may_start_after(db => force_range(edit db, 1, "ann", 30, 40))
+  expect not may_start_after(db => force_range(edit db, 1, "bo", 30, 40))
+  expect not may_start_after(db => force_range(edit db, 2, "ann", 30, 40))
+  misfiled = Private("bo", Forecast { range: Range { low: 30, high: 40 } })
+  expect not may_start_after(db => db.forecasts.put((1, "ann"), misfiled))
+}
