@@ -41,6 +41,10 @@ export mutation enter(
 
   claim db.forecasts.differs_only_at(old db.forecasts, (number, tx.user_id))
 
+  // Nothing of it is copied to a table that others can read.
+  claim identical(db, State { ..old db, forecasts: db.forecasts, players: db.players })
+  claim db.players.differs_only_at(old db.players, (db.season, tx.user_id))
+
   // A range is never taken for a question that they haven't read as it now stands.
   claim if succeeds { db.questions.row(number)?.terms == terms.value }
 

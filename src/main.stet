@@ -13,12 +13,30 @@ import server/http
 import server/private_rows
 import server/saved_state
 import ./access
+import ./forecasts
 import ./people
+import ./privacy
+import ./questions
+import ./records
+import ./results
 import ./routes
+import ./standings
 import ./state { database }
 
 // Nothing else can look inside a saved forecast.
 claim never uses private_rows.read_as except [access.forecast, state.State.rules]
+claim never uses private_rows.Private.read_for_index
+
+// privacy.stet has a proof for each of these, so give it one for any that you add.
+claim never uses access.forecast except [
+  forecasts.enter,
+  forecasts.withdraw,
+  questions.one,
+  questions.board,
+  records.of_player,
+  results.list,
+  standings.table,
+]
 
 fn main() {
   system.private_file_modes()  // so that this machine's other users can't read what it saves

@@ -10,6 +10,7 @@ import ./access
 import ./account
 import ./forecasts { Answer }
 import ./owed
+import ./privacy
 import ./state { Question, Stage, State }
 
 pub data Player { id: Text, name: Text, is_you: Bool }
@@ -88,6 +89,10 @@ pub fn sheets_in(db: State, user: User, season: Int) -> List<Sheet> {
   claim every sheet in result {
     is_true_sheet(db, sheet)
       and sheet.entries.map(entry => entry.player) == players_in(db, user, season)
+  }
+
+  claim every i, (number, question) in owed.questions(db, season) {
+    identical(result[i], sheet_for(db, user, number, question, players_in(db, user, season)))
   }
 
   players = players_in(db, user, season)

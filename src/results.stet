@@ -50,7 +50,18 @@ export query list(user: User, db: State, season_number: Int?) -> Results {
     line_is_true(db, user.id, sheet)
   }
 
-  Results { season, lines: settled.map(result_line) }
+  lines = settled.map(result_line)
+
+  // Each scored question is followed from its row, through its sheet, to its line.
+  prove every number: Int {
+    if owed.is_scored_in(db, season.number, number) {
+      any line in lines { line.number == number }
+    }
+  } by {
+    prove any (asked, _) in owed.questions(db, season.number) { asked == number }
+  }
+
+  Results { season, lines }
 }
 
 // Whether it has the question's reading, and the user's own charge if they played in its season.

@@ -10,7 +10,9 @@ pub data Season { key number: Int, name: Text? }
 
 // The current one comes first.
 export query list(user: User, db: State) -> List<Season> {
-  List.filled_by(db.season, i => find(db, user, db.season - i))
+  var seasons = List<Season>()
+  for number in reverse 1..=db.season { seasons.push(find(db, user, number)) }
+  seasons
 }
 
 // With no number, this finds the current season.

@@ -38,3 +38,67 @@ pub proof fn has_an_entry(db: State, sheet: Sheet, player_id: Text) {
     permutation_has_same_items(ids, owed.roster(db, question.season))
   }
 }
+
+// ## For privacy.stet
+// Data that differs only in hidden ranges gives the same players and the same sheets.
+
+pub proof fn same_players(db: State, other: State, user: User, season: Int) {
+  require privacy.differ_only_in_secrets(db, other, user.id)
+  claim identical(players_in(db, user, season), players_in(other, user, season))
+}
+
+pub proof fn same_sheet(
+  db: State,
+  other: State,
+  user: User,
+  number: Int,
+  question: Question,
+  players: [Player],
+) {
+  require privacy.differ_only_in_secrets(db, other, user.id)
+  require db.questions.row(number) == question and is_roster(db, question.season, players)
+  claim identical(
+    sheet_for(db, user, number, question, players),
+    sheet_for(other, user, number, question, players),
+  )
+
+  prove every id: Text {
+    identical(access.forecast(db, user, number, id), access.forecast(other, user, number, id))
+  }
+
+  prove every id: Text {
+    identical(
+      forecasts.answer_of(db, user, number, id),
+      forecasts.answer_of(other, user, number, id),
+    )
+  }
+
+  prove every id: Text {
+    access.has_answered(db, user, number, id) == access.has_answered(other, user, number, id)
+  }
+
+  prove access.may_judge(db, user, number) == access.may_judge(other, user, number)
+}
+
+pub proof fn same_sheets(db: State, other: State, user: User, season: Int) {
+  require privacy.differ_only_in_secrets(db, other, user.id)
+  claim identical(players_in(db, user, season), players_in(other, user, season))
+  claim if sheets_in(db, user, season) returns first
+      and sheets_in(other, user, season) returns second {
+    identical(first, second)
+  }
+
+  if players_in(db, user, season) returns players
+      and access.questions(db, user, season) returns asked
+      and access.questions(other, user, season) returns also_asked {
+    prove identical(asked, also_asked)
+    prove every (number, question) in asked {
+      identical(
+        sheet_for(db, user, number, question, players),
+        sheet_for(other, user, number, question, players),
+      )
+    } by {
+      same_sheet(db, other, user, number, question, players)
+    }
+  }
+}

@@ -1,0 +1,243 @@
+// Proves that no reply depends on a range that its caller may not see. Each function makes one call
+// twice, on data that differs in such ranges, and claims that the replies or refusals are
+// identical. Nothing calls this code, and main.stet imports it so that it's proved.
+import calls { Edit, Seen }
+import server/backend { Now, Staff, Tx, User }
+import ../share/figures { Figure, Range }
+import ../share/terms { Terms }
+import ./forecasts { Answer }
+import ./posting { Posting }
+import ./questions
+import ./readings
+import ./records
+import ./results
+import ./seasons
+import ./standings
+import ./state { Reason, Stage, State }
+
+// A refusal can give a secret away too.
+type Outcome<T, E> = replied(T) | refused(E)
+
+fn outcome<T, E>(call: fn() -> T fails E) -> Outcome<T, E> {
+  :replied(call() catch failure { return :refused(failure) })
+}
+
+// Whether the two differ only in the figures and the reasoning of ranges that are hidden from the
+// viewer. This doesn't call access.stet, or a mistake there would change the rule along with the
+// code.
+pub spec fn differ_only_in_secrets(db: State, other: State, viewer_id: Text) -> Bool {
+  identical(other, State { ..db, forecasts: other.forecasts })
+    and every number: Int, owner_id: Text {
+      if owner_id == viewer_id or db.questions.row(number)?.stage is some(:closed | :scored(_)) {
+        identical(db.forecasts.row((number, owner_id)), other.forecasts.row((number, owner_id)))
+      } else {
+        db.forecasts.row((number, owner_id))?.owner
+          == other.forecasts.row((number, owner_id))?.owner
+      }
+    }
+}
+
+// ## Queries
+
+pub fn question_keeps_secrets(user: User, db: State, other: State, number: Int) -> ProofOnly<Bool>
+    fails nothing {
+  proved require differ_only_in_secrets(db, other, user.id)
+  claim result
+
+  proof if db.questions.row(number) is some(question) {
+    questions.same_sheet(
+      db,
+      other,
+      user,
+      number,
+      question,
+      questions.players_in(db, user, question.season),
+    )
+  }
+
+  first = outcome(() => questions.one(user, db, number))
+  second = outcome(() => questions.one(user, other, number))
+  proof_only(identical(first, second))
+}
+
+pub fn board_keeps_secrets(user: User, db: State, other: State) -> ProofOnly<Bool> fails nothing {
+  proved require differ_only_in_secrets(db, other, user.id)
+  claim result
+
+  proof questions.same_sheets(db, other, user, db.season)
+  first = outcome(() => questions.board(user, db))
+  second = outcome(() => questions.board(user, other))
+  proof_only(identical(first, second))
+}
+
+pub fn results_keeps_secrets(user: User, db: State, other: State, season: Int?) -> ProofOnly<Bool>
+    fails nothing {
+  proved require differ_only_in_secrets(db, other, user.id)
+  claim result
+
+  proof questions.same_sheets(db, other, user, season else db.season)
+  first = outcome(() => results.list(user, db, season))
+  second = outcome(() => results.list(user, other, season))
+  proof_only(identical(first, second))
+}
+
+pub fn standings_keeps_secrets(user: User, db: State, other: State, season: Int?) -> ProofOnly<Bool>
+    fails nothing {
+  proved require differ_only_in_secrets(db, other, user.id)
+  claim result
+
+  proof questions.same_sheets(db, other, user, season else db.season)
+  first = outcome(() => standings.table(user, db, season))
+  second = outcome(() => standings.table(user, other, season))
+  proof_only(identical(first, second))
+}
+
+pub fn record_keeps_secrets(
+  user: User,
+  db: State,
+  other: State,
+  player_id: Text,
+  season: Int?,
+) -> ProofOnly<Bool> fails nothing {
+  proved require differ_only_in_secrets(db, other, user.id)
+  claim result
+
+  proof questions.same_sheets(db, other, user, season else db.season)
+  first = outcome(() => records.of_player(user, db, player_id, season))
+  second = outcome(() => records.of_player(user, other, player_id, season))
+  proof_only(identical(first, second))
+}
+
+pub fn seasons_keeps_secrets(user: User, db: State, other: State) -> ProofOnly<Bool> fails nothing {
+  proved require differ_only_in_secrets(db, other, user.id)
+  claim result
+
+  first = outcome(() => seasons.list(user, db))
+  second = outcome(() => seasons.list(user, other))
+  proof_only(identical(first, second))
+}
+
+pub fn recent_keeps_secrets(lead: Staff, db: State, other: State) -> ProofOnly<Bool> fails nothing {
+  proved require differ_only_in_secrets(db, other, lead.id)
+  claim result
+
+  first = outcome(() => posting.recent_terms(lead, db))
+  second = outcome(() => posting.recent_terms(lead, other))
+  proof_only(identical(first, second))
+}
+
+pub fn revisable_keeps_secrets(
+  lead: Staff,
+  db: State,
+  other: State,
+  now: Now,
+  number: Int,
+) -> ProofOnly<Bool> fails nothing {
+  proved require differ_only_in_secrets(db, other, lead.id)
+  claim result
+
+  first = outcome(() => posting.to_revise(lead, db, now, number))
+  second = outcome(() => posting.to_revise(lead, other, now, number))
+  proof_only(identical(first, second))
+}
+
+// ## Mutations
+// These also claim that what's saved still differs only in secrets, so no later reply can tell.
+
+pub fn recording_keeps_secrets(
+  lead: Staff,
+  edit db: State,
+  edit other: State,
+  edit tx: Tx,
+  number: Int,
+  seen: Seen<Stage>,
+  reading: Figure,
+) -> ProofOnly<Bool> fails nothing {
+  proved require differ_only_in_secrets(db, other, lead.id)
+  claim result
+
+  first = outcome(() => readings.record(lead, edit db, edit tx, number, seen, reading))
+  second = outcome(() => readings.record(lead, edit other, edit tx, number, seen, reading))
+  proof_only(identical(first, second) and differ_only_in_secrets(db, other, lead.id))
+}
+
+pub fn calling_off_keeps_secrets(
+  lead: Staff,
+  edit db: State,
+  edit other: State,
+  edit tx: Tx,
+  number: Int,
+  seen: Seen<Stage>,
+  reason: Reason,
+) -> ProofOnly<Bool> fails nothing {
+  proved require differ_only_in_secrets(db, other, lead.id)
+  claim result
+
+  first = outcome(() => readings.call_off(lead, edit db, edit tx, number, seen, reason))
+  second = outcome(() => readings.call_off(lead, edit other, edit tx, number, seen, reason))
+  proof_only(identical(first, second) and differ_only_in_secrets(db, other, lead.id))
+}
+
+pub fn revising_keeps_secrets(
+  lead: Staff,
+  edit db: State,
+  edit other: State,
+  edit tx: Tx,
+  number: Int,
+  change: Edit<Posting>,
+) -> ProofOnly<Bool> fails nothing {
+  proved require differ_only_in_secrets(db, other, lead.id)
+  claim result
+
+  first = outcome(() => posting.revise(lead, edit db, edit tx, number, change))
+  second = outcome(() => posting.revise(lead, edit other, edit tx, number, change))
+  proof_only(identical(first, second) and differ_only_in_secrets(db, other, lead.id))
+}
+
+pub fn entering_keeps_secrets(
+  user: User,
+  edit db: State,
+  edit other: State,
+  edit tx: Tx,
+  number: Int,
+  terms: Seen<Terms>,
+  change: Edit<Answer?>,
+) -> ProofOnly<Bool> fails nothing {
+  proved require differ_only_in_secrets(db, other, user.id)
+  claim result
+
+  first = outcome(() => forecasts.enter(user, edit db, edit tx, number, terms, change))
+  second = outcome(() => forecasts.enter(user, edit other, edit tx, number, terms, change))
+  proof_only(identical(first, second) and differ_only_in_secrets(db, other, user.id))
+}
+
+pub fn withdrawing_keeps_secrets(
+  user: User,
+  edit db: State,
+  edit other: State,
+  edit tx: Tx,
+  number: Int,
+  seen: Seen<Range>,
+) -> ProofOnly<Bool> fails nothing {
+  proved require differ_only_in_secrets(db, other, user.id)
+  claim result
+
+  first = outcome(() => forecasts.withdraw(user, edit db, edit tx, number, seen))
+  second = outcome(() => forecasts.withdraw(user, edit other, edit tx, number, seen))
+  proof_only(identical(first, second) and differ_only_in_secrets(db, other, user.id))
+}
+
+pub fn posting_keeps_secrets(
+  lead: Staff,
+  edit db: State,
+  edit other: State,
+  edit tx: Tx,
+  posted: Posting,
+) -> ProofOnly<Bool> fails nothing {
+  proved require differ_only_in_secrets(db, other, lead.id)
+  claim result
+
+  first = outcome(() => posting.post(lead, edit db, edit tx, posted))
+  second = outcome(() => posting.post(lead, edit other, edit tx, posted))
+  proof_only(identical(first, second) and differ_only_in_secrets(db, other, lead.id))
+}
