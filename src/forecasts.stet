@@ -13,6 +13,12 @@ pub data Answer { range: Range, reasoning: Remark = "" }
 
 // Returns none if they haven't answered, or if `user` may not see what.
 pub fn answer_of(db: State, user: User, number: Int, owner_id: Str) -> Answer? {
+  // The claims below call this too, so only this one would notice a mistake in it.
+  claim match access.forecast(db, user, number, owner_id) {
+    some(saved) => result == Answer { range: saved.range, reasoning: saved.reasoning }
+    none => result is none
+  }
+
   Forecast { range, reasoning } = try access.forecast(db, user, number, owner_id)
   Answer { range, reasoning }
 }

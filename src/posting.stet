@@ -64,6 +64,20 @@ export mutation revise(
 
   claim db.questions.differs_only_at(old db.questions, number)
 
+  // An open question can always be postponed, and freely edited while it has no answer.
+  claim every typed: Posting {
+    if (old db).questions.row(number) is some(was)
+        and was.season == db.season
+        and was.stage is :open
+        and tx.now < was.deadline
+        and identical(change, Edit.of(Posting { terms: was.terms, deadline: was.deadline }, typed))
+        and tx.now < typed.deadline <= tx.now + 24h * 366
+        and (db.forecasts.count_in(:under(number)) == 0
+          or (typed.terms == was.terms and typed.deadline >= was.deadline)) {
+      succeeds
+    }
+  }
+
   question = access.question_to_revise(db, staff, tx.now, number)
   revised = change.over(Posting { terms: question.terms, deadline: question.deadline })
   check_deadline(revised.deadline, tx.now)

@@ -76,6 +76,13 @@ export query board(user: User, db: State) -> Board {
   claim succeeds and every sheet in result.under_way { is_true_sheet(db, sheet) }
   claim if succeeds and result.latest_result is some(sheet) { is_true_sheet(db, sheet) }
 
+  // Nobody pays for skipping a question that the first screen left out.
+  claim every (number, question) in owed.questions(db, db.season) {
+    if succeeds and question.stage is :open | :closed {
+      any sheet in result.under_way { sheet.number == number }
+    }
+  }
+
   sheets = sheets_in(db, user, db.season)
   under_way = sheets
     .filter(sheet => sheet.stage is :open | :closed)

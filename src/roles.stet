@@ -11,6 +11,11 @@ pub table Role.rank(self) -> Int {
   :admin      => 5
 }
 
+// The rules and the code both go by these, and an account that joins by itself has rank 0.
+pub proof fn ranks_are_in_order() {
+  claim 0 == Role.forecaster.rank() < Role.lead.rank() < Role.admin.rank()
+}
+
 pub fn with_rank(rank: Int) -> Role {
   Role.all.filter(role => role.rank() <= rank).max_by(role => role.rank()) else :forecaster
 }

@@ -2,6 +2,7 @@
 import calls { Seen }
 import server/backend { Staff, Tx, User }
 import ./access
+import ./owed
 import ./roster
 import ./state { SeasonName, State }
 
@@ -23,6 +24,13 @@ pub fn find(db: State, user: User, number: Int?) -> Season {
 
 // Fixes the season's standings for good, and begins the next.
 export mutation finish(_: Staff, edit db: State, edit tx: Tx, seen: Seen<Int>, name: SeasonName) {
+  claim if succeeds {
+    db.season == old db.season + 1 and db.season_names.row(old db.season) == name
+  }
+
+  // The rules would all hold if no season could be finished.
+  claim succeeds == (seen.value == old db.season and is_complete(old db))
+
   seen.check_unchanged(db.season, "That season has already been finished.")
   check_complete(db)
   db.season_names.put(db.season, name)
@@ -30,7 +38,18 @@ export mutation finish(_: Staff, edit db: State, edit tx: Tx, seen: Seen<Int>, n
   roster.add_everyone(edit db, tx)
 }
 
+// Whether the current season has a scored question, and none that's still to be settled.
+spec fn is_complete(db: State) -> Bool {
+  (any number: Int { owed.is_scored_in(db, db.season, number) }) and every number: Int {
+    if db.questions.row(number) is some(asked) and asked.season == db.season {
+      asked.stage is :scored(_) | :called_off(_)
+    }
+  }
+}
+
 fn check_complete(db: State) {
+  claim succeeds == is_complete(db)
+
   if db.first_unsettled(db.season) is some(number) {
     fail calls.invalid("Question {number} has no reading yet. Record one, or call it off.")
   }

@@ -74,6 +74,12 @@ pub fn State.first_unsettled(self, season: Int) -> Int? {
     }
   }
 
+  claim if result is some(number) {
+    @questions.row(number) is some(asked)
+      and asked.season == season
+      and asked.stage is :open | :closed
+  }
+
   questions = @questions.all_with_key(it => it.season, season).to_list()
   questions.first_where(((_, question)) => question.stage is :open | :closed)?.0
 }
@@ -85,6 +91,13 @@ pub fn State.has_played(self, user_id: Str) -> Bool {
     if @questions.row(asked)?.season == @season
         and @forecasts.row((asked, Text(user_id))) is not none {
       result
+    }
+  }
+
+  claim if result {
+    any asked: Int {
+      @questions.row(asked)?.season == @season
+        and @forecasts.row((asked, Text(user_id))) is not none
     }
   }
 
