@@ -1,14 +1,18 @@
-import calls { Seen }
+import calls { Edit, Seen }
 import server/access_test { Customer }
-import server/scenarios { anonymous }
+import server/scenarios { TestClient, anonymous, wait }
 import server/two_worlds
-import ./account { joined, signed_in }
-import ./forecasts { answer, first_range }
+import ../share/figures { Range }
+import ../share/terms { Terms }
+import ./account { UserName, joined, signed_in }
+import ./forecasts { answer, first_range, ranges_seen }
 import ./main { play }
 import ./people { invited }
-import ./posting { post_gust }
-import ./readings
+import ./posting { Posting, post_gust }
+import ./questions
+import ./readings { scrap }
 import ./seasons
+import ./standings { short_season }
 import ./state { Stage }
 
 // This fails if a user can see or change what's another's, or use what's only for staff. It finds
@@ -25,38 +29,87 @@ test "each route keeps users apart" with scenarios {
   ])
 }
 
+// What becomes of the question that has the secret range.
+type Fate = stays_open | is_called_off | is_called_off_once_scored
+
 // The test above lets a `:shared` route send anything. This one plays a scene twice, changing only
-// a secret, and fails if any route then sends an outsider something different.
-test "until the deadline, not even a lead can tell what a range is" with scenarios {
-  set_time_limit(5m)
+// a secret, and fails if any route then sends an outsider something different. Three questions are
+// scored first, so that the standings, the results and the records have something to give away.
+test "not even a lead can tell what a range is, while it's open or called off" with scenarios {
+  set_time_limit(10m)
+  fate = each(Fate.stays_open, :is_called_off, :is_called_off_once_scored)
   two_worlds.run(play, worlds => {
-    (admin, ann, bo) = (signed_in("admin"), joined("ann"), joined("bo"))
+    (admin, players) = short_season()
+    (ann, bo) = (copy players[0], copy players[1])
+
+    // The admin is last, since their calls go through, and then the others' would be out of date.
+    outsiders = [copy bo, anonymous(), copy admin]
     number = post_gust(admin)
+    posted = admin.send(Server.posting.to_revise(number)).posting
     answer(bo, number, 35, 45)
     _ = worlds.secretly_either(
       owner: ann,
-      outsiders: [admin, bo, anonymous()],
+      outsiders: outsiders,
       () => ann.post_call(first_range(number, 30, 40, "A squall line")),
       () => ann.post_call(first_range(number, 0, 120, "No idea")),
     )
 
-    // The test can't make up these calls by itself, and a lead could learn from how they're
-    // refused.
-    _ = admin.post_call(Server.readings.record(number, Seen.of(Stage.open), 50))
-    _ = admin.post_call(Server.seasons.finish(Seen.of(1), "Dry season"))
+    for outsider in outsiders { probe(outsider, number, posted) }
+
+    // Bo's new range ties with Ann's in just one world, and Di joins the roster after the secret.
+    bo.send(Server.forecasts.withdraw(number, Seen.of(Range { low: 35, high: 45 })))
+    answer(bo, number, 30, 40)
+    _ = invited("di")
+    expect admin.send(Server.questions.one(number)).deadline == posted.deadline + 1h
+    match fate {
+      :stays_open => expect ranges_seen(admin, number) == ["hidden", "hidden", "none", "none"]
+      :is_called_off => scrap(admin, number)
+      :is_called_off_once_scored => {
+        // Nobody looks at it while it's on show.
+        wait(3h)
+        admin.send(Server.readings.record(number, Seen.of(Stage.closed), 50))
+        admin.send(Server.readings.call_off(number, Seen.of(Stage.scored(50)), "A faulty mast"))
+      }
+    }
+
+    // The season can only be finished once the question is off. That's why, for one that stays
+    // open, two_worlds notes that no call of `finish` went through.
+    if fate is not :stays_open {
+      for outsider in outsiders { probe(outsider, number, posted) }
+      expect admin.send(Server.seasons.list()).size == 2
+    }
   })
+}
+
+// Makes the calls that two_worlds can't make up by itself, since an outsider could learn from how
+// they're refused. Only one of Ann's two ranges fits the narrower limits, or matches the guess.
+fn probe(outsider: TestClient, number: Int, posted: Posting) {
+  narrower = Posting { ..posted, terms: Terms { ..posted.terms, lowest: 25, highest: 50 } }
+  postponed = Posting { ..posted, deadline: posted.deadline + 1h }
+  for revised in [narrower, postponed] {
+    _ = outsider.post_call(Server.posting.revise(number, Edit.of(posted, revised)))
+  }
+
+  _ = outsider.post_call(Server.readings.record(number, Seen.of(Stage.open), 50))
+  _ = outsider.post_call(Server.seasons.finish(Seen.of(1), "Dry season"))
+  _ = outsider.post_call(Server.forecasts.withdraw(number, Seen.of(Range { low: 30, high: 40 })))
+  _ = outsider.post_call(Server.account.rename(Edit<UserName>.of("bo", "Bo")))
 }
 
 test "only a lead can tell what a member's email address is" with scenarios {
   set_time_limit(5m)
   two_worlds.run(play, worlds => {
     (admin, (bo, _)) = (signed_in("admin"), invited("bo"))
+    number = post_gust(admin)
+    posted = admin.send(Server.posting.to_revise(number)).posting
     _ = worlds.secretly_either(
       owner: admin,
       outsiders: [bo, anonymous()],
       () => admin.post_call(Server.people.invite("Ann", "ann@example.com", :forecaster)),
       () => admin.post_call(Server.people.invite("Ann", "amy@example.com", :forecaster)),
     )
+
+    for outsider in [bo, anonymous()] { probe(outsider, number, posted) }
   })
 }
 
