@@ -20,9 +20,10 @@ fn scored_by(lead_id: Str, value: Figure) -> Question {
 
 // Returns whether the rules let `user_id` make this edit. Question 1 is open until noon, 2 has
 // closed, 3 is scored and 4 is called off. Ann and Cy are playing, and Cy has answered the first
-// two. Lee and Max are leads, and Max answered question 2 before becoming one.
+// two. Lee and Max are leads, and Max answered question 2 before becoming one. Ada is an admin.
 fn is_allowed(user_id: Str, now: Moment, make_edit: fn(edit State)) -> Bool {
   var before = State {}
+  before.names.put("cy", "Cy")
   before.players.put((1, "ann"), ())
   before.players.put((1, "cy"), ())
   before.questions.put(1, gust)
@@ -35,7 +36,12 @@ fn is_allowed(user_id: Str, now: Moment, make_edit: fn(edit State)) -> Bool {
 }
 
 fn passes_rules(before: State, user_id: Str, now: Moment, make_edit: fn(edit State)) -> Bool {
-  role: Role = if user_id is "lee" | "max" { :lead } else { :forecaster }
+  role: Role = match user_id {
+    "lee" | "max" => :lead
+    "ada" => :admin
+    else => :forecaster
+  }
+
   var after = copy before, tx = saved_state.fake_tx(user_id, now, role.rank())
   make_edit(edit after)
   saved_state.run_rules(before, after, edit tx)
@@ -45,12 +51,40 @@ fn passes_rules(before: State, user_id: Str, now: Moment, make_edit: fn(edit Sta
 test "only a lead can set someone else's name" {
   expect is_allowed(each("ann", "lee"), morning, db => db.names.put("ann", "Ann"))
   expect not is_allowed("bo", morning, db => db.names.put("ann", "Ann"))
+  expect not is_allowed(each("bo", ""), morning, db => db.names.put("cy", "Sy"))
+  expect not is_allowed("bo", morning, db => db.names.remove("cy"))
 }
 
 test "only a lead posts, and never after the deadline" {
   expect is_allowed("lee", morning, db => db.questions.put(9, gust))
   expect not is_allowed("ann", morning, db => db.questions.put(9, gust))
   expect not is_allowed("lee", noon, db => db.questions.put(9, gust))
+}
+
+// Whether they may edit a question that nobody has answered.
+fn may_edit(user_id: Str, now: Moment, was: Question, edited: Question) -> Bool {
+  var before = State {}
+  before.questions.put(1, was)
+  passes_rules(before, user_id, now, db => db.questions.put(1, edited))
+}
+
+test "only a lead edits a question, and only while it's open" {
+  edited = each(
+    Question { ..gust, terms: Terms { ..gust.terms, multiple: 20 } },
+    Question { ..gust, deadline: noon - 1h },
+    Question { ..gust, deadline: noon + 1h },
+  )
+  expect may_edit("lee", morning, gust, edited) and may_edit("ada", morning, gust, edited)
+  expect not may_edit("ann", morning, gust, edited)
+  expect not may_edit("lee", noon, gust, edited)
+
+  // The clock has been set back since it closed.
+  expect not may_edit(
+    "lee",
+    morning,
+    Question { ..gust, stage: :closed },
+    Question { ..edited, stage: :closed },
+  )
 }
 
 test "only the current roster changes, by a lead or by joining" {
@@ -70,21 +104,46 @@ test "a question never closes early, reopens or disappears" {
   expect not is_allowed("lee", morning, db => db.questions.remove(1))
 }
 
+test "a question goes from one stage to another in just these ways" {
+  stages: [(Str, Stage)] = [
+    ("open", :open), ("closed", :closed), ("35", :scored(35)), ("36", :scored(36)),
+    ("off", :called_off("A typo")),
+  ]
+  var allowed = List<Text>()
+  for (from, earlier) in stages {
+    for (to, later) in stages {
+      was = Question { ..gust, stage: earlier }
+      var moved = Question { ..gust, stage: later }
+      if later is :scored(value) { moved = scored_by("lee", value) }
+      if from != to and may_edit("lee", noon, was, moved) { allowed.push("{from} > {to}") }
+    }
+  }
+
+  expect allowed == [
+    "open > closed", "open > off", "closed > 35", "closed > 36", "closed > off", "35 > 36",
+    "35 > off", "36 > 35", "36 > off",
+  ]
+}
+
 test "only a forecaster has ranges, and only they change them" {
   expect is_allowed("cy", morning, db => force_range(edit db, 1, "cy", 1, 2))
   expect not is_allowed(each("ann", "lee"), morning, db => force_range(edit db, 1, "cy", 1, 2))
   expect not is_allowed(each("ann", "lee"), morning, db => db.forecasts.remove((1, "cy")))
-  expect not is_allowed("lee", morning, db => {
-    db.players.put((1, "lee"), ())
-    force_range(edit db, 1, "lee", 1, 2)
+  lead = each("lee", "ada")
+  expect not is_allowed(lead, morning, db => {
+    db.players.put((1, lead), ())
+    force_range(edit db, 1, lead, 1, 2)
   })
+
+  in_anns_name = Private("ann", Forecast { range: Range { low: 1, high: 2 } })
+  expect not is_allowed("cy", morning, db => db.forecasts.put((1, "cy"), in_anns_name))
 }
 
 test "from the deadline on, no range changes" {
   who = each("ann", "cy")
   expect is_allowed(who, noon - 1ms, db => force_range(edit db, 1, who, 1, 2))
   expect not is_allowed(who, noon, db => force_range(edit db, 1, who, 1, 2))
-  expect not is_allowed(who, morning, db => force_range(edit db, 2, who, 1, 2))
+  expect not is_allowed(who, morning, db => force_range(edit db, each(2, 3, 4), who, 1, 2))
   expect not is_allowed("cy", noon, db => db.forecasts.remove((1, "cy")))
 }
 
@@ -119,6 +178,11 @@ test "every reading stays on show, with who recorded it" {
   corrected.readings.insert(0, scored_by("lee", 35).readings[0])
   expect is_allowed("max", noon, db => db.questions.put(3, corrected))
   expect not is_allowed("lee", noon, db => db.questions.put(3, corrected))
+
+  var called_off = Question { ..scored_by("lee", 35), stage: :called_off("No data") }
+  expect is_allowed("lee", noon, db => db.questions.put(3, called_off))
+  called_off.readings.clear()
+  expect not is_allowed("lee", noon, db => db.questions.put(3, called_off))
 }
 
 test "once it's answered, a question can only be postponed" {
@@ -148,6 +212,14 @@ test "a finished season never changes" {
   expect not is_allowed_later(db => db.players.put((1, "bo"), ()))
   called_off = Question { ..scored_by("lee", 35), stage: :called_off("No data") }
   expect not is_allowed_later(db => db.questions.put(1, called_off))
+}
+
+test "a finished season's ranges never change, even on a question that was left open" {
+  var before = State { season: each(1, 2) }
+  before.questions.put(1, gust)
+  before.players.put((1, "ann"), ())
+  expect passes_rules(before, "ann", morning, db => force_range(edit db, 1, "ann", 1, 2))
+    == (before.season == 1)
 }
 
 test "only a lead finishes a season, once it's settled" {
