@@ -97,6 +97,20 @@ fn model_cost(range: (Int, Int), reading: Int) -> Int {
 
 fn whole(number: Int) -> Figure { Amount.units(100 * number) }
 
+fn model_add(edit tally: Tally, range: (Int, Int)?, reading: Int, cost: Int) {
+  tally.total += whole(cost)
+  if range is some((low, high)) {
+    tally.for_width += whole(high - low)
+    tally.for_misses += whole(cost - (high - low))
+    if low <= reading <= high { tally.inside += 1 }
+    if reading > high { tally.above += 1 }
+    if reading < low { tally.below += 1 }
+  } else {
+    tally.for_skips += whole(cost)
+    tally.skipped += 1
+  }
+}
+
 // The figures are small, so that there are many ties, and readings on an end.
 test "a random season's standings match a plain model" with scenarios {
   seed = each(1..=3)
@@ -104,6 +118,7 @@ test "a random season's standings match a plain model" with scenarios {
     (lead, names) = (signed_in("admin"), ["ann", "bo", "cy", "di"])
     players = names.map(name => joined(name))
     var rng = random.new(seed), totals = [0; 4]
+    var tallies = List.filled(4, Tally {}), ranks = List.filled(4, List<Int>())
     for _ in 0..12 {
       reading = rng.below(5)
       ranges: List<(Int, Int)?> = List.filled_by(4, _ => {
@@ -114,6 +129,11 @@ test "a random season's standings match a plain model" with scenarios {
       costs = ranges.map(range => range.map(it => model_cost(it, reading)))
       worst = costs.filter_map(cost => cost).max() else 0
       for i, cost in costs { totals[i] += cost else worst }
+      for i, range in ranges {
+        model_add(edit tallies[i], range, reading, costs[i] else worst)
+        ranks[i].push(1 + (totals.sorted().find(totals[i]) else never))
+      }
+
       entered = ranges.map(range => range.map(((low, high)) => (whole(low), whole(high))))
       play_round(lead, players, entered, whole(reading))
     }
@@ -122,8 +142,11 @@ test "a random season's standings match a plain model" with scenarios {
     expected =
       List.filled_by(4, i => "{1 + (in_order.find(totals[i]) else never)} {names[i]} {totals[i]}")
     expect places(lead) == expected.sorted()
-    expect lead.send(Server.standings.table(none)).recent_questions
-      == [3, 4, 5, 6, 7, 8, 9, 10, 11, 12]
+    standings = lead.send(Server.standings.table(none))
+    expect standings.recent_questions == [3, 4, 5, 6, 7, 8, 9, 10, 11, 12]
+    by_name = standings.rows.sorted_by(row => row.player.name[..])
+    expect by_name.map(row => row.tally) == tallies
+    for i, row in by_name { expect row.recent_ranks == ranks[i][2..] }
   })
 }
 
