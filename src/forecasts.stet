@@ -82,6 +82,7 @@ export mutation enter(
 export mutation withdraw(user: User, edit db: State, edit tx: Tx, number: Int, seen: Seen<Range>) {
   claim if succeeds { db.forecasts.row((number, tx.user_id)) is none }
   claim db.forecasts.differs_only_at(old db.forecasts, (number, tx.user_id))
+  claim identical(db, State { ..old db, forecasts: db.forecasts })
 
   // It's only refused if it's too late, or if the range isn't the one that they were looking at.
   claim succeeds
