@@ -15,11 +15,12 @@ The brief doesn't settle these. Each says what the app does for now.
 ### Who may see and do what
 - A **visitor** sees nothing of the contest.
 - A **forecaster** sees every question, who has answered it, the results and the standings. They enter, change and withdraw their own ranges, and nobody else's.
-- A **lead** sees the same, and enters no ranges. Only a lead posts or edits a question, records a reading, calls a question off or finishes a season. A lead also invites and disables forecasters.
+- A **lead** sees the same, and enters no ranges. Only a lead posts or edits a question, records a reading, calls a question off or finishes a season. A lead also invites and disables forecasters. Nobody else sets another person's name.
 - An **admin** is a lead who also gives out roles.
 
 ### Ranges
 - Until the deadline, nobody else can see my range or my reasoning, not even a lead or an admin.
+- My range is saved just as I entered it, and is gone if I withdraw it.
 - From the deadline on, no range is added, changed or withdrawn.
 - Once anyone could have seen my range it can't change, even if the server's clock is set back.
 - A range's low is never above its high, and both are within the question's limits.
@@ -34,6 +35,7 @@ The brief doesn't settle these. Each says what the app does for now.
 - I'm charged the width of my range, plus the question's multiple times the distance by which the reading missed it.
 - A reading exactly on either end of my range is inside it.
 - Skipping a question costs the same as the worst answer given to it.
+- My total is the sum of my charges for that season's scored questions.
 - The lowest total ranks first, and equal totals share a rank.
 - Someone who has a range in a season stays in its standings.
 - A finished season's questions, players and totals never change.

@@ -11,28 +11,43 @@ Open http://127.0.0.1:8081, and sign in with those to post the first question. C
 `stet prove` shows these for every input.
 
 - **Charges** (share/scoring.stet). An answer costs its width plus the multiple times its miss, and a reading on either end is inside. A miss always costs more than stretching the range to cover it would have. A skip costs the same as the worst answer, or 0 if there was none.
-- **Ranks** (src/ranking.stet). A lower total always ranks ahead, and equal totals share a rank.
-- **Hidden ranges** (src/access.stet). Apart from the rules that check each change, only one function can read a saved range. That gives it to nobody but its owner until the question has closed, and to every user while the question is closed or scored.
+- **What the server says that people owe.** Its replies are compared with src/owed.stet, which works that out again from the saved rows.
+  - A question lists each of its season's players once. When it's closed or scored, each has their own range, and when it's scored, their own charge. The first screen gets every question that's open or awaits a reading.
+  - The standings list each player once. A total is the sum of that player's charges for just that season's scored questions. The lowest total ranks first and is listed first, and equal totals share a rank.
+  - A player's record has that same total and rank, and their range and charge for each scored question. The results have each scored question, with its reading and your own charge.
+- **Hidden ranges** (src/access.stet, src/privacy.stet).
+  - Apart from the rules that check each change, only one function can open a saved range. It returns the range that was asked for and no other: to its owner at any time, and to anyone else just while the question is closed or scored.
+  - The figures and the reasoning of a range that's hidden from you make no difference to any reply or refusal that you get, when you read a question, the first screen, the results, the standings, a record, the seasons or a lead's forms. The same goes when you enter or withdraw a range, or post, edit, score or call off a question, and then they make no difference to what else is saved either.
+  - The other calls, which finish a season or deal with accounts, can't open a range. Code there could still test an exact guess at one, and that none does is only tested.
+- **What's entered is what's saved.** An accepted range, reading or question is saved just as it was entered, and no other is touched. A withdrawn range is gone. Each of those calls is accepted if it's valid, in time and from a screen that's up to date, and so is calling a question off or finishing a season.
 - **Every change to the saved data** (src/rules.stet), which is also checked as it's saved:
   - Only its owner adds, changes or withdraws a range, within the question's limits, and never from the deadline on. A lead enters none.
   - A question never closes early, reopens or is deleted. While it has an answer, it can be postponed, but its terms are fixed.
-  - Only a lead posts a question. Only a lead who didn't answer it records its reading, after it has closed, or calls it off. Every reading is kept.
-  - Nobody with a range in the current season is taken off its roster.
+  - Only a lead posts or edits a question. Only a lead who didn't answer it records its reading, after it has closed, or calls it off. Every reading is kept.
+  - Every range belongs to one of its season's players, so none goes uncharged or is missed as the worst.
   - Only a lead finishes a season, once its questions are settled. Its questions, ranges and roster then never change.
+  - Only a lead sets someone else's name.
 
-The proofs take Stet's store, and its sign-in, on trust.
+### Where the proofs stop
+- They take Stet's store and sign-in on trust, and that each call is given its real caller and the right time.
+- They're about calls that return. One that panics saves nothing and gets a 500.
+- They end at the server's reply, and say nothing of how long that takes. Who has answered isn't secret, and a question that's called off after its deadline has already shown its ranges.
+- The rules are proved of this build's changes. Of the rows that another release or a backup left, a start checks just that every range belongs to one of its season's players, and the server doesn't start if one doesn't. No other rule is only checked at run time, and no change may skip the proofs.
 
 ## What's only tested
-- That the right ranges and readings are passed to those functions, and that the charges are added up into totals. That's compared with seasons worked out by hand, with a plain model, and with 200 questions on the built server.
-- That no reply gives a sealed range away by some other route, and that visitors see nothing. Who has answered isn't secret.
-- That questions close on time, and that the roster follows people's accounts.
+- How a total is split into width, misses and skips, the counts of hits and misses, and the rank history. Those and the totals are compared with seasons worked out by hand and with a plain model, and the totals with 200 questions on the built server.
+- Who did best on each question, which result is the latest, the list of a question's readings, and the names beside the figures.
+- That no route at all gives a hidden range away. A scored season is played twice with a different secret, on a question that stays open, is called off, or is scored and then called off.
+- That visitors see nothing, that only leads see email addresses, and who may invite, disable or promote whom.
+- That the job which closes a question runs on time, and that the roster follows people's accounts.
+- That each rule in src/rules.stet refuses a change that breaks it.
 - Races, lost replies, crashes, and a clock that's set back.
 - Everything on the page, including the charts.
 
 Run the tests with `stet test --scripts`, which needs Chromium and Python 3.
 
 ## Reading the code
-Start with src/state.stet, which has the data, then src/rules.stet and src/access.stet. The other files in src/ export what the screens in site/src/ call, and share/ has what both use. After changing a saved type, run `stet accept` and commit saved/.
+Start with src/state.stet, which has the data, then src/rules.stet and src/access.stet. The other files in src/ export what the screens in site/src/ call, and share/ has what both use. src/owed.stet, src/privacy.stet and src/proofs/ are only for proofs, and proofs/found/ keeps those that took a long search. After changing a saved type, run `stet accept` and commit saved/.
 
 The page uses Stet's data tables, range slider, dialogs, menus, toasts, tooltips, relative times, avatars and icons. The charts are drawn by hand, since Stet has no part for them. The first screen's five lowest totals are a plain list and not a data table, since there's nothing to sort, and the season is picked with a plain select, since its options need no markup.
 
