@@ -32,7 +32,7 @@ Open http://127.0.0.1:8081, and sign in with those to post the first question. C
 - They take Stet's store and sign-in on trust, and that each call is given its real caller and the right time.
 - They're about calls that return. One that panics saves nothing and gets a 500.
 - They end at the server's reply, and say nothing of how long that takes. Who has answered isn't secret, and a question that's called off after its deadline has already shown its ranges.
-- The rules are proved of this build's changes. Of the rows that another release or a backup left, a start checks just that every range belongs to one of its season's players, and the server doesn't start if one doesn't. No other rule is only checked at run time, and no change may skip the proofs.
+- The rules are proved of this build's changes. Of the rows that another release or a backup left, a start checks just that every range belongs to one of its season's players, and the server doesn't start if one doesn't. That check is at run time. Every rule about a change is proved, and no change may skip the proofs.
 
 ## What's only tested
 - How a total is split into width, misses and skips, the counts of hits and misses, and the rank history. Those and the totals are compared with seasons worked out by hand and with a plain model, and the totals with 200 questions on the built server.
