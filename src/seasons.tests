@@ -2,7 +2,7 @@ import test_tabs { css }
 import server/scenarios { TestClient, wait }
 import ./account { joined, signed_in }
 import ./main { play }
-import ./people { id_of }
+import ./people { id_of, invited }
 import ./posting { post_gust }
 import ./readings { score, scrap }
 import ./standings { places, play_round, short_season }
@@ -68,5 +68,23 @@ test "a lead finishes a season, and its winner can be looked up" with scenarios,
     expect tab.is_visible("Everyone is on 0 until the first reading is recorded.")
     tab.type("Season", "1")
     expect tab.texts(css("tbody strong")) == ["45", "64", "64"]
+  })
+}
+
+test "a lead who was shown one winner doesn't fix the season with another"
+    with scenarios, test_tabs {
+  play(() => {
+    (lead, _) = short_season()
+    office = lead.open_tab("/standings")
+    office.click("Finish the season")
+    office.type("A name to remember it by", "Dry season")
+
+    // Bo was ahead, and now Ann is.
+    scrap(invited("lee", :lead).0, 2)
+    wait(3s)
+    office.click("Finish it")
+    expect lead.send(Server.seasons.list()).size == 1
+    office.click("Finish it")
+    expect office.is_visible("ann won, with 30.")
   })
 }
