@@ -5,13 +5,13 @@ import server/two_worlds
 import ../share/figures { Range }
 import ../share/terms { Terms }
 import ./account { UserName, joined, signed_in }
-import ./forecasts { answer, first_range, ranges_seen }
+import ./forecasts { Answer, answer, first_range, ranges_seen }
 import ./main { play }
 import ./people { invited }
 import ./posting { Posting, post_gust }
 import ./questions
-import ./readings { scrap }
-import ./seasons
+import ./readings { Asked, scrap }
+import ./seasons { Scores }
 import ./standings { short_season }
 import ./state { Stage }
 
@@ -25,6 +25,7 @@ test "each route keeps users apart" with scenarios {
     :shared("/_calls/questions/*"),
     :shared("/_calls/records/*"),
     :shared("/_calls/standings/*"),
+    :shared_reply("/_calls/results/list"),
     :shared_input("/_calls/forecasts/*", "number"),
   ])
 }
@@ -57,10 +58,15 @@ test "not even a lead can tell what a range is, while it's open or called off" w
     for outsider in outsiders { probe(outsider, number, posted) }
 
     // Bo's new range ties with Ann's in just one world, and Di joins the roster after the secret.
-    bo.send(Server.forecasts.withdraw(number, Seen.of(Range { low: 35, high: 45 })))
+    bo.send(Server.forecasts.withdraw(number, Seen.of(Answer {
+      range: Range { low: 35, high: 45 },
+    })))
+
     answer(bo, number, 30, 40)
     _ = invited("di")
     expect admin.send(Server.questions.one(number)).deadline == posted.deadline + 1h
+
+    scrap_a_twin(admin, number)
     match fate {
       :stays_open => expect ranges_seen(admin, number) == ["hidden", "hidden", "none", "none"]
       :is_called_off => scrap(admin, number)
@@ -68,7 +74,8 @@ test "not even a lead can tell what a range is, while it's open or called off" w
         // Nobody looks at it while it's on show.
         wait(3h)
         admin.send(Server.readings.record(number, Seen.of(Stage.closed), 50))
-        admin.send(Server.readings.call_off(number, Seen.of(Stage.scored(50)), "A faulty mast"))
+        scored = Asked { terms: posted.terms, deadline: posted.deadline + 1h, stage: :scored(50) }
+        admin.send(Server.readings.call_off(number, Seen.of(scored), "A faulty mast"))
       }
     }
 
@@ -81,6 +88,13 @@ test "not even a lead can tell what a range is, while it's open or called off" w
   })
 }
 
+// Calls off a copy of the question. A test that changes that call's number then reaches the real
+// one.
+fn scrap_a_twin(lead: TestClient, number: Int) {
+  posted = lead.send(Server.posting.to_revise(number)).posting
+  scrap(lead, lead.send(Server.posting.post(posted)))
+}
+
 // Makes the calls that two_worlds can't make up by itself, since an outsider could learn from how
 // they're refused. Only one of Ann's two ranges fits the narrower limits, or matches the guess.
 fn probe(outsider: TestClient, number: Int, posted: Posting) {
@@ -91,8 +105,10 @@ fn probe(outsider: TestClient, number: Int, posted: Posting) {
   }
 
   _ = outsider.post_call(Server.readings.record(number, Seen.of(Stage.open), 50))
-  _ = outsider.post_call(Server.seasons.finish(Seen.of(1), "Dry season"))
-  _ = outsider.post_call(Server.forecasts.withdraw(number, Seen.of(Range { low: 30, high: 40 })))
+  short_scores = Scores { season: 1, readings: [(1, 40), (2, 21), (3, 50)] }
+  _ = outsider.post_call(Server.seasons.finish(Seen.of(short_scores), "Dry season"))
+  guess = Answer { range: Range { low: 30, high: 40 }, reasoning: "A squall line" }
+  _ = outsider.post_call(Server.forecasts.withdraw(number, Seen.of(guess)))
   _ = outsider.post_call(Server.account.rename(Edit<UserName>.of("bo", "Bo")))
 }
 
@@ -126,7 +142,14 @@ fn set_up_users(name: Str) -> Customer {
   expect signed_out.post("/_calls/sign_out", "").status() == 204
   ((clerk, _), (leaver, leaver_id)) =
     (invited("clerk-{name}", :lead), invited("left-{name}", :lead))
-  answer(user, post_gust(admin), 30, 40, reasoning: "{name} expects a squall")
+  (number, reasoning) = (post_gust(admin), "{name} expects a squall")
+  answer(user, number, 30, 40, reasoning: reasoning)
+
+  // The test can't make up what these two calls have to name, so it's shown one of each.
+  scrap_a_twin(admin, number)
+  shown = Answer { range: Range { low: 30, high: 40 }, reasoning }
+  user.send(Server.forecasts.withdraw(number, Seen.of(shown)))
+  answer(user, number, 30, 40, reasoning: reasoning)
   Customer {
     people: [user],
     staff: [copy admin, copy clerk],  // The test above shows that they can't see sealed ranges.

@@ -79,18 +79,18 @@ export mutation enter(
   entered
 }
 
-export mutation withdraw(user: User, edit db: State, edit tx: Tx, number: Int, seen: Seen<Range>) {
+export mutation withdraw(user: User, edit db: State, edit tx: Tx, number: Int, seen: Seen<Answer>) {
   claim if succeeds { db.forecasts.row((number, tx.user_id)) is none }
   claim db.forecasts.differs_only_at(old db.forecasts, (number, tx.user_id))
   claim identical(db, State { ..old db, forecasts: db.forecasts })
 
-  // It's only refused if it's too late, or if the range isn't the one that they were looking at.
+  // It's only refused if it's too late, or if the answer isn't the one that they were looking at.
   claim succeeds
     == (access.takes_ranges(old db, old tx, number)
-      and (answer_of(old db, user, number, user.id)?.range else seen.value) == seen.value)
+      and (answer_of(old db, user, number, user.id) else seen.value) == seen.value)
 
   _ = access.question_to_answer(db, tx, number)
-  if access.forecast(db, user, number, user.id) is some(saved) { seen.check_unchanged(saved.range) }
+  if answer_of(db, user, number, user.id) is some(saved) { seen.check_unchanged(saved) }
   db.forecasts.remove((number, tx.user_id))
 }
 

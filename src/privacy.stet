@@ -3,12 +3,12 @@
 // identical. Nothing calls this code, and main.stet imports it so that it's proved.
 import calls { Edit, Seen }
 import server/backend { Now, Staff, Tx, User }
-import ../share/figures { Figure, Range }
+import ../share/figures { Figure }
 import ../share/terms { Terms }
 import ./forecasts { Answer }
 import ./posting { Posting }
 import ./questions
-import ./readings
+import ./readings { Asked }
 import ./records
 import ./results
 import ./seasons
@@ -167,7 +167,7 @@ pub fn calling_off_keeps_secrets(
   edit other: State,
   edit tx: Tx,
   number: Int,
-  seen: Seen<Stage>,
+  seen: Seen<Asked>,
   reason: Reason,
 ) -> ProofOnly<Bool> fails nothing {
   proved require differ_only_in_secrets(db, other, lead.id)
@@ -217,7 +217,7 @@ pub fn withdrawing_keeps_secrets(
   edit other: State,
   edit tx: Tx,
   number: Int,
-  seen: Seen<Range>,
+  seen: Seen<Answer>,
 ) -> ProofOnly<Bool> fails nothing {
   proved require differ_only_in_secrets(db, other, user.id)
   claim result

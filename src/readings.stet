@@ -2,6 +2,7 @@
 import calls { Seen }
 import server/backend { Staff, Tx }
 import ../share/figures { Figure }
+import ../share/terms { Terms }
 import ./access
 import ./state { Reading, Reason, Stage, State }
 
@@ -36,23 +37,32 @@ export mutation record(
   db.questions.put(number, question)
 }
 
+// What a lead goes by in calling a question off.
+pub data Asked { terms: Terms, deadline: Moment, stage: Stage }
+
 // For a question that was badly put, or whose instrument failed.
 export mutation call_off(
   _: Staff,
   edit db: State,
   edit tx: Tx,
   number: Int,
-  seen: Seen<Stage>,
+  seen: Seen<Asked>,
   reason: Reason,
 ) {
   claim if succeeds { db.questions.row(number)?.stage == :called_off(reason) }
   claim db.questions.differs_only_at(old db.questions, number)
   claim succeeds
     == (access.may_decide(old db, old tx, number)
-      and (old db).questions.row(number)?.stage == seen.value)
+      and (old db).questions.row(number) is some(was)
+      and seen.value == Asked { terms: was.terms, deadline: was.deadline, stage: was.stage })
 
   var question = access.question_to_judge(db, tx, number)
-  seen.check_unchanged(question.stage)
+  seen.check_unchanged(Asked {
+    terms: question.terms,
+    deadline: question.deadline,
+    stage: question.stage,
+  })
+
   question.stage = :called_off(reason)
   db.questions.put(number, question)
 }

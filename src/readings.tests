@@ -7,7 +7,7 @@ import ./forecasts { answer, ranges_seen }
 import ./main { play }
 import ./people { invited }
 import ./posting { post_gust, post_with_multiple }
-import ./questions
+import ./questions { Sheet }
 
 // Records or corrects the reading, from a screen that's up to date.
 pub fn score(lead: TestClient, number: Int, reading: Figure) {
@@ -16,8 +16,9 @@ pub fn score(lead: TestClient, number: Int, reading: Figure) {
 }
 
 pub fn scrap(lead: TestClient, number: Int) {
-  stage = lead.send(Server.questions.one(number)).stage
-  lead.send(Server.readings.call_off(number, Seen.of(stage), "The mast blew down"))
+  Sheet { terms, deadline, stage, .. } = lead.send(Server.questions.one(number))
+  shown = Asked { terms, deadline, stage }
+  lead.send(Server.readings.call_off(number, Seen.of(shown), "The mast blew down"))
 }
 
 fn costs(viewer: TestClient, number: Int) -> List<Amount> {

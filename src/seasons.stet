@@ -1,6 +1,7 @@
 // The seasons, and how a lead finishes one.
 import calls { Seen }
 import server/backend { Staff, Tx, User }
+import ../share/figures { Figure }
 import ./access
 import ./owed
 import ./roster
@@ -22,16 +23,50 @@ pub fn find(db: State, user: User, number: Int?) -> Season {
   Season { number: wanted, name: access.season_name(db, user, wanted) }
 }
 
+// All that can still change a player's total: the number and the reading of each scored question.
+pub data Scores { season: Int, readings: List<(Int, Figure)> }
+
+pub fn scores(db: State, season: Int) -> Scores {
+  claim result.season == season
+  claim every number: Int, reading: Figure {
+    result.readings.has((number, reading))
+      == (owed.is_scored_in(db, season, number)
+        and db.questions.row(number)?.stage == :scored(reading))
+  }
+
+  questions = db.questions.all_with_key(it => it.season, season).to_list()
+  readings = questions.filter_map(((number, question)) => {
+    :scored(reading) = question.stage else return none
+    (number, reading)
+  })
+
+  Scores { season, readings }
+}
+
 // Fixes the season's standings for good, and begins the next.
-export mutation finish(_: Staff, edit db: State, edit tx: Tx, seen: Seen<Int>, name: SeasonName) {
+export mutation finish(
+  _: Staff,
+  edit db: State,
+  edit tx: Tx,
+  seen: Seen<Scores>,
+  name: SeasonName,
+) {
   claim if succeeds {
     db.season == old db.season + 1 and db.season_names.row(old db.season) == name
   }
 
-  // The rules would all hold if no season could be finished.
-  claim succeeds == (seen.value == old db.season and is_complete(old db))
+  // It's only finished with the results that the lead was looking at, and then it can be.
+  claim succeeds == (seen.value == scores(old db, old db.season) and is_complete(old db))
 
-  seen.check_unchanged(db.season, "That season has already been finished.")
+  seen.check_unchanged(
+    scores(db, db.season),
+    if seen.value.season == db.season {
+      "A result has just changed. Check the standings first."
+    } else {
+      "That season has already been finished."
+    },
+  )
+
   check_complete(db)
   db.season_names.put(db.season, name)
   db.season += 1

@@ -8,7 +8,11 @@ import ./readings { score, scrap }
 import ./standings { places, play_round, short_season }
 import ./questions
 
-pub fn finish_first(lead: TestClient) { lead.send(Server.seasons.finish(Seen.of(1), "Dry season")) }
+// Finishes season 1, from a screen that's up to date.
+pub fn finish_first(lead: TestClient) {
+  shown = lead.send(Server.standings.table(1)).scores
+  lead.send(Server.seasons.finish(Seen.of(shown), "Dry season"))
+}
 
 test "a season is finished once, by a lead, when all of its questions are settled" with scenarios {
   play(() => {

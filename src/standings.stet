@@ -7,7 +7,7 @@ import ../share/scoring
 import ./owed
 import ./questions { Player, Sheet }
 import ./ranking
-import ./seasons { Season }
+import ./seasons { Scores, Season }
 import ./state { State }
 
 // What one player has paid, and for what. `above` and `below` count the readings that were above
@@ -28,6 +28,7 @@ pub data Standing { player: Player, rank: Int, recent_ranks: List<Int>, tally: T
 
 pub data Standings {
   season: Season,
+  scores: Scores,
   scored_count: Int,
   recent_questions: List<Int>,
   rows: List<Standing>,
@@ -39,7 +40,9 @@ export query table(user: User, db: State, number: Int?) -> Standings {
   spec asked = number else db.season
   claim succeeds == (asked == db.season or db.season_names.row(asked) is not none)
   claim if succeeds {
-    result.season.number == asked and are_true_standings(db, asked, result.rows)
+    result.season.number == asked
+      and result.scores == seasons.scores(db, asked)
+      and are_true_standings(db, asked, result.rows)
   }
 
   // Nobody is ranked or listed behind someone who paid more, or ranked behind an equal.
@@ -57,6 +60,7 @@ export query table(user: User, db: State, number: Int?) -> Standings {
   (scored, rows) = add_up(db, user, season.number)
   Standings {
     season,
+    scores: seasons.scores(db, season.number),
     scored_count: scored.size,
     recent_questions: scored[first_recent(scored)..].map(sheet => sheet.number),
     rows,

@@ -3,9 +3,8 @@ import calls
 import editing { Draft }
 import widgets/dialog
 import widgets/toasts
-import ../../share/figures { Range }
 import ../../share/scoring
-import ../../src/forecasts
+import ../../src/forecasts { Answer }
 import ../../src/questions { Sheet }
 import ./layout { Field }
 import ./range_picker { RangePicker, enter_figure }
@@ -58,14 +57,14 @@ pub view AnswerForm(sheet: Sheet) {
         if @saved is none { "Seal my range" } else { "Save changes" }
       </button>
       if @saved is some(answer) {
-        <WithdrawButton number={sheet.number} range={answer.range}/>
+        <WithdrawButton number={sheet.number} answer={answer}/>
       }
     </footer>
   </form>
 }
 
-view WithdrawButton(number: Int, range: Range) {
-  live decision = calls.deciding_on(range)
+view WithdrawButton(number: Int, answer: Answer) {
+  live decision = calls.deciding_on(answer)
 
   fn ask() -> Bool {
     await dialog.confirm(

@@ -3,11 +3,12 @@ import calls
 import icons { Icon }
 import widgets/dialog
 import ../../src/questions { Sheet }
-import ../../src/readings
+import ../../src/readings { Asked }
 import ./layout { Field }
 
 pub view CallOffButton(sheet: Sheet) {
-  live decision = calls.deciding_on(sheet.stage)
+  live decision =
+    calls.deciding_on(Asked { terms: sheet.terms, deadline: sheet.deadline, stage: sheet.stage })
   var is_asking = false
 
   <button on.click={@is_asking = true}><Icon name={icons.ban}/>"Call off"</button>

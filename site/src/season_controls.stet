@@ -3,7 +3,7 @@ import calls
 import icons { Icon }
 import router
 import widgets/dialog
-import ../../src/seasons { Season }
+import ../../src/seasons { Scores, Season }
 import ./layout { Field }
 import ./wording
 
@@ -22,8 +22,8 @@ pub view SeasonPicker(seasons: List<Season>, shown: Season, on.pick: Int) {
   }
 }
 
-pub view FinishButton(season: Season) {
-  live decision = calls.deciding_on(season.number)
+pub view FinishButton(scores: Scores) {
+  live decision = calls.deciding_on(scores)
   var is_asking = false
 
   <button on.click={@is_asking = true}><Icon name={icons.flag}/>"Finish the season"</button>
@@ -31,7 +31,7 @@ pub view FinishButton(season: Season) {
     <dialog.Dialog aria-label="Finish the season?" on.close={@is_asking = false}>
       <form
         on.submit={
-          finished = season.number
+          finished = scores.season
           await Server.seasons.finish(@decision.seen, form)
           router.push("/standings?season={finished}")
         }

@@ -30,7 +30,7 @@ view StandingsScreen(edit season: Int? = none) at "/standings" in Shell {
     </hgroup>
     <SeasonPicker seasons={@all_seasons} shown={@table.season} on.pick={@season = value}/>
     if @is_lead and not @is_finished and @table.scored_count > 0 {
-      <FinishButton season={@table.season}/>
+      <FinishButton scores={@table.scores}/>
     }
   </header>
   if @is_finished { <Winners rows={@table.rows}/> }
