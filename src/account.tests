@@ -16,6 +16,13 @@ pub fn joined(name: Str) -> TestClient {
   as_user(name).with_login(post_join(name, mailed_code(name, since)))
 }
 
+// Returns the reply to the last call that the form would make.
+pub fn try_to_join(name: Str) -> Reply {
+  since = checkpoint()
+  asking = post_join(name, none)
+  if asking.status() >= 400 { asking } else { post_join(name, mailed_code(name, since)) }
+}
+
 fn post_join(name: Str, code: Text?) -> Reply {
   anonymous().post_call(Server.account.join(name, "{name}@example.com", "a-password", code))
 }

@@ -1,5 +1,6 @@
 import server/scenarios { TestClient }
-import ./account { joined, signed_in }
+import ../share/joining { anyone_may_join }
+import ./account { joined, signed_in, try_to_join }
 import ./forecasts { answer }
 import ./main { play }
 import ./people { id_of, invited }
@@ -56,5 +57,20 @@ test "someone who has played stays on the roster" with scenarios {
     admin.send(Server.people.set_role(ann_id, :lead))
     admin.send(Server.people.set_disabled(bo_id, true))
     expect playing(admin) == ["ann", "bo"]
+  })
+}
+
+// Every player has a line on every question, so each one adds to the work of most screens.
+test "a stranger can't keep adding players" with scenarios {
+  if not anyone_may_join { return }
+  play(() => {
+    admin = signed_in("admin")
+    _ = post_gust(admin)
+    for i in 0..99 {
+      admin.send(Server.people.invite("p{i}", "p{i}@example.com", :forecaster))
+    }
+
+    for i in 0..3 { _ = try_to_join("eve+{i}") }
+    expect playing(admin).size == 100
   })
 }
