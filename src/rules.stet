@@ -1,6 +1,7 @@
 // The rules that `State.rules` holds every change to. Each compares the State before and after it.
 import server/private_rows { Private }
 import server/saved_state { Tx }
+import ../share/joining { full_season }
 import ../share/terms { Terms }
 import ./roles { Role }
 import ./state { Forecast, Reading, Stage, State }
@@ -16,6 +17,13 @@ pub fn names_are_guarded(before: State, after: State, tx: Tx) -> Bool {
 pub fn roster_is_guarded(before: State, after: State, tx: Tx) -> Bool {
   after.players.all_changes(before.players, ((season, user_id), _, player) => {
     season == after.season and (is_lead(tx) or (user_id == tx.user_id and player is not none))
+  })
+}
+
+// Someone who has a range is let off, since `players_stay` needs them there.
+pub fn roster_has_room(before: State, after: State, tx: Tx) -> Bool {
+  after.players.all_changes(before.players, ((season, user_id), _, _) => {
+    is_lead(tx) or before.players.count_under(season) < full_season or after.has_played(user_id)
   })
 }
 

@@ -151,6 +151,10 @@ pub State is saved_state.Stored {
     kept_roster = tx.keeps_rule("only the current roster changes, by a lead or by joining", roster)
     proved require kept_roster
 
+    room = rules.roster_has_room(before, after, tx)
+    kept_room = tx.keeps_rule("only a lead adds a player to a full season", room)
+    proved require kept_room
+
     posting = rules.posted_in_time(before, after, tx)
     kept_posting = tx.keeps_rule("only a lead posts, and never after the deadline", posting)
     proved require kept_posting

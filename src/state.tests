@@ -95,6 +95,14 @@ test "only the current roster changes, by a lead or by joining" {
   expect not is_allowed(each("ann", "bo"), morning, db => db.players.remove((1, "ann")))
 }
 
+test "only a lead adds a player to a full season" {
+  var before = State {}
+  size = each(99, 100, 101)
+  for i in 0..size { before.players.put((1, "p{i}"), ()) }
+  expect passes_rules(before, "bo", morning, db => db.players.put((1, "bo"), ())) == (size < 100)
+  expect passes_rules(before, "lee", morning, db => db.players.put((1, "bo"), ()))
+}
+
 test "a question never closes early, reopens or disappears" {
   closed = Question { ..gust, stage: :closed }
   expect is_allowed("", noon, db => db.questions.put(1, closed))
