@@ -8,14 +8,14 @@ The brief doesn't settle these. Each says what the app does for now.
 - **One wild answer makes a skip very dear.** That follows from the brief. To bound it, the lead gives each question a lowest and a highest figure that a range may use.
 - **Should different units be weighted?** They aren't. A knot, a millimeter and a hectopascal each cost one point, so a question with a wide spread counts for more.
 - **May the lead play?** No, since the lead decides the reading.
-- **Who may join?** Anyone who can reach the server and confirm an email address, so one person could hold two accounts. share/joining.stet can make it by invitation only.
+- **Who may join?** Anyone who can reach the server and confirm an email address, so one person could hold two accounts. That stops once a season has 100 players, and leads then invite people. So a stranger could still take the free places, and make skips dear with wild answers. share/joining.stet can change the number, or make it by invitation only.
 
 ## Rules that must always hold
 
 ### Who may see and do what
 - A **visitor** sees nothing of the contest.
 - A **forecaster** sees every question, who has answered it, the results and the standings. They enter, change and withdraw their own ranges, and nobody else's.
-- A **lead** sees the same, and enters no ranges. Only a lead posts or edits a question, records a reading, calls a question off or finishes a season. A lead also invites and disables forecasters. Nobody else sets another person's name.
+- A **lead** sees the same, and enters no ranges. Only a lead posts or edits a question, records a reading, calls a question off or finishes a season. A lead also invites and disables forecasters. Nobody else sets another person's name, or adds a player to a full season.
 - An **admin** is a lead who also gives out roles.
 
 ### Ranges
@@ -48,5 +48,6 @@ The brief doesn't settle these. Each says what the app does for now.
 - A question that's called off charges nobody, shows nobody else's range, and can't be brought back.
 - Every forecaster plays in the current season, from when they join or are invited. One who is disabled or made a lead drops out of it if they have no range in it. Otherwise they stay, and pay for what they skip.
 - A season can be finished once it has a scored question, and all its others are scored or called off. The next begins at once, with everyone at 0.
+- Finishing a season, calling a question off and withdrawing a range can't be undone. So if the results, the question or the answer have changed since they were shown, the first press is stopped.
 - A player's record offers advice once they've answered five scored questions, if their misses lean one way or their hit rate is far from the best one for those multiples.
 - Times are entered and shown in the device's time zone, and a deadline is also shown in UTC.

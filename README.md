@@ -26,7 +26,7 @@ Open http://127.0.0.1:8081, and sign in with those to post the first question. C
   - Only a lead posts or edits a question. Only a lead who didn't answer it records its reading, after it has closed, or calls it off. Every reading is kept.
   - Every range belongs to one of its season's players, so none goes uncharged or is missed as the worst.
   - Only a lead finishes a season, once its questions are settled. Its questions, ranges and roster then never change.
-  - Only a lead sets someone else's name.
+  - Only a lead sets someone else's name. Nobody joins by themselves once a season has 100 players.
 
 ### Where the proofs stop
 - They take Stet's store and sign-in on trust, and that each call is given its real caller and the right time.
@@ -44,7 +44,7 @@ Open http://127.0.0.1:8081, and sign in with those to post the first question. C
 - Races, lost replies, crashes, and a clock that's set back.
 - Everything on the page, including the charts.
 
-Run the tests with `stet test --scripts`, which needs Chromium and Python 3.
+Run the tests with `stet test --scripts`, which needs Chromium and Python 3. slow/largest_season.py, which is run by hand, shows that a season of 100 players and 365 questions loads, with the longest names and reasoning. A screen's work grows with players times questions, so finish a season before it's much larger than that.
 
 ## Reading the code
 Start with src/state.stet, which has the data, then src/rules.stet and src/access.stet. The other files in src/ export what the screens in site/src/ call, and share/ has what both use. src/owed.stet, src/privacy.stet and src/proofs/ are only for proofs, and proofs/found/ keeps those that took a long search. After changing a saved type, run `stet accept` and commit saved/.

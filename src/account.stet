@@ -39,7 +39,9 @@ export mutation join(
 
   if not anyone_may_join { fail calls.forbidden("You need an invitation to join.") }
   account_mail.check_can_send()
+  if code is none { roster.check_has_room(database.state()) }  // so that no code is mailed in vain
   backend.sign_up_with_code(edit session, email, password, code, database, (draft, user) => {
+    roster.check_has_room(draft.state)
     draft.state.names.insert(user.id, name)
     roster.add(edit draft.state, user.id)
   })

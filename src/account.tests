@@ -23,7 +23,7 @@ pub fn try_to_join(name: Str) -> Reply {
   if asking.status() >= 400 { asking } else { post_join(name, mailed_code(name, since)) }
 }
 
-fn post_join(name: Str, code: Text?) -> Reply {
+pub fn post_join(name: Str, code: Text?) -> Reply {
   anonymous().post_call(Server.account.join(name, "{name}@example.com", "a-password", code))
 }
 

@@ -1,10 +1,21 @@
 // Who plays in the current season. A query can't read accounts, and a finished season has to keep
 // its players whatever becomes of them, so each season's are saved.
+import error
 import server/backend { Tx }
+import ../share/joining { full_season }
 import ./roles { Role }
 import ./state { State }
 
 pub fn add(edit db: State, user_id: Str) { db.players.put((db.season, user_id), ()) }
+
+// For someone who is joining by themselves. A lead can always invite more.
+pub fn check_has_room(db: State) {
+  claim succeeds == (db.players.count_in(:under(db.season)) < full_season)
+
+  if db.players.count_under(db.season) >= full_season {
+    fail error.bad_request("This season is full. Ask a lead for an invitation.")
+  }
+}
 
 // Fills a new season's roster.
 pub fn add_everyone(edit db: State, tx: Tx) {

@@ -1,6 +1,7 @@
-import server/scenarios { TestClient }
+import tasks
+import server/scenarios { TestClient, checkpoint }
 import ../share/joining { anyone_may_join }
-import ./account { joined, signed_in, try_to_join }
+import ./account { joined, mailed_code, post_join, signed_in, try_to_join }
 import ./forecasts { answer }
 import ./main { play }
 import ./people { id_of, invited }
@@ -60,17 +61,39 @@ test "someone who has played stays on the roster" with scenarios {
   })
 }
 
-// Every player has a line on every question, so each one adds to the work of most screens.
-test "a stranger can't keep adding players" with scenarios {
+// Returns the admin, once there's a question and just one place is left.
+fn nearly_full() -> TestClient {
+  admin = signed_in("admin")
+  _ = post_gust(admin)
+  for i in 0..99 {
+    admin.send(Server.people.invite("p{i}", "p{i}@example.com", :forecaster))
+  }
+
+  admin
+}
+
+test "a stranger can't keep adding players, though a lead can" with scenarios {
   if not anyone_may_join { return }
   play(() => {
-    admin = signed_in("admin")
-    _ = post_gust(admin)
-    for i in 0..99 {
-      admin.send(Server.people.invite("p{i}", "p{i}@example.com", :forecaster))
-    }
+    admin = nearly_full()
+    refused = List.filled_by(3, i => try_to_join("eve+{i}").contains("This season is full"))
+    expect refused == [false, true, true] and playing(admin).size == 100
 
-    for i in 0..3 { _ = try_to_join("eve+{i}") }
-    expect playing(admin).size == 100
+    // Disabling someone who hasn't played frees their place.
+    admin.send(Server.people.set_disabled(id_of(admin, "eve+0"), true))
+    _ = (joined("ann"), invited("bo"))
+    expect playing(admin).size == 101
+  })
+}
+
+test "of several who have their codes, just one gets the last place" with scenarios {
+  if not anyone_may_join { return }
+  play(() => {
+    (admin, names, since) = (nearly_full(), ["ann", "bo", "cy"], checkpoint())
+    for name in names { _ = post_join(name, none) }
+    codes = names.map(name => mailed_code(name, since))
+    replies = tasks.map_index(3, i => post_join(names[i], codes[i]))
+    expect replies.count(reply => reply.contains("This season is full")) == 2
+    expect playing(admin).size == 100 and admin.send(Server.people.list()).size == 101
   })
 }

@@ -76,8 +76,8 @@ def invite(lead, name, folder):
     return sign_in(name)
 
 
-def post(lead):
-    deadline = datetime.fromtimestamp(time.time() + SECONDS_OPEN, timezone.utc).isoformat()
+def post(lead, seconds_open=SECONDS_OPEN):
+    deadline = datetime.fromtimestamp(time.time() + seconds_open, timezone.utc).isoformat()
     return lead.call("posting/post", posting={"terms": TERMS, "deadline": deadline})
 
 
@@ -115,16 +115,21 @@ def check_standings(lead, totals):
     assert shown == sorted((total, name) for name, total in totals.items()), shown
 
 
-with tempfile.TemporaryDirectory() as folder:
-    server = start_server(folder)
-    try:
-        lead = wait_for("the server", lambda: sign_in("lead"))
-        names = [f"player{i:02}" for i in range(PLAYERS)]
-        totals = play_season(lead, {name: invite(lead, name, folder) for name in names})
-        server.kill()
-        server.wait()
+def main():
+    with tempfile.TemporaryDirectory() as folder:
         server = start_server(folder)
-        check_standings(wait_for("the restart", lambda: sign_in("lead")), totals)
-    finally:
-        server.kill()
-        server.wait()
+        try:
+            lead = wait_for("the server", lambda: sign_in("lead"))
+            names = [f"player{i:02}" for i in range(PLAYERS)]
+            totals = play_season(lead, {name: invite(lead, name, folder) for name in names})
+            server.kill()
+            server.wait()
+            server = start_server(folder)
+            check_standings(wait_for("the restart", lambda: sign_in("lead")), totals)
+        finally:
+            server.kill()
+            server.wait()
+
+
+if __name__ == "__main__":
+    main()

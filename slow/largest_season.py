@@ -1,0 +1,60 @@
+#!/usr/bin/env python3
+"""Plays the largest season that people can make without a lead's help: a full roster for a year,
+with the longest names and reasoning. Every screen's data then has to load. It takes two minutes.
+
+    stet build && PROGRAM=tmp/main PORT=8090 slow/largest_season.py
+"""
+import sys
+import tempfile
+import time
+from concurrent.futures import ThreadPoolExecutor
+from pathlib import Path
+
+sys.dont_write_bytecode = True
+sys.path.insert(0, str(Path(__file__).parent.parent / "test"))
+from full_season import TERMS, invite, post, sign_in, start_server, wait_for
+
+PLAYERS = 100  # full_season, in share/joining.stet
+QUESTIONS = 365
+SECONDS_OPEN = 60
+WIDEST = "🌀"  # four bytes
+
+
+def answer_all(player, name, numbers):
+    player.call("account/rename", change={"was": name, "now": WIDEST * 100})
+    change = {"now": {"range": {"low": 30, "high": 40}, "reasoning": WIDEST * 500}}
+    for number in numbers:
+        player.call("forecasts/enter", number=number, terms=TERMS, change=change)
+
+
+def timed(client, export, **arguments):
+    began = time.time()
+    reply = client.call(export, **arguments)
+    print(f"{export} took {1000 * (time.time() - began):.0f} ms")
+    return reply
+
+
+with tempfile.TemporaryDirectory() as folder:
+    server = start_server(folder)
+    try:
+        lead = wait_for("the server", lambda: sign_in("lead"))
+        names = [f"player{i:03}" for i in range(PLAYERS)]
+        players = [invite(lead, name, folder) for name in names]
+        numbers = [post(lead, SECONDS_OPEN) for _ in range(QUESTIONS)]
+        with ThreadPoolExecutor(20) as pool:
+            list(pool.map(answer_all, players, names, [numbers] * PLAYERS))
+
+        for number in numbers:
+            wait_for("a deadline", lambda: lead.call("questions/one", number=number)["stage"] == "closed")
+            lead.call("readings/record", number=number, seen="closed", reading=35)
+
+        reader = players[0]
+        rows = timed(reader, "standings/table")["rows"]
+        assert [row["tally"]["total"] for row in rows] == [10 * QUESTIONS] * PLAYERS
+        assert timed(reader, "questions/board")["latest_result"]["number"] == QUESTIONS
+        assert len(timed(reader, "results/list")["lines"]) == QUESTIONS
+        record = timed(reader, "records/of_player", player_id=rows[0]["player"]["id"])
+        assert len(record["lines"]) == QUESTIONS
+    finally:
+        server.kill()
+        server.wait()
