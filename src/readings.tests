@@ -1,8 +1,8 @@
 import tasks
-import test_tabs { BrowserTab, css }
+import test_tabs { BrowserTab, css, open_blank_tab }
 import server/scenarios { TestClient, becomes_true, wait }
 import ../share/figures { Amount }
-import ./account { joined, signed_in }
+import ./account { joined, sign_in_by_form, signed_in }
 import ./forecasts { answer, ranges_seen }
 import ./main { play }
 import ./people { invited }
@@ -148,6 +148,24 @@ test "anyone can try a reading before it's recorded, which saves nothing"
     }
 
     expect lead.send(Server.questions.one(1)).stage is :closed
+  })
+}
+
+fn first_question_in(language: Str, name: Str) -> BrowserTab {
+  tab = open_blank_tab(browser: name)
+  tab.set_language(language)
+  tab.visit("/questions/1")
+  sign_in_by_form(tab, name, "a-password")
+  tab
+}
+
+test "a reading can be tried with a decimal comma" with scenarios, test_tabs {
+  play(() => {
+    _ = three_answers()
+    wait(61m)
+    tab = first_question_in("de-DE", "ann")
+    tab.type("Try a reading (kt)", "30,5")
+    expect tab.texts(css(".cost strong")) == ["12", "15", "170", "170"]
   })
 }
 
