@@ -1,7 +1,7 @@
 import tasks
 import test_tabs { BrowserTab, css, open_blank_tab }
 import server/scenarios { TestClient, becomes_true, wait }
-import ../share/figures { Amount }
+import ../share/figures { Amount, written }
 import ./account { joined, sign_in_by_form, signed_in }
 import ./forecasts { answer, ranges_seen }
 import ./main { play }
@@ -166,6 +166,27 @@ test "a reading can be tried with a decimal comma" with scenarios, test_tabs {
     tab = first_question_in("de-DE", "ann")
     tab.type("Try a reading (kt)", "30,5")
     expect tab.texts(css(".cost strong")) == ["12", "15", "170", "170"]
+  })
+}
+
+test "however it's written, what's previewed is just what would be recorded"
+    with scenarios, test_tabs {
+  play(() => {
+    (lead, _) = three_answers()
+    wait(61m)
+    language = each("en-US", "de-DE", "fr-FR")
+    (office, desk) = (first_question_in(language, "admin"), first_question_in(language, "ann"))
+    typed =
+      each("30.5", "30,5", "1,012", "1.012", "1 012", "−3", "３５", "35.500", "100000", "3o", "")
+    for (tab, field) in [(copy office, "Reading (kt)"), (copy desk, "Try a reading (kt)")] {
+      tab.type(field, "7")
+      tab.type(field, typed)
+    }
+
+    previews = [office.texts(css(".reading-flag")), desk.texts(css(".reading-flag"))]
+    office.click("Record the reading")
+    recorded = lead.send(Server.questions.one(1)).readings.map(it => Text("{written(it.value)} kt"))
+    for preview in previews { expect preview == recorded }
   })
 }
 
