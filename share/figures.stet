@@ -15,8 +15,5 @@ pub data Range { low: Figure, high: Figure } where low <= high, "The low can't b
 // Writes 1012.50 as "1012.5", as a forecaster would.
 pub fn written(amount: Amount) -> Text { amount.text().without_trailing_zeros() }
 
-pub fn read(text: Str) -> Figure? { Figure.of(try Amount.read(text.trim())) }
-
 expect written(1012.50) == "1012.5"
 expect written(100) == "100" and written(0) == "0" and written(-0.05) == "-0.05"
-expect read(" 4.5") == 4.5 and read("4.567") is none and read("100000") is none

@@ -29,18 +29,17 @@ view Scored(sheet: Sheet, reading: Figure) {
 // Whatever is typed is drawn at once. Players can follow the day's weather by it, and a lead can
 // spot a slip before recording it.
 view Waiting(sheet: Sheet) {
-  var typed = ""
-  live trial = figures.read(@typed)
+  var trial: Figure? = none
 
   <div class="card stack">
     <Heading sheet={sheet}>"Waiting for the reading"</Heading>
     if sheet.may_judge {
-      <ReadingForm sheet={sheet} verb="Record the reading" on.type={@typed = value}/>
+      <ReadingForm sheet={sheet} verb="Record the reading" reading={edit @trial}/>
     } else {
       <Field
         label="Try a reading ({sheet.terms.unit})"
         class="short"
-        value={edit @typed}
+        value={edit @trial}
         data-never-store=""
       />
     }
@@ -63,7 +62,7 @@ view Heading(sheet: Sheet, children: view()) {
   <hgroup><h2>children()</h2><p class="verdict">{wording.verdict(sheet)}</p></hgroup>
 }
 
-view ReadingForm(sheet: Sheet, verb: Str, on.type: Text, on.save) {
+view ReadingForm(sheet: Sheet, verb: Str, edit reading: Figure?, on.save) {
   live decision = calls.deciding_on(sheet.stage)
 
   <form
@@ -77,9 +76,9 @@ view ReadingForm(sheet: Sheet, verb: Str, on.type: Text, on.save) {
     <Field
       label="Reading ({sheet.terms.unit})"
       name="reading"
+      value={edit @reading}
       autocomplete="off"
       required
-      on.input={on.type(value)}
     />
     <button class="primary">{verb}</button>
   </form>
@@ -87,6 +86,7 @@ view ReadingForm(sheet: Sheet, verb: Str, on.type: Text, on.save) {
 
 view ReadingLog(sheet: Sheet) {
   var is_correcting = false
+  var correction: Figure? = none
 
   <div class="row reading-log">
     <ul aria-label="Recorded readings">
@@ -102,14 +102,22 @@ view ReadingLog(sheet: Sheet) {
       <button
         class="small end"
         aria-expanded={@is_correcting}
-        on.click={@is_correcting = not @is_correcting}
+        on.click={
+          @is_correcting = not @is_correcting
+          @correction = none
+        }
       >
         "Correct the reading"
       </button>
     }
   </div>
   if @is_correcting {
-    <ReadingForm sheet={sheet} verb="Save the correction" on.save={@is_correcting = false}/>
+    <ReadingForm
+      sheet={sheet}
+      verb="Save the correction"
+      reading={edit @correction}
+      on.save={@is_correcting = false}
+    />
   }
 }
 
