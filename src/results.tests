@@ -1,5 +1,5 @@
 import test_tabs { css }
-import server/scenarios
+import server/scenarios { wait }
 import ./main { play }
 import ./posting { post_gust }
 import ./readings { scrap }
@@ -33,5 +33,14 @@ test "a finished season's results can still be opened" with scenarios, test_tabs
     expect tab.count(css("tbody tr")) == 3 and not tab.is_visible("Your cost")
     tab.click(css("tbody tr a[href='/questions/2']"))
     expect tab.is_visible("The reading was 21 kt") and not tab.is_visible("Correct the reading")
+  })
+}
+
+test "a search for a name finds the questions that they did best on" with scenarios, test_tabs {
+  play(() => {
+    tab = short_season().0.open_tab("/results")
+    tab.type("Search", "bo")
+    wait(1s)
+    expect tab.texts(css("tbody td:nth-child(3)")) == ["50 kt", "21 kt"]
   })
 }
