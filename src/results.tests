@@ -44,3 +44,19 @@ test "a search for a name finds the questions that they did best on" with scenar
     expect tab.texts(css("tbody td:nth-child(3)")) == ["50 kt", "21 kt"]
   })
 }
+
+test "a search for what any cell says finds its row" with scenarios, test_tabs {
+  play(() => {
+    (lead, players) = short_season()
+    play_round(lead, players, [], 1012.5)
+    scrap(lead, post_gust(lead))
+    tab = players[2].open_tab("/results")
+    number = each(1..=5)
+    row: Text = "tr:has(a[href='/questions/{number}'])"
+    for said in tab.texts(css("{row} td")) {
+      tab.type("Search", said)
+      wait(1s)
+      expect (said, tab.count(css(row))) == (said, 1)
+    }
+  })
+}
