@@ -1,4 +1,5 @@
 // Every question of a season that has been scored or called off.
+import fields
 import icons { Icon }
 import locale
 import extra/data_table
@@ -31,31 +32,49 @@ view ResultsScreen(edit season: Int? = none) at "/results" in Shell {
   }
 }
 
+// The search reads a row's fields, and not what its cells draw.
+data Row { result: ResultLine, reading: Text, best: Text }
+
+Row is fields.Fields
+
+fn row_for(result: ResultLine) -> Row {
+  reading: Text = if result.reading is some(value) {
+    "{written(value)} {result.unit}"
+  } else {
+    "Called off"
+  }
+
+  Row { result, reading, best: locale.list(result.best_names) }
+}
+
 view ResultsTable(lines: List<ResultLine>) {
   live has_played = lines.any(line => line.your_cost is not none)
+  live rows = lines.map(line => row_for(line))
   live columns = [
-    data_table.column("title", "Question", cell_class: "wrap"),
-    data_table.column("deadline", "Deadline"),
-    data_table.column("reading", "Reading"),
-    data_table.column("best", "Best answer", cell_class: "wrap", has_data: false),
-    data_table.column("best_cost", "Best cost", cell_class: "wide-only"),
-    data_table.column("your_cost", "Your cost", hidden: not @has_played),
+    data_table.column("result.title", "Question", cell_class: "wrap"),
+    data_table.column("result.deadline", "Deadline"),
+    data_table.column("result.reading", "Reading", also_shows: ["reading"]),
+    data_table.column("best", "Best answer", sortable: false, cell_class: "wrap"),
+    data_table.column("result.best_cost", "Best cost", cell_class: "wide-only"),
+    data_table.column("result.your_cost", "Your cost", hidden: not @has_played),
   ]
-  live table = data_table.table(lines, line => "{line.number}", @columns, default_sort: "-deadline")
+  live table = data_table.table(
+    @rows,
+    row => "{row.result.number}",
+    @columns,
+    default_sort: "-result.deadline",
+  )
 
   <data_table.Search table={@table} class="short"/>
   <data_table.Table table={@table} label="Results">
-    view cell(line, field) {
+    view cell(row, field) {
+      line = row.result
       match field {
-        "title" => <a class="row-link" href="/questions/{line.number}">{line.title}</a>
-        "deadline" => "{locale.moment_date(line.deadline)}"
-        "reading" => if line.reading is some(value) {
-          "{written(value)} {line.unit}"
-        } else {
-          <span class="badge">"Called off"</span>
-        }
-        "best" => "{locale.list(line.best_names)}"
-        "best_cost" => if line.best_cost is some(cost) { {written(cost)} }
+        "result.title" => <a class="row-link" href="/questions/{line.number}">{line.title}</a>
+        "result.deadline" => "{locale.moment_date(line.deadline)}"
+        "result.reading" => <span class.badge={line.reading is none}>{row.reading}</span>
+        "best" => "{row.best}"
+        "result.best_cost" => if line.best_cost is some(cost) { {written(cost)} }
         else => if line.your_cost is some(cost) { <strong>{written(cost)}</strong> }
       }
     }
