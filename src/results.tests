@@ -1,7 +1,9 @@
 import test_tabs { css }
-import server/scenarios { wait }
+import server/scenarios { TestClient, wait }
+import ../share/terms { Terms }
+import ./account { signed_in }
 import ./main { play }
-import ./posting { post_gust }
+import ./posting { Posting, gust_terms, post_gust }
 import ./readings { scrap }
 import ./seasons { finish_first }
 import ./standings { play_round, short_season }
@@ -58,5 +60,26 @@ test "a search for what any cell says finds its row" with scenarios, test_tabs {
       wait(1s)
       expect (said, tab.count(css(row))) == (said, 1)
     }
+  })
+}
+
+// Returns the lead, who has called off 30 questions. `rainy` of them are about rain.
+fn thirty_results(rainy: Int) -> TestClient {
+  lead = signed_in("admin")
+  for i in 0..30 {
+    terms = Terms { ..gust_terms, title: if i < rainy { "Rain" } else { "Wind" } }
+    scrap(lead, lead.send(Server.posting.post(Posting { terms, deadline: Clock.now() + 1h })))
+  }
+
+  lead
+}
+
+test "a search that fills more than a page keeps the buttons for paging" with scenarios, test_tabs {
+  play(() => {
+    tab = thirty_results(15).open_tab("/results")
+    tab.type("Rows per page", "10")
+    tab.type("Search", "Rain")
+    wait(1s)
+    expect tab.is_visible("Next page")
   })
 }
