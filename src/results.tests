@@ -83,3 +83,20 @@ test "a search that fills more than a page keeps the buttons for paging" with sc
     expect tab.is_visible("Next page")
   })
 }
+
+test "paging reaches every row that a search finds" with scenarios, test_tabs {
+  rainy = each(10, 11, 25, 26)
+  play(() => {
+    tab = thirty_results(rainy).open_tab("/results")
+    tab.type("Rows per page", each("10", "25", "50"))
+    tab.type("Search", "Rain")
+    wait(1s)
+    var reached = tab.count(css("tbody tr"))
+    while tab.is_visible("Next page") and not tab.is_disabled("Next page") {
+      tab.click("Next page")
+      reached += tab.count(css("tbody tr"))
+    }
+
+    expect reached == rainy
+  })
+}
