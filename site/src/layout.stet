@@ -81,7 +81,7 @@ pub view Field(label: Str, hint: Str = "", ...input) {
   </div>
 }
 
-// A table's buttons for paging, if it needs any.
+// A table's buttons for paging, unless it's short and all on one page.
 pub view Pages<T: fields.Fields + Owned + Copy>(table: data_table.table<T>) {
-  if (table.total else 0) > 25 { <data_table.Footer table={table}/> }
+  if table.page_count > 1 or (table.total else 0) > 25 { <data_table.Footer table={table}/> }
 }
