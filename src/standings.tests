@@ -189,3 +189,13 @@ test "the standings follow a corrected reading, and mark who has moved" with sce
     expect tab.texts(css(".person > :last-child")) == ["bo", "ann (you)"]
   })
 }
+
+test "a name on the rank chart picks out its line when it has the focus" with scenarios, test_tabs {
+  play(() => {
+    tab = short_season().0.open_tab("/standings")
+    tab.focus(css("tbody tr:last-child a"))
+    tab.press("tab")
+    expect tab.count(css(".race .pointed-at")) == 1
+    expect tab.attribute(css(".race .pointed-at"), "points") == "0,2 1,1 2,1 2.4,1"
+  })
+}
