@@ -1,5 +1,5 @@
 import random
-import test_tabs { css }
+import test_tabs { BrowserTab, css }
 import server/scenarios { TestClient, wait }
 import ../share/figures { Amount, Figure, written }
 import ./account { joined, signed_in }
@@ -197,5 +197,31 @@ test "a name on the rank chart picks out its line when it has the focus" with sc
     tab.press("tab")
     expect tab.count(css(".race .pointed-at")) == 1
     expect tab.attribute(css(".race .pointed-at"), "points") == "0,2 1,1 2,1 2.4,1"
+  })
+}
+
+fn picked_lines(tab: BrowserTab) -> List<Text> {
+  if tab.count(css(".pointed-at")) == 0 { return [] }
+  [tab.attribute(css(".pointed-at"), "points") else ""]
+}
+
+test "Tab picks out every line that the pointer can" with scenarios, test_tabs {
+  play(() => {
+    (_, players) = short_season()
+    (mouse, keyboard) = (players[0].open_tab("/standings"), players[0].open_tab("/standings"))
+    var by_pointer = List<Text>(), by_keys = List<Text>()
+    for row in 1..=mouse.count(css(".race li")) {
+      mouse.hover(css(".race li:nth-child({row})"))
+      by_pointer.extend(picked_lines(mouse))
+    }
+
+    for _ in 0..keyboard.count(css("a, button")) {
+      keyboard.press("tab")
+      for line in picked_lines(keyboard) {
+        if not by_keys.has(line) { by_keys.push(line) }
+      }
+    }
+
+    expect by_pointer.size == 3 and by_keys == by_pointer
   })
 }
