@@ -215,7 +215,7 @@ test "Tab picks out every line that the pointer can" with scenarios, test_tabs {
       by_pointer.extend(picked_lines(mouse))
     }
 
-    for _ in 0..keyboard.count(css("a, button")) {
+    for _ in 0..keyboard.count(css("a, button, [tabindex]")) {
       keyboard.press("tab")
       for line in picked_lines(keyboard) {
         if not by_keys.has(line) { by_keys.push(line) }

@@ -31,7 +31,15 @@ pub view RaceChart(rows: List<Standing>, numbers: List<Int>) {
           on.pointerenter={@pointed_at = row.player.id}
           on.pointerleave={@pointed_at = ""}
         >
-          {wording.name(row.player)}
+          <button
+            class="link"
+            aria-label="Pick out the line for {wording.name(row.player)}"
+            on.click={@pointed_at = row.player.id}
+            on.focus={@pointed_at = row.player.id}
+            on.blur={@pointed_at = ""}
+          >
+            {wording.name(row.player)}
+          </button>
         </li>
       }
     </ol>

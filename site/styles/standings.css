@@ -64,12 +64,16 @@ tr:has(.person.yours) { --row-background: var(--selected) }
 .race > svg { grid-area: lines; width: 100%; height: 0; min-height: 100% }
 .race > .axis { grid-area: axis }
 .race > ol { grid-area: names; min-width: 0; list-style: none; margin: 0; padding: 0 }
-.race li {
+.race button {
+  display: block;
+  max-width: 100%;
   overflow: hidden;
+  color: inherit;
+  font: inherit;
   line-height: 2rem;
+  text-decoration: none;
   text-overflow: ellipsis;
   white-space: nowrap;
-  cursor: default;
 }
 .race li.yours { font-weight: 600; color: var(--primary-text) }
 .race :is(line, polyline) { fill: none; stroke-linejoin: round; vector-effect: non-scaling-stroke }
