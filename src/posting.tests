@@ -158,3 +158,16 @@ test "a lead who is editing when the first answer comes can still postpone"
       == ["Mar 1, 3:00 PM (15:00 UTC)", "Width + 10 × miss", "0 to 120 kt"]
   })
 }
+
+test "a template doesn't wipe out what a lead has written" with scenarios, test_tabs {
+  play(() => {
+    tab = signed_in("admin").open_tab("/post")
+    tab.type("How it will be measured", "By the barometer at the pier")
+    tab.click("Tomorrow's lowest pressure")
+    tab.click("Cancel")
+    expect tab.value("How it will be measured") == "By the barometer at the pier"
+    tab.click("Tomorrow's lowest pressure")
+    tab.click("Replace it")
+    expect tab.value("Unit") == "hPa" and tab.value("How it will be measured") == ""
+  })
+}
