@@ -171,3 +171,19 @@ test "a template doesn't wipe out what a lead has written" with scenarios, test_
     expect tab.value("Unit") == "hPa" and tab.value("How it will be measured") == ""
   })
 }
+
+test "whatever else fills in the form, a lead's own words are still on the screen"
+    with scenarios, test_tabs {
+  play(() => {
+    (lead, ann) = (signed_in("admin"), joined("ann"))
+    number = post_gust(lead)
+    filler = each("Tomorrow's lowest pressure", "Strongest gust", "the first answer")
+    is_editing = filler == "the first answer"
+    tab = lead.open_tab(if is_editing { "/questions/1/edit" } else { "/post" })
+    tab.type(each("Question", "How it will be measured"), "The mast at the pier")
+    if is_editing { answer(ann, number, 30, 40) } else { tab.click(filler) }
+    wait(3s)
+    if tab.count(css("dialog")) > 0 { tab.press("escape") }
+    expect tab.screen().contains("The mast at the pier")
+  })
+}
