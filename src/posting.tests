@@ -187,3 +187,12 @@ test "whatever else fills in the form, a lead's own words are still on the scree
     expect tab.screen().contains("The mast at the pier")
   })
 }
+
+test "one template replaces another without asking" with scenarios, test_tabs {
+  play(() => {
+    tab = signed_in("admin").open_tab("/post")
+    tab.click("Tomorrow's lowest pressure")
+    tab.click("Tomorrow's highest temperature")
+    expect tab.value("Unit") == "°C" and tab.count(css("dialog")) == 0
+  })
+}

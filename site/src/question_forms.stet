@@ -3,6 +3,7 @@ import editing { Draft }
 import locale
 import router
 import time
+import widgets/dialog
 import ../../share/figures { Multiple }
 import ../../share/scoring
 import ../../share/terms { Terms }
@@ -25,7 +26,18 @@ view PostScreen() at "/post" in Shell {
     if @midnight is some(deadline) { new.deadline.set(deadline) }
   })
 
-  fn fill_in(terms: Terms) {
+  action fill_in(terms: Terms) {
+    skip if running
+
+    if not own_words(@draft.terms, templates + @recent).is_empty() {
+      is_sure = await dialog.confirm(
+        "Replace what you've written?",
+        accept: "Replace it",
+        is_destructive: true,
+      )
+      if not is_sure { return }
+    }
+
     @draft.terms.set(terms)
     enter_figure(edit @draft.terms.lowest, terms.lowest)
     enter_figure(edit @draft.terms.highest, terms.highest)
@@ -69,6 +81,14 @@ view Shortcuts(heading: Str, choices: List<Terms>, on.pick: Terms) {
   </ul>
 }
 
+// The title and the detail, leaving out one that's blank or that one of `known` has too.
+fn own_words(typed: Draft<Terms>, known: [Terms]) -> List<Text> {
+  words: List<Text> = [typed.title.text(), typed.detail.text()]
+  words.filter(text => {
+    not text.is_blank() and known.all(terms => text != terms.title and text != terms.detail)
+  })
+}
+
 fn next_midnight(now: Moment) -> Moment? {
   tomorrow = try (try locale.local_date(now)).plus_days(1)
   locale.moment_at(tomorrow, try time.TimeOfDay.read("00:00"))
@@ -77,11 +97,13 @@ fn next_midnight(now: Moment) -> Moment? {
 view EditScreen(number: Int) at "/questions/{number}/edit" in Shell {
   live saved = await Server.posting.to_revise(number)
   var draft = Draft.of(@saved.posting)
+  var unsaved: List<Text> = []
 
   // If the first answer comes in meanwhile, what was typed could never be saved.
   task put_back_fixed_terms {
     run while @saved.is_answered
 
+    @unsaved.extend(own_words(@draft.terms, [@saved.posting.terms]))
     @draft.terms.set(@saved.posting.terms)
   }
 
@@ -100,6 +122,9 @@ view EditScreen(number: Int) at "/questions/{number}/edit" in Shell {
       <p class="alert">
         "Someone has answered, so all that you can do is make the deadline later."
       </p>
+    }
+    for i, words in @unsaved key i {
+      <p class="remark">"This couldn't be saved: “{words}”"</p>
     }
     <TermsFields terms={edit @draft.terms} disabled={@saved.is_answered}/>
     <DeadlineField deadline={edit @draft.deadline}/>
