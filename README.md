@@ -32,6 +32,7 @@ Open http://127.0.0.1:8081, and sign in with those to post the first question. C
 - They take Stet's store and sign-in on trust, and that each call is given its real caller and the right time.
 - They're about calls that return. One that panics saves nothing and gets a 500.
 - They end at the server's reply, and say nothing of how long that takes. Who has answered isn't secret, and a question that's called off after its deadline has already shown its ranges.
+- A new export beside one that reads ranges could call that one with altered data, and so see a hidden range. Only its own proof in src/privacy.stet would show that. Whoever can read the server's data folder can see every range.
 - The rules are proved of this build's changes. Of the rows that another release or a backup left, a start checks just that every range belongs to one of its season's players, and the server doesn't start if one doesn't. That check is at run time. Every rule about a change is proved, and no change may skip the proofs.
 
 ## What's only tested

@@ -38,6 +38,16 @@ claim never uses access.forecast except [
   standings.table,
 ]
 
+// That lets off whatever calls one of them too, even with a copy of the data in which a question
+// has closed. So no job, rule or other file's export may.
+claim never uses access.forecast except [
+  forecasts.add_routes,
+  questions.add_routes,
+  records.add_routes,
+  results.add_routes,
+  standings.add_routes,
+]
+
 fn main() {
   system.private_file_modes()  // so that this machine's other users can't read what it saves
   host = settings.host("HOST") else "127.0.0.1"
