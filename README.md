@@ -17,8 +17,8 @@ Open http://127.0.0.1:8081, and sign in with those to post the first question. C
   - A player's record has that same total and rank, and their range and charge for each scored question. The results have each scored question, with its reading and your own charge.
 - **Hidden ranges** (src/access.stet, src/privacy.stet).
   - Apart from the rules that check each change, only one function can open a saved range. It returns the range that was asked for and no other: to its owner at any time, and to anyone else just while the question is closed or scored.
-  - The figures and the reasoning of a range that's hidden from you make no difference to any reply or refusal that you get, when you read a question, the first screen, the results, the standings, a record, the seasons or a lead's forms. The same goes when you enter or withdraw a range, or post, edit, score or call off a question, and then they make no difference to what else is saved either.
-  - The other calls, which finish a season or deal with accounts, can't open a range. Code there could still test an exact guess at one, and that none does is only tested.
+  - The figures and the reasoning of a range that's hidden from you make no difference to any reply or refusal that you get, when you read a question, the first screen, the results, the standings, a record, the seasons or a lead's forms. The same goes when you enter or withdraw a range, post, edit, score or call off a question, or finish a season, and then they make no difference to what else is saved either.
+  - The other calls, which deal with accounts, can't open a range. Code there could still test an exact guess at one, and that none does is only tested.
 - **What's entered is what's saved.** An accepted range, reading or question is saved just as it was entered, and no other is touched. A withdrawn range is gone. Each of those calls is accepted if it's valid, in time and from a screen that's up to date, and so is calling a question off or finishing a season.
 - **Every change to the saved data** (src/rules.stet), which is also checked as it's saved:
   - Only its owner adds, changes or withdraws a range, within the question's limits, and never from the deadline on. A lead enters none.

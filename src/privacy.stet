@@ -11,9 +11,9 @@ import ./questions
 import ./readings { Asked }
 import ./records
 import ./results
-import ./seasons
+import ./seasons { Scores }
 import ./standings
-import ./state { Reason, Stage, State }
+import ./state { Reason, SeasonName, Stage, State }
 
 // A refusal can give a secret away too.
 type Outcome<T, E> = replied(T) | refused(E)
@@ -239,5 +239,21 @@ pub fn posting_keeps_secrets(
 
   first = outcome(() => posting.post(lead, edit db, edit tx, posted))
   second = outcome(() => posting.post(lead, edit other, edit tx, posted))
+  proof_only(identical(first, second) and differ_only_in_secrets(db, other, lead.id))
+}
+
+pub fn finishing_keeps_secrets(
+  lead: Staff,
+  edit db: State,
+  edit other: State,
+  edit tx: Tx,
+  seen: Seen<Scores>,
+  name: SeasonName,
+) -> ProofOnly<Bool> fails nothing {
+  proved require differ_only_in_secrets(db, other, lead.id)
+  claim result
+
+  first = outcome(() => seasons.finish(lead, edit db, edit tx, seen, name))
+  second = outcome(() => seasons.finish(lead, edit other, edit tx, seen, name))
   proof_only(identical(first, second) and differ_only_in_secrets(db, other, lead.id))
 }

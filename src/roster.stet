@@ -2,6 +2,7 @@
 // its players whatever becomes of them, so each season's are saved.
 import error
 import server/backend { Tx }
+import server/store
 import ../share/joining { full_season }
 import ./roles { Role }
 import ./state { State }
@@ -19,13 +20,18 @@ pub fn check_has_room(db: State) {
 
 // Fills a new season's roster.
 pub fn add_everyone(edit db: State, tx: Tx) {
-  for user_id in db.names.all().keys() {
+  add_active(edit db.players, db.season, db.names.all().keys(), tx)
+}
+
+// This is given no more than it needs, so that privacy.stet can tell that no range affects it.
+fn add_active(edit players: store.Table<(Int, Text), ()>, season: Int, user_ids: [Text], tx: Tx) {
+  for user_id in user_ids {
     invariant every key: (Int, Text) {
-      db.players.row(key) == (old db).players.row(key)
-        or (key.0 == db.season and db.players.row(key) is not none)
+      players.row(key) == (old players).row(key)
+        or (key.0 == season and players.row(key) is not none)
     }
 
-    if is_active_forecaster(tx, user_id) { add(edit db, user_id) }
+    if is_active_forecaster(tx, user_id) { players.put((season, user_id), ()) }
   }
 }
 
