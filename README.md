@@ -12,14 +12,14 @@ Open http://127.0.0.1:8081, and sign in with those to post the first question. C
 
 - **Charges** (share/scoring.stet). An answer costs its width plus the multiple times its miss, and a reading on either end is inside. A miss always costs more than stretching the range to cover it would have. A skip costs the same as the worst answer, or 0 if there was none.
 - **What the server says that people owe.** Its replies are compared with src/owed.stet, which works that out again from the saved rows.
-  - A question lists each of its season's players once. When it's closed or scored, each has their own range, and when it's scored, their own charge. The first screen gets every question that's open or awaits a reading.
+  - A question lists each of its season's players once. When it's closed or scored, each has their own range, and when it's scored, their own charge. On the question's own screen, each range comes with its own reasoning, and yours is there while it's open too. The first screen gets every question that's open or awaits a reading.
   - The standings list each player once. A total is the sum of that player's charges for just that season's scored questions. The lowest total ranks first and is listed first, and equal totals share a rank.
-  - A player's record has that same total and rank, and their range and charge for each scored question. The results have each scored question, with its reading and your own charge.
+  - A player's record has that same total and rank, and their range and charge for each scored question. The results have each scored question, with its reading and your own charge, and none that's unsettled or from another season. Neither is refused for a season and a player that exist.
 - **Hidden ranges** (src/access.stet, src/privacy.stet).
   - Apart from the rules that check each change, only one function can open a saved range. It returns the range that was asked for and no other: to its owner at any time, and to anyone else just while the question is closed or scored.
   - The figures and the reasoning of a range that's hidden from you make no difference to any reply or refusal that you get, when you read a question, the first screen, the results, the standings, a record, the seasons or a lead's forms. The same goes when you enter or withdraw a range, post, edit, score or call off a question, or finish a season, and then they make no difference to what else is saved either.
   - The other calls, which deal with accounts, can't open a range. Code there could still test an exact guess at one, and that none does is only tested.
-- **What's entered is what's saved.** An accepted range, reading or question is saved just as it was entered, and no other is touched. A withdrawn range is gone. Each of those calls is accepted if it's valid, in time and from a screen that's up to date, and so is calling a question off or finishing a season.
+- **What's entered is what's saved.** An accepted range, reading or question is saved just as it was entered, and no other is touched. A withdrawn range is gone. Each of those calls is accepted if it's valid, in time and from a screen that's up to date, and so is calling a question off or finishing a season. Those two and a withdrawal are refused if the question, the readings or a saved answer aren't those that the call says were shown.
 - **Every change to the saved data** (src/rules.stet), which is also checked as it's saved:
   - Only its owner adds, changes or withdraws a range, within the question's limits, and never from the deadline on. A lead enters none.
   - A question never closes early, reopens or is deleted. While it has an answer, it can be postponed, but its terms are fixed.

@@ -55,9 +55,9 @@ export mutation revise(
   claim if succeeds {
     every was: Posting, typed: Posting {
       if identical(change, Edit.of(was, typed)) {
-        db.questions.row(number) is some(saved)
-          and saved.terms == typed.terms
-          and saved.deadline == typed.deadline
+        (old db).questions.row(number) is some(before)
+          and db.questions.row(number)
+            == Question { ..before, terms: typed.terms, deadline: typed.deadline }
       }
     }
   }

@@ -65,6 +65,13 @@ export query one(user: User, db: State, number: Int) -> Sheet {
   claim succeeds == (db.questions.row(number) is not none)
   claim if succeeds { result.number == number and is_true_sheet(db, result) }
 
+  // Each has their own reasoning too, and you get your own answer back while it's open.
+  claim if succeeds {
+    every entry in result.entries {
+      entry.answer == forecasts.answer_of(db, user, number, entry.player.id)
+    }
+  }
+
   question = access.question(db, user, number)
   sheet_for(db, user, number, question, players_in(db, user, question.season))
 }
@@ -133,6 +140,9 @@ fn sheet_for(db: State, user: User, number: Int, question: Question, players: [P
   proved require db.questions.row(number) == question and is_roster(db, question.season, players)
   claim result.number == number and is_true_sheet(db, result)
   claim result.entries.map(entry => entry.player) == players
+  claim every entry in result.entries {
+    entry.answer == forecasts.answer_of(db, user, number, entry.player.id)
+  }
 
   entries = players.map(player => Entry {
     player,

@@ -29,6 +29,9 @@ pub data Record { season: Season, standing: Standing, player_count: Int, lines: 
 
 export query of_player(user: User, db: State, player_id: Text, season_number: Int?) -> Record {
   spec asked = season_number else db.season
+  claim succeeds
+    == ((asked == db.season or db.season_names.row(asked) is not none)
+      and db.players.row((asked, player_id)) is not none)
   claim if succeeds {
     result.standing.player.id == player_id
       and result.standing.tally.total.units == owed.total(db, asked, player_id)

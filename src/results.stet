@@ -26,14 +26,25 @@ pub ResultLine is fields.Fields
 pub data Results { season: Season, lines: List<ResultLine> }
 
 export query list(user: User, db: State, season_number: Int?) -> Results {
+  spec wanted = season_number else db.season
+  claim succeeds == (wanted == db.season or db.season_names.row(wanted) is not none)
   claim if succeeds {
     every line in result.lines { is_true_line(db, user.id, line) }
+  }
+
+  // Nothing is listed from another season, or before it's settled.
+  claim if succeeds {
+    every line in result.lines {
+      db.questions.row(line.number) is some(question)
+        and question.season == wanted
+        and question.stage is :scored(_) | :called_off(_)
+    }
   }
 
   // No scored question is left out.
   claim if succeeds {
     every number: Int {
-      if owed.is_scored_in(db, season_number else db.season, number) {
+      if owed.is_scored_in(db, wanted, number) {
         any line in result.lines { line.number == number }
       }
     }
