@@ -157,5 +157,6 @@ pub fn finished_in_order(before: State, after: State, tx: Tx) -> Bool {
   after.season == before.season
     or (after.season - 1 == before.season
       and is_lead(tx)
-      and before.first_unsettled(before.season) is none)
+      and before.first_unsettled(before.season) is none
+      and after.first_unsettled(before.season) is none)
 }

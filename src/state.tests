@@ -238,6 +238,13 @@ test "only a lead finishes a season, once it's settled" {
   expect not passes_rules(State {}, "ann", morning, db => db.season = 2)
 }
 
+test "the change that finishes a season can't leave a question open in it" {
+  expect not is_allowed_later(db => {
+    db.questions.put(2, Question { ..gust, season: 2 })
+    db.season = 3
+  })
+}
+
 // A start tests the saved rows like this, as one change from an empty State.
 fn may_start_after(make_edit: fn(edit State)) -> Bool {
   var saved = State { season: 2 }
