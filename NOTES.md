@@ -3,6 +3,9 @@
 ## Open questions
 The brief doesn't settle these. Each says what the app does for now.
 
+- **May a player who is made a lead decide the questions that they skipped?** They may, though they're still in the standings and pay for those. So they can call off their own skips and pass a rival, or finish the season while they're ahead. The alternative is that they decide nothing until the next season, which leaves it all to another lead. Until that's settled, finish the season before promoting a player.
+- **Should calling off a scored question leave a trace?** It shows only the reason. The ranges and the readings are hidden again, and who called it off isn't shown. The alternative is to keep those on show, as a correction does.
+- **May two people have the same name?** They may, and anyone can take a colleague's at any time, which also changes how a finished season reads. Only the People screen tells them apart. The alternative is to refuse a name that's taken, or to let only leads change one.
 - **What does a late joiner pay?** Every question of the season that they didn't answer counts as a skip, even one that closed before they joined. Otherwise the newest person would lead, with a total of 0.
 - **What does a skip cost if nobody answered?** Nothing, since there's no worst answer.
 - **One wild answer makes a skip very dear.** That follows from the brief. To bound it, the lead gives each question a lowest and a highest figure that a range may use.
@@ -49,5 +52,6 @@ The brief doesn't settle these. Each says what the app does for now.
 - Every forecaster plays in the current season, from when they join or are invited. One who is disabled or made a lead drops out of it if they have no range in it. Otherwise they stay, and pay for what they skip.
 - A season can be finished once it has a scored question, and all its others are scored or called off. The next begins at once, with everyone at 0.
 - Finishing a season, calling a question off and withdrawing a range can't be undone. So if the results, the question or the answer have changed since they were shown, the first press is stopped.
-- A player's record offers advice once they've answered five scored questions, if their misses lean one way or their hit rate is far from the best one for those multiples.
+- A player's record offers advice once they've answered five scored questions, if their misses lean one way or their hit rate is far below the best one for those multiples. Advice to go narrower takes ten.
+- Figures can be typed as the device's language writes them, as in 30,5, and are always shown with a point.
 - Times are entered and shown in the device's time zone, and a deadline is also shown in UTC.

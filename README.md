@@ -37,13 +37,13 @@ Open http://127.0.0.1:8081, and sign in with those to post the first question. C
 
 ## What's only tested
 - How a total is split into width, misses and skips, the counts of hits and misses, and the rank history. Those and the totals are compared with seasons worked out by hand and with a plain model, and the totals with 200 questions on the built server.
-- Who did best on each question, which result is the latest, the list of a question's readings, and the names beside the figures.
+- Who did best on each question, which result is the latest, that a record and the results list no question twice, the list of a question's readings, and the names beside the figures.
 - That no route at all gives a hidden range away. A scored season is played twice with a different secret, on a question that stays open, is called off, or is scored and then called off.
 - That visitors see nothing, that only leads see email addresses, and who may invite, disable or promote whom.
 - That the job which closes a question runs on time, and that the roster follows people's accounts.
 - That each rule in src/rules.stet refuses a change that breaks it.
 - Races, lost replies, crashes, and a clock that's set back.
-- Everything on the page, including the charts.
+- Everything on the page, including the charts, and that it tells the server truly what was on the screen.
 
 Run the tests with `stet test --scripts`, which needs Chromium and Python 3. slow/largest_season.py, which is run by hand, shows that a season of 100 players and 365 questions loads, with the longest names and reasoning. A screen's work grows with players times questions, so finish a season before it's much larger than that.
 
