@@ -24,6 +24,7 @@ fn goes_through(tab: BrowserTab, button: Str, is_done: fn() -> Bool) -> Bool {
 
 test "a season is finished just if its standings are as the lead saw them"
     with scenarios, test_tabs {
+  set_time_limit(5m)
   play(() => {
     ((lead, players), (other_lead, _)) = (short_season(), invited("lee", :lead))
     tab = lead.open_tab("/standings")

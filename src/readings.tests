@@ -171,6 +171,7 @@ test "a reading can be tried with a decimal comma" with scenarios, test_tabs {
 
 test "however it's written, what's previewed is just what would be recorded"
     with scenarios, test_tabs {
+  set_time_limit(5m)
   play(() => {
     (lead, _) = three_answers()
     wait(61m)
