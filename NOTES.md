@@ -6,19 +6,13 @@ The brief doesn't settle these. Each says what the app does for now.
 - **May a player who is made a lead decide the questions that they skipped?** They may, though they're still in the standings and pay for those. So they can call off their own skips and pass a rival, or finish the season while they're ahead. The alternative is that they decide nothing until the next season, which leaves it all to another lead. Until that's settled, finish the season before promoting a player.
 - **Should calling off a scored question leave a trace?** It shows only the reason. The ranges and the readings are hidden again, and who called it off isn't shown. The alternative is to keep those on show, as a correction does.
 - **May two people have the same name?** They may, and anyone can take a colleague's at any time, which also changes how a finished season reads. Only the People screen tells them apart. The alternative is to refuse a name that's taken, or to let only leads change one.
-- **What does a late joiner pay?** Every question of the season that they didn't answer counts as a skip, even one that closed before they joined. Otherwise the newest person would lead, with a total of 0.
-- **What does a skip cost if nobody answered?** Nothing, since there's no worst answer.
-- **One wild answer makes a skip very dear.** That follows from the brief. To bound it, the lead gives each question a lowest and a highest figure that a range may use.
-- **Should different units be weighted?** They aren't. A knot, a millimeter and a hectopascal each cost one point, so a question with a wide spread counts for more.
-- **May the lead play?** No, since the lead decides the reading.
-- **Who may join?** Anyone who can reach the server and confirm an email address, so one person could hold two accounts. That stops once a season has 100 players, and leads then invite people. So a stranger could still take the free places, and make skips dear with wild answers. share/joining.stet can change the number, or make it by invitation only.
 
 ## Rules that must always hold
 
 ### Who may see and do what
 - A **visitor** sees nothing of the contest.
 - A **forecaster** sees every question, who has answered it, the results and the standings. They enter, change and withdraw their own ranges, and nobody else's.
-- A **lead** sees the same, and enters no ranges. Only a lead posts or edits a question, records a reading, calls a question off or finishes a season. A lead also invites and disables forecasters. Nobody else sets another person's name, or adds a player to a full season.
+- A **lead** sees the same, and doesn't play, so enters no ranges. Only a lead posts or edits a question, records a reading, calls a question off or finishes a season. A lead also invites and disables forecasters. Nobody else sets another person's name, or adds a player to a full season.
 - An **admin** is a lead who also gives out roles.
 
 ### Ranges
@@ -45,6 +39,11 @@ The brief doesn't settle these. Each says what the app does for now.
 
 ## Other rules that a user would notice
 - Figures have up to two decimals, may be negative, and are under 100,000 in size. Sums are exact.
+- A late joiner, or someone who is only invited, pays a skip for each of the season's questions that they didn't answer, even one that closed before they came.
+- A skip is free if nobody answered.
+- Each question has a lowest and a highest figure that a range may use, which bounds what a wild answer can make a skip cost.
+- Units aren't weighted. A knot, a millimeter and a hectopascal each cost one point.
+- Anyone who can confirm an email address may join, until the season has 100 players. Leads then invite people.
 - The multiple is a whole number from 2 to 100, which the lead picks for each question.
 - A deadline can be up to a year ahead.
 - A reading may be outside the question's limits, since the weather doesn't keep to them.
@@ -53,5 +52,7 @@ The brief doesn't settle these. Each says what the app does for now.
 - A season can be finished once it has a scored question, and all its others are scored or called off. The next begins at once, with everyone at 0.
 - Finishing a season, calling a question off and withdrawing a range can't be undone. So if the results, the question or the answer have changed since they were shown, the first press is stopped.
 - A player's record offers advice once they've answered five scored questions, if their misses lean one way or their hit rate is far below the best one for those multiples. Advice to go narrower takes ten.
+- The first screen gives each question, and the latest result, its number and its deadline's date.
+- The cost drawing on the answer form marks what its flat part costs, and at least one higher cost.
 - Figures can be typed as the device's language writes them, as in 30,5, and are always shown with a point.
 - Times are entered and shown in the device's time zone, and a deadline is also shown in UTC.
