@@ -36,6 +36,21 @@ pub fn short_season() -> (TestClient, List<TestClient>) {
   (lead, players)
 }
 
+// Two questions, with readings of 40 and 22. Returns the admin, and then Ann, Bo and Cy, who pay:
+// - Ann: 10 and 4, for 14.
+// - Bo: 20 and 20, for 40.
+// - Cy: 5 and 20 (a skip), for 25.
+pub fn two_rounds() -> (TestClient, TestClient, TestClient, TestClient) {
+  (admin, ann, bo, cy) = (signed_in("admin"), joined("Ann"), joined("Bo"), joined("Cy"))
+  play_round(admin, [ann, bo, cy], [(30, 40), (35, 55), (36, 41)], 40)
+  second = post_gust(admin)
+  answer(ann, second, 20, 24, reasoning: "The ridge holds")
+  answer(bo, second, 10, 30)
+  wait(61m)
+  score(admin, second, 22)
+  (admin, ann, bo, cy)
+}
+
 pub fn places(viewer: TestClient, season: Int? = none) -> List<Text> {
   viewer.send(Server.standings.table(season)).rows
     .map(row => { "{row.rank} {row.player.name} {written(row.tally.total)}" })
