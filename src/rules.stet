@@ -79,11 +79,17 @@ table may_follow(earlier: Stage?, later: Stage, is_due: Bool) -> Bool {
 }
 
 pub fn judges_are_neutral(before: State, after: State, tx: Tx) -> Bool {
-  after.questions.all_changes(before.questions, (number, _, new_question) => {
+  after.questions.all_changes(before.questions, (_, _, new_question) => {
     question = new_question else return true
-    question.stage is :open | :closed
-      or (is_lead(tx) and not before.forecasts.has((number, tx.user_id)))
+    question.stage is :open | :closed or is_neutral_lead(before, after, tx, question.season)
   })
+}
+
+// Both rosters count, or one change could decide something as it takes its author off or on.
+fn is_neutral_lead(before: State, after: State, tx: Tx, season: Int) -> Bool {
+  is_lead(tx)
+    and not before.players.has((season, tx.user_id))
+    and not after.players.has((season, tx.user_id))
 }
 
 pub fn readings_are_logged(before: State, after: State, tx: Tx) -> Bool {
@@ -156,7 +162,7 @@ pub fn past_is_fixed(before: State, after: State) -> Bool {
 pub fn finished_in_order(before: State, after: State, tx: Tx) -> Bool {
   after.season == before.season
     or (after.season - 1 == before.season
-      and is_lead(tx)
+      and is_neutral_lead(before, after, tx, before.season)
       and before.first_unsettled(before.season) is none
       and after.first_unsettled(before.season) is none)
 }

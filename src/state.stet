@@ -117,6 +117,13 @@ pub spec fn State.counts_every_range(self) -> Bool {
   }
 }
 
+// So a lead who isn't playing never decides a question that they answered.
+pub proof fn only_players_have_ranges(db: State, number: Int, user_id: Text) {
+  require db.counts_every_range() and db.forecasts.row((number, user_id)) is not none
+  claim db.questions.row(number) is some(asked)
+    and db.players.row((asked.season, user_id)) is not none
+}
+
 pub proof fn new_state_counts_every_range() { claim State {}.counts_every_range() }
 
 pub const database = saved_state.Database<State>.new()
@@ -168,7 +175,7 @@ pub State is saved_state.Stored {
     proved require kept_stages
 
     judges = rules.judges_are_neutral(before, after, tx)
-    kept_judges = tx.keeps_rule("only a lead who didn't answer a question decides it", judges)
+    kept_judges = tx.keeps_rule("only a lead who isn't playing decides a question", judges)
     proved require kept_judges
 
     readings = rules.readings_are_logged(before, after, tx)
@@ -188,7 +195,8 @@ pub State is saved_state.Stored {
     proved require kept_past
 
     finishing = rules.finished_in_order(before, after, tx)
-    kept_finishing = tx.keeps_rule("only a lead finishes a season, once it's settled", finishing)
+    kept_finishing =
+      tx.keeps_rule("only a lead who isn't playing finishes a settled season", finishing)
     proved require kept_finishing
 
     limits = rules.forecasts_are_within_limits(before, after)

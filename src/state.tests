@@ -20,12 +20,12 @@ fn scored_by(lead_id: Str, value: Figure) -> Question {
 
 // Returns whether the rules let `user_id` make this edit. Question 1 is open until noon, 2 has
 // closed, 3 is scored and 4 is called off. Ann and Cy are playing, and Cy has answered the first
-// two. Lee and Max are leads, and Max answered question 2 before becoming one. Ada is an admin.
+// two. Lee and Max are leads, and Max answered question 2 before becoming one, so he's still
+// playing. Ada is an admin.
 fn is_allowed(user_id: Str, now: Moment, make_edit: fn(edit State)) -> Bool {
   var before = State {}
   before.names.put("cy", "Cy")
-  before.players.put((1, "ann"), ())
-  before.players.put((1, "cy"), ())
+  for player in ["ann", "cy", "max"] { before.players.put((1, player), ()) }
   before.questions.put(1, gust)
   before.questions.put(2, Question { ..gust, stage: :closed })
   before.questions.put(3, scored_by("lee", 35))
@@ -166,25 +166,42 @@ test "someone who has a range in a season is one of its players" {
   expect not is_allowed("bo", morning, db => force_range(edit db, 1, "bo", 1, 2))
 }
 
-test "only a lead who didn't answer a question decides it, and only once it has closed" {
+test "only a lead who isn't playing decides a question, and only once it has closed" {
   expect is_allowed("lee", noon, db => db.questions.put(2, scored_by("lee", 35)))
   expect not is_allowed("lee", noon, db => db.questions.put(1, scored_by("lee", 35)))
   who = each("ann", "max")
   expect not is_allowed(who, noon, db => db.questions.put(2, scored_by(who, 35)))
 }
 
-test "only a lead who didn't answer a question calls it off, and that's final" {
+test "only a lead who isn't playing calls a question off, and that's final" {
   called_off = Question { ..gust, stage: :called_off("No data") }
   expect is_allowed("lee", morning, db => db.questions.put(each(1, 2), called_off))
   expect not is_allowed(each("ann", "max"), morning, db => db.questions.put(2, called_off))
   expect not is_allowed("lee", noon, db => db.questions.put(4, scored_by("lee", 35)))
 }
 
+test "nobody in a season's standings decides anything in it, even with no range" {
+  (who, was_playing, is_playing) = (each("lee", "ada"), each(false, true), each(false, true))
+  var before = State {}, corrected = scored_by("lee", 35)
+  before.questions.put(1, corrected)
+  if was_playing { before.players.put((1, who), ()) }
+  corrected.stage = :scored(36)
+  corrected.readings.extend(scored_by(who, 36).readings)
+  called_off = Question { ..scored_by("lee", 35), stage: :called_off("No data") }
+  decided = each(corrected, called_off)
+  expect passes_rules(before, who, noon, db => {
+    db.questions.put(1, decided)
+    if is_playing { db.players.put((1, who), ()) } else { db.players.remove((1, who)) }
+  }) == not (was_playing or is_playing)
+
+  expect passes_rules(before, who, noon, db => db.season = 2) == not was_playing
+}
+
 test "every reading stays on show, with who recorded it" {
-  var corrected = scored_by("max", 36)
-  expect not is_allowed("max", noon, db => db.questions.put(3, corrected))
+  var corrected = scored_by("ada", 36)
+  expect not is_allowed("ada", noon, db => db.questions.put(3, corrected))
   corrected.readings.insert(0, scored_by("lee", 35).readings[0])
-  expect is_allowed("max", noon, db => db.questions.put(3, corrected))
+  expect is_allowed("ada", noon, db => db.questions.put(3, corrected))
   expect not is_allowed("lee", noon, db => db.questions.put(3, corrected))
 
   var called_off = Question { ..scored_by("lee", 35), stage: :called_off("No data") }
