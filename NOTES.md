@@ -3,7 +3,6 @@
 ## Open questions
 The brief doesn't settle these. Each says what the app does for now.
 
-- **May a player who is made a lead decide the questions that they skipped?** They may, though they're still in the standings and pay for those. So they can call off their own skips and pass a rival, or finish the season while they're ahead. The alternative is that they decide nothing until the next season, which leaves it all to another lead. Until that's settled, finish the season before promoting a player.
 - **Should calling off a scored question leave a trace?** It shows only the reason. The ranges and the readings are hidden again, and who called it off isn't shown. The alternative is to keep those on show, as a correction does.
 - **May two people have the same name?** They may, and anyone can take a colleague's at any time, which also changes how a finished season reads. Only the People screen tells them apart. The alternative is to refuse a name that's taken, or to let only leads change one.
 
@@ -26,7 +25,7 @@ The brief doesn't settle these. Each says what the app does for now.
 - A new deadline is always in the future, and a question never closes before its deadline or reopens.
 - While a question has an answer, all that can be edited is its deadline, and only to a later one.
 - A reading is only recorded after the deadline. If it's corrected, the earlier one stays on show.
-- Nobody records the reading of a question that they answered, or calls it off.
+- Nobody records or corrects a reading, calls off a question or finishes a season while they're in that season's standings, not even an admin.
 
 ### Charges and standings
 - I'm charged the width of my range, plus the question's multiple times the distance by which the reading missed it.
@@ -49,6 +48,7 @@ The brief doesn't settle these. Each says what the app does for now.
 - A reading may be outside the question's limits, since the weather doesn't keep to them.
 - A question that's called off charges nobody, shows nobody else's range, and can't be brought back.
 - Every forecaster plays in the current season, from when they join or are invited. One who is disabled or made a lead drops out of it if they have no range in it. Otherwise they stay, and pay for what they skip.
+- A lead who is in the standings is told that another lead has to decide, and why. They still post and edit questions, and manage people.
 - A season can be finished once it has a scored question, and all its others are scored or called off. The next begins at once, with everyone at 0.
 - Finishing a season, calling a question off and withdrawing a range can't be undone. So if the results, the question or the answer have changed since they were shown, the first press is stopped.
 - A player's record offers advice once they've answered five scored questions, if their misses lean one way or their hit rate is far below the best one for those multiples. Advice to go narrower takes ten.

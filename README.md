@@ -5,7 +5,7 @@ A practice contest for weather forecasters. A lead posts a question, such as tom
 ## Starting it
     ADMIN_EMAIL=you@example.com ADMIN_PASSWORD=a-long-password stet run --watch
 
-Open http://127.0.0.1:8081, and sign in with those to post the first question. Colleagues create their own accounts, or you invite them under People, where you can also make someone a lead. Leads don't play. Admins can demote or disable each other. `stet run` prints the mail that it would send, and needs Node 22.15 or later.
+Open http://127.0.0.1:8081, and sign in with those to post the first question. Colleagues create their own accounts, or you invite them under People, where you can also make someone a lead. Leads don't play, and a player who is made one decides nothing while they're still in the standings. Admins can demote or disable each other. `stet run` prints the mail that it would send, and needs Node 22.15 or later.
 
 ## What's proved
 `stet prove` shows these for every input.
@@ -19,13 +19,13 @@ Open http://127.0.0.1:8081, and sign in with those to post the first question. C
   - Apart from the rules that check each change, only one function can open a saved range. It returns the range that was asked for and no other: to its owner at any time, and to anyone else just while the question is closed or scored.
   - The figures and the reasoning of a range that's hidden from you make no difference to any reply or refusal that you get, when you read a question, the first screen, the results, the standings, a record, the seasons or a lead's forms. The same goes when you enter or withdraw a range, post, edit, score or call off a question, or finish a season, and then they make no difference to what else is saved either.
   - The other calls, which deal with accounts, can't open a range. Code there could still test an exact guess at one, and that none does is only tested.
-- **What's entered is what's saved.** An accepted range, reading or question is saved just as it was entered, and no other is touched. A withdrawn range is gone. Each of those calls is accepted if it's valid, in time and from a screen that's up to date, and so is calling a question off or finishing a season. Those two and a withdrawal are refused if the question, the readings or a saved answer aren't those that the call says were shown.
+- **What's entered is what's saved.** An accepted range, reading or question is saved just as it was entered, and no other is touched. A withdrawn range is gone. Each of those calls is accepted if it's valid, in time, from someone who may make it and from a screen that's up to date, and so is calling a question off or finishing a season. Those two and a withdrawal are refused if the question, the readings or a saved answer aren't those that the call says were shown.
 - **Every change to the saved data** (src/rules.stet), which is also checked as it's saved:
   - Only its owner adds, changes or withdraws a range, within the question's limits, and never from the deadline on. A lead enters none.
   - A question never closes early, reopens or is deleted. While it has an answer, it can be postponed, but its terms are fixed.
-  - Only a lead posts or edits a question. Only a lead who didn't answer it records its reading, after it has closed, or calls it off. Every reading is kept.
+  - Only a lead posts or edits a question. Only a lead who isn't in the season's standings records its reading, after it has closed, or calls it off. Every reading is kept.
   - Every range belongs to one of its season's players, so none goes uncharged or is missed as the worst.
-  - Only a lead finishes a season, once its questions are settled. Its questions, ranges and roster then never change.
+  - Only a lead who isn't in its standings finishes a season, once its questions are settled. Its questions, ranges and roster then never change.
   - Only a lead sets someone else's name. Nobody joins by themselves once a season has 100 players.
 
 ### Where the proofs stop

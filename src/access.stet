@@ -129,12 +129,21 @@ pub fn may_judge(db: State, user: User, number: Int) -> Bool {
   true
 }
 
+// Whether they're a lead who has to leave that season's decisions to another. Someone who was a
+// forecaster earlier in it may still be in its standings.
+pub fn must_stand_aside(db: State, user: User, season: Int) -> Bool {
+  user.role >= Role.lead.rank() and season == db.season and db.players.has((season, user.id))
+}
+
+pub spec fn is_neutral_lead(db: State, tx: Tx) -> Bool {
+  tx.role >= Role.lead.rank() and db.players.row((db.season, tx.user_id)) is none
+}
+
 pub spec fn may_decide(db: State, tx: Tx, number: Int) -> Bool {
-  tx.role >= Role.lead.rank()
+  is_neutral_lead(db, tx)
     and db.questions.row(number) is some(asked)
     and asked.season == db.season
     and asked.stage is not :called_off(_)
-    and db.forecasts.row((number, tx.user_id)) is none
 }
 
 pub fn question_to_judge(db: State, tx: Tx, number: Int) -> Question {
@@ -142,13 +151,19 @@ pub fn question_to_judge(db: State, tx: Tx, number: Int) -> Question {
   find_question(db, number)
 }
 
+pub fn check_may_finish(db: State, tx: Tx) {
+  roles.check_at_least(tx.role, :lead)
+  check_not_playing(db, tx.user_id)
+}
+
 fn check_judge(db: State, user_id: Str, role: Int, number: Int) {
   roles.check_at_least(role, :lead)
-  found = find_question(db, number)
-  check_in_play(db, found)
+  check_in_play(db, find_question(db, number))
+  check_not_playing(db, user_id)
+}
 
-  // They may have been a forecaster earlier in the season.
-  if db.forecasts.has((number, Text(user_id))) {
-    fail calls.forbidden("You answered this question, so another lead has to decide it.")
+fn check_not_playing(db: State, user_id: Str) {
+  if db.players.has((db.season, Text(user_id))) {
+    fail calls.forbidden("You're in this season's standings, so another lead has to do that.")
   }
 }

@@ -30,6 +30,7 @@ pub data Sheet {
   readings: List<Recorded>,
   may_answer: Bool,
   may_judge: Bool,
+  must_stand_aside: Bool,  // They could judge it, if they weren't in the standings.
 }
 
 // Whether the sheet has the saved question, and a true entry for each of its season's players.
@@ -174,6 +175,8 @@ fn sheet_for(db: State, user: User, number: Int, question: Question, players: [P
     }),
     may_answer: access.may_answer(user.role),
     may_judge: access.may_judge(db, user, number),
+    must_stand_aside: question.stage is not :called_off(_)
+      and access.must_stand_aside(db, user, question.season),
   }
 }
 

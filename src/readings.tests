@@ -55,16 +55,17 @@ test "only a lead records a reading, and only after the deadline" with scenarios
   })
 }
 
-test "a forecaster who is made a lead can't score a question that they answered" with scenarios {
+test "a forecaster who is made a lead can't score a question, answered or skipped" with scenarios {
   play(() => {
     (admin, (ann, ann_id)) = (signed_in("admin"), invited("ann"))
     (answered, skipped) = (post_gust(admin), post_gust(admin))
     answer(ann, answered, 30, 40)
     admin.send(Server.people.set_role(ann_id, :lead))
     wait(61m)
-    expect not ann.send(Server.questions.one(answered)).may_judge
-    expect score(ann, answered, 35) fails e and e.message.contains("another lead")
-    score(ann, skipped, 35)
+    for number in [answered, skipped] {
+      expect not ann.send(Server.questions.one(number)).may_judge
+      expect score(ann, number, 35) fails e and e.message.contains("another lead")
+    }
   })
 }
 

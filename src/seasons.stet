@@ -55,9 +55,14 @@ export mutation finish(
     db.season == old db.season + 1 and db.season_names.row(old db.season) == name
   }
 
-  // It's only finished with the results that the lead was looking at, and then it can be.
-  claim succeeds == (seen.value == scores(old db, old db.season) and is_complete(old db))
+  // It's only finished with the results that the lead was looking at, and then any lead who
+  // isn't playing can finish it.
+  claim succeeds
+    == (access.is_neutral_lead(old db, old tx)
+      and seen.value == scores(old db, old db.season)
+      and is_complete(old db))
 
+  access.check_may_finish(db, tx)
   seen.check_unchanged(
     scores(db, db.season),
     if seen.value.season == db.season {

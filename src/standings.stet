@@ -4,6 +4,7 @@ part proofs/standings
 import server/backend { User }
 import ../share/figures { Amount }
 import ../share/scoring
+import ./access
 import ./owed
 import ./questions { Player, Sheet }
 import ./ranking
@@ -32,6 +33,7 @@ pub data Standings {
   scored_count: Int,
   recent_questions: List<Int>,
   rows: List<Standing>,
+  must_stand_aside: Bool,  // The reader is a lead, but can't finish a season that they play in.
 }
 
 const recent_count = 10
@@ -64,6 +66,7 @@ export query table(user: User, db: State, number: Int?) -> Standings {
     scored_count: scored.size,
     recent_questions: scored[first_recent(scored)..].map(sheet => sheet.number),
     rows,
+    must_stand_aside: access.must_stand_aside(db, user, season.number),
   }
 }
 

@@ -70,6 +70,8 @@ view QuestionCard(sheet: Sheet) {
         if @is_open { "Enter your range" } else { "Record the reading" }
         <Icon name={icons.arrow_right}/>
       </span>
+    } else if not @is_open and sheet.must_stand_aside {
+      <span class="muted">"You're in the standings, so another lead has to record it."</span>
     } else if not @is_open {
       <span class="badge warning">"Waiting for the reading"</span>
     } else if @answer is some(given) {

@@ -4,10 +4,12 @@ import icons { Icon }
 import widgets/relative_time { RelativeTime }
 import ../../share/figures { written }
 import ../../src/questions { Sheet }
+import ../../src/state { Stage }
 import ./answer_form { AnswerForm }
 import ./call_off { CallOffButton }
 import ./layout { Shell }
 import ./reveal { Reveal }
+import ./stand_aside { StandAside }
 import ./wording
 
 view QuestionScreen(number: Int) at "/questions/{number}" in Shell {
@@ -20,13 +22,12 @@ view QuestionScreen(number: Int) at "/questions/{number}" in Shell {
       <h1>{@sheet.terms.title}</h1>
       if not @sheet.terms.detail.is_blank() { <p class="remark">{@sheet.terms.detail}</p> }
     </hgroup>
-    if @sheet.may_judge {
-      <CallOffButton sheet={@sheet}/>
-      if @sheet.stage is :open {
-        <a class="button" href="/questions/{number}/edit"><Icon name={icons.pencil}/>"Edit"</a>
-      }
+    if @sheet.may_judge { <CallOffButton sheet={@sheet}/> }
+    if @sheet.stage is :open and (@sheet.may_judge or @sheet.must_stand_aside) {
+      <a class="button" href="/questions/{number}/edit"><Icon name={icons.pencil}/>"Edit"</a>
     }
   </header>
+  if @sheet.must_stand_aside { <StandAside job={decisions_at(@sheet.stage)}/> }
   <Facts sheet={@sheet}/>
   match @sheet.stage {
     :open => <div class="with-aside">
@@ -40,6 +41,11 @@ view QuestionScreen(number: Int) at "/questions/{number}" in Shell {
       <p class="remark">{reason}</p>
     </div>
   }
+}
+
+table decisions_at(stage: Stage) -> Str {
+  :scored(_) => "correct this question's reading or call it off"
+  else       => "record this question's reading or call it off"
 }
 
 view Facts(sheet: Sheet) {

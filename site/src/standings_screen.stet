@@ -11,6 +11,7 @@ import ../../src/standings { Standing, Tally }
 import ./layout { Pages, Shell }
 import ./race_chart { RaceChart }
 import ./season_controls { FinishButton, SeasonPicker }
+import ./stand_aside { StandAside }
 import ./wording
 
 view StandingsScreen(edit season: Int? = none) at "/standings" in Shell {
@@ -18,6 +19,7 @@ view StandingsScreen(edit season: Int? = none) at "/standings" in Shell {
   live all_seasons = await Server.seasons.list()
   live is_lead = await Server.account.is_lead()
   live is_finished = @table.season.name is not none
+  live offers_finish = @is_lead and not @is_finished and @table.scored_count > 0
 
   <title>"Standings"</title>
   <header>
@@ -29,10 +31,9 @@ view StandingsScreen(edit season: Int? = none) at "/standings" in Shell {
       </p>
     </hgroup>
     <SeasonPicker seasons={@all_seasons} shown={@table.season} on.pick={@season = value}/>
-    if @is_lead and not @is_finished and @table.scored_count > 0 {
-      <FinishButton scores={@table.scores}/>
-    }
+    if @offers_finish and not @table.must_stand_aside { <FinishButton scores={@table.scores}/> }
   </header>
+  if @offers_finish and @table.must_stand_aside { <StandAside job="finish it"/> }
   if @is_finished { <Winners rows={@table.rows}/> }
   if @table.scored_count == 0 {
     <div class="card empty">
