@@ -66,9 +66,7 @@ pub fn forecast(db: State, user: User, number: Int, owner_id: Str) -> Forecast? 
   }
 
   question = try db.questions.get(number)
-
-  // A question that's called off may be asked again, so its ranges stay hidden too.
-  if owner_id != user.id and question.stage is :open | :called_off(_) { return none }
+  if owner_id != user.id and not question.shows_ranges() { return none }
   stored = try db.forecasts.get((number, Text(owner_id)))
   copy try stored.read(private_rows.read_as(owner_id))
 }

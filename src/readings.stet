@@ -1,6 +1,6 @@
 // A lead records what really happened, or calls the question off.
 import calls { Seen }
-import server/backend { Staff, Tx }
+import server/backend { Staff, Tx, User }
 import ../share/figures { Figure }
 import ../share/terms { Terms }
 import ./access
@@ -55,6 +55,12 @@ export mutation call_off(
     == (access.may_decide(old db, old tx, number)
       and (old db).questions.row(number) is some(was)
       and seen.value == Asked { terms: was.terms, deadline: was.deadline, stage: was.stage })
+
+  // Everyone can see just the ranges and the reasoning that they could before.
+  claim every viewer: User, owner_id: Text {
+    access.forecast(db, viewer, number, owner_id)
+      == access.forecast(old db, viewer, number, owner_id)
+  }
 
   var question = access.question_to_judge(db, tx, number)
   seen.check_unchanged(Asked {

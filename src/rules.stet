@@ -104,6 +104,14 @@ pub fn readings_are_logged(before: State, after: State, tx: Tx) -> Bool {
   })
 }
 
+// Closing is the one change that may alter who sees a question's ranges.
+pub fn ranges_stay_as_shown(before: State, after: State) -> Bool {
+  after.questions.all_changes(before.questions, (_, old_question, new_question) => {
+    (some(was), some(question)) = (old_question, new_question) else return true
+    question.shows_ranges() == (was.shows_ranges() or question.stage is :closed)
+  })
+}
+
 // ## Forecasts
 
 pub fn forecasts_are_own(before: State, after: State, tx: Tx) -> Bool {

@@ -34,6 +34,9 @@ pub data Question {
 // Its stage may lag a moment behind the clock.
 pub fn Question.is_open_at(self, now: Moment) -> Bool { @stage is :open and now < @deadline }
 
+// Whether everyone may see its ranges.
+pub fn Question.shows_ranges(self) -> Bool { @stage is :closed | :scored(_) }
+
 pub data QuestionIndexes { season: store.Index<Int>, closes: store.Due }
 
 pub QuestionIndexes is store.Indexes<Int, Question> {
@@ -181,6 +184,10 @@ pub State is saved_state.Stored {
     readings = rules.readings_are_logged(before, after, tx)
     kept_readings = tx.keeps_rule("every reading stays on show, with who recorded it", readings)
     proved require kept_readings
+
+    shown = rules.ranges_stay_as_shown(before, after)
+    kept_shown = tx.keeps_rule("only closing shows a range, and nothing hides it again", shown)
+    proved require kept_shown
 
     owners = rules.forecasts_are_own(before, after, tx)
     kept_owners = tx.keeps_rule("only a forecaster has ranges, and only they change them", owners)
