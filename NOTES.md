@@ -3,7 +3,6 @@
 ## Open questions
 The brief doesn't settle these. Each says what the app does for now.
 
-- **Should calling off a scored question leave a trace?** It shows only the reason. The ranges and the readings are hidden again, and who called it off isn't shown. The alternative is to keep those on show, as a correction does.
 - **May two people have the same name?** They may, and anyone can take a colleague's at any time, which also changes how a finished season reads. Only the People screen tells them apart. The alternative is to refuse a name that's taken, or to let only leads change one.
 
 ## Rules that must always hold
@@ -19,6 +18,7 @@ The brief doesn't settle these. Each says what the app does for now.
 - My range is saved just as I entered it, and is gone if I withdraw it.
 - From the deadline on, no range is added, changed or withdrawn.
 - Once anyone could have seen my range it can't change, even if the server's clock is set back.
+- Calling a question off neither hides a range that was on show nor shows one that was sealed, even once its deadline passes.
 - A range's low is never above its high, and both are within the question's limits.
 
 ### Questions
@@ -46,7 +46,9 @@ The brief doesn't settle these. Each says what the app does for now.
 - The multiple is a whole number from 2 to 100, which the lead picks for each question.
 - A deadline can be up to a year ahead.
 - A reading may be outside the question's limits, since the weather doesn't keep to them.
-- A question that's called off charges nobody, shows nobody else's range, and can't be brought back.
+- A question that's called off charges nobody, has no best answer, and can't be brought back. It shows who called it off and when, beside the reason. If its ranges were on show they stay, with their reasoning and every reading.
+- Ranges go on show when the server saves that the question has closed, a moment after its deadline. A question that's called off in that moment stays sealed.
+- A question that was called off before the app saved who did it shows only the reason.
 - Every forecaster plays in the current season, from when they join or are invited. One who is disabled or made a lead drops out of it if they have no range in it. Otherwise they stay, and pay for what they skip.
 - A lead who is in the standings is told that another lead has to decide, and why. They still post and edit questions, and manage people.
 - A season can be finished once it has a scored question, and all its others are scored or called off. The next begins at once, with everyone at 0.

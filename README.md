@@ -12,18 +12,19 @@ Open http://127.0.0.1:8081, and sign in with those to post the first question. C
 
 - **Charges** (share/scoring.stet). An answer costs its width plus the multiple times its miss, and a reading on either end is inside. A miss always costs more than stretching the range to cover it would have. A skip costs the same as the worst answer, or 0 if there was none.
 - **What the server says that people owe.** Its replies are compared with src/owed.stet, which works that out again from the saved rows.
-  - A question lists each of its season's players once. When it's closed or scored, each has their own range, and when it's scored, their own charge. On the question's own screen, each range comes with its own reasoning, and yours is there while it's open too. The first screen gets every question that's open or awaits a reading.
+  - A question lists each of its season's players once. When its ranges are on show, each has their own, and just when it's scored, their own charge. On the question's own screen, each range comes with its own reasoning, and yours is there while it's open too. The first screen gets every question that's open or awaits a reading.
   - The standings list each player once. A total is the sum of that player's charges for just that season's scored questions. The lowest total ranks first and is listed first, and equal totals share a rank.
   - A player's record has that same total and rank, and their range and charge for each scored question. The results have each scored question, with its reading and your own charge, and none that's unsettled or from another season. Neither is refused for a season and a player that exist.
 - **Hidden ranges** (src/access.stet, src/privacy.stet).
-  - Apart from the rules that check each change, only one function can open a saved range. It returns the range that was asked for and no other: to its owner at any time, and to anyone else just while the question is closed or scored.
+  - Apart from the rules that check each change, only one function can open a saved range. It returns the range that was asked for and no other: to its owner at any time, and to anyone else just once the question has closed. That includes one that was then called off, if it's saved who did that.
   - The figures and the reasoning of a range that's hidden from you make no difference to any reply or refusal that you get, when you read a question, the first screen, the results, the standings, a record, the seasons or a lead's forms. The same goes when you enter or withdraw a range, post, edit, score or call off a question, or finish a season, and then they make no difference to what else is saved either.
   - The other calls, which deal with accounts, can't open a range. Code there could still test an exact guess at one, and that none does is only tested.
 - **What's entered is what's saved.** An accepted range, reading or question is saved just as it was entered, and no other is touched. A withdrawn range is gone. Each of those calls is accepted if it's valid, in time, from someone who may make it and from a screen that's up to date, and so is calling a question off or finishing a season. Those two and a withdrawal are refused if the question, the readings or a saved answer aren't those that the call says were shown.
 - **Every change to the saved data** (src/rules.stet), which is also checked as it's saved:
   - Only its owner adds, changes or withdraws a range, within the question's limits, and never from the deadline on. A lead enters none.
   - A question never closes early, reopens or is deleted. While it has an answer, it can be postponed, but its terms are fixed.
-  - Only a lead posts or edits a question. Only a lead who isn't in the season's standings records its reading, after it has closed, or calls it off. Every reading is kept.
+  - Only a lead posts or edits a question. Only a lead who isn't in the season's standings records its reading, after it has closed, or calls it off. Every reading is kept, and so is who called it off and when.
+  - Only closing a question puts its ranges on show, and nothing hides them again. So after it's called off, everyone can see just the ranges and the reasoning that they could before.
   - Every range belongs to one of its season's players, so none goes uncharged or is missed as the worst.
   - Only a lead who isn't in its standings finishes a season, once its questions are settled. Its questions, ranges and roster then never change.
   - Only a lead sets someone else's name. Nobody joins by themselves once a season has 100 players.
@@ -31,14 +32,14 @@ Open http://127.0.0.1:8081, and sign in with those to post the first question. C
 ### Where the proofs stop
 - They take Stet's store and sign-in on trust, and that each call is given its real caller and the right time.
 - They're about calls that return. One that panics saves nothing and gets a 500.
-- They end at the server's reply, and say nothing of how long that takes. Who has answered isn't secret, and a question that's called off after its deadline has already shown its ranges.
+- They end at the server's reply, and say nothing of how long that takes. Who has answered isn't secret.
 - A new export beside one that reads ranges could call that one with altered data, and so see a hidden range. Only its own proof in src/privacy.stet would show that. Whoever can read the server's data folder can see every range.
 - The rules are proved of this build's changes. Of the rows that another release or a backup left, a start checks just that every range belongs to one of its season's players, and the server doesn't start if one doesn't. That check is at run time. Every rule about a change is proved, and no change may skip the proofs.
 
 ## What's only tested
 - How a total is split into width, misses and skips, the counts of hits and misses, and the rank history. Those and the totals are compared with seasons worked out by hand and with a plain model, and the totals with 200 questions on the built server.
-- Who did best on each question, which result is the latest, that a record and the results list no question twice, the list of a question's readings, and the names beside the figures.
-- That no route at all gives a hidden range away. A scored season is played twice with a different secret, on a question that stays open, is called off, or is scored and then called off.
+- Who did best on each question, which result is the latest, that a record and the results list no question twice, the list of a question's readings, who is shown to have called it off, and the names beside the figures.
+- That no route at all gives a hidden range away. A scored season is played twice with a different secret, on a question that stays open, is called off, or is called off and then passes its deadline.
 - That visitors see nothing, that only leads see email addresses, and who may invite, disable or promote whom.
 - That the job which closes a question runs on time, and that the roster follows people's accounts.
 - That each rule in src/rules.stet refuses a change that breaks it.

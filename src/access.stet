@@ -6,6 +6,7 @@ import calls
 import server/backend { Staff, Tx, User }
 import server/private_rows { Private }
 import ./owed
+import ./privacy
 import ./roles { Role }
 import ./state { Forecast, Question, State }
 
@@ -54,13 +55,11 @@ pub fn forecast(db: State, user: User, number: Int, owner_id: Str) -> Forecast? 
     db.forecasts.row((number, Text(owner_id))) == Private(owner_id, found)
   }
 
-  claim if result is not none and owner_id != user.id {
-    db.questions.row(number) is some(asked) and asked.stage is :closed | :scored(_)
-  }
+  claim if result is not none and owner_id != user.id { privacy.is_on_show(db, number) }
 
   // Hiding one after the deadline would charge its owner for a skip.
-  claim if db.questions.row(number) is some(asked)
-      and (owner_id == user.id or asked.stage is :closed | :scored(_))
+  claim if db.questions.row(number) is not none
+      and (owner_id == user.id or privacy.is_on_show(db, number))
       and db.forecasts.row((number, Text(owner_id)))?.owner == owner_id {
     result is not none
   }

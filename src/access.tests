@@ -31,14 +31,14 @@ test "each route keeps users apart" with scenarios {
 }
 
 // What becomes of the question that has the secret range.
-type Fate = stays_open | is_called_off | is_called_off_once_scored
+type Fate = stays_open | is_called_off | is_called_off_and_falls_due
 
 // The test above lets a `:shared` route send anything. This one plays a scene twice, changing only
 // a secret, and fails if any route then sends an outsider something different. Three questions are
 // scored first, so that the standings, the results and the records have something to give away.
-test "not even a lead can tell what a range is, while it's open or called off" with scenarios {
+test "not even a lead can tell what a range is, if its question never closes" with scenarios {
   set_time_limit(10m)
-  fate = each(Fate.stays_open, :is_called_off, :is_called_off_once_scored)
+  fate = each(Fate.stays_open, :is_called_off, :is_called_off_and_falls_due)
   two_worlds.run(play, worlds => {
     (admin, players) = short_season()
     (ann, bo) = (copy players[0], copy players[1])
@@ -70,12 +70,9 @@ test "not even a lead can tell what a range is, while it's open or called off" w
     match fate {
       :stays_open => expect ranges_seen(admin, number) == ["hidden", "hidden", "none", "none"]
       :is_called_off => scrap(admin, number)
-      :is_called_off_once_scored => {
-        // Nobody looks at it while it's on show.
+      :is_called_off_and_falls_due => {
+        scrap(admin, number)
         wait(3h)
-        admin.send(Server.readings.record(number, Seen.of(Stage.closed), 50))
-        scored = Asked { terms: posted.terms, deadline: posted.deadline + 1h, stage: :scored(50) }
-        admin.send(Server.readings.call_off(number, Seen.of(scored), "A faulty mast"))
       }
     }
 

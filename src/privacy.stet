@@ -22,13 +22,20 @@ fn outcome<T, E>(call: fn() -> T fails E) -> Outcome<T, E> {
   :replied(call() catch failure { return :refused(failure) })
 }
 
+// Whether everyone is meant to see the question's ranges. This doesn't call `shows_ranges` or
+// access.stet, or a mistake there would change the rule along with the code.
+pub spec fn is_on_show(db: State, number: Int) -> Bool {
+  question = db.questions.row(number) else return false
+  question.stage is :closed | :scored(_)
+    or (question.stage is :called_off(_) and question.call_off is some(made) and made.was_on_show)
+}
+
 // Whether the two differ only in the figures and the reasoning of ranges that are hidden from the
-// viewer. This doesn't call access.stet, or a mistake there would change the rule along with the
-// code.
+// viewer.
 pub spec fn differ_only_in_secrets(db: State, other: State, viewer_id: Text) -> Bool {
   identical(other, State { ..db, forecasts: other.forecasts })
     and every number: Int, owner_id: Text {
-      if owner_id == viewer_id or db.questions.row(number)?.stage is some(:closed | :scored(_)) {
+      if owner_id == viewer_id or is_on_show(db, number) {
         identical(db.forecasts.row((number, owner_id)), other.forecasts.row((number, owner_id)))
       } else {
         db.forecasts.row((number, owner_id))?.owner

@@ -21,13 +21,17 @@ pub data Entry { player: Player, has_answered: Bool, answer: Answer?, cost: Amou
 
 pub data Recorded { value: Figure, lead_name: Text, at: Moment }
 
+pub data CalledOff { lead_name: Text, at: Moment }
+
 pub data Sheet {
   key number: Int,
   terms: Terms,
   deadline: Moment,
   stage: Stage,
+  shows_ranges: Bool,
   entries: List<Entry>,
   readings: List<Recorded>,
+  called_off: CalledOff?,
   may_answer: Bool,
   may_judge: Bool,
   must_stand_aside: Bool,  // They could judge it, if they weren't in the standings.
@@ -38,6 +42,7 @@ pub spec fn is_true_sheet(db: State, sheet: Sheet) -> Bool {
   db.questions.row(sheet.number) is some(question)
     and (sheet.terms, sheet.deadline, sheet.stage)
       == (question.terms, question.deadline, question.stage)
+    and sheet.shows_ranges == privacy.is_on_show(db, sheet.number)
     and is_roster(db, question.season, sheet.entries.map(entry => entry.player))
     and every entry in sheet.entries { is_true_entry(db, sheet.number, question, entry) }
 }
@@ -53,8 +58,8 @@ pub spec fn is_true_entry(db: State, number: Int, question: Question, entry: Ent
     :scored(_) => is_own
       and entry.cost is some(cost)
       and cost.units == owed.charge(db, number, question, entry.player.id)
-    :closed => is_own and entry.cost is none
-    :open | :called_off(_) => (is_own or entry.answer is none) and entry.cost is none
+    else => entry.cost is none
+      and (is_own or (entry.answer is none and not privacy.is_on_show(db, number)))
   }
 }
 
@@ -167,11 +172,16 @@ fn sheet_for(db: State, user: User, number: Int, question: Question, players: [P
     terms: question.terms,
     deadline: question.deadline,
     stage: question.stage,
+    shows_ranges: question.shows_ranges(),
     entries: charged(entries, question),
     readings: question.readings.map(reading => Recorded {
       value: reading.value,
       lead_name: account.name_of(db, reading.lead_id),
       at: reading.at,
+    }),
+    called_off: question.call_off.map(made => CalledOff {
+      lead_name: account.name_of(db, made.lead_id),
+      at: made.at,
     }),
     may_answer: access.may_answer(user.role),
     may_judge: access.may_judge(db, user, number),

@@ -4,7 +4,7 @@ import server/backend { Staff, Tx, User }
 import ../share/figures { Figure }
 import ../share/terms { Terms }
 import ./access
-import ./state { Reading, Reason, Stage, State }
+import ./state { CallOff, Reading, Reason, Stage, State }
 
 // Records the reading, or corrects it. `seen` keeps two leads from overwriting each other unawares.
 export mutation record(
@@ -68,6 +68,12 @@ export mutation call_off(
     deadline: question.deadline,
     stage: question.stage,
   })
+
+  question.call_off = CallOff {
+    lead_id: tx.user_id,
+    at: tx.now,
+    was_on_show: question.shows_ranges(),
+  }
 
   question.stage = :called_off(reason)
   db.questions.put(number, question)

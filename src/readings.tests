@@ -86,7 +86,7 @@ test "of two leads who record at once, one is told of the other's reading" with 
   })
 }
 
-test "a question that's called off shows no ranges, and takes nothing more" with scenarios {
+test "an open question that's called off shows no ranges, and takes nothing more" with scenarios {
   play(() => {
     (lead, ann) = (signed_in("admin"), joined("ann"))
     number = post_gust(lead)

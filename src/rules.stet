@@ -104,6 +104,15 @@ pub fn readings_are_logged(before: State, after: State, tx: Tx) -> Bool {
   })
 }
 
+// `stages_are_in_order` keeps it from changing afterward.
+pub fn call_offs_are_signed(before: State, after: State, tx: Tx) -> Bool {
+  after.questions.all_changes(before.questions, (_, _, new_question) => {
+    question = new_question else return true
+    question.stage is not :called_off(_)
+      or (question.call_off is some(made) and made.lead_id == tx.user_id and made.at == tx.now)
+  })
+}
+
 // Closing is the one change that may alter who sees a question's ranges.
 pub fn ranges_stay_as_shown(before: State, after: State) -> Bool {
   after.questions.all_changes(before.questions, (_, old_question, new_question) => {

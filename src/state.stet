@@ -23,19 +23,29 @@ pub type Stage = open | closed | scored(Figure) | called_off(Reason)
 
 pub data Reading { value: Figure, lead_id: Text, at: Moment }
 
+// Who called a question off and when, and whether its ranges were on show by then.
+pub data CallOff { lead_id: Text, at: Moment, was_on_show: Bool }
+
 pub data Question {
   season: Int,
   terms: Terms,
   deadline: Moment,
   stage: Stage = :open,
   readings: List<Reading> = [],  // The first that was recorded, and then each correction.
+  call_off: CallOff? = none,     // Early releases called questions off without saving this.
 }
 
 // Its stage may lag a moment behind the clock.
 pub fn Question.is_open_at(self, now: Moment) -> Bool { @stage is :open and now < @deadline }
 
 // Whether everyone may see its ranges.
-pub fn Question.shows_ranges(self) -> Bool { @stage is :closed | :scored(_) }
+pub fn Question.shows_ranges(self) -> Bool {
+  match @stage {
+    :open => false
+    :closed | :scored(_) => true
+    :called_off(_) => @call_off?.was_on_show == true
+  }
+}
 
 pub data QuestionIndexes { season: store.Index<Int>, closes: store.Due }
 
@@ -184,6 +194,10 @@ pub State is saved_state.Stored {
     readings = rules.readings_are_logged(before, after, tx)
     kept_readings = tx.keeps_rule("every reading stays on show, with who recorded it", readings)
     proved require kept_readings
+
+    call_offs = rules.call_offs_are_signed(before, after, tx)
+    kept_call_offs = tx.keeps_rule("a call-off is saved with who made it, and when", call_offs)
+    proved require kept_call_offs
 
     shown = rules.ranges_stay_as_shown(before, after)
     kept_shown = tx.keeps_rule("only closing shows a range, and nothing hides it again", shown)

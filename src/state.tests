@@ -18,6 +18,12 @@ fn scored_by(lead_id: Str, value: Figure) -> Question {
   Question { ..gust, stage: :scored(value), readings: [Reading { value, lead_id, at: noon }] }
 }
 
+// The question once that lead has called it off, in a way that keeps to the rules.
+fn called_off_by(lead_id: Str, at: Moment, was: Question) -> Question {
+  call_off = CallOff { lead_id, at, was_on_show: was.stage is not :open }
+  Question { ..was, stage: :called_off("No data"), call_off }
+}
+
 // Returns whether the rules let `user_id` make this edit. Question 1 is open until noon, 2 has
 // closed, 3 is scored and 4 is called off. Ann and Cy are playing, and Cy has answered the first
 // two. Lee and Max are leads, and Max answered question 2 before becoming one, so he's still
@@ -123,6 +129,7 @@ test "a question goes from one stage to another in just these ways" {
       was = Question { ..gust, stage: earlier }
       var moved = Question { ..gust, stage: later }
       if later is :scored(value) { moved = scored_by("lee", value) }
+      if later is :called_off(_) { moved = called_off_by("lee", noon, was) }
       if from != to and may_edit("lee", noon, was, moved) { allowed.push("{from} > {to}") }
     }
   }
@@ -174,9 +181,10 @@ test "only a lead who isn't playing decides a question, and only once it has clo
 }
 
 test "only a lead who isn't playing calls a question off, and that's final" {
-  called_off = Question { ..gust, stage: :called_off("No data") }
-  expect is_allowed("lee", morning, db => db.questions.put(each(1, 2), called_off))
-  expect not is_allowed(each("ann", "max"), morning, db => db.questions.put(2, called_off))
+  who = each("lee", "ann", "max")
+  (number, was) = each((1, gust), (2, Question { ..gust, stage: :closed }))
+  called_off = called_off_by(who, morning, was)
+  expect is_allowed(who, morning, db => db.questions.put(number, called_off)) == (who == "lee")
   expect not is_allowed("lee", noon, db => db.questions.put(4, scored_by("lee", 35)))
 }
 
@@ -187,7 +195,7 @@ test "nobody in a season's standings decides anything in it, even with no range"
   if was_playing { before.players.put((1, who), ()) }
   corrected.stage = :scored(36)
   corrected.readings.extend(scored_by(who, 36).readings)
-  called_off = Question { ..scored_by("lee", 35), stage: :called_off("No data") }
+  called_off = called_off_by(who, noon, scored_by("lee", 35))
   decided = each(corrected, called_off)
   expect passes_rules(before, who, noon, db => {
     db.questions.put(1, decided)
@@ -204,10 +212,30 @@ test "every reading stays on show, with who recorded it" {
   expect is_allowed("ada", noon, db => db.questions.put(3, corrected))
   expect not is_allowed("lee", noon, db => db.questions.put(3, corrected))
 
-  var called_off = Question { ..scored_by("lee", 35), stage: :called_off("No data") }
+  var called_off = called_off_by("lee", noon, scored_by("lee", 35))
   expect is_allowed("lee", noon, db => db.questions.put(3, called_off))
   called_off.readings.clear()
   expect not is_allowed("lee", noon, db => db.questions.put(3, called_off))
+}
+
+test "a call-off is saved with who made it, and when" {
+  signed = called_off_by("lee", noon, gust)
+  expect may_edit("lee", noon, gust, signed)
+  expect not may_edit("ada", noon, gust, signed) and not may_edit("lee", morning, gust, signed)
+  expect not may_edit("lee", noon, gust, Question { ..signed, call_off: none })
+  expect not may_edit("ada", noon, signed, called_off_by("ada", noon, gust))
+}
+
+test "only closing shows a range, and nothing hides it again" {
+  was = each(gust, Question { ..gust, stage: :closed }, scored_by("lee", 35))
+  was_on_show = each(false, true)
+  call_off = CallOff { lead_id: "lee", at: noon, was_on_show }
+  expect may_edit("lee", noon, was, Question { ..was, stage: :called_off("No data"), call_off })
+    == (was_on_show == (was != gust))
+}
+
+test "a question that was called off before names were saved keeps its ranges hidden" {
+  expect not Question { ..scored_by("lee", 35), stage: :called_off("No data") }.shows_ranges()
 }
 
 test "once it's answered, a question can only be postponed" {
@@ -235,7 +263,7 @@ test "a finished season never changes" {
   expect not is_allowed_later(db => db.questions.put(2, gust))
   expect not is_allowed_later(db => db.season_names.put(1, "Wet season"))
   expect not is_allowed_later(db => db.players.put((1, "bo"), ()))
-  called_off = Question { ..scored_by("lee", 35), stage: :called_off("No data") }
+  called_off = called_off_by("lee", morning, scored_by("lee", 35))
   expect not is_allowed_later(db => db.questions.put(1, called_off))
 }
 

@@ -8,7 +8,7 @@ import ../../src/state { Stage }
 import ./answer_form { AnswerForm }
 import ./call_off { CallOffButton }
 import ./layout { Shell }
-import ./reveal { Reveal }
+import ./reveal { CalledOff, Reveal }
 import ./stand_aside { StandAside }
 import ./wording
 
@@ -35,11 +35,7 @@ view QuestionScreen(number: Int) at "/questions/{number}" in Shell {
       <WhoHasAnswered sheet={@sheet}/>
     </div>
     :closed | :scored(_) => <Reveal sheet={@sheet}/>
-    :called_off(reason) => <div class="card empty">
-      <Icon name={icons.ban}/>
-      <h2>"Called off, so nobody pays"</h2>
-      <p class="remark">{reason}</p>
-    </div>
+    :called_off(reason) => <CalledOff sheet={@sheet} reason={reason}/>
   }
 }
 

@@ -21,7 +21,7 @@ pub view RangeChart(entries: List<Entry>, terms: Terms, reading: Figure?) {
           </strong>
         }
       </div>
-      if reading is not none { <small class="cost">"Cost"</small> }
+      if @lowest_cost is not none { <small class="cost">"Cost"</small> }
     </div>
     <ol aria-label="Ranges">
       for entry in in_order(entries) key entry.player.id {

@@ -1,6 +1,7 @@
-// What a question's screen shows after the deadline.
+// What a question's screen shows once it's no longer open.
 import avatar { Avatar }
 import calls
+import icons { Icon }
 import ../../share/figures { Figure, written }
 import ../../src/questions { Sheet }
 import ../../src/readings
@@ -16,6 +17,28 @@ pub view Reveal(sheet: Sheet) {
     <Waiting sheet={sheet}/>
   }
   <Reasoning sheet={sheet}/>
+}
+
+// Whatever was on show stays, so that colleagues can tell whom calling it off has helped.
+pub view CalledOff(sheet: Sheet, reason: Str) {
+  if not sheet.shows_ranges {
+    <div class="card empty"><Icon name={icons.ban}/><WhyOff sheet={sheet} reason={reason}/></div>
+  } else {
+    <div class="card stack">
+      <hgroup><WhyOff sheet={sheet} reason={reason}/></hgroup>
+      <RangeChart entries={sheet.entries} terms={sheet.terms} reading={sheet.readings.last()?.value}/>
+      if not sheet.readings.is_empty() { <ReadingLog sheet={sheet}/> }
+    </div>
+    <Reasoning sheet={sheet}/>
+  }
+}
+
+view WhyOff(sheet: Sheet, reason: Str) {
+  <h2>"Called off, so nobody pays"</h2>
+  <p class="remark">{reason}</p>
+  if sheet.called_off is some(made) {
+    <p class="called-off-by">"Called off by {made.lead_name}, {wording.day_and_time(made.at)}"</p>
+  }
 }
 
 view Scored(sheet: Sheet, reading: Figure) {

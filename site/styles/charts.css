@@ -104,6 +104,7 @@
 
 .reading-form { display: flex; flex-wrap: wrap; align-items: start; gap: 0.75rem }
 .reading-form > button { margin-top: 1.65rem }
+.called-off-by { font-size: 0.85rem; overflow-wrap: anywhere }
 .reading-log ul {
   list-style: none;
   margin: 0;
