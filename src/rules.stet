@@ -4,7 +4,7 @@ import server/saved_state { Tx }
 import ../share/joining { full_season }
 import ../share/terms { Terms }
 import ./roles { Role }
-import ./state { Forecast, Reading, Stage, State }
+import ./state { Forecast, Reading, Stage, State, name_key }
 
 fn is_lead(tx: Tx) -> Bool { tx.role >= Role.lead.rank() }
 
@@ -12,6 +12,15 @@ fn is_lead(tx: Tx) -> Bool { tx.role >= Role.lead.rank() }
 
 pub fn names_are_guarded(before: State, after: State, tx: Tx) -> Bool {
   after.names.all_changes(before.names, (user_id, _, _) => user_id == tx.user_id or is_lead(tx))
+}
+
+pub fn new_names_are_free(before: State, after: State, tx: Tx) -> Bool {
+  after.names.all_changes(before.names, (user_id, old_name, new_name) => {
+    wanted = name_key(new_name else return true)
+    if old_name is some(was) and name_key(was) == wanted { return true }
+    holders = after.names.all_with_key(it => it.by_key, wanted).keys()
+    holders.all(id => id == user_id or tx.members.get(id) is none)
+  })
 }
 
 pub fn roster_is_guarded(before: State, after: State, tx: Tx) -> Bool {

@@ -1,5 +1,6 @@
 // What the server saves, and the rules that it follows. Rows are held in memory, and each change is
 // synced to a log on disk before the reply is sent.
+import unicode
 import server/members
 import server/private_rows { Private }
 import server/saved_state
@@ -12,6 +13,16 @@ import ./rules
 // A form shows the message that follows each `where`.
 pub type UserName = Text
   where not it.is_blank() and it.char_count() <= 100, "Enter a name of up to 100 characters."
+
+// Two names are the same if they differ only in case, in spaces at the ends or in repeated spaces.
+pub fn name_key(name: Str) -> Text { unicode.name_key(unicode.words(name).join(" ")) }
+
+// This isn't unique, since a withdrawn invitation's name stays, and early releases let names match.
+pub data NameIndexes { by_key: store.Index<Text> }
+
+pub NameIndexes is store.Indexes<Text, UserName> {
+  fn add_keys(edit self, _user_id: Text, name: UserName) { @by_key.add(name_key(name)) }
+}
 
 pub type SeasonName = Text
   where not it.is_blank() and it.char_count() <= 60, "Enter a name of up to 60 characters."
@@ -60,7 +71,7 @@ pub data Forecast { range: Range, reasoning: Remark = "" }
 
 pub type State {
   // By user id. Show these to others, and not email addresses.
-  pub names: store.Table<Text, UserName> = store.Table(),
+  pub names: store.Table<Text, UserName, store.InMemory, NameIndexes> = store.Table(),
 
   // By number, counting from 1.
   pub questions: store.Table<Int, Question, store.InMemory, QuestionIndexes> = store.Table(),
@@ -166,6 +177,10 @@ pub State is saved_state.Stored {
     names = rules.names_are_guarded(before, after, tx)
     kept_names = tx.keeps_rule("only a lead can set someone else's name", names)
     proved require kept_names
+
+    distinct = rules.new_names_are_free(before, after, tx)
+    kept_distinct = tx.keeps_rule("nobody is given a name that another account has", distinct)
+    proved require kept_distinct
 
     roster = rules.roster_is_guarded(before, after, tx)
     kept_roster = tx.keeps_rule("only the current roster changes, by a lead or by joining", roster)

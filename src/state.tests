@@ -61,6 +61,36 @@ test "only a lead can set someone else's name" {
   expect not is_allowed("bo", morning, db => db.names.remove("cy"))
 }
 
+test "names are the same if they differ only in case and spacing" {
+  same = each("ann lee", " ANN LEE ", "Ann   Lee", "\tAnn\u{a0}Lee\n")
+  expect name_key(same) == name_key("Ann Lee")
+  expect name_key("ÉMILE") == name_key(each("émile", "E\u{301}mile"))
+
+  // The last begins with a Cyrillic letter.
+  expect name_key(each("AnnLee", "Ann Le", "Ánn Lee", "\u{410}nn Lee")) != name_key("Ann Lee")
+}
+
+// Whether a lead may change Bo's name, while Cy's row has that name and perhaps an account.
+fn may_rename(was: UserName?, name: UserName, has_account: Bool) -> Bool {
+  var before = State {}, tx = saved_state.fake_tx("lee", morning, Role.lead.rank())
+  account = members.add_account(edit tx, "cy@example.com", members.no_password(), database)
+  before.names.put(if has_account { account.id } else { "withdrawn" }, "Cy")
+  if was is some(old_name) { before.names.put("bo", old_name) }
+  var after = copy before
+  after.names.put("bo", name)
+  saved_state.run_rules(before, after, edit tx)
+  tx.broken_rule is none
+}
+
+test "nobody is given a name that another account has" {
+  was: UserName? = each(none, some("Bo"))
+  expect not may_rename(was, each("Cy", " CY "), true)
+  expect may_rename(was, "Cy", false) and may_rename(was, "BO", true)
+
+  // They already shared it.
+  expect may_rename("cy", "Cy", true)
+}
+
 test "only a lead posts, and never after the deadline" {
   expect is_allowed("lee", morning, db => db.questions.put(9, gust))
   expect not is_allowed("ann", morning, db => db.questions.put(9, gust))
