@@ -1,9 +1,10 @@
 # Notes
 
 ## Open questions
-The brief doesn't settle these. Each says what the app does for now.
+The brief and the tickets don't settle these. Each says what the app does for now.
 
-- **May two people have the same name?** They may, and anyone can take a colleague's at any time, which also changes how a finished season reads. Only the People screen tells them apart. The alternative is to refuse a name that's taken, or to let only leads change one.
+- **May a name be taken again while a finished season lists its withdrawn invitation?** It may, since withdrawing frees the name. So that season can list someone who never played under a name that a colleague now has. The alternative is to mark them there as withdrawn.
+- **May an admin who is in the standings appoint the lead who decides?** They may, since they still manage people. So they could invite a second address of their own as a lead. Its name is shown on each reading and call-off, but nobody's is on finishing a season. The alternative is that they give out no roles until the next season.
 
 ## Rules that must always hold
 
@@ -12,6 +13,10 @@ The brief doesn't settle these. Each says what the app does for now.
 - A **forecaster** sees every question, who has answered it, the results and the standings. They enter, change and withdraw their own ranges, and nobody else's.
 - A **lead** sees the same, and doesn't play, so enters no ranges. Only a lead posts or edits a question, records a reading, calls a question off or finishes a season. A lead also invites and disables forecasters. Nobody else sets another person's name, or adds a player to a full season.
 - An **admin** is a lead who also gives out roles.
+
+### Names
+- Nobody can choose a name that another account has, even one that's disabled or only invited. Case, spaces at the ends and repeated spaces are ignored.
+- A visitor can't test whether a name is taken. Someone who is joining is only told once they've given the mailed code.
 
 ### Ranges
 - Until the deadline, nobody else can see my range or my reasoning, not even a lead or an admin.
@@ -53,6 +58,11 @@ The brief doesn't settle these. Each says what the app does for now.
 - A lead who is in the standings is told that another lead has to decide, and why. They still post and edit questions, and manage people.
 - A season can be finished once it has a scored question, and all its others are scored or called off. The next begins at once, with everyone at 0.
 - Finishing a season, calling a question off and withdrawing a range can't be undone. So if the results, the question or the answer have changed since they were shown, the first press is stopped.
+- Someone who is joining, and whose name is taken, chooses another on the same form with the same code.
+- A withdrawn invitation frees its name. One that's sent again may keep its name, or be given any that's free.
+- Two people who already share a name may keep it, in any case or spacing. One who gives it up can't take it back while the other has it.
+- An admin whom a start adds is called "Admin", or if that's taken, the first of "Admin 2", "Admin 3" and so on that's free.
+- A finished season shows people's current names.
 - A player's record offers advice once they've answered five scored questions, if their misses lean one way or their hit rate is far below the best one for those multiples. Advice to go narrower takes ten.
 - The first screen gives each question, and the latest result, its number and its deadline's date.
 - The cost drawing on the answer form marks what its flat part costs, and at least one higher cost.

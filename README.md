@@ -5,7 +5,7 @@ A practice contest for weather forecasters. A lead posts a question, such as tom
 ## Starting it
     ADMIN_EMAIL=you@example.com ADMIN_PASSWORD=a-long-password stet run --watch
 
-Open http://127.0.0.1:8081, and sign in with those to post the first question. Colleagues create their own accounts, or you invite them under People, where you can also make someone a lead. Leads don't play, and a player who is made one decides nothing while they're still in the standings. Admins can demote or disable each other. `stet run` prints the mail that it would send, and needs Node 22.15 or later.
+Open http://127.0.0.1:8081, and sign in with those to post the first question. Colleagues create their own accounts, or you invite them under People, where you can also make someone a lead. Leads don't play, and a player who is made one decides nothing while they're still in the standings. Admins can demote or disable each other. Nobody can choose a name that another account has, ignoring case and extra spaces. Letters that merely look alike, such as a Latin A and a Cyrillic А, count as different, and so do names that differ by an invisible character. `stet run` prints the mail that it would send, and needs Node 22.15 or later.
 
 ## What's proved
 `stet prove` shows these for every input.
@@ -27,6 +27,7 @@ Open http://127.0.0.1:8081, and sign in with those to post the first question. C
   - Only closing a question puts its ranges on show, and nothing hides them again. So after it's called off, everyone can see just the ranges and the reasoning that they could before.
   - Every range belongs to one of its season's players, so none goes uncharged or is missed as the worst.
   - Only a lead who isn't in its standings finishes a season, once its questions are settled. Its questions, ranges and roster then never change.
+  - Nobody is given a name that another account has, unless they had it already. An account that's disabled or only invited counts. Which spellings are the same name is only tested.
   - Only a lead sets someone else's name. Nobody joins by themselves once a season has 100 players.
 
 ### Where the proofs stop
@@ -40,6 +41,7 @@ Open http://127.0.0.1:8081, and sign in with those to post the first question. C
 - How a total is split into width, misses and skips, the counts of hits and misses, and the rank history. Those and the totals are compared with seasons worked out by hand and with a plain model, and the totals with 200 questions on the built server.
 - Who did best on each question, which result is the latest, that a record and the results list no question twice, the list of a question's readings, who is shown to have called it off, and the names beside the figures.
 - That no route at all gives a hidden range away. A scored season is played twice with a different secret, on a question that stays open, is called off, or is called off and then passes its deadline.
+- That a free name is accepted on each form, that a refused invitation sends no mail, and that a visitor can't test names.
 - That visitors see nothing, that only leads see email addresses, and who may invite, disable or promote whom.
 - That the job which closes a question runs on time, and that the roster follows people's accounts.
 - That each rule in src/rules.stet refuses a change that breaks it.

@@ -21,7 +21,8 @@ WIDEST = "🌀"  # four bytes
 
 
 def answer_all(player, name, numbers):
-    player.call("account/rename", change={"was": name, "now": WIDEST * 100})
+    own_ending = "".join(chr(ord(WIDEST) + int(digit)) for digit in name[-3:])
+    player.call("account/rename", change={"was": name, "now": WIDEST * 97 + own_ending})
     change = {"now": {"range": {"low": 30, "high": 40}, "reasoning": WIDEST * 500}}
     for number in numbers:
         player.call("forecasts/enter", number=number, terms=TERMS, change=change)

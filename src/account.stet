@@ -1,8 +1,9 @@
 // Joining, signing in, and a user's own account.
 import calls { Edit }
-import server/backend { Password, Session, User }
+import server/backend { Password, Session, Tx, User }
 import ../share/joining { anyone_may_join }
 import ./account_mail
+import ./names
 import ./roles { Role }
 import ./roster
 import ./state { database, State }
@@ -15,9 +16,14 @@ export query my_name(user: User, db: State) -> UserName {
   db.names.get(user.id) else panic("every account is given a name")
 }
 
-export mutation rename(user: User, edit db: State, change: Edit<UserName>) -> UserName {
+export mutation rename(
+  user: User,
+  edit db: State,
+  edit tx: Tx,
+  change: Edit<UserName>,
+) -> UserName {
   name = change.over(my_name(user, db))
-  db.names.put(user.id, name)
+  names.set(edit db, tx, user.id, name)
   name
 }
 
@@ -42,7 +48,9 @@ export mutation join(
   if code is none { roster.check_has_room(database.state()) }  // so that no code is mailed in vain
   backend.sign_up_with_code(edit session, email, password, code, database, (draft, user) => {
     roster.check_has_room(draft.state)
-    draft.state.names.insert(user.id, name)
+
+    // Only here, once the code has been checked, so that a visitor can't test names.
+    names.set(edit draft.state, draft.tx, user.id, name)
     roster.add(edit draft.state, user.id)
   })
 }

@@ -11,6 +11,7 @@ import server/password_reset
 import ./account
 import ./account { UserName }
 import ./account_mail
+import ./names
 import ./roles
 import ./roles { Role }
 import ./roster
@@ -24,7 +25,10 @@ pub fn add_first_admin() {
     "ADMIN_PASSWORD",
     database,
     Role.admin.rank(),
-    (draft, admin) => { draft.state.names.insert(admin.id, "Admin") },
+    (draft, admin) => {
+      name = names.for_new_admin(draft.state, draft.tx, admin.id)
+      names.set(edit draft.state, draft.tx, admin.id, name)
+    },
   )
 }
 
@@ -68,13 +72,13 @@ Invitation is backend.Change {
     if @role is not :forecaster { roles.check_at_least(staff.role, :admin) }
     member = password_reset.invite(edit tx, @email, members.as_staff(staff), database)
     members.set_role(edit tx, member.id, @role.rank(), members.as_staff(staff), database)
-    db.names.put(member.id, @name)
+    names.set(edit db, tx, member.id, @name)
     roster.follow_account(edit db, tx, member.id)
   }
 }
 
-// Removes someone who hasn't accepted, which ends their link and frees their address. Their name
-// stays, since a finished season may list them.
+// Removes someone who hasn't accepted, which ends their link and frees their address and their
+// name. The name's row stays, since a finished season may list them.
 export mutation withdraw(staff: Staff, edit db: State, edit tx: Tx, id: Text) {
   members.withdraw_invitation(edit tx, id, members.as_staff(staff), database)
   roster.follow_account(edit db, tx, id)

@@ -17,7 +17,13 @@ pub view CallOffButton(sheet: Sheet) {
       <form on.submit={await Server.readings.call_off(sheet.number, @decision.seen, form)}>
         <h2>"Call off this question?"</h2>
         <p>"Nobody will pay for it, and it can't be brought back."</p>
-        <Field label="Reason" name="reason" hint="Everyone will see this, with your name." autofocus required/>
+        <Field
+          label="Reason"
+          name="reason"
+          hint="Everyone will see this, with your name."
+          autofocus
+          required
+        />
         <footer>
           <button type="button" on.click={@is_asking = false}>"Keep it"</button>
           <button class="danger">"Call it off"</button>

@@ -26,7 +26,11 @@ pub view CalledOff(sheet: Sheet, reason: Str) {
   } else {
     <div class="card stack">
       <hgroup><WhyOff sheet={sheet} reason={reason}/></hgroup>
-      <RangeChart entries={sheet.entries} terms={sheet.terms} reading={sheet.readings.last()?.value}/>
+      <RangeChart
+        entries={sheet.entries}
+        terms={sheet.terms}
+        reading={sheet.readings.last()?.value}
+      />
       if not sheet.readings.is_empty() { <ReadingLog sheet={sheet}/> }
     </div>
     <Reasoning sheet={sheet}/>

@@ -1,0 +1,169 @@
+import calls { Edit }
+import tasks
+import test_tabs { css, open_tab }
+import server/scenarios { Reply, TestClient, anonymous, checkpoint, start, wait }
+import ../share/joining
+import ./account { joined, mailed_code, signed_in }
+import ./main { play }
+import ./people { id_of, invited }
+import ./seasons { finish_first }
+import ./standings { places, two_rounds }
+import ./reset
+
+const taken = "That name is taken. Choose another."
+
+fn invite(lead: TestClient, name: UserName, address: Str) {
+  lead.send(Server.people.invite(name, "{address}@example.com", :forecaster))
+}
+
+fn join_as(name: UserName, address: Str, code: Text?) -> Reply {
+  anonymous().post_call(Server.account.join(name, "{address}@example.com", "a-password", code))
+}
+
+fn all_names(lead: TestClient) -> List<Text> {
+  lead.send(Server.people.list()).map(person => person.name)
+}
+
+fn rename(user: TestClient, name: UserName) {
+  was = user.send(Server.account.my_name())
+  _ = user.send(Server.account.rename(Edit<UserName>.of(was, name)))
+}
+
+test "a finished season can't be made to list one name twice" with scenarios {
+  play(() => {
+    (admin, _, bo, _) = two_rounds()
+    finish_first(admin)
+    expect rename(bo, "Cy") fails e and e.message == taken
+    expect places(admin, season: 1) == ["1 Ann 14", "2 Cy 25", "3 Bo 40"]
+
+    // It goes on showing people's current names.
+    rename(bo, "Bo Li")
+    expect places(admin, season: 1) == ["1 Ann 14", "2 Cy 25", "3 Bo Li 40"]
+  })
+}
+
+test "a name is taken while any account has it, however it's typed" with scenarios {
+  play(() => {
+    (admin, ann, bo, _) = two_rounds()
+    invite(admin, "Eru Kai", "eru")
+    admin.send(Server.people.set_disabled(id_of(admin, "Cy"), true))
+    for name in [" ANN ", "cy", "eru   kai", "admin"] {
+      expect rename(bo, name) fails e and e.message == taken
+    }
+
+    rename(bo, "BO")
+    rename(ann, "Ann Lee")
+    rename(bo, "Ann")
+    admin.send(Server.people.set_disabled(id_of(admin, "Ann"), true))
+    expect rename(bo, " ANN  LEE ") fails e and e.message == taken
+  })
+}
+
+test "an invitation in a taken name is refused, and sends no mail" with scenarios {
+  play(() => {
+    (admin, _, since) = (signed_in("admin"), joined("Ann"), checkpoint())
+    expect invite(admin, "ann", "new") fails e and e.message == taken
+    wait(1m)
+    expect since.outgoing_calls("MAIL").is_empty() and all_names(admin) == ["Admin", "Ann"]
+
+    // Nor can one be sent again in such a name, which leaves the first link working.
+    invite(admin, "Eru", "eru")
+    code = mailed_code("eru", since)
+    expect invite(admin, "ann", "eru") fails e and e.message == taken
+    anonymous().send(Server.reset.set_password(code, "a-password"))
+  })
+}
+
+test "an invitation can be sent again, and frees its name when it's withdrawn" with scenarios {
+  play(() => {
+    admin = signed_in("admin")
+    for _ in 0..2 { invite(admin, "Eru", "eru") }
+    expect invite(admin, "Eru", "other") fails e and e.message == taken
+    admin.send(Server.people.withdraw(id_of(admin, "eru")))
+    invite(admin, "Eru", "other")
+    expect all_names(admin) == ["Admin", "Eru"]
+    expect invite(admin, "Eru", "eru") fails e and e.message == taken
+  })
+}
+
+test "a visitor without the mailed code can't tell that a name is taken" with scenarios {
+  if not joining.anyone_may_join { return }
+  play(() => {
+    _ = joined("Ann")
+    for code in [none, some("k7qm-2x9d-ht4b"), some("")] {
+      (for_taken, for_free) = (join_as("Ann", "eve", code), join_as("Zed", "eve", code))
+      expect (for_taken.status(), for_taken.body) == (for_free.status(), for_free.body)
+    }
+  })
+}
+
+test "someone whose name is taken chooses another, with the same code" with scenarios, test_tabs {
+  if not joining.anyone_may_join { return }
+  play(() => {
+    (_, tab, since) = (joined("Ann"), open_tab("/"), checkpoint())
+    tab.click("Create an account")
+    tab.type("Email", "kim@example.com")
+    tab.type("Name", "Ann")
+    tab.type("Password", "a-password")
+    tab.click("Join")
+    expect tab.is_visible("We've emailed you a code.") and not tab.has_text(css("form"), taken)
+    tab.type("Code", mailed_code("kim", since))
+    for name in ["Ann", "ann", "ANN", " Ann", "Admin", "admin"] {
+      tab.type("Name", name)
+      tab.click("Join")
+      expect tab.has_text(css(".field:has([name=name])"), taken)
+    }
+
+    tab.type("Name", "Ann K")
+    tab.click("Join")
+    expect tab.is_visible("All quiet") and since.outgoing_calls("MAIL").size == 1
+    expect signed_in("kim").send(Server.account.my_name()) == "Ann K"
+  })
+}
+
+test "the forms for renaming and inviting say that a name is taken" with scenarios, test_tabs {
+  play(() => {
+    (_, tab) = (joined("Ann"), signed_in("admin").open_tab("/account"))
+    tab.type("Name", "ann")
+    tab.click("Change name")
+    expect tab.is_visible("Name: {taken}") and tab.value("Name") == "ann"
+    tab.click("People")
+    tab.type("Their name", "ann")
+    tab.type("Their email", "new@example.com")
+    tab.click("Invite")
+    expect tab.has_text(css(".field:has([name=name])"), taken)
+  })
+}
+
+test "of several who want one name at once, just one gets it" with scenarios {
+  play(() => {
+    (admin, (bo, _), (cy, _)) = (signed_in("admin"), invited("bo"), invited("cy"))
+    simulate(only: [], () => {
+      replies = tasks.map_index(3, i => match i {
+        0 => bo.post_call(Server.account.rename(Edit<UserName>.of("bo", "Fetu")))
+        1 => cy.post_call(Server.account.rename(Edit<UserName>.of("cy", "Fetu")))
+        else => admin.post_call(Server.people.invite("Fetu", "fetu@example.com", :forecaster))
+      })
+
+      expect replies.count(reply => reply.contains(taken)) == 2
+      expect all_names(admin).count(name => name == "Fetu") == 1
+    })
+  })
+}
+
+test "the longest names are compared too" with scenarios {
+  play(() => {
+    // Each of these grows when it's made into a key.
+    name = each("\u{1d160}", "\u{390}", "\u{fb2c}").repeat(100)
+    rename(joined("ann"), name)
+    expect rename(joined("bo"), name) fails e and e.message == taken
+  })
+}
+
+test "a start adds a new admin, even if the name Admin is taken" with scenarios {
+  play(() => {
+    rename(joined("ann"), "admin 2")
+    start(["ADMIN_EMAIL=second@example.com"])
+    expect all_names(signed_in("second")) == ["Admin", "admin 2", "Admin 3"]
+  })
+}
