@@ -5,7 +5,7 @@ import ./forecasts { answer }
 import ./main { play }
 import ./posting { Posting, gust_terms, post_gust }
 import ./readings { scrap }
-import ./standings { play_round, short_season }
+import ./standings { play_round, short_season, two_rounds }
 
 test "a visitor gets a worked example, and nothing of the contest" with scenarios, test_tabs {
   play(() => {
@@ -39,9 +39,9 @@ test "the first screen tells each person what's waiting for them" with scenarios
     scrap(lead, 4)
     wait(11m + 30s)
     expect ann.open_tab("/").texts(css(".question-card")) == [
-      "Sooner Closes in 1 hour · 0 of 2 answered Enter your range",
-      "Later Closes in 4 hours · 1 of 2 answered 30 to 40 kt",
-      "Closed Closed 10 minutes ago · 0 of 2 answered Waiting for the reading",
+      "Question 3 · Mar 1, 2027 Sooner Closes in 1 hour · 0 of 2 answered Enter your range",
+      "Question 2 · Mar 1, 2027 Later Closes in 4 hours · 1 of 2 answered 30 to 40 kt",
+      "Question 1 · Mar 1, 2027 Closed Closed 10 minutes ago · 0 of 2 answered Waiting for the reading",
     ]
     expect lead.open_tab("/").texts(css(".question-card > span"))
       == ["Open", "Open", "Record the reading"]
@@ -55,6 +55,26 @@ test "the first screen has the latest result, and who is ahead" with scenarios, 
     expect tab.is_visible("It was inside your range, so you pay 20.")
     expect tab.texts(css(".reading-flag")) == ["50 kt"]
     expect tab.texts(css(".leaders li")) == ["1 bo 45", "2 ann (you) 64", "2 cy 64"]
+  })
+}
+
+test "the first screen tells repeats of a title apart, by number and date"
+    with scenarios, test_tabs {
+  play(() => {
+    (admin, ann, _, _) = two_rounds()
+    for closes_in in [24h, 48h] {
+      posting = Posting { terms: gust_terms, deadline: Clock.now() + closes_in }
+      _ = admin.send(Server.posting.post(posting))
+    }
+
+    wait(25h)
+    tab = ann.open_tab("/")
+    expect tab.texts(css("main h2 a")) == List.filled(3, Text("Strongest gust"))
+    expect tab.texts(css("main .eyebrow")) == [
+      "Question 4 · Mar 3, 2027",
+      "Question 3 · Mar 2, 2027",
+      "Latest result · Question 2 · Mar 1, 2027",
+    ]
   })
 }
 

@@ -58,6 +58,7 @@ view QuestionCard(sheet: Sheet) {
 
   <li class="card question-card" class.needs-you={@needs_you}>
     <div>
+      <p class="eyebrow">{wording.number_and_date(sheet)}</p>
       <h2><a href="/questions/{sheet.number}">{sheet.terms.title}</a></h2>
       <small class="muted">
         if @is_open { "Closes " } else { "Closed " }
@@ -88,7 +89,7 @@ view QuestionCard(sheet: Sheet) {
 view LatestResult(sheet: Sheet) {
   <div class="card stack">
     <hgroup>
-      <p class="eyebrow">"Latest result"</p>
+      <p class="eyebrow">"Latest result · {wording.number_and_date(sheet)}"</p>
       <h2><a href="/questions/{sheet.number}">{sheet.terms.title}</a></h2>
       <p class="verdict">{wording.verdict(sheet)}</p>
     </hgroup>

@@ -22,6 +22,11 @@ pub fn breakdown(tally: Tally) -> Text {
   "Width {written(for_width)}, misses {written(for_misses)}, skips {written(for_skips)}"
 }
 
+// This tells apart the daily repeats of one title.
+pub fn number_and_date(sheet: Sheet) -> Text {
+  "Question {sheet.number} · {locale.moment_date(sheet.deadline)}"
+}
+
 pub fn turnout(sheet: Sheet) -> Text {
   "{sheet.entries.count(entry => entry.has_answered)} of {sheet.entries.size} answered"
 }

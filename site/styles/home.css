@@ -11,7 +11,8 @@
   gap: 0.5rem 1rem;
 }
 .question-card > div { flex: 1 1 16rem; min-width: 0 }
-.question-card h2 { margin-bottom: 0.15rem; overflow-wrap: anywhere }
+.question-card .eyebrow { margin: 0 0 0.15rem }
+.question-card h2 { margin-block: 0 0.15rem; overflow-wrap: anywhere }
 .question-card:hover { border-color: var(--ring) }
 .question-card.needs-you { border-color: var(--ring); background: var(--selected) }
 .question-card h2 a { color: inherit; text-decoration: none }
