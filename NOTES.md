@@ -65,6 +65,6 @@ The brief and the tickets don't settle these. Each says what the app does for no
 - A finished season shows people's current names.
 - A player's record offers advice once they've answered five scored questions, if their misses lean one way or their hit rate is far below the best one for those multiples. Advice to go narrower takes ten.
 - The first screen gives each question, and the latest result, its number and its deadline's date.
-- The cost drawing on the answer form marks what its flat part costs, and at least one higher cost.
+- The cost drawing on the answer form marks what its flat part costs, and at least one higher cost. Its scale grows once the range is wider than half of the limits.
 - Figures can be typed as the device's language writes them, as in 30,5, and are always shown with a point.
 - Times are entered and shown in the device's time zone, and a deadline is also shown in UTC.

@@ -200,6 +200,32 @@ test "the slider and the fields follow each other, and the cost is quoted and dr
   })
 }
 
+test "the drawing marks what its flat part costs, and higher costs, on a phone too"
+    with scenarios, test_tabs {
+  play(() => {
+    (number, ann) = (post_gust(signed_in("admin")), joined("ann"))
+    tab = ann.open_tab("/questions/{number}")
+    tab.resize(each(1280, 320), 800)
+    type_range(tab, "28", "36")
+    expect tab.texts(css(".cost-marks span")) == ["8", "40", "60", "80", "100", "120"]
+
+    // Each line is at its cost, on the curve's own scale, where the whole drawing is 144 high.
+    drawing = tab.bounding_boxes(css(".cost-curve svg"))[0]
+    lines = tab.bounding_boxes(css(".cost-marks > div"))
+    heights = lines.map(line => drawing.y + drawing.height - line.y - line.height)
+    expect heights.map(height => (144.0 * height / drawing.height).to_fixed(0))
+      == ["8", "40", "60", "80", "100", "120"]
+
+    // No figure is squashed, cut off or on top of another.
+    figures = tab.bounding_boxes(css(".cost-marks span"))
+    for i, box in figures {
+      expect box.height >= 14.0 and box.y >= drawing.y
+      expect drawing.x <= box.x and box.x + box.width <= drawing.x + drawing.width
+      expect i == 0 or box.y + box.height <= figures[i - 1].y
+    }
+  })
+}
+
 test "a first range can be chosen with the slider alone" with scenarios, test_tabs {
   play(() => {
     (number, ann) = (post_gust(signed_in("admin")), joined("ann"))

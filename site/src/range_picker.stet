@@ -42,6 +42,7 @@ pub view RangePicker(terms: Terms, edit range: Draft<Range>) {
   }
 
   <div class="range-picker">
+    <small class="muted">"What each reading would cost"</small>
     <div class="cost-curve">
       if @typed is some(chosen) {
         <CostCurve range={chosen} terms={terms} scale={@scale}/>
@@ -89,10 +90,10 @@ fn thumbs_for(low: Figure, high: Figure, notch: Int, ends: Thumbs) -> Thumbs {
 
 // A valley, whose floor is as high as the range is wide, and whose walls rise by the multiple.
 view CostCurve(range: Range, terms: Terms, scale: Axis) {
+  live costs = cost_axis(range, terms)
   live readings = corners(range, terms)
   live curve = @readings.map(reading => {
-    cost = scoring.cost(range, reading, terms.multiple)
-    point(scale.place(reading), scale.place(terms.lowest + cost))
+    point(scale.place(reading), @costs.place(scoring.cost(range, reading, terms.multiple)))
   })
 
   <svg viewBox="0 0 100 120" preserveAspectRatio="none" role="img" aria-label="Cost by reading">
@@ -100,7 +101,29 @@ view CostCurve(range: Range, terms: Terms, scale: Axis) {
     <rect class="inside" x={scale.place(range.low)} y="0" width={scale.length(range)} height="120"/>
     <polyline points={@curve.join(" ")}/>
   </svg>
-  <small>"Cost"</small>
+
+  // The figures keep to the side that the range is farther from, so that they don't hide it.
+  <div
+    class="cost-marks"
+    class.on-left={range.low + range.high > terms.lowest + terms.highest}
+    aria-hidden="true"
+  >
+    for i, cost in marked_costs(scoring.width(range), @costs) key i {
+      <div class.floor={i == 0} style.bottom="{@costs.place(cost)}%">
+        <span>{written(cost)}</span>
+      </div>
+    }
+  </div>
+}
+
+// This goes as high as the question's span, or higher if the floor would be over halfway up.
+fn cost_axis(range: Range, terms: Terms) -> Axis {
+  axis.spanning(0, max(terms.highest - terms.lowest, scoring.width(range) * 2))
+}
+
+// What the floor costs, and then each round cost that's far enough above it for both to be read.
+fn marked_costs(floor: Amount, costs: Axis) -> List<Amount> {
+  [floor] + costs.ticks().filter(cost => (cost - floor) * 6 >= costs.to)
 }
 
 // The readings at which the curve bends or ends.
@@ -108,5 +131,5 @@ fn corners(range: Range, terms: Terms) -> List<Figure> {
   [min(terms.lowest, range.low), range.low, range.high, max(terms.highest, range.high)]
 }
 
-// Both are percentages of the question's span, so the widest range just fits in the drawing.
+// Each is a percentage of its axis. The drawing goes up to 120, to leave room for the top mark.
 fn point(reading: F64, cost: F64) -> Text { "{reading.to_fixed(2)},{(120.0 - cost).to_fixed(2)}" }

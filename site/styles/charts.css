@@ -17,23 +17,38 @@
 .quote { margin: 0 }
 .quote + .advice { margin-top: -0.75rem }
 .range-picker { display: grid; gap: 0.25rem }
-.range-picker > :is(.cost-curve, .axis) { margin-inline: 16px }
+.range-picker > :is(small, .cost-curve, .axis) { margin-inline: 16px }
 .cost-curve {
   position: relative;
   display: grid;
   place-items: center;
-  height: 8rem;
+  height: 9rem;
   overflow: hidden;
   border-radius: var(--radius);
   background: var(--muted);
   text-align: center;
 }
 .cost-curve > svg { position: absolute; inset: 0; width: 100%; height: 100% }
-.cost-curve > small {
+/* The cost axis ends at 100 of the drawing's 120. Each figure stands on its line. */
+.cost-marks { position: absolute; inset: auto 0 0; height: calc(100% / 1.2) }
+.cost-marks > div {
   position: absolute;
-  inset: 0.35rem auto auto 0.6rem;
-  color: var(--muted-foreground);
+  inset-inline: 0;
+  display: flex;
+  justify-content: right;
+  border-bottom: 1px solid color-mix(in srgb, var(--foreground) 15%, transparent);
+  font-size: 0.8rem;
+  line-height: 1rem;
+  font-variant-numeric: tabular-nums;
 }
+.cost-marks.on-left > div { justify-content: left }
+.cost-marks > .floor { border-bottom: 1px dashed var(--width-color); font-weight: 700 }
+.cost-marks span {
+  padding-inline: 0.35rem;
+  border-radius: 3px;
+  background: color-mix(in srgb, var(--background) 70%, transparent);
+}
+.cost-marks > .floor > span { color: var(--primary-text) }
 .cost-curve .ground { fill: light-dark(#fde6d2, #46301f) }
 .cost-curve .inside { fill: light-dark(#c4e1f6, #23455f) }
 .cost-curve polyline {
