@@ -45,6 +45,7 @@ Open http://127.0.0.1:8081, and sign in with those to post the first question. C
 - That visitors see nothing, that only leads see email addresses, and who may invite, disable or promote whom.
 - That the job which closes a question runs on time, and that the roster follows people's accounts.
 - That each rule in src/rules.stet refuses a change that breaks it.
+- That data from the first release opens, with its equal names and its call-offs as they were. test/data/ has a small sample.
 - Races, lost replies, crashes, and a clock that's set back.
 - Everything on the page, including the charts, and that it tells the server truly what was on the screen.
 
