@@ -4,9 +4,11 @@ import server/saved_state { Tx }
 import ../share/joining { full_season }
 import ../share/terms { Terms }
 import ./roles { Role }
-import ./state { Forecast, Reading, Stage, State, name_key }
+import ./state { Forecast, Reading, Signature, Stage, State, name_key }
 
 fn is_lead(tx: Tx) -> Bool { tx.role >= Role.lead.rank() }
+
+fn signed_by(tx: Tx) -> Signature { Signature { lead_id: tx.user_id, at: tx.now } }
 
 // ## People
 
@@ -191,4 +193,12 @@ pub fn finished_in_order(before: State, after: State, tx: Tx) -> Bool {
       and is_neutral_lead(before, after, tx, before.season)
       and before.first_unsettled(before.season) is none
       and after.first_unsettled(before.season) is none)
+}
+
+pub fn finishes_are_signed(before: State, after: State, tx: Tx) -> Bool {
+  is_finishing = after.season != before.season
+  (not is_finishing or after.finishes.get(before.season) == signed_by(tx))
+    and after.finishes.all_changes(before.finishes, (season, _, _) => {
+      is_finishing and season == before.season
+    })
 }

@@ -3,12 +3,13 @@ import calls { Seen }
 import server/backend { Staff, Tx, User }
 import ../share/figures { Figure }
 import ./access
+import ./account { Signed }
 import ./owed
 import ./roster
-import ./state { SeasonName, State }
+import ./state { SeasonName, Signature, State }
 
 // The current season has no name until it's finished.
-pub data Season { key number: Int, name: Text? }
+pub data Season { key number: Int, name: Text?, finished: Signed? }
 
 // The current one comes first.
 export query list(user: User, db: State) -> List<Season> {
@@ -20,7 +21,11 @@ export query list(user: User, db: State) -> List<Season> {
 // With no number, this finds the current season.
 pub fn find(db: State, user: User, number: Int?) -> Season {
   wanted = number else db.season
-  Season { number: wanted, name: access.season_name(db, user, wanted) }
+  Season {
+    number: wanted,
+    name: access.season_name(db, user, wanted),
+    finished: db.finishes.get(wanted).map(signature => account.signed(db, signature)),
+  }
 }
 
 // All that can still change a player's total: the number and the reading of each scored question.
@@ -74,6 +79,7 @@ export mutation finish(
 
   check_complete(db)
   db.season_names.put(db.season, name)
+  db.finishes.put(db.season, Signature { lead_id: tx.user_id, at: tx.now })
   db.season += 1
   roster.add_everyone(edit db, tx)
 }

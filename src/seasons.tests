@@ -92,3 +92,14 @@ test "a lead who was shown one winner doesn't fix the season with another"
     expect office.is_visible("ann won, with 30.")
   })
 }
+
+test "a finished season shows who finished it, and when" with scenarios, test_tabs {
+  play(() => {
+    (_, players) = short_season()
+    finish_first(invited("lee", :lead).0)
+    tab = players[0].open_tab(each("/standings", "/results"))
+    expect tab.count(css(".finished-by")) == 0
+    tab.type("Season", "1")
+    expect tab.texts(css(".finished-by")) == ["Finished by lee, Mar 1, 2027, 12:03 PM"]
+  })
+}

@@ -69,6 +69,9 @@ pub QuestionIndexes is store.Indexes<Int, Question> {
 
 pub data Forecast { range: Range, reasoning: Remark = "" }
 
+// Which lead did something, and when.
+pub data Signature { lead_id: Text, at: Moment }
+
 pub type State {
   // By user id. Show these to others, and not email addresses.
   pub names: store.Table<Text, UserName, store.InMemory, NameIndexes> = store.Table(),
@@ -78,6 +81,9 @@ pub type State {
   pub season: Int = 1,                                             // the current one
   pub season_names: store.Table<Int, SeasonName> = store.Table(),  // of those that are finished
   pub players: store.Table<(Int, Text), ()> = store.Table(),       // by season and user id
+
+  // By season. Early releases finished seasons without saving this.
+  pub finishes: store.Table<Int, Signature> = store.Table(),
 
   // By question number and user id.
   pub forecasts: store.Table<(Int, Text), Private<Forecast>> = store.Table(),
@@ -172,7 +178,15 @@ pub State is saved_state.Stored {
   // nothing is saved. `stet prove` shows that no change breaks one that has a `proved require`.
   fn rules(before: State, after: State, edit tx: saved_state.Tx) {
     // A new table won't compile until it's listed here, as a reminder to give it a rule.
-    State { names: _, questions: _, season: _, season_names: _, players: _, forecasts: _ } = after
+    State {
+      names: _,
+      questions: _,
+      season: _,
+      season_names: _,
+      players: _,
+      finishes: _,
+      forecasts: _,
+    } = after
 
     names = rules.names_are_guarded(before, after, tx)
     kept_names = tx.keeps_rule("only a lead can set someone else's name", names)
@@ -234,6 +248,10 @@ pub State is saved_state.Stored {
     kept_finishing =
       tx.keeps_rule("only a lead who isn't playing finishes a settled season", finishing)
     proved require kept_finishing
+
+    finishes = rules.finishes_are_signed(before, after, tx)
+    kept_finishes = tx.keeps_rule("a season is saved with who finished it, and when", finishes)
+    proved require kept_finishes
 
     limits = rules.forecasts_are_within_limits(before, after)
     kept_limits = tx.keeps_rule("a range is within its question's limits", limits)

@@ -24,6 +24,12 @@ fn called_off_by(lead_id: Str, at: Moment, was: Question) -> Question {
   Question { ..was, stage: :called_off("No data"), call_off }
 }
 
+// Moves on to that season, signing for the one that ends.
+fn move_to_season(edit db: State, season: Int, lead_id: Str, at: Moment) {
+  db.finishes.put(db.season, Signature { lead_id, at })
+  db.season = season
+}
+
 // Returns whether the rules let `user_id` make this edit. Question 1 is open until noon, 2 has
 // closed, 3 is scored and 4 is called off. Ann and Cy are playing, and Cy has answered the first
 // two. Lee and Max are leads, and Max answered question 2 before becoming one, so he's still
@@ -232,7 +238,8 @@ test "nobody in a season's standings decides anything in it, even with no range"
     if is_playing { db.players.put((1, who), ()) } else { db.players.remove((1, who)) }
   }) == not (was_playing or is_playing)
 
-  expect passes_rules(before, who, noon, db => db.season = 2) == not was_playing
+  expect passes_rules(before, who, noon, db => move_to_season(edit db, 2, who, noon))
+    == not was_playing
 }
 
 test "every reading stays on show, with who recorded it" {
@@ -306,18 +313,36 @@ test "a finished season's ranges never change, even on a question that was left 
 }
 
 test "only a lead finishes a season, once it's settled" {
-  expect is_allowed_later(db => db.season = 3)
+  expect is_allowed_later(db => move_to_season(edit db, 3, "lee", morning))
   other = each(1, 4)
-  expect not is_allowed_later(db => db.season = other)
-  expect not is_allowed("lee", morning, db => db.season = 2)
-  expect not passes_rules(State {}, "ann", morning, db => db.season = 2)
+  expect not is_allowed_later(db => move_to_season(edit db, other, "lee", morning))
+  expect not is_allowed("lee", morning, db => move_to_season(edit db, 2, "lee", morning))
+  expect not passes_rules(
+    State {},
+    "ann",
+    morning,
+    db => move_to_season(edit db, 2, "ann", morning),
+  )
 }
 
 test "the change that finishes a season can't leave a question open in it" {
   expect not is_allowed_later(db => {
     db.questions.put(2, Question { ..gust, season: 2 })
-    db.season = 3
+    move_to_season(edit db, 3, "lee", morning)
   })
+}
+
+test "a season is saved with who finished it, and when" {
+  expect not is_allowed_later(db => db.season = 3)
+  expect not is_allowed_later(db => move_to_season(edit db, 3, "ada", morning))
+  expect not is_allowed_later(db => move_to_season(edit db, 3, "lee", noon))
+
+  // Nobody signs for an earlier season, or for one that isn't over.
+  season = each(1, 2)
+  expect not is_allowed_later(db => db.finishes.put(season, Signature {
+    lead_id: "lee",
+    at: morning,
+  }))
 }
 
 // A start tests the saved rows like this, as one change from an empty State.

@@ -7,7 +7,7 @@ import ../../share/figures { written }
 import ../../src/results { ResultLine }
 import ../../src/seasons
 import ./layout { Pages, Shell }
-import ./season_controls { SeasonPicker }
+import ./season_controls { FinishedBy, SeasonPicker }
 import ./wording
 
 view ResultsScreen(edit season: Int? = none) at "/results" in Shell {
@@ -19,6 +19,7 @@ view ResultsScreen(edit season: Int? = none) at "/results" in Shell {
     <hgroup>
       <p class="eyebrow">{wording.season(@found.season)}</p>
       <h1>"Results"</h1>
+      <FinishedBy season={@found.season}/>
     </hgroup>
     <SeasonPicker seasons={@all_seasons} shown={@found.season} on.pick={@season = value}/>
   </header>

@@ -22,6 +22,10 @@ pub view SeasonPicker(seasons: List<Season>, shown: Season, on.pick: Int) {
   }
 }
 
+pub view FinishedBy(season: Season) {
+  if season.finished is some(signed) { <p class="finished-by">"Finished {wording.by(signed)}"</p> }
+}
+
 pub view FinishButton(scores: Scores) {
   live decision = calls.deciding_on(scores)
   var is_asking = false

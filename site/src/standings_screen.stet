@@ -10,7 +10,7 @@ import ../../src/seasons
 import ../../src/standings { Standing, Tally }
 import ./layout { Pages, Shell }
 import ./race_chart { RaceChart }
-import ./season_controls { FinishButton, SeasonPicker }
+import ./season_controls { FinishButton, FinishedBy, SeasonPicker }
 import ./stand_aside { StandAside }
 import ./wording
 
@@ -29,6 +29,7 @@ view StandingsScreen(edit season: Int? = none) at "/standings" in Shell {
       <p>
         "The lowest total wins. {@table.scored_count.with_noun("question", "questions")} scored."
       </p>
+      <FinishedBy season={@table.season}/>
     </hgroup>
     <SeasonPicker seasons={@all_seasons} shown={@table.season} on.pick={@season = value}/>
     if @offers_finish and not @table.must_stand_aside { <FinishButton scores={@table.scores}/> }

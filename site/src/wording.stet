@@ -2,6 +2,7 @@
 import locale
 import ../../share/figures { Figure, Range, written }
 import ../../share/scoring
+import ../../src/account { Signed }
 import ../../src/questions { Player, Sheet }
 import ../../src/seasons { Season }
 import ../../src/standings { Tally }
@@ -57,6 +58,9 @@ fn outcome(given: Range, reading: Figure, unit: Str) -> Text {
 pub fn day_and_time(at: Moment) -> Text {
   "{locale.moment_date(at, :month_and_day)}, {locale.moment_time(at)}"
 }
+
+// As in "by Ann, Mar 1, 2027, 9:30 PM".
+pub fn by(signed: Signed) -> Text { "by {signed.lead_name}, {locale.date_time(signed.at)}" }
 
 // Forecasters work in UTC, so that follows the device's own time.
 pub fn deadline(at: Moment) -> Text {
