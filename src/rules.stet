@@ -2,9 +2,10 @@
 import server/private_rows { Private }
 import server/saved_state { Tx }
 import ../share/joining { full_season }
+import ../share/schedule { Plan }
 import ../share/terms { Terms }
 import ./roles { Role }
-import ./state { Forecast, Reading, Signature, Stage, State, name_key }
+import ./state { Forecast, Outcome, Reading, Signature, Stage, State, name_key }
 
 fn is_lead(tx: Tx) -> Bool { tx.role >= Role.lead.rank() }
 
@@ -53,12 +54,17 @@ pub fn players_stay(before: State, after: State) -> Bool {
 
 // ## Questions
 
+// `days_are_as_planned` says which questions a series may post.
 pub fn posted_in_time(before: State, after: State, tx: Tx) -> Bool {
-  after.questions.all_new_values(
-    before.questions,
-    question => (question.terms, question.deadline),
-    ((_, deadline)) => is_lead(tx) and tx.now < deadline,
-  )
+  after.questions.all_changes(before.questions, (_, old_question, new_question) => {
+    question = new_question else return true
+    if old_question is some(was) and was.terms == question.terms and was.deadline == question.deadline {
+      return true
+    }
+
+    is_from_series = old_question is none and question.series_day is not none
+    (is_lead(tx) or is_from_series) and tx.now < question.deadline
+  })
 }
 
 pub fn terms_hold(before: State, after: State, tx: Tx) -> Bool {
@@ -129,6 +135,58 @@ pub fn ranges_stay_as_shown(before: State, after: State) -> Bool {
   after.questions.all_changes(before.questions, (_, old_question, new_question) => {
     (some(was), some(question)) = (old_question, new_question) else return true
     question.shows_ranges() == (was.shows_ranges() or question.stage is :closed)
+  })
+}
+
+// ## Series
+// These work out each day's times for themselves, so that a slip in share/schedule.stet shows.
+
+pub fn series_are_guarded(before: State, after: State, tx: Tx) -> Bool {
+  after.series.all_changes(before.series, (_, old_series, new_series) => {
+    series = new_series else return false
+    if series.season != before.season or series.season != after.season { return false }
+    was = old_series else return is_lead(tx) and series.started == signed_by(tx) and series.stopped is none
+    is_unedited = series.season == was.season and series.plan == was.plan and series.started == was.started
+    is_unedited
+      and was.stopped is none
+      and (series.stopped is none or (is_lead(tx) and series.stopped == signed_by(tx)))
+  })
+}
+
+// A day has one outcome, which never changes, so no second question can pass this for it.
+pub fn days_are_as_planned(before: State, after: State, tx: Tx) -> Bool {
+  after.questions.all_changes(before.questions, (number, old_question, new_question) => {
+    question = new_question else return true
+    if old_question is some(was) { return question.series_day == was.series_day }
+    posted = question.series_day else return true
+    series = after.series.get(posted.series) else return false
+    Plan { terms, schedule } = series.plan
+    series.stopped is none
+      and series.season == question.season
+      and series.outcomes.get(posted.day) == :posted(number)
+      and question.terms == terms
+      and question.deadline == schedule.first_deadline + 24h * posted.day
+      and schedule.first_date.plus_days(posted.day) == posted.date
+      and question.deadline - 24h * schedule.days_ahead <= tx.now
+      and tx.now + 1h <= question.deadline
+  })
+}
+
+pub fn outcomes_are_true(before: State, after: State, tx: Tx) -> Bool {
+  after.series.all_changes(before.series, (id, old_series, new_series) => {
+    series = new_series else return true
+    earlier: List<Outcome> = old_series?.outcomes else []
+    earlier.size <= series.outcomes.size and every day, outcome in series.outcomes {
+      if day < earlier.size {
+        outcome == earlier[day]
+      } else {
+        day < series.plan.schedule.days and match outcome {
+          :posted(number) => after.questions.get(number)?.series_day is some(posted)
+            and posted.series == id and posted.day == day
+          :missed => series.plan.schedule.first_deadline + 24h * day < tx.now + 1h
+        }
+      }
+    }
   })
 }
 

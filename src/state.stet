@@ -1,11 +1,13 @@
 // What the server saves, and the rules that it follows. Rows are held in memory, and each change is
 // synced to a log on disk before the reply is sent.
+import time
 import unicode
 import server/members
 import server/private_rows { Private }
 import server/saved_state
 import server/store
 import ../share/figures { Figure, Range }
+import ../share/schedule { Plan }
 import ../share/terms { Remark, Terms }
 import ./roles { Role }
 import ./rules
@@ -37,6 +39,9 @@ pub data Reading { value: Figure, lead_id: Text, at: Moment }
 // Who called a question off and when, and whether its ranges were on show by then.
 pub data CallOff { lead_id: Text, at: Moment, was_on_show: Bool }
 
+// Which day of which series a question is, and the date that it's about.
+pub data SeriesDay { series: Int, day: Int, date: time.Date }
+
 pub data Question {
   season: Int,
   terms: Terms,
@@ -44,6 +49,7 @@ pub data Question {
   stage: Stage = :open,
   readings: List<Reading> = [],  // The first that was recorded, and then each correction.
   call_off: CallOff? = none,     // Early releases called questions off without saving this.
+  series_day: SeriesDay? = none,
 }
 
 // Its stage may lag a moment behind the clock.
@@ -72,6 +78,25 @@ pub data Forecast { range: Range, reasoning: Remark = "" }
 // Which lead did something, and when.
 pub data Signature { lead_id: Text, at: Moment }
 
+pub type Outcome = posted(number: Int) | missed
+
+pub data Series {
+  season: Int,
+  plan: Plan,
+  started: Signature,
+  stopped: Signature? = none,
+  outcomes: List<Outcome> = [],  // What became of each of its days so far.
+}
+
+// How many days it has yet to post.
+pub fn Series.days_left(self) -> Int {
+  if @stopped is none { max(0, @plan.schedule.days - @outcomes.size) } else { 0 }
+}
+
+pub fn Series.next_opening(self) -> Moment? {
+  if @days_left() > 0 { @plan.schedule.opening(@outcomes.size) } else { none }
+}
+
 pub type State {
   // By user id. Show these to others, and not email addresses.
   pub names: store.Table<Text, UserName, store.InMemory, NameIndexes> = store.Table(),
@@ -84,6 +109,9 @@ pub type State {
 
   // By season. Early releases finished seasons without saving this.
   pub finishes: store.Table<Int, Signature> = store.Table(),
+
+  // By number, counting from 1.
+  pub series: store.Table<Int, Series> = store.Table(),
 
   // By question number and user id.
   pub forecasts: store.Table<(Int, Text), Private<Forecast>> = store.Table(),
@@ -185,6 +213,7 @@ pub State is saved_state.Stored {
       season_names: _,
       players: _,
       finishes: _,
+      series: _,
       forecasts: _,
     } = after
 
@@ -205,8 +234,21 @@ pub State is saved_state.Stored {
     proved require kept_room
 
     posting = rules.posted_in_time(before, after, tx)
-    kept_posting = tx.keeps_rule("only a lead posts, and never after the deadline", posting)
+    kept_posting = tx.keeps_rule("only a lead or a series posts, and never too late", posting)
     proved require kept_posting
+
+    series = rules.series_are_guarded(before, after, tx)
+    kept_series =
+      tx.keeps_rule("only a lead starts or stops a series, and nobody edits one", series)
+    proved require kept_series
+
+    days = rules.days_are_as_planned(before, after, tx)
+    kept_days = tx.keeps_rule("a series posts each day at most once, as it was planned", days)
+    proved require kept_days
+
+    outcomes = rules.outcomes_are_true(before, after, tx)
+    kept_outcomes = tx.keeps_rule("a series passes a day only if it's posted or too late", outcomes)
+    proved require kept_outcomes
 
     terms = rules.terms_hold(before, after, tx)
     kept_terms = tx.keeps_rule("once it's answered, a question can only be postponed", terms)

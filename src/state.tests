@@ -1,5 +1,6 @@
 // These tests break each rule in `State.rules` on purpose. The mutations never do, so nothing else
 // would notice if a rule were weakened or removed.
+import ../share/schedule { Schedule }
 
 const morning = Moment.epoch() + 9h
 const noon = Moment.epoch() + 12h
@@ -361,4 +362,138 @@ test "every range belongs to one of its season's players" {
   expect not may_start_after(db => force_range(edit db, 2, "ann", 30, 40))
   misfiled = Private("bo", Forecast { range: Range { low: 30, high: 40 } })
   expect not may_start_after(db => db.forecasts.put((1, "ann"), misfiled))
+}
+
+// ## Series
+
+// Lee started this, and its three days close at noon on January 1, 2 and 3.
+const gusts = Series {
+  season: 1,
+  plan: Plan {
+    terms: gust.terms,
+    schedule: Schedule {
+      first_deadline: noon,
+      first_date: time.date(noon),
+      days: 3,
+      days_ahead: 1,
+    },
+  },
+  started: Signature { lead_id: "lee", at: morning },
+}
+
+fn gust_on(day: Int) -> Question {
+  deadline = noon + 24h * day
+  Question { ..gust, deadline, series_day: SeriesDay { series: 1, day, date: time.date(deadline) } }
+}
+
+fn stopped_by(lead_id: Str, at: Moment) -> Series {
+  Series { ..gusts, stopped: Signature { lead_id, at } }
+}
+
+// Whether they may replace series 1, and post those questions from number 1 on.
+fn may_move(user_id: Str, now: Moment, was: Series?, series: Series, posted: [Question]) -> Bool {
+  var before = State {}
+  if was is some(saved) { before.series.put(1, saved) }
+  passes_rules(before, user_id, now, db => {
+    db.series.put(1, series)
+    for i, question in posted { db.questions.put(i + 1, question) }
+  })
+}
+
+test "only a lead starts or stops a series, in their own name" {
+  who = each("lee", "ann", "")
+  started = Series { ..gusts, started: Signature { lead_id: who, at: morning } }
+  expect may_move(who, morning, none, started, []) == (who == "lee")
+  expect may_move(who, noon, gusts, stopped_by(who, noon), []) == (who == "lee")
+  expect not may_move("ada", morning, none, gusts, [])
+  expect not may_move("lee", noon, none, gusts, [])
+  expect not may_move(
+    "ada",
+    noon,
+    gusts,
+    each(stopped_by("lee", noon), stopped_by("ada", morning)),
+    [],
+  )
+  expect not may_move("lee", morning, none, Series { ..gusts, season: 2 }, [])
+}
+
+test "a series is never edited, removed or started again" {
+  var edited = gusts
+  match each(1, 2, 3) {
+    1 => edited.plan.terms.multiple = 5
+    2 => edited.plan.schedule.days = 4
+    else => edited.started.lead_id = "ada"
+  }
+
+  expect not may_move("lee", morning, gusts, edited, [])
+  expect not may_move(
+    "ada",
+    noon,
+    stopped_by("lee", noon),
+    each(gusts, stopped_by("ada", noon)),
+    [],
+  )
+
+  var before = State {}
+  before.series.put(1, gusts)
+  expect not passes_rules(before, "lee", morning, db => db.series.remove(1))
+}
+
+const one_posted = Series { ..gusts, outcomes: [:posted(1)] }
+
+test "a series posts with nobody signed in, from a day's opening until an hour before it closes" {
+  expect may_move("", each(noon - 24h, noon - 1h), gusts, one_posted, [gust_on(0)])
+  expect not may_move("", each(noon - 24h - 1ms, noon - 1h + 1ms), gusts, one_posted, [gust_on(0)])
+}
+
+test "a series posts just the terms, the deadline and the date that its lead set" {
+  altered = each(
+    Question { ..gust_on(0), terms: Terms { ..gust.terms, multiple: 5 } },
+    Question { ..gust_on(0), deadline: noon + 1ms },
+    Question { ..gust, series_day: SeriesDay { series: 1, day: 0, date: time.date(noon + 24h) } },
+  )
+  expect not may_move(each("", "lee"), morning, gusts, one_posted, [altered])
+}
+
+test "a series never posts a day twice, or one day too many" {
+  who = each("", "lee")
+  expect not may_move(who, morning, gusts, one_posted, [gust_on(0), gust_on(0)])
+  expect not may_move(who, morning, gusts, gusts, [gust_on(0)])
+  expect not may_move(who, morning, Series { ..gusts, outcomes: [:posted(7)] }, one_posted, [
+    gust_on(0),
+  ])
+  expect not may_move(who, morning, one_posted, gusts, [])
+
+  ended = Series { ..gusts, outcomes: [:missed, :missed, :missed] }
+  longer = Series { ..gusts, outcomes: [:missed, :missed, :missed, :posted(1)] }
+  expect not may_move(who, morning + 72h, ended, longer, [gust_on(3)])
+}
+
+test "a series never posts once it's stopped, or in another season" {
+  stopped = stopped_by("lee", morning)
+  posted = Series { ..stopped, outcomes: [:posted(1)] }
+  expect not may_move("lee", morning, each(gusts, stopped), posted, [gust_on(0)])
+
+  var before = State { season: 2 }
+  before.series.put(1, each(gusts, one_posted))
+  expect not passes_rules(before, "", morning, db => {
+    db.series.put(1, one_posted)
+    db.questions.put(1, Question { ..gust_on(0), season: 2 })
+  })
+}
+
+test "a series passes a day only if it's posted or too late" {
+  missed = Series { ..gusts, outcomes: [:missed] }
+  expect may_move("", noon - 1h + 1ms, gusts, missed, [])
+  expect not may_move("", noon - 1h, gusts, missed, [])
+  expect not may_move("", morning, gusts, one_posted, [])
+  expect not may_move("lee", morning, gusts, one_posted, [gust])
+}
+
+test "only a lead edits a series' question, and never its date" {
+  postponed = Question { ..gust_on(0), deadline: noon + 30h }
+  expect may_edit("lee", morning, gust_on(0), postponed)
+  expect not may_edit(each("", "ann"), morning, gust_on(0), postponed)
+  expect not may_edit("lee", morning, gust_on(0), each(gust, gust_on(1)))
+  expect not may_edit("lee", morning, gust, gust_on(0))
 }
