@@ -8,7 +8,7 @@ import server/private_rows { Private }
 import ./owed
 import ./privacy
 import ./roles { Role }
-import ./state { Forecast, Question, State }
+import ./state { Forecast, Question, Series, State }
 
 // ## Reading
 
@@ -26,6 +26,11 @@ pub fn questions(db: State, _user: User, season: Int) -> List<(Int, Question)> {
 
 fn find_question(db: State, number: Int) -> Question {
   db.questions.get(number) else fail calls.not_found("There's no such question.")
+}
+
+// A season's series with their numbers, oldest first. Everyone who is signed in may read them.
+pub fn series(db: State, _user: User, season: Int) -> List<(Int, Series)> {
+  db.series.all_with_key(it => it.season, season).to_list()
 }
 
 // Returns none for the current season.

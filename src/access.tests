@@ -24,6 +24,7 @@ test "each route keeps users apart" with scenarios {
     :shared("/_calls/reset/*"),
     :shared("/_calls/questions/*"),
     :shared("/_calls/records/*"),
+    :shared("/_calls/series/list"),
     :shared("/_calls/standings/*"),
     :shared_reply("/_calls/results/list"),
     :shared_input("/_calls/forecasts/*", "number"),
@@ -152,6 +153,7 @@ fn set_up_users(name: Str) -> Customer {
     staff: [copy admin, copy clerk],  // The test above shows that they can't see sealed ranges.
     staff_only: [
       "/_calls/people/*", "/_calls/posting/*", "/_calls/readings/*", "/_calls/seasons/finish",
+      "/_calls/series/start",
     ],
     refused: [(signed_out, "/_calls/account/my_name"), (clerk, only_for_admins)],
     leavers: [(leaver, admin.new_call(Server.people.set_disabled(leaver_id, true)))],

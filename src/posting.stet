@@ -109,7 +109,11 @@ fn check_deadline(deadline: Moment, now: Moment) {
     fail calls.invalid("That time has already passed.", field: "deadline")
   }
 
+  check_within_a_year(deadline, now, "deadline")
+}
+
+pub fn check_within_a_year(deadline: Moment, now: Moment, field: Str) {
   if deadline > now + 24h * 366 {
-    fail calls.invalid("That's over a year away. Check the date.", field: "deadline")
+    fail calls.invalid("That's over a year away. Check the date.", field: field)
   }
 }

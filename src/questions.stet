@@ -1,6 +1,7 @@
 // The questions, as everyone reads them.
 part proofs/questions
 
+import time
 import unicode
 import server/backend { User }
 import ../share/figures { Amount, Figure, Range }
@@ -11,7 +12,7 @@ import ./account
 import ./forecasts { Answer }
 import ./owed
 import ./privacy
-import ./state { Question, Stage, State }
+import ./state { Question, SeriesDay, Stage, State }
 
 pub data Player { id: Text, name: Text, is_you: Bool }
 
@@ -23,10 +24,14 @@ pub data Recorded { value: Figure, lead_name: Text, at: Moment }
 
 pub data CalledOff { lead_name: Text, at: Moment }
 
+// The series that posted a question, and the date that the question is about.
+pub data FromSeries { number: Int, title: Text, date: time.Date }
+
 pub data Sheet {
   key number: Int,
   terms: Terms,
   deadline: Moment,
+  from_series: FromSeries?,
   stage: Stage,
   shows_ranges: Bool,
   entries: List<Entry>,
@@ -42,6 +47,7 @@ pub spec fn is_true_sheet(db: State, sheet: Sheet) -> Bool {
   db.questions.row(sheet.number) is some(question)
     and (sheet.terms, sheet.deadline, sheet.stage)
       == (question.terms, question.deadline, question.stage)
+    and sheet.from_series?.date == question.series_day?.date
     and sheet.shows_ranges == privacy.is_on_show(db, sheet.number)
     and is_roster(db, question.season, sheet.entries.map(entry => entry.player))
     and every entry in sheet.entries { is_true_entry(db, sheet.number, question, entry) }
@@ -171,6 +177,7 @@ fn sheet_for(db: State, user: User, number: Int, question: Question, players: [P
     number,
     terms: question.terms,
     deadline: question.deadline,
+    from_series: question.series_day.map(posted => from_series(db, posted)),
     stage: question.stage,
     shows_ranges: question.shows_ranges(),
     entries: charged(entries, question),
@@ -188,6 +195,11 @@ fn sheet_for(db: State, user: User, number: Int, question: Question, players: [P
     must_stand_aside: question.stage is not :called_off(_)
       and access.must_stand_aside(db, user, question.season),
   }
+}
+
+fn from_series(db: State, posted: SeriesDay) -> FromSeries {
+  series = db.series.get(posted.series) else panic("a series is never removed")
+  FromSeries { number: posted.series, title: series.plan.terms.title, date: posted.date }
 }
 
 // Costs are never saved, so a corrected reading can't leave one behind.

@@ -13,6 +13,7 @@ import ./records
 import ./reset
 import ./results
 import ./seasons
+import ./series
 import ./standings
 import ./state { database }
 
@@ -35,9 +36,11 @@ pub fn add(edit router: backend.Router) {
   reset.add_routes(edit router)
   results.add_routes(edit router)
   seasons.add_routes(edit router)
+  series.add_routes(edit router)
   standings.add_routes(edit router)
   backend.add_sign_out(edit router, database)
   router.background(() => closing.close_questions_when_due())
+  router.background(() => series.post_days_when_due())
   router.background(() => account_mail.send_codes(database))
   router.background(() => account_mail.send_links(database))
 }

@@ -97,6 +97,15 @@ pub fn Series.next_opening(self) -> Moment? {
   if @days_left() > 0 { @plan.schedule.opening(@outcomes.size) } else { none }
 }
 
+pub data SeriesIndexes { season: store.Index<Int>, opens: store.Due }
+
+pub SeriesIndexes is store.Indexes<Int, Series> {
+  fn add_keys(edit self, _number: Int, series: Series) {
+    @season.add(series.season)
+    @opens.add(series.next_opening())
+  }
+}
+
 pub type State {
   // By user id. Show these to others, and not email addresses.
   pub names: store.Table<Text, UserName, store.InMemory, NameIndexes> = store.Table(),
@@ -111,7 +120,7 @@ pub type State {
   pub finishes: store.Table<Int, Signature> = store.Table(),
 
   // By number, counting from 1.
-  pub series: store.Table<Int, Series> = store.Table(),
+  pub series: store.Table<Int, Series, store.InMemory, SeriesIndexes> = store.Table(),
 
   // By question number and user id.
   pub forecasts: store.Table<(Int, Text), Private<Forecast>> = store.Table(),

@@ -1,0 +1,124 @@
+// A lead starts a series, and the server then posts its question for each day.
+import calls
+import time
+import server/backend { Staff, Tx, User }
+import server/jobs
+import ../share/schedule { Plan, least_notice }
+import ./access
+import ./account { Signed }
+import ./posting
+import ./seasons { Season }
+import ./state { Question, Series, SeriesDay, Signature, State, database }
+
+// A series as everyone reads it. `missed` has the dates that those days were about.
+pub data Summary {
+  key number: Int,
+  plan: Plan,
+  started: Signed,
+  stopped: Signed?,
+  next_opening: Moment?,
+  days_left: Int,
+  missed: List<time.Date>,
+}
+
+// The newest comes first.
+pub data Listing { season: Season, series: List<Summary> }
+
+export query list(user: User, db: State, season_number: Int?) -> Listing {
+  season = seasons.find(db, user, season_number)
+  found = access.series(db, user, season.number).reversed()
+  Listing { season, series: found.map(((number, series)) => summary(db, number, series)) }
+}
+
+fn summary(db: State, number: Int, series: Series) -> Summary {
+  Summary {
+    number,
+    plan: series.plan,
+    started: account.signed(db, series.started),
+    stopped: series.stopped.map(signature => account.signed(db, signature)),
+    next_opening: series.next_opening(),
+    days_left: series.days_left(),
+    missed: missed_dates(series),
+  }
+}
+
+fn missed_dates(series: Series) -> List<time.Date> {
+  var dates = List<time.Date>()
+  for day, outcome in series.outcomes {
+    if outcome is :missed { dates.push(series.plan.schedule.date(day)) }
+  }
+
+  dates
+}
+
+// Returns the new series' number.
+export mutation start(_: Staff, edit db: State, edit tx: Tx, plan: Plan) -> Int {
+  claim succeeds == (tx.now + 1h <= plan.schedule.first_deadline <= tx.now + 24h * 366)
+
+  // It's saved as it was entered, and takes no other series' place.
+  claim if succeeds {
+    (old db).series.row(result) is none
+      and db.series.row(result)?.plan == plan
+      and db.series.differs_only_at(old db.series, result)
+  }
+
+  field = "schedule.first_deadline"
+  if plan.schedule.first_deadline < tx.now + least_notice {
+    fail calls.invalid("The first deadline has to be at least an hour away.", field: field)
+  }
+
+  posting.check_within_a_year(plan.schedule.first_deadline, tx.now, field)
+  number = db.series.size() + 1
+  started = Signature { lead_id: tx.user_id, at: tx.now }
+  var series = Series { season: db.season, plan, started }
+
+  // These aren't left to the job, by when the first could have under an hour to go.
+  while is_due(series, tx.now) { pass_day(edit db, number, edit series, tx.now) }
+  db.series.insert(number, series)
+  number
+}
+
+// Runs until the server stops.
+pub fn post_days_when_due() {
+  jobs.when_due(database, db => db.series.times(it => it.opens), post_next_day)
+}
+
+// This takes one day at a time, so that several series catch up side by side.
+fn post_next_day(edit db: State, edit tx: Tx, number: Int) {
+  // The rules would all hold if nothing were ever posted.
+  claim if (old db).series.row(number) is some(was)
+      and was.stopped is none
+      and was.outcomes.size < was.plan.schedule.days
+      and was.plan.schedule.first_deadline
+          + 24h * was.outcomes.size
+          - 24h * was.plan.schedule.days_ahead
+        <= tx.now {
+    db.series.row(number)?.outcomes.size == was.outcomes.size + 1
+  }
+
+  var series = db.series.get(number) else panic("a series that's due is there")
+  if not is_due(series, tx.now) { return }
+  if series.season != db.season { panic("a season has no days to post when it's finished") }
+  pass_day(edit db, number, edit series, tx.now)
+  db.series.put(number, series)
+}
+
+fn is_due(series: Series, now: Moment) -> Bool {
+  series.next_opening() is some(opening) and opening <= now
+}
+
+// Posts the series' next day, or misses it if it's too late.
+fn pass_day(edit db: State, series_number: Int, edit series: Series, now: Moment) {
+  day = series.outcomes.size
+  deadline = series.plan.schedule.deadline(day)
+  if deadline < now + least_notice { return series.outcomes.push(:missed) }
+  number = db.questions.size() + 1
+  db.questions.insert(number, Question {
+    season: series.season,
+    terms: series.plan.terms,
+    deadline,
+    series_day: SeriesDay { series: series_number, day, date: series.plan.schedule.date(day) },
+  })
+
+  series.outcomes.push(:posted(number))
+}

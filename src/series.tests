@@ -1,0 +1,189 @@
+import calls { Edit }
+import tasks
+import server/scenarios { TestClient, anonymous, kill, move_clock, wait }
+import ../share/schedule { Schedule }
+import ../share/terms { Terms }
+import ./account { joined, signed_in }
+import ./main { play }
+import ./posting { Posting, gust_terms }
+import ./questions
+import ./readings { scrap }
+
+// Midnight UTC on that day of March 2027. Day 32 is April 1.
+pub fn march(day: Int) -> Moment {
+  (time.Date.of(2027, 3, 1) else panic("that's a date")).start_of_day() + 24h * (day - 1)
+}
+
+pub fn wait_until(moment: Moment) { wait(moment - Clock.now()) }
+
+// Each question is about the date that begins at its deadline.
+pub fn plan_for(title: Str, first_deadline: Moment, days: Int, days_ahead: Int) -> Plan {
+  schedule = Schedule { first_deadline, first_date: time.date(first_deadline), days, days_ahead }
+  Plan { terms: Terms { ..gust_terms, title }, schedule }
+}
+
+// The admin starts five days of "Strongest gust", which close from March 2 on and open three days
+// ahead. Returns the admin, and then Ann, Bo and Cy.
+pub fn gust_series() -> (TestClient, TestClient, TestClient, TestClient) {
+  (admin, ann, bo, cy) = (signed_in("admin"), joined("Ann"), joined("Bo"), joined("Cy"))
+  expect admin.send(Server.series.start(plan_for("Strongest gust", march(2), 5, 3))) == 1
+  (admin, ann, bo, cy)
+}
+
+// The day of the month that each question is about, in order of number.
+pub fn days_posted(viewer: TestClient) -> List<Int> {
+  var days = List<Int>()
+  loop {
+    sheet = viewer.send(Server.questions.one(days.size + 1)) catch e {
+      expect e.kind is :not_found
+      return days
+    }
+
+    days.push((sheet.from_series else panic("it was posted by hand")).date.day)
+  }
+}
+
+fn first_series(viewer: TestClient) -> Summary {
+  viewer.send(Server.series.list(none)).series.last() else panic("there's no series")
+}
+
+fn restart_at(moment: Moment) {
+  kill()
+  wait_until(moment)
+  scenarios.start([])
+  wait(2s)
+}
+
+test "a series posts what's due at once, and each other day as it opens" with scenarios {
+  play(() => {
+    (_, ann, _, _) = gust_series()
+    expect ann.send(Server.questions.board()).under_way.map(sheet => (sheet.number, sheet.deadline))
+      == [(1, march(2)), (2, march(3)), (3, march(4))]
+    expect first_series(ann).next_opening == march(2) and first_series(ann).days_left == 2
+
+    wait_until(march(2) - 1s)
+    expect days_posted(ann) == [2, 3, 4]
+    wait(2s)
+    expect days_posted(ann) == [2, 3, 4, 5]
+    wait_until(march(3) - 1s)
+    expect days_posted(ann) == [2, 3, 4, 5]
+    wait(2s)
+    last = ann.send(Server.questions.one(5))
+    expect last.deadline == march(6) and last.terms == gust_terms
+
+    wait_until(march(7))
+    expect days_posted(ann) == [2, 3, 4, 5, 6]
+    expect first_series(ann) is Summary { next_opening: none, days_left: 0, missed: [], .. }
+  })
+}
+
+test "after downtime a series catches up, but misses a day with under an hour left" with scenarios {
+  play(() => {
+    (_, ann, _, _) = gust_series()
+    (back_at, posted, missed): (Duration, List<Int>, List<Int>) =
+      each((22h, [2, 3, 4, 6], [5]), (23h + 30m, [2, 3, 4], [5, 6]))
+    wait_until(march(1) + 10h)
+    for moment in [march(5) + back_at, march(5) + back_at + 5m, march(8)] {
+      restart_at(moment)
+      expect days_posted(ann) == posted
+      expect first_series(ann).missed.map(date => Int(date.day)) == missed
+      expect first_series(ann).days_left == 0
+    }
+  })
+}
+
+test "several series catch up earliest first" with scenarios {
+  play(() => {
+    admin = signed_in("admin")
+    for first in [march(12), march(10) + 12h] {
+      _ = admin.send(Server.series.start(plan_for("Rainfall", first, 3, 7)))
+    }
+
+    restart_at(march(9))
+    expect admin.send(Server.questions.board()).under_way.map(sheet => sheet.number)
+      == [1, 2, 3, 4, 5, 6]
+  })
+}
+
+test "a day with exactly an hour left is posted, and one with less is missed" {
+  var db = State {}
+  plan = plan_for("Rainfall", march(2), 2, 1)
+  var series = Series { season: 1, plan, started: Signature { lead_id: "lee", at: march(1) } }
+  pass_day(edit db, 1, edit series, march(2) - 1h)
+  pass_day(edit db, 1, edit series, march(3) - 1h + 1ms)
+  expect series.outcomes == [:posted(1), :missed] and db.questions.size() == 1
+}
+
+test "setting the clock back posts no day again" with scenarios {
+  play(() => {
+    (_, ann, _, _) = gust_series()
+    wait_until(march(2) + 5m)
+    kill()
+    move_clock(-30m)
+    scenarios.start([])
+    wait(1h)
+    expect days_posted(ann) == [2, 3, 4, 5]
+  })
+}
+
+test "a day is posted once, even if the server crashes or its disk fails" with scenarios {
+  play(() => {
+    admin = signed_in("admin")
+    opening = Clock.now() + 5s
+    _ = admin.send(Server.series.start(plan_for("Rainfall", opening + 24h, 2, 1)))
+    simulate(() => wait(10s))
+    wait(2m)
+    expect days_posted(admin) == [2]
+  })
+}
+
+fn revise(lead: TestClient, number: Int, change: fn(edit Posting)) {
+  saved = lead.send(Server.posting.to_revise(number)).posting
+  var revised = copy saved
+  change(edit revised)
+  _ = lead.send(Server.posting.revise(number, Edit.of(saved, revised)))
+}
+
+test "editing, postponing or calling off one day affects no other" with scenarios {
+  play(() => {
+    (admin, ann, _, _) = gust_series()
+    revise(admin, 1, posted => posted.deadline += 30h)
+    scrap(admin, 2)
+    revise(admin, 3, posted => posted.terms.multiple = 5)
+    wait_until(march(2) - 1s)
+    expect days_posted(ann) == [2, 3, 4]
+    wait(2s)
+    fourth = ann.send(Server.questions.one(4))
+    expect fourth.terms.multiple == 10 and fourth.deadline == march(5)
+    wait_until(march(4))
+    expect days_posted(ann) == [2, 3, 4, 5, 6]
+  })
+}
+
+test "a series is refused unless a lead starts it, within the limits" with scenarios {
+  play(() => {
+    (admin, bo) = (signed_in("admin"), joined("Bo"))
+    honest = Server.series.start(plan_for("Rainfall", march(2), 366, 7))
+    expect bo.send(honest) fails e and e.kind is :forbidden
+    expect anonymous().send(Server.series.list(none)) fails e and e.kind is :signed_out
+    for (part, altered) in [
+      (`"days":366`, `"days":1`),
+      (`"days":366`, `"days":367`),
+      (`"days_ahead":7`, `"days_ahead":0`),
+      (`"days_ahead":7`, `"days_ahead":8`),
+      (`"first_date":"2027`, `"first_date":"9999`),
+    ] {
+      expect admin.post(honest.path, honest.body.replace(part, altered)).status() == 400
+    }
+
+    expect admin.send(Server.series.start(plan_for("Rainfall", Clock.now() + 59m, 2, 1))) fails e
+      and e.message == "The first deadline has to be at least an hour away."
+    expect admin.send(Server.series.start(plan_for("Rainfall", march(400), 2, 1))) fails e
+      and e.message.contains("over a year away")
+    expect admin.send(Server.series.list(none)).series.is_empty()
+
+    _ = admin.send(Server.series.start(plan_for("Rainfall", Clock.now() + 1h + 1s, 2, 1)))
+    _ = admin.send(honest)
+    expect days_posted(bo) == [1, 2, 3, 4, 5, 6, 7, 8]
+  })
+}
