@@ -12,6 +12,7 @@ import ./posting { Posting, post_gust }
 import ./questions
 import ./readings { Asked, scrap }
 import ./seasons { Scores }
+import ./series { march, plan_for }
 import ./standings { short_season }
 import ./state { Stage }
 
@@ -103,6 +104,8 @@ fn probe(outsider: TestClient, number: Int, posted: Posting) {
   }
 
   _ = outsider.post_call(Server.readings.record(number, Seen.of(Stage.open), 50))
+  _ = outsider.post_call(Server.series.start(plan_for("Rainfall", march(32), 2, 1)))
+  for series in 1..=2 { _ = outsider.post_call(Server.series.stop(series)) }
   short_scores = Scores { season: 1, readings: [(1, 40), (2, 21), (3, 50)] }
   _ = outsider.post_call(Server.seasons.finish(Seen.of(short_scores), "Dry season"))
   guess = Answer { range: Range { low: 30, high: 40 }, reasoning: "A squall line" }
@@ -143,7 +146,8 @@ fn set_up_users(name: Str) -> Customer {
   (number, reasoning) = (post_gust(admin), "{name} expects a squall")
   answer(user, number, 30, 40, reasoning: reasoning)
 
-  // The test can't make up what these two calls have to name, so it's shown one of each.
+  // The test can't make up what these calls have to name, so it's shown one of each.
+  _ = admin.send(Server.series.start(plan_for("Rainfall", march(32), 2, 1)))
   scrap_a_twin(admin, number)
   shown = Answer { range: Range { low: 30, high: 40 }, reasoning }
   user.send(Server.forecasts.withdraw(number, Seen.of(shown)))
@@ -153,7 +157,7 @@ fn set_up_users(name: Str) -> Customer {
     staff: [copy admin, copy clerk],  // The test above shows that they can't see sealed ranges.
     staff_only: [
       "/_calls/people/*", "/_calls/posting/*", "/_calls/readings/*", "/_calls/seasons/finish",
-      "/_calls/series/start",
+      "/_calls/series/start", "/_calls/series/stop",
     ],
     refused: [(signed_out, "/_calls/account/my_name"), (clerk, only_for_admins)],
     leavers: [(leaver, admin.new_call(Server.people.set_disabled(leaver_id, true)))],

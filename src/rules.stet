@@ -250,7 +250,8 @@ pub fn finished_in_order(before: State, after: State, tx: Tx) -> Bool {
     or (after.season - 1 == before.season
       and is_neutral_lead(before, after, tx, before.season)
       and before.first_unsettled(before.season) is none
-      and after.first_unsettled(before.season) is none)
+      and after.first_unsettled(before.season) is none
+      and after.running_series(before.season).is_empty())
 }
 
 pub fn finishes_are_signed(before: State, after: State, tx: Tx) -> Bool {

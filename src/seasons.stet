@@ -6,7 +6,7 @@ import ./access
 import ./account { Signed }
 import ./owed
 import ./roster
-import ./state { SeasonName, Signature, State }
+import ./state { SeasonName, Series, Signature, State }
 
 // The current season has no name until it's finished.
 pub data Season { key number: Int, name: Text?, finished: Signed? }
@@ -65,6 +65,7 @@ export mutation finish(
   claim succeeds
     == (access.is_neutral_lead(old db, old tx)
       and seen.value == scores(old db, old db.season)
+      and (old db).running_series(old db.season).is_empty()
       and is_complete(old db))
 
   access.check_may_finish(db, tx)
@@ -77,11 +78,18 @@ export mutation finish(
     },
   )
 
+  check_no_days_left(db.running_series(db.season))
   check_complete(db)
   db.season_names.put(db.season, name)
   db.finishes.put(db.season, Signature { lead_id: tx.user_id, at: tx.now })
   db.season += 1
   roster.add_everyone(edit db, tx)
+}
+
+fn check_no_days_left(running: [Series]) {
+  if running.is_empty() { return }
+  titles = running.map(series => "“{series.plan.terms.title}”").join(", ")
+  fail calls.invalid("A series with days left to post has to be stopped first: {titles}.")
 }
 
 // Whether the current season has a scored question, and none that's still to be settled.

@@ -1,4 +1,4 @@
-// A lead starts a series, and the server then posts its question for each day.
+// A lead starts or stops a series, and the server then posts its question for each day.
 import calls
 import time
 import server/backend { Staff, Tx, User }
@@ -76,6 +76,29 @@ export mutation start(_: Staff, edit db: State, edit tx: Tx, plan: Plan) -> Int 
   while is_due(series, tx.now) { pass_day(edit db, number, edit series, tx.now) }
   db.series.insert(number, series)
   number
+}
+
+// A series can't be edited, so its number says all that the lead was looking at.
+export mutation stop(_: Staff, edit db: State, edit tx: Tx, number: Int) {
+  claim succeeds
+    == ((old db).series.row(number) is some(was)
+      and was.season == db.season
+      and was.stopped is none
+      and was.outcomes.size < was.plan.schedule.days)
+  claim if succeeds { db.series.row(number)?.stopped is not none }
+
+  // No other series is touched, and nor is any question or range.
+  claim db.series.differs_only_at(old db.series, number)
+  claim identical(db, State { ..old db, series: db.series })
+
+  var series = db.series.get(number) else fail calls.not_found("There's no such series.")
+  if series.stopped is not none { fail calls.invalid("That series has already been stopped.") }
+  if series.days_left() == 0 or series.season != db.season {
+    fail calls.invalid("That series has no days left to post.")
+  }
+
+  series.stopped = Signature { lead_id: tx.user_id, at: tx.now }
+  db.series.put(number, series)
 }
 
 // Runs until the server stops.

@@ -4,10 +4,14 @@ import server/scenarios { TestClient, anonymous, kill, move_clock, wait }
 import ../share/schedule { Schedule }
 import ../share/terms { Terms }
 import ./account { joined, signed_in }
+import ./forecasts { answer, ranges_seen }
 import ./main { play }
+import ./people { id_of, invited }
 import ./posting { Posting, gust_terms }
 import ./questions
-import ./readings { scrap }
+import ./readings { score, scrap }
+import ./seasons { finish_first }
+import ./standings
 
 // Midnight UTC on that day of March 2027. Day 32 is April 1.
 pub fn march(day: Int) -> Moment {
@@ -185,5 +189,75 @@ test "a series is refused unless a lead starts it, within the limits" with scena
     _ = admin.send(Server.series.start(plan_for("Rainfall", Clock.now() + 1h + 1s, 2, 1)))
     _ = admin.send(honest)
     expect days_posted(bo) == [1, 2, 3, 4, 5, 6, 7, 8]
+  })
+}
+
+// ## Stopping and finishing
+
+test "a lead who is in the standings stops a series, and its questions stay" with scenarios {
+  play(() => {
+    (admin, ann, bo, _) = gust_series()
+    expect bo.send(Server.series.stop(1)) fails e and e.kind is :forbidden
+    answer(ann, 2, 28, 36)
+    admin.send(Server.people.set_role(id_of(admin, "Ann"), :lead))
+    wait_until(march(2) + 12h)
+    lead = signed_in("ann")
+    lead.send(Server.series.stop(1))
+    expect admin.send(Server.series.stop(1)) fails e and e.message.contains("already been stopped")
+    expect first_series(bo) is Summary { next_opening: none, days_left: 0, missed: [], .. }
+    expect first_series(bo).stopped?.lead_name == "Ann"
+    expect first_series(bo).started.lead_name == "Admin"
+    for number in 2..=4 { expect bo.send(Server.questions.one(number)).stage is :open }
+    expect ranges_seen(lead, 2) == ["28 to 36", "none", "none"]
+
+    restart_at(march(3) + 1h)
+    expect days_posted(bo) == [2, 3, 4, 5]
+    expect lead.send(Server.series.start(plan_for("Rainfall", march(9), 2, 1))) == 2
+  })
+}
+
+test "two leads who race an opening stop a series once, and nothing follows" with scenarios {
+  play(() => {
+    leads = [signed_in("admin"), invited("lee", :lead).0]
+    opening = Clock.now() + 2s
+    _ = leads[0].send(Server.series.start(plan_for("Rainfall", opening + 24h, 3, 1)))
+    wait_until(opening + each(-100ms, -1ms, 0ms, 100ms))
+    replies = tasks.map_index(2, i => leads[i].post_call(Server.series.stop(1)))
+    expect replies.map(reply => reply.status()).sorted() == [200, 400]
+    posted = days_posted(leads[0])
+    stopped = first_series(leads[0]).stopped else panic("one of them stopped it")
+    expect posted.is_empty() or (posted == [2] and stopped.at >= opening)
+    wait(25h)
+    expect days_posted(leads[0]) == posted
+  })
+}
+
+test "a series outlasts its lead, and holds the season open until it's stopped" with scenarios {
+  play(() => {
+    (admin, ann, _, _) = gust_series()
+    (dee, dee_id) = invited("dee", :lead)
+    _ = dee.send(Server.series.start(plan_for("Rainfall", march(32), 2, 1)))
+    expect finish_first(admin) fails e and e.message.ends_with(": “Strongest gust”, “Rainfall”.")
+    admin.send(Server.people.set_disabled(dee_id, true))
+    wait_until(march(7))
+    for number in 1..=5 { score(admin, number, 40) }
+    expect admin.send(Server.series.stop(1)) fails e and e.message.contains("no days left")
+    expect finish_first(admin) fails e
+      and e.message == "A series with days left to post has to be stopped first: “Rainfall”."
+
+    is_stopped = each(false, true)
+    if is_stopped {
+      admin.send(Server.series.stop(2))
+      finish_first(admin)
+      finished = ann.send(Server.standings.table(1)).season.finished else panic("it's signed")
+      expect finished.lead_name == "Admin" and march(7) <= finished.at <= Clock.now()
+      expect ann.send(Server.series.list(none)).series.is_empty()
+      expect ann.send(Server.series.list(1)).series.size == 2
+    }
+
+    wait_until(march(31) - 1s)
+    expect days_posted(signed_in("admin")).size == 5
+    wait(2s)
+    expect days_posted(signed_in("admin"))[5..] == if is_stopped { List<Int>() } else { [1] }
   })
 }

@@ -151,6 +151,18 @@ pub fn State.first_unsettled(self, season: Int) -> Int? {
   questions.first_where(((_, question)) => question.stage is :open | :closed)?.0
 }
 
+// The season's series that have days left to post, oldest first.
+pub fn State.running_series(self, season: Int) -> List<Series> {
+  // As above, a rule shares this with the code.
+  claim result.is_empty() == every number: Int {
+    if @series.row(number) is some(series) and series.season == season {
+      series.stopped is not none or series.outcomes.size >= series.plan.schedule.days
+    }
+  }
+
+  @series.all_with_key(it => it.season, season).values().filter(series => series.days_left() > 0)
+}
+
 // Whether they have a range on any question of the current season.
 pub fn State.has_played(self, user_id: Str) -> Bool {
   // As above, a rule shares this with the code.

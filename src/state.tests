@@ -497,3 +497,16 @@ test "only a lead edits a series' question, and never its date" {
   expect not may_edit("lee", morning, gust_on(0), each(gust, gust_on(1)))
   expect not may_edit("lee", morning, gust, gust_on(0))
 }
+
+test "a season isn't finished while a series has days left to post" {
+  var before = State {}
+  (series, is_over) = each(
+    (gusts, false),
+    (Series { ..gusts, outcomes: [:missed, :missed] }, false),
+    (Series { ..gusts, outcomes: [:missed, :missed, :missed] }, true),
+    (stopped_by("lee", morning), true),
+  )
+  before.series.put(1, series)
+  expect passes_rules(before, "lee", morning, db => move_to_season(edit db, 2, "lee", morning))
+    == is_over
+}
