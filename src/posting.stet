@@ -1,5 +1,6 @@
 // A lead posts questions, and edits those that are still open.
 import calls { Edit }
+import time
 import server/backend { Now, Staff, Tx }
 import ../share/terms { Terms }
 import ./access
@@ -7,7 +8,8 @@ import ./state { Question, State }
 
 pub data Posting { terms: Terms, deadline: Moment }
 
-pub data Revisable { posting: Posting, is_answered: Bool }
+// `date` is the one that it's about, if a series posted it.
+pub data Revisable { posting: Posting, date: time.Date?, is_answered: Bool }
 
 // The terms of the last few different questions, newest first, for asking one again.
 export query recent_terms(_: Staff, db: State) -> List<Terms> {
@@ -40,8 +42,8 @@ export mutation post(_: Staff, edit db: State, edit tx: Tx, posting: Posting) ->
 }
 
 export query to_revise(staff: Staff, db: State, now: Now, number: Int) -> Revisable {
-  Question { terms, deadline, .. } = access.question_to_revise(db, staff, now, number)
-  Revisable { posting: Posting { terms, deadline }, is_answered: db.is_answered(number) }
+  Question { terms, deadline, series_day, .. } = access.question_to_revise(db, staff, now, number)
+  Revisable { posting: Posting { terms, deadline }, date: series_day?.date, is_answered: db.is_answered(number) }
 }
 
 export mutation revise(

@@ -1,6 +1,7 @@
 // One player's record in a season, question by question.
 import calls
 import fields
+import time
 import server/backend { User }
 import ../share/figures { Amount, Figure, Multiple, Range }
 import ./owed
@@ -14,6 +15,7 @@ import ./state { State }
 pub data RecordLine {
   number: Int,
   title: Text,
+  date: time.Date?,  // The date that it's about, if a series posted it.
   deadline: Moment,
   unit: Text,
   multiple: Multiple,
@@ -78,6 +80,7 @@ fn record_line(sheet: Sheet, player_id: Str) -> RecordLine? {
   RecordLine {
     number: sheet.number,
     title: sheet.terms.title,
+    date: sheet.from_series?.date,
     deadline: sheet.deadline,
     unit: sheet.terms.unit,
     multiple: sheet.terms.multiple,

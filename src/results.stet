@@ -2,6 +2,7 @@
 part proofs/results
 
 import fields
+import time
 import server/backend { User }
 import ../share/figures { Amount, Figure }
 import ./owed
@@ -13,6 +14,7 @@ import ./state { State }
 pub data ResultLine {
   number: Int,
   title: Text,
+  date: time.Date?,  // The date that it's about, if a series posted it.
   deadline: Moment,
   unit: Text,
   reading: Figure?,
@@ -93,6 +95,7 @@ fn result_line(sheet: Sheet) -> ResultLine {
   ResultLine {
     number: sheet.number,
     title: sheet.terms.title,
+    date: sheet.from_series?.date,
     deadline: sheet.deadline,
     unit: sheet.terms.unit,
     reading: if sheet.stage is :scored(reading) { reading } else { none },

@@ -1,9 +1,10 @@
 import calls { Edit }
 import tasks
+import test_tabs { css, open_blank_tab }
 import server/scenarios { TestClient, anonymous, kill, move_clock, wait }
 import ../share/schedule { Schedule }
 import ../share/terms { Terms }
-import ./account { joined, signed_in }
+import ./account { joined, sign_in_by_form, signed_in }
 import ./forecasts { answer, ranges_seen }
 import ./main { play }
 import ./people { id_of, invited }
@@ -259,5 +260,35 @@ test "a series outlasts its lead, and holds the season open until it's stopped" 
     expect days_posted(signed_in("admin")).size == 5
     wait(2s)
     expect days_posted(signed_in("admin"))[5..] == if is_stopped { List<Int>() } else { [1] }
+  })
+}
+
+// ## Through the page
+
+test "a question's date follows its title everywhere, and is the same in every time zone"
+    with scenarios, test_tabs {
+  play(() => {
+    (admin, _, _, _) = gust_series()
+    revise(admin, 1, posted => posted.deadline += 30h)
+    office = admin.open_tab("/questions/1/edit")
+    expect office.is_visible("Edit question 1 (for Mar 2, 2027)")
+    office.close()
+    wait_until(march(3) + 7h)
+    score(admin, 1, 40)
+
+    tab = open_blank_tab()
+    (zone, closed_on) = each(("Pacific/Honolulu", "Mar 2"), ("Pacific/Kiritimati", "Mar 3"))
+    tab.set_time_zone(zone)
+    tab.visit("/questions/1")
+    sign_in_by_form(tab, "ann", "a-password")
+    first = "Strongest gust (for Mar 2, 2027)"
+    expect tab.texts(css("h1")) == [first] and tab.title() == first
+    tab.visit("/")
+    expect tab.is_visible(first) and tab.is_visible("Strongest gust (for Mar 3, 2027)")
+    expect tab.is_visible("Latest result · Question 1 · Deadline {closed_on}, 2027")
+    for address in ["/results", "/standings/{id_of(admin, "Ann")}"] {
+      tab.visit(address)
+      expect tab.texts(css(".row-link")) == [first]
+    }
   })
 }

@@ -59,7 +59,7 @@ view QuestionCard(sheet: Sheet) {
   <li class="card question-card" class.needs-you={@needs_you}>
     <div>
       <p class="eyebrow">{wording.number_and_date(sheet)}</p>
-      <h2><a href="/questions/{sheet.number}">{sheet.terms.title}</a></h2>
+      <h2><a href="/questions/{sheet.number}">{wording.title(sheet)}</a></h2>
       <small class="muted">
         if @is_open { "Closes " } else { "Closed " }
         <RelativeTime at={sheet.deadline} is_past={not @is_open}/>
@@ -90,7 +90,7 @@ view LatestResult(sheet: Sheet) {
   <div class="card stack">
     <hgroup>
       <p class="eyebrow">"Latest result · {wording.number_and_date(sheet)}"</p>
-      <h2><a href="/questions/{sheet.number}">{sheet.terms.title}</a></h2>
+      <h2><a href="/questions/{sheet.number}">{wording.title(sheet)}</a></h2>
       <p class="verdict">{wording.verdict(sheet)}</p>
     </hgroup>
     <RangeChart entries={sheet.entries} terms={sheet.terms} reading={sheets.reading(sheet)}/>

@@ -10,6 +10,7 @@ import ../../share/terms { Terms }
 import ../../src/posting { Posting }
 import ./layout { Field, Shell }
 import ./range_picker { enter_figure }
+import ./wording
 
 const templates: List<Terms> = [
   Terms { title: "Tomorrow's strongest gust at the airport", unit: "kt", lowest: 0, highest: 120 },
@@ -108,7 +109,7 @@ view EditScreen(number: Int) at "/questions/{number}/edit" in Shell {
   }
 
   <title>"Edit question {number}"</title>
-  <h1>"Edit question {number}"</h1>
+  <h1>{wording.dated("Edit question {number}", @saved.date)}</h1>
   <form
     class="card question-form"
     edits={edit @draft}

@@ -15,11 +15,11 @@ import ./wording
 view QuestionScreen(number: Int) at "/questions/{number}" in Shell {
   live sheet = await Server.questions.one(number)
 
-  <title>{@sheet.terms.title}</title>
+  <title>{wording.title(@sheet)}</title>
   <header>
     <hgroup>
       <p class="eyebrow">"Question {number}"</p>
-      <h1>{@sheet.terms.title}</h1>
+      <h1>{wording.title(@sheet)}</h1>
       if not @sheet.terms.detail.is_blank() { <p class="remark">{@sheet.terms.detail}</p> }
     </hgroup>
     if @sheet.may_judge { <CallOffButton sheet={@sheet}/> }

@@ -34,7 +34,7 @@ view ResultsScreen(edit season: Int? = none) at "/results" in Shell {
 }
 
 // The search reads a row's fields, and not what its cells draw.
-data Row { result: ResultLine, reading: Text, best: Text }
+data Row { result: ResultLine, title: Text, reading: Text, best: Text }
 
 Row is fields.Fields
 
@@ -45,14 +45,14 @@ fn row_for(result: ResultLine) -> Row {
     "Called off"
   }
 
-  Row { result, reading, best: locale.list(result.best_names) }
+  Row { result, title: wording.dated(result.title, result.date), reading, best: locale.list(result.best_names) }
 }
 
 view ResultsTable(lines: List<ResultLine>) {
   live has_played = lines.any(line => line.your_cost is not none)
   live rows = lines.map(line => row_for(line))
   live columns = [
-    data_table.column("result.title", "Question", cell_class: "wrap"),
+    data_table.column("result.title", "Question", cell_class: "wrap", also_shows: ["title"]),
     data_table.column("result.deadline", "Deadline"),
     data_table.column("result.reading", "Reading", also_shows: ["reading"]),
     data_table.column("best", "Best answer", sortable: false, cell_class: "wrap"),
@@ -71,7 +71,7 @@ view ResultsTable(lines: List<ResultLine>) {
     view cell(row, field) {
       line = row.result
       match field {
-        "result.title" => <a class="row-link" href="/questions/{line.number}">{line.title}</a>
+        "result.title" => <a class="row-link" href="/questions/{line.number}">{row.title}</a>
         "result.deadline" => "{locale.moment_date(line.deadline)}"
         "result.reading" => <span class.badge={line.reading is none}>{row.reading}</span>
         "best" => "{row.best}"

@@ -1,5 +1,6 @@
 // How figures and times are written on every screen.
 import locale
+import time
 import ../../share/figures { Figure, Range, written }
 import ../../share/scoring
 import ../../src/account { Signed }
@@ -23,9 +24,17 @@ pub fn breakdown(tally: Tally) -> Text {
   "Width {written(for_width)}, misses {written(for_misses)}, skips {written(for_skips)}"
 }
 
-// This tells apart the daily repeats of one title.
+// A series' question is always named with the date that it's about.
+pub fn dated(title: Str, date: time.Date?) -> Text {
+  if date is some(day) { "{title} (for {locale.date(day)})" } else { title }
+}
+
+pub fn title(sheet: Sheet) -> Text { dated(sheet.terms.title, sheet.from_series?.date) }
+
+// This tells apart the daily repeats of one title. Beside a second date, it says which this is.
 pub fn number_and_date(sheet: Sheet) -> Text {
-  "Question {sheet.number} · {locale.moment_date(sheet.deadline)}"
+  label = if sheet.from_series is none { "" } else { "Deadline " }
+  "Question {sheet.number} · {label}{locale.moment_date(sheet.deadline)}"
 }
 
 pub fn turnout(sheet: Sheet) -> Text {
