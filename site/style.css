@@ -2,6 +2,7 @@
 @import "./styles/frame.css";
 @import "./styles/charts.css";
 @import "./styles/home.css";
+@import "./styles/series.css";
 @import "./styles/standings.css";
 @import "./styles/welcome.css";
 

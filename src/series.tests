@@ -1,7 +1,7 @@
 import calls { Edit }
 import tasks
 import test_tabs { css, open_blank_tab }
-import server/scenarios { TestClient, anonymous, kill, move_clock, wait }
+import server/scenarios { TestClient, anonymous, becomes_true, kill, move_clock, wait }
 import ../share/schedule { Schedule }
 import ../share/terms { Terms }
 import ./account { joined, sign_in_by_form, signed_in }
@@ -12,7 +12,7 @@ import ./posting { Posting, gust_terms }
 import ./questions
 import ./readings { score, scrap }
 import ./seasons { finish_first }
-import ./standings
+import ./standings { short_season }
 
 // Midnight UTC on that day of March 2027. Day 32 is April 1.
 pub fn march(day: Int) -> Moment {
@@ -290,5 +290,59 @@ test "a question's date follows its title everywhere, and is the same in every t
       tab.visit(address)
       expect tab.texts(css(".row-link")) == [first]
     }
+  })
+}
+
+test "everyone sees a series' terms, who started it, and what's left or missed"
+    with scenarios, test_tabs {
+  play(() => {
+    (admin, _, bo, _) = gust_series()
+    _ = admin.send(Server.series.start(plan_for("Rainfall", march(4) + 6h, 30, 1)))
+    restart_at(march(5) + 22h)
+    tab = bo.open_tab("/")
+    tab.click("Series")
+    expect tab.texts(css(".series > .row")) == ["Rainfall Running", "Strongest gust Ended"]
+    expect tab.texts(css("[aria-label=Rainfall] .facts > div")) == [
+      "Next opening Mar 6, 6:00 AM (06:00 UTC)",
+      "Days left to post 27 of 30",
+      "Dates Mar 4, 2027 to Apr 2, 2027",
+      "First deadline Mar 4, 6:00 AM (06:00 UTC)",
+      "Each opens 1 day ahead",
+      "Charge Width + 10 × miss",
+      "Limits 0 to 120 kt",
+    ]
+    expect tab.texts(css(".series .alert"))
+      == ["Missed, so nobody pays: Mar 4 and Mar 5", "Missed, so nobody pays: Mar 5"]
+    expect tab.texts(css(".signatures"))[1] == "Started by Admin, Mar 1, 2027, 9:00 AM"
+    expect tab.count(css("main button")) == 0
+  })
+}
+
+test "a lead is told which series holds up the season, and stops it once they're sure"
+    with scenarios, test_tabs {
+  play(() => {
+    (admin, _) = short_season()
+    _ = admin.send(Server.series.start(plan_for("Rainfall", march(32), 2, 1)))
+    tab = invited("lee", :lead).0.open_tab("/standings")
+    tab.click("Finish the season")
+    tab.type("A name to remember it by", "Dry season")
+    tab.click("Finish it")
+    expect tab.has_text(css("dialog"), "has to be stopped first: “Rainfall”.")
+    tab.click("Not yet")
+
+    tab.click("Series")
+    tab.click("Stop Rainfall")
+    tab.click("Cancel")
+    expect first_series(admin).days_left == 2
+    tab.click("Stop Rainfall")
+    tab.click("Stop it")
+    expect tab.texts(css(".series > .row")) == ["Rainfall Stopped"]
+    expect tab.texts(css(".series dd"))[..2] == ["None", "0 of 2"]
+    expect tab.is_visible("Stopped by lee, Mar 1, 2027, 12:03 PM")
+
+    finish_first(admin)
+    expect becomes_true(5s, () => tab.count(css(".series")) == 0)
+    tab.type("Season", "1")
+    expect tab.is_visible("Stopped")
   })
 }

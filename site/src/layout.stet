@@ -38,6 +38,7 @@ pub view Shell(children: view()) in Layout {
       <a class="brand" href="/"><Icon name={icons.tornado}/>"Narrowest Forecast Wins"</a>
       <nav>
         <NavLink href="/" section="questions" icon={icons.wind}>"Questions"</NavLink>
+        <NavLink href="/series" section="series" icon={icons.calendar_days}>"Series"</NavLink>
         <NavLink href="/results" section="results" icon={icons.chart_gantt}>"Results"</NavLink>
         <NavLink href="/standings" section="standings" icon={icons.trophy}>"Standings"</NavLink>
         if @is_lead {

@@ -2,7 +2,6 @@
 import avatar { Avatar }
 import icons { Icon }
 import widgets/relative_time { RelativeTime }
-import ../../share/figures { written }
 import ../../src/questions { Sheet }
 import ../../src/state { Stage }
 import ./answer_form { AnswerForm }
@@ -61,7 +60,7 @@ view Facts(sheet: Sheet) {
     <div><dt>"Charge"</dt><dd>"Width + {@terms.multiple} × miss"</dd></div>
     <div>
       <dt>"Limits"</dt>
-      <dd>"{written(@terms.lowest)} to {written(@terms.highest)} {@terms.unit}"</dd>
+      <dd>{wording.limits(@terms)}</dd>
     </div>
   </dl>
 }

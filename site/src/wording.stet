@@ -3,6 +3,7 @@ import locale
 import time
 import ../../share/figures { Figure, Range, written }
 import ../../share/scoring
+import ../../share/terms { Terms }
 import ../../src/account { Signed }
 import ../../src/questions { Player, Sheet }
 import ../../src/seasons { Season }
@@ -17,6 +18,10 @@ pub fn name(player: Player) -> Text {
 
 pub fn range(range: Range, unit: Str) -> Text {
   "{written(range.low)} to {written(range.high)} {unit}"
+}
+
+pub fn limits(terms: Terms) -> Text {
+  "{written(terms.lowest)} to {written(terms.highest)} {terms.unit}"
 }
 
 pub fn breakdown(tally: Tally) -> Text {

@@ -1,0 +1,93 @@
+// A season's series, and the button with which a lead stops one.
+import icons { Icon }
+import locale
+import widgets/dialog
+import ../../src/account
+import ../../src/seasons
+import ../../src/series { Summary }
+import ./layout { Shell }
+import ./season_controls { SeasonPicker }
+import ./wording
+
+view SeriesScreen(edit season: Int? = none) at "/series" in Shell {
+  live found = await Server.series.list(@season)
+  live all_seasons = await Server.seasons.list()
+  live is_lead = await Server.account.is_lead()
+
+  <title>"Series"</title>
+  <header>
+    <hgroup>
+      <p class="eyebrow">{wording.season(@found.season)}</p>
+      <h1>"Series"</h1>
+    </hgroup>
+    <SeasonPicker seasons={@all_seasons} shown={@found.season} on.pick={@season = value}/>
+  </header>
+  if @found.series.is_empty() {
+    <div class="card empty">
+      <Icon name={icons.calendar_days}/>
+      <p>"A series asks the same question every day. Each that a lead starts is listed here."</p>
+    </div>
+  }
+  for summary in @found.series { <SeriesDetails summary={summary} is_lead={@is_lead}/> }
+}
+
+view SeriesDetails(summary: Summary, is_lead: Bool) {
+  live terms = summary.plan.terms
+  live schedule = summary.plan.schedule
+
+  <article class="card stack series" aria-label={@terms.title}>
+    <div class="row">
+      <h2>{@terms.title}</h2>
+      if summary.stopped is not none {
+        <span class="badge warning">"Stopped"</span>
+      } else if summary.days_left == 0 {
+        <span class="badge">"Ended"</span>
+      } else {
+        <span class="badge success">"Running"</span>
+        if is_lead { <StopButton number={summary.number} title={@terms.title}/> }
+      }
+    </div>
+    if not @terms.detail.is_blank() { <p class="remark">{@terms.detail}</p> }
+    <dl class="facts">
+      <Fact name="Next opening">{summary.next_opening.map(at => wording.deadline(at)) else "None"}</Fact>
+      <Fact name="Days left to post">"{summary.days_left} of {@schedule.days}"</Fact>
+      <Fact name="Dates">
+        "{locale.date(@schedule.first_date)} to {locale.date(@schedule.date(@schedule.days - 1))}"
+      </Fact>
+      <Fact name="First deadline">{wording.deadline(@schedule.first_deadline)}</Fact>
+      <Fact name="Each opens">"{@schedule.days_ahead.with_noun("day", "days")} ahead"</Fact>
+      <Fact name="Charge">"Width + {@terms.multiple} × miss"</Fact>
+      <Fact name="Limits">{wording.limits(@terms)}</Fact>
+    </dl>
+    if not summary.missed.is_empty() {
+      dates = summary.missed.map(date => locale.date(date, :month_and_day))
+      <p class="alert warning">"Missed, so nobody pays: {locale.list(dates)}"</p>
+    }
+    <ul class="signatures muted">
+      <li>"Started {wording.by(summary.started)}"</li>
+      if summary.stopped is some(signed) { <li>"Stopped {wording.by(signed)}"</li> }
+    </ul>
+  </article>
+}
+
+view Fact(name: Str, children: view()) { <div><dt>{name}</dt><dd>children()</dd></div> }
+
+view StopButton(number: Int, title: Str) {
+  fn ask() -> Bool {
+    await dialog.confirm(
+      "Stop “{title}”?",
+      detail: "It will post no more questions, and can't be started again. Those that it has posted stay as they are.",
+      accept: "Stop it",
+      is_destructive: true,
+    )
+  }
+
+  <button
+    class="end"
+    aria-label="Stop {title}"
+    on.click={if await ask() { await Server.series.stop(number) }}
+  >
+    <Icon name={icons.circle_stop}/>
+    "Stop"
+  </button>
+}
