@@ -43,7 +43,11 @@ export mutation post(_: Staff, edit db: State, edit tx: Tx, posting: Posting) ->
 
 export query to_revise(staff: Staff, db: State, now: Now, number: Int) -> Revisable {
   Question { terms, deadline, series_day, .. } = access.question_to_revise(db, staff, now, number)
-  Revisable { posting: Posting { terms, deadline }, date: series_day?.date, is_answered: db.is_answered(number) }
+  Revisable {
+    posting: Posting { terms, deadline },
+    date: series_day?.date,
+    is_answered: db.is_answered(number),
+  }
 }
 
 export mutation revise(

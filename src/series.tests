@@ -346,3 +346,55 @@ test "a lead is told which series holds up the season, and stops it once they're
     expect tab.is_visible("Stopped")
   })
 }
+
+test "a lead starts a series from a template, with its first and last days previewed"
+    with scenarios, test_tabs {
+  play(() => {
+    tab = open_blank_tab()
+    tab.set_time_zone("America/New_York")
+    tab.visit("/")
+    sign_in_by_form(tab, "admin", "a-password")
+    tab.click("Start a series")
+    expect not tab.screen().lower_ascii().contains("tomorrow")
+    tab.click("Strongest gust at the airport")
+    tab.type("First deadline", "2027-03-01T19:00")
+    tab.type("Date that the first question is about", "2027-03-02")
+    tab.type("Days that it runs", "20")
+    tab.type("Days ahead that each opens", "3")
+
+    // The clocks there go forward on March 14.
+    expect tab.texts(css(".preview > div")) == [
+      "First question For Mar 2, 2027 Opens at once Closes Mar 1, 7:00 PM (00:00 UTC)",
+      "Last question For Mar 21, 2027 Opens Mar 17, 8:00 PM Closes Mar 20, 8:00 PM (00:00 UTC)",
+    ]
+    tab.click("Start the series")
+    expect tab.texts(css(".series h2")) == ["Strongest gust at the airport"]
+    expect first_series(signed_in("admin")).plan
+      == plan_for("Strongest gust at the airport", march(2), 20, 3)
+    expect joined("bo").open_tab("/series/new").count(css("form")) == 0
+  })
+}
+
+test "each mistake in a series' schedule is explained at its field" with scenarios, test_tabs {
+  play(() => {
+    admin = signed_in("admin")
+    tab = admin.open_tab("/series/new")
+    tab.click("Lowest pressure")
+    tab.type("Date that the first question is about", "2027-03-02")
+    for (days, ahead, deadline, reason) in [
+      ("1", "3", "2027-03-02T00:00", "Choose from 2 to 366 days."),
+      ("367", "3", "2027-03-02T00:00", "Choose from 2 to 366 days."),
+      ("5", "0", "2027-03-02T00:00", "Choose from 1 to 7 days."),
+      ("5", "8", "2027-03-02T00:00", "Choose from 1 to 7 days."),
+      ("5", "3", "2027-03-01T09:59", "The first deadline has to be at least an hour away."),
+    ] {
+      tab.type("Days that it runs", days)
+      tab.type("Days ahead that each opens", ahead)
+      tab.type("First deadline", deadline)
+      tab.click("Start the series")
+      expect tab.texts(css(".field .field-error")) == [reason]
+    }
+
+    expect admin.send(Server.series.list(none)).series.is_empty()
+  })
+}

@@ -12,6 +12,7 @@ import ./question_screen
 import ./record_screen
 import ./reset_screens
 import ./results_screen
+import ./series_form
 import ./series_screen
 import ./standings_screen
 import ./welcome { Welcome }

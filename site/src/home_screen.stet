@@ -19,6 +19,7 @@ view HomeScreen() at "/" in Shell {
   <header>
     <h1>"Questions"</h1>
     if @is_lead {
+      <a class="button" href="/series/new"><Icon name={icons.calendar_days}/>"Start a series"</a>
       <a class="button primary" href="/post"><Icon name={icons.plus}/>"Post a question"</a>
     }
   </header>

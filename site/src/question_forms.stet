@@ -12,7 +12,7 @@ import ./layout { Field, Shell }
 import ./range_picker { enter_figure }
 import ./wording
 
-const templates: List<Terms> = [
+pub const templates: List<Terms> = [
   Terms { title: "Tomorrow's strongest gust at the airport", unit: "kt", lowest: 0, highest: 120 },
   Terms { title: "Tomorrow's rainfall at the airport", unit: "mm", lowest: 0, highest: 300 },
   Terms { title: "Tomorrow's lowest pressure", unit: "hPa", lowest: 960, highest: 1040 },
@@ -30,18 +30,7 @@ view PostScreen() at "/post" in Shell {
   action fill_in(terms: Terms) {
     skip if running
 
-    if not own_words(@draft.terms, templates + @recent).is_empty() {
-      is_sure = await dialog.confirm(
-        "Replace what you've written?",
-        accept: "Replace it",
-        is_destructive: true,
-      )
-      if not is_sure { return }
-    }
-
-    @draft.terms.set(terms)
-    enter_figure(edit @draft.terms.lowest, terms.lowest)
-    enter_figure(edit @draft.terms.highest, terms.highest)
+    if await may_replace(@draft.terms, templates + @recent) { enter_terms(edit @draft.terms, terms) }
   }
 
   <title>"Post a question"</title>
@@ -73,13 +62,25 @@ view PostScreen() at "/post" in Shell {
   </div>
 }
 
-view Shortcuts(heading: Str, choices: List<Terms>, on.pick: Terms) {
+pub view Shortcuts(heading: Str, choices: List<Terms>, on.pick: Terms) {
   <h2>{heading}</h2>
   <ul class="shortcuts-list" aria-label={heading}>
     for terms in choices key terms.title {
       <li><button class="link" on.click={on.pick(terms)}>{terms.title}</button></li>
     }
   </ul>
+}
+
+// Asks first, if the lead has written anything of their own.
+pub fn may_replace(typed: Draft<Terms>, known: [Terms]) -> Bool {
+  own_words(typed, known).is_empty()
+    or await dialog.confirm("Replace what you've written?", accept: "Replace it", is_destructive: true)
+}
+
+pub fn enter_terms(edit draft: Draft<Terms>, terms: Terms) {
+  draft.set(terms)
+  enter_figure(edit draft.lowest, terms.lowest)
+  enter_figure(edit draft.highest, terms.highest)
 }
 
 // The title and the detail, leaving out one that's blank or that one of `known` has too.
@@ -90,7 +91,7 @@ fn own_words(typed: Draft<Terms>, known: [Terms]) -> List<Text> {
   })
 }
 
-fn next_midnight(now: Moment) -> Moment? {
+pub fn next_midnight(now: Moment) -> Moment? {
   tomorrow = try (try locale.local_date(now)).plus_days(1)
   locale.moment_at(tomorrow, try time.TimeOfDay.read("00:00"))
 }
@@ -136,7 +137,7 @@ view EditScreen(number: Int) at "/questions/{number}/edit" in Shell {
   </form>
 }
 
-view TermsFields(edit terms: Draft<Terms>, ...fieldset) {
+pub view TermsFields(edit terms: Draft<Terms>, ...fieldset) {
   <fieldset class="bare stack" ...>
     <Field label="Question" value={edit @terms.title} required/>
     <label>

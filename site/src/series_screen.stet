@@ -21,6 +21,9 @@ view SeriesScreen(edit season: Int? = none) at "/series" in Shell {
       <h1>"Series"</h1>
     </hgroup>
     <SeasonPicker seasons={@all_seasons} shown={@found.season} on.pick={@season = value}/>
+    if @is_lead {
+      <a class="button primary" href="/series/new"><Icon name={icons.plus}/>"Start a series"</a>
+    }
   </header>
   if @found.series.is_empty() {
     <div class="card empty">
