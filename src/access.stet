@@ -80,6 +80,12 @@ pub fn forecast(db: State, user: User, number: Int, owner_id: Str) -> Forecast? 
 // A lead decides the readings, and so doesn't play.
 pub fn may_answer(role: Int) -> Bool { role < Role.lead.rank() }
 
+pub fn check_may_answer(tx: Tx) {
+  if not may_answer(tx.role) {
+    fail calls.forbidden("Leads run the contest, and don't enter it.")
+  }
+}
+
 pub spec fn takes_ranges(db: State, tx: Tx, number: Int) -> Bool {
   tx.role < Role.lead.rank()
     and db.questions.row(number) is some(asked)
@@ -92,10 +98,7 @@ pub fn question_to_answer(db: State, tx: Tx, number: Int) -> Question {
   // The rules would all hold if every range were refused, so this says just when one is let in.
   claim succeeds == takes_ranges(db, tx, number)
 
-  if not may_answer(tx.role) {
-    fail calls.forbidden("Leads run the contest, and don't enter it.")
-  }
-
+  check_may_answer(tx)
   found = find_question(db, number)
   check_in_play(db, found)
   if not found.is_open_at(tx.now) {

@@ -5,7 +5,7 @@ import server/two_worlds
 import ../share/figures { Range }
 import ../share/terms { Terms }
 import ./account { UserName, joined, signed_in }
-import ./forecasts { Answer, answer, first_range, ranges_seen }
+import ./forecasts { Answer, RangeChange, answer, first_range, first_row, ranges_seen }
 import ./main { play }
 import ./people { invited }
 import ./posting { Posting, post_gust }
@@ -65,6 +65,8 @@ test "not even a lead can tell what a range is, if its question never closes" wi
     })))
 
     answer(bo, number, 30, 40)
+    tied = first_row(number, 30, 40)
+    bo.send(Server.forecasts.enter_several([RangeChange { ..tied, was: tied.range }]))
     _ = invited("di")
     expect admin.send(Server.questions.one(number)).deadline == posted.deadline + 1h
 
@@ -110,6 +112,9 @@ fn probe(outsider: TestClient, number: Int, posted: Posting) {
   _ = outsider.post_call(Server.seasons.finish(Seen.of(short_scores), "Dry season"))
   guess = Answer { range: Range { low: 30, high: 40 }, reasoning: "A squall line" }
   _ = outsider.post_call(Server.forecasts.withdraw(number, Seen.of(guess)))
+  _ = outsider.post_call(Server.forecasts.enter_several([
+    RangeChange { ..first_row(number, 1, 2), was: guess.range },
+  ]))
   _ = outsider.post_call(Server.account.rename(Edit<UserName>.of("bo", "Bo")))
 }
 
@@ -148,6 +153,9 @@ fn set_up_users(name: Str) -> Customer {
 
   // The test can't make up what these calls have to name, so it's shown one of each.
   _ = admin.send(Server.series.start(plan_for("Rainfall", march(32), 2, 1)))
+  user.send(
+    Server.forecasts.enter_several(List.filled_by(2, _ => first_row(post_gust(admin), 1, 2)))
+  )
   scrap_a_twin(admin, number)
   shown = Answer { range: Range { low: 30, high: 40 }, reasoning }
   user.send(Server.forecasts.withdraw(number, Seen.of(shown)))

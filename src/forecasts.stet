@@ -1,12 +1,12 @@
 // A forecaster enters, changes and withdraws their own range.
-import calls { Edit, Seen }
+import calls { CallError, Edit, Seen }
 import server/backend { Tx, User }
 import server/private_rows { Private }
 import ../share/figures { Range, written }
 import ../share/terms { Remark, Terms }
 import ./access
 import ./roster
-import ./state { Forecast, State }
+import ./state { Forecast, Question, State }
 
 // A forecast as the page has it.
 pub data Answer { range: Range, reasoning: Remark = "" }
@@ -65,8 +65,7 @@ export mutation enter(
     }
   }
 
-  question = access.question_to_answer(db, tx, number)
-  terms.check_unchanged(question.terms, "The lead has edited this question. Read it again first.")
+  question = question_as_seen(db, tx, number, terms)
   entered = change.over(answer_of(db, user, number, user.id))
     else fail calls.invalid("Enter a low and a high figure.")
 
@@ -77,6 +76,87 @@ export mutation enter(
   // They're normally there already, but a range that isn't on the roster would never be charged.
   roster.add(edit db, tx.user_id)
   entered
+}
+
+// One row of several. `terms` and `was` are the terms and the saved range that it was typed over.
+pub data RangeChange { number: Int, terms: Terms, was: Range?, range: Range }
+
+// Saves every range or none. A refusal names each row at fault, as the field "question_" and its
+// number.
+export mutation enter_several(user: User, edit db: State, edit tx: Tx, changes: List<RangeChange>) {
+  claim if fails { identical(db, old db) }
+
+  // Each is saved as it was typed, beside the reasoning that it had.
+  claim if succeeds {
+    every change in changes {
+      db.forecasts.row((change.number, tx.user_id)) == Private(tx.user_id, Forecast {
+        range: change.range,
+        reasoning: answer_of(old db, user, change.number, user.id)?.reasoning else "",
+      })
+    }
+  }
+
+  // No other range is touched, and nothing is copied to a table that others can read.
+  claim every number: Int, owner_id: Text {
+    if owner_id != tx.user_id or changes.all(change => change.number != number) {
+      identical(db.forecasts.row((number, owner_id)), (old db).forecasts.row((number, owner_id)))
+    }
+  }
+
+  claim identical(db, State { ..old db, forecasts: db.forecasts, players: db.players })
+
+  // They're accepted just if each would be by itself, and no question comes twice.
+  claim succeeds
+    == (access.may_answer(tx.role) and not has_repeats(changes) and every change in changes {
+      access.takes_ranges(old db, old tx, change.number)
+        and db.questions.row(change.number)?.terms == change.terms
+        and answer_of(old db, user, change.number, user.id)?.range == change.was
+        and change.terms.lowest <= change.range.low
+        and change.range.high <= change.terms.highest
+    })
+
+  access.check_may_answer(tx)
+  if has_repeats(changes) { fail calls.invalid("Give each question just one range.") }
+  problems = changes.filter_map(change => problem_with(db, user, tx, change))
+  if not problems.is_empty() { fail calls.invalid_fields(problems) }
+
+  for change in changes {
+    reasoning = answer_of(db, user, change.number, user.id)?.reasoning else ""
+    forecast = Forecast { range: change.range, reasoning }
+    db.forecasts.put((change.number, tx.user_id), Private(tx.user_id, forecast))
+    roster.add(edit db, tx.user_id)
+  }
+}
+
+fn has_repeats(changes: [RangeChange]) -> Bool {
+  claim result == any i, change in changes {
+    any j in 0..i { changes[j].number == change.number }
+  }
+
+  var seen = Set<Int>()
+  for change in changes {
+    if seen.has(change.number) { return true }
+    seen.add(change.number)
+  }
+
+  false
+}
+
+fn problem_with(db: State, user: User, tx: Tx, change: RangeChange) -> CallError? {
+  check_change(db, user, tx, change) catch refusal {
+    return calls.invalid(refusal.message, field: "question_{change.number}")
+  }
+
+  none
+}
+
+fn check_change(db: State, user: User, tx: Tx, change: RangeChange) {
+  question = question_as_seen(db, tx, change.number, Seen.of(change.terms))
+  if answer_of(db, user, change.number, user.id)?.range != change.was {
+    fail calls.invalid("You've changed this range somewhere else. Save again to replace it.")
+  }
+
+  check_limits(change.range, question.terms)
 }
 
 export mutation withdraw(user: User, edit db: State, edit tx: Tx, number: Int, seen: Seen<Answer>) {
@@ -92,6 +172,12 @@ export mutation withdraw(user: User, edit db: State, edit tx: Tx, number: Int, s
   _ = access.question_to_answer(db, tx, number)
   if answer_of(db, user, number, user.id) is some(saved) { seen.check_unchanged(saved) }
   db.forecasts.remove((number, tx.user_id))
+}
+
+fn question_as_seen(db: State, tx: Tx, number: Int, terms: Seen<Terms>) -> Question {
+  question = access.question_to_answer(db, tx, number)
+  terms.check_unchanged(question.terms, "The lead has edited this question. Read it again first.")
+  question
 }
 
 fn check_limits(range: Range, terms: Terms) {

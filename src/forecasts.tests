@@ -7,6 +7,7 @@ import ./account { joined, signed_in }
 import ./main { play }
 import ./posting { gust_terms, post_gust }
 import ./questions
+import ./readings { scrap }
 
 fn an_answer(low: Figure, high: Figure, reasoning: Str = "") -> Answer? {
   Answer { range: Range { low, high }, reasoning }
@@ -147,6 +148,77 @@ test "a range is saved once, even if the server crashes or its disk fails" with 
     _ = simulate(() => same_call.post_call(first_range(number, 30, 40)))
     _ = same_call.send(first_range(number, 30, 40))
     expect ranges_seen(ann, number) == ["30 to 40"]
+  })
+}
+
+// ## Several at once
+
+// The row for someone's first range on a question with `gust_terms`.
+pub fn first_row(number: Int, low: Figure, high: Figure) -> RangeChange {
+  RangeChange { number, terms: gust_terms, was: none, range: Range { low, high } }
+}
+
+test "one row that a single answer would refuse stops them all, and says why" with scenarios {
+  play(() => {
+    (lead, ann) = (signed_in("admin"), joined("ann"))
+    _ = post_gust(lead)
+    wait(61m)
+    for _ in 2..=5 { _ = post_gust(lead) }
+    scrap(lead, 2)
+    answer(ann, 3, 30, 40)
+    in_other_units = RangeChange {
+      ..first_row(4, 1, 2),
+      terms: Terms { ..gust_terms, unit: "m/s" },
+    }
+
+    for (row, reason) in [
+      (first_row(1, 1, 2), "The deadline has passed, so ranges can no longer change."),
+      (first_row(2, 1, 2), "This question has been called off."),
+      (first_row(3, 1, 2), "You've changed this range somewhere else. Save again to replace it."),
+      (in_other_units, "The lead has edited this question. Read it again first."),
+      (first_row(4, -0.01, 2), "Go no lower than 0."),
+      (first_row(4, 1, 120.01), "Go no higher than 120."),
+      (first_row(6, 1, 2), "There's no such question."),
+    ] {
+      expect ann.send(Server.forecasts.enter_several([first_row(5, 0, 120), row])) fails e
+        and e.field == "question_{row.number}"
+        and e.message == reason
+    }
+
+    twice = Server.forecasts.enter_several([first_row(5, 1, 2), first_row(5, 3, 4)])
+    expect ann.send(twice) fails e and e.message == "Give each question just one range."
+    valid = Server.forecasts.enter_several([first_row(5, 0, 120)])
+    expect lead.send(valid) fails e and e.kind is :forbidden
+    expect anonymous().send(valid) fails e and e.kind is :signed_out
+    expect [3, 4, 5].flat_map(number => ranges_seen(ann, number)) == ["30 to 40", "none", "none"]
+    ann.send(valid)
+    expect ranges_seen(ann, 5) == ["0 to 120"] and ranges_seen(lead, 5) == ["hidden"]
+  })
+}
+
+test "of two devices that save the same rows at once, one saves them all" with scenarios {
+  play(() => {
+    (lead, ann) = (signed_in("admin"), joined("ann"))
+    for _ in 1..=3 { _ = post_gust(lead) }
+    presses: List<List<RangeChange>> = [
+      [first_row(1, 1, 2), first_row(2, 1, 2)],
+      [first_row(3, 3, 4), first_row(2, 3, 4)],
+    ]
+    replies = tasks.map_index(2, i => ann.post_call(Server.forecasts.enter_several(presses[i])))
+    expect replies.map(reply => reply.status()).sorted() == [200, 400]
+    saved = [1, 2, 3].flat_map(number => ranges_seen(ann, number)).join(", ")
+    expect saved
+      == if replies[0].status() == 200 { "1 to 2, 1 to 2, none" } else { "none, 3 to 4, 3 to 4" }
+  })
+}
+
+test "several ranges are all saved or none, even if the server crashes" with scenarios {
+  play(() => {
+    (lead, ann) = (signed_in("admin"), joined("ann"))
+    rows = List.filled_by(2, _ => first_row(post_gust(lead), 30, 40))
+    reply = simulate(() => ann.post_call(Server.forecasts.enter_several(rows)))
+    expect ranges_seen(ann, 1) == ranges_seen(ann, 2)
+    expect reply.end is not :status(200) or ranges_seen(ann, 1) == ["30 to 40"]
   })
 }
 

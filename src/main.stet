@@ -30,6 +30,7 @@ claim never uses private_rows.Private.read_for_index
 // privacy.stet has a proof for each of these, so give it one for any that you add.
 claim never uses access.forecast except [
   forecasts.enter,
+  forecasts.enter_several,
   forecasts.withdraw,
   questions.one,
   questions.board,

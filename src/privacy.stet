@@ -4,14 +4,16 @@
 import calls { Edit, Seen }
 import server/backend { Now, Staff, Tx, User }
 import ../share/figures { Figure }
+import ../share/schedule { Plan }
 import ../share/terms { Terms }
-import ./forecasts { Answer }
+import ./forecasts { Answer, RangeChange }
 import ./posting { Posting }
 import ./questions
 import ./readings { Asked }
 import ./records
 import ./results
 import ./seasons { Scores }
+import ./series
 import ./standings
 import ./state { Reason, SeasonName, Stage, State }
 
@@ -121,6 +123,16 @@ pub fn seasons_keeps_secrets(user: User, db: State, other: State) -> ProofOnly<B
 
   first = outcome(() => seasons.list(user, db))
   second = outcome(() => seasons.list(user, other))
+  proof_only(identical(first, second))
+}
+
+pub fn series_keeps_secrets(user: User, db: State, other: State, season: Int?) -> ProofOnly<Bool>
+    fails nothing {
+  proved require differ_only_in_secrets(db, other, user.id)
+  claim result
+
+  first = outcome(() => series.list(user, db, season))
+  second = outcome(() => series.list(user, other, season))
   proof_only(identical(first, second))
 }
 
@@ -262,5 +274,50 @@ pub fn finishing_keeps_secrets(
 
   first = outcome(() => seasons.finish(lead, edit db, edit tx, seen, name))
   second = outcome(() => seasons.finish(lead, edit other, edit tx, seen, name))
+  proof_only(identical(first, second) and differ_only_in_secrets(db, other, lead.id))
+}
+
+pub fn entering_several_keeps_secrets(
+  user: User,
+  edit db: State,
+  edit other: State,
+  edit tx: Tx,
+  changes: List<RangeChange>,
+) -> ProofOnly<Bool> fails nothing {
+  proved require differ_only_in_secrets(db, other, user.id)
+  claim result
+
+  first = outcome(() => forecasts.enter_several(user, edit db, edit tx, changes))
+  second = outcome(() => forecasts.enter_several(user, edit other, edit tx, changes))
+  proof_only(identical(first, second) and differ_only_in_secrets(db, other, user.id))
+}
+
+pub fn starting_keeps_secrets(
+  lead: Staff,
+  edit db: State,
+  edit other: State,
+  edit tx: Tx,
+  plan: Plan,
+) -> ProofOnly<Bool> fails nothing {
+  proved require differ_only_in_secrets(db, other, lead.id)
+  claim result
+
+  first = outcome(() => series.start(lead, edit db, edit tx, plan))
+  second = outcome(() => series.start(lead, edit other, edit tx, plan))
+  proof_only(identical(first, second) and differ_only_in_secrets(db, other, lead.id))
+}
+
+pub fn stopping_keeps_secrets(
+  lead: Staff,
+  edit db: State,
+  edit other: State,
+  edit tx: Tx,
+  number: Int,
+) -> ProofOnly<Bool> fails nothing {
+  proved require differ_only_in_secrets(db, other, lead.id)
+  claim result
+
+  first = outcome(() => series.stop(lead, edit db, edit tx, number))
+  second = outcome(() => series.stop(lead, edit other, edit tx, number))
   proof_only(identical(first, second) and differ_only_in_secrets(db, other, lead.id))
 }
