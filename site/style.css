@@ -1,5 +1,6 @@
 @import "stet/look";
 @import "./styles/frame.css";
+@import "./styles/answers.css";
 @import "./styles/charts.css";
 @import "./styles/home.css";
 @import "./styles/series.css";

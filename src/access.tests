@@ -156,6 +156,8 @@ fn set_up_users(name: Str) -> Customer {
   user.send(
     Server.forecasts.enter_several(List.filled_by(2, _ => first_row(post_gust(admin), 1, 2)))
   )
+  again = first_row(number, 30, 40)
+  user.send(Server.forecasts.enter_several([RangeChange { ..again, was: again.range }]))
   scrap_a_twin(admin, number)
   shown = Answer { range: Range { low: 30, high: 40 }, reasoning }
   user.send(Server.forecasts.withdraw(number, Seen.of(shown)))

@@ -58,7 +58,9 @@ pub fn players_stay(before: State, after: State) -> Bool {
 pub fn posted_in_time(before: State, after: State, tx: Tx) -> Bool {
   after.questions.all_changes(before.questions, (_, old_question, new_question) => {
     question = new_question else return true
-    if old_question is some(was) and was.terms == question.terms and was.deadline == question.deadline {
+    if old_question is some(was)
+        and was.terms == question.terms
+        and was.deadline == question.deadline {
       return true
     }
 
@@ -145,8 +147,10 @@ pub fn series_are_guarded(before: State, after: State, tx: Tx) -> Bool {
   after.series.all_changes(before.series, (_, old_series, new_series) => {
     series = new_series else return false
     if series.season != before.season or series.season != after.season { return false }
-    was = old_series else return is_lead(tx) and series.started == signed_by(tx) and series.stopped is none
-    is_unedited = series.season == was.season and series.plan == was.plan and series.started == was.started
+    was = old_series
+      else return is_lead(tx) and series.started == signed_by(tx) and series.stopped is none
+    is_unedited =
+      series.season == was.season and series.plan == was.plan and series.started == was.started
     is_unedited
       and was.stopped is none
       and (series.stopped is none or (is_lead(tx) and series.stopped == signed_by(tx)))
@@ -182,7 +186,8 @@ pub fn outcomes_are_true(before: State, after: State, tx: Tx) -> Bool {
       } else {
         day < series.plan.schedule.days and match outcome {
           :posted(number) => after.questions.get(number)?.series_day is some(posted)
-            and posted.series == id and posted.day == day
+            and posted.series == id
+            and posted.day == day
           :missed => series.plan.schedule.first_deadline + 24h * day < tx.now + 1h
         }
       }

@@ -142,7 +142,7 @@ test "a day is posted once, even if the server crashes or its disk fails" with s
   })
 }
 
-fn revise(lead: TestClient, number: Int, change: fn(edit Posting)) {
+pub fn revise(lead: TestClient, number: Int, change: fn(edit Posting)) {
   saved = lead.send(Server.posting.to_revise(number)).posting
   var revised = copy saved
   change(edit revised)

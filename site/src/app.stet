@@ -5,6 +5,7 @@ import icons { Icon }
 import site
 import ./layout { Layout }
 import ./account_screen
+import ./answer_screen
 import ./home_screen
 import ./people_screen
 import ./question_forms

@@ -21,6 +21,8 @@ view HomeScreen() at "/" in Shell {
     if @is_lead {
       <a class="button" href="/series/new"><Icon name={icons.calendar_days}/>"Start a series"</a>
       <a class="button primary" href="/post"><Icon name={icons.plus}/>"Post a question"</a>
+    } else if @board.under_way.any(sheet => sheet.stage is :open) {
+      <a class="button primary" href="/answer"><Icon name={icons.list_checks}/>"Answer ahead"</a>
     }
   </header>
   <div class="with-aside">

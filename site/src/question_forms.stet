@@ -30,7 +30,9 @@ view PostScreen() at "/post" in Shell {
   action fill_in(terms: Terms) {
     skip if running
 
-    if await may_replace(@draft.terms, templates + @recent) { enter_terms(edit @draft.terms, terms) }
+    if await may_replace(@draft.terms, templates + @recent) {
+      enter_terms(edit @draft.terms, terms)
+    }
   }
 
   <title>"Post a question"</title>
@@ -74,7 +76,11 @@ pub view Shortcuts(heading: Str, choices: List<Terms>, on.pick: Terms) {
 // Asks first, if the lead has written anything of their own.
 pub fn may_replace(typed: Draft<Terms>, known: [Terms]) -> Bool {
   own_words(typed, known).is_empty()
-    or await dialog.confirm("Replace what you've written?", accept: "Replace it", is_destructive: true)
+    or await dialog.confirm(
+      "Replace what you've written?",
+      accept: "Replace it",
+      is_destructive: true,
+    )
 }
 
 pub fn enter_terms(edit draft: Draft<Terms>, terms: Terms) {

@@ -66,7 +66,9 @@ view RecordTable(lines: List<RecordLine>) {
   <data_table.Table table={@table} label="Record" empty="Nothing has been scored yet.">
     view cell(line, field) {
       match field {
-        "title" => <a class="row-link" href="/questions/{line.number}">{wording.dated(line.title, line.date)}</a>
+        "title" => <a class="row-link" href="/questions/{line.number}">
+          {wording.dated(line.title, line.date)}
+        </a>
         "deadline" => "{locale.moment_date(line.deadline, :month_and_day)}"
         "given" => if line.range is some(range) {
           {wording.range(range, line.unit)}

@@ -45,7 +45,12 @@ fn row_for(result: ResultLine) -> Row {
     "Called off"
   }
 
-  Row { result, title: wording.dated(result.title, result.date), reading, best: locale.list(result.best_names) }
+  Row {
+    result,
+    title: wording.dated(result.title, result.date),
+    reading,
+    best: locale.list(result.best_names),
+  }
 }
 
 view ResultsTable(lines: List<ResultLine>) {

@@ -81,7 +81,13 @@ view ScheduleFields(edit schedule: Draft<Schedule>) {
       value={edit @schedule.first_date}
       required
     />
-    <Field label="Days that it runs" hint="From 2 to 366" type="number" value={edit @schedule.days} required/>
+    <Field
+      label="Days that it runs"
+      hint="From 2 to 366"
+      type="number"
+      value={edit @schedule.days}
+      required
+    />
     <Field
       label="Days ahead that each opens"
       hint="From 1 to 7 days before its deadline"
@@ -98,7 +104,9 @@ view Preview(name: Str, schedule: Schedule, day: Int, now: Moment) {
   <div>
     <dt>"{name} question"</dt>
     <dd><strong>"For {locale.date(schedule.date(day))}"</strong></dd>
-    <dd>if @opening <= now { "Opens at once" } else { "Opens {wording.day_and_time(@opening)}" }</dd>
+    <dd>
+      if @opening <= now { "Opens at once" } else { "Opens {wording.day_and_time(@opening)}" }
+    </dd>
     <dd>"Closes {wording.deadline(schedule.deadline(day))}"</dd>
   </div>
 }

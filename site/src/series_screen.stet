@@ -47,12 +47,16 @@ view SeriesDetails(summary: Summary, is_lead: Bool) {
         <span class="badge">"Ended"</span>
       } else {
         <span class="badge success">"Running"</span>
-        if is_lead { <StopButton number={summary.number} title={@terms.title}/> }
+        if is_lead {
+          <StopButton number={summary.number} title={@terms.title}/>
+        }
       }
     </div>
     if not @terms.detail.is_blank() { <p class="remark">{@terms.detail}</p> }
     <dl class="facts">
-      <Fact name="Next opening">{summary.next_opening.map(at => wording.deadline(at)) else "None"}</Fact>
+      <Fact name="Next opening">
+        {summary.next_opening.map(at => wording.deadline(at)) else "None"}
+      </Fact>
       <Fact name="Days left to post">"{summary.days_left} of {@schedule.days}"</Fact>
       <Fact name="Dates">
         "{locale.date(@schedule.first_date)} to {locale.date(@schedule.date(@schedule.days - 1))}"

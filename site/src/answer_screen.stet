@@ -1,0 +1,127 @@
+// Where a forecaster answers every open question in one press.
+import editing { Draft }
+import icons { Icon }
+import widgets/toasts
+import ../../share/figures { Range }
+import ../../src/account
+import ../../src/forecasts
+import ../../src/questions { Board, Sheet }
+import ./answer_rows { Row }
+import ./layout { Field, Shell }
+import ./wording
+
+view AnswerScreen() at "/answer" in Shell {
+  live board = await Server.questions.board()
+  live is_lead = await Server.account.is_lead()
+
+  <title>"Answer ahead"</title>
+  <header>
+    <hgroup>
+      <h1>"Answer ahead"</h1>
+      <p>"Each range is hidden until its own deadline. A blank or unchanged row is left alone."</p>
+    </hgroup>
+  </header>
+  if @is_lead {
+    <p class="alert">"Leads run the contest, and don't enter it."</p>
+  } else {
+    <AnswerRows open={open_in(@board)}/>
+  }
+}
+
+fn open_in(board: Board) -> List<Sheet> { board.under_way.filter(sheet => sheet.stage is :open) }
+
+view AnswerRows(open: List<Sheet>) {
+  var rows = answer_rows.follow([], open)
+  var was_refused = false
+  live changed = @rows.count(row => row.is_changed())
+
+  task follow_questions {
+    restart on open
+
+    @rows = answer_rows.follow(@rows, open)
+  }
+
+  fn save() {
+    @was_refused = false
+    count = copy @changed
+    (await Server.forecasts.enter_several(answer_rows.changes(@rows))) catch refusal {
+      if refusal.kind is :invalid {
+        @was_refused = true
+
+        // The screen may not have heard yet of the change that it was refused for.
+        latest = open_in(await Server.questions.board())
+        @rows = answer_rows.after_refusal(answer_rows.follow(@rows, latest), refusal)
+      }
+
+      fail refusal
+    }
+
+    @rows = answer_rows.follow([], open)
+    toasts.show("Sealed {count.with_noun("range", "ranges")}.", kind: :success)
+  }
+
+  if @rows.is_empty() {
+    <div class="card empty"><Icon name={icons.cloud_sun}/><p>"No question is open."</p></div>
+  } else {
+    <form class="answer-rows" key={1} on.submit={await save()}>
+      for i, row in @rows { <AnswerRow row={row} typed={edit @rows[i].typed}/> }
+      <footer>
+        <span role="status">
+          if @was_refused { <strong class="danger">"Nothing was saved. "</strong> }
+          "{@changed} changed"
+        </span>
+        <button class="primary" disabled={@changed == 0}>"Save my ranges"</button>
+      </footer>
+    </form>
+  }
+}
+
+view AnswerRow(row: Row, edit typed: Draft<Range>) {
+  live terms = row.sheet.terms
+
+  // A phone's keypad for decimals may have no minus sign.
+  live keypad = if @terms.lowest >= 0 { "decimal" } else { "text" }
+
+  <fieldset
+    class="answer-row"
+    class.changed={row.is_changed()}
+    name={row.field()}
+    aria-label={wording.title(row.sheet)}
+  >
+    <div>
+      <h2>{wording.title(row.sheet)}</h2>
+      <small class="muted">
+        "Question {row.number} · Closes {wording.deadline(row.sheet.deadline)}"
+      </small>
+      <small class="muted">
+        "Limits {wording.limits(@terms)} · Width + {@terms.multiple} × miss"
+      </small>
+      if not @terms.detail.is_blank() { <small class="muted remark">{@terms.detail}</small> }
+      if row.saved() is some(range) {
+        <span class="badge success">"Sealed: {wording.range(range, @terms.unit)}"</span>
+      }
+      if row.status is :closed { <span class="badge warning">"No longer open"</span> }
+      if row.status is :left_out {
+        <span class="badge warning">"No longer open, so it's left out from now on"</span>
+      }
+    </div>
+    <div class="field-row">
+      <Field
+        label="Low ({@terms.unit})"
+        aria-label="Low ({@terms.unit}), question {row.number}"
+        value={edit @typed.low}
+        inputmode={@keypad}
+        autocomplete="off"
+        readonly={row.status is :left_out}
+      />
+      <Field
+        label="High ({@terms.unit})"
+        aria-label="High ({@terms.unit}), question {row.number}"
+        value={edit @typed.high}
+        inputmode={@keypad}
+        autocomplete="off"
+        readonly={row.status is :left_out}
+      />
+    </div>
+  </fieldset>
+}
