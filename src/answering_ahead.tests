@@ -6,7 +6,7 @@ import ./main { play }
 import ./posting { post_gust }
 import ./questions
 import ./readings { score, scrap }
-import ./series { gust_series, march, revise, wait_until }
+import ./series { gust_series, march, plan_for, revise, wait_until }
 import ./standings { places }
 
 fn type_row(tab: BrowserTab, number: Int, low: Str, high: Str) {
@@ -217,5 +217,36 @@ test "what was typed is back after a reload, or a look at another screen"
     expect typed(tab, [1, 2]) == ["-", "20-44"]
     tab.click("Save my ranges")
     expect anns_ranges(ann) == ["none", "20 to 44", "none"]
+  })
+}
+
+test "on a phone, five series have a card each, and one press answers all 31 questions"
+    with scenarios, test_tabs {
+  play(() => {
+    (admin, ann, _, _) = gust_series()
+    for title in ["Rainfall", "Lowest pressure", "Highest temperature", "Wave height"] {
+      _ = admin.send(Server.series.start(plan_for(title, march(2), 30, 7)))
+    }
+
+    tab = ann.open_tab("/")
+    tab.resize(360, 740)
+    expect tab.count(css(".question-cards > li")) == 5 and tab.count(css(".series-card li")) == 31
+    expect tab.texts(css(".next-step"))
+      == [Text("3 to answer")] + List.filled(4, Text("7 to answer"))
+    expect not tab.overflows_horizontally(css("html"))
+
+    tab.click("Answer ahead")
+    for number in 1..=31 { type_row(tab, number, "{number}", "50") }
+    expect not tab.overflows_horizontally(css("html"))
+
+    // The button stays in reach from the first row, clear of the bar along the bottom.
+    tab.focus("Low (kt), question 1")
+    button = tab.bounding_box("Save my ranges")
+    expect 0.0 < button.y and button.y + button.height <= tab.bounding_box(css("nav")).y
+    tab.click("Save my ranges")
+    expect tab.is_visible("Sealed 31 ranges.")
+    for number in 1..=31 { expect ranges_seen(ann, number)[0] == "{number} to 50" }
+    tab.click("Questions")
+    expect tab.texts(css(".series-card > .row > .badge")) == List.filled(5, Text("All answered"))
   })
 }

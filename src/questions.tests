@@ -5,6 +5,7 @@ import ./forecasts { answer }
 import ./main { play }
 import ./posting { Posting, gust_terms, post_gust }
 import ./readings { scrap }
+import ./series { gust_series, march, revise, wait_until }
 import ./standings { play_round, short_season, two_rounds }
 
 test "a visitor gets a worked example, and nothing of the contest" with scenarios, test_tabs {
@@ -89,5 +90,34 @@ test "someone who isn't in the first five still sees their place" with scenarios
     )
     expect players[6].open_tab("/").texts(css(".leaders li"))
       == ["1 a 1", "2 b 2", "3 c 3", "4 d 4", "5 e 5", "7 g (you) 7"]
+  })
+}
+
+test "a series' open questions share a card, which counts those that are left to answer"
+    with scenarios, test_tabs {
+  play(() => {
+    (lead, ann, bo, _) = gust_series()
+    wait_until(march(2) + 30m)
+    _ = post_gust(lead)
+    revise(lead, 4, posted => posted.terms.title = "Gust at the pier")
+    answer(ann, 3, 30, 40)
+    answer(bo, 2, 1, 2)
+    tab = ann.open_tab("/")
+    expect tab.texts(css(".question-cards h2"))
+      == ["Strongest gust", "Strongest gust", "Strongest gust (for Mar 2, 2027)"]
+    expect tab.texts(css(".question-cards > :nth-child(2) > .row"))
+      == ["Strongest gust 2 to answer"]
+    expect tab.texts(css(".series-card li")) == [
+      "For Mar 3 Q2 · Closes Mar 3, 12:00 AM Not yet",
+      "For Mar 4 Q3 · Closes Mar 4, 12:00 AM 30 to 40 kt",
+      "Gust at the pier (for Mar 5, 2027) Q4 · Closes Mar 5, 12:00 AM Not yet",
+    ]
+
+    office = lead.open_tab("/")
+    expect office.texts(css(".series-card > .row")) == ["Strongest gust"]
+    expect office.texts(css(".series-card li > :last-child"))
+      == ["1 of 3 answered", "1 of 3 answered", "0 of 3 answered"]
+    tab.click("For Mar 3")
+    expect tab.address() == "/questions/2"
   })
 }

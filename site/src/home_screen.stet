@@ -1,9 +1,10 @@
 // The first screen: what needs doing, how the last question went, and who is ahead.
 import icons { Icon }
+import locale
 import widgets/relative_time { RelativeTime }
 import ../../share/figures { written }
 import ../../src/account
-import ../../src/questions { Sheet }
+import ../../src/questions { FromSeries, Sheet }
 import ../../src/standings { Standings }
 import ./layout { Shell }
 import ./range_chart { RangeChart }
@@ -29,7 +30,13 @@ view HomeScreen() at "/" in Shell {
     <div class="stack roomy">
       if @board.under_way.is_empty() { <NothingOpen is_lead={@is_lead}/> }
       <ul class="question-cards" aria-label="Under way">
-        for sheet in @board.under_way { <QuestionCard sheet={sheet}/> }
+        for card in cards(@board.under_way) key card[0].number {
+          if open_series(card[0]) is some(series) {
+            <SeriesCard title={series.title} days={card}/>
+          } else {
+            <QuestionCard sheet={card[0]}/>
+          }
+        }
       </ul>
       if @board.latest_result is some(sheet) { <LatestResult sheet={sheet}/> }
     </div>
@@ -40,6 +47,26 @@ view HomeScreen() at "/" in Shell {
   </div>
 }
 
+fn open_series(sheet: Sheet) -> FromSeries? {
+  if sheet.stage is :open { sheet.from_series } else { none }
+}
+
+// A series' open questions share a card, which goes where the first of them would.
+fn cards(under_way: [Sheet]) -> List<List<Sheet>> {
+  var found = List<List<Sheet>>()
+  for sheet in under_way {
+    series = open_series(sheet)?.number
+    if series is not none
+        and found.find_where(card => open_series(card[0])?.number == series) is some(at) {
+      found[at].push(sheet)
+    } else {
+      found.push([sheet])
+    }
+  }
+
+  found
+}
+
 view NothingOpen(is_lead: Bool) {
   <div class="card empty">
     <Icon name={icons.cloud_sun}/>
@@ -48,7 +75,7 @@ view NothingOpen(is_lead: Bool) {
       if is_lead {
         "No question is open. Post one, and your colleagues will see it here."
       } else {
-        "No question is open. The next will appear here when a lead posts it."
+        "No question is open. The next will appear here when it's posted."
       }
     </p>
   </div>
@@ -85,6 +112,50 @@ view QuestionCard(sheet: Sheet) {
       </span>
     } else {
       <span class="badge primary">"Open"</span>
+    }
+  </li>
+}
+
+view SeriesCard(title: Str, days: List<Sheet>) {
+  live may_answer = days.any(sheet => sheet.may_answer)
+  live unanswered = days.count(sheet => sheets.your_entry(sheet)?.answer is none)
+  live needs_you = @may_answer and @unanswered > 0
+
+  <li class="card series-card" class.needs-you={@needs_you}>
+    <div class="row">
+      <h2>{title}</h2>
+      if @needs_you {
+        <a class="next-step end" href="/answer">
+          "{@unanswered} to answer" <Icon name={icons.arrow_right}/>
+        </a>
+      } else if @may_answer {
+        <span class="badge success end">"All answered"</span>
+      }
+    </div>
+    <ul aria-label={title}>
+      for sheet in days { <SeriesLine sheet={sheet}/> }
+    </ul>
+  </li>
+}
+
+view SeriesLine(sheet: Sheet) {
+  series = sheet.from_series else return
+
+  <li>
+    <a href="/questions/{sheet.number}">
+      if sheet.terms.title == series.title {
+        "For {locale.date(series.date, :month_and_day)}"
+      } else {
+        {wording.title(sheet)}
+      }
+    </a>
+    <small class="muted">"Q{sheet.number} · Closes {wording.day_and_time(sheet.deadline)}"</small>
+    if sheets.your_entry(sheet)?.answer is some(given) {
+      <span class="badge success">{wording.range(given.range, sheet.terms.unit)}</span>
+    } else if sheet.may_answer {
+      <span class="badge">"Not yet"</span>
+    } else {
+      <small class="muted">{wording.turnout(sheet)}</small>
     }
   </li>
 }

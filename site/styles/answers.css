@@ -29,6 +29,11 @@
   background: var(--background);
 }
 
+/* The nav is then a bar along the bottom. */
+@media (width <= 48rem) {
+  .answer-rows > footer { bottom: calc(3.5rem + env(safe-area-inset-bottom)) }
+}
+
 @media (width < 40rem) {
   .answer-row { grid-template-columns: minmax(0, 1fr) }
 }

@@ -57,3 +57,8 @@ main h1 { overflow-wrap: anywhere }
   .with-aside { grid-template-columns: minmax(0, 1fr) }
   .aside-first > aside { order: 0 }
 }
+
+/* A lead's five links don't fit beside the app's name with their icons. */
+@media (48rem < width < 60rem) {
+  .masthead nav svg { display: none }
+}

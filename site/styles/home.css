@@ -14,9 +14,20 @@
 .question-card .eyebrow { margin: 0 0 0.15rem }
 .question-card h2 { margin-block: 0 0.15rem; overflow-wrap: anywhere }
 .question-card:hover { border-color: var(--ring) }
-.question-card.needs-you { border-color: var(--ring); background: var(--selected) }
+.question-card.needs-you, .series-card.needs-you { border-color: var(--ring); background: var(--selected) }
 .question-card h2 a { color: inherit; text-decoration: none }
 .question-card h2 a::after { content: ""; position: absolute; inset: 0 }
+.series-card h2 { margin: 0; min-width: 0; overflow-wrap: anywhere }
+.series-card ul { list-style: none; margin: 0.5rem 0 0; padding: 0 }
+.series-card li {
+  display: grid;
+  grid-template-columns: auto minmax(max-content, 1fr) auto;
+  align-items: center;
+  gap: 0 0.6rem;
+  padding-block: 0.35rem;
+  border-top: 1px solid var(--border);
+}
+.series-card li > a { font-weight: 550; overflow-wrap: anywhere }
 .next-step {
   display: inline-flex;
   align-items: center;
@@ -27,3 +38,8 @@
 .leaders .yours { font-weight: 600; color: var(--primary-text) }
 .contest-rules { display: grid; gap: 0.5rem; list-style: none; margin: 0; padding: 0 }
 .contest-rules li { display: flex; align-items: baseline; gap: 0.2rem }
+
+@media (width < 40rem) {
+  .series-card li { grid-template-columns: minmax(0, 1fr) auto }
+  .series-card li > :last-child { grid-area: 1 / 2 / span 2 }
+}
