@@ -1,10 +1,13 @@
 // A forecaster enters, changes and withdraws their own range.
+part proofs/forecasts
+
 import calls { CallError, Edit, Seen }
 import server/backend { Tx, User }
 import server/private_rows { Private }
 import ../share/figures { Range, written }
 import ../share/terms { Remark, Terms }
 import ./access
+import ./privacy
 import ./roster
 import ./state { Forecast, Question, State }
 
@@ -104,6 +107,12 @@ export mutation enter_several(user: User, edit db: State, edit tx: Tx, changes: 
   }
 
   claim identical(db, State { ..old db, forecasts: db.forecasts, players: db.players })
+  claim db.players.differs_only_at(old db.players, (db.season, tx.user_id))
+  claim if succeeds and not changes.is_empty() {
+    db.players.row((db.season, tx.user_id)) is not none
+  } else {
+    identical(db, old db)
+  }
 
   // They're accepted just if each would be by itself, and no question comes twice.
   claim succeeds
@@ -115,17 +124,25 @@ export mutation enter_several(user: User, edit db: State, edit tx: Tx, changes: 
         and change.range.high <= change.terms.highest
     })
 
+  check_changes(db, user, tx, changes)
+  if changes.is_empty() { return }
+  forecasts = changes.map(change => Forecast {
+    range: change.range,
+    reasoning: answer_of(db, user, change.number, user.id)?.reasoning else "",
+  })
+
+  for i, change in changes {
+    db.forecasts.put((change.number, tx.user_id), Private(tx.user_id, forecasts[i]))
+  }
+
+  roster.add(edit db, tx.user_id)
+}
+
+fn check_changes(db: State, user: User, tx: Tx, changes: [RangeChange]) {
   access.check_may_answer(tx)
   if has_repeats(changes) { fail calls.invalid("Give each question just one range.") }
-  problems = changes.filter_map(change => problem_with(db, user, tx, change))
+  problems = changes.map(change => problem_with(db, user, tx, change)).filter_map(it => it)
   if not problems.is_empty() { fail calls.invalid_fields(problems) }
-
-  for change in changes {
-    reasoning = answer_of(db, user, change.number, user.id)?.reasoning else ""
-    forecast = Forecast { range: change.range, reasoning }
-    db.forecasts.put((change.number, tx.user_id), Private(tx.user_id, forecast))
-    roster.add(edit db, tx.user_id)
-  }
 }
 
 fn has_repeats(changes: [RangeChange]) -> Bool {
@@ -134,7 +151,15 @@ fn has_repeats(changes: [RangeChange]) -> Bool {
   }
 
   var seen = Set<Int>()
-  for change in changes {
+  for i, change in changes {
+    invariant every number: Int {
+      seen.has(number) == any j in 0..i { changes[j].number == number }
+    }
+
+    invariant every k in 0..i {
+      every j in 0..k { changes[j].number != changes[k].number }
+    }
+
     if seen.has(change.number) { return true }
     seen.add(change.number)
   }

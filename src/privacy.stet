@@ -287,6 +287,7 @@ pub fn entering_several_keeps_secrets(
   proved require differ_only_in_secrets(db, other, user.id)
   claim result
 
+  proof forecasts.same_checks(db, other, user, tx, changes)
   first = outcome(() => forecasts.enter_several(user, edit db, edit tx, changes))
   second = outcome(() => forecasts.enter_several(user, edit other, edit tx, changes))
   proof_only(identical(first, second) and differ_only_in_secrets(db, other, user.id))

@@ -1,12 +1,11 @@
 // The questions, as everyone reads them.
 part proofs/questions
 
-import time
 import unicode
 import server/backend { User }
 import ../share/figures { Amount, Figure, Range }
 import ../share/scoring
-import ../share/terms { Terms }
+import ../share/terms { Terms, Title }
 import ./access
 import ./account
 import ./forecasts { Answer }
@@ -24,14 +23,11 @@ pub data Recorded { value: Figure, lead_name: Text, at: Moment }
 
 pub data CalledOff { lead_name: Text, at: Moment }
 
-// The series that posted a question, and the date that the question is about.
-pub data FromSeries { number: Int, title: Text, date: time.Date }
-
 pub data Sheet {
   key number: Int,
   terms: Terms,
   deadline: Moment,
-  from_series: FromSeries?,
+  series_day: SeriesDay?,
   stage: Stage,
   shows_ranges: Bool,
   entries: List<Entry>,
@@ -47,7 +43,7 @@ pub spec fn is_true_sheet(db: State, sheet: Sheet) -> Bool {
   db.questions.row(sheet.number) is some(question)
     and (sheet.terms, sheet.deadline, sheet.stage)
       == (question.terms, question.deadline, question.stage)
-    and sheet.from_series?.date == question.series_day?.date
+    and sheet.series_day == question.series_day
     and sheet.shows_ranges == privacy.is_on_show(db, sheet.number)
     and is_roster(db, question.season, sheet.entries.map(entry => entry.player))
     and every entry in sheet.entries { is_true_entry(db, sheet.number, question, entry) }
@@ -89,7 +85,7 @@ export query one(user: User, db: State, number: Int) -> Sheet {
 }
 
 // `under_way` has the open questions and then those that await a reading, each by deadline.
-pub data Board { under_way: List<Sheet>, latest_result: Sheet? }
+pub data Board { under_way: List<Sheet>, latest_result: Sheet?, series_titles: Map<Int, Title> }
 
 export query board(user: User, db: State) -> Board {
   claim succeeds and every sheet in result.under_way { is_true_sheet(db, sheet) }
@@ -107,7 +103,11 @@ export query board(user: User, db: State) -> Board {
     .filter(sheet => sheet.stage is :open | :closed)
     .sorted_by(sheet => (sheet.stage is :closed, sheet.deadline))
 
-  Board { under_way, latest_result: in_scoring_order(sheets).last() }
+  series_titles = Map.of(
+    access.series(db, user, db.season),
+    ((number, series)) => (number, series.plan.terms.title),
+  )
+  Board { under_way, latest_result: in_scoring_order(sheets).last(), series_titles }
 }
 
 pub fn sheets_in(db: State, user: User, season: Int) -> List<Sheet> {
@@ -177,7 +177,7 @@ fn sheet_for(db: State, user: User, number: Int, question: Question, players: [P
     number,
     terms: question.terms,
     deadline: question.deadline,
-    from_series: question.series_day.map(posted => from_series(db, posted)),
+    series_day: question.series_day,
     stage: question.stage,
     shows_ranges: question.shows_ranges(),
     entries: charged(entries, question),
@@ -195,11 +195,6 @@ fn sheet_for(db: State, user: User, number: Int, question: Question, players: [P
     must_stand_aside: question.stage is not :called_off(_)
       and access.must_stand_aside(db, user, question.season),
   }
-}
-
-fn from_series(db: State, posted: SeriesDay) -> FromSeries {
-  series = db.series.get(posted.series) else panic("a series is never removed")
-  FromSeries { number: posted.series, title: series.plan.terms.title, date: posted.date }
 }
 
 // Costs are never saved, so a corrected reading can't leave one behind.

@@ -80,7 +80,7 @@ fn record_line(sheet: Sheet, player_id: Str) -> RecordLine? {
   RecordLine {
     number: sheet.number,
     title: sheet.terms.title,
-    date: sheet.from_series?.date,
+    date: sheet.series_day?.date,
     deadline: sheet.deadline,
     unit: sheet.terms.unit,
     multiple: sheet.terms.multiple,

@@ -95,7 +95,7 @@ fn result_line(sheet: Sheet) -> ResultLine {
   ResultLine {
     number: sheet.number,
     title: sheet.terms.title,
-    date: sheet.from_series?.date,
+    date: sheet.series_day?.date,
     deadline: sheet.deadline,
     unit: sheet.terms.unit,
     reading: if sheet.stage is :scored(reading) { reading } else { none },

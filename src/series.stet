@@ -3,12 +3,15 @@ import calls
 import time
 import server/backend { Staff, Tx, User }
 import server/jobs
+import server/store
 import ../share/schedule { Plan, least_notice }
 import ./access
 import ./account { Signed }
 import ./posting
 import ./seasons { Season }
-import ./state { Question, Series, SeriesDay, Signature, State, database }
+import ./state { Question, QuestionIndexes, Series, SeriesDay, Signature, State, database }
+
+type Questions = store.Table<Int, Question, store.InMemory, QuestionIndexes>
 
 // A series as everyone reads it. `missed` has the dates that those days were about.
 pub data Summary {
@@ -62,6 +65,11 @@ export mutation start(_: Staff, edit db: State, edit tx: Tx, plan: Plan) -> Int 
       and db.series.differs_only_at(old db.series, result)
   }
 
+  // Every day that's already due is dealt with at once.
+  claim if succeeds {
+    db.series.row(result) is some(saved) and not is_due(saved, tx.now)
+  }
+
   field = "schedule.first_deadline"
   if plan.schedule.first_deadline < tx.now + least_notice {
     fail calls.invalid("The first deadline has to be at least an hour away.", field: field)
@@ -73,7 +81,7 @@ export mutation start(_: Staff, edit db: State, edit tx: Tx, plan: Plan) -> Int 
   var series = Series { season: db.season, plan, started }
 
   // These aren't left to the job, by when the first could have under an hour to go.
-  while is_due(series, tx.now) { pass_day(edit db, number, edit series, tx.now) }
+  pass_due_days(edit db.questions, number, edit series, tx.now)
   db.series.insert(number, series)
   number
 }
@@ -122,7 +130,7 @@ fn post_next_day(edit db: State, edit tx: Tx, number: Int) {
   var series = db.series.get(number) else panic("a series that's due is there")
   if not is_due(series, tx.now) { return }
   if series.season != db.season { panic("a season has no days to post when it's finished") }
-  pass_day(edit db, number, edit series, tx.now)
+  pass_day(edit db.questions, number, edit series, tx.now)
   db.series.put(number, series)
 }
 
@@ -130,13 +138,64 @@ fn is_due(series: Series, now: Moment) -> Bool {
   series.next_opening() is some(opening) and opening <= now
 }
 
+// This is given no more than it needs, so that privacy.stet can tell that no range affects it.
+fn pass_due_days(edit questions: Questions, series_number: Int, edit series: Series, now: Moment) {
+  proved require series.outcomes.is_empty() and series.stopped is none
+  claim series == Series { ..old series, outcomes: series.outcomes } and not is_due(series, now)
+  claim has_posted(old questions, questions, series_number, series, now)
+
+  while is_due(series, now) {
+    invariant series == Series { ..old series, outcomes: series.outcomes }
+    invariant has_posted(old questions, questions, series_number, series, now)
+
+    pass_day(edit questions, series_number, edit series, now)
+  }
+}
+
+// Whether the questions that were added are just the series' days so far, each posted in time.
+spec fn has_posted(
+  before: Questions,
+  after: Questions,
+  series_number: Int,
+  series: Series,
+  now: Moment,
+) -> Bool {
+  schedule = series.plan.schedule
+  series.outcomes.size <= schedule.days
+    and (every number: Int {
+      identical(after.row(number), before.row(number))
+        or (before.row(number) is none
+          and after.row(number) is some(question)
+          and question.series_day is some(posted)
+          and posted.series == series_number
+          and series.outcomes.get(posted.day) == :posted(number)
+          and schedule.first_date.plus_days(posted.day) == posted.date
+          and schedule.opening(posted.day) <= now
+          and now + 1h <= question.deadline
+          and question == Question {
+            season: series.season,
+            terms: series.plan.terms,
+            deadline: schedule.deadline(posted.day),
+            series_day: posted,
+          })
+    })
+    and every day, outcome in series.outcomes {
+      match outcome {
+        :posted(number) => after.row(number)?.series_day is some(posted)
+          and posted.series == series_number
+          and posted.day == day
+        :missed => schedule.deadline(day) < now + 1h
+      }
+    }
+}
+
 // Posts the series' next day, or misses it if it's too late.
-fn pass_day(edit db: State, series_number: Int, edit series: Series, now: Moment) {
+fn pass_day(edit questions: Questions, series_number: Int, edit series: Series, now: Moment) {
   day = series.outcomes.size
   deadline = series.plan.schedule.deadline(day)
   if deadline < now + least_notice { return series.outcomes.push(:missed) }
-  number = db.questions.size() + 1
-  db.questions.insert(number, Question {
+  number = questions.size() + 1
+  questions.insert(number, Question {
     season: series.season,
     terms: series.plan.terms,
     deadline,

@@ -44,7 +44,7 @@ pub fn days_posted(viewer: TestClient) -> List<Int> {
       return days
     }
 
-    days.push((sheet.from_series else panic("it was posted by hand")).date.day)
+    days.push((sheet.series_day else panic("it was posted by hand")).date.day)
   }
 }
 
@@ -114,8 +114,8 @@ test "a day with exactly an hour left is posted, and one with less is missed" {
   var db = State {}
   plan = plan_for("Rainfall", march(2), 2, 1)
   var series = Series { season: 1, plan, started: Signature { lead_id: "lee", at: march(1) } }
-  pass_day(edit db, 1, edit series, march(2) - 1h)
-  pass_day(edit db, 1, edit series, march(3) - 1h + 1ms)
+  pass_day(edit db.questions, 1, edit series, march(2) - 1h)
+  pass_day(edit db.questions, 1, edit series, march(3) - 1h + 1ms)
   expect series.outcomes == [:posted(1), :missed] and db.questions.size() == 1
 }
 

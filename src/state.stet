@@ -160,7 +160,8 @@ pub fn State.running_series(self, season: Int) -> List<Series> {
     }
   }
 
-  @series.all_with_key(it => it.season, season).values().filter(series => series.days_left() > 0)
+  in_season = @series.all_with_key(it => it.season, season).to_list()
+  in_season.filter(((_, series)) => series.days_left() > 0).map(((_, series)) => series)
 }
 
 // Whether they have a range on any question of the current season.

@@ -4,7 +4,7 @@ import locale
 import widgets/relative_time { RelativeTime }
 import ../../share/figures { written }
 import ../../src/account
-import ../../src/questions { FromSeries, Sheet }
+import ../../src/questions { Sheet }
 import ../../src/standings { Standings }
 import ./layout { Shell }
 import ./range_chart { RangeChart }
@@ -32,7 +32,7 @@ view HomeScreen() at "/" in Shell {
       <ul class="question-cards" aria-label="Under way">
         for card in cards(@board.under_way) key card[0].number {
           if open_series(card[0]) is some(series) {
-            <SeriesCard title={series.title} days={card}/>
+            <SeriesCard title={@board.series_titles[series]} days={card}/>
           } else {
             <QuestionCard sheet={card[0]}/>
           }
@@ -47,17 +47,16 @@ view HomeScreen() at "/" in Shell {
   </div>
 }
 
-fn open_series(sheet: Sheet) -> FromSeries? {
-  if sheet.stage is :open { sheet.from_series } else { none }
+fn open_series(sheet: Sheet) -> Int? {
+  if sheet.stage is :open { sheet.series_day?.series } else { none }
 }
 
 // A series' open questions share a card, which goes where the first of them would.
 fn cards(under_way: [Sheet]) -> List<List<Sheet>> {
   var found = List<List<Sheet>>()
   for sheet in under_way {
-    series = open_series(sheet)?.number
-    if series is not none
-        and found.find_where(card => open_series(card[0])?.number == series) is some(at) {
+    series = open_series(sheet)
+    if series is not none and found.find_where(card => open_series(card[0]) == series) is some(at) {
       found[at].push(sheet)
     } else {
       found.push([sheet])
@@ -133,18 +132,18 @@ view SeriesCard(title: Str, days: List<Sheet>) {
       }
     </div>
     <ul aria-label={title}>
-      for sheet in days { <SeriesLine sheet={sheet}/> }
+      for sheet in days { <SeriesLine sheet={sheet} series_title={title}/> }
     </ul>
   </li>
 }
 
-view SeriesLine(sheet: Sheet) {
-  series = sheet.from_series else return
+view SeriesLine(sheet: Sheet, series_title: Str) {
+  date = sheet.series_day?.date else return
 
   <li>
     <a href="/questions/{sheet.number}">
-      if sheet.terms.title == series.title {
-        "For {locale.date(series.date, :month_and_day)}"
+      if sheet.terms.title == series_title {
+        "For {locale.date(date, :month_and_day)}"
       } else {
         {wording.title(sheet)}
       }

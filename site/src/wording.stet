@@ -34,11 +34,11 @@ pub fn dated(title: Str, date: time.Date?) -> Text {
   if date is some(day) { "{title} (for {locale.date(day)})" } else { title }
 }
 
-pub fn title(sheet: Sheet) -> Text { dated(sheet.terms.title, sheet.from_series?.date) }
+pub fn title(sheet: Sheet) -> Text { dated(sheet.terms.title, sheet.series_day?.date) }
 
 // This tells apart the daily repeats of one title. Beside a second date, it says which this is.
 pub fn number_and_date(sheet: Sheet) -> Text {
-  label = if sheet.from_series is none { "" } else { "Deadline " }
+  label = if sheet.series_day is none { "" } else { "Deadline " }
   "Question {sheet.number} · {label}{locale.moment_date(sheet.deadline)}"
 }
 
