@@ -65,9 +65,12 @@ export mutation start(_: Staff, edit db: State, edit tx: Tx, plan: Plan) -> Int 
       and db.series.differs_only_at(old db.series, result)
   }
 
-  // Every day that's already due is dealt with at once.
-  claim if succeeds {
-    db.series.row(result) is some(saved) and not is_due(saved, tx.now)
+  // Every day that's already due is posted at once.
+  claim every day in 0..plan.schedule.days {
+    if succeeds
+        and plan.schedule.first_deadline + 24h * day - 24h * plan.schedule.days_ahead <= tx.now {
+      db.series.row(result) is some(saved) and saved.outcomes.get(day) is some(:posted(_))
+    }
   }
 
   field = "schedule.first_deadline"

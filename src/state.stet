@@ -206,6 +206,28 @@ pub proof fn only_players_have_ranges(db: State, number: Int, user_id: Text) {
 
 pub proof fn new_state_counts_every_range() { claim State {}.counts_every_range() }
 
+// Whether each question from a series is the one that the series has for that day.
+pub spec fn State.lists_every_day(self) -> Bool {
+  every number: Int {
+    if @questions.row(number)?.series_day is some(posted) {
+      @series.row(posted.series) is some(series)
+        and series.outcomes.get(posted.day) == :posted(number)
+    }
+  }
+}
+
+// So nobody is asked, or charged, twice for one day of a series.
+pub proof fn no_day_is_asked_twice(db: State, number: Int, other: Int) {
+  require db.lists_every_day()
+  claim if db.questions.row(number)?.series_day is some(first)
+      and db.questions.row(other)?.series_day is some(second)
+      and (first.series, first.day) == (second.series, second.day) {
+    number == other
+  }
+}
+
+pub proof fn new_state_lists_every_day() { claim State {}.lists_every_day() }
+
 pub const database = saved_state.Database<State>.new()
 
 // Users sign in with an email address that they've shown is theirs. Their session is in a cookie.
@@ -271,6 +293,9 @@ pub State is saved_state.Stored {
     outcomes = rules.outcomes_are_true(before, after, tx)
     kept_outcomes = tx.keeps_rule("a series passes a day only if it's posted or too late", outcomes)
     proved require kept_outcomes
+    if not tx.skips_proof {
+      proved require if before.lists_every_day() { after.lists_every_day() }
+    }
 
     terms = rules.terms_hold(before, after, tx)
     kept_terms = tx.keeps_rule("once it's answered, a question can only be postponed", terms)
