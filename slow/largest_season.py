@@ -1,6 +1,7 @@
 #!/usr/bin/env python3
 """Plays the largest season that people can make without a lead's help: a full roster for a year,
-with the longest names and reasoning. Every screen's data then has to load. It takes two minutes.
+with the longest names and reasoning. Every screen's data then has to load, and one press has to answer
+twenty of the longest series. It takes two minutes.
 
     stet build && PROGRAM=tmp/main PORT=8090 slow/largest_season.py
 """
@@ -12,10 +13,11 @@ from pathlib import Path
 
 sys.dont_write_bytecode = True
 sys.path.insert(0, str(Path(__file__).parent.parent / "test"))
-from full_season import TERMS, invite, post, sign_in, start_server, wait_for
+from full_season import TERMS, invite, post, sign_in, start_series, start_server, wait_for
 
 PLAYERS = 100  # full_season, in share/joining.stet
 QUESTIONS = 365
+SERIES = 20
 SECONDS_OPEN = 60
 WIDEST = "🌀"  # four bytes
 
@@ -33,6 +35,21 @@ def timed(client, export, **arguments):
     reply = client.call(export, **arguments)
     print(f"{export} took {1000 * (time.time() - began):.0f} ms")
     return reply
+
+
+def answer_series(lead, players):
+    terms = TERMS | {"title": WIDEST * 120, "detail": WIDEST * 500, "unit": WIDEST * 12}
+    for _ in range(SERIES):
+        start_series(lead, terms)
+    assert len(timed(lead, "series/list")["series"]) == SERIES
+
+    numbers = range(QUESTIONS + 1, QUESTIONS + 1 + 7 * SERIES)
+    changes = [{"number": number, "terms": terms, "range": {"low": 30, "high": 40}} for number in numbers]
+    for player in players[1:]:
+        player.call("forecasts/enter_several", changes=changes)
+    timed(players[0], "forecasts/enter_several", changes=changes)
+    sheets = timed(players[0], "questions/board")["under_way"]
+    assert sum(entry["has_answered"] for sheet in sheets for entry in sheet["entries"]) == PLAYERS * len(numbers)
 
 
 with tempfile.TemporaryDirectory() as folder:
@@ -56,6 +73,7 @@ with tempfile.TemporaryDirectory() as folder:
         assert len(timed(reader, "results/list")["lines"]) == QUESTIONS
         record = timed(reader, "records/of_player", player_id=rows[0]["player"]["id"])
         assert len(record["lines"]) == QUESTIONS
+        answer_series(lead, players)
     finally:
         server.kill()
         server.wait()

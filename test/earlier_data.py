@@ -10,7 +10,7 @@ import tempfile
 from pathlib import Path
 
 sys.dont_write_bytecode = True
-from full_season import Refused, sign_in, start_server, wait_for
+from full_season import Refused, sign_in, start_series, start_server, wait_for
 
 
 def rename(client, name):
@@ -43,6 +43,13 @@ def check_call_offs(lead):
     assert sorted(entry["answer"]["range"]["low"] for entry in later["entries"]) == [30, 35], later
 
 
+def check_series(lead):
+    assert not lead.call("questions/one", number=2).get("series_day")
+    assert start_series(lead) == 1
+    sheets = lead.call("questions/board")["under_way"]
+    assert [(sheet["number"], sheet["series_day"]["day"]) for sheet in sheets] == [(3 + day, day) for day in range(7)]
+
+
 def check_names(lead, ann, bo):
     assert rename(ann, "ann") and rename(bo, "Ann") and rename(bo, "ANN")
     lead.call("people/invite", name="ANN", email="third@example.com", role="lead")
@@ -57,6 +64,7 @@ with tempfile.TemporaryDirectory() as folder:
     try:
         lead = wait_for("the server", lambda: sign_in("lead"))
         check_call_offs(lead)
+        check_series(lead)
         check_names(lead, sign_in("ann"), sign_in("bo"))
     finally:
         server.kill()

@@ -30,7 +30,7 @@ class Client:
     def call(self, export, **arguments):
         connection = http.client.HTTPConnection("127.0.0.1", os.environ["PORT"], timeout=30)
         headers = {"content-type": "application/json", "cookie": self.cookie}
-        connection.request("POST", f"/_calls/{export}", json.dumps(arguments), headers)
+        connection.request("POST", f"/_calls/{export}", json.dumps(arguments, ensure_ascii=False).encode(), headers)
         reply = connection.getresponse()
         body = reply.read().decode()
         connection.close()
@@ -79,6 +79,14 @@ def invite(lead, name, folder):
 def post(lead, seconds_open=SECONDS_OPEN):
     deadline = datetime.fromtimestamp(time.time() + seconds_open, timezone.utc).isoformat()
     return lead.call("posting/post", posting={"terms": TERMS, "deadline": deadline})
+
+
+def start_series(lead, terms=TERMS):
+    """Starts the longest series, which posts seven questions at once."""
+    first = datetime.fromtimestamp(time.time() + 7200, timezone.utc)
+    schedule = {"first_deadline": first.isoformat(), "first_date": first.date().isoformat(), "days": 366,
+                "days_ahead": 7}
+    return lead.call("series/start", plan={"terms": terms, "schedule": schedule})
 
 
 def answer(player, number, low, high):
