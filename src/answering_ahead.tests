@@ -1,6 +1,7 @@
 // The screen where a forecaster answers every open question in one press.
-import test_tabs { BrowserTab, css }
+import test_tabs { BrowserTab, css, open_blank_tab }
 import server/scenarios { TestClient, becomes_true, wait }
+import ./account { sign_in_by_form }
 import ./forecasts { answer, ranges_seen }
 import ./main { play }
 import ./posting { post_gust }
@@ -197,7 +198,24 @@ test "the rows are saved once, whatever the network does" with scenarios, test_t
     tab.click("Save my ranges")
     wait(45s)
     expect anns_ranges(ann) == ["20 to 44", "20 to 44", "none"]
+    expect typed(tab, [1, 2, 3]) == ["20-44", "20-44", "-"]
     expect tab.is_visible("0 changed") and tab.count(css(".field-error, .form-error")) == 0
+  })
+}
+
+test "figures can be typed as the device's language writes them" with scenarios, test_tabs {
+  play(() => {
+    (_, ann, _, _) = gust_series()
+    answer(ann, 1, 30.5, 40.25)
+    answer(ann, 2, 30.5, 40.25)
+    tab = open_blank_tab()
+    tab.set_language("de-DE")
+    tab.visit("/answer")
+    sign_in_by_form(tab, "ann", "a-password")
+    tab.type("High (kt), question 2", "41,5")
+    expect tab.is_visible("1 changed")
+    tab.click("Save my ranges")
+    expect anns_ranges(ann) == ["30.5 to 40.25", "30.5 to 41.5", "none"]
   })
 }
 
