@@ -62,7 +62,7 @@ The brief and the tickets don't settle these. Each says what the app does for no
 - Days that are already due are posted as the series starts, earliest first. One with exactly an hour left is still posted.
 - Any lead starts or stops a series, even one in the standings. It carries on whatever becomes of the lead who started it. One that has no days left can't be stopped.
 - A series' question is an ordinary one once it's posted, and what's done to it affects no other day. Its date is shown wherever its title is.
-- The form for a series offers the templates without "Tomorrow's". A lead may still type any title.
+- The form for a series offers the templates without "Tomorrow's". A lead may still type any title. "Ask again" offers a series' terms too, for a question with no date.
 - When answering ahead, a blank or unchanged row is left alone, and a row with only one figure is refused.
 - If a changed row's question closes or is edited, or its range is changed on another device, the next press saves nothing and that row says why. The press after that leaves out a row that has closed, and saves the rest as they stand.
 - A reading may be outside the question's limits, since the weather doesn't keep to them.
@@ -80,7 +80,7 @@ The brief and the tickets don't settle these. Each says what the app does for no
 - An admin whom a start adds is called "Admin", or if that's taken, the first of "Admin 2", "Admin 3" and so on that's free.
 - A finished season shows people's current names.
 - A player's record offers advice once they've answered five scored questions, if their misses lean one way or their hit rate is far below the best one for those multiples. Advice to go narrower takes ten.
-- The first screen gives each question, and the latest result, its number and its deadline's date.
+- The first screen gives each question, and the latest result, its number and its deadline's date. For a series' question, that's labeled, and is beside the date that it's about.
 - On the first screen, a series' open questions share one card, which says how many the forecaster has yet to answer. One that awaits its reading has a card of its own.
 - The cost drawing on the answer form marks what its flat part costs, and at least one higher cost. Its scale grows once the range is wider than half of the limits.
 - Figures can be typed as the device's language writes them, as in 30,5, and are always shown with a point.

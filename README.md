@@ -1,6 +1,6 @@
 # Narrowest Forecast Wins
 
-A practice contest for weather forecasters. A lead posts a question, such as tomorrow's strongest gust, and each colleague seals a low and a high figure. At the deadline the ranges appear, stacked on a chart. Once the lead records the reading, each pays their range's width plus a multiple of any miss, and a skip pays what the worst answer did. The season's lowest total wins. NOTES.md has the rules in full, and the questions that the brief left open.
+A practice contest for weather forecasters. A lead posts a question, such as tomorrow's strongest gust, and each colleague seals a low and a high figure. At the deadline the ranges appear, stacked on a chart. Once the lead records the reading, each pays their range's width plus a multiple of any miss, and a skip pays what the worst answer did. The season's lowest total wins. A lead can also start a series, which posts the same question for each day, up to a week early, and forecasters can answer every open question in one press. NOTES.md has the rules in full, and what the brief and the tickets left open.
 
 ## Starting it
     ADMIN_EMAIL=you@example.com ADMIN_PASSWORD=a-long-password stet run --watch
@@ -17,16 +17,20 @@ Open http://127.0.0.1:8081, and sign in with those to post the first question. C
   - A player's record has that same total and rank, and their range and charge for each scored question. The results have each scored question, with its reading and your own charge, and none that's unsettled or from another season. Neither is refused for a season and a player that exist.
 - **Hidden ranges** (src/access.stet, src/privacy.stet).
   - Apart from the rules that check each change, only one function can open a saved range. It returns the range that was asked for and no other: to its owner at any time, and to anyone else just once the question has closed. That includes one that was then called off, if it's saved who did that.
-  - The figures and the reasoning of a range that's hidden from you make no difference to any reply or refusal that you get, when you read a question, the first screen, the results, the standings, a record, the seasons or a lead's forms. The same goes when you enter or withdraw a range, post, edit, score or call off a question, or finish a season, and then they make no difference to what else is saved either.
+  - The figures and the reasoning of a range that's hidden from you make no difference to any reply or refusal that you get, when you read a question, the first screen, the results, the standings, a record, the seasons, the series or a lead's forms. The same goes when you enter one range or several, withdraw one, post, edit, score or call off a question, start or stop a series, or finish a season, and then they make no difference to what else is saved either.
   - The other calls, which deal with accounts, can't open a range. Code there could still test an exact guess at one, and that none does is only tested.
 - **What's entered is what's saved.** An accepted range, reading or question is saved just as it was entered, and no other is touched. A withdrawn range is gone. Each of those calls is accepted if it's valid, in time, from someone who may make it and from a screen that's up to date, and so is calling a question off or finishing a season. Those two and a withdrawal are refused if the question, the readings or a saved answer aren't those that the call says were shown.
+- **Saving several ranges** (src/forecasts.stet). All are saved, each as it was sent and with the reasoning that it had, or else nothing changes. They're accepted just if they're from a forecaster, no question comes twice, and each is in time, within its limits, and typed over the terms and the range that are saved. No other range is touched.
+- **Starting and stopping a series** (src/series.stet). A lead's series is accepted just if its first deadline is from an hour to a year away. It's saved as it was entered, and each day that's already due is posted with it. Any lead can stop one that has days left, which touches no question or range.
 - **Every change to the saved data** (src/rules.stet), which is also checked as it's saved:
   - Only its owner adds, changes or withdraws a range, within the question's limits, and never from the deadline on. A lead enters none.
   - A question never closes early, reopens or is deleted. While it has an answer, it can be postponed, but its terms are fixed.
-  - Only a lead posts or edits a question. Only a lead who isn't in the season's standings records its reading, after it has closed, or calls it off. Every reading is kept, and so is who called it off and when.
+  - Only a lead edits a question, or posts one that isn't a day of a series. Only a lead who isn't in the season's standings records its reading, after it has closed, or calls it off. Every reading is kept, and so is who called it off and when.
+  - A series posts each of its days at most once, with just the terms, the deadline and the date that its lead set. It never posts before the day opens, with under an hour left, once it's stopped or in another season. It misses a day only if under an hour is left. A question's date never changes.
+  - Only a lead starts or stops a series, and who did so and when is kept. Nobody edits, removes or restarts one.
   - Only closing a question puts its ranges on show, and nothing hides them again. So after it's called off, everyone can see just the ranges and the reasoning that they could before.
   - Every range belongs to one of its season's players, so none goes uncharged or is missed as the worst.
-  - Only a lead who isn't in its standings finishes a season, once its questions are settled. Its questions, ranges and roster then never change.
+  - Only a lead who isn't in its standings finishes a season, once its questions are settled and no series has days left. Who did so and when is saved with it. That, and its questions, series, ranges and roster, then never change.
   - Nobody is given a name that another account has, unless they had it already. An account that's disabled or only invited counts. Which spellings are the same name is only tested.
   - Only a lead sets someone else's name. Nobody joins by themselves once a season has 100 players.
 
@@ -39,22 +43,23 @@ Open http://127.0.0.1:8081, and sign in with those to post the first question. C
 
 ## What's only tested
 - How a total is split into width, misses and skips, the counts of hits and misses, and the rank history. Those and the totals are compared with seasons worked out by hand and with a plain model, and the totals with 200 questions on the built server.
-- Who did best on each question, which result is the latest, that a record and the results list no question twice, the list of a question's readings, who is shown to have called it off, and the names beside the figures.
+- Who did best on each question, which result is the latest, that a record and the results list no question twice, the list of a question's readings, who is shown to have called it off or finished a season, the dates in the results and the records, and the names beside the figures.
+- What the list of series says, that a refusal to finish names the series, and which row a refused press is blamed on.
 - That no route at all gives a hidden range away. A scored season is played twice with a different secret, on a question that stays open, is called off, or is called off and then passes its deadline.
 - That a free name is accepted on each form, that a refused invitation sends no mail, and that a visitor can't test names.
 - That visitors see nothing, that only leads see email addresses, and who may invite, disable or promote whom.
-- That the job which closes a question runs on time, and that the roster follows people's accounts.
+- That the jobs which close a question and post a series' next day run on time, and catch up earliest first after downtime, and that the roster follows people's accounts.
 - That each rule in src/rules.stet refuses a change that breaks it.
 - That data from the first release opens, with its equal names and its call-offs as they were. test/data/ has a small sample.
 - Races, lost replies, crashes, and a clock that's set back.
-- Everything on the page, including the charts, and that it tells the server truly what was on the screen.
+- Everything on the page, including the charts, that it tells the server truly what was on the screen, and that answering ahead sends just the changed rows and keeps what was typed.
 
-Run the tests with `stet test --scripts`, which needs Chromium and Python 3. slow/largest_season.py, which is run by hand, shows that a season of 100 players and 365 questions loads, with the longest names and reasoning. A screen's work grows with players times questions, so finish a season before it's much larger than that.
+Run the tests with `stet test --scripts`, which needs Chromium and Python 3. slow/largest_season.py, which is run by hand, shows that a season of 100 players and 365 questions loads, with the longest names and reasoning, and that one press answers twenty series. A screen's work grows with players times questions, and each series adds a question a day. Five series for a year, with 100 players, loaded in under 0.3 s when each answer had 200 letters of reasoning. With the longest names and reasoning on every answer, that season's standings passed a request's memory limit and were refused, so finish a season before it's that large.
 
 ## Reading the code
 Start with src/state.stet, which has the data, then src/rules.stet and src/access.stet. The other files in src/ export what the screens in site/src/ call, and share/ has what both use. src/owed.stet, src/privacy.stet and src/proofs/ are only for proofs, and proofs/found/ keeps those that took a long search. After changing a saved type, run `stet accept` and commit saved/.
 
-The page uses Stet's data tables, range slider, dialogs, menus, toasts, tooltips, relative times, avatars and icons. The charts are drawn by hand, since Stet has no part for them. The first screen's five lowest totals are a plain list and not a data table, since there's nothing to sort, and the season is picked with a plain select, since its options need no markup.
+The page uses Stet's data tables, range slider, dialogs, menus, toasts, tooltips, relative times, avatars and icons. The charts are drawn by hand, since Stet has no part for them. The first screen's five lowest totals are a plain list and not a data table, since there's nothing to sort, and the season is picked with a plain select, since its options need no markup. The rows for answering ahead aren't a data table or its grid either, since they're one form in a fixed order, whose fields all have to stay on the screen until one press saves them. A series has a card, since its terms and its missed days don't fit a row.
 
 ## Putting it online
 Stet's pages are experimental. Deadlines go by the server's clock, so keep that right.
