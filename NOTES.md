@@ -1,9 +1,7 @@
 # Notes
 
 ## Open questions
-The brief and the tickets don't settle these. Each says what the app does for now.
-
-- **May a series' questions be about a day that's over before they close?** They may, since the ticket doesn't tie the date to the deadline, and the form only previews the two. People could then know the reading as they answer. The alternative is to refuse a first date that has ended everywhere by the first deadline.
+There are none.
 
 ## Rules that must always hold
 
@@ -38,6 +36,8 @@ The brief and the tickets don't settle these. Each says what the app does for no
 - A day is never posted before it's due to open, or with under an hour left. Only then is it missed, which charges nobody and doesn't lengthen the series.
 - The date that a question is about never changes, and is the same in every time zone.
 - A series can't be edited, and stopping it is final. Who started it and who stopped it stay on show.
+- If a lead asks to call off a series' open questions as they stop it, either it's stopped and just those are called off, or nothing changes. Otherwise stopping touches no question.
+- Stopping a series never changes anyone's total.
 - A season can't be finished while a series has days left to post.
 
 ### Charges and standings
@@ -59,8 +59,13 @@ The brief and the tickets don't settle these. Each says what the app does for no
 - The multiple is a whole number from 2 to 100, which the lead picks for each question.
 - A deadline can be up to a year ahead. A series' first has to be at least an hour away, too.
 - A series runs for 2 to 366 days, and each question opens 1 to 7 days before its deadline. Deadlines are exactly 24 hours apart, so their local time moves when the clocks change.
+- A series' date isn't tied to its deadline. The app doesn't know the station's time zone, so the lead goes by the preview.
 - Days that are already due are posted as the series starts, earliest first. One with exactly an hour left is still posted.
 - Any lead starts or stops a series, even one in the standings. It carries on whatever becomes of the lead who started it. One that has no days left can't be stopped.
+- The confirmation for stopping a series has a box, "Also call off its open questions", which starts unticked and lists them by number and date. Ticking it asks for one reason, which each then shows with the lead and the time. If none is open there's no box, though one that's already ticked stays.
+- A lead who is in the standings gets no such box, since they can't call a question off. They're told so, and can still stop the series.
+- A series' open questions include any that were edited or postponed. One whose deadline has passed isn't among them, even in the moment before the server saves that it has closed.
+- If one of a series' questions opens, closes or is called off while that confirmation is up, or a day is missed, the next press with the box ticked changes nothing and says why. The list is brought up to date, and the reason stays. An edit, a postponement or an answer doesn't stop the press.
 - A series' question is an ordinary one once it's posted, and what's done to it affects no other day. Its date is shown wherever its title is.
 - The form for a series offers the templates without "Tomorrow's". A lead may still type any title. "Ask again" offers a series' terms too, for a question with no date.
 - When answering ahead, a blank or unchanged row is left alone, and a row with only one figure is refused.
