@@ -1,7 +1,7 @@
 // A lead starts or stops a series, and the server then posts its question for each day.
 import calls
 import time
-import server/backend { Staff, Tx, User }
+import server/backend { Now, Staff, Tx, User }
 import server/jobs
 import server/store
 import ../share/schedule { Plan, least_notice }
@@ -13,6 +13,9 @@ import ./state { Question, QuestionIndexes, Series, SeriesDay, Signature, State,
 
 type Questions = store.Table<Int, Question, store.InMemory, QuestionIndexes>
 
+// A series' question that can still be answered, and the date that it's about.
+pub data OpenQuestion { key number: Int, series: Int, date: time.Date }
+
 // A series as everyone reads it. `missed` has the dates that those days were about.
 pub data Summary {
   key number: Int,
@@ -22,18 +25,32 @@ pub data Summary {
   next_opening: Moment?,
   days_left: Int,
   missed: List<time.Date>,
+  open: List<OpenQuestion>,
 }
 
 // The newest comes first.
 pub data Listing { season: Season, series: List<Summary> }
 
-export query list(user: User, db: State, season_number: Int?) -> Listing {
+export query list(user: User, db: State, now: Now, season_number: Int?) -> Listing {
   season = seasons.find(db, user, season_number)
   found = access.series(db, user, season.number).reversed()
-  Listing { season, series: found.map(((number, series)) => summary(db, number, series)) }
+  open = open_questions(db, now)
+  Listing { season, series: found.map(((number, series)) => summary(db, number, series, open)) }
 }
 
-fn summary(db: State, number: Int, series: Series) -> Summary {
+// Those of every series, in order of number.
+fn open_questions(db: State, now: Moment) -> List<OpenQuestion> {
+  var found = List<OpenQuestion>()
+  for (number, question) in db.questions.all_by(it => it.closes.index).to_list() {
+    if question.series_day is some(posted) and question.is_open_at(now) {
+      found.push(OpenQuestion { number, series: posted.series, date: posted.date })
+    }
+  }
+
+  found.sorted_by(it => it.number)
+}
+
+fn summary(db: State, number: Int, series: Series, open: [OpenQuestion]) -> Summary {
   Summary {
     number,
     plan: series.plan,
@@ -42,6 +59,7 @@ fn summary(db: State, number: Int, series: Series) -> Summary {
     next_opening: series.next_opening(),
     days_left: series.days_left(),
     missed: missed_dates(series),
+    open: open.filter(it => it.series == number),
   }
 }
 

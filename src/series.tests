@@ -165,6 +165,28 @@ test "editing, postponing or calling off one day affects no other" with scenario
   })
 }
 
+test "a series lists just its own open questions, in order of number" with scenarios {
+  play(() => {
+    (admin, ann, _, _) = gust_series()
+    _ = admin.send(Server.posting.post(Posting { terms: gust_terms, deadline: march(9) }))
+    _ = admin.send(Server.series.start(plan_for("Strongest gust", march(8), 2, 7)))
+    revise(admin, 3, posted => posted.deadline = march(20))
+    scrap(admin, 2)
+    wait_until(march(2) + 1s)
+    listed = ann.send(Server.series.list(none)).series
+    expect listed.map(it => it.open.map(open => Int(open.date.day))) == [[8, 9], [4, 5]]
+    expect listed.map(it => it.open[0].number) == [5, 3]
+  })
+}
+
+test "a question isn't listed as open from its deadline on, even before it has been closed" {
+  var db = State {}
+  plan = plan_for("Rainfall", march(2), 2, 1)
+  var series = Series { season: 1, plan, started: Signature { lead_id: "lee", at: march(1) } }
+  pass_day(edit db.questions, 1, edit series, march(1))
+  expect open_questions(db, march(2) - 1ms).size == 1 and open_questions(db, march(2)).is_empty()
+}
+
 test "a series is refused unless a lead starts it, within the limits" with scenarios {
   play(() => {
     (admin, bo) = (signed_in("admin"), joined("Bo"))
