@@ -156,7 +156,7 @@ pub fn question_to_judge(db: State, tx: Tx, number: Int) -> Question {
   find_question(db, number)
 }
 
-pub fn check_may_finish(db: State, tx: Tx) {
+pub fn check_is_neutral_lead(db: State, tx: Tx) {
   roles.check_at_least(tx.role, :lead)
   check_not_playing(db, tx.user_id)
 }

@@ -12,7 +12,7 @@ import ./posting { Posting, post_gust }
 import ./questions
 import ./readings { Asked, scrap }
 import ./seasons { Scores }
-import ./series { march, plan_for }
+import ./series { Remaining, as_listed, march, plan_for }
 import ./standings { short_season }
 import ./state { Stage }
 
@@ -107,7 +107,13 @@ fn probe(outsider: TestClient, number: Int, posted: Posting) {
 
   _ = outsider.post_call(Server.readings.record(number, Seen.of(Stage.open), 50))
   _ = outsider.post_call(Server.series.start(plan_for("Rainfall", march(32), 2, 1)))
-  for series in 1..=2 { _ = outsider.post_call(Server.series.stop(series)) }
+  for series in [1, 3] { _ = outsider.post_call(Server.series.stop(series)) }
+  _ = outsider.post_call(Server.series.start(plan_for("Rainfall", march(32), 2, 1)))
+  for series in [2, 4] {
+    unopened = Seen.of(Remaining { open: [], days_left: 2 })
+    _ = outsider.post_call(Server.series.stop_and_call_off(series, unopened, "Wrong unit"))
+  }
+
   short_scores = Scores { season: 1, readings: [(1, 40), (2, 21), (3, 50)] }
   _ = outsider.post_call(Server.seasons.finish(Seen.of(short_scores), "Dry season"))
   guess = Answer { range: Range { low: 30, high: 40 }, reasoning: "A squall line" }
@@ -162,12 +168,14 @@ fn set_up_users(name: Str) -> Customer {
   shown = Answer { range: Range { low: 30, high: 40 }, reasoning }
   user.send(Server.forecasts.withdraw(number, Seen.of(shown)))
   answer(user, number, 30, 40, reasoning: reasoning)
+  scrapped = admin.send(Server.series.start(plan_for("Rainfall", march(2), 3, 1)))
+  admin.send(Server.series.stop_and_call_off(scrapped, as_listed(admin, scrapped), "Wrong unit"))
   Customer {
     people: [user],
     staff: [copy admin, copy clerk],  // The test above shows that they can't see sealed ranges.
     staff_only: [
       "/_calls/people/*", "/_calls/posting/*", "/_calls/readings/*", "/_calls/seasons/finish",
-      "/_calls/series/start", "/_calls/series/stop",
+      "/_calls/series/start", "/_calls/series/stop", "/_calls/series/stop_and_call_off",
     ],
     refused: [(signed_out, "/_calls/account/my_name"), (clerk, only_for_admins)],
     leavers: [(leaver, admin.new_call(Server.people.set_disabled(leaver_id, true)))],

@@ -4,7 +4,7 @@ import server/backend { Staff, Tx, User }
 import ../share/figures { Figure }
 import ../share/terms { Terms }
 import ./access
-import ./state { CallOff, Reading, Reason, Stage, State }
+import ./state { Reading, Reason, Signature, Stage, State }
 
 // Records the reading, or corrects it. `seen` keeps two leads from overwriting each other unawares.
 export mutation record(
@@ -69,12 +69,6 @@ export mutation call_off(
     stage: question.stage,
   })
 
-  question.call_off = CallOff {
-    lead_id: tx.user_id,
-    at: tx.now,
-    was_on_show: question.shows_ranges(),
-  }
-
-  question.stage = :called_off(reason)
+  question.mark_called_off(reason, Signature { lead_id: tx.user_id, at: tx.now })
   db.questions.put(number, question)
 }

@@ -15,10 +15,10 @@ pub fn score(lead: TestClient, number: Int, reading: Figure) {
   lead.send(Server.readings.record(number, Seen.of(stage), reading))
 }
 
-pub fn scrap(lead: TestClient, number: Int) {
+pub fn scrap(lead: TestClient, number: Int, reason: Reason = "The mast blew down") {
   Sheet { terms, deadline, stage, .. } = lead.send(Server.questions.one(number))
   shown = Asked { terms, deadline, stage }
-  lead.send(Server.readings.call_off(number, Seen.of(shown), "The mast blew down"))
+  lead.send(Server.readings.call_off(number, Seen.of(shown), reason))
 }
 
 fn costs(viewer: TestClient, number: Int) -> List<Amount> {

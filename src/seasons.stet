@@ -68,7 +68,7 @@ export mutation finish(
       and (old db).running_series(old db.season).is_empty()
       and is_complete(old db))
 
-  access.check_may_finish(db, tx)
+  access.check_is_neutral_lead(db, tx)
   seen.check_unchanged(
     scores(db, db.season),
     if seen.value.season == db.season {

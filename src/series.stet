@@ -1,5 +1,5 @@
 // A lead starts or stops a series, and the server then posts its question for each day.
-import calls
+import calls { Seen }
 import time
 import server/backend { Now, Staff, Tx, User }
 import server/jobs
@@ -9,7 +9,7 @@ import ./access
 import ./account { Signed }
 import ./posting
 import ./seasons { Season }
-import ./state { Question, QuestionIndexes, Series, SeriesDay, Signature, State, database }
+import ./state { Question, QuestionIndexes, Reason, Series, SeriesDay, Signature, State, database }
 
 type Questions = store.Table<Int, Question, store.InMemory, QuestionIndexes>
 
@@ -120,14 +120,47 @@ export mutation stop(_: Staff, edit db: State, edit tx: Tx, number: Int) {
   claim db.series.differs_only_at(old db.series, number)
   claim identical(db, State { ..old db, series: db.series })
 
-  var series = db.series.get(number) else fail calls.not_found("There's no such series.")
+  var series = series_to_stop(db, number)
+  series.stopped = Signature { lead_id: tx.user_id, at: tx.now }
+  db.series.put(number, series)
+}
+
+// What a lead goes by in calling off a series' open questions. `days_left` tells of one that has
+// both opened and gone since they looked.
+pub data Remaining { open: List<OpenQuestion>, days_left: Int }
+
+// For a series that was badly put. Unlike `stop`, this isn't for a lead who is in the standings.
+export mutation stop_and_call_off(
+  _: Staff,
+  edit db: State,
+  edit tx: Tx,
+  number: Int,
+  seen: Seen<Remaining>,
+  reason: Reason,
+) {
+  access.check_is_neutral_lead(db, tx)
+  series = series_to_stop(db, number)
+  open = open_questions(db, tx.now).filter(it => it.series == number)
+  seen.check_unchanged(Remaining { open, days_left: series.days_left() })
+
+  signed = Signature { lead_id: tx.user_id, at: tx.now }
+  for listed in open {
+    var question = db.questions.get(listed.number) else panic("an open question is there")
+    question.mark_called_off(reason, signed)
+    db.questions.put(listed.number, question)
+  }
+
+  db.series.put(number, Series { ..series, stopped: signed })
+}
+
+fn series_to_stop(db: State, number: Int) -> Series {
+  series = db.series.get(number) else fail calls.not_found("There's no such series.")
   if series.stopped is not none { fail calls.invalid("That series has already been stopped.") }
   if series.days_left() == 0 or series.season != db.season {
     fail calls.invalid("That series has no days left to post.")
   }
 
-  series.stopped = Signature { lead_id: tx.user_id, at: tx.now }
-  db.series.put(number, series)
+  series
 }
 
 // Runs until the server stops.

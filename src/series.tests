@@ -48,11 +48,18 @@ pub fn days_posted(viewer: TestClient) -> List<Int> {
   }
 }
 
-fn first_series(viewer: TestClient) -> Summary {
+pub fn first_series(viewer: TestClient) -> Summary {
   viewer.send(Server.series.list(none)).series.last() else panic("there's no series")
 }
 
-fn restart_at(moment: Moment) {
+// What the viewer would see on being asked to confirm that they're stopping the series.
+pub fn as_listed(viewer: TestClient, number: Int) -> Seen<Remaining> {
+  listed = viewer.send(Server.series.list(none)).series
+  shown = listed.first_where(it => it.number == number) else panic("there's no such series")
+  Seen.of(Remaining { open: shown.open, days_left: shown.days_left })
+}
+
+pub fn restart_at(moment: Moment) {
   kill()
   wait_until(moment)
   scenarios.start([])

@@ -64,6 +64,11 @@ pub fn Question.shows_ranges(self) -> Bool {
   }
 }
 
+pub fn Question.mark_called_off(edit self, reason: Reason, signed: Signature) {
+  @call_off = CallOff { lead_id: signed.lead_id, at: signed.at, was_on_show: @shows_ranges() }
+  @stage = :called_off(reason)
+}
+
 pub data QuestionIndexes { season: store.Index<Int>, closes: store.Due }
 
 pub QuestionIndexes is store.Indexes<Int, Question> {

@@ -1,0 +1,201 @@
+// Calling off a series' open questions as it's stopped.
+import tasks
+import server/scenarios { TestClient, wait }
+import ./account { joined, signed_in }
+import ./forecasts { answer, ranges_seen }
+import ./main { play }
+import ./people { id_of, invited }
+import ./posting { Posting, gust_terms }
+import ./questions
+import ./readings { score, scrap }
+import ./seasons { finish_first }
+import ./series { as_listed, first_series, march, plan_for, restart_at, revise, wait_until }
+import ./standings { places }
+import ./state { Reason, Stage }
+
+const wrong_unit = Stage.called_off("Wrong unit")
+
+// The admin starts ten days of "Strongest gust", so questions 1 to 3 are open. Returns the admin,
+// and then Ann and Bo. Cy plays too.
+fn ten_days() -> (TestClient, TestClient, TestClient) {
+  (admin, ann, bo, _) = (signed_in("admin"), joined("Ann"), joined("Bo"), joined("Cy"))
+  expect admin.send(Server.series.start(plan_for("Strongest gust", march(2), 10, 3))) == 1
+  (admin, ann, bo)
+}
+
+fn scrap_series(lead: TestClient, reason: Reason = "Wrong unit") {
+  lead.send(Server.series.stop_and_call_off(1, as_listed(lead, 1), reason))
+}
+
+// Every question's stage, in order of number.
+fn stages(viewer: TestClient) -> List<Stage> {
+  var found = List<Stage>()
+  loop {
+    sheet = viewer.send(Server.questions.one(found.size + 1)) catch e {
+      expect e.kind is :not_found
+      return found
+    }
+
+    found.push(sheet.stage)
+  }
+}
+
+test "questions that have closed are left alone, and so are the totals" with scenarios {
+  play(() => {
+    (admin, ann, bo) = ten_days()
+    answer(ann, 1, 30, 40)
+    answer(bo, 1, 35, 55)
+    answer(ann, 2, 28, 36)
+    answer(bo, 2, 30, 34)
+    wait_until(march(3) + 6h)
+    score(admin, 1, 40)
+    scrap_series(admin)
+    expect stages(bo) == [:scored(40), :closed, wrong_unit, wrong_unit, wrong_unit]
+    expect places(bo) == ["1 Ann 10", "2 Bo 20", "2 Cy 20"]
+    score(admin, 2, 37)
+    finish_first(admin)
+    expect places(bo, season: 1) == ["1 Ann 28", "2 Bo 54", "2 Cy 54"]
+  })
+}
+
+test "just the series' own questions are called off, even if they were edited" with scenarios {
+  play(() => {
+    (admin, ann, _) = ten_days()
+    _ = admin.send(Server.posting.post(Posting { terms: gust_terms, deadline: march(9) }))
+    _ = admin.send(Server.series.start(first_series(admin).plan))
+    scrap(admin, 2, reason: "Mast down")
+    second = ann.send(Server.questions.one(2))
+    revise(admin, 3, posted => {
+      posted.terms.title = "Mean wind"
+      posted.deadline += 24h
+    })
+
+    wait(10m)
+    scrap_series(admin)
+    expect stages(ann)
+      == [wrong_unit, :called_off("Mast down"), wrong_unit, :open, :open, :open, :open]
+    expect ann.send(Server.questions.one(2)) == second
+    expect ann.send(Server.questions.one(3)).called_off?.at == first_series(ann).stopped?.at
+    wait_until(march(2) + 1s)
+    expect stages(ann)[3..] == [:open, :closed, :open, :open, :open]
+    expect ann.send(Server.questions.one(8)).series_day?.series == 2
+  })
+}
+
+test "the ranges on those questions stay sealed past their deadlines" with scenarios {
+  play(() => {
+    (admin, ann, bo) = ten_days()
+    answer(ann, 1, 30, 40)
+    scrap_series(admin)
+    wait_until(march(3))
+    for viewer in [admin, bo] { expect ranges_seen(viewer, 1) == ["hidden", "none", "none"] }
+  })
+}
+
+test "the reason has to have 1 to 200 characters" with scenarios {
+  play(() => {
+    (admin, _, _) = ten_days()
+    honest = Server.series.stop_and_call_off(1, as_listed(admin, 1), "Wrong unit")
+    for reason in [Text(""), Text("  "), "é".repeat(201)] {
+      expect admin.post(honest.path, honest.body.replace("Wrong unit", reason)).status() == 400
+    }
+
+    expect first_series(admin).stopped is none and stages(admin) == [:open, :open, :open]
+    scrap_series(admin, reason: "é".repeat(200))
+    expect stages(admin) == List.filled(3, Stage.called_off("é".repeat(200)))
+  })
+}
+
+test "nobody in the standings calls them off, whatever their role" with scenarios {
+  play(() => {
+    (admin, ann, _) = ten_days()
+    answer(ann, 1, 30, 40)
+    admin.send(Server.people.set_role(id_of(admin, "Ann"), each(:forecaster, :lead, :admin)))
+    expect scrap_series(ann) fails e and e.kind is :forbidden
+    expect first_series(admin).stopped is none and stages(admin) == [:open, :open, :open]
+  })
+}
+
+test "nothing is called off once the series is stopped or has no days left" with scenarios {
+  play(() => {
+    (admin, _, _) = ten_days()
+    why = each("already been stopped", "no days left")
+    if why == "no days left" {
+      wait_until(march(8) + 1s)
+    } else {
+      admin.send(Server.series.stop(1))
+    }
+
+    before = (first_series(admin), stages(admin))
+    expect before.0.open.size == 3
+    expect scrap_series(admin) fails e and e.message.contains(why)
+    expect (first_series(admin), stages(admin)) == before
+  })
+}
+
+type Meanwhile = opens | closes | is_called_off | opens_and_is_called_off
+
+test "a call is refused if a question has opened, closed or been called off since" with scenarios {
+  play(() => {
+    (admin, _, _) = ten_days()
+    seen = as_listed(admin, 1)
+    meanwhile = each(Meanwhile.opens, :closes, :is_called_off, :opens_and_is_called_off)
+    match meanwhile {
+      :opens | :opens_and_is_called_off => {
+        revise(admin, 1, posted => posted.deadline += 1h)
+        wait_until(march(2) + 1s)
+        if meanwhile is :opens_and_is_called_off { scrap(admin, 4) }
+      }
+      :closes => {
+        revise(admin, 1, posted => posted.deadline -= 1h)
+        wait_until(march(2) - 1m)
+      }
+      :is_called_off => scrap(admin, 2)
+    }
+
+    before = stages(admin)
+    expect admin.send(Server.series.stop_and_call_off(1, seen, "Wrong unit")) fails e
+      and e.code == "changed_elsewhere"
+    expect first_series(admin).stopped is none and stages(admin) == before
+  })
+}
+
+test "two leads who race a deadline either call off all that they saw once, or nothing"
+    with scenarios {
+  play(() => {
+    leads = [ten_days().0, invited("lee", :lead).0]
+    seen = as_listed(leads[0], 1)
+    offset = each(-1s, -10ms, -1ms, 0ms, 100ms)
+    wait_until(march(2) + offset)
+    accepted = tasks.map_index(2, i => {
+      leads[i].post_call(Server.series.stop_and_call_off(1, seen, "Lead {i}")).status() == 200
+    })
+
+    wait(2s)
+    if accepted.find(true) is some(winner) {
+      expect offset < 0ms and accepted.has(false)
+      expect first_series(leads[0]).stopped?.lead_name == ["Admin", "lee"][winner]
+      expect stages(leads[0]) == List.filled(3, Stage.called_off("Lead {winner}"))
+    } else {
+      expect offset > -1s and first_series(leads[0]).stopped is none
+      expect stages(leads[0]) == [:closed, :open, :open, :open]
+    }
+  })
+}
+
+test "it's all saved or none is, even if the server crashes or its disk fails" with scenarios {
+  play(() => {
+    (admin, _, _) = ten_days()
+    seen = as_listed(admin, 1)
+    var is_accepted = false
+    simulate(() => {
+      admin.send(Server.series.stop_and_call_off(1, seen, "Wrong unit")) catch _ { return }
+      is_accepted = true
+    })
+
+    wait(2m)
+    is_stopped = first_series(admin).stopped is not none
+    expect is_stopped or not is_accepted
+    expect stages(admin) == List.filled(3, if is_stopped { wrong_unit } else { Stage.open })
+  })
+}
