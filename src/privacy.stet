@@ -126,8 +126,13 @@ pub fn seasons_keeps_secrets(user: User, db: State, other: State) -> ProofOnly<B
   proof_only(identical(first, second))
 }
 
-pub fn series_keeps_secrets(user: User, db: State, other: State, now: Now, season: Int?) -> ProofOnly<Bool>
-    fails nothing {
+pub fn series_keeps_secrets(
+  user: User,
+  db: State,
+  other: State,
+  now: Now,
+  season: Int?,
+) -> ProofOnly<Bool> fails nothing {
   proved require differ_only_in_secrets(db, other, user.id)
   claim result
 

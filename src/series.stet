@@ -29,13 +29,17 @@ pub data Summary {
 }
 
 // The newest comes first.
-pub data Listing { season: Season, series: List<Summary> }
+pub data Listing { season: Season, series: List<Summary>, must_stand_aside: Bool }
 
 export query list(user: User, db: State, now: Now, season_number: Int?) -> Listing {
   season = seasons.find(db, user, season_number)
   found = access.series(db, user, season.number).reversed()
   open = open_questions(db, now)
-  Listing { season, series: found.map(((number, series)) => summary(db, number, series, open)) }
+  Listing {
+    season,
+    series: found.map(((number, series)) => summary(db, number, series, open)),
+    must_stand_aside: access.must_stand_aside(db, user, season.number),
+  }
 }
 
 // Those of every series, in order of number.

@@ -1,5 +1,6 @@
 // Calling off a series' open questions as it's stopped.
 import tasks
+import test_tabs { BrowserTab, css }
 import server/scenarios { TestClient, wait }
 import ./account { joined, signed_in }
 import ./forecasts { answer, ranges_seen }
@@ -197,5 +198,231 @@ test "it's all saved or none is, even if the server crashes or its disk fails" w
     is_stopped = first_series(admin).stopped is not none
     expect is_stopped or not is_accepted
     expect stages(admin) == List.filled(3, if is_stopped { wrong_unit } else { Stage.open })
+  })
+}
+
+// ## Through the page
+
+const box = "Also call off its open questions"
+const changed = "One of its questions has opened, closed or been called off, so nothing was done."
+
+fn confirmation(lead: TestClient, title: Str = "Strongest gust") -> BrowserTab {
+  tab = lead.open_tab("/series")
+  tab.click("Stop {title}")
+  tab
+}
+
+fn filled_in(lead: TestClient) -> BrowserTab {
+  tab = confirmation(lead)
+  tab.click(box)
+  tab.type("Reason", "Wrong unit")
+  tab
+}
+
+test "one press stops a series and calls off the questions that it listed"
+    with scenarios, test_tabs {
+  play(() => {
+    (admin, ann, _) = ten_days()
+    answer(ann, 1, 30, 40)
+    office = confirmation(admin)
+    expect not office.is_checked(box)
+      and office.texts(css("dialog li")) == [
+        "Question 1 (for Mar 2, 2027)",
+        "Question 2 (for Mar 3, 2027)",
+        "Question 3 (for Mar 4, 2027)",
+      ]
+    office.click(box)
+    office.type("Reason", "Wrong unit")
+    office.set_network(each(:ok, :lost_reply(1)))
+    office.click("Stop it")
+    wait(20s)
+    expect office.count(css("dialog")) == 0
+    expect office.is_visible("Stopped by Admin, Mar 1, 2027, 9:00 AM")
+    office.close()
+
+    tab = ann.open_tab("/")
+    expect tab.is_visible("All quiet") and not tab.is_visible("Answer ahead")
+    for number in 1..=3 {
+      tab.visit("/questions/{number}")
+      expect tab.texts(css(".remark, .called-off-by"))
+        == ["Wrong unit", "Called off by Admin, Mar 1, 9:00 AM"]
+    }
+
+    tab.close()
+    restart_at(march(2) + 1h)
+    expect stages(ann) == List.filled(3, wrong_unit)
+  })
+}
+
+test "with the box unticked, no reason is asked for and the questions stay open"
+    with scenarios, test_tabs {
+  play(() => {
+    (admin, _, bo) = ten_days()
+    earlier = each("nothing", "unticked it", "canceled", "reloaded")
+    tab = if earlier == "nothing" { confirmation(admin) } else { filled_in(admin) }
+    match earlier {
+      "unticked it" => tab.click(box)
+      "canceled" | "reloaded" => {
+        if earlier == "canceled" { tab.click("Cancel") } else { tab.reload() }
+        tab.click("Stop Strongest gust")
+      }
+      else => {}
+    }
+
+    expect not tab.is_checked(box) and not tab.is_visible("Reason")
+    tab.click("Stop it")
+    expect tab.is_visible("Stopped") and stages(bo) == [:open, :open, :open]
+    answer(bo, 3, 30, 40)
+  })
+}
+
+test "a press after a deadline does nothing, and the next needs no retyping"
+    with scenarios, test_tabs {
+  play(() => {
+    (admin, _, _) = ten_days()
+    wait_until(march(2) - 1m)
+    tab = filled_in(admin)
+
+    // Either the page has heard of the change, or the press is on its way when that happens.
+    if each(true, false) {
+      wait(2m)
+    } else {
+      wait_until(march(2) - 1s)
+      tab.set_network(:late_request(2s))
+    }
+
+    tab.click("Stop it")
+    tab.set_network(:ok)
+    wait(10s)
+    expect tab.has_text(css("dialog"), changed)
+    expect first_series(admin).stopped is none and stages(admin) == [:closed, :open, :open, :open]
+    expect tab.texts(css("dialog li")) == [
+      "Question 2 (for Mar 3, 2027)",
+      "Question 3 (for Mar 4, 2027)",
+      "Question 4 (for Mar 5, 2027)",
+    ]
+    tab.click("Stop it")
+    expect tab.is_visible("Stopped")
+    expect stages(admin) == [:closed, wrong_unit, wrong_unit, wrong_unit]
+  })
+}
+
+test "other changes don't stop a press" with scenarios, test_tabs {
+  play(() => {
+    (admin, ann, _) = ten_days()
+    tab = admin.open_tab("/series")
+    scrap(admin, 2, reason: "Wrong unit")
+    wait(3s)
+    tab.click("Stop Strongest gust")
+    tab.click(box)
+    tab.type("Reason", "Wrong unit")
+    revise(admin, 1, posted => posted.deadline += 100h)
+    revise(admin, 3, posted => posted.terms.title = "Mean wind")
+    answer(ann, 3, 30, 40)
+    _ = admin.send(Server.series.start(plan_for("Rainfall", march(2), 2, 1)))
+    wait(each(0s, 3s))
+    tab.click("Stop it")
+    expect stages(admin) == [wrong_unit, wrong_unit, wrong_unit, :open]
+  })
+}
+
+test "a deadline doesn't stop a press with the box unticked" with scenarios, test_tabs {
+  play(() => {
+    (admin, _, _) = ten_days()
+    wait_until(march(2) - 1m)
+    tab = confirmation(admin)
+    wait(2m)
+    tab.click("Stop it")
+    expect tab.is_visible("Stopped") and stages(admin) == [:closed, :open, :open, :open]
+  })
+}
+
+test "a press is stopped once if the last open question goes" with scenarios, test_tabs {
+  play(() => {
+    (admin, _, _) = ten_days()
+    tab = filled_in(admin)
+    for number in 1..=3 { scrap(admin, number, reason: "Mast down") }
+    wait(each(0s, 3s))
+    tab.click("Stop it")
+    expect tab.has_text(css("dialog"), changed) and tab.is_visible("None is open now.")
+    expect first_series(admin).stopped is none
+    tab.click("Stop it")
+    expect tab.is_visible("Stopped")
+      and stages(admin) == List.filled(3, Stage.called_off("Mast down"))
+  })
+}
+
+test "a lead is told if the series posts its last day while they're being asked"
+    with scenarios, test_tabs {
+  play(() => {
+    (admin, _, _) = ten_days()
+    wait_until(march(8) - 1m)
+    tab = if each(false, true) { filled_in(admin) } else { confirmation(admin) }
+    wait(2m)
+    tab.click("Stop it")
+    expect tab.has_text(css("dialog"), "That series has no days left to post.")
+    expect first_series(admin).stopped is none and stages(admin)[7..] == [:open, :open, :open]
+  })
+}
+
+test "a reason that's blank or too long is explained at its field" with scenarios, test_tabs {
+  play(() => {
+    (admin, _, _) = ten_days()
+    tab = filled_in(admin)
+    for reason in [Text(""), Text("  "), "x".repeat(201)] {
+      tab.type("Reason", reason)
+      tab.click("Stop it")
+      expect tab.count(css(".field .field-error")) == 1
+      expect first_series(admin).stopped is none and stages(admin) == [:open, :open, :open]
+    }
+
+    tab.type("Reason", "x".repeat(200))
+    tab.click("Stop it")
+    expect stages(admin) == List.filled(3, Stage.called_off("x".repeat(200)))
+  })
+}
+
+test "there's no box if none of its questions is open" with scenarios, test_tabs {
+  play(() => {
+    (admin, _, _) = ten_days()
+    _ = admin.send(Server.series.start(plan_for("Rainfall", march(32), 2, 1)))
+    tab = confirmation(admin, title: "Rainfall")
+    expect tab.count(css("dialog input, .stand-aside")) == 0
+    tab.click("Stop it")
+    expect tab.is_visible("Stopped") and stages(admin) == [:open, :open, :open]
+  })
+}
+
+test "a lead in the standings is told why there's no box, and can still stop it"
+    with scenarios, test_tabs {
+  play(() => {
+    (admin, ann, _) = ten_days()
+    answer(ann, 1, 30, 40)
+    admin.send(Server.people.set_role(id_of(admin, "Ann"), :lead))
+    tab = confirmation(ann)
+    expect tab.count(css("dialog input")) == 0
+      and tab.texts(css(".stand-aside")) == [
+        "You're in this season's standings, so another lead has to call off its open questions.",
+      ]
+    tab.click("Stop it")
+    expect tab.is_visible("Stopped") and stages(admin) == [:open, :open, :open]
+  })
+}
+
+test "the confirmation fits a phone, with a week of questions and the longest title"
+    with scenarios, test_tabs {
+  play(() => {
+    (admin, title) = (signed_in("admin"), "x".repeat(120))
+    _ = admin.send(Server.series.start(plan_for(title, march(2), 10, 7)))
+    tab = confirmation(admin, title: title)
+    tab.resize(360, 740)
+    tab.click(box)
+    tab.type("Reason", "Wrong unit")
+    frame = tab.bounding_box(css("dialog"))
+    expect 0.0 <= frame.x and frame.x + frame.width <= 360.0
+    expect 0.0 <= frame.y and frame.y + frame.height <= 740.0
+    expect not tab.overflows_horizontally(css("dialog"))
+    tab.click("Stop it")
+    expect stages(admin) == List.filled(7, wrong_unit)
   })
 }

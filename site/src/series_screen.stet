@@ -1,12 +1,12 @@
 // A season's series, and the button with which a lead stops one.
 import icons { Icon }
 import locale
-import widgets/dialog
 import ../../src/account
 import ../../src/seasons
 import ../../src/series { Summary }
 import ./layout { Shell }
 import ./season_controls { SeasonPicker }
+import ./stop_dialog { StopDialog }
 import ./wording
 
 view SeriesScreen(edit season: Int? = none) at "/series" in Shell {
@@ -31,12 +31,15 @@ view SeriesScreen(edit season: Int? = none) at "/series" in Shell {
       <p>"A series asks the same question every day. Each that a lead starts is listed here."</p>
     </div>
   }
-  for summary in @found.series { <SeriesDetails summary={summary} is_lead={@is_lead}/> }
+  for summary in @found.series {
+    <SeriesDetails summary={summary} is_lead={@is_lead} must_stand_aside={@found.must_stand_aside}/>
+  }
 }
 
-view SeriesDetails(summary: Summary, is_lead: Bool) {
+view SeriesDetails(summary: Summary, is_lead: Bool, must_stand_aside: Bool) {
   live terms = summary.plan.terms
   live schedule = summary.plan.schedule
+  var is_asking = false
 
   <article class="card stack series" aria-label={@terms.title}>
     <div class="row">
@@ -48,7 +51,10 @@ view SeriesDetails(summary: Summary, is_lead: Bool) {
       } else {
         <span class="badge success">"Running"</span>
         if is_lead {
-          <StopButton number={summary.number} title={@terms.title}/>
+          <button class="end" aria-label="Stop {@terms.title}" on.click={@is_asking = true}>
+            <Icon name={icons.circle_stop}/>
+            "Stop"
+          </button>
         }
       }
     </div>
@@ -75,26 +81,15 @@ view SeriesDetails(summary: Summary, is_lead: Bool) {
       if summary.stopped is some(signed) { <li>"Stopped {wording.by(signed)}"</li> }
     </ul>
   </article>
+
+  // This outlasts the button, so that a lead is told why if the last day is posted meanwhile.
+  if @is_asking {
+    <StopDialog
+      summary={summary}
+      must_stand_aside={must_stand_aside}
+      on.close={@is_asking = false}
+    />
+  }
 }
 
 view Fact(name: Str, children: view()) { <div><dt>{name}</dt><dd>children()</dd></div> }
-
-view StopButton(number: Int, title: Str) {
-  fn ask() -> Bool {
-    await dialog.confirm(
-      "Stop “{title}”?",
-      detail: "It will post no more questions, and can't be started again. Those that it has posted stay as they are.",
-      accept: "Stop it",
-      is_destructive: true,
-    )
-  }
-
-  <button
-    class="end"
-    aria-label="Stop {title}"
-    on.click={if await ask() { await Server.series.stop(number) }}
-  >
-    <Icon name={icons.circle_stop}/>
-    "Stop"
-  </button>
-}

@@ -12,3 +12,7 @@
 .preview { margin: 0; padding: 1rem; border-radius: var(--radius); background: var(--selected) }
 .preview dt { font-size: 0.8rem; color: var(--muted-foreground) }
 .preview dd { margin: 0 }
+
+/* Stopping one */
+.stop-series h2 { overflow-wrap: anywhere }
+.stop-series ul { margin: -0.5rem 0 0 }
