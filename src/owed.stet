@@ -34,6 +34,21 @@ pub spec fn is_scored_in(db: State, season: Int, number: Int) -> Bool {
     and question.stage is :scored(_)
 }
 
+spec fn scored(db: State, season: Int) -> List<(Int, Question)> {
+  claim result.strictly_sorted((a, b) => a.0 < b.0)
+  claim every (number, question) in result {
+    db.questions.row(number) == question and is_scored_in(db, season, number)
+  }
+
+  claim every number: Int {
+    if is_scored_in(db, season, number) and db.questions.row(number) is some(question) {
+      result.has((number, question))
+    }
+  }
+
+  questions(db, season).filter(((_, question)) => question.stage is :scored(_))
+}
+
 // The ids of a season's players.
 pub spec fn roster(db: State, season: Int) -> List<Text> {
   claim every id: Text { result.has(id) == (db.players.row((season, id)) is not none) }
@@ -81,6 +96,34 @@ pub spec fn total(db: State, season: Int, player_id: Text) -> Int {
   questions(db, season)
     .filter(((_, question)) => question.stage is :scored(_))
     .sum(((number, question)) => charge(db, number, question, player_id))
+}
+
+// No total depends on a question that isn't scored.
+pub proof fn same_totals(db: State, other: State) {
+  require identical(db.forecasts, other.forecasts) and identical(db.players, other.players)
+  require every number: Int {
+    identical(db.questions.row(number), other.questions.row(number))
+      or (db.questions.row(number)?.stage is not some(:scored(_))
+        and other.questions.row(number)?.stage is not some(:scored(_)))
+  }
+
+  claim every season: Int, id: Text { total(db, season, id) == total(other, season, id) }
+
+  prove every season: Int, id: Text { total(db, season, id) == total(other, season, id) } by {
+    spec first = scored(db, season)
+    spec second = scored(other, season)
+    same_members_sorted(first, second, (a, b) => a.0 < b.0)
+    prove every (number, question) in first {
+      charge(db, number, question, id) == charge(other, number, question, id)
+    } by {
+      same_charge(db, other, number, question, id)
+    }
+  }
+}
+
+proof fn same_charge(db: State, other: State, number: Int, question: Question, id: Text) {
+  require identical(db.forecasts, other.forecasts) and identical(db.players, other.players)
+  claim charge(db, number, question, id) == charge(other, number, question, id)
 }
 
 // One more than the number of players whose total is lower.

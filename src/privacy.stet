@@ -13,7 +13,7 @@ import ./readings { Asked }
 import ./records
 import ./results
 import ./seasons { Scores }
-import ./series
+import ./series { Remaining }
 import ./standings
 import ./state { Reason, SeasonName, Stage, State }
 
@@ -325,5 +325,22 @@ pub fn stopping_keeps_secrets(
 
   first = outcome(() => series.stop(lead, edit db, edit tx, number))
   second = outcome(() => series.stop(lead, edit other, edit tx, number))
+  proof_only(identical(first, second) and differ_only_in_secrets(db, other, lead.id))
+}
+
+pub fn stopping_and_calling_off_keeps_secrets(
+  lead: Staff,
+  edit db: State,
+  edit other: State,
+  edit tx: Tx,
+  number: Int,
+  seen: Seen<Remaining>,
+  reason: Reason,
+) -> ProofOnly<Bool> fails nothing {
+  proved require differ_only_in_secrets(db, other, lead.id)
+  claim result
+
+  first = outcome(() => series.stop_and_call_off(lead, edit db, edit tx, number, seen, reason))
+  second = outcome(() => series.stop_and_call_off(lead, edit other, edit tx, number, seen, reason))
   proof_only(identical(first, second) and differ_only_in_secrets(db, other, lead.id))
 }

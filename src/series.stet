@@ -7,9 +7,12 @@ import server/store
 import ../share/schedule { Plan, least_notice }
 import ./access
 import ./account { Signed }
+import ./owed
 import ./posting
 import ./seasons { Season }
-import ./state { Question, QuestionIndexes, Reason, Series, SeriesDay, Signature, State, database }
+import ./state {
+  CallOff, Question, QuestionIndexes, Reason, Series, SeriesDay, Signature, State, database,
+}
 
 type Questions = store.Table<Int, Question, store.InMemory, QuestionIndexes>
 
@@ -42,16 +45,41 @@ export query list(user: User, db: State, now: Now, season_number: Int?) -> Listi
   }
 }
 
+spec fn is_open_in(db: State, series: Int, number: Int, now: Moment) -> Bool {
+  db.questions.row(number) is some(asked)
+    and asked.series_day?.series == series
+    and asked.stage is :open
+    and now < asked.deadline
+}
+
 // Those of every series, in order of number.
 fn open_questions(db: State, now: Moment) -> List<OpenQuestion> {
-  var found = List<OpenQuestion>()
-  for (number, question) in db.questions.all_by(it => it.closes.index).to_list() {
-    if question.series_day is some(posted) and question.is_open_at(now) {
-      found.push(OpenQuestion { number, series: posted.series, date: posted.date })
+  // A claim below calls this too, so only this one would notice a question that it missed.
+  claim every listed: OpenQuestion {
+    result.has(listed)
+      == (is_open_in(db, listed.series, listed.number, now)
+        and db.questions.row(listed.number)?.series_day?.date == listed.date)
+  }
+
+  rows = db.questions.all_by(it => it.closes.index).to_list()
+  prove every number: Int {
+    if db.questions.row(number) is some(asked) and asked.stage is :open {
+      rows.has((number, asked))
     }
   }
 
+  found = rows.map(((number, question)) => if_open(number, question, now)).filter_map(it => it)
+  prove every (number, question) in rows {
+    if if_open(number, question, now) is some(listed) { found.has(listed) }
+  }
+
   found.sorted_by(it => it.number)
+}
+
+fn if_open(number: Int, question: Question, now: Moment) -> OpenQuestion? {
+  if not question.is_open_at(now) { return none }
+  posted = try question.series_day
+  OpenQuestion { number, series: posted.series, date: posted.date }
 }
 
 fn summary(db: State, number: Int, series: Series, open: [OpenQuestion]) -> Summary {
@@ -124,6 +152,10 @@ export mutation stop(_: Staff, edit db: State, edit tx: Tx, number: Int) {
   claim db.series.differs_only_at(old db.series, number)
   claim identical(db, State { ..old db, series: db.series })
 
+  claim every season: Int, player_id: Text {
+    owed.total(db, season, player_id) == owed.total(old db, season, player_id)
+  }
+
   var series = series_to_stop(db, number)
   series.stopped = Signature { lead_id: tx.user_id, at: tx.now }
   db.series.put(number, series)
@@ -142,19 +174,105 @@ export mutation stop_and_call_off(
   seen: Seen<Remaining>,
   reason: Reason,
 ) {
+  claim if fails { identical(db, old db) }
+  claim if succeeds { db.series.row(number)?.stopped is not none }
+
+  // Just its open questions are called off, and their ranges stay sealed.
+  claim every asked: Int {
+    if succeeds and is_open_in(old db, number, asked, tx.now) {
+      (old db).questions.row(asked) is some(was)
+        and db.questions.row(asked) == Question {
+          ..was,
+          stage: :called_off(reason),
+          call_off: CallOff { lead_id: tx.user_id, at: tx.now, was_on_show: false },
+        }
+    } else {
+      identical(db.questions.row(asked), (old db).questions.row(asked))
+    }
+  }
+
+  claim db.series.differs_only_at(old db.series, number)
+  claim identical(db, State { ..old db, series: db.series, questions: db.questions })
+
+  // No question is touched that the lead wasn't shown, and nobody's total changes.
+  claim every asked: Int {
+    seen.value.open.any(it => it.number == asked)
+      or identical(db.questions.row(asked), (old db).questions.row(asked))
+  }
+
+  claim every season: Int, player_id: Text {
+    owed.total(db, season, player_id) == owed.total(old db, season, player_id)
+  }
+
+  claim succeeds
+    == (access.is_neutral_lead(old db, old tx)
+      and (old db).series.row(number) is some(was)
+      and was.season == db.season
+      and was.stopped is none
+      and 0 < seen.value.days_left == was.plan.schedule.days - was.outcomes.size
+      and seen.value.open == open_questions(old db, tx.now).filter(it => it.series == number))
+
   access.check_is_neutral_lead(db, tx)
   series = series_to_stop(db, number)
   open = open_questions(db, tx.now).filter(it => it.series == number)
   seen.check_unchanged(Remaining { open, days_left: series.days_left() })
 
-  signed = Signature { lead_id: tx.user_id, at: tx.now }
-  for listed in open {
-    var question = db.questions.get(listed.number) else panic("an open question is there")
-    question.mark_called_off(reason, signed)
-    db.questions.put(listed.number, question)
+  numbers = open.map(it => it.number)
+  prove every asked in numbers { is_open_in(db, number, asked, tx.now) }
+  prove every asked: Int {
+    if is_open_in(db, number, asked, tx.now) and db.questions.row(asked)?.series_day is some(day) {
+      open.has(OpenQuestion { number: asked, series: number, date: day.date })
+        and numbers.has(asked)
+    }
   }
 
+  signed = Signature { lead_id: tx.user_id, at: tx.now }
+  call_off_each(edit db.questions, db.season, numbers, reason, signed)
   db.series.put(number, Series { ..series, stopped: signed })
+  proof owed.same_totals(old db, db)
+}
+
+// Like `pass_due_days`, this is given no ranges.
+fn call_off_each(
+  edit questions: Questions,
+  season: Int,
+  numbers: [Int],
+  reason: Reason,
+  signed: Signature,
+) {
+  claim every number: Int {
+    if numbers.has(number) {
+      (old questions).row(number) is some(was)
+        and was.season == season
+        and questions.row(number) == Question {
+          ..was,
+          stage: :called_off(reason),
+          call_off: CallOff {
+            lead_id: signed.lead_id,
+            at: signed.at,
+            was_on_show: was.shows_ranges(),
+          },
+        }
+    } else {
+      identical(questions.row(number), (old questions).row(number))
+    }
+  }
+
+  called_off = numbers.map(number => {
+    var question = questions.get(number) else panic("an open question is there")
+    if question.season != season { panic("a season has no open questions when it's finished") }
+    question.mark_called_off(reason, signed)
+    question
+  })
+
+  for i, number in numbers {
+    invariant every j in 0..i { questions.row(numbers[j]) == called_off[j] }
+    invariant every other: Int {
+      numbers.has(other) or identical(questions.row(other), (old questions).row(other))
+    }
+
+    questions.put(number, called_off[i])
+  }
 }
 
 fn series_to_stop(db: State, number: Int) -> Series {
