@@ -65,7 +65,7 @@ There are none.
 - The confirmation for stopping a series has a box, "Also call off its open questions", which starts unticked and lists them by number and date. Ticking it asks for one reason, which each then shows with the lead and the time. If none is open there's no box, though one that's already ticked stays.
 - A lead who is in the standings gets no such box, since they can't call a question off. They're told so, and can still stop the series.
 - A series' open questions include any that were edited or postponed. One whose deadline has passed isn't among them, even in the moment before the server saves that it has closed.
-- If one of a series' questions opens, closes or is called off while that confirmation is up, or a day is missed, the next press with the box ticked changes nothing and says why. The list is brought up to date, and the reason stays. An edit, a postponement or an answer doesn't stop the press.
+- If one of a series' questions opens, closes or is called off while that confirmation is up, or a day is missed, the next press with the box ticked changes nothing and says why. The list is brought up to date, and the reason stays. An edit, a postponement or an answer doesn't stop the press. If the series has ended or been stopped meanwhile, the confirmation stays up, and a press says so.
 - A series' question is an ordinary one once it's posted, and what's done to it affects no other day. Its date is shown wherever its title is.
 - The form for a series offers the templates without "Tomorrow's". A lead may still type any title. "Ask again" offers a series' terms too, for a question with no date.
 - When answering ahead, a blank or unchanged row is left alone, and a row with only one figure is refused.

@@ -1,6 +1,6 @@
 # Narrowest Forecast Wins
 
-A practice contest for weather forecasters. A lead posts a question, such as tomorrow's strongest gust, and each colleague seals a low and a high figure. At the deadline the ranges appear, stacked on a chart. Once the lead records the reading, each pays their range's width plus a multiple of any miss, and a skip pays what the worst answer did. The season's lowest total wins. A lead can also start a series, which posts the same question for each day, up to a week early, and forecasters can answer every open question in one press. NOTES.md has the rules in full, and what the brief and the tickets left open.
+A practice contest for weather forecasters. A lead posts a question, such as tomorrow's strongest gust, and each colleague seals a low and a high figure. At the deadline the ranges appear, stacked on a chart. Once the lead records the reading, each pays their range's width plus a multiple of any miss, and a skip pays what the worst answer did. The season's lowest total wins. A lead can also start a series, which posts the same question for each day, up to a week early, and forecasters can answer every open question in one press. A series that was badly put can have its open questions called off as it's stopped. NOTES.md has the rules in full.
 
 ## Starting it
     ADMIN_EMAIL=you@example.com ADMIN_PASSWORD=a-long-password stet run --watch
@@ -17,11 +17,12 @@ Open http://127.0.0.1:8081, and sign in with those to post the first question. C
   - A player's record has that same total and rank, and their range and charge for each scored question. The results have each scored question, with its reading and your own charge, and none that's unsettled or from another season. Neither is refused for a season and a player that exist.
 - **Hidden ranges** (src/access.stet, src/privacy.stet).
   - Apart from the rules that check each change, only one function can open a saved range. It returns the range that was asked for and no other: to its owner at any time, and to anyone else just once the question has closed. That includes one that was then called off, if it's saved who did that.
-  - The figures and the reasoning of a range that's hidden from you make no difference to any reply or refusal that you get, when you read a question, the first screen, the results, the standings, a record, the seasons, the series or a lead's forms. The same goes when you enter one range or several, withdraw one, post, edit, score or call off a question, start or stop a series, or finish a season, and then they make no difference to what else is saved either.
+  - The figures and the reasoning of a range that's hidden from you make no difference to any reply or refusal that you get, when you read a question, the first screen, the results, the standings, a record, the seasons, the series or a lead's forms. The same goes when you enter one range or several, withdraw one, post, edit, score or call off a question, start a series, stop one with or without calling its questions off, or finish a season, and then they make no difference to what else is saved either.
   - The other calls, which deal with accounts, can't open a range. Code there could still test an exact guess at one, and that none does is only tested.
 - **What's entered is what's saved.** An accepted range, reading or question is saved just as it was entered, and no other is touched. A withdrawn range is gone. Each of those calls is accepted if it's valid, in time, from someone who may make it and from a screen that's up to date, and so is calling a question off or finishing a season. Those two and a withdrawal are refused if the question, the readings or a saved answer aren't those that the call says were shown.
 - **Saving several ranges** (src/forecasts.stet). All are saved, each as it was sent and with the reasoning that it had, or else nothing changes. They're accepted just if they're from a forecaster, no question comes twice, and each is in time, within its limits, and typed over the terms and the range that are saved. No other range is touched.
-- **Starting and stopping a series** (src/series.stet). A lead's series is accepted just if its first deadline is from an hour to a year away. It's saved as it was entered, and each day that's already due is posted with it. Any lead can stop one that has days left, which touches no question or range.
+- **Starting and stopping a series** (src/series.stet). A lead's series is accepted just if its first deadline is from an hour to a year away. It's saved as it was entered, and each day that's already due is posted with it. Any lead can stop one that has days left, which touches no question or range, and changes nobody's total.
+- **Calling off a series' open questions as it's stopped** (src/series.stet). Either the series is stopped and just its own open questions are called off, each with the reason, the lead and the time, or nothing changes. Their ranges stay sealed, and nobody's total changes. It's accepted just if it's from a lead who isn't in the standings, the series has days left, and its open questions and its days left are those that the call says were shown.
 - **Every change to the saved data** (src/rules.stet), which is also checked as it's saved:
   - Only its owner adds, changes or withdraws a range, within the question's limits, and never from the deadline on. A lead enters none.
   - A question never closes early, reopens or is deleted. While it has an answer, it can be postponed, but its terms are fixed.
@@ -52,9 +53,9 @@ Open http://127.0.0.1:8081, and sign in with those to post the first question. C
 - That each rule in src/rules.stet refuses a change that breaks it.
 - That data from the first release opens, with its equal names and its call-offs as they were. test/data/ has a small sample.
 - Races, lost replies, crashes, and a clock that's set back.
-- Everything on the page, including the charts, that it tells the server truly what was on the screen, and that answering ahead sends just the changed rows and keeps what was typed.
+- Everything on the page, including the charts, that it tells the server truly what was on the screen, that answering ahead sends just the changed rows and keeps what was typed, and that the confirmation for stopping a series updates its list and keeps the reason.
 
-Run the tests with `stet test --scripts`, which needs Chromium and Python 3. slow/largest_season.py, which is run by hand, shows that a season of 100 players and 365 questions loads, with the longest names and reasoning, and that one press answers twenty series. A screen's work grows with players times questions, and each series adds a question a day. Five series for a year, with 100 players, loaded in under 0.3 s when each answer had 200 letters of reasoning. With the longest names and reasoning on every answer, that season's standings passed a request's memory limit and were refused, so finish a season before it's that large.
+Run the tests with `stet test --scripts`, which needs Chromium and Python 3. slow/largest_season.py, which is run by hand, shows that a season of 100 players and 365 questions loads, with the longest names and reasoning, that one press answers twenty series, and that each of those can then be stopped and called off. A screen's work grows with players times questions, and each series adds a question a day. Five series for a year, with 100 players, loaded in under 0.3 s when each answer had 200 letters of reasoning. With the longest names and reasoning on every answer, that season's standings passed a request's memory limit and were refused, so finish a season before it's that large.
 
 ## Reading the code
 Start with src/state.stet, which has the data, then src/rules.stet and src/access.stet. The other files in src/ export what the screens in site/src/ call, and share/ has what both use. src/owed.stet, src/privacy.stet and src/proofs/ are only for proofs, and proofs/found/ keeps those that took a long search. After changing a saved type, run `stet accept` and commit saved/.

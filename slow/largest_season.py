@@ -1,7 +1,7 @@
 #!/usr/bin/env python3
 """Plays the largest season that people can make without a lead's help: a full roster for a year,
 with the longest names and reasoning. Every screen's data then has to load, and one press has to answer
-twenty of the longest series. It takes two minutes.
+twenty of the longest series, which are then stopped and called off. It takes two minutes.
 
     stet build && PROGRAM=tmp/main PORT=8090 slow/largest_season.py
 """
@@ -52,6 +52,14 @@ def answer_series(lead, players):
     assert sum(entry["has_answered"] for sheet in sheets for entry in sheet["entries"]) == PLAYERS * len(numbers)
 
 
+def scrap_series(lead):
+    for series in timed(lead, "series/list")["series"]:
+        assert len(series["open"]) == 7
+        seen = {part: series[part] for part in ("open", "days_left")}
+        timed(lead, "series/stop_and_call_off", number=series["number"], seen=seen, reason=WIDEST * 200)
+    assert not timed(lead, "questions/board")["under_way"]
+
+
 with tempfile.TemporaryDirectory() as folder:
     server = start_server(folder)
     try:
@@ -74,6 +82,8 @@ with tempfile.TemporaryDirectory() as folder:
         record = timed(reader, "records/of_player", player_id=rows[0]["player"]["id"])
         assert len(record["lines"]) == QUESTIONS
         answer_series(lead, players)
+        scrap_series(lead)
+        assert timed(reader, "standings/table")["rows"] == rows
     finally:
         server.kill()
         server.wait()

@@ -422,6 +422,12 @@ test "the confirmation fits a phone, with a week of questions and the longest ti
     expect 0.0 <= frame.x and frame.x + frame.width <= 360.0
     expect 0.0 <= frame.y and frame.y + frame.height <= 740.0
     expect not tab.overflows_horizontally(css("dialog"))
+
+    // A refusal is scrolled into view.
+    scrap(admin, 7, reason: "Wrong unit")
+    tab.click("Stop it")
+    refusal = tab.bounding_box(css(".form-error"))
+    expect refusal.y + refusal.height <= 740.0
     tab.click("Stop it")
     expect stages(admin) == List.filled(7, wrong_unit)
   })
