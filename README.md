@@ -8,39 +8,47 @@ A practice contest for weather forecasters. A lead posts a question, such as tom
 Open http://127.0.0.1:8081, and sign in with those to post the first question. Colleagues create their own accounts, or you invite them under People, where you can also make someone a lead. Leads don't play, and a player who is made one decides nothing while they're still in the standings. Admins can demote or disable each other. Nobody can choose a name that another account has, ignoring case and extra spaces. Letters that merely look alike, such as a Latin A and a Cyrillic А, count as different, and so do names that differ by an invisible character. `stet run` prints the mail that it would send, and needs Node 22.15 or later.
 
 ## What's proved
-`stet prove` shows these for every input.
+`stet prove` shows these for every input. They're about the server, from the call that it gets to the reply that it gives. **The page is only tested,** including that it sends what you typed, and says truly what was on your screen. REVIEWS.md lists the bugs that were found there.
+
+A season's *players* are the people in its standings. A question's *terms* are its wording, unit, limits and multiple.
 
 - **Charges** (share/scoring.stet). An answer costs its width plus the multiple times its miss, and a reading on either end is inside. A miss always costs more than stretching the range to cover it would have. A skip costs the same as the worst answer, or 0 if there was none.
-- **What the server says that people owe.** Its replies are compared with src/owed.stet, which works that out again from the saved rows.
-  - A question lists each of its season's players once. When its ranges are on show, each has their own, and just when it's scored, their own charge. On the question's own screen, each range comes with its own reasoning, and yours is there while it's open too. The first screen gets every question that's open or awaits a reading.
-  - The standings list each player once. A total is the sum of that player's charges for just that season's scored questions. The lowest total ranks first and is listed first, and equal totals share a rank.
-  - A player's record has that same total and rank, and their range and charge for each scored question. The results have each scored question, with its reading and your own charge, and none that's unsettled or from another season. Neither is refused for a season and a player that exist.
+- **What people are told that they owe.** The replies match src/owed.stet, which works it out again from the saved data.
+  - A question lists each player once. Once its ranges are revealed, each player is shown with their own, and while it's scored, with their own charge.
+  - On a question's own screen, each range comes with its own reasoning, and you get yours while it's open too. The first screen gets every question that's open or awaits a reading.
+  - The standings list each player once. A total is the sum of that player's charges for that season's scored questions. The lowest total ranks first and is listed first, and equal totals share a rank.
+  - A player's record has that same total and rank, and their range and charge for each scored question.
+  - The results have each scored question, with its reading and your own charge. They have none that's open, awaits a reading or is from another season.
 - **Hidden ranges** (src/access.stet, src/privacy.stet).
-  - Apart from the rules that check each change, only one function can open a saved range. It returns the range that was asked for and no other: to its owner at any time, and to anyone else just once the question has closed. That includes one that was then called off, if it's saved who did that.
-  - The figures and the reasoning of a range that's hidden from you make no difference to any reply or refusal that you get, when you read a question, the first screen, the results, the standings, a record, the seasons, the series or a lead's forms. The same goes when you enter one range or several, withdraw one, post, edit, score or call off a question, start a series, stop one with or without calling its questions off, or finish a season, and then they make no difference to what else is saved either.
-  - The other calls, which deal with accounts, can't open a range. Code there could still test an exact guess at one, and that none does is only tested.
-- **What's entered is what's saved.** An accepted range, reading or question is saved just as it was entered, and no other is touched. A withdrawn range is gone. Each of those calls is accepted if it's valid, in time, from someone who may make it and from a screen that's up to date, and so is calling a question off or finishing a season. Those two and a withdrawal are refused if the question, the readings or a saved answer aren't those that the call says were shown.
-- **Saving several ranges** (src/forecasts.stet). All are saved, each as it was sent and with the reasoning that it had, or else nothing changes. They're accepted just if they're from a forecaster, no question comes twice, and each is in time, within its limits, and typed over the terms and the range that are saved. No other range is touched.
-- **Starting and stopping a series** (src/series.stet). A lead's series is accepted just if its first deadline is from an hour to a year away. It's saved as it was entered, and each day that's already due is posted with it. Any lead can stop one that has days left, which touches no question or range, and changes nobody's total.
-- **Calling off a series' open questions as it's stopped** (src/series.stet). Either the series is stopped and just its own open questions are called off, each with the reason, the lead and the time, or nothing changes. Their ranges stay sealed, and nobody's total changes. It's accepted just if it's from a lead who isn't in the standings, the series has days left, and its open questions and its days left are those that the call says were shown.
+  - You can read your own range at any time, and anyone else's only once the question has closed. Just one function can open a saved range, apart from the rules that check each change.
+  - The figures and the reasoning of a range that's hidden from you make no difference to any reply or refusal that you get, or to what else is saved. That's proved of every call about questions, ranges, series, results, standings and seasons.
+  - The calls about accounts can't open a range. That none of them checks a guess at one is only tested.
+- **What the server is sent is what it saves.**
+  - An accepted range, reading or question is saved just as it was sent, and no other is touched. A withdrawn range is gone.
+  - Each of those calls is accepted if it's valid, in time, from someone who may make it and from a screen that's up to date. So is calling a question off, or finishing a season.
+  - Calling a question off is refused if the screen had an older version of it. So is finishing a season with older readings, or withdrawing a range that has changed.
+- **Saving several ranges** (src/forecasts.stet). All are saved, each with the reasoning that it had, or else nothing changes. No other range is touched. They're accepted just if each would be by itself, and no question comes twice.
+- **Starting and stopping a series** (src/series.stet). A lead's series is accepted just if its first deadline is from an hour to a year away. It's saved as it was sent, and each day that's already due is posted with it. Any lead can stop one that has days left. That alone touches no question or range, and changes nobody's total.
+- **Calling off a series' open questions as it's stopped** (src/series.stet). Either the series is stopped and just its own open questions are called off, each with the reason, the lead and the time, or nothing changes. Their ranges stay hidden, and nobody's total changes. It's accepted just if the lead isn't a player, the series has days left, and the screen had its open questions and its days left right.
 - **Every change to the saved data** (src/rules.stet), which is also checked as it's saved:
   - Only its owner adds, changes or withdraws a range, within the question's limits, and never from the deadline on. A lead enters none.
-  - A question never closes early, reopens or is deleted. While it has an answer, it can be postponed, but its terms are fixed.
-  - Only a lead edits a question, or posts one that isn't a day of a series. Only a lead who isn't in the season's standings records its reading, after it has closed, or calls it off. Every reading is kept, and so is who called it off and when.
-  - A series posts each of its days at most once, with just the terms, the deadline and the date that its lead set. It never posts before the day opens, with under an hour left, once it's stopped or in another season. It misses a day only if under an hour is left. A question's date never changes.
+  - A question never closes before its deadline, reopens or is deleted. While it has an answer, it can be postponed, but its terms are fixed.
+  - Only a lead edits a question, or posts one that isn't a day of a series.
+  - Only a lead who isn't a player records a reading or calls a question off, and a reading waits until the question has closed. Every reading is kept, and so is who called it off and when.
+  - A series posts each of its days at most once, with just the terms, the deadline and the date that its lead set. It never posts before the day opens, with under an hour left, once it's stopped or in another season. It misses a day only if under an hour is left. The date that a question is about never changes.
   - Only a lead starts or stops a series, and who did so and when is kept. Nobody edits, removes or restarts one.
-  - Only closing a question puts its ranges on show, and nothing hides them again. So after it's called off, everyone can see just the ranges and the reasoning that they could before.
-  - Every range belongs to one of its season's players, so none goes uncharged or is missed as the worst.
-  - Only a lead who isn't in its standings finishes a season, once its questions are settled and no series has days left. Who did so and when is saved with it. That, and its questions, series, ranges and roster, then never change.
-  - Nobody is given a name that another account has, unless they had it already. An account that's disabled or only invited counts. Which spellings are the same name is only tested.
-  - Only a lead sets someone else's name. Nobody joins by themselves once a season has 100 players.
+  - Only closing a question reveals its ranges, and nothing hides them again. So after it's called off, everyone can see just the ranges and the reasoning that they could before.
+  - Everyone who has a range in a season is one of its players, so no range goes uncharged or is missed as the worst. That every other forecaster is a player too, and so pays for their skips, is only tested.
+  - Only a lead who isn't a player finishes a season, once each question is scored or called off and no series has days left. Who did so and when is kept. Its questions, series, ranges and players then never change.
+  - Nobody is given a name that another account has, even a disabled or invited one, unless they had it already. Which spellings count as the same name is only tested, and REVIEWS.md has some that get through.
+  - Only a lead sets someone else's name. Once a season has 100 players, nobody joins it by themselves unless they have a range in it.
 
 ### Where the proofs stop
 - They take Stet's store and sign-in on trust, and that each call is given its real caller and the right time.
-- They're about calls that return. One that panics saves nothing and gets a 500.
-- They end at the server's reply, and say nothing of how long that takes. Who has answered isn't secret.
-- A new export beside one that reads ranges could call that one with altered data, and so see a hidden range. Only its own proof in src/privacy.stet would show that. Whoever can read the server's data folder can see every range.
-- The rules are proved of this build's changes. Of the rows that another release or a backup left, a start checks just that every range belongs to one of its season's players, and the server doesn't start if one doesn't. That check is at run time. Every rule about a change is proved, and no change may skip the proofs.
+- They say what a call answers if it finishes, and nothing of its time or memory. One that panics saves nothing and gets a 500. **In a very large season, the results, the standings and the first screen run out of memory and don't load** (see the end of the next section).
+- Who has answered isn't secret, and whoever can read the server's data folder can see every range.
+- They don't cover a call that's added later. It could reach a hidden range through one that may read ranges, so it needs its own proof in src/privacy.stet.
+- They cover the changes that this build makes, and none may skip them. Of the data that another release or a backup left, the server checks just that every range belongs to a player, and doesn't start if one doesn't.
 
 ## What's only tested
 - How a total is split into width, misses and skips, the counts of hits and misses, and the rank history. Those and the totals are compared with seasons worked out by hand and with a plain model, and the totals with 200 questions on the built server.
@@ -55,7 +63,7 @@ Open http://127.0.0.1:8081, and sign in with those to post the first question. C
 - Races, lost replies, crashes, and a clock that's set back.
 - Everything on the page, including the charts, that it tells the server truly what was on the screen, that answering ahead sends just the changed rows and keeps what was typed, and that the confirmation for stopping a series updates its list and keeps the reason.
 
-Run the tests with `stet test --scripts`, which needs Chromium and Python 3. slow/largest_season.py, which is run by hand, shows that a season of 100 players and 365 questions loads, with the longest names and reasoning, that one press answers twenty series, and that each of those can then be stopped and called off. A screen's work grows with players times questions, and each series adds a question a day. Five series for a year, with 100 players, loaded in under 0.3 s when each answer had 200 letters of reasoning. With the longest names and reasoning on every answer, that season's standings passed a request's memory limit and were refused, so finish a season before it's that large.
+Run the tests with `stet test --scripts`, which needs Chromium and Python 3. slow/largest_season.py, which is run by hand, shows that a season of 100 players and 365 questions loads, with the longest names and reasoning, that one press answers twenty series, and that each of those can then be stopped and called off. A screen's work grows with players times questions, and each series adds a question a day. Five series for a year, with 100 players, loaded in under 0.3 s when each answer had 200 letters of reasoning. With 500 Chinese characters on every answer, the results passed a request's memory limit at three series for a year, and the standings and the first screen at five. The page then has no way to finish the season, so finish it well before it's that large.
 
 ## Reading the code
 Start with src/state.stet, which has the data, then src/rules.stet and src/access.stet. The other files in src/ export what the screens in site/src/ call, and share/ has what both use. src/owed.stet, src/privacy.stet and src/proofs/ are only for proofs, and proofs/found/ keeps those that took a long search. After changing a saved type, run `stet accept` and commit saved/.
