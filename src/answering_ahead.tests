@@ -2,7 +2,7 @@
 import test_tabs { BrowserTab, css, open_blank_tab }
 import server/scenarios { TestClient, becomes_true, wait }
 import ./account { sign_in_by_form }
-import ./forecasts { answer, ranges_seen }
+import ./forecasts { answer, ranges_seen, withdrawing }
 import ./main { play }
 import ./posting { post_gust }
 import ./questions
@@ -186,6 +186,44 @@ test "an edit, a range from another device and a call-off each stop one press"
       and anns_ranges(ann) == ["none", "30 to 40", "none"]
     tab.click("Save my ranges")
     expect anns_ranges(ann) == ["20 to 44", "20 to 44", "none"]
+  })
+}
+
+test "a range that's typed again after a change on another device stops one press, and is saved"
+    with scenarios, test_tabs {
+  play(() => {
+    (_, ann, _, _) = gust_series()
+    answer(ann, 1, 30, 40)
+    tab = ann.open_tab("/answer")
+    if each(true, false) { type_row(tab, 1, "31", "39") } else { type_row(tab, 1, "", "") }
+    is_withdrawn = each(false, true)
+    if is_withdrawn { ann.send(withdrawing(1, 30, 40)) } else { answer(ann, 1, 50, 60) }
+    expect becomes_true(5s, () => not tab.is_visible("Sealed: 30 to 40 kt"))
+    type_row(tab, 1, "30", "40")
+    has_second = each(true, false)
+    if has_second { type_row(tab, 2, "28", "36") }
+    expect tab.is_visible(if has_second { "2 changed" } else { "1 changed" })
+
+    tab.click("Save my ranges")
+    expect anns_ranges(ann) == [if is_withdrawn { "none" } else { "50 to 60" }, "none", "none"]
+    expect reasons(tab, 1)
+      == ["You've changed this range somewhere else. Save again to replace it."]
+    expect typed(tab, [1, 2]) == ["30-40", if has_second { "28-36" } else { "-" }]
+    tab.click("Save my ranges")
+    expect anns_ranges(ann) == ["30 to 40", if has_second { "28 to 36" } else { "none" }, "none"]
+  })
+}
+
+test "a row that she hasn't touched follows another device" with scenarios, test_tabs {
+  play(() => {
+    (_, ann, _, _) = gust_series()
+    answer(ann, 1, 30, 40)
+    tab = ann.open_tab("/answer")
+    answer(ann, 1, 50, 60)
+    expect becomes_true(5s, () => typed(tab, [1]) == ["50-60"])
+    type_row(tab, 2, "28", "36")
+    tab.click("Save my ranges")
+    expect anns_ranges(ann) == ["50 to 60", "28 to 36", "none"]
   })
 }
 

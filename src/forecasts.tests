@@ -40,7 +40,7 @@ pub fn ranges_seen(viewer: TestClient, number: Int) -> List<Text> {
   })
 }
 
-fn withdrawing(number: Int, low: Figure, high: Figure) -> ExportCall<()> {
+pub fn withdrawing(number: Int, low: Figure, high: Figure) -> ExportCall<()> {
   Server.forecasts.withdraw(number, Seen.of(Answer { range: Range { low, high } }))
 }
 
