@@ -10,22 +10,22 @@ import ./readings { score, scrap }
 import ./series { gust_series, march, plan_for, revise, wait_until }
 import ./standings { places }
 
-fn type_row(tab: BrowserTab, number: Int, low: Str, high: Str) {
+pub fn type_row(tab: BrowserTab, number: Int, low: Str, high: Str) {
   tab.type("Low (kt), question {number}", low)
   tab.type("High (kt), question {number}", high)
 }
 
 // What each row's fields have, as in "30-40".
-fn typed(tab: BrowserTab, numbers: [Int]) -> List<Text> {
+pub fn typed(tab: BrowserTab, numbers: [Int]) -> List<Text> {
   numbers.map(n => "{tab.value("Low (kt), question {n}")}-{tab.value("High (kt), question {n}")}")
 }
 
-fn reasons(tab: BrowserTab, number: Int) -> List<Text> {
+pub fn reasons(tab: BrowserTab, number: Int) -> List<Text> {
   tab.texts(css("[name=question_{number}] .field-error"))
 }
 
 // Ann is listed first.
-fn anns_ranges(ann: TestClient) -> List<Text> {
+pub fn anns_ranges(ann: TestClient) -> List<Text> {
   [1, 2, 3].map(number => ranges_seen(ann, number)[0])
 }
 

@@ -1,0 +1,105 @@
+// Drawn sequences of typing, presses and changes made elsewhere. Whatever the order, a press saves
+// just the figures that were typed and can be seen, or says why it didn't.
+import test_tabs { css }
+import server/scenarios { TestClient, wait }
+import ../share/figures { Amount, Figure }
+import ./answering_ahead { anns_ranges, reasons, type_row, typed }
+import ./forecasts { answer, withdrawing }
+import ./main { play }
+import ./series { gust_series }
+
+// There are so few that what's typed is often what was, or is, saved.
+table Pair | low: Str | high: Str | listed: Str {
+  calm     | "30"     | "40"      | "30 to 40"
+  gale     | "50"     | "60"      | "50 to 60"
+  blank    | ""       | ""        | "none"
+}
+
+fn figure(text: Str) -> Figure { Amount.read(text) else panic("that's a figure") }
+
+// Changes her range on another device, and waits for her screen to hear of it.
+fn save_elsewhere(ann: TestClient, number: Int, was: Pair, now: Pair) {
+  if now is not :blank {
+    answer(ann, number, figure(now.low), figure(now.high))
+  } else if was is not :blank {
+    ann.send(withdrawing(number, figure(was.low), figure(was.high)))
+  }
+
+  wait(3s)
+}
+
+// ## Answering ahead, beside another device
+
+type RowIndex = Int where 0 <= it <= 1
+type RowStep = types(RowIndex, Pair) | other_device(RowIndex, Pair) | presses
+type RowSteps = List<RowStep> where it.size <= 12
+
+// `typed_over` is what was saved when she began typing in the row. `has_agreed` says that what she
+// typed has been the saved range since then, after which she needn't be warned about replacing it.
+data ModelRow {
+  saved: Pair,
+  typed: Pair? = none,
+  typed_over: Pair = :blank,
+  has_agreed: Bool = false,
+}
+
+fn ModelRow.wanted(self) -> Pair {
+  if @typed is some(:calm | :gale) { @typed else never } else { @saved }
+}
+
+fn ModelRow.is_changed(self) -> Bool { @wanted() != @saved }
+fn ModelRow.is_contested(self) -> Bool { @is_changed() and @saved != @typed_over }
+
+test "a row keeps what was typed in it, and is saved whenever that isn't the saved range" (
+  steps: RowSteps,
+) with scenarios, test_tabs {
+  play(() => {
+    (_, ann, _, _) = gust_series()
+    answer(ann, 1, 30, 40)
+    tab = ann.open_tab("/answer")
+    var rows: List<ModelRow> = [ModelRow { saved: :calm }, ModelRow { saved: :blank }]
+    for step in steps + [:presses] {
+      match step {
+        :types(i, pair) => {
+          if pair is :blank and (rows[i].typed else rows[i].saved) is :blank { continue }
+          type_row(tab, i + 1, pair.low, pair.high)
+          if rows[i].typed is none { rows[i].typed_over = rows[i].saved }
+          rows[i].typed = pair
+
+          // A row that's blank again, as it began, is as if she had never touched it.
+          if pair is :blank and rows[i].typed_over is :blank and rows[i].saved is :blank {
+            rows[i] = ModelRow { saved: :blank }
+          }
+        }
+        :other_device(i, pair) => {
+          save_elsewhere(ann, i + 1, rows[i].saved, pair)
+          rows[i].saved = pair
+        }
+        :presses => if rows.any(row => row.is_changed()) {
+          tab.click("Save my ranges")
+          for i, row in rows {
+            is_blamed = not reasons(tab, i + 1).is_empty()
+            expect row.has_agreed or is_blamed == row.is_contested()
+          }
+
+          if tab.count(css(".field-error")) > 0 {
+            expect anns_ranges(ann)[..2] == rows.map(row => Text(row.saved.listed))
+            tab.click("Save my ranges")
+          }
+
+          rows = rows.map(row => ModelRow { saved: row.wanted() })
+          wait(1s)
+        }
+      }
+
+      for edit row in rows {
+        if row.typed == row.saved and row.saved != row.typed_over { row.has_agreed = true }
+      }
+
+      shown = rows.map(row => row.typed else row.saved)
+      expect typed(tab, [1, 2]) == shown.map(pair => "{pair.low}-{pair.high}")
+      expect tab.has_text(css("form footer"), "{rows.count(row => row.is_changed())} changed")
+      expect anns_ranges(ann)[..2] == rows.map(row => Text(row.saved.listed))
+    }
+  })
+}
