@@ -19,6 +19,7 @@ There are none.
 ### Ranges
 - Until the deadline, nobody else can see my range or my reasoning, not even a lead or an admin.
 - My range is saved just as I entered it, and is gone if I withdraw it.
+- A press saves just the figures that I typed and can see, for the question that I typed them for, or tells me why it didn't.
 - Saving several ranges saves all of them or none. Each has to pass all that a single answer does, keeps its saved reasoning, and is hidden until its own deadline.
 - From the deadline on, no range is added, changed or withdrawn.
 - Once anyone could have seen my range it can't change, even if the server's clock is set back.
@@ -69,6 +70,7 @@ There are none.
 - A series' question is an ordinary one once it's posted, and what's done to it affects no other day. Its date is shown wherever its title is.
 - The form for a series offers the templates without "Tomorrow's". A lead may still type any title. "Ask again" offers a series' terms too, for a question with no date.
 - When answering ahead, a blank or unchanged row is left alone, and a row with only one figure is refused.
+- A row that I've typed in keeps my figures, and counts as changed when they differ from what's saved now. One that I haven't touched follows my other devices.
 - If a changed row's question closes or is edited, or its range is changed on another device, the next press saves nothing and that row says why. The press after that leaves out a row that has closed, and saves the rest as they stand.
 - A reading may be outside the question's limits, since the weather doesn't keep to them.
 - A question that's called off charges nobody, has no best answer, and can't be brought back. It shows who called it off and when, beside the reason. If its ranges were on show they stay, with their reasoning and every reading.

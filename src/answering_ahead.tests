@@ -214,6 +214,26 @@ test "a range that's typed again after a change on another device stops one pres
   })
 }
 
+test "a range that's typed again isn't dropped by a screen that has yet to hear of the change"
+    with scenarios, test_tabs {
+  play(() => {
+    (_, ann, _, _) = gust_series()
+    answer(ann, 1, 30, 40)
+    tab = ann.open_tab("/answer")
+    type_row(tab, 1, "30", "40")
+    type_row(tab, 2, "28", "36")
+    tab.set_network(:offline)
+    answer(ann, 1, 50, 60)
+    wait(3s)
+    expect tab.is_visible("1 changed")
+    tab.set_network(:ok)
+    tab.click("Save my ranges")
+    expect reasons(tab, 1).size == 1 and anns_ranges(ann) == ["50 to 60", "none", "none"]
+    tab.click("Save my ranges")
+    expect anns_ranges(ann) == ["30 to 40", "28 to 36", "none"]
+  })
+}
+
 test "a row that she hasn't touched follows another device" with scenarios, test_tabs {
   play(() => {
     (_, ann, _, _) = gust_series()

@@ -19,6 +19,7 @@ pub data Row {
   terms: Terms,
   was: Range?,
   typed: Draft<Range>,
+  is_touched: Bool = false,
   status: Status = :open,
 }
 
@@ -29,8 +30,22 @@ pub fn Row.field(self) -> HtmlName { "question_{@number}" }
 
 // Whether a press would try to save it.
 pub fn Row.is_changed(self) -> Bool {
-  is_blank = @typed.low.text().is_blank() and @typed.high.text().is_blank()
-  @status is not :left_out and not is_blank and (@was is none or @typed.value() != @was)
+  is_as_saved = @saved() is some(range) and @typed.value() == range
+  @status is not :left_out and not @is_blank() and not is_as_saved
+}
+
+fn Row.is_blank(self) -> Bool { @typed.low.text().is_blank() and @typed.high.text().is_blank() }
+
+// Call this whenever its fields change. A row that has been typed in stays touched, even if it
+// shows its first figures again, unless it began blank and there's still nothing to save or keep.
+pub fn Row.notice_typing(edit self) {
+  if @was is some(range) {
+    if (@typed.low.text(), @typed.high.text()) != (written(range.low), written(range.high)) {
+      @is_touched = true
+    }
+  } else {
+    @is_touched = not @is_blank() or @saved() is not none
+  }
 }
 
 fn fresh(sheet: Sheet) -> Row {
@@ -48,7 +63,7 @@ fn fresh(sheet: Sheet) -> Row {
 pub fn follow(rows: [Row], open: [Sheet]) -> List<Row> {
   var next = open.map(sheet => {
     row = rows.first_where(it => it.number == sheet.number) else return fresh(sheet)
-    if row.is_untouched() { return fresh(sheet) }
+    if not row.is_touched { return fresh(sheet) }
     var kept = Row { ..row, sheet, status: :open }
 
     // A press whose reply never came may have saved it.
@@ -63,12 +78,6 @@ pub fn follow(rows: [Row], open: [Sheet]) -> List<Row> {
   }
 
   next.sorted_by(row => (row.sheet.deadline, row.number))
-}
-
-fn Row.is_untouched(self) -> Bool {
-  (low, high) = (@typed.low.text(), @typed.high.text())
-  range = @was else return low.is_empty() and high.is_empty()
-  low == written(range.low) and high == written(range.high)
 }
 
 // What a press sends. It fails if any changed row isn't a range.

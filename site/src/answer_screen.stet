@@ -1,8 +1,6 @@
 // Where a forecaster answers every open question in one press.
-import editing { Draft }
 import icons { Icon }
 import widgets/toasts
-import ../../share/figures { Range }
 import ../../src/account
 import ../../src/forecasts
 import ../../src/questions { Board, Sheet }
@@ -41,16 +39,24 @@ view AnswerRows(open: List<Sheet>) {
     @rows = answer_rows.follow(@rows, open)
   }
 
+  fn catch_up() {
+    latest = open_in(await Server.questions.board())
+    @rows = answer_rows.follow(@rows, latest)
+  }
+
   fn save() {
     @was_refused = false
+
+    // A row that isn't sent can't be refused, so make sure that it still has the saved range.
+    if @rows.any(row => row.is_touched and not row.is_changed()) { await catch_up() }
     count = copy @changed
     (await Server.forecasts.enter_several(answer_rows.changes(@rows))) catch refusal {
       if refusal.kind is :invalid {
         @was_refused = true
 
         // The screen may not have heard yet of the change that it was refused for.
-        latest = open_in(await Server.questions.board())
-        @rows = answer_rows.after_refusal(answer_rows.follow(@rows, latest), refusal)
+        await catch_up()
+        @rows = answer_rows.after_refusal(@rows, refusal)
       }
 
       fail refusal
@@ -64,7 +70,7 @@ view AnswerRows(open: List<Sheet>) {
     <div class="card empty"><Icon name={icons.cloud_sun}/><p>"No question is open."</p></div>
   } else {
     <form class="answer-rows" key={1} on.submit={await save()}>
-      for i, row in @rows { <AnswerRow row={row} typed={edit @rows[i].typed}/> }
+      for i, listed in @rows key listed.number { <AnswerRow row={edit @rows[i]}/> }
       <footer>
         <span role="status">
           if @was_refused { <strong class="danger">"Nothing was saved. "</strong> }
@@ -76,51 +82,58 @@ view AnswerRows(open: List<Sheet>) {
   }
 }
 
-view AnswerRow(row: Row, edit typed: Draft<Range>) {
-  live terms = row.sheet.terms
+view AnswerRow(edit row: Row) {
+  live terms = @row.sheet.terms
 
   // A phone's keypad for decimals may have no minus sign.
   live keypad = if @terms.lowest >= 0 { "decimal" } else { "text" }
 
+  // The page doesn't put typing back after a reload if a field's own handler changes a record.
+  task notice_typing {
+    restart on @row.typed
+
+    @row.notice_typing()
+  }
+
   <fieldset
     class="answer-row"
-    class.changed={row.is_changed()}
-    name={row.field()}
-    aria-label={wording.title(row.sheet)}
+    class.changed={@row.is_changed()}
+    name={@row.field()}
+    aria-label={wording.title(@row.sheet)}
   >
     <div>
-      <h2>{wording.title(row.sheet)}</h2>
+      <h2>{wording.title(@row.sheet)}</h2>
       <small class="muted">
-        "Question {row.number} · Closes {wording.deadline(row.sheet.deadline)}"
+        "Question {@row.number} · Closes {wording.deadline(@row.sheet.deadline)}"
       </small>
       <small class="muted">
         "Limits {wording.limits(@terms)} · Width + {@terms.multiple} × miss"
       </small>
       if not @terms.detail.is_blank() { <small class="muted remark">{@terms.detail}</small> }
-      if row.saved() is some(range) {
+      if @row.saved() is some(range) {
         <span class="badge success">"Sealed: {wording.range(range, @terms.unit)}"</span>
       }
-      if row.status is :closed { <span class="badge warning">"No longer open"</span> }
-      if row.status is :left_out {
+      if @row.status is :closed { <span class="badge warning">"No longer open"</span> }
+      if @row.status is :left_out {
         <span class="badge warning">"No longer open, so it's left out from now on"</span>
       }
     </div>
     <div class="field-row">
       <Field
         label="Low ({@terms.unit})"
-        aria-label="Low ({@terms.unit}), question {row.number}"
-        value={edit @typed.low}
+        aria-label="Low ({@terms.unit}), question {@row.number}"
+        value={edit @row.typed.low}
         inputmode={@keypad}
         autocomplete="off"
-        readonly={row.status is :left_out}
+        readonly={@row.status is :left_out}
       />
       <Field
         label="High ({@terms.unit})"
-        aria-label="High ({@terms.unit}), question {row.number}"
-        value={edit @typed.high}
+        aria-label="High ({@terms.unit}), question {@row.number}"
+        value={edit @row.typed.high}
         inputmode={@keypad}
         autocomplete="off"
-        readonly={row.status is :left_out}
+        readonly={@row.status is :left_out}
       />
     </div>
   </fieldset>
