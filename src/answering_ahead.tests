@@ -296,6 +296,56 @@ test "what was typed is back after a reload, or a look at another screen"
   })
 }
 
+pub type WayBack = back | reload | two_reloads | link | new_tab
+
+// Leaves the screen while `meanwhile` happens, and returns the tab in which she comes back to it.
+pub fn come_back(ann: TestClient, tab: BrowserTab, way: WayBack, meanwhile: fn()) -> BrowserTab {
+  address = tab.address()
+  if way is :back | :link { tab.click("Standings") }
+  if way is :new_tab { tab.close() }
+  meanwhile()
+  match way {
+    :back => tab.back()
+    :reload => tab.reload()
+    :two_reloads => for _ in 0..2 { tab.reload() }
+    :link => {
+      tab.click("Questions")
+      tab.click(css("header a[href='{address}'], li li a[href='{address}']"))
+    }
+    :new_tab => return ann.open_tab(address)
+  }
+
+  tab
+}
+
+test "an edit stops one press, even if it was made while she was away" with scenarios, test_tabs {
+  play(() => {
+    (admin, ann, _, _) = gust_series()
+    first = ann.open_tab("/answer")
+    type_row(first, 1, "30", "40")
+    type_row(first, 2, "28", "36")
+    change = each("title", "multiple", "deadline")
+    tab = come_back(ann, first, each(WayBack.all), () => {
+      revise(admin, 1, posted => match change {
+        "title" => posted.terms.title = "Mean wind"
+        "multiple" => posted.terms.multiple = 50
+        else => posted.deadline += 1h
+      })
+    })
+
+    expect typed(tab, [1, 2]) == ["30-40", "28-36"]
+    tab.click("Save my ranges")
+    if change != "deadline" {
+      expect anns_ranges(ann) == ["none", "none", "none"]
+      expect reasons(tab, 1) == ["The lead has edited this question. Read it again first."]
+      expect reasons(tab, 2).is_empty()
+      tab.click("Save my ranges")
+    }
+
+    expect anns_ranges(ann) == ["30 to 40", "28 to 36", "none"]
+  })
+}
+
 test "on a phone, five series have a card each, and one press answers all 31 questions"
     with scenarios, test_tabs {
   play(() => {

@@ -4,10 +4,12 @@ import test_tabs { BrowserTab, css }
 import server/scenarios { TestClient, anonymous, becomes_true, kill, move_clock, start, wait }
 import ../share/figures { Figure }
 import ./account { joined, signed_in }
+import ./answering_ahead { WayBack, come_back }
 import ./main { play }
 import ./posting { gust_terms, post_gust }
 import ./questions
 import ./readings { scrap }
+import ./series { gust_series, revise }
 
 fn an_answer(low: Figure, high: Figure, reasoning: Str = "") -> Answer? {
   Answer { range: Range { low, high }, reasoning }
@@ -352,6 +354,28 @@ test "a change from another device isn't overwritten unasked" with scenarios, te
     tab.click("Use theirs")
     tab.click("Save changes")
     expect ranges_seen(ann, number) == ["35 to 50"]
+  })
+}
+
+test "an edit stops one press on a question's own form, even if it was made while she was away"
+    with scenarios, test_tabs {
+  play(() => {
+    (admin, ann, _, _) = gust_series()
+    first = ann.open_tab("/questions/1")
+    type_range(first, "30", "40")
+    is_edited = each(true, false)
+    tab = come_back(ann, first, each(WayBack.all), () => {
+      if is_edited { revise(admin, 1, posted => posted.terms.title = "Mean wind") }
+    })
+
+    tab.click("Seal my range")
+    if is_edited {
+      expect ranges_seen(ann, 1)[0] == "none"
+      expect tab.has_text(css("form"), "The lead has edited this question.")
+      tab.click("Seal my range")
+    }
+
+    expect ranges_seen(ann, 1)[0] == "30 to 40"
   })
 }
 
