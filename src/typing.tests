@@ -1,12 +1,12 @@
 // Drawn sequences of typing, presses and changes made elsewhere. Whatever the order, a press saves
 // just the figures that were typed and can be seen, or says why it didn't.
-import test_tabs { css }
+import test_tabs { BrowserTab, css }
 import server/scenarios { TestClient, wait }
 import ../share/figures { Amount, Figure }
-import ./answering_ahead { anns_ranges, reasons, type_row, typed }
-import ./forecasts { answer, withdrawing }
+import ./answering_ahead { WayBack, anns_ranges, come_back, reasons, type_row, typed }
+import ./forecasts { answer, type_range, withdrawing }
 import ./main { play }
-import ./series { gust_series }
+import ./series { gust_series, revise }
 
 // There are so few that what's typed is often what was, or is, saved.
 table Pair | low: Str | high: Str | listed: Str {
@@ -101,5 +101,87 @@ test "a row keeps what was typed in it, and is saved whenever that isn't the sav
       expect tab.has_text(css("form footer"), "{rows.count(row => row.is_changed())} changed")
       expect anns_ranges(ann)[..2] == rows.map(row => Text(row.saved.listed))
     }
+  })
+}
+
+// ## Both forms, while a lead edits the question
+
+table Form | address: Str   | button: Str      | high: Str {
+  ahead    | "/answer"      | "Save my ranges" | "High (kt), question 1"
+  own      | "/questions/1" | "Seal my range"  | "High (kt)"
+}
+
+type Revision = title | detail | limits | multiple | postponement
+
+type EditStep = types(Pair) | lead_makes(Revision) | goes_away(WayBack, Revision?) | presses
+
+type EditSteps = List<EditStep> where it.size <= 8
+
+fn make(lead: TestClient, revision: Revision) {
+  revise(lead, 1, posted => match revision {
+    :title => posted.terms.title = "{posted.terms.title}!"
+    :detail => posted.terms.detail = "{posted.terms.detail}!"
+    :limits => posted.terms.highest += 1
+    :multiple => posted.terms.multiple += 1
+    :postponement => posted.deadline += 1h
+  })
+}
+
+fn type_pair(tab: BrowserTab, form: Form, pair: Pair) {
+  match form {
+    :ahead => type_row(tab, 1, pair.low, pair.high)
+    :own => type_range(tab, pair.low, pair.high)
+  }
+}
+
+test "figures are never sealed on a question that was edited under them, until she has been told" (
+  form: Form,
+  steps: EditSteps,
+) with scenarios, test_tabs {
+  play(() => {
+    (admin, ann, _, _) = gust_series()
+    var tab = ann.open_tab(form.address), pair = Pair.calm
+    type_pair(tab, form, pair)
+
+    // An edit that came while her fields were blank needn't stop her, though it may.
+    var must_stop = false, may_stop = false
+    for step in steps + [:types(:gale), :presses, :presses] {
+      var revision: Revision? = none
+      match step {
+        :types(next) => {
+          pair = next
+          type_pair(tab, form, pair)
+          if pair is :blank { must_stop = false }
+        }
+        :lead_makes(made) => {
+          revision = made
+          make(admin, made)
+          wait(3s)
+        }
+        :goes_away(way, made) => {
+          revision = made
+          tab = come_back(ann, tab, way, () => if made is some(it) { make(admin, it) })
+          if pair is :blank { may_stop = false }
+        }
+        :presses => if pair is not :blank {
+          tab.click(form.button)
+          is_stopped = tab.has_text(css("form"), "The lead has edited this question.")
+          expect if is_stopped { may_stop } else { not must_stop }
+          expect anns_ranges(ann)[0] == if is_stopped { "none" } else { pair.listed }
+          if not is_stopped { return }
+          (must_stop, may_stop) = (false, false)
+          wait(1s)
+        }
+      }
+
+      if revision is some(made) and made is not :postponement {
+        must_stop = pair is not :blank
+        may_stop = must_stop or step is :lead_makes(_)
+      }
+
+      expect tab.value(form.high) == pair.high
+    }
+
+    panic("two presses in a row were stopped")
   })
 }
