@@ -302,7 +302,12 @@ pub type WayBack = back | reload | two_reloads | link | new_tab
 pub fn come_back(ann: TestClient, tab: BrowserTab, way: WayBack, meanwhile: fn()) -> BrowserTab {
   address = tab.address()
   if way is :back | :link { tab.click("Standings") }
-  if way is :new_tab { tab.close() }
+  if way is :new_tab {
+    // Chromium's tab is closed at once, so it needs a moment to put its typing on the device.
+    wait(3s)
+    tab.close()
+  }
+
   meanwhile()
   match way {
     :back => tab.back()

@@ -185,3 +185,83 @@ test "figures are never sealed on a question that was edited under them, until s
     panic("two presses in a row were stopped")
   })
 }
+
+fn is_stopped_once(tab: BrowserTab, form: Form, ann: TestClient, pair: Pair) -> Bool {
+  tab.click(form.button)
+  is_stopped = tab.has_text(css("form"), "The lead has edited this question.")
+  if is_stopped { tab.click(form.button) }
+  expect anns_ranges(ann)[0] == pair.listed
+  is_stopped
+}
+
+test "figures are put back after each press that's stopped, even by an edit that's not yet shown"
+    with scenarios, test_tabs {
+  play(() => {
+    (admin, ann, _, _) = gust_series()
+    form = each(Form.all)
+    tab = ann.open_tab(form.address)
+    type_pair(tab, form, :calm)
+    for _ in 0..2 {
+      tab.set_network(:offline)
+      make(admin, :title)
+      tab.set_network(:ok)
+      tab.click(form.button)
+      expect anns_ranges(ann)[0] == "none"
+    }
+
+    if each(true, false) { tab.reload() }
+    expect not is_stopped_once(tab, form, ann, :calm)
+  })
+}
+
+test "each tab remembers what its own figures were typed for" with scenarios, test_tabs {
+  play(() => {
+    (admin, ann, _, _) = gust_series()
+    form = each(Form.all)
+    before = ann.open_tab(form.address)
+    type_pair(before, form, :calm)
+    make(admin, :title)
+    after = ann.open_tab(form.address)
+    type_pair(after, form, :gale)
+    for tab in [before, after] { tab.reload() }
+    if each(true, false) {
+      expect is_stopped_once(before, form, ann, :calm)
+    } else {
+      expect not is_stopped_once(after, form, ann, :gale)
+    }
+  })
+}
+
+test "figures in knots are left out once the unit has changed, and new ones aren't stopped"
+    with scenarios, test_tabs {
+  play(() => {
+    (admin, ann, _, _) = gust_series()
+    form = each(Form.all)
+    first = ann.open_tab(form.address)
+    type_pair(first, form, :calm)
+    tab = come_back(ann, first, each(WayBack.all), () => {
+      revise(admin, 1, posted => posted.terms.unit = "m/s")
+    })
+
+    high = form.high.replace("kt", "m/s")
+    expect tab.value(high) == ""
+    tab.type(high.replace("High", "Low"), "50")
+    tab.type(high, "60")
+    expect not is_stopped_once(tab, form, ann, :gale)
+  })
+}
+
+test "what figures were typed for is forgotten once they're saved" with scenarios, test_tabs {
+  play(() => {
+    (admin, ann, _, _) = gust_series()
+    form = each(Form.all)
+    tab = ann.open_tab(form.address)
+    type_pair(tab, form, :calm)
+    tab.click(form.button)
+    ann.send(withdrawing(1, 30, 40))
+    make(admin, :title)
+    tab.reload()
+    type_pair(tab, form, :calm)
+    expect not is_stopped_once(tab, form, ann, :calm)
+  })
+}

@@ -1,5 +1,5 @@
 // Where a forecaster enters, changes or withdraws their range.
-import calls
+import calls { Seen }
 import editing { Draft }
 import widgets/dialog
 import widgets/toasts
@@ -9,23 +9,39 @@ import ../../src/questions { Sheet }
 import ./layout { Field }
 import ./range_picker { RangePicker, enter_figure }
 import ./sheets
+import ./typed_for
 import ./wording
 
 pub view AnswerForm(sheet: Sheet) {
   live saved = sheets.your_entry(sheet)?.answer
-  live terms_seen = calls.deciding_on(sheet.terms)
   live unit = sheet.terms.unit
   var draft = Draft.of(@saved).preset((edit start) => if @saved is some(answer) {
     enter_figure(edit start.range.low, answer.range.low)
     enter_figure(edit start.range.high, answer.range.high)
   })
 
+  // The terms that they've been shown. The server refuses a press once these are out of date.
+  var terms = sheet.terms
+  live _memory = typed_for.memory("question {sheet.number}", @draft.range, @saved?.range, @terms, on.put_back: @terms = value)
+
+  // Once they've been told of an edit, the next press goes by the question as it now stands.
+  action take_in_edit() {
+    restart if running
+
+    await typed_for.end_of_press()
+    @terms = sheet.terms
+  }
+
   <form
     class="card"
     edits={edit @draft}
     key={sheet.number}
     on.submit={
-      await Server.forecasts.enter(sheet.number, @terms_seen.seen, form)
+      await Server.forecasts.enter(sheet.number, Seen.of(@terms), form) catch refusal {
+        if refusal.code == "changed_elsewhere" { take_in_edit() }
+        fail refusal
+      }
+
       form.reset()
       toasts.show("Your range is sealed. You can change it until the deadline.", kind: :success)
     }

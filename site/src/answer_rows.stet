@@ -8,6 +8,7 @@ import ../../src/forecasts { RangeChange }
 import ../../src/questions { Sheet }
 import ./range_picker { enter_figure }
 import ./sheets
+import ./typed_for
 
 // A row that has closed stops one press, and is left out once that has said why.
 pub type Status = open | closed | left_out
@@ -30,11 +31,8 @@ pub fn Row.field(self) -> HtmlName { "question_{@number}" }
 
 // Whether a press would try to save it.
 pub fn Row.is_changed(self) -> Bool {
-  is_as_saved = @saved() is some(range) and @typed.value() == range
-  @status is not :left_out and not @is_blank() and not is_as_saved
+  @status is not :left_out and typed_for.is_unsaved(@typed, @saved())
 }
-
-fn Row.is_blank(self) -> Bool { @typed.low.text().is_blank() and @typed.high.text().is_blank() }
 
 // Call this whenever its fields change. A row that has been typed in stays touched, even if it
 // shows its first figures again, unless it began blank and there's still nothing to save or keep.
@@ -44,7 +42,7 @@ pub fn Row.notice_typing(edit self) {
       @is_touched = true
     }
   } else {
-    @is_touched = not @is_blank() or @saved() is not none
+    @is_touched = @saved() is not none or @is_changed()
   }
 }
 

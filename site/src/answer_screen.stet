@@ -1,4 +1,5 @@
 // Where a forecaster answers every open question in one press.
+import calls { CallError }
 import icons { Icon }
 import widgets/toasts
 import ../../src/account
@@ -6,6 +7,7 @@ import ../../src/forecasts
 import ../../src/questions { Board, Sheet }
 import ./answer_rows { Row }
 import ./layout { Field, Shell }
+import ./typed_for
 import ./wording
 
 view AnswerScreen() at "/answer" in Shell {
@@ -39,24 +41,35 @@ view AnswerRows(open: List<Sheet>) {
     @rows = answer_rows.follow(@rows, open)
   }
 
-  fn catch_up() {
-    latest = open_in(await Server.questions.board())
-    @rows = answer_rows.follow(@rows, latest)
+  action take_in(refusal: CallError, latest: List<Sheet>) {
+    restart if running
+
+    await typed_for.end_of_press()
+    @was_refused = true
+    @rows = answer_rows.after_refusal(answer_rows.follow(@rows, latest), refusal)
+  }
+
+  action clear_refusal() {
+    restart if running
+
+    await typed_for.end_of_press()
+    @was_refused = false
   }
 
   fn save() {
-    @was_refused = false
+    clear_refusal()
 
     // A row that isn't sent can't be refused, so make sure that it still has the saved range.
-    if @rows.any(row => row.is_touched and not row.is_changed()) { await catch_up() }
+    if @rows.any(row => row.is_touched and not row.is_changed()) {
+      latest = open_in(await Server.questions.board())
+      @rows = answer_rows.follow(@rows, latest)
+    }
+
     count = copy @changed
     (await Server.forecasts.enter_several(answer_rows.changes(@rows))) catch refusal {
       if refusal.kind is :invalid {
-        @was_refused = true
-
         // The screen may not have heard yet of the change that it was refused for.
-        await catch_up()
-        @rows = answer_rows.after_refusal(@rows, refusal)
+        take_in(refusal, open_in(await Server.questions.board()))
       }
 
       fail refusal
@@ -84,6 +97,7 @@ view AnswerRows(open: List<Sheet>) {
 
 view AnswerRow(edit row: Row) {
   live terms = @row.sheet.terms
+  live _memory = typed_for.memory("row {@row.number}", @row.typed, @row.saved(), @row.terms, on.put_back: @row.terms = value)
 
   // A phone's keypad for decimals may have no minus sign.
   live keypad = if @terms.lowest >= 0 { "decimal" } else { "text" }

@@ -30,7 +30,7 @@ view QuestionScreen(number: Int) at "/questions/{number}" in Shell {
   <Facts sheet={@sheet}/>
   match @sheet.stage {
     :open => <div class="with-aside">
-      if @sheet.may_answer { <AnswerForm sheet={@sheet}/> } else { <SealedNotice/> }
+      if @sheet.may_answer { <AnswerForm sheet={@sheet} key={number}/> } else { <SealedNotice/> }
       <WhoHasAnswered sheet={@sheet}/>
     </div>
     :closed | :scored(_) => <Reveal sheet={@sheet}/>
