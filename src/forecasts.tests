@@ -357,6 +357,50 @@ test "a change from another device isn't overwritten unasked" with scenarios, te
   })
 }
 
+// Ann's own, from `gust_series`.
+fn anns_answer(ann: TestClient) -> Answer? { ann.send(Server.questions.one(1)).entries[0].answer }
+
+test "her own withdrawal is no conflict with what she types next" with scenarios, test_tabs {
+  play(() => {
+    (_, ann, _, _) = gust_series()
+    answer(ann, 1, 30, 40)
+    tab = ann.open_tab("/questions/1")
+    tab.type("Your reasoning", "Surge")
+    tab.click("Withdraw")
+    tab.click("Withdraw it")
+    type_range(tab, "32", "42")
+    tab.click("Seal my range")
+    expect anns_answer(ann) == an_answer(32, 42, "Surge")
+    expect not tab.has_text(css("form"), "changed")
+  })
+}
+
+test "a high from another tab has to be chosen only if she has typed a different one"
+    with scenarios, test_tabs {
+  play(() => {
+    (_, ann, _, _) = gust_series()
+    answer(ann, 1, 30, 40)
+    tab = ann.open_tab("/questions/1")
+    tab.type("Your reasoning", "Surge")
+    has_own_high = each(false, true)
+    if has_own_high { tab.type("High (kt)", "42") }
+    other = ann.open_tab("/questions/1")
+    other.type("High (kt)", "45")
+    other.click("Save changes")
+    wait(each(0s, 3s))
+    tab.click("Save changes")
+    expect tab.is_visible("Keep mine") == has_own_high
+    if has_own_high {
+      for _ in 0..3 { tab.click("Save changes") }
+      expect anns_answer(ann) == an_answer(30, 45)
+      tab.click("Keep mine")
+    }
+
+    tab.click("Save changes")
+    expect anns_answer(ann) == an_answer(30, if has_own_high { 42 } else { 45 }, "Surge")
+  })
+}
+
 test "an edit stops one press on a question's own form, even if it was made while she was away"
     with scenarios, test_tabs {
   play(() => {
