@@ -2,10 +2,11 @@
 // just the figures that were typed and can be seen, or says why it didn't.
 import test_tabs { BrowserTab, css }
 import server/scenarios { TestClient, wait }
-import ../share/figures { Amount, Figure }
+import ../share/figures { Amount, Figure, written }
 import ./answering_ahead { WayBack, anns_ranges, come_back, reasons, type_row, typed }
 import ./forecasts { answer, type_range, withdrawing }
 import ./main { play }
+import ./questions
 import ./series { gust_series, revise }
 
 // There are so few that what's typed is often what was, or is, saved.
@@ -263,5 +264,81 @@ test "what figures were typed for is forgotten once they're saved" with scenario
     tab.reload()
     type_pair(tab, form, :calm)
     expect not is_stopped_once(tab, form, ann, :calm)
+  })
+}
+
+// ## A question's own form, beside another tab
+
+table Part | label: Str       | choices: [Str]               | buttons: Str {
+  low      | "Low (kt)"       | ["30", "32", "32.5"]         | ".field:first-child button"
+  high     | "High (kt)"      | ["40", "42", "45.25"]        | ".field:last-child button"
+  words    | "Your reasoning" | ["Surge", "Swell", "Squall"] | "form > .field-error button"
+}
+
+type Choice = Int where 0 <= it <= 2
+type Meanwhile = nothing | withdraws_here | other_tab_saves(Choice, Choice, Choice)
+
+// She types in some of the parts, something else may happen, and then she saves.
+data Visit { entries: (Choice?, Choice?, Choice?), meanwhile: Meanwhile }
+
+type Visits = List<Visit> where it.size <= 3
+
+fn fields_of(tab: BrowserTab) -> List<Text> { Part.all.map(part => tab.value(part.label)) }
+
+fn saved_parts(ann: TestClient) -> List<Text> {
+  saved = ann.send(Server.questions.one(1)).entries[0].answer else return ["", "", ""]
+  [written(saved.range.low), written(saved.range.high), saved.reasoning]
+}
+
+test "she has to choose just where both tabs have changed a part, and to different things" (
+  visits: Visits,
+) with scenarios, test_tabs {
+  play(() => {
+    (_, ann, _, _) = gust_series()
+    answer(ann, 1, 30, 40, reasoning: "Surge")
+    tab = ann.open_tab("/questions/1")
+    for visit in visits {
+      before = saved_parts(ann)
+      var wanted = copy before, clashes = List<Int>()
+      for i, entry in [visit.entries.0, visit.entries.1, visit.entries.2] {
+        wanted[i] = Part.all[i].choices[entry else continue]
+        tab.type(Part.all[i].label, wanted[i])
+      }
+
+      match visit.meanwhile {
+        :nothing => {}
+        :withdraws_here => {
+          tab.click("Withdraw")
+          tab.click("Withdraw it")
+
+          // What was withdrawn goes, and what she has typed since it was saved stays.
+          if wanted[2] == before[2] { wanted[2] = "" }
+          if wanted[..2] == before[..2] {
+            expect fields_of(tab) == ["", "", wanted[2]]
+            type_range(tab, wanted[0], wanted[1])
+          }
+        }
+        :other_tab_saves(low, high, words) => {
+          theirs = [Part.low.choices[low], Part.high.choices[high], Part.words.choices[words]]
+          answer(ann, 1, figure(theirs[0]), figure(theirs[1]), reasoning: theirs[2])
+          wait(3s)
+          for i, part in theirs {
+            if wanted[i] == before[i] { wanted[i] = part }
+            if part != before[i] and part != wanted[i] { clashes.push(i) }
+          }
+
+          tab.click("Save changes")
+          wait(1s)
+          expect tab.count("Keep mine") == clashes.size
+          if not clashes.is_empty() { expect saved_parts(ann) == theirs.map(part => Text(part)) }
+          for i in clashes { tab.click(css(Part.all[i].buttons, text: "Keep mine")) }
+        }
+      }
+
+      expect fields_of(tab) == wanted
+      tab.click(css("form button.primary"))
+      expect saved_parts(ann) == wanted and tab.count(css(".field-error, .form-error")) == 0
+      wait(1s)
+    }
   })
 }
