@@ -73,6 +73,7 @@ There are none.
 - A row that I've typed in keeps my figures, and counts as changed when they differ from what's saved now. One that I haven't touched follows my other devices.
 - If a changed row's question closes or is edited, or its range is changed on another device, the next press saves nothing and that row says why. The press after that leaves out a row that has closed, and saves the rest as they stand.
 - On either form, figures that are put back after Back, a reload or a closed tab are still for the terms that they were typed for. If the lead has edited those, the first press saves nothing and says so. After a change of unit they're left out, and a postponement alone stops nothing.
+- On a question's own form, I choose between my entry and another device's only where we've both changed it, and to different things. Withdrawing my range there clears it from the form, and keeps what I had typed and not saved.
 - A reading may be outside the question's limits, since the weather doesn't keep to them.
 - A question that's called off charges nobody, has no best answer, and can't be brought back. It shows who called it off and when, beside the reason. If its ranges were on show they stay, with their reasoning and every reading.
 - Ranges go on show when the server saves that the question has closed, a moment after its deadline. A question that's called off in that moment stays sealed.

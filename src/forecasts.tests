@@ -351,7 +351,8 @@ test "a change from another device isn't overwritten unasked" with scenarios, te
     wait(3s)
     tab.click("Save changes")
     expect ranges_seen(ann, number) == ["30 to 50"]
-    tab.click("Use theirs")
+    expect tab.has_text(css("form"), "This changed while you were editing.")
+    expect tab.count("Use theirs") == 0
     tab.click("Save changes")
     expect ranges_seen(ann, number) == ["35 to 50"]
   })

@@ -285,6 +285,12 @@ type Visits = List<Visit> where it.size <= 3
 
 fn fields_of(tab: BrowserTab) -> List<Text> { Part.all.map(part => tab.value(part.label)) }
 
+fn withdraw_here(tab: BrowserTab) {
+  tab.click("Withdraw")
+  tab.click("Withdraw it")
+  wait(1s)
+}
+
 fn saved_parts(ann: TestClient) -> List<Text> {
   saved = ann.send(Server.questions.one(1)).entries[0].answer else return ["", "", ""]
   [written(saved.range.low), written(saved.range.high), saved.reasoning]
@@ -297,6 +303,7 @@ test "she has to choose just where both tabs have changed a part, and to differe
     (_, ann, _, _) = gust_series()
     answer(ann, 1, 30, 40, reasoning: "Surge")
     tab = ann.open_tab("/questions/1")
+    var has_other_saved = false
     for visit in visits {
       before = saved_parts(ann)
       var wanted = copy before, clashes = List<Int>()
@@ -308,8 +315,10 @@ test "she has to choose just where both tabs have changed a part, and to differe
       match visit.meanwhile {
         :nothing => {}
         :withdraws_here => {
-          tab.click("Withdraw")
-          tab.click("Withdraw it")
+          withdraw_here(tab)
+
+          // Withdrawing can't be undone, so another tab's change may stop the first try.
+          if has_other_saved and tab.is_visible("Withdraw") { withdraw_here(tab) }
 
           // What was withdrawn goes, and what she has typed since it was saved stays.
           if wanted[2] == before[2] { wanted[2] = "" }
@@ -321,6 +330,7 @@ test "she has to choose just where both tabs have changed a part, and to differe
         :other_tab_saves(low, high, words) => {
           theirs = [Part.low.choices[low], Part.high.choices[high], Part.words.choices[words]]
           answer(ann, 1, figure(theirs[0]), figure(theirs[1]), reasoning: theirs[2])
+          has_other_saved = true
           wait(3s)
           for i, part in theirs {
             if wanted[i] == before[i] { wanted[i] = part }

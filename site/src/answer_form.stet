@@ -22,7 +22,13 @@ pub view AnswerForm(sheet: Sheet) {
 
   // The terms that they've been shown. The server refuses a press once these are out of date.
   var terms = sheet.terms
-  live _memory = typed_for.memory("question {sheet.number}", @draft.range, @saved?.range, @terms, on.put_back: @terms = value)
+  live _memory = typed_for.memory(
+    "question {sheet.number}",
+    @draft.range,
+    @saved?.range,
+    @terms,
+    on.put_back: @terms = value,
+  )
 
   // Once they've been told of an edit, the next press goes by the question as it now stands.
   action take_in_edit() {
@@ -32,11 +38,17 @@ pub view AnswerForm(sheet: Sheet) {
     @terms = sheet.terms
   }
 
+  fn keep_unsaved(typed: Draft<Answer?>, withdrawn: Answer) {
+    if typed_for.is_unsaved(typed.range, withdrawn.range) { @draft.range = typed.range }
+    if typed.reasoning.text() != withdrawn.reasoning { @draft.reasoning = typed.reasoning }
+  }
+
   <form
     class="card"
     edits={edit @draft}
     key={sheet.number}
     on.submit={
+      // allow(unchecked-edit): no refresh changes these terms, so the server's check covers all.
       await Server.forecasts.enter(sheet.number, Seen.of(@terms), form) catch refusal {
         if refusal.code == "changed_elsewhere" { take_in_edit() }
         fail refusal
@@ -73,13 +85,23 @@ pub view AnswerForm(sheet: Sheet) {
         if @saved is none { "Seal my range" } else { "Save changes" }
       </button>
       if @saved is some(answer) {
-        <WithdrawButton number={sheet.number} answer={answer}/>
+        <WithdrawButton
+          number={sheet.number}
+          answer={answer}
+          draft={@draft}
+          on.withdraw={keep_unsaved(value, answer)}
+        />
       }
     </footer>
   </form>
 }
 
-view WithdrawButton(number: Int, answer: Answer) {
+view WithdrawButton(
+  number: Int,
+  answer: Answer,
+  draft: Draft<Answer?>,
+  on.withdraw: Draft<Answer?>,
+) {
   live decision = calls.deciding_on(answer)
 
   fn ask() -> Bool {
@@ -94,7 +116,17 @@ view WithdrawButton(number: Int, answer: Answer) {
   <button
     type="button"
     class="ghost"
-    on.click={if await ask() { await Server.forecasts.withdraw(number, @decision.seen) }}
+    on.click={
+      if await ask() {
+        typed = copy draft
+        await Server.forecasts.withdraw(number, @decision.seen)
+
+        // The form starts over, or it would take this for someone else's change.
+        form.reset()
+        await next_draw()
+        await on.withdraw(typed)
+      }
+    }
   >
     "Withdraw"
   </button>

@@ -97,7 +97,13 @@ view AnswerRows(open: List<Sheet>) {
 
 view AnswerRow(edit row: Row) {
   live terms = @row.sheet.terms
-  live _memory = typed_for.memory("row {@row.number}", @row.typed, @row.saved(), @row.terms, on.put_back: @row.terms = value)
+  live _memory = typed_for.memory(
+    "row {@row.number}",
+    @row.typed,
+    @row.saved(),
+    @row.terms,
+    on.put_back: @row.terms = value,
+  )
 
   // A phone's keypad for decimals may have no minus sign.
   live keypad = if @terms.lowest >= 0 { "decimal" } else { "text" }

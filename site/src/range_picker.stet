@@ -72,9 +72,10 @@ pub view RangePicker(terms: Terms, edit range: Draft<Range>) {
   }
 }
 
-// A draft's own `set` would show 24 as "24.00".
+// A draft's own `set` would show 24 as "24.00". That's still the text to enter, since the form
+// takes any other spelling of a saved figure for a change to it.
 pub fn enter_figure(edit field: Draft<Figure>, figure: Amount) {
-  editing.enter(edit field, written(figure))
+  editing.enter(edit field, figure.text(), shown: written(figure))
 }
 
 // How far a thumb moves at a time, in hundredths.

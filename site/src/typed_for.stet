@@ -21,7 +21,13 @@ pub fn is_unsaved(typed: Draft<Range>, saved: Range?) -> Bool {
 
 // `place` tells these fields from all others, and `terms` are the ones that a press would send.
 // `on.put_back` is given the earlier terms, once the fields have the figures that were left there.
-pub helper memory(place: Text, typed: Draft<Range>, saved: Range?, terms: Terms, on.put_back: Terms) {
+pub helper memory(
+  place: Text,
+  typed: Draft<Range>,
+  saved: Range?,
+  terms: Terms,
+  on.put_back: Terms,
+) {
   live key = "typed for {place}"
   live note = Note { low: typed.low.text(), high: typed.high.text(), terms }
   live needs_note = is_unsaved(typed, saved)
