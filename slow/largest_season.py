@@ -1,9 +1,9 @@
 #!/usr/bin/env python3
-"""Plays the largest season that people can make without a lead's help: a full roster for a year,
-with the longest names and reasoning. Every screen's data then has to load, and one press has to answer
-twenty of the longest series, which are then stopped and called off. It takes two minutes.
+"""Plays five series' worth of questions for a year, with a full roster and the longest names and
+reasoning. Every screen then has to load, in Chromium too, one press has to answer twenty more of the
+longest series, and once those are called off the season has to be finished. It takes five minutes.
 
-    stet build && PROGRAM=tmp/main PORT=8090 slow/largest_season.py
+    stet build && PROGRAM=tmp/main PORT=8090 slow/largest_season.py [QUESTIONS]
 """
 import sys
 import tempfile
@@ -13,19 +13,19 @@ from pathlib import Path
 
 sys.dont_write_bytecode = True
 sys.path.insert(0, str(Path(__file__).parent.parent / "test"))
+from chromium import Browser
 from full_season import TERMS, invite, post, sign_in, start_series, start_server, wait_for
 
 PLAYERS = 100  # full_season, in share/joining.stet
-QUESTIONS = 365
+QUESTIONS = int(sys.argv[1]) if sys.argv[1:] else 1830
+BATCH = 183  # how many are posted and answered at a time
 SERIES = 20
 SECONDS_OPEN = 60
 WIDEST = "🌀"  # four bytes
 
 
-def answer_all(player, name, numbers):
-    own_ending = "".join(chr(ord(WIDEST) + int(digit)) for digit in name[-3:])
-    player.call("account/rename", change={"was": name, "now": WIDEST * 97 + own_ending})
-    change = {"now": {"range": {"low": 30, "high": 40}, "reasoning": WIDEST * 500}}
+def answer_all(player, given, numbers):
+    change = {"now": {"range": given, "reasoning": WIDEST * 500}}
     for number in numbers:
         player.call("forecasts/enter", number=number, terms=TERMS, change=change)
 
@@ -60,30 +60,85 @@ def scrap_series(lead):
     assert not timed(lead, "questions/board")["under_way"]
 
 
-with tempfile.TemporaryDirectory() as folder:
-    server = start_server(folder)
-    try:
-        lead = wait_for("the server", lambda: sign_in("lead"))
-        names = [f"player{i:03}" for i in range(PLAYERS)]
-        players = [invite(lead, name, folder) for name in names]
-        numbers = [post(lead, SECONDS_OPEN) for _ in range(QUESTIONS)]
-        with ThreadPoolExecutor(20) as pool:
-            list(pool.map(answer_all, players, names, [numbers] * PLAYERS))
+def play(lead, folder):
+    """Returns the players, once each question has been answered and has closed. The first has the narrowest ranges."""
+    names = [f"player{i:03}" for i in range(PLAYERS)]
+    players = [invite(lead, name, folder) for name in names]
+    for player, name in zip(players, names):
+        own_ending = "".join(chr(ord(WIDEST) + int(digit)) for digit in name[-3:])
+        player.call("account/rename", change={"was": name, "now": WIDEST * 97 + own_ending})
 
-        for number in numbers:
-            wait_for("a deadline", lambda: lead.call("questions/one", number=number)["stage"] == "closed")
-            lead.call("readings/record", number=number, seen="closed", reading=35)
+    ranges = [{"low": 33, "high": 37}] + [{"low": 30, "high": 40}] * (PLAYERS - 1)
+    with ThreadPoolExecutor(20) as pool:
+        for done in range(0, QUESTIONS, BATCH):
+            numbers = [post(lead, SECONDS_OPEN) for _ in range(min(BATCH, QUESTIONS - done))]
+            list(pool.map(answer_all, players, ranges, [numbers] * PLAYERS))
 
-        reader = players[0]
-        rows = timed(reader, "standings/table")["rows"]
-        assert [row["tally"]["total"] for row in rows] == [10 * QUESTIONS] * PLAYERS
-        assert timed(reader, "questions/board")["latest_result"]["number"] == QUESTIONS
-        assert len(timed(reader, "results/list")["lines"]) == QUESTIONS
-        record = timed(reader, "records/of_player", player_id=rows[0]["player"]["id"])
-        assert len(record["lines"]) == QUESTIONS
-        answer_series(lead, players)
-        scrap_series(lead)
-        assert timed(reader, "standings/table")["rows"] == rows
-    finally:
-        server.kill()
-        server.wait()
+    time.sleep(SECONDS_OPEN)
+    wait_for("the last deadline", lambda: lead.call("questions/one", number=QUESTIONS)["stage"] == "closed")
+    return players
+
+
+def record_all(lead, seen, reading):
+    for number in range(1, QUESTIONS + 1):
+        lead.call("readings/record", number=number, seen=seen, reading=reading)
+
+
+def look(browser, client, path, selector):
+    began = time.time()
+    browser.visit(client, path, selector)
+    print(f"{path} was drawn in {1000 * (time.time() - began):.0f} ms")
+
+
+def check_screens(browser, reader, totals, season=1):
+    """`totals` has each player's rank and total, from first to last."""
+    rows = timed(reader, "standings/table", number=season)["rows"]
+    assert [(row["rank"], row["tally"]["total"]) for row in rows] == totals
+    lines = timed(reader, "results/list", season_number=season)["lines"]
+    assert sum(line["reading"] is not None for line in lines) == QUESTIONS
+    first_id = rows[0]["player"]["id"]
+    assert len(timed(reader, "records/of_player", player_id=first_id, season_number=season)["lines"]) == QUESTIONS
+    entries = timed(reader, "questions/one", number=1)["entries"]
+    assert [entry["answer"]["reasoning"] for entry in entries] == [WIDEST * 500] * PLAYERS
+
+    look(browser, reader, "/", ".with-aside")
+    look(browser, reader, f"/standings?season={season}", ".standings tbody tr")
+    look(browser, reader, f"/results?season={season}", "tbody a")
+    look(browser, reader, f"/standings/{first_id}?season={season}", "tbody a")
+    look(browser, reader, "/questions/1", ".list .remark")
+
+
+def check_season(browser, lead, players):
+    reader = players[0]
+    assert len(timed(reader, "questions/board")["under_way"]) == QUESTIONS
+    look(browser, lead, "/", ".question-card")
+
+    # All but one tie for the best answer to every question, until the readings are corrected.
+    record_all(lead, "closed", 30)
+    check_screens(browser, reader, [(1, 10 * QUESTIONS)] * (PLAYERS - 1) + [(PLAYERS, 34 * QUESTIONS)])
+    record_all(lead, {"scored": 30}, 35)
+    totals = [(1, 4 * QUESTIONS)] + [(2, 10 * QUESTIONS)] * (PLAYERS - 1)
+    check_screens(browser, reader, totals)
+    assert timed(reader, "questions/board")["latest_result"]["number"] == QUESTIONS
+
+    answer_series(lead, players)
+    look(browser, reader, "/answer", ".answer-row")
+    scrap_series(lead)
+    look(browser, lead, "/standings", "main header button")
+    timed(lead, "seasons/finish", seen=lead.call("standings/table")["scores"], name="The longest")
+    check_screens(browser, reader, totals)
+
+
+def main():
+    with tempfile.TemporaryDirectory() as folder, Browser() as browser:
+        server = start_server(folder)
+        try:
+            lead = wait_for("the server", lambda: sign_in("lead"))
+            check_season(browser, lead, play(lead, folder))
+        finally:
+            server.kill()
+            server.wait()
+
+
+if __name__ == "__main__":
+    main()
