@@ -48,6 +48,7 @@ There are none.
 - My total is the sum of my charges for that season's scored questions.
 - The lowest total ranks first, and equal totals share a rank.
 - Someone who has a range in a season stays in its standings.
+- A season of 100 players and 1,830 questions can be read, answered and finished, however much people write.
 - A finished season's questions, series, players and totals never change, and it shows who finished it and when.
 
 ## Other rules that a user would notice

@@ -15,7 +15,7 @@ A season's *players* are the people in its standings. A question's *terms* are i
 - **Charges** (share/scoring.stet). An answer costs its width plus the multiple times its miss, and a reading on either end is inside. A miss always costs more than stretching the range to cover it would have. A skip costs the same as the worst answer, or 0 if there was none.
 - **What people are told that they owe.** The replies match src/owed.stet, which works it out again from the saved data.
   - A question lists each player once. Once its ranges are revealed, each player is shown with their own, and while it's scored, with their own charge.
-  - On a question's own screen, each range comes with its own reasoning, and you get yours while it's open too. The first screen gets every question that's open or awaits a reading.
+  - On a question's own screen, each range comes with its own reasoning, and you get yours while it's open too. The first screen gets every question that's open or awaits a reading, with your own range and how many have answered.
   - The standings list each player once. A total is the sum of that player's charges for that season's scored questions. The lowest total ranks first and is listed first, and equal totals share a rank.
   - A player's record has that same total and rank, and their range and charge for each scored question.
   - The results have each scored question, with its reading and your own charge. They have none that's open, awaits a reading or is from another season.
@@ -45,7 +45,7 @@ A season's *players* are the people in its standings. A question's *terms* are i
 
 ### Where the proofs stop
 - They take Stet's store and sign-in on trust, and that each call is given its real caller and the right time.
-- They say what a call answers if it finishes, and nothing of its time or memory. One that panics saves nothing and gets a 500. **In a very large season, the results, the standings and the first screen run out of memory and don't load** (see the end of the next section).
+- They say what a call answers if it finishes, and nothing of its time or memory. One that panics saves nothing and gets a 500. "How large a season can be" says where memory runs out.
 - Who has answered isn't secret, and whoever can read the server's data folder can see every range.
 - They don't cover a call that's added later. It could reach a hidden range through one that may read ranges, so it needs its own proof in src/privacy.stet.
 - They cover the changes that this build makes, and none may skip them. Of the data that another release or a backup left, the server checks just that every range belongs to a player, and doesn't start if one doesn't.
@@ -63,7 +63,15 @@ A season's *players* are the people in its standings. A question's *terms* are i
 - Races, lost replies, crashes, and a clock that's set back.
 - Everything on the page, including the charts, that it tells the server truly what was on the screen, that answering ahead sends just the changed rows and keeps what was typed, and that the confirmation for stopping a series updates its list and keeps the reason.
 
-Run the tests with `stet test --scripts`, which needs Chromium and Python 3. slow/largest_season.py, which is run by hand, shows that a season of 100 players and 365 questions loads, with the longest names and reasoning, that one press answers twenty series, and that each of those can then be stopped and called off. A screen's work grows with players times questions, and each series adds a question a day. Five series for a year, with 100 players, loaded in under 0.3 s when each answer had 200 letters of reasoning. With 500 Chinese characters on every answer, the results passed a request's memory limit at three series for a year, and the standings and the first screen at five. The page then has no way to finish the season, so finish it well before it's that large.
+Run the tests with `stet test --scripts`, which needs Chromium and Python 3.
+
+## How large a season can be
+A screen's work grows with players times questions, and each series adds a question a day. These sizes are all for 100 players who answer every question.
+
+- **The largest season that's been played in full has 3,660 questions,** which is ten series for a year, with the longest names and reasoning. Every screen loaded in Chromium in 2 s or less, even with 99 players tied on each question. One press then answered twenty more series, and once those were called off the season was finished. slow/largest_season.py does that, and is run by hand. It plays 1,830 questions unless it's given another number.
+- **The largest whose screens' data has been seen to load has 21,960,** in 1.4 s or less. That had the longest names and terms, but no reasoning, which those screens don't hold.
+- **Past that, a request runs out of memory and is refused with a 507.** The results were at 25,620 questions, the standings, the records and so the first screen at 32,940, and answering ahead at 43,920. Nothing is lost, but a season can't be finished from the page without its standings, so finish it before then.
+- **The server keeps every season in memory.** With the longest reasoning that's about 450 MB for each 1,830 questions. Once three quarters of its memory is used, it refuses new answers with a 507.
 
 ## Reading the code
 Start with src/state.stet, which has the data, then src/rules.stet and src/access.stet. The other files in src/ export what the screens in site/src/ call, and share/ has what both use. src/owed.stet, src/privacy.stet and src/proofs/ are only for proofs, and proofs/found/ keeps those that took a long search. After changing a saved type, run `stet accept` and commit saved/.

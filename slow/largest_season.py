@@ -48,8 +48,8 @@ def answer_series(lead, players):
     for player in players[1:]:
         player.call("forecasts/enter_several", changes=changes)
     timed(players[0], "forecasts/enter_several", changes=changes)
-    sheets = timed(players[0], "questions/board")["under_way"]
-    assert sum(entry["has_answered"] for sheet in sheets for entry in sheet["entries"]) == PLAYERS * len(numbers)
+    cards = timed(players[0], "questions/board")["under_way"]
+    assert [card["turnout"]["answered"] for card in cards] == [PLAYERS] * len(numbers)
 
 
 def scrap_series(lead):
@@ -95,7 +95,7 @@ def check_screens(browser, reader, totals, season=1):
     rows = timed(reader, "standings/table", number=season)["rows"]
     assert [(row["rank"], row["tally"]["total"]) for row in rows] == totals
     lines = timed(reader, "results/list", season_number=season)["lines"]
-    assert sum(line["reading"] is not None for line in lines) == QUESTIONS
+    assert sum("reading" in line for line in lines) == QUESTIONS
     first_id = rows[0]["player"]["id"]
     assert len(timed(reader, "records/of_player", player_id=first_id, season_number=season)["lines"]) == QUESTIONS
     entries = timed(reader, "questions/one", number=1)["entries"]

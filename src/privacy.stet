@@ -12,6 +12,7 @@ import ./questions
 import ./readings { Asked }
 import ./records
 import ./results
+import ./rounds
 import ./seasons { Scores }
 import ./series { Remaining }
 import ./standings
@@ -73,7 +74,8 @@ pub fn board_keeps_secrets(user: User, db: State, other: State) -> ProofOnly<Boo
   proved require differ_only_in_secrets(db, other, user.id)
   claim result
 
-  proof questions.same_sheets(db, other, user, db.season)
+  proof questions.same_cards(db, other, user, db.season)
+  proof questions.same_latest_result(db, other, user, db.season)
   first = outcome(() => questions.board(user, db))
   second = outcome(() => questions.board(user, other))
   proof_only(identical(first, second))
@@ -84,7 +86,7 @@ pub fn results_keeps_secrets(user: User, db: State, other: State, season: Int?) 
   proved require differ_only_in_secrets(db, other, user.id)
   claim result
 
-  proof questions.same_sheets(db, other, user, season else db.season)
+  proof rounds.same_rounds(db, other, user, season else db.season)
   first = outcome(() => results.list(user, db, season))
   second = outcome(() => results.list(user, other, season))
   proof_only(identical(first, second))
@@ -95,7 +97,7 @@ pub fn standings_keeps_secrets(user: User, db: State, other: State, season: Int?
   proved require differ_only_in_secrets(db, other, user.id)
   claim result
 
-  proof questions.same_sheets(db, other, user, season else db.season)
+  proof rounds.same_rounds(db, other, user, season else db.season)
   first = outcome(() => standings.table(user, db, season))
   second = outcome(() => standings.table(user, other, season))
   proof_only(identical(first, second))
@@ -111,7 +113,7 @@ pub fn record_keeps_secrets(
   proved require differ_only_in_secrets(db, other, user.id)
   claim result
 
-  proof questions.same_sheets(db, other, user, season else db.season)
+  proof rounds.same_rounds(db, other, user, season else db.season)
   first = outcome(() => records.of_player(user, db, player_id, season))
   second = outcome(() => records.of_player(user, other, player_id, season))
   proof_only(identical(first, second))

@@ -84,55 +84,106 @@ export query one(user: User, db: State, number: Int) -> Sheet {
   sheet_for(db, user, number, question, players_in(db, user, question.season))
 }
 
+// A question that's under way. A whole season's may be, so this has nothing for each player.
+pub data Card {
+  key number: Int,
+  terms: Terms,
+  deadline: Moment,
+  series_day: SeriesDay?,
+  stage: Stage,
+  your_range: Range?,
+  turnout: Turnout,
+  may_answer: Bool,
+  may_judge: Bool,
+  must_stand_aside: Bool,
+}
+
+pub data Turnout { answered: Int, players: Int }
+
+// Whether the card has the saved question, the user's own range, and how many players have one.
+spec fn is_true_card(db: State, user: User, card: Card) -> Bool {
+  db.questions.row(card.number) is some(question)
+    and (card.terms, card.deadline, card.stage)
+      == (question.terms, question.deadline, question.stage)
+    and card.series_day == question.series_day
+    and card.your_range == owed.range_of(db, card.number, user.id)
+    and card.turnout.players == owed.roster(db, question.season).size
+    and card.turnout.answered == owed.roster(db, question.season)
+      .count(id => db.forecasts.row((card.number, id)) is not none)
+}
+
 // `under_way` has the open questions and then those that await a reading, each by deadline.
-pub data Board { under_way: List<Sheet>, latest_result: Sheet?, series_titles: Map<Int, Title> }
+pub data Board { under_way: List<Card>, latest_result: Sheet?, series_titles: Map<Int, Title> }
 
 export query board(user: User, db: State) -> Board {
-  claim succeeds and every sheet in result.under_way { is_true_sheet(db, sheet) }
+  claim succeeds and every card in result.under_way { is_true_card(db, user, card) }
   claim if succeeds and result.latest_result is some(sheet) { is_true_sheet(db, sheet) }
 
   // Nobody pays for skipping a question that the first screen left out.
   claim every (number, question) in owed.questions(db, db.season) {
     if succeeds and question.stage is :open | :closed {
-      any sheet in result.under_way { sheet.number == number }
+      any card in result.under_way { card.number == number }
     }
   }
 
-  sheets = sheets_in(db, user, db.season)
-  under_way = sheets
-    .filter(sheet => sheet.stage is :open | :closed)
-    .sorted_by(sheet => (sheet.stage is :closed, sheet.deadline))
+  under_way = cards_in(db, user, db.season)
+    .filter(card => card.stage is :open | :closed)
+    .sorted_by(card => (card.stage is :closed, card.deadline))
 
   series_titles = Map.of(
     access.series(db, user, db.season),
     ((number, series)) => (number, series.plan.terms.title),
   )
-  Board { under_way, latest_result: in_scoring_order(sheets).last(), series_titles }
+  Board { under_way, latest_result: latest_result(db, user, db.season), series_titles }
 }
 
-pub fn sheets_in(db: State, user: User, season: Int) -> List<Sheet> {
-  claim result.map(sheet => sheet.number) == owed.questions(db, season).map(((number, _)) => number)
-  claim every sheet in result {
-    is_true_sheet(db, sheet)
-      and sheet.entries.map(entry => entry.player) == players_in(db, user, season)
-  }
-
+fn cards_in(db: State, user: User, season: Int) -> List<Card> {
+  claim result.map(card => card.number) == owed.questions(db, season).map(((number, _)) => number)
+  claim every card in result { is_true_card(db, user, card) }
   claim every i, (number, question) in owed.questions(db, season) {
-    identical(result[i], sheet_for(db, user, number, question, players_in(db, user, season)))
+    identical(result[i], card_for(db, user, number, question, access.players(db, user, season)))
   }
 
-  players = players_in(db, user, season)
+  player_ids = access.players(db, user, season)
   access.questions(db, user, season)
-    .map(((number, question)) => { sheet_for(db, user, number, question, players) })
+    .map(((number, question)) => { card_for(db, user, number, question, player_ids) })
 }
 
-// Just the scored sheets, by when each got its first reading.
-pub fn in_scoring_order(take sheets: List<Sheet>) -> List<Sheet> {
-  claim is_permutation(result, (old sheets).filter(sheet => sheet.stage is :scored(_)))
+fn card_for(db: State, user: User, number: Int, question: Question, player_ids: [Text]) -> Card {
+  proved require db.questions.row(number) == question
+    and player_ids == owed.roster(db, question.season)
+  claim result.number == number and is_true_card(db, user, result)
 
-  sheets.retain(sheet => sheet.stage is :scored(_))
-  sheets.sort_by(sheet => sheet.readings[0].at)
-  sheets
+  Card {
+    number,
+    terms: question.terms,
+    deadline: question.deadline,
+    series_day: question.series_day,
+    stage: question.stage,
+    your_range: access.forecast(db, user, number, user.id)?.range,
+    turnout: Turnout {
+      answered: player_ids.count(id => access.has_answered(db, user, number, id)),
+      players: player_ids.size,
+    },
+    may_answer: access.may_answer(user.role),
+    may_judge: access.may_judge(db, user, number),
+    must_stand_aside: access.must_stand_aside(db, user, question.season),
+  }
+}
+
+// The sheet of the question that was last to get its first reading.
+fn latest_result(db: State, user: User, season: Int) -> Sheet? {
+  claim if result is some(sheet) { is_true_sheet(db, sheet) }
+
+  (number, question) = try last_scored(access.questions(db, user, season))
+  sheet_for(db, user, number, question, players_in(db, user, season))
+}
+
+fn last_scored(asked: [(Int, Question)]) -> (Int, Question)? {
+  claim if result is some(found) { asked.has(found) }
+
+  scored = asked.filter(((_, question)) => question.stage is :scored(_))
+  scored.sorted_by(((_, question)) => question.readings[0].at).last()
 }
 
 // In order of name.

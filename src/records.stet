@@ -5,7 +5,7 @@ import time
 import server/backend { User }
 import ../share/figures { Amount, Figure, Multiple, Range }
 import ./owed
-import ./questions { Sheet }
+import ./rounds { Round }
 import ./seasons { Season }
 import ./standings { Standing }
 import ./state { State }
@@ -49,19 +49,14 @@ export query of_player(user: User, db: State, player_id: Text, season_number: In
   }
 
   season = seasons.find(db, user, season_number)
-  (scored, rows) = standings.add_up(db, user, season.number)
+  (players, scored, rows) = standings.add_up(db, user, season.number)
   standing = rows.first_where(row => row.player.id == player_id)
     else fail calls.not_found("They didn't play in that season.")
 
   prove db.players.row((season.number, player_id)) is not none
-  prove every sheet in scored {
-    any entry in sheet.entries { entry.player.id == player_id }
-  } by {
-    questions.has_an_entry(db, sheet, player_id)
-  }
-
-  prove every sheet in scored { record_line(sheet, player_id)?.number == sheet.number }
-  lines = scored.filter_map(sheet => record_line(sheet, player_id))
+  position = players.find_where(player => player.id == player_id)
+    else panic("the standings have a row for each player")
+  lines = scored.map(round => record_line(round, position))
   Record { season, standing, player_count: rows.size, lines }
 }
 
@@ -73,20 +68,20 @@ spec fn is_true_line(db: State, player_id: Text, line: RecordLine) -> Bool {
     and line.cost.units == owed.charge(db, line.number, question, player_id)
 }
 
-fn record_line(sheet: Sheet, player_id: Str) -> RecordLine? {
-  :scored(reading) = sheet.stage else return none
-  entry = try sheet.entries.first_where(it => it.player.id == player_id)
-  ranges = sheet.entries.filter_map(it => it.answer?.range)
+fn record_line(round: Round, position: Int) -> RecordLine {
+  question = round.question
+  :scored(reading) = question.stage else panic("only a scored round has a line")
+  ranges = round.marks.filter_map(mark => mark.range)
   RecordLine {
-    number: sheet.number,
-    title: sheet.terms.title,
-    date: sheet.series_day?.date,
-    deadline: sheet.deadline,
-    unit: sheet.terms.unit,
-    multiple: sheet.terms.multiple,
-    range: entry.answer?.range,
+    number: round.number,
+    title: question.terms.title,
+    date: question.series_day?.date,
+    deadline: question.deadline,
+    unit: question.terms.unit,
+    multiple: question.terms.multiple,
+    range: round.marks[position].range,
     reading,
     reach: ranges.map(range => max(reading - range.low, range.high - reading)).max() else 0,
-    cost: try entry.cost,
+    cost: round.marks[position].cost,
   }
 }

@@ -6,7 +6,8 @@ import time
 import server/backend { User }
 import ../share/figures { Amount, Figure }
 import ./owed
-import ./questions { Sheet }
+import ./questions { Player }
+import ./rounds { Round }
 import ./seasons { Season }
 import ./state { State }
 
@@ -18,14 +19,15 @@ pub data ResultLine {
   deadline: Moment,
   unit: Text,
   reading: Figure?,
-  best_names: List<Text>,
+  best: List<Int>,  // Who gave the best answer, as positions in the results' `names`.
   best_cost: Amount?,
   your_cost: Amount?,
 }
 
 pub ResultLine is fields.Fields
 
-pub data Results { season: Season, lines: List<ResultLine> }
+// Each player's name is sent once, since they may all tie on every question.
+pub data Results { season: Season, names: List<Text>, lines: List<ResultLine> }
 
 export query list(user: User, db: State, season_number: Int?) -> Results {
   spec wanted = season_number else db.season
@@ -53,19 +55,18 @@ export query list(user: User, db: State, season_number: Int?) -> Results {
   }
 
   season = seasons.find(db, user, season_number)
-  sheets = questions.sheets_in(db, user, season.number)
-  settled = sheets.filter(sheet => sheet.stage is :scored(_) | :called_off(_))
-  prove every sheet in sheets {
-    every entry in sheet.entries { entry.player.is_you == (entry.player.id == user.id) }
+  players = questions.players_in(db, user, season.number)
+  you = players.find_where(player => player.id == user.id)
+  settled = rounds.in_season(db, user, season.number, players)
+    .filter(round => round.question.stage is :scored(_) | :called_off(_))
+
+  prove every round in settled { is_true_line(db, user.id, result_line(round, you)) } by {
+    line_is_true(db, user.id, players, round)
   }
 
-  prove every sheet in settled { is_true_line(db, user.id, result_line(sheet)) } by {
-    line_is_true(db, user.id, sheet)
-  }
+  lines = settled.map(round => result_line(round, you))
 
-  lines = settled.map(result_line)
-
-  // Each scored question is followed from its row, through its sheet, to its line.
+  // Each scored question is followed from its row, through its round, to its line.
   prove every number: Int {
     if owed.is_scored_in(db, season.number, number) {
       any line in lines { line.number == number }
@@ -74,7 +75,7 @@ export query list(user: User, db: State, season_number: Int?) -> Results {
     prove any (asked, _) in owed.questions(db, season.number) { asked == number }
   }
 
-  Results { season, lines }
+  Results { season, names: players.map(player => player.name), lines }
 }
 
 // Whether it has the question's reading, and the user's own charge if they played in its season.
@@ -89,18 +90,24 @@ spec fn is_true_line(db: State, user_id: Text, line: ResultLine) -> Bool {
     }
 }
 
-fn result_line(sheet: Sheet) -> ResultLine {
-  answered = sheet.entries.filter(entry => entry.has_answered and entry.cost is not none)
-  best_cost = answered.filter_map(entry => entry.cost).min()
+// `you` is the reader's position among the players, if they're one.
+fn result_line(round: Round, you: Int?) -> ResultLine {
+  Round { number, question, marks } = round
+  best_cost = marks.filter(mark => mark.range is not none).map(mark => mark.cost).min()
+  var best = List<Int>()
+  for i, mark in marks {
+    if mark.range is not none and best_cost == mark.cost { best.push(i) }
+  }
+
   ResultLine {
-    number: sheet.number,
-    title: sheet.terms.title,
-    date: sheet.series_day?.date,
-    deadline: sheet.deadline,
-    unit: sheet.terms.unit,
-    reading: if sheet.stage is :scored(reading) { reading } else { none },
-    best_names: answered.filter(entry => entry.cost == best_cost).map(entry => entry.player.name),
+    number,
+    title: question.terms.title,
+    date: question.series_day?.date,
+    deadline: question.deadline,
+    unit: question.terms.unit,
+    reading: if question.stage is :scored(reading) { reading } else { none },
+    best,
     best_cost,
-    your_cost: sheet.entries.first_where(entry => entry.player.is_you)?.cost,
+    your_cost: if you is some(position) { marks.get(position)?.cost } else { none },
   }
 }

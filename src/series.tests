@@ -69,7 +69,7 @@ pub fn restart_at(moment: Moment) {
 test "a series posts what's due at once, and each other day as it opens" with scenarios {
   play(() => {
     (_, ann, _, _) = gust_series()
-    expect ann.send(Server.questions.board()).under_way.map(sheet => (sheet.number, sheet.deadline))
+    expect ann.send(Server.questions.board()).under_way.map(card => (card.number, card.deadline))
       == [(1, march(2)), (2, march(3)), (3, march(4))]
     expect first_series(ann).next_opening == march(2) and first_series(ann).days_left == 2
 
@@ -112,7 +112,7 @@ test "several series catch up earliest first" with scenarios {
     }
 
     restart_at(march(9))
-    expect admin.send(Server.questions.board()).under_way.map(sheet => sheet.number)
+    expect admin.send(Server.questions.board()).under_way.map(card => card.number)
       == [1, 2, 3, 4, 5, 6]
   })
 }

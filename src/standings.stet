@@ -1,4 +1,4 @@
-// A season's totals. They're added up from the same sheets that people see, each time they're read.
+// A season's totals. They're added up from its rounds each time they're read.
 part proofs/standings
 
 import server/backend { User }
@@ -6,8 +6,9 @@ import ../share/figures { Amount }
 import ../share/scoring
 import ./access
 import ./owed
-import ./questions { Player, Sheet }
+import ./questions { Player }
 import ./ranking
+import ./rounds { Round }
 import ./seasons { Scores, Season }
 import ./state { State }
 
@@ -59,12 +60,12 @@ export query table(user: User, db: State, number: Int?) -> Standings {
   }
 
   season = seasons.find(db, user, number)
-  (scored, rows) = add_up(db, user, season.number)
+  (_, scored, rows) = add_up(db, user, season.number)
   Standings {
     season,
     scores: seasons.scores(db, season.number),
     scored_count: scored.size,
-    recent_questions: scored[first_recent(scored)..].map(sheet => sheet.number),
+    recent_questions: scored[first_recent(scored)..].map(round => round.number),
     rows,
     must_stand_aside: access.must_stand_aside(db, user, season.number),
   }
@@ -78,30 +79,32 @@ pub spec fn are_true_standings(db: State, season: Int, rows: [Standing]) -> Bool
   }
 }
 
-// Returns the season's scored sheets, and the standings that they add up to.
-pub fn add_up(db: State, user: User, season: Int) -> (List<Sheet>, List<Standing>) {
-  claim are_true_standings(db, season, result.1) and is_ranked(result.1)
-  claim every sheet in result.0 {
-    questions.is_true_sheet(db, sheet) and owed.is_scored_in(db, season, sheet.number)
+// Returns the season's players, its scored rounds, and the standings that they add up to.
+pub fn add_up(db: State, user: User, season: Int) -> (List<Player>, List<Round>, List<Standing>) {
+  claim questions.is_roster(db, season, result.0)
+  claim every round in result.1 {
+    rounds.is_true_round(db, result.0, round) and owed.is_scored_in(db, season, round.number)
   }
 
   claim every number: Int {
     if owed.is_scored_in(db, season, number) {
-      any sheet in result.0 { sheet.number == number }
+      any round in result.1 { round.number == number }
     }
   }
 
+  claim are_true_standings(db, season, result.2) and is_ranked(result.2)
+
   players = questions.players_in(db, user, season)
-  sheets = questions.sheets_in(db, user, season)
-  spec every_sheet = sheets
-  scored = questions.in_scoring_order(sheets)
+  found = rounds.in_season(db, user, season, players)
+  spec every_round = found
+  scored = rounds.in_scoring_order(found)
   rows = rank_players(players, scored)
   prove every i, player in players { paid(scored, i) == owed.total(db, season, player.id) } by {
-    paid_is_owed(db, season, players, every_sheet, scored, i)
+    paid_is_owed(db, season, players, every_round, scored, i)
   }
 
   proof ranks_are_owed(db, season, players, rows)
-  (scored, rows)
+  (players, scored, rows)
 }
 
 // Whether the rows are in order of total, and each rank counts the lower totals.
@@ -112,19 +115,17 @@ pub spec fn is_ranked(rows: [Standing]) -> Bool {
   }
 }
 
-fn first_recent(scored: [Sheet]) -> Int { max(0, scored.size - recent_count) }
+fn first_recent(scored: [Round]) -> Int { max(0, scored.size - recent_count) }
 
-// What the player in that position was charged, on all of the sheets.
-spec fn paid(scored: [Sheet], position: Int) -> Int {
-  scored.sum(sheet => paid_on(sheet, position))
+// What the player in that position was charged, on all of the rounds.
+spec fn paid(scored: [Round], position: Int) -> Int {
+  scored.sum(round => paid_on(round, position))
 }
 
-spec fn paid_on(sheet: Sheet, position: Int) -> Int {
-  sheet.entries.get(position)?.cost?.units else 0
-}
+spec fn paid_on(round: Round, position: Int) -> Int { round.marks.get(position)?.cost.units else 0 }
 
-// Each sheet's entries are in the order of `players`.
-fn rank_players(players: [Player], scored: [Sheet]) -> List<Standing> {
+// Each round's marks are in the order of `players`.
+fn rank_players(players: [Player], scored: [Round]) -> List<Standing> {
   claim is_permutation(result.map(row => row.player), players)
   claim every row in result {
     any i, player in players {
@@ -135,7 +136,7 @@ fn rank_players(players: [Player], scored: [Sheet]) -> List<Standing> {
   claim is_ranked(result)
 
   var rows = players.map(player => Standing { player, rank: 1, recent_ranks: [], tally: Tally {} })
-  for step, sheet in scored {
+  for step, round in scored {
     invariant rows.size == players.size
     invariant every i, row in rows {
       row.player == players[i] and row.tally.total.units == paid(scored[..step], i)
@@ -147,7 +148,7 @@ fn rank_players(players: [Player], scored: [Sheet]) -> List<Standing> {
       }
     }
 
-    for i, edit row in rows { row.tally.add(sheet, i) }
+    for i, edit row in rows { row.tally.add(round, i) }
     if step < first_recent(scored) { continue }
     ranks = ranking.ranks(rows.map(row => row.tally.total))
     for i, edit row in rows {
@@ -159,14 +160,13 @@ fn rank_players(players: [Player], scored: [Sheet]) -> List<Standing> {
   rows.sorted_by(row => row.rank)
 }
 
-fn Tally.add(edit self, sheet: Sheet, position: Int) {
-  claim @total.units == (old @total).units + paid_on(sheet, position)
+fn Tally.add(edit self, round: Round, position: Int) {
+  claim @total.units == (old @total).units + paid_on(round, position)
 
-  entry = sheet.entries[position]
-  (:scored(reading), some(cost)) =
-    (sheet.stage, entry.cost) else panic("only a scored sheet is added")
+  :scored(reading) = round.question.stage else panic("only a scored round is added")
+  cost = round.marks[position].cost
   @total += cost
-  range = entry.answer?.range else {
+  range = round.marks[position].range else {
     @for_skips += cost
     @skipped += 1
     return

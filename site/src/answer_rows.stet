@@ -5,9 +5,8 @@ import editing { Draft }
 import ../../share/figures { Range, written }
 import ../../share/terms { Terms }
 import ../../src/forecasts { RangeChange }
-import ../../src/questions { Sheet }
+import ../../src/questions { Card }
 import ./range_picker { enter_figure }
-import ./sheets
 import ./typed_for
 
 // A row that has closed stops one press, and is left out once that has said why.
@@ -16,7 +15,7 @@ pub type Status = open | closed | left_out
 // `terms` and `was` are the terms and the saved range that they typed over.
 pub data Row {
   key number: Int,
-  sheet: Sheet,
+  card: Card,
   terms: Terms,
   was: Range?,
   typed: Draft<Range>,
@@ -24,7 +23,7 @@ pub data Row {
   status: Status = :open,
 }
 
-pub fn Row.saved(self) -> Range? { sheets.your_entry(@sheet)?.answer?.range }
+pub fn Row.saved(self) -> Range? { @card.your_range }
 
 // The name by which a refusal points to it.
 pub fn Row.field(self) -> HtmlName { "question_{@number}" }
@@ -46,23 +45,23 @@ pub fn Row.notice_typing(edit self) {
   }
 }
 
-fn fresh(sheet: Sheet) -> Row {
-  was = sheets.your_entry(sheet)?.answer?.range
+fn fresh(card: Card) -> Row {
+  was = card.your_range
   var typed = Draft<Range>.blank()
   if was is some(range) {
     enter_figure(edit typed.low, range.low)
     enter_figure(edit typed.high, range.high)
   }
 
-  Row { number: sheet.number, sheet, terms: sheet.terms, was, typed }
+  Row { number: card.number, card, terms: card.terms, was, typed }
 }
 
 // Brings the rows up to date with the open questions, and keeps all that was typed.
-pub fn follow(rows: [Row], open: [Sheet]) -> List<Row> {
-  var next = open.map(sheet => {
-    row = rows.first_where(it => it.number == sheet.number) else return fresh(sheet)
-    if not row.is_touched { return fresh(sheet) }
-    var kept = Row { ..row, sheet, status: :open }
+pub fn follow(rows: [Row], open: [Card]) -> List<Row> {
+  var next = open.map(card => {
+    row = rows.first_where(it => it.number == card.number) else return fresh(card)
+    if not row.is_touched { return fresh(card) }
+    var kept = Row { ..row, card, status: :open }
 
     // A press whose reply never came may have saved it.
     if kept.typed.value() is some(range) and kept.saved() == range { kept.was = range }
@@ -70,12 +69,12 @@ pub fn follow(rows: [Row], open: [Sheet]) -> List<Row> {
   })
 
   for row in rows {
-    if open.any(sheet => sheet.number == row.number) { continue }
+    if open.any(card => card.number == row.number) { continue }
     if row.is_changed() { next.push(Row { ..row, status: :closed }) }
     if row.status is :left_out { next.push(row) }
   }
 
-  next.sorted_by(row => (row.sheet.deadline, row.number))
+  next.sorted_by(row => (row.card.deadline, row.number))
 }
 
 // What a press sends. It fails if any changed row isn't a range.
@@ -112,6 +111,6 @@ pub fn after_refusal(rows: [Row], refusal: CallError) -> List<Row> {
     if not fields.has(copy Str(row.field())) { return row }
     if row.status is :closed { return Row { ..row, status: :left_out } }
     if row.typed.value() is none { return row }  // The server hasn't seen it.
-    Row { ..row, terms: row.sheet.terms, was: row.saved() }
+    Row { ..row, terms: row.card.terms, was: row.saved() }
   })
 }

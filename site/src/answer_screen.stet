@@ -4,7 +4,7 @@ import icons { Icon }
 import widgets/toasts
 import ../../src/account
 import ../../src/forecasts
-import ../../src/questions { Board, Sheet }
+import ../../src/questions { Board, Card }
 import ./answer_rows { Row }
 import ./layout { Field, Shell }
 import ./typed_for
@@ -28,9 +28,9 @@ view AnswerScreen() at "/answer" in Shell {
   }
 }
 
-fn open_in(board: Board) -> List<Sheet> { board.under_way.filter(sheet => sheet.stage is :open) }
+fn open_in(board: Board) -> List<Card> { board.under_way.filter(card => card.stage is :open) }
 
-view AnswerRows(open: List<Sheet>) {
+view AnswerRows(open: List<Card>) {
   var rows = answer_rows.follow([], open)
   var was_refused = false
   live changed = @rows.count(row => row.is_changed())
@@ -41,7 +41,7 @@ view AnswerRows(open: List<Sheet>) {
     @rows = answer_rows.follow(@rows, open)
   }
 
-  action take_in(refusal: CallError, latest: List<Sheet>) {
+  action take_in(refusal: CallError, latest: List<Card>) {
     restart if running
 
     await typed_for.end_of_press()
@@ -96,7 +96,7 @@ view AnswerRows(open: List<Sheet>) {
 }
 
 view AnswerRow(edit row: Row) {
-  live terms = @row.sheet.terms
+  live terms = @row.card.terms
   live _memory = typed_for.memory(
     "row {@row.number}",
     @row.typed,
@@ -119,12 +119,12 @@ view AnswerRow(edit row: Row) {
     class="answer-row"
     class.changed={@row.is_changed()}
     name={@row.field()}
-    aria-label={wording.title(@row.sheet)}
+    aria-label={wording.card_title(@row.card)}
   >
     <div>
-      <h2>{wording.title(@row.sheet)}</h2>
+      <h2>{wording.card_title(@row.card)}</h2>
       <small class="muted">
-        "Question {@row.number} · Closes {wording.deadline(@row.sheet.deadline)}"
+        "Question {@row.number} · Closes {wording.deadline(@row.card.deadline)}"
       </small>
       <small class="muted">
         "Limits {wording.limits(@terms)} · Width + {@terms.multiple} × miss"

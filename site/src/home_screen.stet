@@ -4,7 +4,7 @@ import locale
 import widgets/relative_time { RelativeTime }
 import ../../share/figures { written }
 import ../../src/account
-import ../../src/questions { Sheet }
+import ../../src/questions { Card, Sheet }
 import ../../src/standings { Standings }
 import ./layout { Shell }
 import ./range_chart { RangeChart }
@@ -22,7 +22,7 @@ view HomeScreen() at "/" in Shell {
     if @is_lead {
       <a class="button" href="/series/new"><Icon name={icons.calendar_days}/>"Start a series"</a>
       <a class="button primary" href="/post"><Icon name={icons.plus}/>"Post a question"</a>
-    } else if @board.under_way.any(sheet => sheet.stage is :open) {
+    } else if @board.under_way.any(card => card.stage is :open) {
       <a class="button primary" href="/answer"><Icon name={icons.list_checks}/>"Answer ahead"</a>
     }
   </header>
@@ -30,11 +30,11 @@ view HomeScreen() at "/" in Shell {
     <div class="stack roomy">
       if @board.under_way.is_empty() { <NothingOpen is_lead={@is_lead}/> }
       <ul class="question-cards" aria-label="Under way">
-        for card in cards(@board.under_way) key card[0].number {
-          if open_series(card[0]) is some(series) {
-            <SeriesCard title={@board.series_titles[series]} days={card}/>
+        for group in grouped(@board.under_way) key group[0].number {
+          if open_series(group[0]) is some(series) {
+            <SeriesCard title={@board.series_titles[series]} days={group}/>
           } else {
-            <QuestionCard sheet={card[0]}/>
+            <QuestionCard card={group[0]}/>
           }
         }
       </ul>
@@ -47,19 +47,20 @@ view HomeScreen() at "/" in Shell {
   </div>
 }
 
-fn open_series(sheet: Sheet) -> Int? {
-  if sheet.stage is :open { sheet.series_day?.series } else { none }
+fn open_series(card: Card) -> Int? {
+  if card.stage is :open { card.series_day?.series } else { none }
 }
 
-// A series' open questions share a card, which goes where the first of them would.
-fn cards(under_way: [Sheet]) -> List<List<Sheet>> {
-  var found = List<List<Sheet>>()
-  for sheet in under_way {
-    series = open_series(sheet)
-    if series is not none and found.find_where(card => open_series(card[0]) == series) is some(at) {
-      found[at].push(sheet)
+// A series' open questions are drawn together, and go where the first of them would.
+fn grouped(under_way: [Card]) -> List<List<Card>> {
+  var found = List<List<Card>>()
+  for card in under_way {
+    series = open_series(card)
+    if series is not none
+        and found.find_where(group => open_series(group[0]) == series) is some(at) {
+      found[at].push(card)
     } else {
-      found.push([sheet])
+      found.push([card])
     }
   }
 
@@ -80,19 +81,19 @@ view NothingOpen(is_lead: Bool) {
   </div>
 }
 
-view QuestionCard(sheet: Sheet) {
-  live answer = sheets.your_entry(sheet)?.answer
-  live is_open = sheet.stage is :open
-  live needs_you = if @is_open { sheet.may_answer and @answer is none } else { sheet.may_judge }
+view QuestionCard(card: Card) {
+  live answer = card.your_range
+  live is_open = card.stage is :open
+  live needs_you = if @is_open { card.may_answer and @answer is none } else { card.may_judge }
 
   <li class="card question-card" class.needs-you={@needs_you}>
     <div>
-      <p class="eyebrow">{wording.number_and_date(sheet)}</p>
-      <h2><a href="/questions/{sheet.number}">{wording.title(sheet)}</a></h2>
+      <p class="eyebrow">{wording.number_and_date(card.number, card.deadline, card.series_day)}</p>
+      <h2><a href="/questions/{card.number}">{wording.card_title(card)}</a></h2>
       <small class="muted">
         if @is_open { "Closes " } else { "Closed " }
-        <RelativeTime at={sheet.deadline} is_past={not @is_open}/>
-        " · {wording.turnout(sheet)}"
+        <RelativeTime at={card.deadline} is_past={not @is_open}/>
+        " · {wording.turnout(card.turnout)}"
       </small>
     </div>
     if @needs_you {
@@ -100,14 +101,14 @@ view QuestionCard(sheet: Sheet) {
         if @is_open { "Enter your range" } else { "Record the reading" }
         <Icon name={icons.arrow_right}/>
       </span>
-    } else if not @is_open and sheet.must_stand_aside {
+    } else if not @is_open and card.must_stand_aside {
       <span class="muted">"You're in the standings, so another lead has to record it."</span>
     } else if not @is_open {
       <span class="badge warning">"Waiting for the reading"</span>
     } else if @answer is some(given) {
       <span class="badge success">
         <Icon name={icons.lock}/>
-        {wording.range(given.range, sheet.terms.unit)}
+        {wording.range(given, card.terms.unit)}
       </span>
     } else {
       <span class="badge primary">"Open"</span>
@@ -115,9 +116,9 @@ view QuestionCard(sheet: Sheet) {
   </li>
 }
 
-view SeriesCard(title: Str, days: List<Sheet>) {
-  live may_answer = days.any(sheet => sheet.may_answer)
-  live unanswered = days.count(sheet => sheets.your_entry(sheet)?.answer is none)
+view SeriesCard(title: Str, days: List<Card>) {
+  live may_answer = days.any(card => card.may_answer)
+  live unanswered = days.count(card => card.your_range is none)
   live needs_you = @may_answer and @unanswered > 0
 
   <li class="card series-card" class.needs-you={@needs_you}>
@@ -132,29 +133,29 @@ view SeriesCard(title: Str, days: List<Sheet>) {
       }
     </div>
     <ul aria-label={title}>
-      for sheet in days { <SeriesLine sheet={sheet} series_title={title}/> }
+      for card in days { <SeriesLine card={card} series_title={title}/> }
     </ul>
   </li>
 }
 
-view SeriesLine(sheet: Sheet, series_title: Str) {
-  date = sheet.series_day?.date else return
+view SeriesLine(card: Card, series_title: Str) {
+  date = card.series_day?.date else return
 
   <li>
-    <a href="/questions/{sheet.number}">
-      if sheet.terms.title == series_title {
+    <a href="/questions/{card.number}">
+      if card.terms.title == series_title {
         "For {locale.date(date, :month_and_day)}"
       } else {
-        {wording.title(sheet)}
+        {wording.card_title(card)}
       }
     </a>
-    <small class="muted">"Q{sheet.number} · Closes {wording.day_and_time(sheet.deadline)}"</small>
-    if sheets.your_entry(sheet)?.answer is some(given) {
-      <span class="badge success">{wording.range(given.range, sheet.terms.unit)}</span>
-    } else if sheet.may_answer {
+    <small class="muted">"Q{card.number} · Closes {wording.day_and_time(card.deadline)}"</small>
+    if card.your_range is some(given) {
+      <span class="badge success">{wording.range(given, card.terms.unit)}</span>
+    } else if card.may_answer {
       <span class="badge">"Not yet"</span>
     } else {
-      <small class="muted">{wording.turnout(sheet)}</small>
+      <small class="muted">{wording.turnout(card.turnout)}</small>
     }
   </li>
 }
@@ -162,7 +163,9 @@ view SeriesLine(sheet: Sheet, series_title: Str) {
 view LatestResult(sheet: Sheet) {
   <div class="card stack">
     <hgroup>
-      <p class="eyebrow">"Latest result · {wording.number_and_date(sheet)}"</p>
+      <p class="eyebrow">
+        "Latest result · {wording.number_and_date(sheet.number, sheet.deadline, sheet.series_day)}"
+      </p>
       <h2><a href="/questions/{sheet.number}">{wording.title(sheet)}</a></h2>
       <p class="verdict">{wording.verdict(sheet)}</p>
     </hgroup>

@@ -8,6 +8,7 @@ import ./answer_form { AnswerForm }
 import ./call_off { CallOffButton }
 import ./layout { Shell }
 import ./reveal { CalledOff, Reveal }
+import ./sheets
 import ./stand_aside { StandAside }
 import ./wording
 
@@ -75,7 +76,7 @@ view SealedNotice() {
 
 view WhoHasAnswered(sheet: Sheet) {
   <aside class="card stack" aria-label="Who has answered">
-    <h2>{wording.turnout(sheet)}</h2>
+    <h2>{wording.turnout(sheets.turnout(sheet))}</h2>
     <ul class="list compact">
       for entry in sheet.entries key entry.player.id {
         <li>

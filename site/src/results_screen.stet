@@ -29,7 +29,7 @@ view ResultsScreen(edit season: Int? = none) at "/results" in Shell {
       <p>"Each question is listed here once its reading is in."</p>
     </div>
   } else {
-    <ResultsTable lines={@found.lines}/>
+    <ResultsTable lines={@found.lines} names={@found.names}/>
   }
 }
 
@@ -38,7 +38,7 @@ data Row { result: ResultLine, title: Text, reading: Text, best: Text }
 
 Row is fields.Fields
 
-fn row_for(result: ResultLine) -> Row {
+fn row_for(result: ResultLine, names: [Text]) -> Row {
   reading: Text = if result.reading is some(value) {
     "{written(value)} {result.unit}"
   } else {
@@ -49,13 +49,13 @@ fn row_for(result: ResultLine) -> Row {
     result,
     title: wording.dated(result.title, result.date),
     reading,
-    best: locale.list(result.best_names),
+    best: locale.list(result.best.map(position => names[position])),
   }
 }
 
-view ResultsTable(lines: List<ResultLine>) {
+view ResultsTable(lines: List<ResultLine>, names: List<Text>) {
   live has_played = lines.any(line => line.your_cost is not none)
-  live rows = lines.map(line => row_for(line))
+  live rows = lines.map(line => row_for(line, names))
   live columns = [
     data_table.column("result.title", "Question", cell_class: "wrap", also_shows: ["title"]),
     data_table.column("result.deadline", "Deadline"),

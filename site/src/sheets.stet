@@ -2,7 +2,7 @@
 import ../../share/figures { Figure }
 import ../../share/scoring
 import ../../share/terms { Terms }
-import ../../src/questions { Entry, Sheet }
+import ../../src/questions { Entry, Sheet, Turnout }
 
 pub fn reading(sheet: Sheet) -> Figure? {
   if sheet.stage is :scored(value) { value } else { none }
@@ -11,6 +11,13 @@ pub fn reading(sheet: Sheet) -> Figure? {
 // This is none for someone who isn't playing.
 pub fn your_entry(sheet: Sheet) -> Entry? {
   sheet.entries.first_where(entry => entry.player.is_you)
+}
+
+pub fn turnout(sheet: Sheet) -> Turnout {
+  Turnout {
+    answered: sheet.entries.count(entry => entry.has_answered),
+    players: sheet.entries.size,
+  }
 }
 
 // The entries as they'd be if this were the reading.

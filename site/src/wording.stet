@@ -5,9 +5,10 @@ import ../../share/figures { Figure, Range, written }
 import ../../share/scoring
 import ../../share/terms { Terms }
 import ../../src/account { Signed }
-import ../../src/questions { Player, Sheet }
+import ../../src/questions { Card, Player, Sheet, Turnout }
 import ../../src/seasons { Season }
 import ../../src/standings { Tally }
+import ../../src/state { SeriesDay }
 import ./sheets
 
 pub fn season(season: Season) -> Text { season.name else "This season" }
@@ -35,16 +36,15 @@ pub fn dated(title: Str, date: time.Date?) -> Text {
 }
 
 pub fn title(sheet: Sheet) -> Text { dated(sheet.terms.title, sheet.series_day?.date) }
+pub fn card_title(card: Card) -> Text { dated(card.terms.title, card.series_day?.date) }
 
 // This tells apart the daily repeats of one title. Beside a second date, it says which this is.
-pub fn number_and_date(sheet: Sheet) -> Text {
-  label = if sheet.series_day is none { "" } else { "Deadline " }
-  "Question {sheet.number} · {label}{locale.moment_date(sheet.deadline)}"
+pub fn number_and_date(number: Int, deadline: Moment, series_day: SeriesDay?) -> Text {
+  label = if series_day is none { "" } else { "Deadline " }
+  "Question {number} · {label}{locale.moment_date(deadline)}"
 }
 
-pub fn turnout(sheet: Sheet) -> Text {
-  "{sheet.entries.count(entry => entry.has_answered)} of {sheet.entries.size} answered"
-}
+pub fn turnout(turnout: Turnout) -> Text { "{turnout.answered} of {turnout.players} answered" }
 
 // How a question that has closed went, for the reader if they're playing.
 pub fn verdict(sheet: Sheet) -> Text {
@@ -52,7 +52,7 @@ pub fn verdict(sheet: Sheet) -> Text {
     return "Nobody answered, so nobody pays."
   }
 
-  entry = sheets.your_entry(sheet) else return "{turnout(sheet)}."
+  entry = sheets.your_entry(sheet) else return "{turnout(sheets.turnout(sheet))}."
   match (entry.answer, entry.cost, sheets.reading(sheet)) {
     (some(answer), some(cost), some(reading)) =>
       "{outcome(answer.range, reading, sheet.terms.unit)}, so you pay {written(cost)}."

@@ -2,7 +2,7 @@
 part of questions
 
 // Given every player's saved range, `scoring.charges` returns what each of them owes.
-proof fn charges_are_owed(
+pub proof fn charges_are_owed(
   db: State,
   number: Int,
   question: Question,
@@ -25,22 +25,17 @@ proof fn charges_are_owed(
   }
 }
 
-// Someone has an entry on a true sheet just if they play in its season.
-pub proof fn has_an_entry(db: State, sheet: Sheet, player_id: Text) {
-  require is_true_sheet(db, sheet)
-  claim if db.questions.row(sheet.number) is some(question) {
-    (any entry in sheet.entries { entry.player.id == player_id })
-      == (db.players.row((question.season, player_id)) is not none)
-  }
+// Someone is on a true roster just if they play in its season.
+pub proof fn is_listed(db: State, season: Int, players: [Player], player_id: Text) {
+  require is_roster(db, season, players)
+  claim (any player in players { player.id == player_id })
+    == (db.players.row((season, player_id)) is not none)
 
-  if db.questions.row(sheet.number) is some(question) {
-    spec ids = sheet.entries.map(entry => entry.player).map(player => player.id)
-    permutation_has_same_items(ids, owed.roster(db, question.season))
-  }
+  permutation_has_same_items(players.map(player => player.id), owed.roster(db, season))
 }
 
 // ## For privacy.stet
-// Data that differs only in hidden ranges gives the same players and the same sheets.
+// Data that differs only in hidden ranges gives the same players, sheets and cards.
 
 pub proof fn same_players(db: State, other: State, user: User, season: Int) {
   require privacy.differ_only_in_secrets(db, other, user.id)
@@ -80,25 +75,67 @@ pub proof fn same_sheet(
   prove access.may_judge(db, user, number) == access.may_judge(other, user, number)
 }
 
-pub proof fn same_sheets(db: State, other: State, user: User, season: Int) {
+proof fn same_card(
+  db: State,
+  other: State,
+  user: User,
+  number: Int,
+  question: Question,
+  player_ids: [Text],
+) {
   require privacy.differ_only_in_secrets(db, other, user.id)
-  claim identical(players_in(db, user, season), players_in(other, user, season))
-  claim if sheets_in(db, user, season) returns first
-      and sheets_in(other, user, season) returns second {
+  require db.questions.row(number) == question and player_ids == owed.roster(db, question.season)
+  claim identical(
+    card_for(db, user, number, question, player_ids),
+    card_for(other, user, number, question, player_ids),
+  )
+
+  prove identical(
+    access.forecast(db, user, number, user.id),
+    access.forecast(other, user, number, user.id),
+  )
+  prove every id: Text {
+    access.has_answered(db, user, number, id) == access.has_answered(other, user, number, id)
+  }
+
+  prove access.may_judge(db, user, number) == access.may_judge(other, user, number)
+}
+
+pub proof fn same_cards(db: State, other: State, user: User, season: Int) {
+  require privacy.differ_only_in_secrets(db, other, user.id)
+  claim if cards_in(db, user, season) returns first
+      and cards_in(other, user, season) returns second {
     identical(first, second)
   }
 
-  if players_in(db, user, season) returns players
+  if access.players(db, user, season) returns player_ids
       and access.questions(db, user, season) returns asked
       and access.questions(other, user, season) returns also_asked {
     prove identical(asked, also_asked)
     prove every (number, question) in asked {
       identical(
-        sheet_for(db, user, number, question, players),
-        sheet_for(other, user, number, question, players),
+        card_for(db, user, number, question, player_ids),
+        card_for(other, user, number, question, player_ids),
       )
     } by {
-      same_sheet(db, other, user, number, question, players)
+      same_card(db, other, user, number, question, player_ids)
     }
+  }
+}
+
+pub proof fn same_latest_result(db: State, other: State, user: User, season: Int) {
+  require privacy.differ_only_in_secrets(db, other, user.id)
+  claim if latest_result(db, user, season) returns first
+      and latest_result(other, user, season) returns second {
+    identical(first, second)
+  }
+
+  same_players(db, other, user, season)
+  if players_in(db, user, season) returns players
+      and access.questions(db, user, season) returns asked
+      and access.questions(other, user, season) returns also_asked
+      and last_scored(asked) returns last {
+    prove identical(asked, also_asked)
+    if last is some((number, question)) { same_sheet(db, other, user, number, question, players) }
   }
 }

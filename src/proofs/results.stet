@@ -1,10 +1,12 @@
 // The lemma for results.stet.
 part of results
 
-proof fn line_is_true(db: State, user_id: Text, sheet: Sheet) {
-  require questions.is_true_sheet(db, sheet)
-  require every entry in sheet.entries { entry.player.is_you == (entry.player.id == user_id) }
-  claim if result_line(sheet) returns line { is_true_line(db, user_id, line) }
+proof fn line_is_true(db: State, user_id: Text, players: [Player], round: Round) {
+  require questions.is_roster(db, round.question.season, players)
+  require rounds.is_true_round(db, players, round)
+  claim if result_line(round, players.find_where(player => player.id == user_id)) returns line {
+    is_true_line(db, user_id, line)
+  }
 
-  questions.has_an_entry(db, sheet, user_id)
+  questions.is_listed(db, round.question.season, players, user_id)
 }

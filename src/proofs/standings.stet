@@ -1,37 +1,33 @@
 // The lemmas for standings.stet.
 part of standings
 
-// Adding up one position on a season's scored sheets, in any order, gives that player's total.
+// Adding up one position on a season's scored rounds, in any order, gives that player's total.
 proof fn paid_is_owed(
   db: State,
   season: Int,
   players: [Player],
-  sheets: [Sheet],
-  scored: [Sheet],
+  all: [Round],
+  scored: [Round],
   position: Int,
 ) {
   require 0 <= position < players.size
-  require sheets.map(sheet => sheet.number)
-    == owed.questions(db, season).map(((number, _)) => number)
-  require every sheet in sheets {
-    questions.is_true_sheet(db, sheet) and sheet.entries.map(entry => entry.player) == players
-  }
-
-  require is_permutation(scored, sheets.filter(sheet => sheet.stage is :scored(_)))
+  require all.map(round => (round.number, round.question)) == owed.questions(db, season)
+  require every round in all { rounds.is_true_round(db, players, round) }
+  require is_permutation(scored, all.filter(round => round.question.stage is :scored(_)))
   claim paid(scored, position) == owed.total(db, season, players[position].id)
 
   spec id = players[position].id
   spec asked = owed.questions(db, season)
-  spec on_sheets =
-    sheets.map(sheet => if sheet.stage is :scored(_) { paid_on(sheet, position) } else { 0 })
+  spec on_rounds =
+    all.map(round => if round.question.stage is :scored(_) { paid_on(round, position) } else { 0 })
   spec by_rows = asked.map(((number, question)) => if question.stage is :scored(_) {
     owed.charge(db, number, question, id)
   } else {
     0
   })
 
-  prove on_sheets == by_rows
-  prove paid(scored, position) == on_sheets.sum()
+  prove on_rounds == by_rows
+  prove paid(scored, position) == on_rounds.sum()
 }
 
 // Rows that have the right totals, and are ranked by them, have the right ranks.
