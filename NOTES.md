@@ -14,6 +14,7 @@ There are none.
 ### Names
 - Nobody can choose a name that another account has, even one that's disabled or only invited. Case, spaces at the ends and repeated spaces are ignored.
 - A withdrawn invitation frees its name, even if a finished season lists it.
+- Nobody's name changes how a figure reads, or the order of the words and other names around it. A right-to-left name still reads right to left.
 - A visitor can't test whether a name is taken. Someone who is joining is only told once they've given the mailed code.
 
 ### Ranges
@@ -88,6 +89,7 @@ There are none.
 - An invitation that's sent again may keep its name, or be given any that's free.
 - Two people who already share a name may keep it, in any case or spacing. One who gives it up can't take it back while the other has it.
 - An admin whom a start adds is called "Admin", or if that's taken, the first of "Admin 2", "Admin 3" and so on that's free.
+- A name is saved with any invisible characters that force a direction, such as U+202E, but is drawn without them.
 - A finished season shows people's current names.
 - A player's record offers advice once they've answered five scored questions, if their misses lean one way or their hit rate is far below the best one for those multiples. Advice to go narrower takes ten.
 - The first screen gives each question, and the latest result, its number and its deadline's date. For a series' question, that's labeled, and is beside the date that it's about.

@@ -2,11 +2,15 @@ import calls { Edit }
 import tasks
 import test_tabs { css, open_tab }
 import server/scenarios { Reply, TestClient, anonymous, checkpoint, start, wait }
+import ../share/figures { Amount }
 import ../share/joining
 import ./account { joined, mailed_code, signed_in }
+import ./forecasts { answer }
 import ./main { play }
 import ./people { id_of, invited }
+import ./readings { score, scrap }
 import ./seasons { finish_first }
+import ./series { gust_series, march, wait_until }
 import ./standings { places, two_rounds }
 import ./reset
 
@@ -165,5 +169,34 @@ test "a start adds a new admin, even if the name Admin is taken" with scenarios 
     rename(joined("ann"), "admin 2")
     start(["ADMIN_EMAIL=second@example.com"])
     expect all_names(signed_in("second")) == ["Admin", "admin 2", "Admin 3"]
+  })
+}
+
+// test/drawn_names.py measures where a browser draws these.
+test "a name that forces a direction is saved as it was typed, and drawn without that"
+    with scenarios, test_tabs {
+  play(() => {
+    (admin, ann, bo, cy) = gust_series()
+    for (player, name, low, high) in [
+      (ann, "Ann\u{202E}", 30, 44),
+      (copy bo, "أحمد", 35, 55),
+      (cy, "Cy\u{202E}", 12, 47),
+    ] {
+      rename(player, name)
+      answer(player, 1, Amount.units(100 * low), Amount.units(100 * high), reasoning: "A squall")
+    }
+
+    admin.send(Server.series.stop(1))
+    for number in 2..=3 { scrap(admin, number) }
+    wait_until(march(2) + 1s)
+    score(admin, 1, 40)
+    expect places(bo) == ["1 Ann\u{202E} 14", "2 أحمد 20", "3 Cy\u{202E} 35"]
+    finish_first(admin)
+
+    tab = bo.open_tab("/questions/1")
+    expect tab.texts(css(".list small"))
+      == ["Ann, 30 to 44 kt", "Cy, 12 to 47 kt", "أحمد, 35 to 55 kt"]
+    tab.visit("/standings?season=1")
+    expect tab.is_visible("Ann won, with 14.")
   })
 }

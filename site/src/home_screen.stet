@@ -7,6 +7,7 @@ import ../../src/account
 import ../../src/questions { Card, Sheet }
 import ../../src/standings { Standings }
 import ./layout { Shell }
+import ./naming { PlayerName }
 import ./range_chart { RangeChart }
 import ./rules_card { Rules }
 import ./sheets
@@ -181,7 +182,7 @@ view Leaders(table: Standings) {
       for i, row in table.rows if i < 5 or row.player.is_you key row.player.id {
         <li class.yours={row.player.is_you}>
           <span class="muted number">"{row.rank}"</span>
-          <div>{wording.name(row.player)}</div>
+          <div><PlayerName player={row.player}/></div>
           <strong class="number">{written(row.tally.total)}</strong>
         </li>
       }

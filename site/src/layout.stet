@@ -9,6 +9,7 @@ import widgets/menus
 import widgets/toasts
 import widgets/tooltips
 import ../../src/account
+import ./naming { Name }
 import ./sign_in { SignInAgain }
 
 // Goes around every screen, including the sign-in form.
@@ -58,7 +59,7 @@ view AccountMenu(name: Str) {
   <menus.Menu class="ghost" aria-label="Your account">
     view label() {
       <Avatar name={name}/>
-      <span class="wide-only">{name}</span>
+      <span class="wide-only"><Name name={name}/></span>
     }
     <menus.MenuLink href="/account">"Account settings"</menus.MenuLink>
     <menus.MenuItem on.click={Server.sign_out("/")}>"Sign out"</menus.MenuItem>

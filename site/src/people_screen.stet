@@ -8,6 +8,7 @@ import ../../src/account
 import ../../src/people { Person }
 import ../../src/roles { Role }
 import ./layout { Field, Pages, Shell }
+import ./naming { Name }
 
 view PeopleScreen() at "/people" in Shell {
   live everyone = await Server.people.list()
@@ -46,7 +47,7 @@ view PeopleTable(everyone: List<Person>, is_admin: Bool) {
       match field {
         "name" => <span class="person">
           <Avatar name={person.name} aria-hidden="true"/>
-          {person.name}
+          <Name name={person.name}/>
         </span>
         "email" => "{person.email}"
         "role" => <span class="row">

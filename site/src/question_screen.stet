@@ -7,6 +7,7 @@ import ../../src/state { Stage }
 import ./answer_form { AnswerForm }
 import ./call_off { CallOffButton }
 import ./layout { Shell }
+import ./naming { Name }
 import ./reveal { CalledOff, Reveal }
 import ./sheets
 import ./stand_aside { StandAside }
@@ -81,7 +82,7 @@ view WhoHasAnswered(sheet: Sheet) {
       for entry in sheet.entries key entry.player.id {
         <li>
           <Avatar name={entry.player.name} aria-hidden="true"/>
-          <div>{entry.player.name}</div>
+          <div><Name name={entry.player.name}/></div>
           if entry.has_answered {
             <span class="badge success"><Icon name={icons.lock}/>"Sealed"</span>
           } else {

@@ -1,5 +1,6 @@
 // How the ranks have changed over the last few questions, with a line for each player.
 import ../../src/standings { Standing }
+import ./naming { PlayerName }
 import ./wording
 
 // `numbers` are those questions', in the order of each row's `recent_ranks`.
@@ -33,12 +34,12 @@ pub view RaceChart(rows: List<Standing>, numbers: List<Int>) {
         >
           <button
             class="link"
-            aria-label="Pick out the line for {wording.name(row.player)}"
+            aria-label="Pick out the line for {wording.spoken_name(row.player)}"
             on.click={@pointed_at = row.player.id}
             on.focus={@pointed_at = row.player.id}
             on.blur={@pointed_at = ""}
           >
-            {wording.name(row.player)}
+            <PlayerName player={row.player}/>
           </button>
         </li>
       }

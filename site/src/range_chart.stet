@@ -5,6 +5,7 @@ import ../../share/scoring
 import ../../share/terms { Terms }
 import ../../src/questions { Entry }
 import ./axis { Axis }
+import ./naming { PlayerName }
 import ./wording
 
 pub view RangeChart(entries: List<Entry>, terms: Terms, reading: Figure?) {
@@ -61,7 +62,7 @@ fn in_order(entries: [Entry]) -> List<Entry> {
 view Who(entry: Entry, unit: Str, is_best: Bool) {
   <div class="who">
     <span class="name">
-      <span>{wording.name(entry.player)}</span>
+      <span><PlayerName player={entry.player}/></span>
       if is_best and entry.has_answered {
         <Icon name={icons.trophy} class="best" role="img" aria-label="Best answer"/>
       }

@@ -7,6 +7,7 @@ import ../../src/records { Record, RecordLine }
 import ./axis
 import ./coaching
 import ./layout { Pages, Shell }
+import ./naming { PlayerName }
 import ./range_chart { Track }
 import ./wording
 
@@ -18,7 +19,7 @@ view RecordScreen(player_id: Text, season: Int? = none) at "/standings/{player_i
   <header>
     <hgroup>
       <p class="eyebrow">{wording.season(@record.season)}</p>
-      <h1>{wording.name(@player)}</h1>
+      <h1><PlayerName player={@player}/></h1>
     </hgroup>
   </header>
   <Summary record={@record}/>

@@ -7,6 +7,7 @@ import ../../share/figures { written }
 import ../../src/results { ResultLine }
 import ../../src/seasons
 import ./layout { Pages, Shell }
+import ./naming { Names }
 import ./season_controls { FinishedBy, SeasonPicker }
 import ./wording
 
@@ -38,6 +39,10 @@ data Row { result: ResultLine, title: Text, reading: Text, best: Text }
 
 Row is fields.Fields
 
+fn best_names(result: ResultLine, names: [Text]) -> List<Text> {
+  result.best.map(position => names[position])
+}
+
 fn row_for(result: ResultLine, names: [Text]) -> Row {
   reading: Text = if result.reading is some(value) {
     "{written(value)} {result.unit}"
@@ -49,7 +54,7 @@ fn row_for(result: ResultLine, names: [Text]) -> Row {
     result,
     title: wording.dated(result.title, result.date),
     reading,
-    best: locale.list(result.best.map(position => names[position])),
+    best: locale.list(best_names(result, names)),
   }
 }
 
@@ -79,7 +84,7 @@ view ResultsTable(lines: List<ResultLine>, names: List<Text>) {
         "result.title" => <a class="row-link" href="/questions/{line.number}">{row.title}</a>
         "result.deadline" => "{locale.moment_date(line.deadline)}"
         "result.reading" => <span class.badge={line.reading is none}>{row.reading}</span>
-        "best" => "{row.best}"
+        "best" => <Names names={best_names(line, names)}/>
         "result.best_cost" => if line.best_cost is some(cost) { {written(cost)} }
         else => if line.your_cost is some(cost) { <strong>{written(cost)}</strong> }
       }

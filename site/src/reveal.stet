@@ -6,6 +6,7 @@ import ../../share/figures { Figure, written }
 import ../../src/questions { Sheet }
 import ../../src/readings
 import ./layout { Field }
+import ./naming { Name }
 import ./range_chart { RangeChart }
 import ./sheets
 import ./wording
@@ -41,7 +42,9 @@ view WhyOff(sheet: Sheet, reason: Str) {
   <h2>"Called off, so nobody pays"</h2>
   <p class="remark">{reason}</p>
   if sheet.called_off is some(made) {
-    <p class="called-off-by">"Called off by {made.lead_name}, {wording.day_and_time(made.at)}"</p>
+    <p class="called-off-by">
+      "Called off by " <Name name={made.lead_name}/> ", {wording.day_and_time(made.at)}"
+    </p>
   }
 }
 
@@ -120,8 +123,9 @@ view ReadingLog(sheet: Sheet) {
       for i, recorded in sheet.readings key i {
         <li>
           if i == 0 { "Recorded as " } else { "Corrected to " }
-          "{written(recorded.value)} {sheet.terms.unit} by {recorded.lead_name}, "
-          {wording.day_and_time(recorded.at)}
+          "{written(recorded.value)} {sheet.terms.unit} by "
+          <Name name={recorded.lead_name}/>
+          ", {wording.day_and_time(recorded.at)}"
         </li>
       }
     </ul>
@@ -159,7 +163,9 @@ view Reasoning(sheet: Sheet) {
         <li>
           <Avatar name={entry.player.name} aria-hidden="true"/>
           <div>
-            <small>"{entry.player.name}, {wording.range(answer.range, sheet.terms.unit)}"</small>
+            <small>
+              <Name name={entry.player.name}/> ", {wording.range(answer.range, sheet.terms.unit)}"
+            </small>
             <p class="remark">{answer.reasoning}</p>
           </div>
         </li>

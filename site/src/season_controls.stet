@@ -5,6 +5,7 @@ import router
 import widgets/dialog
 import ../../src/seasons { Scores, Season }
 import ./layout { Field }
+import ./naming { By }
 import ./wording
 
 pub view SeasonPicker(seasons: List<Season>, shown: Season, on.pick: Int) {
@@ -23,7 +24,9 @@ pub view SeasonPicker(seasons: List<Season>, shown: Season, on.pick: Int) {
 }
 
 pub view FinishedBy(season: Season) {
-  if season.finished is some(signed) { <p class="finished-by">"Finished {wording.by(signed)}"</p> }
+  if season.finished is some(signed) {
+    <p class="finished-by">"Finished " <By signed={signed}/></p>
+  }
 }
 
 pub view FinishButton(scores: Scores) {

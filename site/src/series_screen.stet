@@ -5,6 +5,7 @@ import ../../src/account
 import ../../src/seasons
 import ../../src/series { Summary }
 import ./layout { Shell }
+import ./naming { By }
 import ./season_controls { SeasonPicker }
 import ./stop_dialog { StopDialog }
 import ./wording
@@ -77,8 +78,8 @@ view SeriesDetails(summary: Summary, is_lead: Bool, must_stand_aside: Bool) {
       <p class="alert warning">"Missed, so nobody pays: {locale.list(dates)}"</p>
     }
     <ul class="signatures muted">
-      <li>"Started {wording.by(summary.started)}"</li>
-      if summary.stopped is some(signed) { <li>"Stopped {wording.by(signed)}"</li> }
+      <li>"Started " <By signed={summary.started}/></li>
+      if summary.stopped is some(signed) { <li>"Stopped " <By signed={signed}/></li> }
     </ul>
   </article>
 

@@ -2,13 +2,13 @@
 import avatar { Avatar }
 import fields
 import icons { Icon }
-import locale
 import extra/data_table
 import ../../share/figures { Amount, written }
 import ../../src/account
 import ../../src/seasons
 import ../../src/standings { Standing, Tally }
 import ./layout { Pages, Shell }
+import ./naming { Names, PlayerName }
 import ./race_chart { RaceChart }
 import ./season_controls { FinishButton, FinishedBy, SeasonPicker }
 import ./stand_aside { StandAside }
@@ -58,7 +58,7 @@ view Winners(rows: List<Standing>) {
 
   <p class="winners">
     <Icon name={icons.trophy} class="best"/>
-    <span>"{locale.list(names)} won, with {written(best.tally.total)}."</span>
+    <span><Names names={names}/> " won, with {written(best.tally.total)}."</span>
   </p>
 }
 
@@ -95,7 +95,7 @@ view StandingsTable(rows: List<Standing>, season: Int) {
         "standing.player.name" => <span class="person" class.yours={player.is_you}>
           <Avatar name={player.name} aria-hidden="true"/>
           <a class="row-link" href="/standings/{player.id}?season={season}">
-            {wording.name(player)}
+            <PlayerName player={player}/>
           </a>
         </span>
         "standing.tally.total" => <strong>{written(tally.total)}</strong>

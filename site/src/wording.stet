@@ -4,7 +4,6 @@ import time
 import ../../share/figures { Figure, Range, written }
 import ../../share/scoring
 import ../../share/terms { Terms }
-import ../../src/account { Signed }
 import ../../src/questions { Card, Player, Sheet, Turnout }
 import ../../src/seasons { Season }
 import ../../src/standings { Tally }
@@ -13,7 +12,8 @@ import ./sheets
 
 pub fn season(season: Season) -> Text { season.name else "This season" }
 
-pub fn name(player: Player) -> Text {
+// For a screen reader. naming.stet draws names.
+pub fn spoken_name(player: Player) -> Text {
   if player.is_you { "{player.name} (you)" } else { player.name }
 }
 
@@ -72,9 +72,6 @@ fn outcome(given: Range, reading: Figure, unit: Str) -> Text {
 pub fn day_and_time(at: Moment) -> Text {
   "{locale.moment_date(at, :month_and_day)}, {locale.moment_time(at)}"
 }
-
-// As in "by Ann, Mar 1, 2027, 9:30 PM".
-pub fn by(signed: Signed) -> Text { "by {signed.lead_name}, {locale.date_time(signed.at)}" }
 
 // Forecasters work in UTC, so that follows the device's own time.
 pub fn deadline(at: Moment) -> Text {
