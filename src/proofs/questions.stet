@@ -30,8 +30,6 @@ pub proof fn is_listed(db: State, season: Int, players: [Player], player_id: Tex
   require is_roster(db, season, players)
   claim (any player in players { player.id == player_id })
     == (db.players.row((season, player_id)) is not none)
-
-  permutation_has_same_items(players.map(player => player.id), owed.roster(db, season))
 }
 
 // ## For privacy.stet
@@ -75,51 +73,11 @@ pub proof fn same_sheet(
   prove access.may_judge(db, user, number) == access.may_judge(other, user, number)
 }
 
-proof fn same_card(
-  db: State,
-  other: State,
-  user: User,
-  number: Int,
-  question: Question,
-  player_ids: [Text],
-) {
-  require privacy.differ_only_in_secrets(db, other, user.id)
-  require db.questions.row(number) == question and player_ids == owed.roster(db, question.season)
-  claim identical(
-    card_for(db, user, number, question, player_ids),
-    card_for(other, user, number, question, player_ids),
-  )
-
-  prove identical(
-    access.forecast(db, user, number, user.id),
-    access.forecast(other, user, number, user.id),
-  )
-  prove every id: Text {
-    access.has_answered(db, user, number, id) == access.has_answered(other, user, number, id)
-  }
-
-  prove access.may_judge(db, user, number) == access.may_judge(other, user, number)
-}
-
 pub proof fn same_cards(db: State, other: State, user: User, season: Int) {
   require privacy.differ_only_in_secrets(db, other, user.id)
   claim if cards_in(db, user, season) returns first
       and cards_in(other, user, season) returns second {
     identical(first, second)
-  }
-
-  if access.players(db, user, season) returns player_ids
-      and access.questions(db, user, season) returns asked
-      and access.questions(other, user, season) returns also_asked {
-    prove identical(asked, also_asked)
-    prove every (number, question) in asked {
-      identical(
-        card_for(db, user, number, question, player_ids),
-        card_for(other, user, number, question, player_ids),
-      )
-    } by {
-      same_card(db, other, user, number, question, player_ids)
-    }
   }
 }
 

@@ -27,7 +27,6 @@ proof fn paid_is_owed(
   })
 
   prove on_rounds == by_rows
-  prove paid(scored, position) == on_rounds.sum()
 }
 
 // Rows that have the right totals, and are ranked by them, have the right ranks.
