@@ -14,7 +14,7 @@ A season's *players* are the people in its standings. A question's *terms* are i
 
 - **Charges** (share/scoring.stet). An answer costs its width plus the multiple times its miss, and a reading on either end is inside. A miss always costs more than stretching the range to cover it would have. A skip costs the same as the worst answer, or 0 if there was none.
 - **What people are told that they owe.** The replies match src/owed.stet, which works it out again from the saved data.
-  - A question lists each player once. Once its ranges are revealed, each player is shown with their own, and while it's scored, with their own charge.
+  - A question's own screen, and the latest result, list each player once. Once its ranges are revealed, each player is shown with their own, and while it's scored, with their own charge.
   - On a question's own screen, each range comes with its own reasoning, and you get yours while it's open too. The first screen gets every question that's open or awaits a reading, with your own range and how many have answered.
   - The standings list each player once. A total is the sum of that player's charges for that season's scored questions. The lowest total ranks first and is listed first, and equal totals share a rank.
   - A player's record has that same total and rank, and their range and charge for each scored question.
@@ -61,7 +61,10 @@ A season's *players* are the people in its standings. A question's *terms* are i
 - That each rule in src/rules.stet refuses a change that breaks it.
 - That data from the first release opens, with its equal names and its call-offs as they were. test/data/ has a small sample.
 - Races, lost replies, crashes, and a clock that's set back.
-- Everything on the page, including the charts, that it tells the server truly what was on the screen, that answering ahead sends just the changed rows and keeps what was typed, and that the confirmation for stopping a series updates its list and keeps the reason.
+- Everything on the page, including the charts, that it tells the server truly what was on the screen, and that the confirmation for stopping a series updates its list and keeps the reason.
+- That a press on either form saves just the figures that were typed, for the terms that they were typed for, or says why not, and that a conflict is raised only where there is one. src/typing.tests draws sequences of typing, other devices' saves, edits, Back and reloads. The page keeps those terms in the browser's storage, beside the figures, until they're saved or their owner signs out.
+- That no name changes the order of what's around it. test/drawn_names.py measures each screen in Chromium.
+- That a large season fits in a request's memory, at every stage, with everything that people write at its longest.
 
 Run the tests with `stet test --scripts`, which needs Chromium and Python 3.
 
@@ -71,10 +74,11 @@ A screen's work grows with players times questions, and each series adds a quest
 - **The largest season that's been played in full has 3,660 questions,** which is ten series for a year, with the longest names and reasoning. Every screen loaded in Chromium in 2 s or less, even with 99 players tied on each question. One press then answered twenty more series, and once those were called off the season was finished. slow/largest_season.py does that, and is run by hand. It plays 1,830 questions unless it's given another number.
 - **The largest whose screens' data has been seen to load has 21,960,** in 1.4 s or less. That had the longest names and terms, but no reasoning, which those screens don't hold.
 - **Past that, a request runs out of memory and is refused with a 507.** The results were at 25,620 questions, the standings, the records and so the first screen at 32,940, and answering ahead at 43,920. Nothing is lost, but a season can't be finished from the page without its standings, so finish it before then.
+- **One press can send 2 MB,** which is about 700 rows if their questions have the longest wording. A larger one is refused as too large and saves nothing. Answering ahead still loads and saves with 1,830 questions open.
 - **The server keeps every season in memory.** With the longest reasoning that's about 450 MB for each 1,830 questions. Once three quarters of its memory is used, it refuses new answers with a 507.
 
 ## Reading the code
-Start with src/state.stet, which has the data, then src/rules.stet and src/access.stet. The other files in src/ export what the screens in site/src/ call, and share/ has what both use. src/owed.stet, src/privacy.stet and src/proofs/ are only for proofs, and proofs/found/ keeps those that took a long search. After changing a saved type, run `stet accept` and commit saved/.
+Start with src/state.stet, which has the data, then src/rules.stet and src/access.stet. src/rounds.stet has the ranges and charges that a season is added up from. The other files in src/ export what the screens in site/src/ call, and share/ has what both use. src/owed.stet, src/privacy.stet and src/proofs/ are only for proofs, and proofs/found/ keeps those that took a long search. After changing a saved type, run `stet accept` and commit saved/.
 
 The page uses Stet's data tables, range slider, dialogs, menus, toasts, tooltips, relative times, avatars and icons. The charts are drawn by hand, since Stet has no part for them. The first screen's five lowest totals are a plain list and not a data table, since there's nothing to sort, and the season is picked with a plain select, since its options need no markup. The rows for answering ahead aren't a data table or its grid either, since they're one form in a fixed order, whose fields all have to stay on the screen until one press saves them. A series has a card, since its terms and its missed days don't fit a row.
 

@@ -1,4 +1,5 @@
 # Reviews
+These describe the app at the commits that they name. Five findings have since been fixed: bugs 1 and 2 of each review, and the first review's gap about a large season.
 
 ## 2027-01-09, at 6fdda02
 I read the server and the page, and tried them in scenes and on the built server. I found no wrong charge or total, and no way to see a hidden range or change one late. The three bugs below are small.
