@@ -4,16 +4,21 @@ import server/scenarios { TestClient, anonymous, wait }
 import server/two_worlds
 import ../share/figures { Range }
 import ../share/terms { Terms }
-import ./account { UserName, joined, signed_in }
-import ./forecasts { Answer, RangeChange, answer, first_range, first_row, ranges_seen }
+import ./account { UserName }
+import ./forecasts { Answer, RangeChange }
+import ./helpers/accounts { invited, joined, signed_in }
+import ./helpers/answering { answer, first_range, first_row }
+import ./helpers/contests { short_season }
+import ./helpers/days { march }
+import ./helpers/leading { as_listed, plan_for, post_gust, scrap }
+import ./helpers/looking { ranges_seen }
 import ./main { play }
-import ./people { invited }
-import ./posting { Posting, post_gust }
+import ./people
+import ./posting { Posting }
 import ./questions
-import ./readings { Asked, scrap }
+import ./readings { Asked }
 import ./seasons { Scores }
-import ./series { Remaining, as_listed, march, plan_for }
-import ./standings { short_season }
+import ./series { Remaining }
 import ./state { Stage }
 
 // This fails if a user can see or change what's another's, or use what's only for staff. It finds

@@ -1,33 +1,16 @@
 // The screen where a forecaster answers every open question in one press.
 import test_tabs { BrowserTab, css, open_blank_tab }
 import server/scenarios { TestClient, becomes_true, wait }
-import ./account { sign_in_by_form }
-import ./forecasts { answer, ranges_seen, withdrawing }
+import ./helpers/accounts { sign_in_by_form }
+import ./helpers/answering { answer, withdrawing }
+import ./helpers/contests { gust_series }
+import ./helpers/days { march, wait_until }
+import ./helpers/forms { WayBack, come_back, reasons, type_row, typed }
+import ./helpers/leading { plan_for, post_gust, revise, score, scrap }
+import ./helpers/looking { anns_ranges, places, ranges_seen }
 import ./main { play }
-import ./posting { post_gust }
 import ./questions
-import ./readings { score, scrap }
-import ./series { gust_series, march, plan_for, revise, wait_until }
-import ./standings { places }
-
-pub fn type_row(tab: BrowserTab, number: Int, low: Str, high: Str) {
-  tab.type("Low (kt), question {number}", low)
-  tab.type("High (kt), question {number}", high)
-}
-
-// What each row's fields have, as in "30-40".
-pub fn typed(tab: BrowserTab, numbers: [Int]) -> List<Text> {
-  numbers.map(n => "{tab.value("Low (kt), question {n}")}-{tab.value("High (kt), question {n}")}")
-}
-
-pub fn reasons(tab: BrowserTab, number: Int) -> List<Text> {
-  tab.texts(css("[name=question_{number}] .field-error"))
-}
-
-// Ann is listed first.
-pub fn anns_ranges(ann: TestClient) -> List<Text> {
-  [1, 2, 3].map(number => ranges_seen(ann, number)[0])
-}
+import ./series
 
 test "three players answer three days in a press each" with scenarios, test_tabs {
   play(() => {
@@ -294,33 +277,6 @@ test "what was typed is back after a reload, or a look at another screen"
     tab.click("Save my ranges")
     expect anns_ranges(ann) == ["none", "20 to 44", "none"]
   })
-}
-
-pub type WayBack = back | reload | two_reloads | link | new_tab
-
-// Leaves the screen while `meanwhile` happens, and returns the tab in which she comes back to it.
-pub fn come_back(ann: TestClient, tab: BrowserTab, way: WayBack, meanwhile: fn()) -> BrowserTab {
-  address = tab.address()
-  if way is :back | :link { tab.click("Standings") }
-  if way is :new_tab {
-    // Chromium's tab is closed at once, so it needs a moment to put its typing on the device.
-    wait(3s)
-    tab.close()
-  }
-
-  meanwhile()
-  match way {
-    :back => tab.back()
-    :reload => tab.reload()
-    :two_reloads => for _ in 0..2 { tab.reload() }
-    :link => {
-      tab.click("Questions")
-      tab.click(css("header a[href='{address}'], li li a[href='{address}']"))
-    }
-    :new_tab => return ann.open_tab(address)
-  }
-
-  tab
 }
 
 test "an edit stops one press, even if it was made while she was away" with scenarios, test_tabs {

@@ -1,13 +1,12 @@
 // What's left on show when a question is called off.
 import test_tabs { css }
 import server/scenarios { TestClient, kill, start, wait }
-import ./forecasts { answer, ranges_seen }
+import ./helpers/accounts { invited }
+import ./helpers/answering { answer }
+import ./helpers/contests { two_rounds }
+import ./helpers/leading { finish_first, post_gust, score, scrap }
+import ./helpers/looking { places, ranges_seen }
 import ./main { play }
-import ./people { invited }
-import ./posting { post_gust }
-import ./readings { score, scrap }
-import ./seasons { finish_first }
-import ./standings { places, two_rounds }
 
 fn restart() {
   kill()

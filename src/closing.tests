@@ -1,7 +1,7 @@
 import server/scenarios { becomes_true, kill, start, wait }
-import ./account { signed_in }
+import ./helpers/accounts { signed_in }
+import ./helpers/leading { post_gust }
 import ./main { play }
-import ./posting { post_gust }
 import ./questions
 
 test "a question closes at its deadline, and no sooner" with scenarios {

@@ -4,15 +4,15 @@ import calls { Edit }
 import test_tabs { BrowserTab, css }
 import server/scenarios { wait }
 import ../share/terms { Terms }
-import ./account { joined, signed_in }
-import ./forecasts { answer, ranges_seen }
+import ./helpers/accounts { invited, joined, signed_in }
+import ./helpers/answering { answer }
+import ./helpers/contests { play_round, short_season }
+import ./helpers/leading { gust_terms, post_gust, score, scrap }
+import ./helpers/looking { places, ranges_seen }
 import ./main { play }
-import ./people { invited }
-import ./posting { Posting, gust_terms, post_gust }
+import ./posting { Posting }
 import ./questions
-import ./readings { score, scrap }
 import ./seasons
-import ./standings { places, play_round, short_season }
 
 // Whether the first press of `button` goes through. It comes before or after the page has heard of
 // the change.

@@ -2,49 +2,14 @@ import calls { ExportCall }
 import tasks
 import test_tabs { BrowserTab, css }
 import server/scenarios { TestClient, anonymous, becomes_true, kill, move_clock, start, wait }
-import ../share/figures { Figure }
-import ./account { joined, signed_in }
-import ./answering_ahead { WayBack, come_back }
+import ./helpers/accounts { joined, signed_in }
+import ./helpers/answering { an_answer, answer, first_range, first_row, withdrawing }
+import ./helpers/contests { gust_series }
+import ./helpers/forms { WayBack, come_back, type_range }
+import ./helpers/leading { gust_terms, post_gust, revise, scrap }
+import ./helpers/looking { ranges_seen }
 import ./main { play }
-import ./posting { gust_terms, post_gust }
 import ./questions
-import ./readings { scrap }
-import ./series { gust_series, revise }
-
-fn an_answer(low: Figure, high: Figure, reasoning: Str = "") -> Answer? {
-  Answer { range: Range { low, high }, reasoning }
-}
-
-// The call for someone's first range on a question from `post_gust`.
-pub fn first_range(
-  number: Int,
-  low: Figure,
-  high: Figure,
-  reasoning: Str = "",
-) -> ExportCall<Answer?> {
-  change = Edit<Answer?>.of(none, an_answer(low, high, reasoning))
-  Server.forecasts.enter(number, Seen.of(gust_terms), change)
-}
-
-// Enters or changes their range, from a screen that's up to date.
-pub fn answer(player: TestClient, number: Int, low: Figure, high: Figure, reasoning: Str = "") {
-  sheet = player.send(Server.questions.one(number))
-  saved = sheet.entries.first_where(entry => entry.player.is_you)?.answer
-  change = Edit.of(saved, an_answer(low, high, reasoning))
-  _ = player.send(Server.forecasts.enter(number, Seen.of(sheet.terms), change))
-}
-
-// What the viewer is told of each player's range.
-pub fn ranges_seen(viewer: TestClient, number: Int) -> List<Text> {
-  viewer.send(Server.questions.one(number)).entries.map(entry => match entry.answer?.range {
-    some(range) => "{written(range.low)} to {written(range.high)}"
-    none => Text(if entry.has_answered { "hidden" } else { "none" })
-  })
-}
-
-pub fn withdrawing(number: Int, low: Figure, high: Figure) -> ExportCall<()> {
-  Server.forecasts.withdraw(number, Seen.of(Answer { range: Range { low, high } }))
-}
 
 test "a range is hidden from everyone else until the deadline" with scenarios {
   play(() => {
@@ -155,11 +120,6 @@ test "a range is saved once, even if the server crashes or its disk fails" with 
 
 // ## Several at once
 
-// The row for someone's first range on a question with `gust_terms`.
-pub fn first_row(number: Int, low: Figure, high: Figure) -> RangeChange {
-  RangeChange { number, terms: gust_terms, was: none, range: Range { low, high } }
-}
-
 test "one row that a single answer would refuse stops them all, and says why" with scenarios {
   play(() => {
     (lead, ann) = (signed_in("admin"), joined("ann"))
@@ -225,11 +185,6 @@ test "several ranges are all saved or none, even if the server crashes" with sce
 }
 
 // ## Through the page
-
-pub fn type_range(tab: BrowserTab, low: Str, high: Str) {
-  tab.type("Low (kt)", low)
-  tab.type("High (kt)", high)
-}
 
 test "a forecaster seals a range, changes it and withdraws it" with scenarios, test_tabs {
   play(() => {

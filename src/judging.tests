@@ -2,15 +2,16 @@
 import calls { Seen }
 import test_tabs { css }
 import server/scenarios { wait }
-import ./account { joined }
+import ./helpers/accounts { id_of, joined }
+import ./helpers/contests { two_rounds }
+import ./helpers/leading { finish_first, post_gust, score, scrap }
+import ./helpers/looking { places }
 import ./main { play }
-import ./people { id_of }
-import ./posting { post_gust }
+import ./people
 import ./questions
-import ./readings { score, scrap }
 import ./roles { Role }
-import ./seasons { finish_first }
-import ./standings { places, two_rounds }
+import ./seasons
+import ./standings
 
 const refusal = "You're in this season's standings, so another lead has to do that."
 

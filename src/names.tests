@@ -4,15 +4,17 @@ import test_tabs { css, open_tab }
 import server/scenarios { Reply, TestClient, anonymous, checkpoint, start, wait }
 import ../share/figures { Amount }
 import ../share/joining
-import ./account { joined, mailed_code, signed_in }
-import ./forecasts { answer }
+import ./account
+import ./helpers/accounts { id_of, invited, joined, mailed_code, signed_in }
+import ./helpers/answering { answer }
+import ./helpers/contests { gust_series, two_rounds }
+import ./helpers/days { march, wait_until }
+import ./helpers/leading { finish_first, score, scrap }
+import ./helpers/looking { places }
 import ./main { play }
-import ./people { id_of, invited }
-import ./readings { score, scrap }
-import ./seasons { finish_first }
-import ./series { gust_series, march, wait_until }
-import ./standings { places, two_rounds }
+import ./people
 import ./reset
+import ./series
 
 const taken = "That name is taken. Choose another."
 

@@ -1,21 +1,11 @@
 import test_tabs { css, open_blank_tab }
 import server/scenarios { TestClient, anonymous, becomes_true, kill, start, wait }
-import ./account { joined, sign_in_by_form, signed_in }
-import ./forecasts { answer, first_range, ranges_seen }
+import ./helpers/accounts { joined, sign_in_by_form, signed_in }
+import ./helpers/answering { answer, first_range }
+import ./helpers/leading { gust_terms, post_gust }
+import ./helpers/looking { ranges_seen }
 import ./main { play }
 import ./questions
-
-pub const gust_terms = Terms { title: "Strongest gust", unit: "kt", lowest: 0, highest: 120 }
-
-// Posts a question that closes in an hour and charges ten times a miss, and returns its number.
-pub fn post_gust(lead: TestClient) -> Int {
-  lead.send(Server.posting.post(Posting { terms: gust_terms, deadline: Clock.now() + 1h }))
-}
-
-pub fn post_with_multiple(lead: TestClient, multiple: Int) -> Int {
-  terms = Terms { ..gust_terms, multiple }
-  lead.send(Server.posting.post(Posting { terms, deadline: Clock.now() + 1h }))
-}
 
 test "only a lead posts a question, and only those who are signed in see it" with scenarios {
   play(() => {

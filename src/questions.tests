@@ -1,12 +1,12 @@
 import test_tabs { css, open_tab }
 import server/scenarios { becomes_true, wait }
-import ./account { joined, signed_in }
-import ./forecasts { answer }
+import ./helpers/accounts { joined, signed_in }
+import ./helpers/answering { answer }
+import ./helpers/contests { gust_series, play_round, short_season, two_rounds }
+import ./helpers/days { march, wait_until }
+import ./helpers/leading { gust_terms, post_gust, revise, scrap }
 import ./main { play }
-import ./posting { Posting, gust_terms, post_gust }
-import ./readings { scrap }
-import ./series { gust_series, march, revise, wait_until }
-import ./standings { play_round, short_season, two_rounds }
+import ./posting { Posting }
 
 test "a visitor gets a worked example, and nothing of the contest" with scenarios, test_tabs {
   play(() => {

@@ -2,24 +2,13 @@ import tasks
 import test_tabs { BrowserTab, css, open_blank_tab }
 import server/scenarios { TestClient, becomes_true, wait }
 import ../share/figures { Amount, written }
-import ./account { joined, sign_in_by_form, signed_in }
-import ./forecasts { answer, ranges_seen }
+import ./helpers/accounts { invited, joined, sign_in_by_form, signed_in }
+import ./helpers/answering { answer }
+import ./helpers/leading { post_gust, post_with_multiple, score, scrap }
+import ./helpers/looking { ranges_seen }
 import ./main { play }
-import ./people { invited }
-import ./posting { post_gust, post_with_multiple }
+import ./people
 import ./questions { Sheet }
-
-// Records or corrects the reading, from a screen that's up to date.
-pub fn score(lead: TestClient, number: Int, reading: Figure) {
-  stage = lead.send(Server.questions.one(number)).stage
-  lead.send(Server.readings.record(number, Seen.of(stage), reading))
-}
-
-pub fn scrap(lead: TestClient, number: Int, reason: Reason = "The mast blew down") {
-  Sheet { terms, deadline, stage, .. } = lead.send(Server.questions.one(number))
-  shown = Asked { terms, deadline, stage }
-  lead.send(Server.readings.call_off(number, Seen.of(shown), reason))
-}
 
 fn costs(viewer: TestClient, number: Int) -> List<Amount> {
   viewer.send(Server.questions.one(number)).entries.filter_map(entry => entry.cost)

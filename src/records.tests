@@ -1,14 +1,11 @@
 import test_tabs { css }
 import server/scenarios { wait }
 import ../share/figures { Amount }
-import ./account { joined, signed_in }
-import ./forecasts { answer }
+import ./helpers/accounts { id_of, joined, signed_in }
+import ./helpers/answering { answer }
+import ./helpers/contests { short_season }
+import ./helpers/leading { finish_first, post_gust, post_with_multiple, score }
 import ./main { play }
-import ./people { id_of }
-import ./posting { post_gust, post_with_multiple }
-import ./readings { score }
-import ./seasons { finish_first }
-import ./standings { short_season }
 
 test "a record has each scored question, and nothing of an open one" with scenarios, test_tabs {
   play(() => {

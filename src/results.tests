@@ -1,12 +1,11 @@
 import test_tabs { css }
 import server/scenarios { TestClient, wait }
 import ../share/terms { Terms }
-import ./account { signed_in }
+import ./helpers/accounts { signed_in }
+import ./helpers/contests { play_round, short_season }
+import ./helpers/leading { finish_first, gust_terms, post_gust, scrap }
 import ./main { play }
-import ./posting { Posting, gust_terms, post_gust }
-import ./readings { scrap }
-import ./seasons { finish_first }
-import ./standings { play_round, short_season }
+import ./posting { Posting }
 
 test "the results list each settled question, newest first" with scenarios, test_tabs {
   play(() => {

@@ -1,11 +1,11 @@
 import tasks
 import server/scenarios { TestClient, checkpoint }
 import ../share/joining { anyone_may_join }
-import ./account { joined, mailed_code, post_join, signed_in, try_to_join }
-import ./forecasts { answer }
+import ./helpers/accounts { id_of, invited, joined, mailed_code, post_join, signed_in, try_to_join }
+import ./helpers/answering { answer }
+import ./helpers/leading { post_gust }
 import ./main { play }
-import ./people { id_of, invited }
-import ./posting { post_gust }
+import ./people
 import ./questions
 
 // Who is expected to answer the first question.

@@ -1,18 +1,12 @@
 import test_tabs { css }
 import server/scenarios { TestClient, wait }
-import ./account { joined, signed_in }
+import ./helpers/accounts { id_of, invited, joined, signed_in }
+import ./helpers/contests { play_round, short_season }
+import ./helpers/leading { finish_first, post_gust, score, scrap }
+import ./helpers/looking { places }
 import ./main { play }
-import ./people { id_of, invited }
-import ./posting { post_gust }
-import ./readings { score, scrap }
-import ./standings { places, play_round, short_season }
+import ./people
 import ./questions
-
-// Finishes season 1, from a screen that's up to date.
-pub fn finish_first(lead: TestClient) {
-  shown = lead.send(Server.standings.table(1)).scores
-  lead.send(Server.seasons.finish(Seen.of(shown), "Dry season"))
-}
 
 test "a season is finished once, by a lead, when all of its questions are settled" with scenarios {
   play(() => {

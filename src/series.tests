@@ -2,69 +2,17 @@ import calls { Edit }
 import tasks
 import test_tabs { css, open_blank_tab }
 import server/scenarios { TestClient, anonymous, becomes_true, kill, move_clock, wait }
-import ../share/schedule { Schedule }
-import ../share/terms { Terms }
-import ./account { joined, sign_in_by_form, signed_in }
-import ./forecasts { answer, ranges_seen }
+import ./helpers/accounts { id_of, invited, joined, sign_in_by_form, signed_in }
+import ./helpers/answering { answer }
+import ./helpers/contests { gust_series, short_season }
+import ./helpers/days { march, restart_at, wait_until }
+import ./helpers/leading { finish_first, gust_terms, plan_for, revise, score, scrap }
+import ./helpers/looking { days_posted, first_series, ranges_seen }
 import ./main { play }
-import ./people { id_of, invited }
-import ./posting { Posting, gust_terms }
+import ./people
+import ./posting { Posting }
 import ./questions
-import ./readings { score, scrap }
-import ./seasons { finish_first }
-import ./standings { short_season }
-
-// Midnight UTC on that day of March 2027. Day 32 is April 1.
-pub fn march(day: Int) -> Moment {
-  (time.Date.of(2027, 3, 1) else panic("that's a date")).start_of_day() + 24h * (day - 1)
-}
-
-pub fn wait_until(moment: Moment) { wait(moment - Clock.now()) }
-
-// Each question is about the date that begins at its deadline.
-pub fn plan_for(title: Str, first_deadline: Moment, days: Int, days_ahead: Int) -> Plan {
-  schedule = Schedule { first_deadline, first_date: time.date(first_deadline), days, days_ahead }
-  Plan { terms: Terms { ..gust_terms, title }, schedule }
-}
-
-// The admin starts five days of "Strongest gust", which close from March 2 on and open three days
-// ahead. Returns the admin, and then Ann, Bo and Cy.
-pub fn gust_series() -> (TestClient, TestClient, TestClient, TestClient) {
-  (admin, ann, bo, cy) = (signed_in("admin"), joined("Ann"), joined("Bo"), joined("Cy"))
-  expect admin.send(Server.series.start(plan_for("Strongest gust", march(2), 5, 3))) == 1
-  (admin, ann, bo, cy)
-}
-
-// The day of the month that each question is about, in order of number.
-pub fn days_posted(viewer: TestClient) -> List<Int> {
-  var days = List<Int>()
-  loop {
-    sheet = viewer.send(Server.questions.one(days.size + 1)) catch e {
-      expect e.kind is :not_found
-      return days
-    }
-
-    days.push((sheet.series_day else panic("it was posted by hand")).date.day)
-  }
-}
-
-pub fn first_series(viewer: TestClient) -> Summary {
-  viewer.send(Server.series.list(none)).series.last() else panic("there's no series")
-}
-
-// What the viewer would see on being asked to confirm that they're stopping the series.
-pub fn as_listed(viewer: TestClient, number: Int) -> Seen<Remaining> {
-  listed = viewer.send(Server.series.list(none)).series
-  shown = listed.first_where(it => it.number == number) else panic("there's no such series")
-  Seen.of(Remaining { open: shown.open, days_left: shown.days_left })
-}
-
-pub fn restart_at(moment: Moment) {
-  kill()
-  wait_until(moment)
-  scenarios.start([])
-  wait(2s)
-}
+import ./standings
 
 test "a series posts what's due at once, and each other day as it opens" with scenarios {
   play(() => {
@@ -147,13 +95,6 @@ test "a day is posted once, even if the server crashes or its disk fails" with s
     wait(2m)
     expect days_posted(admin) == [2]
   })
-}
-
-pub fn revise(lead: TestClient, number: Int, change: fn(edit Posting)) {
-  saved = lead.send(Server.posting.to_revise(number)).posting
-  var revised = copy saved
-  change(edit revised)
-  _ = lead.send(Server.posting.revise(number, Edit.of(saved, revised)))
 }
 
 test "editing, postponing or calling off one day affects no other" with scenarios {

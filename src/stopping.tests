@@ -2,16 +2,16 @@
 import tasks
 import test_tabs { BrowserTab, css }
 import server/scenarios { TestClient, wait }
-import ./account { joined, signed_in }
-import ./forecasts { answer, ranges_seen }
+import ./helpers/accounts { id_of, invited, joined, signed_in }
+import ./helpers/answering { answer }
+import ./helpers/days { march, restart_at, wait_until }
+import ./helpers/leading { as_listed, finish_first, gust_terms, plan_for, revise, score, scrap }
+import ./helpers/looking { first_series, places, ranges_seen }
 import ./main { play }
-import ./people { id_of, invited }
-import ./posting { Posting, gust_terms }
+import ./people
+import ./posting { Posting }
 import ./questions
-import ./readings { score, scrap }
-import ./seasons { finish_first }
-import ./series { as_listed, first_series, march, plan_for, restart_at, revise, wait_until }
-import ./standings { places }
+import ./series
 import ./state { Reason, Stage }
 
 const wrong_unit = Stage.called_off("Wrong unit")

@@ -3,11 +3,13 @@
 import test_tabs { BrowserTab, css }
 import server/scenarios { TestClient, wait }
 import ../share/figures { Amount, Figure, written }
-import ./answering_ahead { WayBack, anns_ranges, come_back, reasons, type_row, typed }
-import ./forecasts { answer, type_range, withdrawing }
+import ./helpers/answering { answer, withdrawing }
+import ./helpers/contests { gust_series }
+import ./helpers/forms { WayBack, come_back, reasons, type_range, type_row, typed }
+import ./helpers/leading { revise }
+import ./helpers/looking { anns_ranges }
 import ./main { play }
 import ./questions
-import ./series { gust_series, revise }
 
 // There are so few that what's typed is often what was, or is, saved.
 table Pair | low: Str | high: Str | listed: Str {

@@ -1,0 +1,41 @@
+// What the server tells someone, in forms that are easy to compare.
+import server/scenarios { TestClient }
+import ../../share/figures { written }
+import ../questions
+import ../series { Summary }
+import ../standings
+
+// What the viewer is told of each player's range.
+pub fn ranges_seen(viewer: TestClient, number: Int) -> List<Text> {
+  viewer.send(Server.questions.one(number)).entries.map(entry => match entry.answer?.range {
+    some(range) => "{written(range.low)} to {written(range.high)}"
+    none => Text(if entry.has_answered { "hidden" } else { "none" })
+  })
+}
+
+// Ann is listed first.
+pub fn anns_ranges(ann: TestClient) -> List<Text> {
+  [1, 2, 3].map(number => ranges_seen(ann, number)[0])
+}
+
+// The day of the month that each question is about, in order of number.
+pub fn days_posted(viewer: TestClient) -> List<Int> {
+  var days = List<Int>()
+  loop {
+    sheet = viewer.send(Server.questions.one(days.size + 1)) catch e {
+      expect e.kind is :not_found
+      return days
+    }
+
+    days.push((sheet.series_day else panic("it was posted by hand")).date.day)
+  }
+}
+
+pub fn first_series(viewer: TestClient) -> Summary {
+  viewer.send(Server.series.list(none)).series.last() else panic("there's no series")
+}
+
+pub fn places(viewer: TestClient, season: Int? = none) -> List<Text> {
+  viewer.send(Server.standings.table(season)).rows
+    .map(row => { "{row.rank} {row.player.name} {written(row.tally.total)}" })
+}
