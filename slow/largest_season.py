@@ -52,7 +52,7 @@ def answer_series(lead, players):
     assert [card["turnout"]["answered"] for card in cards] == [PLAYERS] * len(numbers)
 
 
-def scrap_series(lead):
+def call_off_series(lead):
     for series in timed(lead, "series/list")["series"]:
         assert len(series["open"]) == 7
         seen = {part: series[part] for part in ("open", "days_left")}
@@ -123,7 +123,7 @@ def check_season(browser, lead, players):
 
     answer_series(lead, players)
     look(browser, reader, "/answer", ".answer-row")
-    scrap_series(lead)
+    call_off_series(lead)
     look(browser, lead, "/standings", "main header button")
     timed(lead, "seasons/finish", seen=lead.call("standings/table")["scores"], name="The longest")
     check_screens(browser, reader, totals)

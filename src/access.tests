@@ -10,7 +10,7 @@ import ./helpers/accounts { invited, joined, signed_in }
 import ./helpers/answering { answer, first_range, first_row }
 import ./helpers/contests { short_season }
 import ./helpers/days { march }
-import ./helpers/leading { as_listed, plan_for, post_gust, scrap }
+import ./helpers/leading { as_listed, call_off, plan_for, post_gust }
 import ./helpers/looking { ranges_seen }
 import ./main { play }
 import ./people
@@ -75,12 +75,12 @@ test "not even a lead can tell what a range is, if its question never closes" wi
     _ = invited("di")
     expect admin.send(Server.questions.one(number)).deadline == posted.deadline + 1h
 
-    scrap_a_twin(admin, number)
+    call_off_a_twin(admin, number)
     match fate {
       :stays_open => expect ranges_seen(admin, number) == ["hidden", "hidden", "none", "none"]
-      :is_called_off => scrap(admin, number)
+      :is_called_off => call_off(admin, number)
       :is_called_off_and_falls_due => {
-        scrap(admin, number)
+        call_off(admin, number)
         wait(3h)
       }
     }
@@ -96,9 +96,9 @@ test "not even a lead can tell what a range is, if its question never closes" wi
 
 // Calls off a copy of the question. A test that changes that call's number then reaches the real
 // one.
-fn scrap_a_twin(lead: TestClient, number: Int) {
+fn call_off_a_twin(lead: TestClient, number: Int) {
   posted = lead.send(Server.posting.to_revise(number)).posting
-  scrap(lead, lead.send(Server.posting.post(posted)))
+  call_off(lead, lead.send(Server.posting.post(posted)))
 }
 
 // Makes the calls that two_worlds can't make up by itself, since an outsider could learn from how
@@ -169,12 +169,12 @@ fn set_up_users(name: Str) -> Customer {
   )
   again = first_row(number, 30, 40)
   user.send(Server.forecasts.enter_several([RangeChange { ..again, was: again.range }]))
-  scrap_a_twin(admin, number)
+  call_off_a_twin(admin, number)
   shown = Answer { range: Range { low: 30, high: 40 }, reasoning }
   user.send(Server.forecasts.withdraw(number, Seen.of(shown)))
   answer(user, number, 30, 40, reasoning: reasoning)
-  scrapped = admin.send(Server.series.start(plan_for("Rainfall", march(2), 3, 1)))
-  admin.send(Server.series.stop_and_call_off(scrapped, as_listed(admin, scrapped), "Wrong unit"))
+  badly_put = admin.send(Server.series.start(plan_for("Rainfall", march(2), 3, 1)))
+  admin.send(Server.series.stop_and_call_off(badly_put, as_listed(admin, badly_put), "Wrong unit"))
   Customer {
     people: [user],
     staff: [copy admin, copy clerk],  // The test above shows that they can't see sealed ranges.

@@ -2,14 +2,13 @@
 import test_tabs { BrowserTab, css, open_blank_tab }
 import server/scenarios { TestClient, becomes_true, wait }
 import ./helpers/accounts { sign_in_by_form }
-import ./helpers/answering { answer, withdrawing }
+import ./helpers/answering { answer, own_answer, withdrawing }
 import ./helpers/contests { gust_series }
 import ./helpers/days { march, wait_until }
 import ./helpers/forms { WayBack, come_back, reasons, type_row, typed }
-import ./helpers/leading { plan_for, post_gust, revise, score, scrap }
+import ./helpers/leading { call_off, plan_for, post_gust, revise, score }
 import ./helpers/looking { anns_ranges, places, ranges_seen }
 import ./main { play }
-import ./questions
 import ./series
 
 test "three players answer three days in a press each" with scenarios, test_tabs {
@@ -99,7 +98,7 @@ test "one bad row saves nothing and says why, and reasoning is kept" with scenar
     tab.type("High (kt), question 2", "36")
     tab.click("Save my ranges")
     expect anns_ranges(ann) == ["31 to 39", "28 to 36", "none"]
-    expect ann.send(Server.questions.one(1)).entries[0].answer?.reasoning == "A squall line"
+    expect own_answer(ann, 1)?.reasoning == "A squall line"
     expect tab.count(css(".field-error")) == 0 and not tab.is_visible("Nothing was saved.")
   })
 }
@@ -139,7 +138,7 @@ test "questions that come and go around the changed rows don't stop the press"
     tab = ann.open_tab("/answer")
     type_row(tab, 3, "20", "44")
     _ = post_gust(admin)
-    scrap(admin, 2)
+    call_off(admin, 2)
     answer(ann, 1, 30, 40)
     expect becomes_true(5s, () => tab.is_visible("Sealed: 30 to 40 kt"))
     expect typed(tab, [4, 1, 3]) == ["-", "30-40", "20-44"] and tab.count(css(".answer-row")) == 3
@@ -157,7 +156,7 @@ test "an edit, a range from another device and a call-off each stop one press"
     for number in 1..=3 { type_row(tab, number, "20", "44") }
     revise(admin, 1, posted => posted.terms.multiple = 5)
     answer(ann, 2, 30, 40)
-    scrap(admin, 3)
+    call_off(admin, 3)
     wait(each(0s, 5s))
     tab.click("Save my ranges")
     expect [1, 2, 3].flat_map(number => reasons(tab, number)) == [

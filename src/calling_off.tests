@@ -4,7 +4,7 @@ import server/scenarios { TestClient, kill, start, wait }
 import ./helpers/accounts { invited }
 import ./helpers/answering { answer }
 import ./helpers/contests { two_rounds }
-import ./helpers/leading { finish_first, post_gust, score, scrap }
+import ./helpers/leading { call_off, finish_first, post_gust, score }
 import ./helpers/looking { places, ranges_seen }
 import ./main { play }
 
@@ -16,7 +16,7 @@ fn restart() {
 test "calling off a scored question leaves its ranges on show" with scenarios {
   play(() => {
     (admin, _, bo, _) = two_rounds()
-    scrap(admin, 2)
+    call_off(admin, 2)
     expect ranges_seen(bo, 2) == ["20 to 24", "10 to 30", "none"]
   })
 }
@@ -62,7 +62,7 @@ test "ranges that were sealed stay sealed for good" with scenarios, test_tabs {
   play(() => {
     (admin, ann, bo, _) = two_rounds()
     answer(ann, post_gust(admin), 50, 60, reasoning: "A squall line")
-    scrap(admin, 3)
+    call_off(admin, 3)
     for step in ["at once", "past its deadline", "restarted", "finished"] {
       match step {
         "past its deadline" => wait(61m)
@@ -85,7 +85,7 @@ test "ranges that were awaiting a reading stay on show" with scenarios, test_tab
     (admin, ann, bo, _) = two_rounds()
     answer(ann, post_gust(admin), 50, 60, reasoning: "A squall line")
     wait(61m)
-    scrap(admin, 3)
+    call_off(admin, 3)
     finish_first(admin)
     for viewer in [bo, admin] {
       expect third_as_seen_by(viewer).filter(line => not line.ends_with("Skipped")) == [

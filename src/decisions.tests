@@ -7,7 +7,7 @@ import ../share/terms { Terms }
 import ./helpers/accounts { invited, joined, signed_in }
 import ./helpers/answering { answer }
 import ./helpers/contests { play_round, short_season }
-import ./helpers/leading { gust_terms, post_gust, score, scrap }
+import ./helpers/leading { call_off, gust_terms, post_gust, score }
 import ./helpers/looking { places, ranges_seen }
 import ./main { play }
 import ./posting { Posting }
@@ -31,12 +31,18 @@ test "a season is finished just if its standings are as the lead saw them"
     tab.click("Finish the season")
     tab.type("A name to remember it by", "Dry season")
     shown = places(lead)
-    match each("corrects", "calls off", "scores another", "repeats a reading", "scraps another") {
+    match each(
+      "corrects",
+      "calls off",
+      "scores another",
+      "repeats a reading",
+      "calls off another",
+    ) {
       "corrects" => score(other_lead, 3, 45)
-      "calls off" => scrap(other_lead, 2)
+      "calls off" => call_off(other_lead, 2)
       "scores another" => play_round(other_lead, players, [(0, 1), (0, 99)], 0)
       "repeats a reading" => score(other_lead, 3, 50)
-      else => scrap(other_lead, post_gust(other_lead))
+      else => call_off(other_lead, post_gust(other_lead))
     }
 
     is_as_shown = places(lead) == shown

@@ -3,10 +3,10 @@ import tasks
 import test_tabs { BrowserTab, css }
 import server/scenarios { TestClient, anonymous, becomes_true, kill, move_clock, start, wait }
 import ./helpers/accounts { joined, signed_in }
-import ./helpers/answering { an_answer, answer, first_range, first_row, withdrawing }
+import ./helpers/answering { an_answer, answer, first_range, first_row, own_answer, withdrawing }
 import ./helpers/contests { gust_series }
 import ./helpers/forms { WayBack, come_back, type_range }
-import ./helpers/leading { gust_terms, post_gust, revise, scrap }
+import ./helpers/leading { call_off, gust_terms, post_gust, revise }
 import ./helpers/looking { ranges_seen }
 import ./main { play }
 import ./questions
@@ -126,7 +126,7 @@ test "one row that a single answer would refuse stops them all, and says why" wi
     _ = post_gust(lead)
     wait(61m)
     for _ in 2..=5 { _ = post_gust(lead) }
-    scrap(lead, 2)
+    call_off(lead, 2)
     answer(ann, 3, 30, 40)
     in_other_units = RangeChange {
       ..first_row(4, 1, 2),
@@ -313,9 +313,6 @@ test "a change from another device isn't overwritten unasked" with scenarios, te
   })
 }
 
-// Ann's own, from `gust_series`.
-fn anns_answer(ann: TestClient) -> Answer? { ann.send(Server.questions.one(1)).entries[0].answer }
-
 test "her own withdrawal is no conflict with what she types next" with scenarios, test_tabs {
   play(() => {
     (_, ann, _, _) = gust_series()
@@ -326,7 +323,7 @@ test "her own withdrawal is no conflict with what she types next" with scenarios
     tab.click("Withdraw it")
     type_range(tab, "32", "42")
     tab.click("Seal my range")
-    expect anns_answer(ann) == an_answer(32, 42, "Surge")
+    expect own_answer(ann, 1) == an_answer(32, 42, "Surge")
     expect not tab.has_text(css("form"), "changed")
   })
 }
@@ -348,12 +345,12 @@ test "a high from another tab has to be chosen only if she has typed a different
     expect tab.is_visible("Keep mine") == has_own_high
     if has_own_high {
       for _ in 0..3 { tab.click("Save changes") }
-      expect anns_answer(ann) == an_answer(30, 45)
+      expect own_answer(ann, 1) == an_answer(30, 45)
       tab.click("Keep mine")
     }
 
     tab.click("Save changes")
-    expect anns_answer(ann) == an_answer(30, if has_own_high { 42 } else { 45 }, "Surge")
+    expect own_answer(ann, 1) == an_answer(30, if has_own_high { 42 } else { 45 }, "Surge")
   })
 }
 

@@ -4,7 +4,7 @@ import test_tabs { css }
 import server/scenarios { wait }
 import ./helpers/accounts { id_of, joined }
 import ./helpers/contests { two_rounds }
-import ./helpers/leading { finish_first, post_gust, score, scrap }
+import ./helpers/leading { call_off, finish_first, post_gust, score }
 import ./helpers/looking { places }
 import ./main { play }
 import ./people
@@ -19,7 +19,7 @@ test "a player who is made a lead can't call off the question that they skipped"
   play(() => {
     (admin, _, _, cy) = two_rounds()
     admin.send(Server.people.set_role(id_of(admin, "Cy"), :lead))
-    expect scrap(cy, 2) fails e and e.kind is :forbidden
+    expect call_off(cy, 2) fails e and e.kind is :forbidden
     expect places(admin) == ["1 Ann 14", "2 Cy 25", "3 Bo 40"]
   })
 }
@@ -28,12 +28,12 @@ test "nobody in the standings decides anything, even as an admin" with scenarios
   play(() => {
     (admin, _, _, cy) = two_rounds()
     admin.send(Server.people.set_role(id_of(admin, "Cy"), each(Role.lead, :admin)))
-    expect scrap(cy, 2) fails e and e.message == refusal
+    expect call_off(cy, 2) fails e and e.message == refusal
     expect score(cy, 2, 30) fails e and e.message == refusal
     expect finish_first(cy) fails e and e.message == refusal
 
     third = post_gust(cy)
-    expect scrap(cy, third) fails e and e.message == refusal
+    expect call_off(cy, third) fails e and e.message == refusal
     wait(61m)
     expect score(cy, third, 30) fails e and e.message == refusal
     expect places(admin) == ["1 Ann 14", "2 Cy 25", "3 Bo 40"]
@@ -72,7 +72,7 @@ test "a lead in the standings is told why each control is gone" with scenarios, 
     admin.send(Server.people.set_role(id_of(admin, "Cy"), :lead))
     _ = post_gust(cy)
     wait(61m)
-    scrap(admin, post_gust(cy))
+    call_off(admin, post_gust(cy))
     _ = post_gust(cy)
 
     (tab, others) = (cy.open_tab("/"), [admin.open_tab("/"), ann.open_tab("/")])

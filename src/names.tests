@@ -5,11 +5,11 @@ import server/scenarios { Reply, TestClient, anonymous, checkpoint, start, wait 
 import ../share/figures { Amount }
 import ../share/joining
 import ./account
-import ./helpers/accounts { id_of, invited, joined, mailed_code, signed_in }
+import ./helpers/accounts { id_of, invited, joined, mailed_code, post_join, signed_in }
 import ./helpers/answering { answer }
 import ./helpers/contests { gust_series, two_rounds }
 import ./helpers/days { march, wait_until }
-import ./helpers/leading { finish_first, score, scrap }
+import ./helpers/leading { call_off, finish_first, score }
 import ./helpers/looking { places }
 import ./main { play }
 import ./people
@@ -20,10 +20,6 @@ const taken = "That name is taken. Choose another."
 
 fn invite(lead: TestClient, name: UserName, address: Str) {
   lead.send(Server.people.invite(name, "{address}@example.com", :forecaster))
-}
-
-fn join_as(name: UserName, address: Str, code: Text?) -> Reply {
-  anonymous().post_call(Server.account.join(name, "{address}@example.com", "a-password", code))
 }
 
 fn all_names(lead: TestClient) -> List<Text> {
@@ -97,7 +93,8 @@ test "a visitor without the mailed code can't tell that a name is taken" with sc
   play(() => {
     _ = joined("Ann")
     for code in [none, some("k7qm-2x9d-ht4b"), some("")] {
-      (for_taken, for_free) = (join_as("Ann", "eve", code), join_as("Zed", "eve", code))
+      (for_taken, for_free) =
+        (post_join("Ann", code, mailbox: "eve"), post_join("Zed", code, mailbox: "eve"))
       expect (for_taken.status(), for_taken.body) == (for_free.status(), for_free.body)
     }
   })
@@ -189,7 +186,7 @@ test "a name that forces a direction is saved as it was typed, and drawn without
     }
 
     admin.send(Server.series.stop(1))
-    for number in 2..=3 { scrap(admin, number) }
+    for number in 2..=3 { call_off(admin, number) }
     wait_until(march(2) + 1s)
     score(admin, 1, 40)
     expect places(bo) == ["1 Ann\u{202E} 14", "2 أحمد 20", "3 Cy\u{202E} 35"]

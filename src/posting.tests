@@ -29,17 +29,15 @@ test "a question is posted once, even if it's sent again after a restart" with s
   })
 }
 
-fn revise_to(lead: TestClient, terms: Terms, closes_in: Duration) {
-  saved = lead.send(Server.posting.to_revise(1)).posting
-  revised = Posting { terms, deadline: Clock.now() + closes_in }
-  _ = lead.send(Server.posting.revise(1, Edit.of(saved, revised)))
-}
-
 test "a range that was meant for other terms is refused" with scenarios {
   play(() => {
     (lead, ann) = (signed_in("admin"), joined("ann"))
     number = post_gust(lead)
-    revise_to(lead, Terms { ..gust_terms, unit: "km/h" }, 30m)
+    leading.revise(lead, number, posted => {
+      posted.terms.unit = "km/h"
+      posted.deadline -= 30m
+    })
+
     expect ann.send(first_range(number, 30, 40)) fails e and e.message.contains("has edited this")
   })
 }
@@ -49,12 +47,16 @@ test "once it's answered, a question can only be postponed, and only while it's 
   play(() => {
     (lead, ann) = (signed_in("admin"), joined("ann"))
     answer(ann, post_gust(lead), 30, 40)
-    expect revise_to(lead, Terms { ..gust_terms, multiple: 20 }, 2h) fails e
-      and e.message == "Someone has answered, so only the deadline can change."
-    expect revise_to(lead, gust_terms, 30m) fails e and e.message.contains("can only be later")
-    expect revise_to(ann, gust_terms, 2h) fails e and e.kind is :forbidden
+    expect leading.revise(lead, 1, posted => {
+      posted.terms.multiple = 20
+      posted.deadline += 1h
+    }) fails e and e.message == "Someone has answered, so only the deadline can change."
 
-    revise_to(lead, gust_terms, 2h)
+    expect leading.revise(lead, 1, posted => posted.deadline -= 30m) fails e
+      and e.message.contains("can only be later")
+    expect leading.revise(ann, 1, posted => posted.deadline += 1h) fails e and e.kind is :forbidden
+
+    leading.revise(lead, 1, posted => posted.deadline += 1h)
     saved = lead.send(Server.posting.to_revise(1)).posting
     wait(90m)
     expect ranges_seen(lead, 1) == ["hidden"]

@@ -4,7 +4,7 @@ import ./helpers/accounts { joined, signed_in }
 import ./helpers/answering { answer }
 import ./helpers/contests { gust_series, play_round, short_season, two_rounds }
 import ./helpers/days { march, wait_until }
-import ./helpers/leading { gust_terms, post_gust, revise, scrap }
+import ./helpers/leading { call_off, gust_terms, post_gust, revise }
 import ./main { play }
 import ./posting { Posting }
 
@@ -31,13 +31,13 @@ test "an empty contest says what comes next, and a new question appears" with sc
 test "the first screen tells each person what's waiting for them" with scenarios, test_tabs {
   play(() => {
     (lead, ann, _) = (signed_in("admin"), joined("ann"), joined("bo"))
-    for (title, closes_in) in [("Closed", 1m), ("Later", 5h), ("Sooner", 2h), ("Scrapped", 3h)] {
+    for (title, closes_in) in [("Closed", 1m), ("Later", 5h), ("Sooner", 2h), ("Called off", 3h)] {
       posting = Posting { terms: Terms { ..gust_terms, title }, deadline: Clock.now() + closes_in }
       _ = lead.send(Server.posting.post(posting))
     }
 
     answer(ann, 2, 30, 40)
-    scrap(lead, 4)
+    call_off(lead, 4)
     wait(11m + 30s)
     expect ann.open_tab("/").texts(css(".question-card")) == [
       "Question 3 · Mar 1, 2027 Sooner Closes in 1 hour · 0 of 2 answered Enter your range",

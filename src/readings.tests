@@ -4,7 +4,7 @@ import server/scenarios { TestClient, becomes_true, wait }
 import ../share/figures { Amount, written }
 import ./helpers/accounts { invited, joined, sign_in_by_form, signed_in }
 import ./helpers/answering { answer }
-import ./helpers/leading { post_gust, post_with_multiple, score, scrap }
+import ./helpers/leading { post_gust, score }
 import ./helpers/looking { ranges_seen }
 import ./main { play }
 import ./people
@@ -80,8 +80,8 @@ test "an open question that's called off shows no ranges, and takes nothing more
     (lead, ann) = (signed_in("admin"), joined("ann"))
     number = post_gust(lead)
     answer(ann, number, 30, 40)
-    expect scrap(ann, number) fails e and e.kind is :forbidden
-    scrap(lead, number)
+    expect leading.call_off(ann, number) fails e and e.kind is :forbidden
+    leading.call_off(lead, number)
     expect answer(ann, number, 1, 2) fails e and e.message == "This question has been called off."
     wait(61m)
     expect score(lead, number, 35) fails e and e.message == "This question has been called off."
@@ -205,7 +205,7 @@ test "the chart draws and charges each range, cheapest first" with scenarios, te
 test "a question's own multiple is quoted, previewed and charged" with scenarios, test_tabs {
   play(() => {
     (lead, ann) = (signed_in("admin"), joined("ann"))
-    answer(ann, post_with_multiple(lead, 4), 30, 40)
+    answer(ann, post_gust(lead, multiple: 4), 30, 40)
     tab = ann.open_tab("/questions/1")
     expect tab.has_text(css(".quote"), "and 4 more") and tab.has_text(css("form"), "50% sure")
     wait(61m)

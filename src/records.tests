@@ -4,7 +4,7 @@ import ../share/figures { Amount }
 import ./helpers/accounts { id_of, joined, signed_in }
 import ./helpers/answering { answer }
 import ./helpers/contests { short_season }
-import ./helpers/leading { finish_first, post_gust, post_with_multiple, score }
+import ./helpers/leading { finish_first, post_gust, score }
 import ./main { play }
 
 test "a record has each scored question, and nothing of an open one" with scenarios, test_tabs {
@@ -53,8 +53,8 @@ test "a finished season keeps its records, with their skips" with scenarios, tes
 test "the aim and the advice go by the questions that were answered" with scenarios, test_tabs {
   play(() => {
     (lead, ann) = (signed_in("admin"), joined("ann"))
-    for multiple in [4, 10, 10, 20, 20] { answer(ann, post_with_multiple(lead, multiple), 30, 40) }
-    _ = post_with_multiple(lead, 100)
+    for multiple in [4, 10, 10, 20, 20] { answer(ann, post_gust(lead, multiple: multiple), 30, 40) }
+    _ = post_gust(lead, multiple: 100)
     wait(61m)
     for i, reading in [35, 45, 45, 25, 25, 35] { score(lead, i + 1, Amount.units(100 * reading)) }
 

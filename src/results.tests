@@ -3,7 +3,7 @@ import server/scenarios { TestClient, wait }
 import ../share/terms { Terms }
 import ./helpers/accounts { signed_in }
 import ./helpers/contests { play_round, short_season }
-import ./helpers/leading { finish_first, gust_terms, post_gust, scrap }
+import ./helpers/leading { call_off, finish_first, gust_terms, post_gust }
 import ./main { play }
 import ./posting { Posting }
 
@@ -11,7 +11,7 @@ test "the results list each settled question, newest first" with scenarios, test
   play(() => {
     (lead, players) = short_season()
     play_round(lead, players, [], 12.5)
-    scrap(lead, post_gust(lead))
+    call_off(lead, post_gust(lead))
     _ = post_gust(lead)
     tab = players[2].open_tab("/results")
     expect tab.texts(css("tbody tr")) == [
@@ -50,7 +50,7 @@ test "a search for what any cell says finds its row" with scenarios, test_tabs {
   play(() => {
     (lead, players) = short_season()
     play_round(lead, players, [], 1012.5)
-    scrap(lead, post_gust(lead))
+    call_off(lead, post_gust(lead))
     tab = players[2].open_tab("/results")
     number = each(1..=5)
     row: Text = "tr:has(a[href='/questions/{number}'])"
@@ -67,7 +67,7 @@ fn thirty_results(rainy: Int) -> TestClient {
   lead = signed_in("admin")
   for i in 0..30 {
     terms = Terms { ..gust_terms, title: if i < rainy { "Rain" } else { "Wind" } }
-    scrap(lead, lead.send(Server.posting.post(Posting { terms, deadline: Clock.now() + 1h })))
+    call_off(lead, lead.send(Server.posting.post(Posting { terms, deadline: Clock.now() + 1h })))
   }
 
   lead

@@ -2,7 +2,7 @@ import test_tabs { css }
 import server/scenarios { TestClient, wait }
 import ./helpers/accounts { id_of, invited, joined, signed_in }
 import ./helpers/contests { play_round, short_season }
-import ./helpers/leading { finish_first, post_gust, score, scrap }
+import ./helpers/leading { call_off, finish_first, post_gust, score }
 import ./helpers/looking { places }
 import ./main { play }
 import ./people
@@ -17,7 +17,7 @@ test "a season is finished once, by a lead, when all of its questions are settle
     expect finish_first(lead) fails e and e.message.contains("Question 2 has no reading yet")
     wait(61m)
     expect finish_first(lead) fails e and e.message.contains("Question 2 has no reading yet")
-    scrap(lead, pending)
+    call_off(lead, pending)
     expect finish_first(ann) fails e and e.kind is :forbidden
     finish_first(lead)
     expect finish_first(lead) fails e and e.message == "That season has already been finished."
@@ -34,7 +34,7 @@ test "a finished season never changes, and the next begins from 0" with scenario
     _ = joined("di")
     play_round(lead, players, [(30, 40), (0, 50)], 35)
     expect score(lead, 1, 99) fails e and e.message.contains("season is finished")
-    expect scrap(lead, 1) fails e and e.message.contains("season is finished")
+    expect call_off(lead, 1) fails e and e.message.contains("season is finished")
     expect not lead.send(Server.questions.one(1)).may_judge
     expect places(lead) == ["1 ann 10", "2 bo 50", "2 di 50"]
     expect places(lead, season: 1) == ["1 bo 45", "2 ann 64", "2 cy 64"]
@@ -78,7 +78,7 @@ test "a lead who was shown one winner doesn't fix the season with another"
     office.type("A name to remember it by", "Dry season")
 
     // Bo was ahead, and now Ann is.
-    scrap(invited("lee", :lead).0, 2)
+    call_off(invited("lee", :lead).0, 2)
     wait(3s)
     office.click("Finish it")
     expect lead.send(Server.seasons.list()).size == 1

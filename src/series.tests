@@ -6,7 +6,7 @@ import ./helpers/accounts { id_of, invited, joined, sign_in_by_form, signed_in }
 import ./helpers/answering { answer }
 import ./helpers/contests { gust_series, short_season }
 import ./helpers/days { march, restart_at, wait_until }
-import ./helpers/leading { finish_first, gust_terms, plan_for, revise, score, scrap }
+import ./helpers/leading { call_off, finish_first, gust_terms, plan_for, revise, score }
 import ./helpers/looking { days_posted, first_series, ranges_seen }
 import ./main { play }
 import ./people
@@ -101,7 +101,7 @@ test "editing, postponing or calling off one day affects no other" with scenario
   play(() => {
     (admin, ann, _, _) = gust_series()
     revise(admin, 1, posted => posted.deadline += 30h)
-    scrap(admin, 2)
+    call_off(admin, 2)
     revise(admin, 3, posted => posted.terms.multiple = 5)
     wait_until(march(2) - 1s)
     expect days_posted(ann) == [2, 3, 4]
@@ -119,7 +119,7 @@ test "a series lists just its own open questions, in order of number" with scena
     _ = admin.send(Server.posting.post(Posting { terms: gust_terms, deadline: march(9) }))
     _ = admin.send(Server.series.start(plan_for("Strongest gust", march(8), 2, 7)))
     revise(admin, 3, posted => posted.deadline = march(20))
-    scrap(admin, 2)
+    call_off(admin, 2)
     wait_until(march(2) + 1s)
     listed = ann.send(Server.series.list(none)).series
     expect listed.map(it => it.open.map(open => Int(open.date.day))) == [[8, 9], [4, 5]]

@@ -5,7 +5,7 @@ import ../share/figures { Amount, Figure, written }
 import ./helpers/accounts { joined, signed_in }
 import ./helpers/answering { answer }
 import ./helpers/contests { play_round, short_season }
-import ./helpers/leading { post_gust, score, scrap }
+import ./helpers/leading { call_off, post_gust, score }
 import ./helpers/looking { places }
 import ./main { play }
 
@@ -35,7 +35,7 @@ test "a question counts only while it's scored, at its latest reading" with scen
     wait(61m)
     answer(players[1], post_gust(lead), 0, 120)
     expect places(lead) == ["1 bo 45", "2 ann 64", "2 cy 64"]
-    scrap(lead, 2)
+    call_off(lead, 2)
     expect places(lead) == ["1 ann 30", "2 bo 43", "2 cy 43"]
     score(lead, 3, 45)
     expect places(lead) == ["1 bo 28", "2 ann 30", "3 cy 43"]

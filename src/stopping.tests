@@ -2,11 +2,12 @@
 import tasks
 import test_tabs { BrowserTab, css }
 import server/scenarios { TestClient, wait }
-import ./helpers/accounts { id_of, invited, joined, signed_in }
+import ./helpers/accounts { id_of, invited, signed_in }
 import ./helpers/answering { answer }
+import ./helpers/contests { gust_series }
 import ./helpers/days { march, restart_at, wait_until }
-import ./helpers/leading { as_listed, finish_first, gust_terms, plan_for, revise, score, scrap }
-import ./helpers/looking { first_series, places, ranges_seen }
+import ./helpers/leading { as_listed, call_off, finish_first, gust_terms, plan_for, revise, score }
+import ./helpers/looking { first_series, places, ranges_seen, stages }
 import ./main { play }
 import ./people
 import ./posting { Posting }
@@ -16,41 +17,20 @@ import ./state { Reason, Stage }
 
 const wrong_unit = Stage.called_off("Wrong unit")
 
-// The admin starts ten days of "Strongest gust", so questions 1 to 3 are open. Returns the admin,
-// and then Ann and Bo. Cy plays too.
-fn ten_days() -> (TestClient, TestClient, TestClient) {
-  (admin, ann, bo, _) = (signed_in("admin"), joined("Ann"), joined("Bo"), joined("Cy"))
-  expect admin.send(Server.series.start(plan_for("Strongest gust", march(2), 10, 3))) == 1
-  (admin, ann, bo)
-}
-
-fn scrap_series(lead: TestClient, reason: Reason = "Wrong unit") {
+fn stop_and_call_off(lead: TestClient, reason: Reason = "Wrong unit") {
   lead.send(Server.series.stop_and_call_off(1, as_listed(lead, 1), reason))
-}
-
-// Every question's stage, in order of number.
-fn stages(viewer: TestClient) -> List<Stage> {
-  var found = List<Stage>()
-  loop {
-    sheet = viewer.send(Server.questions.one(found.size + 1)) catch e {
-      expect e.kind is :not_found
-      return found
-    }
-
-    found.push(sheet.stage)
-  }
 }
 
 test "questions that have closed are left alone, and so are the totals" with scenarios {
   play(() => {
-    (admin, ann, bo) = ten_days()
+    (admin, ann, bo, _) = gust_series(days: 10)
     answer(ann, 1, 30, 40)
     answer(bo, 1, 35, 55)
     answer(ann, 2, 28, 36)
     answer(bo, 2, 30, 34)
     wait_until(march(3) + 6h)
     score(admin, 1, 40)
-    scrap_series(admin)
+    stop_and_call_off(admin)
     expect stages(bo) == [:scored(40), :closed, wrong_unit, wrong_unit, wrong_unit]
     expect places(bo) == ["1 Ann 10", "2 Bo 20", "2 Cy 20"]
     score(admin, 2, 37)
@@ -61,10 +41,10 @@ test "questions that have closed are left alone, and so are the totals" with sce
 
 test "just the series' own questions are called off, even if they were edited" with scenarios {
   play(() => {
-    (admin, ann, _) = ten_days()
+    (admin, ann, _, _) = gust_series(days: 10)
     _ = admin.send(Server.posting.post(Posting { terms: gust_terms, deadline: march(9) }))
     _ = admin.send(Server.series.start(first_series(admin).plan))
-    scrap(admin, 2, reason: "Mast down")
+    call_off(admin, 2, reason: "Mast down")
     second = ann.send(Server.questions.one(2))
     revise(admin, 3, posted => {
       posted.terms.title = "Mean wind"
@@ -72,7 +52,7 @@ test "just the series' own questions are called off, even if they were edited" w
     })
 
     wait(10m)
-    scrap_series(admin)
+    stop_and_call_off(admin)
     expect stages(ann)
       == [wrong_unit, :called_off("Mast down"), wrong_unit, :open, :open, :open, :open]
     expect ann.send(Server.questions.one(2)) == second
@@ -85,9 +65,9 @@ test "just the series' own questions are called off, even if they were edited" w
 
 test "the ranges on those questions stay sealed past their deadlines" with scenarios {
   play(() => {
-    (admin, ann, bo) = ten_days()
+    (admin, ann, bo, _) = gust_series(days: 10)
     answer(ann, 1, 30, 40)
-    scrap_series(admin)
+    stop_and_call_off(admin)
     wait_until(march(3))
     for viewer in [admin, bo] { expect ranges_seen(viewer, 1) == ["hidden", "none", "none"] }
   })
@@ -95,31 +75,31 @@ test "the ranges on those questions stay sealed past their deadlines" with scena
 
 test "the reason has to have 1 to 200 characters" with scenarios {
   play(() => {
-    (admin, _, _) = ten_days()
+    (admin, _, _, _) = gust_series(days: 10)
     honest = Server.series.stop_and_call_off(1, as_listed(admin, 1), "Wrong unit")
     for reason in [Text(""), Text("  "), "é".repeat(201)] {
       expect admin.post(honest.path, honest.body.replace("Wrong unit", reason)).status() == 400
     }
 
     expect first_series(admin).stopped is none and stages(admin) == [:open, :open, :open]
-    scrap_series(admin, reason: "é".repeat(200))
+    stop_and_call_off(admin, reason: "é".repeat(200))
     expect stages(admin) == List.filled(3, Stage.called_off("é".repeat(200)))
   })
 }
 
 test "nobody in the standings calls them off, whatever their role" with scenarios {
   play(() => {
-    (admin, ann, _) = ten_days()
+    (admin, ann, _, _) = gust_series(days: 10)
     answer(ann, 1, 30, 40)
     admin.send(Server.people.set_role(id_of(admin, "Ann"), each(:forecaster, :lead, :admin)))
-    expect scrap_series(ann) fails e and e.kind is :forbidden
+    expect stop_and_call_off(ann) fails e and e.kind is :forbidden
     expect first_series(admin).stopped is none and stages(admin) == [:open, :open, :open]
   })
 }
 
 test "nothing is called off once the series is stopped or has no days left" with scenarios {
   play(() => {
-    (admin, _, _) = ten_days()
+    (admin, _, _, _) = gust_series(days: 10)
     why = each("already been stopped", "no days left")
     if why == "no days left" {
       wait_until(march(8) + 1s)
@@ -129,7 +109,7 @@ test "nothing is called off once the series is stopped or has no days left" with
 
     before = (first_series(admin), stages(admin))
     expect before.0.open.size == 3
-    expect scrap_series(admin) fails e and e.message.contains(why)
+    expect stop_and_call_off(admin) fails e and e.message.contains(why)
     expect (first_series(admin), stages(admin)) == before
   })
 }
@@ -138,20 +118,20 @@ type Meanwhile = opens | closes | is_called_off | opens_and_is_called_off
 
 test "a call is refused if a question has opened, closed or been called off since" with scenarios {
   play(() => {
-    (admin, _, _) = ten_days()
+    (admin, _, _, _) = gust_series(days: 10)
     seen = as_listed(admin, 1)
     meanwhile = each(Meanwhile.opens, :closes, :is_called_off, :opens_and_is_called_off)
     match meanwhile {
       :opens | :opens_and_is_called_off => {
         revise(admin, 1, posted => posted.deadline += 1h)
         wait_until(march(2) + 1s)
-        if meanwhile is :opens_and_is_called_off { scrap(admin, 4) }
+        if meanwhile is :opens_and_is_called_off { call_off(admin, 4) }
       }
       :closes => {
         revise(admin, 1, posted => posted.deadline -= 1h)
         wait_until(march(2) - 1m)
       }
-      :is_called_off => scrap(admin, 2)
+      :is_called_off => call_off(admin, 2)
     }
 
     before = stages(admin)
@@ -164,7 +144,7 @@ test "a call is refused if a question has opened, closed or been called off sinc
 test "two leads who race a deadline either call off all that they saw once, or nothing"
     with scenarios {
   play(() => {
-    leads = [ten_days().0, invited("lee", :lead).0]
+    leads = [gust_series(days: 10).0, invited("lee", :lead).0]
     seen = as_listed(leads[0], 1)
     offset = each(-1s, -10ms, -1ms, 0ms, 100ms)
     wait_until(march(2) + offset)
@@ -186,7 +166,7 @@ test "two leads who race a deadline either call off all that they saw once, or n
 
 test "it's all saved or none is, even if the server crashes or its disk fails" with scenarios {
   play(() => {
-    (admin, _, _) = ten_days()
+    (admin, _, _, _) = gust_series(days: 10)
     seen = as_listed(admin, 1)
     var is_accepted = false
     simulate(() => {
@@ -222,7 +202,7 @@ fn filled_in(lead: TestClient) -> BrowserTab {
 test "one press stops a series and calls off the questions that it listed"
     with scenarios, test_tabs {
   play(() => {
-    (admin, ann, _) = ten_days()
+    (admin, ann, _, _) = gust_series(days: 10)
     answer(ann, 1, 30, 40)
     office = confirmation(admin)
     expect not office.is_checked(box)
@@ -257,7 +237,7 @@ test "one press stops a series and calls off the questions that it listed"
 test "with the box unticked, no reason is asked for and the questions stay open"
     with scenarios, test_tabs {
   play(() => {
-    (admin, _, bo) = ten_days()
+    (admin, _, bo, _) = gust_series(days: 10)
     earlier = each("nothing", "unticked it", "canceled", "reloaded")
     tab = if earlier == "nothing" { confirmation(admin) } else { filled_in(admin) }
     match earlier {
@@ -279,7 +259,7 @@ test "with the box unticked, no reason is asked for and the questions stay open"
 test "a press after a deadline does nothing, and the next needs no retyping"
     with scenarios, test_tabs {
   play(() => {
-    (admin, _, _) = ten_days()
+    (admin, _, _, _) = gust_series(days: 10)
     wait_until(march(2) - 1m)
     tab = filled_in(admin)
 
@@ -309,9 +289,9 @@ test "a press after a deadline does nothing, and the next needs no retyping"
 
 test "other changes don't stop a press" with scenarios, test_tabs {
   play(() => {
-    (admin, ann, _) = ten_days()
+    (admin, ann, _, _) = gust_series(days: 10)
     tab = admin.open_tab("/series")
-    scrap(admin, 2, reason: "Wrong unit")
+    call_off(admin, 2, reason: "Wrong unit")
     wait(3s)
     tab.click("Stop Strongest gust")
     tab.click(box)
@@ -328,7 +308,7 @@ test "other changes don't stop a press" with scenarios, test_tabs {
 
 test "a deadline doesn't stop a press with the box unticked" with scenarios, test_tabs {
   play(() => {
-    (admin, _, _) = ten_days()
+    (admin, _, _, _) = gust_series(days: 10)
     wait_until(march(2) - 1m)
     tab = confirmation(admin)
     wait(2m)
@@ -339,9 +319,9 @@ test "a deadline doesn't stop a press with the box unticked" with scenarios, tes
 
 test "a press is stopped once if the last open question goes" with scenarios, test_tabs {
   play(() => {
-    (admin, _, _) = ten_days()
+    (admin, _, _, _) = gust_series(days: 10)
     tab = filled_in(admin)
-    for number in 1..=3 { scrap(admin, number, reason: "Mast down") }
+    for number in 1..=3 { call_off(admin, number, reason: "Mast down") }
     wait(each(0s, 3s))
     tab.click("Stop it")
     expect tab.has_text(css("dialog"), changed) and tab.is_visible("None is open now.")
@@ -355,7 +335,7 @@ test "a press is stopped once if the last open question goes" with scenarios, te
 test "a lead is told if the series posts its last day while they're being asked"
     with scenarios, test_tabs {
   play(() => {
-    (admin, _, _) = ten_days()
+    (admin, _, _, _) = gust_series(days: 10)
     wait_until(march(8) - 1m)
     tab = if each(false, true) { filled_in(admin) } else { confirmation(admin) }
     wait(2m)
@@ -367,7 +347,7 @@ test "a lead is told if the series posts its last day while they're being asked"
 
 test "a reason that's blank or too long is explained at its field" with scenarios, test_tabs {
   play(() => {
-    (admin, _, _) = ten_days()
+    (admin, _, _, _) = gust_series(days: 10)
     tab = filled_in(admin)
     for reason in [Text(""), Text("  "), "x".repeat(201)] {
       tab.type("Reason", reason)
@@ -384,7 +364,7 @@ test "a reason that's blank or too long is explained at its field" with scenario
 
 test "there's no box if none of its questions is open" with scenarios, test_tabs {
   play(() => {
-    (admin, _, _) = ten_days()
+    (admin, _, _, _) = gust_series(days: 10)
     _ = admin.send(Server.series.start(plan_for("Rainfall", march(32), 2, 1)))
     tab = confirmation(admin, title: "Rainfall")
     expect tab.count(css("dialog input, .stand-aside")) == 0
@@ -396,7 +376,7 @@ test "there's no box if none of its questions is open" with scenarios, test_tabs
 test "a lead in the standings is told why there's no box, and can still stop it"
     with scenarios, test_tabs {
   play(() => {
-    (admin, ann, _) = ten_days()
+    (admin, ann, _, _) = gust_series(days: 10)
     answer(ann, 1, 30, 40)
     admin.send(Server.people.set_role(id_of(admin, "Ann"), :lead))
     tab = confirmation(ann)
@@ -424,7 +404,7 @@ test "the confirmation fits a phone, with a week of questions and the longest ti
     expect not tab.overflows_horizontally(css("dialog"))
 
     // A refusal is scrolled into view.
-    scrap(admin, 7, reason: "Wrong unit")
+    call_off(admin, 7, reason: "Wrong unit")
     tab.click("Stop it")
     refusal = tab.bounding_box(css(".form-error"))
     expect refusal.y + refusal.height <= 740.0

@@ -3,13 +3,13 @@
 import test_tabs { BrowserTab, css }
 import server/scenarios { TestClient, wait }
 import ../share/figures { Amount, Figure, written }
-import ./helpers/answering { answer, withdrawing }
+import ./forecasts { Answer }
+import ./helpers/answering { answer, own_answer, withdrawing }
 import ./helpers/contests { gust_series }
 import ./helpers/forms { WayBack, come_back, reasons, type_range, type_row, typed }
 import ./helpers/leading { revise }
 import ./helpers/looking { anns_ranges }
 import ./main { play }
-import ./questions
 
 // There are so few that what's typed is often what was, or is, saved.
 table Pair | low: Str | high: Str | listed: Str {
@@ -293,9 +293,9 @@ fn withdraw_here(tab: BrowserTab) {
   wait(1s)
 }
 
-fn saved_parts(ann: TestClient) -> List<Text> {
-  saved = ann.send(Server.questions.one(1)).entries[0].answer else return ["", "", ""]
-  [written(saved.range.low), written(saved.range.high), saved.reasoning]
+fn as_fields(saved: Answer?) -> List<Text> {
+  Answer { range, reasoning } = saved else return ["", "", ""]
+  [written(range.low), written(range.high), reasoning]
 }
 
 test "she has to choose just where both tabs have changed a part, and to different things" (
@@ -307,7 +307,7 @@ test "she has to choose just where both tabs have changed a part, and to differe
     tab = ann.open_tab("/questions/1")
     var has_other_saved = false
     for visit in visits {
-      before = saved_parts(ann)
+      before = as_fields(own_answer(ann, 1))
       var wanted = copy before, clashes = List<Int>()
       for i, entry in [visit.entries.0, visit.entries.1, visit.entries.2] {
         wanted[i] = Part.all[i].choices[entry else continue]
@@ -342,14 +342,18 @@ test "she has to choose just where both tabs have changed a part, and to differe
           tab.click("Save changes")
           wait(1s)
           expect tab.count("Keep mine") == clashes.size
-          if not clashes.is_empty() { expect saved_parts(ann) == theirs.map(part => Text(part)) }
+          if not clashes.is_empty() {
+            expect as_fields(own_answer(ann, 1)) == theirs.map(part => Text(part))
+          }
+
           for i in clashes { tab.click(css(Part.all[i].buttons, text: "Keep mine")) }
         }
       }
 
       expect fields_of(tab) == wanted
       tab.click(css("form button.primary"))
-      expect saved_parts(ann) == wanted and tab.count(css(".field-error, .form-error")) == 0
+      expect as_fields(own_answer(ann, 1)) == wanted
+        and tab.count(css(".field-error, .form-error")) == 0
       wait(1s)
     }
   })

@@ -25,8 +25,10 @@ pub fn try_to_join(name: Str) -> Reply {
   if asking.status() >= 400 { asking } else { post_join(name, mailed_code(name, since)) }
 }
 
-pub fn post_join(name: Str, code: Text?) -> Reply {
-  anonymous().post_call(Server.account.join(name, "{name}@example.com", "a-password", code))
+// Their address begins with their name, unless it's given a `mailbox`.
+pub fn post_join(name: Str, code: Text?, mailbox: Str? = none) -> Reply {
+  email = "{mailbox else name}@example.com"
+  anonymous().post_call(Server.account.join(name, email, "a-password", code))
 }
 
 // Returns the code in the newest mail to them, which starts with that or with a link that ends in

@@ -26,6 +26,11 @@ pub fn first_row(number: Int, low: Figure, high: Figure) -> RangeChange {
   RangeChange { number, terms: gust_terms, was: none, range: Range { low, high } }
 }
 
+// What the server has saved for them.
+pub fn own_answer(player: TestClient, number: Int) -> Answer? {
+  player.send(Server.questions.one(number)).entries.first_where(it => it.player.is_you)?.answer
+}
+
 // Enters or changes their range, from a screen that's up to date.
 pub fn answer(player: TestClient, number: Int, low: Figure, high: Figure, reasoning: Str = "") {
   sheet = player.send(Server.questions.one(number))

@@ -50,10 +50,10 @@ pub fn two_rounds() -> (TestClient, TestClient, TestClient, TestClient) {
   (admin, ann, bo, cy)
 }
 
-// The admin starts five days of "Strongest gust", which close from March 2 on and open three days
-// ahead. Returns the admin, and then Ann, Bo and Cy.
-pub fn gust_series() -> (TestClient, TestClient, TestClient, TestClient) {
+// The admin starts "Strongest gust", whose days close from March 2 on and open three days ahead, so
+// questions 1 to 3 are open. Returns the admin, and then Ann, Bo and Cy.
+pub fn gust_series(days: Int = 5) -> (TestClient, TestClient, TestClient, TestClient) {
   (admin, ann, bo, cy) = (signed_in("admin"), joined("Ann"), joined("Bo"), joined("Cy"))
-  expect admin.send(Server.series.start(plan_for("Strongest gust", march(2), 5, 3))) == 1
+  expect admin.send(Server.series.start(plan_for("Strongest gust", march(2), days, 3))) == 1
   (admin, ann, bo, cy)
 }

@@ -15,16 +15,13 @@ import ../state { Reason }
 
 pub const gust_terms = Terms { title: "Strongest gust", unit: "kt", lowest: 0, highest: 120 }
 
-// Posts a question that closes in an hour and charges ten times a miss, and returns its number.
-pub fn post_gust(lead: TestClient) -> Int {
-  lead.send(Server.posting.post(Posting { terms: gust_terms, deadline: Clock.now() + 1h }))
-}
-
-pub fn post_with_multiple(lead: TestClient, multiple: Int) -> Int {
+// Posts a question that closes in an hour, and returns its number.
+pub fn post_gust(lead: TestClient, multiple: Int = 10) -> Int {
   terms = Terms { ..gust_terms, multiple }
   lead.send(Server.posting.post(Posting { terms, deadline: Clock.now() + 1h }))
 }
 
+// Edits or postpones a question, from a screen that's up to date.
 pub fn revise(lead: TestClient, number: Int, change: fn(edit Posting)) {
   saved = lead.send(Server.posting.to_revise(number)).posting
   var revised = copy saved
@@ -38,7 +35,8 @@ pub fn score(lead: TestClient, number: Int, reading: Figure) {
   lead.send(Server.readings.record(number, Seen.of(stage), reading))
 }
 
-pub fn scrap(lead: TestClient, number: Int, reason: Reason = "The mast blew down") {
+// Calls a question off, from a screen that's up to date.
+pub fn call_off(lead: TestClient, number: Int, reason: Reason = "The mast blew down") {
   Sheet { terms, deadline, stage, .. } = lead.send(Server.questions.one(number))
   shown = Asked { terms, deadline, stage }
   lead.send(Server.readings.call_off(number, Seen.of(shown), reason))

@@ -1,7 +1,8 @@
 // What the server tells someone, in forms that are easy to compare.
 import server/scenarios { TestClient }
 import ../../share/figures { written }
-import ../questions
+import ../questions { Sheet }
+import ../state { Stage }
 import ../series { Summary }
 import ../standings
 
@@ -18,17 +19,24 @@ pub fn anns_ranges(ann: TestClient) -> List<Text> {
   [1, 2, 3].map(number => ranges_seen(ann, number)[0])
 }
 
-// The day of the month that each question is about, in order of number.
-pub fn days_posted(viewer: TestClient) -> List<Int> {
-  var days = List<Int>()
+// In order of number.
+fn every_sheet(viewer: TestClient) -> List<Sheet> {
+  var sheets = List<Sheet>()
   loop {
-    sheet = viewer.send(Server.questions.one(days.size + 1)) catch e {
+    sheet = viewer.send(Server.questions.one(sheets.size + 1)) catch e {
       expect e.kind is :not_found
-      return days
+      return sheets
     }
 
-    days.push((sheet.series_day else panic("it was posted by hand")).date.day)
+    sheets.push(sheet)
   }
+}
+
+pub fn stages(viewer: TestClient) -> List<Stage> { every_sheet(viewer).map(sheet => sheet.stage) }
+
+// The day of the month that each question is about.
+pub fn days_posted(viewer: TestClient) -> List<Int> {
+  every_sheet(viewer).map(sheet => Int(sheet.series_day?.date.day else panic("it has no date")))
 }
 
 pub fn first_series(viewer: TestClient) -> Summary {
