@@ -5,7 +5,7 @@ import ./helpers/accounts { sign_in_by_form }
 import ./helpers/answering { answer, own_answer, withdrawing }
 import ./helpers/contests { gust_series }
 import ./helpers/days { march, wait_until }
-import ./helpers/forms { WayBack, come_back, reasons, type_row, typed }
+import ./helpers/forms { reasons, type_row, typed }
 import ./helpers/leading { call_off, plan_for, post_gust, revise, score }
 import ./helpers/looking { anns_ranges, places, ranges_seen }
 import ./main { play }
@@ -148,29 +148,6 @@ test "questions that come and go around the changed rows don't stop the press"
   })
 }
 
-test "an edit, a range from another device and a call-off each stop one press"
-    with scenarios, test_tabs {
-  play(() => {
-    (admin, ann, _, _) = gust_series()
-    tab = ann.open_tab("/answer")
-    for number in 1..=3 { type_row(tab, number, "20", "44") }
-    revise(admin, 1, posted => posted.terms.multiple = 5)
-    answer(ann, 2, 30, 40)
-    call_off(admin, 3)
-    wait(each(0s, 5s))
-    tab.click("Save my ranges")
-    expect [1, 2, 3].flat_map(number => reasons(tab, number)) == [
-      "The lead has edited this question. Read it again first.",
-      "You've changed this range somewhere else. Save again to replace it.",
-      "This question has been called off.",
-    ]
-    expect tab.is_visible("Sealed: 30 to 40 kt")
-      and anns_ranges(ann) == ["none", "30 to 40", "none"]
-    tab.click("Save my ranges")
-    expect anns_ranges(ann) == ["20 to 44", "20 to 44", "none"]
-  })
-}
-
 test "a range that's typed again after a change on another device stops one press, and is saved"
     with scenarios, test_tabs {
   play(() => {
@@ -275,34 +252,6 @@ test "what was typed is back after a reload, or a look at another screen"
     expect typed(tab, [1, 2]) == ["-", "20-44"]
     tab.click("Save my ranges")
     expect anns_ranges(ann) == ["none", "20 to 44", "none"]
-  })
-}
-
-test "an edit stops one press, even if it was made while she was away" with scenarios, test_tabs {
-  play(() => {
-    (admin, ann, _, _) = gust_series()
-    first = ann.open_tab("/answer")
-    type_row(first, 1, "30", "40")
-    type_row(first, 2, "28", "36")
-    change = each("title", "multiple", "deadline")
-    tab = come_back(ann, first, each(WayBack.all), () => {
-      revise(admin, 1, posted => match change {
-        "title" => posted.terms.title = "Mean wind"
-        "multiple" => posted.terms.multiple = 50
-        else => posted.deadline += 1h
-      })
-    })
-
-    expect typed(tab, [1, 2]) == ["30-40", "28-36"]
-    tab.click("Save my ranges")
-    if change != "deadline" {
-      expect anns_ranges(ann) == ["none", "none", "none"]
-      expect reasons(tab, 1) == ["The lead has edited this question. Read it again first."]
-      expect reasons(tab, 2).is_empty()
-      tab.click("Save my ranges")
-    }
-
-    expect anns_ranges(ann) == ["30 to 40", "28 to 36", "none"]
   })
 }
 

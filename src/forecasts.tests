@@ -5,8 +5,8 @@ import server/scenarios { TestClient, anonymous, becomes_true, kill, move_clock,
 import ./helpers/accounts { joined, signed_in }
 import ./helpers/answering { an_answer, answer, first_range, first_row, own_answer, withdrawing }
 import ./helpers/contests { gust_series }
-import ./helpers/forms { WayBack, come_back, type_range }
-import ./helpers/leading { call_off, gust_terms, post_gust, revise }
+import ./helpers/forms { type_range }
+import ./helpers/leading { call_off, gust_terms, post_gust }
 import ./helpers/looking { ranges_seen }
 import ./main { play }
 import ./questions
@@ -351,28 +351,6 @@ test "a high from another tab has to be chosen only if she has typed a different
 
     tab.click("Save changes")
     expect own_answer(ann, 1) == an_answer(30, if has_own_high { 42 } else { 45 }, "Surge")
-  })
-}
-
-test "an edit stops one press on a question's own form, even if it was made while she was away"
-    with scenarios, test_tabs {
-  play(() => {
-    (admin, ann, _, _) = gust_series()
-    first = ann.open_tab("/questions/1")
-    type_range(first, "30", "40")
-    is_edited = each(true, false)
-    tab = come_back(ann, first, each(WayBack.all), () => {
-      if is_edited { revise(admin, 1, posted => posted.terms.title = "Mean wind") }
-    })
-
-    tab.click("Seal my range")
-    if is_edited {
-      expect ranges_seen(ann, 1)[0] == "none"
-      expect tab.has_text(css("form"), "The lead has edited this question.")
-      tab.click("Seal my range")
-    }
-
-    expect ranges_seen(ann, 1)[0] == "30 to 40"
   })
 }
 

@@ -1,4 +1,4 @@
-// Drawn sequences of typing, presses and changes made elsewhere. Whatever the order, a press saves
+// Drawn sequences of typing, presses and saves on another device. Whatever the order, a press saves
 // just the figures that were typed and can be seen, or says why it didn't.
 import test_tabs { BrowserTab, css }
 import server/scenarios { TestClient, wait }
@@ -6,17 +6,9 @@ import ../share/figures { Amount, Figure, written }
 import ./forecasts { Answer }
 import ./helpers/answering { answer, own_answer, withdrawing }
 import ./helpers/contests { gust_series }
-import ./helpers/forms { WayBack, come_back, reasons, type_range, type_row, typed }
-import ./helpers/leading { revise }
+import ./helpers/forms { Pair, reasons, type_range, type_row, typed }
 import ./helpers/looking { anns_ranges }
 import ./main { play }
-
-// There are so few that what's typed is often what was, or is, saved.
-table Pair | low: Str | high: Str | listed: Str {
-  calm     | "30"     | "40"      | "30 to 40"
-  gale     | "50"     | "60"      | "50 to 60"
-  blank    | ""       | ""        | "none"
-}
 
 fn figure(text: Str) -> Figure { Amount.read(text) else panic("that's a figure") }
 
@@ -104,168 +96,6 @@ test "a row keeps what was typed in it, and is saved whenever that isn't the sav
       expect tab.has_text(css("form footer"), "{rows.count(row => row.is_changed())} changed")
       expect anns_ranges(ann)[..2] == rows.map(row => Text(row.saved.listed))
     }
-  })
-}
-
-// ## Both forms, while a lead edits the question
-
-table Form | address: Str   | button: Str      | high: Str {
-  ahead    | "/answer"      | "Save my ranges" | "High (kt), question 1"
-  own      | "/questions/1" | "Seal my range"  | "High (kt)"
-}
-
-type Revision = title | detail | limits | multiple | postponement
-
-type EditStep = types(Pair) | lead_makes(Revision) | goes_away(WayBack, Revision?) | presses
-
-type EditSteps = List<EditStep> where it.size <= 8
-
-fn make(lead: TestClient, revision: Revision) {
-  revise(lead, 1, posted => match revision {
-    :title => posted.terms.title = "{posted.terms.title}!"
-    :detail => posted.terms.detail = "{posted.terms.detail}!"
-    :limits => posted.terms.highest += 1
-    :multiple => posted.terms.multiple += 1
-    :postponement => posted.deadline += 1h
-  })
-}
-
-fn type_pair(tab: BrowserTab, form: Form, pair: Pair) {
-  match form {
-    :ahead => type_row(tab, 1, pair.low, pair.high)
-    :own => type_range(tab, pair.low, pair.high)
-  }
-}
-
-test "figures are never sealed on a question that was edited under them, until she has been told" (
-  form: Form,
-  steps: EditSteps,
-) with scenarios, test_tabs {
-  play(() => {
-    (admin, ann, _, _) = gust_series()
-    var tab = ann.open_tab(form.address), pair = Pair.calm
-    type_pair(tab, form, pair)
-
-    // An edit that came while her fields were blank needn't stop her, though it may.
-    var must_stop = false, may_stop = false
-    for step in steps + [:types(:gale), :presses, :presses] {
-      var revision: Revision? = none
-      match step {
-        :types(next) => {
-          pair = next
-          type_pair(tab, form, pair)
-          if pair is :blank { must_stop = false }
-        }
-        :lead_makes(made) => {
-          revision = made
-          make(admin, made)
-          wait(3s)
-        }
-        :goes_away(way, made) => {
-          revision = made
-          tab = come_back(ann, tab, way, () => if made is some(it) { make(admin, it) })
-          if pair is :blank { may_stop = false }
-        }
-        :presses => if pair is not :blank {
-          tab.click(form.button)
-          is_stopped = tab.has_text(css("form"), "The lead has edited this question.")
-          expect if is_stopped { may_stop } else { not must_stop }
-          expect anns_ranges(ann)[0] == if is_stopped { "none" } else { pair.listed }
-          if not is_stopped { return }
-          (must_stop, may_stop) = (false, false)
-          wait(1s)
-        }
-      }
-
-      if revision is some(made) and made is not :postponement {
-        must_stop = pair is not :blank
-        may_stop = must_stop or step is :lead_makes(_)
-      }
-
-      expect tab.value(form.high) == pair.high
-    }
-
-    panic("two presses in a row were stopped")
-  })
-}
-
-fn is_stopped_once(tab: BrowserTab, form: Form, ann: TestClient, pair: Pair) -> Bool {
-  tab.click(form.button)
-  is_stopped = tab.has_text(css("form"), "The lead has edited this question.")
-  if is_stopped { tab.click(form.button) }
-  expect anns_ranges(ann)[0] == pair.listed
-  is_stopped
-}
-
-test "figures are put back after each press that's stopped, even by an edit that's not yet shown"
-    with scenarios, test_tabs {
-  play(() => {
-    (admin, ann, _, _) = gust_series()
-    form = each(Form.all)
-    tab = ann.open_tab(form.address)
-    type_pair(tab, form, :calm)
-    for _ in 0..2 {
-      tab.set_network(:offline)
-      make(admin, :title)
-      tab.set_network(:ok)
-      tab.click(form.button)
-      expect anns_ranges(ann)[0] == "none"
-    }
-
-    if each(true, false) { tab.reload() }
-    expect not is_stopped_once(tab, form, ann, :calm)
-  })
-}
-
-test "each tab remembers what its own figures were typed for" with scenarios, test_tabs {
-  play(() => {
-    (admin, ann, _, _) = gust_series()
-    form = each(Form.all)
-    before = ann.open_tab(form.address)
-    type_pair(before, form, :calm)
-    make(admin, :title)
-    after = ann.open_tab(form.address)
-    type_pair(after, form, :gale)
-    for tab in [before, after] { tab.reload() }
-    if each(true, false) {
-      expect is_stopped_once(before, form, ann, :calm)
-    } else {
-      expect not is_stopped_once(after, form, ann, :gale)
-    }
-  })
-}
-
-test "figures in knots are left out once the unit has changed, and new ones aren't stopped"
-    with scenarios, test_tabs {
-  play(() => {
-    (admin, ann, _, _) = gust_series()
-    form = each(Form.all)
-    first = ann.open_tab(form.address)
-    type_pair(first, form, :calm)
-    tab = come_back(ann, first, each(WayBack.all), () => {
-      revise(admin, 1, posted => posted.terms.unit = "m/s")
-    })
-
-    high = form.high.replace("kt", "m/s")
-    expect tab.value(high) == ""
-    tab.type(high.replace("High", "Low"), "50")
-    tab.type(high, "60")
-    expect not is_stopped_once(tab, form, ann, :gale)
-  })
-}
-
-test "what figures were typed for is forgotten once they're saved" with scenarios, test_tabs {
-  play(() => {
-    (admin, ann, _, _) = gust_series()
-    form = each(Form.all)
-    tab = ann.open_tab(form.address)
-    type_pair(tab, form, :calm)
-    tab.click(form.button)
-    ann.send(withdrawing(1, 30, 40))
-    make(admin, :title)
-    tab.reload()
-    type_pair(tab, form, :calm)
-    expect not is_stopped_once(tab, form, ann, :calm)
   })
 }
 

@@ -1,6 +1,12 @@
 // Steps on the two answer forms: a question's own, and the rows for answering ahead.
 import test_tabs { BrowserTab, css }
-import server/scenarios { TestClient, wait }
+
+// The ranges for drawn steps. There are so few that what's typed is often what was, or is, saved.
+pub table Pair | low: Str | high: Str | listed: Str {
+  calm     | "30"     | "40"      | "30 to 40"
+  gale     | "50"     | "60"      | "50 to 60"
+  blank    | ""       | ""        | "none"
+}
 
 pub fn type_range(tab: BrowserTab, low: Str, high: Str) {
   tab.type("Low (kt)", low)
@@ -19,31 +25,4 @@ pub fn typed(tab: BrowserTab, numbers: [Int]) -> List<Text> {
 
 pub fn reasons(tab: BrowserTab, number: Int) -> List<Text> {
   tab.texts(css("[name=question_{number}] .field-error"))
-}
-
-pub type WayBack = back | reload | two_reloads | link | new_tab
-
-// Leaves the screen while `meanwhile` happens, and returns the tab in which she comes back to it.
-pub fn come_back(ann: TestClient, tab: BrowserTab, way: WayBack, meanwhile: fn()) -> BrowserTab {
-  address = tab.address()
-  if way is :back | :link { tab.click("Standings") }
-  if way is :new_tab {
-    // Chromium's tab is closed at once, so it needs a moment to put its typing on the device.
-    wait(3s)
-    tab.close()
-  }
-
-  meanwhile()
-  match way {
-    :back => tab.back()
-    :reload => tab.reload()
-    :two_reloads => for _ in 0..2 { tab.reload() }
-    :link => {
-      tab.click("Questions")
-      tab.click(css("header a[href='{address}'], li li a[href='{address}']"))
-    }
-    :new_tab => return ann.open_tab(address)
-  }
-
-  tab
 }
