@@ -6,15 +6,14 @@ longest series, and once those are called off the season has to be finished. It 
     stet build && PROGRAM=tmp/main PORT=8090 slow/largest_season.py [QUESTIONS]
 """
 import sys
-import tempfile
 import time
 from concurrent.futures import ThreadPoolExecutor
 from pathlib import Path
 
 sys.dont_write_bytecode = True
 sys.path.insert(0, str(Path(__file__).parent.parent / "test"))
+from built_server import TERMS, Server, answer, post, rename, start_series, wait_to_close
 from chromium import Browser
-from full_season import TERMS, invite, post, sign_in, start_series, start_server, wait_for
 
 PLAYERS = 100  # full_season, in share/joining.stet
 QUESTIONS = int(sys.argv[1]) if sys.argv[1:] else 1830
@@ -25,9 +24,8 @@ WIDEST = "🌀"  # four bytes
 
 
 def answer_all(player, given, numbers):
-    change = {"now": {"range": given, "reasoning": WIDEST * 500}}
     for number in numbers:
-        player.call("forecasts/enter", number=number, terms=TERMS, change=change)
+        answer(player, number, *given, WIDEST * 500)
 
 
 def timed(client, export, **arguments):
@@ -60,22 +58,23 @@ def call_off_series(lead):
     assert not timed(lead, "questions/board")["under_way"]
 
 
-def play(lead, folder):
+def play(server):
     """Returns the players, once each question has been answered and has closed. The first has the narrowest ranges."""
+    lead = server.lead
     names = [f"player{i:03}" for i in range(PLAYERS)]
-    players = [invite(lead, name, folder) for name in names]
+    players = [server.invite(name) for name in names]
     for player, name in zip(players, names):
         own_ending = "".join(chr(ord(WIDEST) + int(digit)) for digit in name[-3:])
-        player.call("account/rename", change={"was": name, "now": WIDEST * 97 + own_ending})
+        rename(player, WIDEST * 97 + own_ending)
 
-    ranges = [{"low": 33, "high": 37}] + [{"low": 30, "high": 40}] * (PLAYERS - 1)
+    ranges = [(33, 37)] + [(30, 40)] * (PLAYERS - 1)
     with ThreadPoolExecutor(20) as pool:
         for done in range(0, QUESTIONS, BATCH):
             numbers = [post(lead, SECONDS_OPEN) for _ in range(min(BATCH, QUESTIONS - done))]
             list(pool.map(answer_all, players, ranges, [numbers] * PLAYERS))
 
     time.sleep(SECONDS_OPEN)
-    wait_for("the last deadline", lambda: lead.call("questions/one", number=QUESTIONS)["stage"] == "closed")
+    wait_to_close(lead, QUESTIONS)
     return players
 
 
@@ -129,16 +128,5 @@ def check_season(browser, lead, players):
     check_screens(browser, reader, totals)
 
 
-def main():
-    with tempfile.TemporaryDirectory() as folder, Browser() as browser:
-        server = start_server(folder)
-        try:
-            lead = wait_for("the server", lambda: sign_in("lead"))
-            check_season(browser, lead, play(lead, folder))
-        finally:
-            server.kill()
-            server.wait()
-
-
-if __name__ == "__main__":
-    main()
+with Server() as server, Browser() as browser:
+    check_season(browser, server.lead, play(server))

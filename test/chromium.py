@@ -5,7 +5,7 @@ import shutil
 import subprocess
 import tempfile
 
-from full_season import wait_for
+from built_server import wait_for
 
 
 class Browser:

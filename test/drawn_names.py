@@ -4,11 +4,10 @@ has scrambled."""
 import json
 import random
 import sys
-import tempfile
 
 sys.dont_write_bytecode = True
+from built_server import Server, answer, call_off, post, rename, start_series, wait_to_close
 from chromium import Browser
-from full_season import TERMS, invite, post, sign_in, start_series, start_server, wait_for
 
 # The text of each match, with its characters in the order that they're drawn, from left to right.
 AS_DRAWN = """selector => [...document.querySelectorAll(selector)].map(line => {
@@ -64,16 +63,11 @@ def as_drawn(browser, selector):
     return browser.evaluate(f"({AS_DRAWN})({json.dumps(selector)})")
 
 
-def rename(client, name):
-    client.call("account/rename", change={"was": client.call("account/my_name"), "now": name})
-
-
 def play_question(lead, players, ranges, reading):
     number = post(lead, seconds_open=3)
     for player, (low, high) in zip(players, ranges):
-        change = {"now": {"range": {"low": low, "high": high}, "reasoning": "A squall"}}
-        player.call("forecasts/enter", number=number, terms=TERMS, change=change)
-    wait_for("a deadline", lambda: lead.call("questions/one", number=number)["stage"] == "closed")
+        answer(player, number, low, high, "A squall")
+    wait_to_close(lead, number)
     lead.call("readings/record", number=number, seen="closed", reading=reading)
     return number
 
@@ -111,9 +105,7 @@ def check_every_screen(browser, lead, players):
     for _ in range(2):
         scored = play_question(lead, players, [(30, 40)] * 3, 35)
     called_off = play_question(lead, players, [(30, 40)] * 3, 35)
-    seen = lead.call("questions/one", number=called_off)
-    lead.call("readings/call_off", number=called_off, reason="No data",
-              seen={part: seen[part] for part in ("terms", "deadline", "stage")})
+    call_off(lead, called_off)
     finish_season(lead)
     play_question(lead, players, [(30, 40)] * 3, 35)
     still_open = post(lead, seconds_open=3600)
@@ -132,13 +124,7 @@ def check_every_screen(browser, lead, players):
             assert not faults, ascii((pattern, path, faults))
 
 
-with tempfile.TemporaryDirectory() as folder, Browser() as browser:
-    server = start_server(folder)
-    try:
-        lead = wait_for("the server", lambda: sign_in("lead"))
-        players = [invite(lead, name, folder) for name in ["ann", "bo", "cy"]]
-        check_ranges_and_winner(browser, lead, players)
-        check_every_screen(browser, lead, players)
-    finally:
-        server.kill()
-        server.wait()
+with Server() as server, Browser() as browser:
+    players = [server.invite(name) for name in ["ann", "bo", "cy"]]
+    check_ranges_and_winner(browser, server.lead, players)
+    check_every_screen(browser, server.lead, players)

@@ -5,28 +5,19 @@ In it, ann@ is called "ann", bo@ is "Ann", and third@ is invited as "ANN". An in
 was withdrawn. Ann said 30 to 40 and Bo 35 to 55 on two questions, whose readings were both 40. The
 first was then called off, with no record of who did it."""
 import sys
-import tarfile
-import tempfile
 from pathlib import Path
 
 sys.dont_write_bytecode = True
-from full_season import Refused, sign_in, start_series, start_server, wait_for
+from built_server import Refused, Server, call_off, rename, sign_in, start_series
 
 
-def rename(client, name):
-    """Returns whether it was accepted."""
+def gets_name(client, name):
     try:
-        client.call("account/rename", change={"was": client.call("account/my_name"), "now": name})
+        rename(client, name)
     except Refused as refusal:
         assert "That name is taken" in str(refusal), refusal
         return False
     return True
-
-
-def call_off(lead, number):
-    sheet = lead.call("questions/one", number=number)
-    seen = {part: sheet[part] for part in ("terms", "deadline", "stage")}
-    lead.call("readings/call_off", number=number, seen=seen, reason="Faulty mast")
 
 
 def check_call_offs(lead):
@@ -51,21 +42,13 @@ def check_series(lead):
 
 
 def check_names(lead, ann, bo):
-    assert rename(ann, "ann") and rename(bo, "Ann") and rename(bo, "ANN")
+    assert gets_name(ann, "ann") and gets_name(bo, "Ann") and gets_name(bo, "ANN")
     lead.call("people/invite", name="ANN", email="third@example.com", role="lead")
-    assert not rename(lead, "Ann")
-    assert rename(bo, "Eru") and not rename(bo, "Ann")
+    assert not gets_name(lead, "Ann")
+    assert gets_name(bo, "Eru") and not gets_name(bo, "Ann")
 
 
-with tempfile.TemporaryDirectory() as folder:
-    with tarfile.open(Path(__file__).parent / "data" / "first_release.tar.gz") as saved:
-        saved.extractall(folder)
-    server = start_server(folder)
-    try:
-        lead = wait_for("the server", lambda: sign_in("lead"))
-        check_call_offs(lead)
-        check_series(lead)
-        check_names(lead, sign_in("ann"), sign_in("bo"))
-    finally:
-        server.kill()
-        server.wait()
+with Server(archive=Path(__file__).parent / "data" / "first_release.tar.gz") as server:
+    check_call_offs(server.lead)
+    check_series(server.lead)
+    check_names(server.lead, sign_in("ann"), sign_in("bo"))
