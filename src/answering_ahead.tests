@@ -193,6 +193,20 @@ test "a range that's typed again isn't dropped by a screen that has yet to hear 
   })
 }
 
+test "a row that's typed back to the saved range is unchanged, and still keeps her figures"
+    with scenarios, test_tabs {
+  play(() => {
+    (_, ann, _, _) = gust_series()
+    answer(ann, 1, 30, 40)
+    tab = ann.open_tab("/answer")
+    for high in ["44", "40"] { tab.type("High (kt), question 1", high) }
+    expect tab.is_visible("0 changed") and tab.is_disabled("Save my ranges")
+    answer(ann, 1, 50, 60)
+    expect becomes_true(5s, () => tab.is_visible("1 changed"))
+    expect typed(tab, [1]) == ["30-40"]
+  })
+}
+
 test "a row that she hasn't touched follows another device" with scenarios, test_tabs {
   play(() => {
     (_, ann, _, _) = gust_series()

@@ -328,6 +328,22 @@ test "her own withdrawal is no conflict with what she types next" with scenarios
   })
 }
 
+test "withdrawing keeps the figures that she had changed, and drops the saved reasoning"
+    with scenarios, test_tabs {
+  play(() => {
+    (_, ann, _, _) = gust_series()
+    answer(ann, 1, 30, 40, reasoning: "Surge")
+    tab = ann.open_tab("/questions/1")
+    tab.type("High (kt)", "44")
+    tab.click("Withdraw")
+    tab.click("Withdraw it")
+    expect own_answer(ann, 1) is none
+    expect ["Low (kt)", "High (kt)", "Your reasoning"].map(it => tab.value(it)) == ["30", "44", ""]
+    tab.click("Seal my range")
+    expect own_answer(ann, 1) == an_answer(30, 44)
+  })
+}
+
 test "a high from another tab has to be chosen only if she has typed a different one"
     with scenarios, test_tabs {
   play(() => {

@@ -5,7 +5,7 @@ import server/scenarios { Reply, TestClient, anonymous, checkpoint, start, wait 
 import ../share/figures { Amount }
 import ../share/joining
 import ./account
-import ./helpers/accounts { id_of, invited, joined, mailed_code, post_join, signed_in }
+import ./helpers/accounts { id_of, invited, joined, mailed_code, post_join, rename, signed_in }
 import ./helpers/answering { answer }
 import ./helpers/contests { gust_series, two_rounds }
 import ./helpers/days { march, wait_until }
@@ -24,11 +24,6 @@ fn invite(lead: TestClient, name: UserName, address: Str) {
 
 fn all_names(lead: TestClient) -> List<Text> {
   lead.send(Server.people.list()).map(person => person.name)
-}
-
-fn rename(user: TestClient, name: UserName) {
-  was = user.send(Server.account.my_name())
-  _ = user.send(Server.account.rename(Edit<UserName>.of(was, name)))
 }
 
 test "a finished season can't be made to list one name twice" with scenarios {

@@ -1,11 +1,12 @@
 import test_tabs { css, open_tab }
-import server/scenarios { becomes_true, wait }
-import ./helpers/accounts { joined, signed_in }
-import ./helpers/answering { answer }
+import server/scenarios { TestClient, becomes_true, wait }
+import ./helpers/accounts { id_of, joined, signed_in }
+import ./helpers/answering { answer, withdrawing }
 import ./helpers/contests { gust_series, play_round, short_season, two_rounds }
 import ./helpers/days { march, wait_until }
-import ./helpers/leading { call_off, gust_terms, post_gust, revise }
+import ./helpers/leading { call_off, gust_terms, post_gust, revise, score }
 import ./main { play }
+import ./people
 import ./posting { Posting }
 
 test "a visitor gets a worked example, and nothing of the contest" with scenarios, test_tabs {
@@ -119,5 +120,56 @@ test "a series' open questions share a card, which counts those that are left to
       == ["1 of 3 answered", "1 of 3 answered", "0 of 3 answered"]
     tab.click("For Mar 3")
     expect tab.address() == "/questions/2"
+  })
+}
+
+test "the latest result and the rank chart go by when each question was first scored"
+    with scenarios, test_tabs {
+  play(() => {
+    (admin, ann, _, _) = gust_series()
+    answer(ann, 1, 30, 40)
+    answer(ann, 2, 28, 36)
+    wait_until(march(3) + 1h)
+    score(admin, 2, 30)
+    wait(1m)
+    score(admin, 1, 35)
+    tab = ann.open_tab("/")
+    expect tab.is_visible("Latest result · Question 1 · Deadline Mar 2, 2027")
+
+    wait(1m)
+    score(admin, 2, 31)
+    tab.reload()
+    expect tab.is_visible("Latest result · Question 1 · Deadline Mar 2, 2027")
+    tab.click("Standings")
+    expect tab.texts(css(".race .axis span")) == ["Q2", "Q1"]
+
+    call_off(admin, 1)
+    tab.visit("/")
+    expect tab.is_visible("Latest result · Question 2 · Deadline Mar 3, 2027")
+    expect tab.texts(css(".reading-flag")) == ["31 kt"]
+    expect tab.is_visible("It was inside your range, so you pay 8.")
+  })
+}
+
+// What the first screen says of question 1, and then what its own screen does.
+fn turnouts(lead: TestClient) -> List<Text> {
+  lead.open_tab("/").texts(css(".series-card li:first-child > :last-child"))
+    + lead.open_tab("/questions/1").texts(css("aside h2"))
+}
+
+test "the first screen and a question's own count the same players and answers"
+    with scenarios, test_tabs {
+  play(() => {
+    (admin, ann, bo, _) = gust_series()
+    answer(ann, 1, 30, 40)
+    answer(bo, 1, 35, 55)
+    bo.send(withdrawing(1, 35, 55))
+    _ = joined("Di")
+    expect turnouts(admin) == ["1 of 4 answered", "1 of 4 answered"]
+    for name in ["Di", "Ann"] {
+      admin.send(Server.people.set_disabled(id_of(admin, name), true))
+    }
+
+    expect turnouts(admin) == ["1 of 3 answered", "1 of 3 answered"]
   })
 }

@@ -1,11 +1,15 @@
 import test_tabs { css }
 import server/scenarios { wait }
 import ../share/figures { Amount }
+import ../share/terms { Terms }
 import ./helpers/accounts { id_of, joined, signed_in }
 import ./helpers/answering { answer }
-import ./helpers/contests { short_season }
+import ./helpers/contests { gust_series, short_season }
+import ./helpers/days { march, wait_until }
 import ./helpers/leading { finish_first, post_gust, score }
+import ./helpers/looking { places }
 import ./main { play }
+import ./posting { Posting }
 
 test "a record has each scored question, and nothing of an open one" with scenarios, test_tabs {
   play(() => {
@@ -62,5 +66,31 @@ test "the aim and the advice go by the questions that were answered" with scenar
     tab = ann.open_tab("/standings/{id_of(lead, "ann")}")
     expect tab.is_visible("Aim for 78%")
     expect tab.is_visible("These ranges miss often, so wider ones may cost less.")
+  })
+}
+
+test "figures below zero are entered, charged and recorded like any others"
+    with scenarios, test_tabs {
+  play(() => {
+    (admin, ann, bo, _) = gust_series()
+    terms = Terms { title: "Lowest temperature", unit: "°C", lowest: -10, highest: 10, multiple: 2 }
+    expect admin.send(Server.posting.post(Posting { terms, deadline: march(2) })) == 4
+    (ahead, own) = (ann.open_tab("/answer"), bo.open_tab("/questions/4"))
+    ahead.type("Low (°C), question 4", "-3.5")
+    ahead.type("High (°C), question 4", "-0.25")
+    ahead.click("Save my ranges")
+    own.type("Low (°C)", "-4")
+    own.type("High (°C)", "1")
+    own.click("Seal my range")
+    for tab in [ahead, own] { tab.close() }
+    wait_until(march(2) + 1h)
+    score(admin, 4, -4)
+
+    tab = ann.open_tab("/questions/4")
+    expect tab.is_visible("It was 0.5 °C below your range, so you pay 4.25.")
+    tab.visit("/standings/{id_of(admin, "Ann")}")
+    expect tab.is_visible("Width 3.25, misses 1, skips 0")
+    expect tab.is_visible("0 too low, 1 too high")
+    expect places(ann) == ["1 Ann 4.25", "2 Bo 5", "2 Cy 5"]
   })
 }

@@ -2,8 +2,11 @@ import test_tabs { css }
 import server/scenarios { TestClient, wait }
 import ../share/terms { Terms }
 import ./helpers/accounts { signed_in }
-import ./helpers/contests { play_round, short_season }
-import ./helpers/leading { call_off, finish_first, gust_terms, post_gust }
+import ./helpers/answering { answer }
+import ./helpers/contests { gust_series, play_round, short_season }
+import ./helpers/days { march, wait_until }
+import ./helpers/leading { call_off, finish_first, gust_terms, post_gust, score }
+import ./helpers/looking { places }
 import ./main { play }
 import ./posting { Posting }
 
@@ -97,5 +100,20 @@ test "paging reaches every row that a search finds" with scenarios, test_tabs {
     }
 
     expect reached == rainy
+  })
+}
+
+test "a skip that costs as little as the only answer isn't a best answer"
+    with scenarios, test_tabs {
+  play(() => {
+    (admin, ann, bo, _) = gust_series()
+    answer(ann, 1, 30, 40)
+    wait_until(march(2) + 1h)
+    score(admin, 1, 43)
+    expect places(bo) == ["1 Ann 40", "1 Bo 40", "1 Cy 40"]
+    tab = bo.open_tab("/questions/1")
+    expect tab.texts(css(".who:has(.best) .name")) == ["Ann"]
+    tab.click("Results")
+    expect tab.texts(css("tbody td"))[2..] == ["43 kt", "Ann", "40", "40"]
   })
 }

@@ -368,3 +368,21 @@ test "each mistake in a series' schedule is explained at its field" with scenari
     expect admin.send(Server.series.list(none)).series.is_empty()
   })
 }
+
+test "a template asks before it replaces a lead's words, and not before it replaces another"
+    with scenarios, test_tabs {
+  play(() => {
+    tab = gust_series().0.open_tab("/series/new")
+    tab.type("Question", "Gust at the pier")
+    tab.click("Lowest pressure")
+    expect tab.is_visible("Replace what you've written?")
+    tab.click("Cancel")
+    expect tab.value("Question") == "Gust at the pier"
+    tab.click("Lowest pressure")
+    tab.click("Replace it")
+    expect ["Question", "Unit", "Lowest figure", "Highest figure"].map(it => tab.value(it))
+      == ["Lowest pressure", "hPa", "960", "1040"]
+    tab.click("Highest temperature")
+    expect tab.value("Question") == "Highest temperature" and tab.count(css("dialog")) == 0
+  })
+}

@@ -1,10 +1,11 @@
 // Where scenes get their users. As in all of this folder, nothing here imports a feature's tests.
+import calls { Edit }
 import test_tabs { BrowserTab }
 import server/scenarios {
   Checkpoint, Reply, TestClient, anonymous, as_user, becomes_true, checkpoint, last_as_reply,
 }
 import ../../share/joining { anyone_may_join }
-import ../account
+import ../account { UserName }
 import ../people
 import ../reset
 import ../roles { Role }
@@ -57,6 +58,11 @@ pub fn invited(name: Str, role: Role = :forecaster) -> (TestClient, Text) {
 pub fn id_of(staff: TestClient, name: Str) -> Text {
   everyone = staff.send(Server.people.list())
   copy (everyone.first_where(it => it.email == "{name}@example.com") else panic("not listed")).id
+}
+
+pub fn rename(user: TestClient, name: UserName) {
+  was = user.send(Server.account.my_name())
+  _ = user.send(Server.account.rename(Edit<UserName>.of(was, name)))
 }
 
 pub fn join_by_form(tab: BrowserTab, name: Str) {

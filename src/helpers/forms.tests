@@ -3,9 +3,9 @@ import test_tabs { BrowserTab, css }
 
 // The ranges for drawn steps. There are so few that what's typed is often what was, or is, saved.
 pub table Pair | low: Str | high: Str | listed: Str {
-  calm     | "30"     | "40"      | "30 to 40"
-  gale     | "50"     | "60"      | "50 to 60"
-  blank    | ""       | ""        | "none"
+  calm         | "30"     | "40"      | "30 to 40"
+  gale         | "50"     | "60"      | "50 to 60"
+  blank        | ""       | ""        | "none"
 }
 
 pub fn type_range(tab: BrowserTab, low: Str, high: Str) {
