@@ -1,4 +1,8 @@
-// Where a forecaster enters, changes or withdraws their range.
+// A question's own form, where a forecaster enters, changes or withdraws their range.
+//
+// Apart from a mistake in the figures or a passed deadline, two things stop a press:
+// - The lead has edited the question, so `typed_over` no longer matches it. That stops one press.
+// - Another device has changed the answer. Stet's draft notices that, and asks which to keep.
 import calls { Seen }
 import editing { Draft }
 import widgets/dialog
@@ -6,8 +10,9 @@ import widgets/toasts
 import ../../share/scoring
 import ../../src/forecasts { Answer }
 import ../../src/questions { Sheet }
+import ./figure_fields { enter_range, is_unsaved }
 import ./layout { Field }
-import ./range_picker { RangePicker, enter_figure }
+import ./range_picker { RangePicker }
 import ./sheets
 import ./typed_for
 import ./wording
@@ -16,18 +21,17 @@ pub view AnswerForm(sheet: Sheet) {
   live saved = sheets.your_entry(sheet)?.answer
   live unit = sheet.terms.unit
   var draft = Draft.of(@saved).preset((edit start) => if @saved is some(answer) {
-    enter_figure(edit start.range.low, answer.range.low)
-    enter_figure(edit start.range.high, answer.range.high)
+    enter_range(edit start.range, answer.range)
   })
 
-  // The terms that they've been shown. The server refuses a press once these are out of date.
-  var terms = sheet.terms
+  // The terms that the figures are for, which a press sends with them.
+  var typed_over = sheet.terms
   live _memory = typed_for.memory(
     "question {sheet.number}",
     @draft.range,
     @saved?.range,
-    @terms,
-    on.put_back: @terms = value,
+    @typed_over,
+    on.put_back: @typed_over = value,
   )
 
   // Once they've been told of an edit, the next press goes by the question as it now stands.
@@ -35,11 +39,11 @@ pub view AnswerForm(sheet: Sheet) {
     restart if running
 
     await typed_for.end_of_press()
-    @terms = sheet.terms
+    @typed_over = sheet.terms
   }
 
   fn keep_unsaved(typed: Draft<Answer?>, withdrawn: Answer) {
-    if typed_for.is_unsaved(typed.range, withdrawn.range) { @draft.range = typed.range }
+    if is_unsaved(typed.range, withdrawn.range) { @draft.range = typed.range }
     if typed.reasoning.text() != withdrawn.reasoning { @draft.reasoning = typed.reasoning }
   }
 
@@ -49,7 +53,7 @@ pub view AnswerForm(sheet: Sheet) {
     key={sheet.number}
     on.submit={
       // allow(unchecked-edit): no refresh changes these terms, so the server's check covers all.
-      await Server.forecasts.enter(sheet.number, Seen.of(@terms), form) catch refusal {
+      await Server.forecasts.enter(sheet.number, Seen.of(@typed_over), form) catch refusal {
         if refusal.code == "changed_elsewhere" { take_in_edit() }
         fail refusal
       }
@@ -85,23 +89,16 @@ pub view AnswerForm(sheet: Sheet) {
         if @saved is none { "Seal my range" } else { "Save changes" }
       </button>
       if @saved is some(answer) {
-        <WithdrawButton
-          number={sheet.number}
-          answer={answer}
-          draft={@draft}
-          on.withdraw={keep_unsaved(value, answer)}
-        />
+        // The handler keeps these two as they were at the click, before the form started over.
+        typed = @draft
+        <WithdrawButton number={sheet.number} answer={answer} on.withdraw={keep_unsaved(typed, answer)}/>
       }
     </footer>
   </form>
 }
 
-view WithdrawButton(
-  number: Int,
-  answer: Answer,
-  draft: Draft<Answer?>,
-  on.withdraw: Draft<Answer?>,
-) {
+// `on.withdraw` is called once the form has been cleared.
+view WithdrawButton(number: Int, answer: Answer, on.withdraw) {
   live decision = calls.deciding_on(answer)
 
   fn ask() -> Bool {
@@ -118,13 +115,12 @@ view WithdrawButton(
     class="ghost"
     on.click={
       if await ask() {
-        typed = copy draft
         await Server.forecasts.withdraw(number, @decision.seen)
 
         // The form starts over, or it would take this for someone else's change.
         form.reset()
         await next_draw()
-        await on.withdraw(typed)
+        await on.withdraw()
       }
     }
   >

@@ -6,8 +6,7 @@ import ../../share/figures { Range, written }
 import ../../share/terms { Terms }
 import ../../src/forecasts { RangeChange }
 import ../../src/questions { Card }
-import ./range_picker { enter_figure }
-import ./typed_for
+import ./figure_fields { enter_range, is_unsaved }
 
 // A row that has closed stops one press, and is left out once that has said why.
 pub type Status = open | closed | left_out
@@ -30,7 +29,7 @@ pub fn Row.field(self) -> HtmlName { "question_{@number}" }
 
 // Whether a press would try to save it.
 pub fn Row.is_changed(self) -> Bool {
-  @status is not :left_out and typed_for.is_unsaved(@typed, @saved())
+  @status is not :left_out and is_unsaved(@typed, @saved())
 }
 
 // Call this whenever its fields change. A row that has been typed in stays touched, even if it
@@ -48,11 +47,7 @@ pub fn Row.notice_typing(edit self) {
 fn fresh(card: Card) -> Row {
   was = card.your_range
   var typed = Draft<Range>.blank()
-  if was is some(range) {
-    enter_figure(edit typed.low, range.low)
-    enter_figure(edit typed.high, range.high)
-  }
-
+  if was is some(range) { enter_range(edit typed, range) }
   Row { number: card.number, card, terms: card.terms, was, typed }
 }
 

@@ -8,8 +8,8 @@ import ../../share/figures { Multiple }
 import ../../share/scoring
 import ../../share/terms { Terms }
 import ../../src/posting { Posting }
+import ./figure_fields { enter_figure }
 import ./layout { Field, Shell }
-import ./range_picker { enter_figure }
 import ./wording
 
 pub const templates: List<Terms> = [

@@ -5,6 +5,7 @@ import ../../share/figures { Amount, Figure, Range, written }
 import ../../share/scoring
 import ../../share/terms { Terms }
 import ./axis { Axis }
+import ./figure_fields { enter_figure }
 import ./wording
 
 // Where the two thumbs are, in notches.
@@ -70,12 +71,6 @@ pub view RangePicker(terms: Terms, edit range: Draft<Range>) {
       " for every 1 {terms.unit} outside."
     </p>
   }
-}
-
-// A draft's own `set` would show 24 as "24.00". That's still the text to enter, since the form
-// takes any other spelling of a saved figure for a change to it.
-pub fn enter_figure(edit field: Draft<Figure>, figure: Amount) {
-  editing.enter(edit field, figure.text(), shown: written(figure))
 }
 
 // How far a thumb moves at a time, in hundredths.

@@ -5,6 +5,7 @@ import json { Json }
 import page { StorageArea }
 import ../../share/figures { Range }
 import ../../share/terms { Terms }
+import ./figure_fields { is_unsaved }
 
 data Note { low: Text, high: Text, terms: Terms }
 
@@ -12,12 +13,6 @@ Note is Json
 
 // Each tab has its own typing, and what a closed tab had is put back in another.
 const areas: List<StorageArea> = [:session, :local]
-
-// Whether the fields have anything but the saved range. Blank ones have nothing to save.
-pub fn is_unsaved(typed: Draft<Range>, saved: Range?) -> Bool {
-  is_blank = typed.low.text().is_blank() and typed.high.text().is_blank()
-  not is_blank and (saved is none or typed.value() != saved)
-}
 
 // `place` tells these fields from all others, and `terms` are the ones that a press would send.
 // `on.put_back` is given the earlier terms, once the fields have the figures that were left there.
