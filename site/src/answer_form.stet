@@ -91,7 +91,11 @@ pub view AnswerForm(sheet: Sheet) {
       if @saved is some(answer) {
         // The handler keeps these two as they were at the click, before the form started over.
         typed = @draft
-        <WithdrawButton number={sheet.number} answer={answer} on.withdraw={keep_unsaved(typed, answer)}/>
+        <WithdrawButton
+          number={sheet.number}
+          answer={answer}
+          on.withdraw={keep_unsaved(typed, answer)}
+        />
       }
     </footer>
   </form>
