@@ -46,7 +46,7 @@ def answer_series(lead, players):
     for player in players[1:]:
         player.call("forecasts/enter_several", changes=changes)
     timed(players[0], "forecasts/enter_several", changes=changes)
-    cards = timed(players[0], "questions/board")["under_way"]
+    cards = timed(players[0], "home/board")["under_way"]
     assert [card["turnout"]["answered"] for card in cards] == [PLAYERS] * len(numbers)
 
 
@@ -55,7 +55,7 @@ def call_off_series(lead):
         assert len(series["open"]) == 7
         seen = {part: series[part] for part in ("open", "days_left")}
         timed(lead, "series/stop_and_call_off", number=series["number"], seen=seen, reason=WIDEST * 200)
-    assert not timed(lead, "questions/board")["under_way"]
+    assert not timed(lead, "home/board")["under_way"]
 
 
 def play(server):
@@ -109,7 +109,7 @@ def check_screens(browser, reader, totals, season=1):
 
 def check_season(browser, lead, players):
     reader = players[0]
-    assert len(timed(reader, "questions/board")["under_way"]) == QUESTIONS
+    assert len(timed(reader, "home/board")["under_way"]) == QUESTIONS
     look(browser, lead, "/", ".question-card")
 
     # All but one tie for the best answer to every question, until the readings are corrected.
@@ -118,7 +118,7 @@ def check_season(browser, lead, players):
     record_all(lead, {"scored": 30}, 35)
     totals = [(1, 4 * QUESTIONS)] + [(2, 10 * QUESTIONS)] * (PLAYERS - 1)
     check_screens(browser, reader, totals)
-    assert timed(reader, "questions/board")["latest_result"]["number"] == QUESTIONS
+    assert timed(reader, "home/board")["latest_result"]["number"] == QUESTIONS
 
     answer_series(lead, players)
     look(browser, reader, "/answer", ".answer-row")

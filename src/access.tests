@@ -16,7 +16,7 @@ import ./main { play }
 import ./people
 import ./posting { Posting }
 import ./questions
-import ./readings { Asked }
+import ./readings
 import ./seasons { Scores }
 import ./series { Remaining }
 import ./state { Stage }
@@ -28,6 +28,7 @@ test "each route keeps users apart" with scenarios {
   access_test.run(play, set_up_users, [
     :shared("/_calls/account/join"),
     :shared("/_calls/reset/*"),
+    :shared("/_calls/home/board"),
     :shared("/_calls/questions/*"),
     :shared("/_calls/records/*"),
     :shared("/_calls/series/list"),

@@ -1,6 +1,6 @@
 // The screen where a forecaster answers every open question in one press.
-import test_tabs { BrowserTab, css, open_blank_tab }
-import server/scenarios { TestClient, becomes_true, wait }
+import test_tabs { css, open_blank_tab }
+import server/scenarios { becomes_true, wait }
 import ./helpers/accounts { sign_in_by_form }
 import ./helpers/answering { answer, own_answer, withdrawing }
 import ./helpers/contests { gust_series }

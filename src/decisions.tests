@@ -1,7 +1,7 @@
 // Finishing a season, calling a question off and withdrawing a range can't be undone. Each test
 // changes something from elsewhere while the person is being asked to confirm.
 import calls { Edit }
-import test_tabs { BrowserTab, css }
+import test_tabs { BrowserTab }
 import server/scenarios { wait }
 import ../share/terms { Terms }
 import ./helpers/accounts { invited, joined, signed_in }

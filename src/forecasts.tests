@@ -1,7 +1,7 @@
-import calls { ExportCall }
+import calls
 import tasks
-import test_tabs { BrowserTab, css }
-import server/scenarios { TestClient, anonymous, becomes_true, kill, move_clock, start, wait }
+import test_tabs { css }
+import server/scenarios { anonymous, becomes_true, kill, move_clock, start, wait }
 import ./helpers/accounts { joined, signed_in }
 import ./helpers/answering { an_answer, answer, first_range, first_row, own_answer, withdrawing }
 import ./helpers/contests { gust_series }

@@ -6,6 +6,7 @@ import server/backend { fake_user }
 import server/private_rows { Private }
 import ../share/figures { Range }
 import ../share/terms { Terms }
+import ./home
 import ./questions
 import ./records
 import ./results
@@ -59,7 +60,7 @@ test "no screen's data grows with all that a season's players have written" {
   user = fake_user(0.zero_pad(32))
   screen = each(Screen.all)
   size = tasks.isolated(limits: tasks.Limits { memory }, () => match screen {
-    :first => calls.result_as_json(questions.board(user, db)).size
+    :first => calls.result_as_json(home.board(user, db)).size
     :standings => calls.result_as_json(standings.table(user, db, none)).size
     :results => calls.result_as_json(results.list(user, db, none)).size
     :record => calls.result_as_json(records.of_player(user, db, user.id, none)).size

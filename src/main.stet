@@ -14,6 +14,7 @@ import server/private_rows
 import server/saved_state
 import ./access
 import ./forecasts
+import ./home
 import ./people
 import ./privacy
 import ./questions
@@ -32,8 +33,8 @@ claim never uses access.forecast except [
   forecasts.enter,
   forecasts.enter_several,
   forecasts.withdraw,
+  home.board,
   questions.one,
-  questions.board,
   records.of_player,
   results.list,
   standings.table,
@@ -43,6 +44,7 @@ claim never uses access.forecast except [
 // has closed. So no job, rule or other file's export may.
 claim never uses access.forecast except [
   forecasts.add_routes,
+  home.add_routes,
   questions.add_routes,
   records.add_routes,
   results.add_routes,

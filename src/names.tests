@@ -1,7 +1,7 @@
 import calls { Edit }
 import tasks
 import test_tabs { css, open_tab }
-import server/scenarios { Reply, TestClient, anonymous, checkpoint, start, wait }
+import server/scenarios { TestClient, anonymous, checkpoint, start, wait }
 import ../share/figures { Amount }
 import ../share/joining
 import ./account

@@ -1,19 +1,19 @@
 import test_tabs { css, open_blank_tab }
-import server/scenarios { TestClient, anonymous, becomes_true, kill, start, wait }
+import server/scenarios { anonymous, becomes_true, kill, start, wait }
 import ./helpers/accounts { joined, sign_in_by_form, signed_in }
 import ./helpers/answering { answer, first_range }
 import ./helpers/leading { gust_terms, post_gust }
 import ./helpers/looking { ranges_seen }
+import ./home
 import ./main { play }
-import ./questions
 
 test "only a lead posts a question, and only those who are signed in see it" with scenarios {
   play(() => {
     ann = joined("ann")
     expect post_gust(ann) fails e and e.kind is :forbidden
     expect post_gust(signed_in("admin")) == 1
-    expect ann.send(Server.questions.board()).under_way.size == 1
-    expect anonymous().send(Server.questions.board()) fails e and e.kind is :signed_out
+    expect ann.send(Server.home.board()).under_way.size == 1
+    expect anonymous().send(Server.home.board()) fails e and e.kind is :signed_out
   })
 }
 

@@ -7,6 +7,8 @@ import ../share/figures { Figure }
 import ../share/schedule { Plan }
 import ../share/terms { Terms }
 import ./forecasts { Answer, RangeChange }
+import ./home
+import ./players { players_in }
 import ./posting { Posting }
 import ./questions
 import ./readings { Asked }
@@ -55,14 +57,7 @@ pub fn question_keeps_secrets(user: User, db: State, other: State, number: Int) 
   claim result
 
   proof if db.questions.row(number) is some(question) {
-    questions.same_sheet(
-      db,
-      other,
-      user,
-      number,
-      question,
-      questions.players_in(db, user, question.season),
-    )
+    questions.same_sheet(db, other, user, number, question, players_in(db, user, question.season))
   }
 
   first = outcome(() => questions.one(user, db, number))
@@ -74,10 +69,10 @@ pub fn board_keeps_secrets(user: User, db: State, other: State) -> ProofOnly<Boo
   proved require differ_only_in_secrets(db, other, user.id)
   claim result
 
-  proof questions.same_cards(db, other, user, db.season)
-  proof questions.same_latest_result(db, other, user, db.season)
-  first = outcome(() => questions.board(user, db))
-  second = outcome(() => questions.board(user, other))
+  proof home.same_cards(db, other, user, db.season)
+  proof home.same_latest_result(db, other, user, db.season)
+  first = outcome(() => home.board(user, db))
+  second = outcome(() => home.board(user, other))
   proof_only(identical(first, second))
 }
 

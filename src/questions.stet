@@ -1,19 +1,17 @@
 // The questions, as everyone reads them.
 part proofs/questions
 
-import unicode
 import server/backend { User }
 import ../share/figures { Amount, Figure, Range }
 import ../share/scoring
-import ../share/terms { Terms, Title }
+import ../share/terms { Terms }
 import ./access
 import ./account
 import ./forecasts { Answer }
 import ./owed
+import ./players { Player, is_roster, players_in }
 import ./privacy
 import ./state { Question, SeriesDay, Stage, State }
-
-pub data Player { id: Text, name: Text, is_you: Bool }
 
 // One player's line on a question. `answer` is also none while it's hidden, and `cost` is none
 // until there's a reading.
@@ -65,10 +63,6 @@ pub spec fn is_true_entry(db: State, number: Int, question: Question, entry: Ent
   }
 }
 
-pub spec fn is_roster(db: State, season: Int, players: [Player]) -> Bool {
-  is_permutation(players.map(player => player.id), owed.roster(db, season))
-}
-
 export query one(user: User, db: State, number: Int) -> Sheet {
   claim succeeds == (db.questions.row(number) is not none)
   claim if succeeds { result.number == number and is_true_sheet(db, result) }
@@ -101,7 +95,7 @@ pub data Card {
 pub data Turnout { answered: Int, players: Int }
 
 // Whether the card has the saved question, the user's own range, and how many players have one.
-spec fn is_true_card(db: State, user: User, card: Card) -> Bool {
+pub spec fn is_true_card(db: State, user: User, card: Card) -> Bool {
   db.questions.row(card.number) is some(question)
     and (card.terms, card.deadline, card.stage)
       == (question.terms, question.deadline, question.stage)
@@ -112,44 +106,13 @@ spec fn is_true_card(db: State, user: User, card: Card) -> Bool {
       .count(id => db.forecasts.row((card.number, id)) is not none)
 }
 
-// `under_way` has the open questions and then those that await a reading, each by deadline.
-pub data Board { under_way: List<Card>, latest_result: Sheet?, series_titles: Map<Int, Title> }
-
-export query board(user: User, db: State) -> Board {
-  claim succeeds and every card in result.under_way { is_true_card(db, user, card) }
-  claim if succeeds and result.latest_result is some(sheet) { is_true_sheet(db, sheet) }
-
-  // Nobody pays for skipping a question that the first screen left out.
-  claim every (number, question) in owed.questions(db, db.season) {
-    if succeeds and question.stage is :open | :closed {
-      any card in result.under_way { card.number == number }
-    }
-  }
-
-  under_way = cards_in(db, user, db.season)
-    .filter(card => card.stage is :open | :closed)
-    .sorted_by(card => (card.stage is :closed, card.deadline))
-
-  series_titles = Map.of(
-    access.series(db, user, db.season),
-    ((number, series)) => (number, series.plan.terms.title),
-  )
-  Board { under_way, latest_result: latest_result(db, user, db.season), series_titles }
-}
-
-fn cards_in(db: State, user: User, season: Int) -> List<Card> {
-  claim result.map(card => card.number) == owed.questions(db, season).map(((number, _)) => number)
-  claim every card in result { is_true_card(db, user, card) }
-  claim every i, (number, question) in owed.questions(db, season) {
-    identical(result[i], card_for(db, user, number, question, access.players(db, user, season)))
-  }
-
-  player_ids = access.players(db, user, season)
-  access.questions(db, user, season)
-    .map(((number, question)) => { card_for(db, user, number, question, player_ids) })
-}
-
-fn card_for(db: State, user: User, number: Int, question: Question, player_ids: [Text]) -> Card {
+pub fn card_for(
+  db: State,
+  user: User,
+  number: Int,
+  question: Question,
+  player_ids: [Text],
+) -> Card {
   proved require db.questions.row(number) == question
     and player_ids == owed.roster(db, question.season)
   claim result.number == number and is_true_card(db, user, result)
@@ -171,35 +134,13 @@ fn card_for(db: State, user: User, number: Int, question: Question, player_ids: 
   }
 }
 
-// The sheet of the question that was last to get its first reading.
-fn latest_result(db: State, user: User, season: Int) -> Sheet? {
-  claim if result is some(sheet) { is_true_sheet(db, sheet) }
-
-  (number, question) = try last_scored(access.questions(db, user, season))
-  sheet_for(db, user, number, question, players_in(db, user, season))
-}
-
-fn last_scored(asked: [(Int, Question)]) -> (Int, Question)? {
-  claim if result is some(found) { asked.has(found) }
-
-  scored = asked.filter(((_, question)) => question.stage is :scored(_))
-  scored.sorted_by(((_, question)) => question.readings[0].at).last()
-}
-
-// In order of name.
-pub fn players_in(db: State, user: User, season: Int) -> List<Player> {
-  claim is_roster(db, season, result)
-  claim every player in result { player.is_you == (player.id == user.id) }
-
-  players = access.players(db, user, season)
-    .map(id => Player { id, name: account.name_of(db, id), is_you: id == user.id })
-  spec by_id = players
-  by_name = players.sorted_by(player => unicode.name_key(player.name))
-  proof permutation_map(by_name, by_id, player => player.id)
-  by_name
-}
-
-fn sheet_for(db: State, user: User, number: Int, question: Question, players: [Player]) -> Sheet {
+pub fn sheet_for(
+  db: State,
+  user: User,
+  number: Int,
+  question: Question,
+  players: [Player],
+) -> Sheet {
   proved require db.questions.row(number) == question and is_roster(db, question.season, players)
   claim result.number == number and is_true_sheet(db, result)
   claim result.entries.map(entry => entry.player) == players

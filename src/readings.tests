@@ -8,7 +8,7 @@ import ./helpers/leading { post_gust, score }
 import ./helpers/looking { ranges_seen }
 import ./main { play }
 import ./people
-import ./questions { Sheet }
+import ./questions
 
 fn costs(viewer: TestClient, number: Int) -> List<Amount> {
   viewer.send(Server.questions.one(number)).entries.filter_map(entry => entry.cost)

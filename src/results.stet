@@ -6,7 +6,7 @@ import time
 import server/backend { User }
 import ../share/figures { Amount, Figure }
 import ./owed
-import ./questions { Player }
+import ./players { Player, is_listed, is_roster, players_in }
 import ./rounds { Round }
 import ./seasons { Season }
 import ./state { State }
@@ -55,7 +55,7 @@ export query list(user: User, db: State, season_number: Int?) -> Results {
   }
 
   season = seasons.find(db, user, season_number)
-  players = questions.players_in(db, user, season.number)
+  players = players_in(db, user, season.number)
   you = players.find_where(player => player.id == user.id)
   settled = rounds.in_season(db, user, season.number, players)
     .filter(round => round.question.stage is :scored(_) | :called_off(_))

@@ -7,8 +7,9 @@ import ../share/figures { Amount, Range }
 import ../share/scoring
 import ./access
 import ./owed
+import ./players { Player, is_roster, players_in }
 import ./privacy
-import ./questions { Player }
+import ./questions
 import ./state { Question, State }
 
 // `range` is none for a skip.
@@ -32,7 +33,7 @@ pub spec fn is_true_round(db: State, players: [Player], round: Round) -> Bool {
 
 // Oldest first.
 pub fn in_season(db: State, user: User, season: Int, players: [Player]) -> List<Round> {
-  proved require questions.is_roster(db, season, players)
+  proved require is_roster(db, season, players)
   claim result.map(round => (round.number, round.question)) == owed.questions(db, season)
   claim every round in result { is_true_round(db, players, round) }
   claim every i, (number, question) in owed.questions(db, season) {
@@ -53,8 +54,7 @@ pub fn in_scoring_order(take rounds: List<Round>) -> List<Round> {
 }
 
 fn round_for(db: State, user: User, number: Int, question: Question, players: [Player]) -> Round {
-  proved require db.questions.row(number) == question
-    and questions.is_roster(db, question.season, players)
+  proved require db.questions.row(number) == question and is_roster(db, question.season, players)
   claim result.number == number and result.question == question
   claim is_true_round(db, players, result)
 

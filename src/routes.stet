@@ -5,6 +5,7 @@ import ./account
 import ./account_mail
 import ./closing
 import ./forecasts
+import ./home
 import ./people
 import ./posting
 import ./questions
@@ -28,6 +29,7 @@ pub fn config() -> http.Config {
 pub fn add(edit router: backend.Router) {
   account.add_routes(edit router)
   forecasts.add_routes(edit router)
+  home.add_routes(edit router)
   people.add_routes(edit router)
   posting.add_routes(edit router)
   questions.add_routes(edit router)

@@ -1,5 +1,5 @@
 import test_tabs { css }
-import server/scenarios { TestClient, wait }
+import server/scenarios { wait }
 import ./helpers/accounts { id_of, invited, joined, signed_in }
 import ./helpers/contests { play_round, short_season }
 import ./helpers/leading { call_off, finish_first, post_gust, score }

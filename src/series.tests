@@ -1,13 +1,14 @@
 import calls { Edit }
 import tasks
 import test_tabs { css, open_blank_tab }
-import server/scenarios { TestClient, anonymous, becomes_true, kill, move_clock, wait }
+import server/scenarios { anonymous, becomes_true, kill, move_clock, wait }
 import ./helpers/accounts { id_of, invited, joined, sign_in_by_form, signed_in }
 import ./helpers/answering { answer }
 import ./helpers/contests { gust_series, short_season }
 import ./helpers/days { march, restart_at, wait_until }
 import ./helpers/leading { call_off, finish_first, gust_terms, plan_for, revise, score }
 import ./helpers/looking { days_posted, first_series, ranges_seen }
+import ./home
 import ./main { play }
 import ./people
 import ./posting { Posting }
@@ -17,7 +18,7 @@ import ./standings
 test "a series posts what's due at once, and each other day as it opens" with scenarios {
   play(() => {
     (_, ann, _, _) = gust_series()
-    expect ann.send(Server.questions.board()).under_way.map(card => (card.number, card.deadline))
+    expect ann.send(Server.home.board()).under_way.map(card => (card.number, card.deadline))
       == [(1, march(2)), (2, march(3)), (3, march(4))]
     expect first_series(ann).next_opening == march(2) and first_series(ann).days_left == 2
 
@@ -60,8 +61,7 @@ test "several series catch up earliest first" with scenarios {
     }
 
     restart_at(march(9))
-    expect admin.send(Server.questions.board()).under_way.map(card => card.number)
-      == [1, 2, 3, 4, 5, 6]
+    expect admin.send(Server.home.board()).under_way.map(card => card.number) == [1, 2, 3, 4, 5, 6]
   })
 }
 

@@ -6,7 +6,7 @@ import ../share/figures { Amount }
 import ../share/scoring
 import ./access
 import ./owed
-import ./questions { Player }
+import ./players { Player, is_roster, players_in }
 import ./ranking
 import ./rounds { Round }
 import ./seasons { Scores, Season }
@@ -73,7 +73,7 @@ export query table(user: User, db: State, number: Int?) -> Standings {
 
 // Whether each of the season's players has one row, with the total and the rank that they're due.
 pub spec fn are_true_standings(db: State, season: Int, rows: [Standing]) -> Bool {
-  questions.is_roster(db, season, rows.map(row => row.player)) and every row in rows {
+  is_roster(db, season, rows.map(row => row.player)) and every row in rows {
     row.tally.total.units == owed.total(db, season, row.player.id)
       and row.rank == owed.rank(db, season, row.player.id)
   }
@@ -81,7 +81,7 @@ pub spec fn are_true_standings(db: State, season: Int, rows: [Standing]) -> Bool
 
 // Returns the season's players, its scored rounds, and the standings that they add up to.
 pub fn add_up(db: State, user: User, season: Int) -> (List<Player>, List<Round>, List<Standing>) {
-  claim questions.is_roster(db, season, result.0)
+  claim is_roster(db, season, result.0)
   claim every round in result.1 {
     rounds.is_true_round(db, result.0, round) and owed.is_scored_in(db, season, round.number)
   }
@@ -94,7 +94,7 @@ pub fn add_up(db: State, user: User, season: Int) -> (List<Player>, List<Round>,
 
   claim are_true_standings(db, season, result.2) and is_ranked(result.2)
 
-  players = questions.players_in(db, user, season)
+  players = players_in(db, user, season)
   found = rounds.in_season(db, user, season, players)
   spec every_round = found
   scored = rounds.in_scoring_order(found)

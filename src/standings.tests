@@ -1,7 +1,7 @@
 import random
 import test_tabs { BrowserTab, css }
-import server/scenarios { TestClient, wait }
-import ../share/figures { Amount, Figure, written }
+import server/scenarios { wait }
+import ../share/figures { Amount, Figure }
 import ./helpers/accounts { joined, signed_in }
 import ./helpers/answering { answer }
 import ./helpers/contests { play_round, short_season }

@@ -37,7 +37,7 @@ def check_call_offs(lead):
 def check_series(lead):
     assert not lead.call("questions/one", number=2).get("series_day")
     assert start_series(lead) == 1
-    sheets = lead.call("questions/board")["under_way"]
+    sheets = lead.call("home/board")["under_way"]
     assert [(sheet["number"], sheet["series_day"]["day"]) for sheet in sheets] == [(3 + day, day) for day in range(7)]
 
 

@@ -13,7 +13,8 @@ import widgets/toasts
 import ../../share/figures { Range }
 import ../../share/terms { Terms }
 import ../../src/forecasts { RangeChange }
-import ../../src/questions { Board, Card }
+import ../../src/home { Board }
+import ../../src/questions { Card }
 import ./figure_fields { enter_range, is_blank, is_unsaved }
 import ./layout { Field }
 import ./typed_for
@@ -174,7 +175,7 @@ pub view AnswerRows(open: List<Card>) {
 
     // A row that isn't sent can't be refused, so make sure that it still has the saved range.
     if @rows.any(row => row.status is not :following and not row.is_changed()) {
-      latest = open_in(await Server.questions.board())
+      latest = open_in(await Server.home.board())
       @rows = follow(@rows, latest)
     }
 
@@ -182,7 +183,7 @@ pub view AnswerRows(open: List<Card>) {
     (await Server.forecasts.enter_several(changes(@rows))) catch refusal {
       if refusal.kind is :invalid {
         // The screen may not have heard yet of the change that it was refused for.
-        take_in(refusal, open_in(await Server.questions.board()))
+        take_in(refusal, open_in(await Server.home.board()))
       }
 
       fail refusal

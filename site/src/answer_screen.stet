@@ -1,11 +1,11 @@
 // Where a forecaster answers every open question in one press.
 import ../../src/account
-import ../../src/questions
+import ../../src/home
 import ./answer_rows { AnswerRows, open_in }
 import ./layout { Shell }
 
 view AnswerScreen() at "/answer" in Shell {
-  live board = await Server.questions.board()
+  live board = await Server.home.board()
   live is_lead = await Server.account.is_lead()
 
   <title>"Answer ahead"</title>

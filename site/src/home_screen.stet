@@ -4,6 +4,7 @@ import locale
 import widgets/relative_time { RelativeTime }
 import ../../share/figures { written }
 import ../../src/account
+import ../../src/home
 import ../../src/questions { Card, Sheet }
 import ../../src/standings { Standings }
 import ./layout { Shell }
@@ -14,7 +15,7 @@ import ./sheets
 import ./wording
 
 view HomeScreen() at "/" in Shell {
-  live board = await Server.questions.board()
+  live board = await Server.home.board()
   live table = await Server.standings.table(none)
   live is_lead = await Server.account.is_lead()
 

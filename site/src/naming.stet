@@ -1,7 +1,7 @@
 // Draws people's names, so that none can change the order of the words and figures around it.
 import locale
 import ../../src/account { Signed }
-import ../../src/questions { Player }
+import ../../src/players { Player }
 
 pub view Name(name: Str) { <bdi>{contained(name)}</bdi> }
 

@@ -3,7 +3,8 @@ import icons { Icon }
 import ../../share/figures { Figure, Range }
 import ../../share/terms { Terms }
 import ../../src/forecasts { Answer }
-import ../../src/questions { Entry, Player }
+import ../../src/players { Player }
+import ../../src/questions { Entry }
 import ./range_chart { RangeChart }
 import ./rules_card { Rules }
 import ./sheets

@@ -4,7 +4,8 @@ import time
 import ../../share/figures { Figure, Range, written }
 import ../../share/scoring
 import ../../share/terms { Terms }
-import ../../src/questions { Card, Player, Sheet, Turnout }
+import ../../src/players { Player }
+import ../../src/questions { Card, Sheet, Turnout }
 import ../../src/seasons { Season }
 import ../../src/standings { Tally }
 import ../../src/state { SeriesDay }

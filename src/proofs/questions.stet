@@ -25,21 +25,7 @@ pub proof fn charges_are_owed(
   }
 }
 
-// Someone is on a true roster just if they play in its season.
-pub proof fn is_listed(db: State, season: Int, players: [Player], player_id: Text) {
-  require is_roster(db, season, players)
-  claim (any player in players { player.id == player_id })
-    == (db.players.row((season, player_id)) is not none)
-}
-
-// ## For privacy.stet
-// Data that differs only in hidden ranges gives the same players, sheets and cards.
-
-pub proof fn same_players(db: State, other: State, user: User, season: Int) {
-  require privacy.differ_only_in_secrets(db, other, user.id)
-  claim identical(players_in(db, user, season), players_in(other, user, season))
-}
-
+// For privacy.stet. Data that differs only in hidden ranges gives the same sheet.
 pub proof fn same_sheet(
   db: State,
   other: State,
@@ -71,29 +57,4 @@ pub proof fn same_sheet(
   }
 
   prove access.may_judge(db, user, number) == access.may_judge(other, user, number)
-}
-
-pub proof fn same_cards(db: State, other: State, user: User, season: Int) {
-  require privacy.differ_only_in_secrets(db, other, user.id)
-  claim if cards_in(db, user, season) returns first
-      and cards_in(other, user, season) returns second {
-    identical(first, second)
-  }
-}
-
-pub proof fn same_latest_result(db: State, other: State, user: User, season: Int) {
-  require privacy.differ_only_in_secrets(db, other, user.id)
-  claim if latest_result(db, user, season) returns first
-      and latest_result(other, user, season) returns second {
-    identical(first, second)
-  }
-
-  same_players(db, other, user, season)
-  if players_in(db, user, season) returns players
-      and access.questions(db, user, season) returns asked
-      and access.questions(other, user, season) returns also_asked
-      and last_scored(asked) returns last {
-    prove identical(asked, also_asked)
-    if last is some((number, question)) { same_sheet(db, other, user, number, question, players) }
-  }
 }

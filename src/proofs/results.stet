@@ -2,11 +2,11 @@
 part of results
 
 proof fn line_is_true(db: State, user_id: Text, players: [Player], round: Round) {
-  require questions.is_roster(db, round.question.season, players)
+  require is_roster(db, round.question.season, players)
   require rounds.is_true_round(db, players, round)
   claim if result_line(round, players.find_where(player => player.id == user_id)) returns line {
     is_true_line(db, user_id, line)
   }
 
-  questions.is_listed(db, round.question.season, players, user_id)
+  is_listed(db, round.question.season, players, user_id)
 }

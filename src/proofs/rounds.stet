@@ -10,7 +10,7 @@ proof fn same_round(
   players: [Player],
 ) {
   require privacy.differ_only_in_secrets(db, other, user.id)
-  require db.questions.row(number) == question and questions.is_roster(db, question.season, players)
+  require db.questions.row(number) == question and is_roster(db, question.season, players)
   claim identical(
     round_for(db, user, number, question, players),
     round_for(other, user, number, question, players),
@@ -23,14 +23,14 @@ proof fn same_round(
 
 pub proof fn same_rounds(db: State, other: State, user: User, season: Int) {
   require privacy.differ_only_in_secrets(db, other, user.id)
-  claim identical(questions.players_in(db, user, season), questions.players_in(other, user, season))
-  claim if questions.players_in(db, user, season) returns players
+  claim identical(players_in(db, user, season), players_in(other, user, season))
+  claim if players_in(db, user, season) returns players
       and in_season(db, user, season, players) returns first
       and in_season(other, user, season, players) returns second {
     identical(first, second)
   }
 
-  if questions.players_in(db, user, season) returns players
+  if players_in(db, user, season) returns players
       and access.questions(db, user, season) returns asked
       and access.questions(other, user, season) returns also_asked {
     prove identical(asked, also_asked)

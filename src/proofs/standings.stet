@@ -31,8 +31,7 @@ proof fn paid_is_owed(
 
 // Rows that have the right totals, and are ranked by them, have the right ranks.
 proof fn ranks_are_owed(db: State, season: Int, players: [Player], rows: [Standing]) {
-  require questions.is_roster(db, season, players)
-    and is_permutation(rows.map(row => row.player), players)
+  require is_roster(db, season, players) and is_permutation(rows.map(row => row.player), players)
   require is_ranked(rows)
   require every row in rows {
     row.tally.total.units == owed.total(db, season, row.player.id)
