@@ -118,7 +118,7 @@ def check_season(browser, lead, players):
     record_all(lead, {"scored": 30}, 35)
     totals = [(1, 4 * QUESTIONS)] + [(2, 10 * QUESTIONS)] * (PLAYERS - 1)
     check_screens(browser, reader, totals)
-    assert timed(reader, "home/board")["latest_result"]["number"] == QUESTIONS
+    assert timed(reader, "home/board")["latest_result"]["card"]["number"] == QUESTIONS
 
     answer_series(lead, players)
     look(browser, reader, "/answer", ".answer-row")

@@ -74,7 +74,7 @@ test "not even a lead can tell what a range is, if its question never closes" wi
     tied = first_row(number, 30, 40)
     bo.send(Server.forecasts.enter_several([RangeChange { ..tied, was: tied.range }]))
     _ = invited("di")
-    expect admin.send(Server.questions.one(number)).deadline == posted.deadline + 1h
+    expect admin.send(Server.questions.one(number)).card.deadline == posted.deadline + 1h
 
     call_off_a_twin(admin, number)
     match fate {

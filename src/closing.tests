@@ -9,9 +9,9 @@ test "a question closes at its deadline, and no sooner" with scenarios {
     lead = signed_in("admin")
     number = post_gust(lead)
     wait(1h - 2s)
-    expect lead.send(Server.questions.one(number)).stage is :open
+    expect lead.send(Server.questions.one(number)).card.stage is :open
     wait(3s)
-    expect lead.send(Server.questions.one(number)).stage is :closed
+    expect lead.send(Server.questions.one(number)).card.stage is :closed
   })
 }
 
@@ -22,6 +22,6 @@ test "a deadline that passes while the server is down takes effect when it start
     kill()
     wait(2h)
     start([])
-    expect becomes_true(2s, () => lead.send(Server.questions.one(number)).stage is :closed)
+    expect becomes_true(2s, () => lead.send(Server.questions.one(number)).card.stage is :closed)
   })
 }

@@ -71,7 +71,7 @@ test "a question is called off just if it's as the lead saw it" with scenarios, 
     _ = other_lead.send(Server.posting.revise(number, Edit.of(shown, revised)))
     answer(ann, number, 30, 40)
     expect goes_through(tab, "Call it off", () => {
-      lead.send(Server.questions.one(number)).stage is :called_off(_)
+      lead.send(Server.questions.one(number)).card.stage is :called_off(_)
     }) == (revised == shown)
   })
 }

@@ -96,7 +96,7 @@ test "of ranges that race the deadline, just those that were accepted are shown"
   play(() => {
     players = ["ann", "bo", "cy", "di", "ed"].map(name => joined(name))
     number = post_gust(signed_in("admin"))
-    wait(players[0].send(Server.questions.one(number)).deadline - Clock.now() - 200ms)
+    wait(players[0].send(Server.questions.one(number)).card.deadline - Clock.now() - 200ms)
     replies = tasks.map_index(players.size, i => {
       _ = tasks.sleep(100ms * i)
       players[i].post_call(first_range(number, 30, 40))

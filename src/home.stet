@@ -15,7 +15,7 @@ pub data Board { under_way: List<Card>, latest_result: Sheet?, series_titles: Ma
 
 export query board(user: User, db: State) -> Board {
   claim succeeds and every card in result.under_way { is_true_card(db, user, card) }
-  claim if succeeds and result.latest_result is some(sheet) { is_true_sheet(db, sheet) }
+  claim if succeeds and result.latest_result is some(sheet) { is_true_sheet(db, user, sheet) }
 
   // Nobody pays for skipping a question that the first screen left out.
   claim every (number, question) in owed.questions(db, db.season) {
@@ -49,7 +49,7 @@ fn cards_in(db: State, user: User, season: Int) -> List<Card> {
 
 // The sheet of the question that was last to get its first reading.
 fn latest_result(db: State, user: User, season: Int) -> Sheet? {
-  claim if result is some(sheet) { is_true_sheet(db, sheet) }
+  claim if result is some(sheet) { is_true_sheet(db, user, sheet) }
 
   (number, question) = try last_scored(access.questions(db, user, season))
   sheet_for(db, user, number, question, players_in(db, user, season))

@@ -55,7 +55,7 @@ test "a promoted player decides from the next season on" with scenarios {
     admin.send(Server.people.set_role(id_of(admin, "Cy"), :lead))
     finish_first(admin)
     expect places(cy, season: 1) == ["1 Ann 14", "2 Cy 25", "3 Bo 40"]
-    expect not cy.send(Server.questions.one(2)).must_stand_aside
+    expect not cy.send(Server.questions.one(2)).card.must_stand_aside
 
     third = post_gust(cy)
     wait(61m)
@@ -117,7 +117,7 @@ test "a lead in the standings still edits questions and manages people" with sce
     tab.click("Edit")
     tab.type("Question", "Mean wind")
     tab.click("Save")
-    expect admin.send(Server.questions.one(3)).terms.title == "Mean wind"
+    expect admin.send(Server.questions.one(3)).card.terms.title == "Mean wind"
 
     cy.send(Server.people.invite("Dee", "Dee@example.com", :forecaster))
     cy.send(Server.people.set_disabled(id_of(cy, "Dee"), true))

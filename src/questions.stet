@@ -1,4 +1,5 @@
-// The questions, as everyone reads them.
+// The questions, as everyone reads them. A card has a question in brief, and a sheet adds a line
+// for each player.
 part proofs/questions
 
 import server/backend { User }
@@ -13,72 +14,9 @@ import ./players { Player, is_roster, players_in }
 import ./privacy
 import ./state { Question, SeriesDay, Stage, State }
 
-// One player's line on a question. `answer` is also none while it's hidden, and `cost` is none
-// until there's a reading.
-pub data Entry { player: Player, has_answered: Bool, answer: Answer?, cost: Amount? = none }
+// ## Cards
 
-pub data Recorded { value: Figure, lead_name: Text, at: Moment }
-
-pub data CalledOff { lead_name: Text, at: Moment }
-
-pub data Sheet {
-  key number: Int,
-  terms: Terms,
-  deadline: Moment,
-  series_day: SeriesDay?,
-  stage: Stage,
-  shows_ranges: Bool,
-  entries: List<Entry>,
-  readings: List<Recorded>,
-  called_off: CalledOff?,
-  may_answer: Bool,
-  may_judge: Bool,
-  must_stand_aside: Bool,  // They could judge it, if they weren't in the standings.
-}
-
-// Whether the sheet has the saved question, and a true entry for each of its season's players.
-pub spec fn is_true_sheet(db: State, sheet: Sheet) -> Bool {
-  db.questions.row(sheet.number) is some(question)
-    and (sheet.terms, sheet.deadline, sheet.stage)
-      == (question.terms, question.deadline, question.stage)
-    and sheet.series_day == question.series_day
-    and sheet.shows_ranges == privacy.is_on_show(db, sheet.number)
-    and is_roster(db, question.season, sheet.entries.map(entry => entry.player))
-    and every entry in sheet.entries { is_true_entry(db, sheet.number, question, entry) }
-}
-
-// Whether it has that player's own range, once ranges are shown, and their own charge.
-pub spec fn is_true_entry(db: State, number: Int, question: Question, entry: Entry) -> Bool {
-  is_own = entry.answer?.range == owed.range_of(db, number, entry.player.id)
-  if entry.has_answered != (db.forecasts.row((number, entry.player.id)) is not none) {
-    return false
-  }
-
-  match question.stage {
-    :scored(_) => is_own
-      and entry.cost is some(cost)
-      and cost.units == owed.charge(db, number, question, entry.player.id)
-    else => entry.cost is none
-      and (is_own or (entry.answer is none and not privacy.is_on_show(db, number)))
-  }
-}
-
-export query one(user: User, db: State, number: Int) -> Sheet {
-  claim succeeds == (db.questions.row(number) is not none)
-  claim if succeeds { result.number == number and is_true_sheet(db, result) }
-
-  // Each has their own reasoning too, and you get your own answer back while it's open.
-  claim if succeeds {
-    every entry in result.entries {
-      entry.answer == forecasts.answer_of(db, user, number, entry.player.id)
-    }
-  }
-
-  question = access.question(db, user, number)
-  sheet_for(db, user, number, question, players_in(db, user, question.season))
-}
-
-// A question that's under way. A whole season's may be, so this has nothing for each player.
+// A whole season's questions may be sent at once, so this has nothing for each player.
 pub data Card {
   key number: Int,
   terms: Terms,
@@ -89,7 +27,7 @@ pub data Card {
   turnout: Turnout,
   may_answer: Bool,
   may_judge: Bool,
-  must_stand_aside: Bool,
+  must_stand_aside: Bool,  // They could judge it, if they weren't in the standings.
 }
 
 pub data Turnout { answered: Int, players: Int }
@@ -130,8 +68,70 @@ pub fn card_for(
     },
     may_answer: access.may_answer(user.role),
     may_judge: access.may_judge(db, user, number),
-    must_stand_aside: access.must_stand_aside(db, user, question.season),
+    must_stand_aside: question.stage is not :called_off(_)
+      and access.must_stand_aside(db, user, question.season),
   }
+}
+
+// ## Sheets
+
+pub data Sheet {
+  card: Card,
+  shows_ranges: Bool,
+  entries: List<Entry>,
+  readings: List<Recorded>,
+  called_off: CalledOff?,
+}
+
+// One player's line on a question. `answer` is also none while it's hidden, and `cost` is none
+// until there's a reading.
+pub data Entry { player: Player, has_answered: Bool, answer: Answer?, cost: Amount? = none }
+
+pub data Recorded { value: Figure, lead_name: Text, at: Moment }
+
+pub data CalledOff { lead_name: Text, at: Moment }
+
+// Whether the sheet has a true card, and a true entry for each of its season's players.
+pub spec fn is_true_sheet(db: State, user: User, sheet: Sheet) -> Bool {
+  number = sheet.card.number
+  is_true_card(db, user, sheet.card)
+    and db.questions.row(number) is some(question)
+    and sheet.shows_ranges == privacy.is_on_show(db, number)
+    and is_roster(db, question.season, sheet.entries.map(entry => entry.player))
+    and every entry in sheet.entries { is_true_entry(db, number, question, entry) }
+}
+
+// Whether it has that player's own range, once ranges are shown, and their own charge.
+pub spec fn is_true_entry(db: State, number: Int, question: Question, entry: Entry) -> Bool {
+  is_own = entry.answer?.range == owed.range_of(db, number, entry.player.id)
+  if entry.has_answered != (db.forecasts.row((number, entry.player.id)) is not none) {
+    return false
+  }
+
+  match question.stage {
+    :scored(_) => is_own
+      and entry.cost is some(cost)
+      and cost.units == owed.charge(db, number, question, entry.player.id)
+    else => entry.cost is none
+      and (is_own or (entry.answer is none and not privacy.is_on_show(db, number)))
+  }
+}
+
+export query one(user: User, db: State, number: Int) -> Sheet {
+  claim succeeds == (db.questions.row(number) is not none)
+  claim if succeeds {
+    result.card.number == number and is_true_sheet(db, user, result)
+  }
+
+  // Each has their own reasoning too, and you get your own answer back while it's open.
+  claim if succeeds {
+    every entry in result.entries {
+      entry.answer == forecasts.answer_of(db, user, number, entry.player.id)
+    }
+  }
+
+  question = access.question(db, user, number)
+  sheet_for(db, user, number, question, players_in(db, user, question.season))
 }
 
 pub fn sheet_for(
@@ -142,7 +142,7 @@ pub fn sheet_for(
   players: [Player],
 ) -> Sheet {
   proved require db.questions.row(number) == question and is_roster(db, question.season, players)
-  claim result.number == number and is_true_sheet(db, result)
+  claim result.card.number == number and is_true_sheet(db, user, result)
   claim result.entries.map(entry => entry.player) == players
   claim every entry in result.entries {
     entry.answer == forecasts.answer_of(db, user, number, entry.player.id)
@@ -166,11 +166,7 @@ pub fn sheet_for(
   }
 
   Sheet {
-    number,
-    terms: question.terms,
-    deadline: question.deadline,
-    series_day: question.series_day,
-    stage: question.stage,
+    card: card_for(db, user, number, question, access.players(db, user, question.season)),
     shows_ranges: question.shows_ranges(),
     entries: charged(entries, question),
     readings: question.readings.map(reading => Recorded {
@@ -182,10 +178,6 @@ pub fn sheet_for(
       lead_name: account.name_of(db, made.lead_id),
       at: made.at,
     }),
-    may_answer: access.may_answer(user.role),
-    may_judge: access.may_judge(db, user, number),
-    must_stand_aside: question.stage is not :called_off(_)
-      and access.must_stand_aside(db, user, question.season),
   }
 }
 

@@ -52,7 +52,7 @@ test "a forecaster who is made a lead can't score a question, answered or skippe
     admin.send(Server.people.set_role(ann_id, :lead))
     wait(61m)
     for number in [answered, skipped] {
-      expect not ann.send(Server.questions.one(number)).may_judge
+      expect not ann.send(Server.questions.one(number)).card.may_judge
       expect score(ann, number, 35) fails e and e.message.contains("another lead")
     }
   })
@@ -137,7 +137,7 @@ test "anyone can try a reading before it's recorded, which saves nothing"
       expect tab.count(css(".cost strong")) == 0
     }
 
-    expect lead.send(Server.questions.one(1)).stage is :closed
+    expect lead.send(Server.questions.one(1)).card.stage is :closed
   })
 }
 

@@ -35,7 +35,7 @@ test "a finished season never changes, and the next begins from 0" with scenario
     play_round(lead, players, [(30, 40), (0, 50)], 35)
     expect score(lead, 1, 99) fails e and e.message.contains("season is finished")
     expect call_off(lead, 1) fails e and e.message.contains("season is finished")
-    expect not lead.send(Server.questions.one(1)).may_judge
+    expect not lead.send(Server.questions.one(1)).card.may_judge
     expect places(lead) == ["1 ann 10", "2 bo 50", "2 di 50"]
     expect places(lead, season: 1) == ["1 bo 45", "2 ann 64", "2 cy 64"]
     expect places(lead, season: 3) fails e and e.kind is :not_found

@@ -30,7 +30,7 @@ test "a series posts what's due at once, and each other day as it opens" with sc
     expect days_posted(ann) == [2, 3, 4, 5]
     wait(2s)
     last = ann.send(Server.questions.one(5))
-    expect last.deadline == march(6) and last.terms == gust_terms
+    expect last.card.deadline == march(6) and last.card.terms == gust_terms
 
     wait_until(march(7))
     expect days_posted(ann) == [2, 3, 4, 5, 6]
@@ -107,7 +107,7 @@ test "editing, postponing or calling off one day affects no other" with scenario
     expect days_posted(ann) == [2, 3, 4]
     wait(2s)
     fourth = ann.send(Server.questions.one(4))
-    expect fourth.terms.multiple == 10 and fourth.deadline == march(5)
+    expect fourth.card.terms.multiple == 10 and fourth.card.deadline == march(5)
     wait_until(march(4))
     expect days_posted(ann) == [2, 3, 4, 5, 6]
   })
@@ -178,7 +178,10 @@ test "a lead who is in the standings stops a series, and its questions stay" wit
     expect first_series(bo) is Summary { next_opening: none, days_left: 0, missed: [], .. }
     expect first_series(bo).stopped?.lead_name == "Ann"
     expect first_series(bo).started.lead_name == "Admin"
-    for number in 2..=4 { expect bo.send(Server.questions.one(number)).stage is :open }
+    for number in 2..=4 {
+      expect bo.send(Server.questions.one(number)).card.stage is :open
+    }
+
     expect ranges_seen(lead, 2) == ["28 to 36", "none", "none"]
 
     restart_at(march(3) + 1h)

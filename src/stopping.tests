@@ -59,7 +59,7 @@ test "just the series' own questions are called off, even if they were edited" w
     expect ann.send(Server.questions.one(3)).called_off?.at == first_series(ann).stopped?.at
     wait_until(march(2) + 1s)
     expect stages(ann)[3..] == [:open, :closed, :open, :open, :open]
-    expect ann.send(Server.questions.one(8)).series_day?.series == 2
+    expect ann.send(Server.questions.one(8)).card.series_day?.series == 2
   })
 }
 

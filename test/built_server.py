@@ -122,10 +122,10 @@ def answer(player, number, low, high, reasoning):
 
 
 def wait_to_close(lead, number):
-    wait_for("a deadline", lambda: lead.call("questions/one", number=number)["stage"] == "closed")
+    wait_for("a deadline", lambda: lead.call("questions/one", number=number)["card"]["stage"] == "closed")
 
 
 def call_off(lead, number):
-    sheet = lead.call("questions/one", number=number)
-    seen = {part: sheet[part] for part in ("terms", "deadline", "stage")}
+    card = lead.call("questions/one", number=number)["card"]
+    seen = {part: card[part] for part in ("terms", "deadline", "stage")}
     lead.call("readings/call_off", number=number, seen=seen, reason="Faulty mast")

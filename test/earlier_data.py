@@ -35,10 +35,10 @@ def check_call_offs(lead):
 
 
 def check_series(lead):
-    assert not lead.call("questions/one", number=2).get("series_day")
+    assert not lead.call("questions/one", number=2)["card"].get("series_day")
     assert start_series(lead) == 1
-    sheets = lead.call("home/board")["under_way"]
-    assert [(sheet["number"], sheet["series_day"]["day"]) for sheet in sheets] == [(3 + day, day) for day in range(7)]
+    cards = lead.call("home/board")["under_way"]
+    assert [(card["number"], card["series_day"]["day"]) for card in cards] == [(3 + day, day) for day in range(7)]
 
 
 def check_names(lead, ann, bo):

@@ -18,16 +18,17 @@ import ./typed_for
 import ./wording
 
 pub view AnswerForm(sheet: Sheet) {
+  live card = sheet.card
   live saved = sheets.your_entry(sheet)?.answer
-  live unit = sheet.terms.unit
+  live unit = @card.terms.unit
   var draft = Draft.of(@saved).preset((edit start) => if @saved is some(answer) {
     enter_range(edit start.range, answer.range)
   })
 
   // The terms that the figures are for, which a press sends with them.
-  var typed_over = sheet.terms
+  var typed_over = @card.terms
   live _memory = typed_for.memory(
-    "question {sheet.number}",
+    "question {@card.number}",
     @draft.range,
     @saved?.range,
     @typed_over,
@@ -39,7 +40,7 @@ pub view AnswerForm(sheet: Sheet) {
     restart if running
 
     await typed_for.end_of_press()
-    @typed_over = sheet.terms
+    @typed_over = @card.terms
   }
 
   fn keep_unsaved(typed: Draft<Answer?>, withdrawn: Answer) {
@@ -50,10 +51,10 @@ pub view AnswerForm(sheet: Sheet) {
   <form
     class="card"
     edits={edit @draft}
-    key={sheet.number}
+    key={@card.number}
     on.submit={
       // allow(unchecked-edit): no refresh changes these terms, so the server's check covers all.
-      await Server.forecasts.enter(sheet.number, Seen.of(@typed_over), form) catch refusal {
+      await Server.forecasts.enter(@card.number, Seen.of(@typed_over), form) catch refusal {
         if refusal.code == "changed_elsewhere" { take_in_edit() }
         fail refusal
       }
@@ -72,10 +73,10 @@ pub view AnswerForm(sheet: Sheet) {
       <Field label="Low ({@unit})" value={edit @draft.range.low} autocomplete="off" required/>
       <Field label="High ({@unit})" value={edit @draft.range.high} autocomplete="off" required/>
     </div>
-    <RangePicker terms={sheet.terms} range={edit @draft.range}/>
+    <RangePicker terms={@card.terms} range={edit @draft.range}/>
     <small class="muted advice">
-      "At {sheet.terms.multiple} × miss, you do best with a range that you're "
-      "{scoring.best_hit_rate(sheet.terms.multiple).to_fixed(0)}% sure of."
+      "At {@card.terms.multiple} × miss, you do best with a range that you're "
+      "{scoring.best_hit_rate(@card.terms.multiple).to_fixed(0)}% sure of."
     </small>
     <label>
       "Your reasoning"
@@ -92,7 +93,7 @@ pub view AnswerForm(sheet: Sheet) {
         // The handler keeps these two as they were at the click, before the form started over.
         typed = @draft
         <WithdrawButton
-          number={sheet.number}
+          number={@card.number}
           answer={answer}
           on.withdraw={keep_unsaved(typed, answer)}
         />

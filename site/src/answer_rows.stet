@@ -233,10 +233,10 @@ view AnswerRow(edit row: Row) {
     class="answer-row"
     class.changed={@row.is_changed()}
     name={@row.field()}
-    aria-label={wording.card_title(@row.card)}
+    aria-label={wording.title(@row.card)}
   >
     <div>
-      <h2>{wording.card_title(@row.card)}</h2>
+      <h2>{wording.title(@row.card)}</h2>
       <small class="muted">
         "Question {@row.number} · Closes {wording.deadline(@row.card.deadline)}"
       </small>

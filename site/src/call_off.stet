@@ -2,19 +2,19 @@
 import calls
 import icons { Icon }
 import widgets/dialog
-import ../../src/questions { Sheet }
+import ../../src/questions { Card }
 import ../../src/readings { Asked }
 import ./layout { Field }
 
-pub view CallOffButton(sheet: Sheet) {
+pub view CallOffButton(card: Card) {
   live decision =
-    calls.deciding_on(Asked { terms: sheet.terms, deadline: sheet.deadline, stage: sheet.stage })
+    calls.deciding_on(Asked { terms: card.terms, deadline: card.deadline, stage: card.stage })
   var is_asking = false
 
   <button on.click={@is_asking = true}><Icon name={icons.ban}/>"Call off"</button>
   if @is_asking {
     <dialog.Dialog aria-label="Call off this question?" on.close={@is_asking = false}>
-      <form on.submit={await Server.readings.call_off(sheet.number, @decision.seen, form)}>
+      <form on.submit={await Server.readings.call_off(card.number, @decision.seen, form)}>
         <h2>"Call off this question?"</h2>
         <p>"Nobody will pay for it, and it can't be brought back."</p>
         <Field

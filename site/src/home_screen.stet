@@ -90,8 +90,8 @@ view QuestionCard(card: Card) {
 
   <li class="card question-card" class.needs-you={@needs_you}>
     <div>
-      <p class="eyebrow">{wording.number_and_date(card.number, card.deadline, card.series_day)}</p>
-      <h2><a href="/questions/{card.number}">{wording.card_title(card)}</a></h2>
+      <p class="eyebrow">{wording.number_and_date(card)}</p>
+      <h2><a href="/questions/{card.number}">{wording.title(card)}</a></h2>
       <small class="muted">
         if @is_open { "Closes " } else { "Closed " }
         <RelativeTime at={card.deadline} is_past={not @is_open}/>
@@ -148,7 +148,7 @@ view SeriesLine(card: Card, series_title: Str) {
       if card.terms.title == series_title {
         "For {locale.date(date, :month_and_day)}"
       } else {
-        {wording.card_title(card)}
+        {wording.title(card)}
       }
     </a>
     <small class="muted">"Q{card.number} · Closes {wording.day_and_time(card.deadline)}"</small>
@@ -165,13 +165,11 @@ view SeriesLine(card: Card, series_title: Str) {
 view LatestResult(sheet: Sheet) {
   <div class="card stack">
     <hgroup>
-      <p class="eyebrow">
-        "Latest result · {wording.number_and_date(sheet.number, sheet.deadline, sheet.series_day)}"
-      </p>
-      <h2><a href="/questions/{sheet.number}">{wording.title(sheet)}</a></h2>
+      <p class="eyebrow">"Latest result · {wording.number_and_date(sheet.card)}"</p>
+      <h2><a href="/questions/{sheet.card.number}">{wording.title(sheet.card)}</a></h2>
       <p class="verdict">{wording.verdict(sheet)}</p>
     </hgroup>
-    <RangeChart entries={sheet.entries} terms={sheet.terms} reading={sheets.reading(sheet)}/>
+    <RangeChart entries={sheet.entries} terms={sheet.card.terms} reading={sheets.reading(sheet)}/>
   </div>
 }
 

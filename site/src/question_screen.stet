@@ -2,7 +2,7 @@
 import avatar { Avatar }
 import icons { Icon }
 import widgets/relative_time { RelativeTime }
-import ../../src/questions { Sheet }
+import ../../src/questions { Card, Sheet }
 import ../../src/state { Stage }
 import ./answer_form { AnswerForm }
 import ./call_off { CallOffButton }
@@ -15,24 +15,25 @@ import ./wording
 
 view QuestionScreen(number: Int) at "/questions/{number}" in Shell {
   live sheet = await Server.questions.one(number)
+  live card = @sheet.card
 
-  <title>{wording.title(@sheet)}</title>
+  <title>{wording.title(@card)}</title>
   <header>
     <hgroup>
       <p class="eyebrow">"Question {number}"</p>
-      <h1>{wording.title(@sheet)}</h1>
-      if not @sheet.terms.detail.is_blank() { <p class="remark">{@sheet.terms.detail}</p> }
+      <h1>{wording.title(@card)}</h1>
+      if not @card.terms.detail.is_blank() { <p class="remark">{@card.terms.detail}</p> }
     </hgroup>
-    if @sheet.may_judge { <CallOffButton sheet={@sheet}/> }
-    if @sheet.stage is :open and (@sheet.may_judge or @sheet.must_stand_aside) {
+    if @card.may_judge { <CallOffButton card={@card}/> }
+    if @card.stage is :open and (@card.may_judge or @card.must_stand_aside) {
       <a class="button" href="/questions/{number}/edit"><Icon name={icons.pencil}/>"Edit"</a>
     }
   </header>
-  if @sheet.must_stand_aside { <StandAside job={decisions_at(@sheet.stage)}/> }
-  <Facts sheet={@sheet}/>
-  match @sheet.stage {
+  if @card.must_stand_aside { <StandAside job={decisions_at(@card.stage)}/> }
+  <Facts card={@card}/>
+  match @card.stage {
     :open => <div class="with-aside">
-      if @sheet.may_answer { <AnswerForm sheet={@sheet} key={number}/> } else { <SealedNotice/> }
+      if @card.may_answer { <AnswerForm sheet={@sheet} key={number}/> } else { <SealedNotice/> }
       <WhoHasAnswered sheet={@sheet}/>
     </div>
     :closed | :scored(_) => <Reveal sheet={@sheet}/>
@@ -45,19 +46,19 @@ table decisions_at(stage: Stage) -> Str {
   else       => "record this question's reading or call it off"
 }
 
-view Facts(sheet: Sheet) {
-  live terms = sheet.terms
+view Facts(card: Card) {
+  live terms = card.terms
 
   <dl class="facts">
     <div>
       <dt>
-        if sheet.stage is :open {
-          "Closes " <RelativeTime at={sheet.deadline}/>
+        if card.stage is :open {
+          "Closes " <RelativeTime at={card.deadline}/>
         } else {
           "Deadline"
         }
       </dt>
-      <dd>{wording.deadline(sheet.deadline)}</dd>
+      <dd>{wording.deadline(card.deadline)}</dd>
     </div>
     <div><dt>"Charge"</dt><dd>"Width + {@terms.multiple} × miss"</dd></div>
     <div>
@@ -77,7 +78,7 @@ view SealedNotice() {
 
 view WhoHasAnswered(sheet: Sheet) {
   <aside class="card stack" aria-label="Who has answered">
-    <h2>{wording.turnout(sheets.turnout(sheet))}</h2>
+    <h2>{wording.turnout(sheet.card.turnout)}</h2>
     <ul class="list compact">
       for entry in sheet.entries key entry.player.id {
         <li>

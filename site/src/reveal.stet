@@ -3,7 +3,7 @@ import avatar { Avatar }
 import calls
 import icons { Icon }
 import ../../share/figures { Figure, written }
-import ../../src/questions { Sheet }
+import ../../src/questions { Card, Sheet }
 import ../../src/readings
 import ./layout { Field }
 import ./naming { Name }
@@ -29,7 +29,7 @@ pub view CalledOff(sheet: Sheet, reason: Str) {
       <hgroup><WhyOff sheet={sheet} reason={reason}/></hgroup>
       <RangeChart
         entries={sheet.entries}
-        terms={sheet.terms}
+        terms={sheet.card.terms}
         reading={sheet.readings.last()?.value}
       />
       if not sheet.readings.is_empty() { <ReadingLog sheet={sheet}/> }
@@ -50,8 +50,8 @@ view WhyOff(sheet: Sheet, reason: Str) {
 
 view Scored(sheet: Sheet, reading: Figure) {
   <div class="card stack">
-    <Heading sheet={sheet}>"The reading was {written(reading)} {sheet.terms.unit}"</Heading>
-    <RangeChart entries={sheet.entries} terms={sheet.terms} reading={reading}/>
+    <Heading sheet={sheet}>"The reading was {written(reading)} {sheet.card.terms.unit}"</Heading>
+    <RangeChart entries={sheet.entries} terms={sheet.card.terms} reading={reading}/>
     <ReadingLog sheet={sheet}/>
   </div>
 }
@@ -63,11 +63,11 @@ view Waiting(sheet: Sheet) {
 
   <div class="card stack">
     <Heading sheet={sheet}>"Waiting for the reading"</Heading>
-    if sheet.may_judge {
-      <ReadingForm sheet={sheet} verb="Record the reading" reading={edit @trial}/>
+    if sheet.card.may_judge {
+      <ReadingForm card={sheet.card} verb="Record the reading" reading={edit @trial}/>
     } else {
       <Field
-        label="Try a reading ({sheet.terms.unit})"
+        label="Try a reading ({sheet.card.terms.unit})"
         class="short"
         value={edit @trial}
         data-never-store=""
@@ -78,12 +78,12 @@ view Waiting(sheet: Sheet) {
         "Nothing is recorded yet. This is what that reading would cost."
       </p>
       <RangeChart
-        entries={sheets.charged(sheet.entries, sheet.terms, reading)}
-        terms={sheet.terms}
+        entries={sheets.charged(sheet.entries, sheet.card.terms, reading)}
+        terms={sheet.card.terms}
         reading={reading}
       />
     } else {
-      <RangeChart entries={sheet.entries} terms={sheet.terms} reading={none}/>
+      <RangeChart entries={sheet.entries} terms={sheet.card.terms} reading={none}/>
     }
   </div>
 }
@@ -92,19 +92,19 @@ view Heading(sheet: Sheet, children: view()) {
   <hgroup><h2>children()</h2><p class="verdict">{wording.verdict(sheet)}</p></hgroup>
 }
 
-view ReadingForm(sheet: Sheet, verb: Str, edit reading: Figure?, on.save) {
-  live decision = calls.deciding_on(sheet.stage)
+view ReadingForm(card: Card, verb: Str, edit reading: Figure?, on.save) {
+  live decision = calls.deciding_on(card.stage)
 
   <form
     class="reading-form"
     on.submit={
-      await Server.readings.record(sheet.number, @decision.seen, form)
+      await Server.readings.record(card.number, @decision.seen, form)
       form.reset()
       on.save()
     }
   >
     <Field
-      label="Reading ({sheet.terms.unit})"
+      label="Reading ({card.terms.unit})"
       name="reading"
       value={edit @reading}
       autocomplete="off"
@@ -123,13 +123,13 @@ view ReadingLog(sheet: Sheet) {
       for i, recorded in sheet.readings key i {
         <li>
           if i == 0 { "Recorded as " } else { "Corrected to " }
-          "{written(recorded.value)} {sheet.terms.unit} by "
+          "{written(recorded.value)} {sheet.card.terms.unit} by "
           <Name name={recorded.lead_name}/>
           ", {wording.day_and_time(recorded.at)}"
         </li>
       }
     </ul>
-    if sheet.may_judge {
+    if sheet.card.may_judge {
       <button
         class="small end"
         aria-expanded={@is_correcting}
@@ -144,7 +144,7 @@ view ReadingLog(sheet: Sheet) {
   </div>
   if @is_correcting {
     <ReadingForm
-      sheet={sheet}
+      card={sheet.card}
       verb="Save the correction"
       reading={edit @correction}
       on.save={@is_correcting = false}
@@ -164,7 +164,8 @@ view Reasoning(sheet: Sheet) {
           <Avatar name={entry.player.name} aria-hidden="true"/>
           <div>
             <small>
-              <Name name={entry.player.name}/> ", {wording.range(answer.range, sheet.terms.unit)}"
+              <Name name={entry.player.name}/>
+              ", {wording.range(answer.range, sheet.card.terms.unit)}"
             </small>
             <p class="remark">{answer.reasoning}</p>
           </div>

@@ -2,22 +2,15 @@
 import ../../share/figures { Figure }
 import ../../share/scoring
 import ../../share/terms { Terms }
-import ../../src/questions { Entry, Sheet, Turnout }
+import ../../src/questions { Entry, Sheet }
 
 pub fn reading(sheet: Sheet) -> Figure? {
-  if sheet.stage is :scored(value) { value } else { none }
+  if sheet.card.stage is :scored(value) { value } else { none }
 }
 
 // This is none for someone who isn't playing.
 pub fn your_entry(sheet: Sheet) -> Entry? {
   sheet.entries.first_where(entry => entry.player.is_you)
-}
-
-pub fn turnout(sheet: Sheet) -> Turnout {
-  Turnout {
-    answered: sheet.entries.count(entry => entry.has_answered),
-    players: sheet.entries.size,
-  }
 }
 
 // The entries as they'd be if this were the reading.

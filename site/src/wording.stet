@@ -8,7 +8,6 @@ import ../../src/players { Player }
 import ../../src/questions { Card, Sheet, Turnout }
 import ../../src/seasons { Season }
 import ../../src/standings { Tally }
-import ../../src/state { SeriesDay }
 import ./sheets
 
 pub fn season(season: Season) -> Text { season.name else "This season" }
@@ -36,13 +35,12 @@ pub fn dated(title: Str, date: time.Date?) -> Text {
   if date is some(day) { "{title} (for {locale.date(day)})" } else { title }
 }
 
-pub fn title(sheet: Sheet) -> Text { dated(sheet.terms.title, sheet.series_day?.date) }
-pub fn card_title(card: Card) -> Text { dated(card.terms.title, card.series_day?.date) }
+pub fn title(card: Card) -> Text { dated(card.terms.title, card.series_day?.date) }
 
 // This tells apart the daily repeats of one title. Beside a second date, it says which this is.
-pub fn number_and_date(number: Int, deadline: Moment, series_day: SeriesDay?) -> Text {
-  label = if series_day is none { "" } else { "Deadline " }
-  "Question {number} · {label}{locale.moment_date(deadline)}"
+pub fn number_and_date(card: Card) -> Text {
+  label = if card.series_day is none { "" } else { "Deadline " }
+  "Question {card.number} · {label}{locale.moment_date(card.deadline)}"
 }
 
 pub fn turnout(turnout: Turnout) -> Text { "{turnout.answered} of {turnout.players} answered" }
@@ -53,11 +51,11 @@ pub fn verdict(sheet: Sheet) -> Text {
     return "Nobody answered, so nobody pays."
   }
 
-  entry = sheets.your_entry(sheet) else return "{turnout(sheets.turnout(sheet))}."
+  entry = sheets.your_entry(sheet) else return "{turnout(sheet.card.turnout)}."
   match (entry.answer, entry.cost, sheets.reading(sheet)) {
     (some(answer), some(cost), some(reading)) =>
-      "{outcome(answer.range, reading, sheet.terms.unit)}, so you pay {written(cost)}."
-    (some(answer), _, _) => "You said {range(answer.range, sheet.terms.unit)}."
+      "{outcome(answer.range, reading, sheet.card.terms.unit)}, so you pay {written(cost)}."
+    (some(answer), _, _) => "You said {range(answer.range, sheet.card.terms.unit)}."
     (none, some(cost), _) => "You skipped it, so you pay {written(cost)}, as the worst answer did."
     (none, none, _) => "You skipped it, so you'll pay the same as the worst answer."
   }

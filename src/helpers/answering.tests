@@ -36,7 +36,7 @@ pub fn answer(player: TestClient, number: Int, low: Figure, high: Figure, reason
   sheet = player.send(Server.questions.one(number))
   saved = sheet.entries.first_where(entry => entry.player.is_you)?.answer
   change = Edit.of(saved, an_answer(low, high, reasoning))
-  _ = player.send(Server.forecasts.enter(number, Seen.of(sheet.terms), change))
+  _ = player.send(Server.forecasts.enter(number, Seen.of(sheet.card.terms), change))
 }
 
 pub fn withdrawing(number: Int, low: Figure, high: Figure) -> ExportCall<()> {

@@ -6,7 +6,7 @@ import ../../share/figures { Figure }
 import ../../share/schedule { Plan, Schedule }
 import ../../share/terms { Terms }
 import ../posting { Posting }
-import ../questions { Sheet }
+import ../questions { Card }
 import ../readings { Asked }
 import ../seasons
 import ../series { Remaining }
@@ -31,13 +31,13 @@ pub fn revise(lead: TestClient, number: Int, change: fn(edit Posting)) {
 
 // Records or corrects the reading, from a screen that's up to date.
 pub fn score(lead: TestClient, number: Int, reading: Figure) {
-  stage = lead.send(Server.questions.one(number)).stage
+  stage = lead.send(Server.questions.one(number)).card.stage
   lead.send(Server.readings.record(number, Seen.of(stage), reading))
 }
 
 // Calls a question off, from a screen that's up to date.
 pub fn call_off(lead: TestClient, number: Int, reason: Reason = "The mast blew down") {
-  Sheet { terms, deadline, stage, .. } = lead.send(Server.questions.one(number))
+  Card { terms, deadline, stage, .. } = lead.send(Server.questions.one(number)).card
   shown = Asked { terms, deadline, stage }
   lead.send(Server.readings.call_off(number, Seen.of(shown), reason))
 }

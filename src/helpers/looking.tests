@@ -32,11 +32,14 @@ fn every_sheet(viewer: TestClient) -> List<Sheet> {
   }
 }
 
-pub fn stages(viewer: TestClient) -> List<Stage> { every_sheet(viewer).map(sheet => sheet.stage) }
+pub fn stages(viewer: TestClient) -> List<Stage> {
+  every_sheet(viewer).map(sheet => sheet.card.stage)
+}
 
 // The day of the month that each question is about.
 pub fn days_posted(viewer: TestClient) -> List<Int> {
-  every_sheet(viewer).map(sheet => Int(sheet.series_day?.date.day else panic("it has no date")))
+  every_sheet(viewer)
+    .map(sheet => Int(sheet.card.series_day?.date.day else panic("it has no date")))
 }
 
 pub fn first_series(viewer: TestClient) -> Summary {
