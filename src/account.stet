@@ -6,18 +6,11 @@ import ./account_mail
 import ./names
 import ./roles { Role }
 import ./roster
-import ./state { database, Signature, State }
+import ./state { database, State }
 
 pub type UserName = state.UserName
 
 pub fn name_of(db: State, user_id: Str) -> Text { db.names.get(user_id) else "" }
-
-// A Signature as the page has it.
-pub data Signed { lead_name: Text, at: Moment }
-
-pub fn signed(db: State, signature: Signature) -> Signed {
-  Signed { lead_name: name_of(db, signature.lead_id), at: signature.at }
-}
 
 export query my_name(user: User, db: State) -> UserName {
   db.names.get(user.id) else panic("every account is given a name")

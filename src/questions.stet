@@ -7,11 +7,11 @@ import ../share/figures { Amount, Figure, Range }
 import ../share/scoring
 import ../share/terms { Terms }
 import ./access
-import ./account
 import ./forecasts { Answer }
 import ./owed
 import ./players { Player, is_roster, players_in }
 import ./privacy
+import ./signatures { Signed }
 import ./state { Question, SeriesDay, Stage, State }
 
 // ## Cards
@@ -80,16 +80,14 @@ pub data Sheet {
   shows_ranges: Bool,
   entries: List<Entry>,
   readings: List<Recorded>,
-  called_off: CalledOff?,
+  called_off: Signed?,
 }
 
 // One player's line on a question. `answer` is also none while it's hidden, and `cost` is none
 // until there's a reading.
 pub data Entry { player: Player, has_answered: Bool, answer: Answer?, cost: Amount? = none }
 
-pub data Recorded { value: Figure, lead_name: Text, at: Moment }
-
-pub data CalledOff { lead_name: Text, at: Moment }
+pub data Recorded { value: Figure, signed: Signed }
 
 // Whether the sheet has a true card, and a true entry for each of its season's players.
 pub spec fn is_true_sheet(db: State, user: User, sheet: Sheet) -> Bool {
@@ -171,13 +169,9 @@ pub fn sheet_for(
     entries: charged(entries, question),
     readings: question.readings.map(reading => Recorded {
       value: reading.value,
-      lead_name: account.name_of(db, reading.lead_id),
-      at: reading.at,
+      signed: signatures.signed(db, reading.signature()),
     }),
-    called_off: question.call_off.map(made => CalledOff {
-      lead_name: account.name_of(db, made.lead_id),
-      at: made.at,
-    }),
+    called_off: question.call_off.map(made => signatures.signed(db, made.signature())),
   }
 }
 

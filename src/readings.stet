@@ -4,7 +4,8 @@ import server/backend { Staff, Tx, User }
 import ../share/figures { Figure }
 import ../share/terms { Terms }
 import ./access
-import ./state { Reading, Reason, Signature, Stage, State }
+import ./signatures
+import ./state { Reading, Reason, Stage, State }
 
 // Records the reading, or corrects it. `seen` keeps two leads from overwriting each other unawares.
 export mutation record(
@@ -69,6 +70,6 @@ export mutation call_off(
     stage: question.stage,
   })
 
-  question.mark_called_off(reason, Signature { lead_id: tx.user_id, at: tx.now })
+  question.mark_called_off(reason, signatures.sign(tx))
   db.questions.put(number, question)
 }

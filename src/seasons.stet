@@ -3,10 +3,10 @@ import calls { Seen }
 import server/backend { Staff, Tx, User }
 import ../share/figures { Figure }
 import ./access
-import ./account { Signed }
 import ./owed
 import ./roster
-import ./state { SeasonName, Series, Signature, State }
+import ./signatures { Signed }
+import ./state { SeasonName, Series, State }
 
 // The current season has no name until it's finished.
 pub data Season { key number: Int, name: Text?, finished: Signed? }
@@ -24,7 +24,7 @@ pub fn find(db: State, user: User, number: Int?) -> Season {
   Season {
     number: wanted,
     name: access.season_name(db, user, wanted),
-    finished: db.finishes.get(wanted).map(signature => account.signed(db, signature)),
+    finished: db.finishes.get(wanted).map(signature => signatures.signed(db, signature)),
   }
 }
 
@@ -81,7 +81,7 @@ export mutation finish(
   check_no_days_left(db.running_series(db.season))
   check_complete(db)
   db.season_names.put(db.season, name)
-  db.finishes.put(db.season, Signature { lead_id: tx.user_id, at: tx.now })
+  db.finishes.put(db.season, signatures.sign(tx))
   db.season += 1
   roster.add_everyone(edit db, tx)
 }

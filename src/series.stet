@@ -6,10 +6,10 @@ import server/jobs
 import server/store
 import ../share/schedule { Plan, least_notice }
 import ./access
-import ./account { Signed }
 import ./owed
 import ./posting
 import ./seasons { Season }
+import ./signatures { Signed }
 import ./state {
   CallOff, Question, QuestionIndexes, Reason, Series, SeriesDay, Signature, State, database,
 }
@@ -86,8 +86,8 @@ fn summary(db: State, number: Int, series: Series, open: [OpenQuestion]) -> Summ
   Summary {
     number,
     plan: series.plan,
-    started: account.signed(db, series.started),
-    stopped: series.stopped.map(signature => account.signed(db, signature)),
+    started: signatures.signed(db, series.started),
+    stopped: series.stopped.map(signature => signatures.signed(db, signature)),
     next_opening: series.next_opening(),
     days_left: series.days_left(),
     missed: missed_dates(series),
@@ -130,7 +130,7 @@ export mutation start(_: Staff, edit db: State, edit tx: Tx, plan: Plan) -> Int 
 
   posting.check_within_a_year(plan.schedule.first_deadline, tx.now, field)
   number = db.series.size() + 1
-  started = Signature { lead_id: tx.user_id, at: tx.now }
+  started = signatures.sign(tx)
   var series = Series { season: db.season, plan, started }
 
   // These aren't left to the job, by when the first could have under an hour to go.
@@ -157,7 +157,7 @@ export mutation stop(_: Staff, edit db: State, edit tx: Tx, number: Int) {
   }
 
   var series = series_to_stop(db, number)
-  series.stopped = Signature { lead_id: tx.user_id, at: tx.now }
+  series.stopped = signatures.sign(tx)
   db.series.put(number, series)
 }
 
@@ -226,7 +226,7 @@ export mutation stop_and_call_off(
     }
   }
 
-  signed = Signature { lead_id: tx.user_id, at: tx.now }
+  signed = signatures.sign(tx)
   call_off_each(edit db.questions, db.season, numbers, reason, signed)
   db.series.put(number, Series { ..series, stopped: signed })
   proof owed.same_totals(old db, db)

@@ -34,10 +34,18 @@ pub type Reason = Text
 
 pub type Stage = open | closed | scored(Figure) | called_off(Reason)
 
+// Which lead did something, and when.
+pub data Signature { lead_id: Text, at: Moment }
+
+// This and CallOff were saved before there was a Signature, so they have its two fields.
 pub data Reading { value: Figure, lead_id: Text, at: Moment }
+
+pub fn Reading.signature(self) -> Signature { Signature { lead_id: @lead_id, at: @at } }
 
 // Who called a question off and when, and whether its ranges were on show by then.
 pub data CallOff { lead_id: Text, at: Moment, was_on_show: Bool }
+
+pub fn CallOff.signature(self) -> Signature { Signature { lead_id: @lead_id, at: @at } }
 
 // Which day of which series a question is, and the date that it's about.
 pub data SeriesDay { series: Int, day: Int, date: time.Date }
@@ -79,9 +87,6 @@ pub QuestionIndexes is store.Indexes<Int, Question> {
 }
 
 pub data Forecast { range: Range, reasoning: Remark = "" }
-
-// Which lead did something, and when.
-pub data Signature { lead_id: Text, at: Moment }
 
 pub type Outcome = posted(number: Int) | missed
 

@@ -1,7 +1,8 @@
 // Draws people's names, so that none can change the order of the words and figures around it.
 import locale
-import ../../src/account { Signed }
 import ../../src/players { Player }
+import ../../src/signatures { Signed }
+import ./wording
 
 pub view Name(name: Str) { <bdi>{contained(name)}</bdi> }
 
@@ -20,9 +21,11 @@ pub view Names(names: List<Text>) {
   }
 }
 
-// As in "by Ann, Mar 1, 2027, 9:30 PM".
-pub view By(signed: Signed) {
-  "by " <Name name={signed.lead_name}/> ", {locale.date_time(signed.at)}"
+// As in "by Ann, Mar 1, 2027, 9:30 PM". A question's own screen leaves out the year.
+pub view By(signed: Signed, has_year: Bool = true) {
+  live when = if has_year { locale.date_time(signed.at) } else { wording.day_and_time(signed.at) }
+
+  "by " <Name name={signed.lead_name}/> ", {@when}"
 }
 
 // A name could get out of a `bdi` by ending its isolation or its paragraph. So this leaves out the

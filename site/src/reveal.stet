@@ -6,7 +6,7 @@ import ../../share/figures { Figure, written }
 import ../../src/questions { Card, Sheet }
 import ../../src/readings
 import ./layout { Field }
-import ./naming { Name }
+import ./naming { By, Name }
 import ./range_chart { RangeChart }
 import ./sheets
 import ./wording
@@ -41,10 +41,8 @@ pub view CalledOff(sheet: Sheet, reason: Str) {
 view WhyOff(sheet: Sheet, reason: Str) {
   <h2>"Called off, so nobody pays"</h2>
   <p class="remark">{reason}</p>
-  if sheet.called_off is some(made) {
-    <p class="called-off-by">
-      "Called off by " <Name name={made.lead_name}/> ", {wording.day_and_time(made.at)}"
-    </p>
+  if sheet.called_off is some(signed) {
+    <p class="called-off-by">"Called off " <By signed={signed} has_year={false}/></p>
   }
 }
 
@@ -123,9 +121,8 @@ view ReadingLog(sheet: Sheet) {
       for i, recorded in sheet.readings key i {
         <li>
           if i == 0 { "Recorded as " } else { "Corrected to " }
-          "{written(recorded.value)} {sheet.card.terms.unit} by "
-          <Name name={recorded.lead_name}/>
-          ", {wording.day_and_time(recorded.at)}"
+          "{written(recorded.value)} {sheet.card.terms.unit} "
+          <By signed={recorded.signed} has_year={false}/>
         </li>
       }
     </ul>
