@@ -39,7 +39,7 @@ def answer_series(lead, players):
     terms = TERMS | {"title": WIDEST * 120, "detail": WIDEST * 500, "unit": WIDEST * 12}
     for _ in range(SERIES):
         start_series(lead, terms)
-    assert len(timed(lead, "series/list")["series"]) == SERIES
+    assert len(timed(lead, "series_list/all")["series"]) == SERIES
 
     numbers = range(QUESTIONS + 1, QUESTIONS + 1 + 7 * SERIES)
     changes = [{"number": number, "terms": terms, "range": {"low": 30, "high": 40}} for number in numbers]
@@ -51,7 +51,7 @@ def answer_series(lead, players):
 
 
 def call_off_series(lead):
-    for series in timed(lead, "series/list")["series"]:
+    for series in timed(lead, "series_list/all")["series"]:
         assert len(series["open"]) == 7
         seen = {part: series[part] for part in ("open", "days_left")}
         timed(lead, "series/stop_and_call_off", number=series["number"], seen=seen, reason=WIDEST * 200)

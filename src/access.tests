@@ -31,7 +31,7 @@ test "each route keeps users apart" with scenarios {
     :shared("/_calls/home/board"),
     :shared("/_calls/questions/*"),
     :shared("/_calls/records/*"),
-    :shared("/_calls/series/list"),
+    :shared("/_calls/series_list/all"),
     :shared("/_calls/standings/*"),
     :shared_reply("/_calls/results/list"),
     :shared_input("/_calls/forecasts/*", "number"),

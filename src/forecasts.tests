@@ -1,4 +1,3 @@
-import calls
 import tasks
 import test_tabs { css }
 import server/scenarios { anonymous, becomes_true, kill, move_clock, start, wait }

@@ -17,6 +17,7 @@ import ./results
 import ./rounds
 import ./seasons { Scores }
 import ./series { Remaining }
+import ./series_list
 import ./standings
 import ./state { Reason, SeasonName, Stage, State }
 
@@ -133,8 +134,8 @@ pub fn series_keeps_secrets(
   proved require differ_only_in_secrets(db, other, user.id)
   claim result
 
-  first = outcome(() => series.list(user, db, now, season))
-  second = outcome(() => series.list(user, other, now, season))
+  first = outcome(() => series_list.all(user, db, now, season))
+  second = outcome(() => series_list.all(user, other, now, season))
   proof_only(identical(first, second))
 }
 

@@ -15,6 +15,8 @@ import ./reset
 import ./results
 import ./seasons
 import ./series
+import ./series_days
+import ./series_list
 import ./standings
 import ./state { database }
 
@@ -39,10 +41,11 @@ pub fn add(edit router: backend.Router) {
   results.add_routes(edit router)
   seasons.add_routes(edit router)
   series.add_routes(edit router)
+  series_list.add_routes(edit router)
   standings.add_routes(edit router)
   backend.add_sign_out(edit router, database)
   router.background(() => closing.close_questions_when_due())
-  router.background(() => series.post_days_when_due())
+  router.background(() => series_days.post_days_when_due())
   router.background(() => account_mail.send_codes(database))
   router.background(() => account_mail.send_links(database))
 }

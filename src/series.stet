@@ -1,108 +1,15 @@
-// A lead starts or stops a series, and the server then posts its question for each day.
+// A lead starts or stops a series. series_days.stet posts its questions, and series_list.stet
+// lists it.
 import calls { Seen }
-import time
-import server/backend { Now, Staff, Tx, User }
-import server/jobs
-import server/store
+import server/backend { Staff, Tx }
 import ../share/schedule { Plan, least_notice }
 import ./access
 import ./owed
 import ./posting
-import ./seasons { Season }
-import ./signatures { Signed }
-import ./state {
-  CallOff, Question, QuestionIndexes, Reason, Series, SeriesDay, Signature, State, database,
-}
-
-type Questions = store.Table<Int, Question, store.InMemory, QuestionIndexes>
-
-// A series' question that can still be answered, and the date that it's about.
-pub data OpenQuestion { key number: Int, series: Int, date: time.Date }
-
-// A series as everyone reads it. `missed` has the dates that those days were about.
-pub data Summary {
-  key number: Int,
-  plan: Plan,
-  started: Signed,
-  stopped: Signed?,
-  next_opening: Moment?,
-  days_left: Int,
-  missed: List<time.Date>,
-  open: List<OpenQuestion>,
-}
-
-// The newest comes first.
-pub data Listing { season: Season, series: List<Summary>, must_stand_aside: Bool }
-
-export query list(user: User, db: State, now: Now, season_number: Int?) -> Listing {
-  season = seasons.find(db, user, season_number)
-  found = access.series(db, user, season.number).reversed()
-  open = open_questions(db, now)
-  Listing {
-    season,
-    series: found.map(((number, series)) => summary(db, number, series, open)),
-    must_stand_aside: access.must_stand_aside(db, user, season.number),
-  }
-}
-
-spec fn is_open_in(db: State, series: Int, number: Int, now: Moment) -> Bool {
-  db.questions.row(number) is some(asked)
-    and asked.series_day?.series == series
-    and asked.stage is :open
-    and now < asked.deadline
-}
-
-// Those of every series, in order of number.
-fn open_questions(db: State, now: Moment) -> List<OpenQuestion> {
-  // A claim below calls this too, so only this one would notice a question that it missed.
-  claim every listed: OpenQuestion {
-    result.has(listed)
-      == (is_open_in(db, listed.series, listed.number, now)
-        and db.questions.row(listed.number)?.series_day?.date == listed.date)
-  }
-
-  rows = db.questions.all_by(it => it.closes.index).to_list()
-  prove every number: Int {
-    if db.questions.row(number) is some(asked) and asked.stage is :open {
-      rows.has((number, asked))
-    }
-  }
-
-  found = rows.map(((number, question)) => if_open(number, question, now)).filter_map(it => it)
-  prove every (number, question) in rows {
-    if if_open(number, question, now) is some(listed) { found.has(listed) }
-  }
-
-  found.sorted_by(it => it.number)
-}
-
-fn if_open(number: Int, question: Question, now: Moment) -> OpenQuestion? {
-  if not question.is_open_at(now) { return none }
-  posted = try question.series_day
-  OpenQuestion { number, series: posted.series, date: posted.date }
-}
-
-fn summary(db: State, number: Int, series: Series, open: [OpenQuestion]) -> Summary {
-  Summary {
-    number,
-    plan: series.plan,
-    started: signatures.signed(db, series.started),
-    stopped: series.stopped.map(signature => signatures.signed(db, signature)),
-    next_opening: series.next_opening(),
-    days_left: series.days_left(),
-    missed: missed_dates(series),
-    open: open.filter(it => it.series == number),
-  }
-}
-
-fn missed_dates(series: Series) -> List<time.Date> {
-  var dates = List<time.Date>()
-  for day, outcome in series.outcomes {
-    if outcome is :missed { dates.push(series.plan.schedule.date(day)) }
-  }
-
-  dates
-}
+import ./series_days { QuestionTable }
+import ./series_list { OpenQuestion, is_open_in, open_questions }
+import ./signatures
+import ./state { CallOff, Question, Reason, Series, Signature, State }
 
 // Returns the new series' number.
 export mutation start(_: Staff, edit db: State, edit tx: Tx, plan: Plan) -> Int {
@@ -134,7 +41,7 @@ export mutation start(_: Staff, edit db: State, edit tx: Tx, plan: Plan) -> Int 
   var series = Series { season: db.season, plan, started }
 
   // These aren't left to the job, by when the first could have under an hour to go.
-  pass_due_days(edit db.questions, number, edit series, tx.now)
+  series_days.pass_due_days(edit db.questions, number, edit series, tx.now)
   db.series.insert(number, series)
   number
 }
@@ -232,9 +139,9 @@ export mutation stop_and_call_off(
   proof owed.same_totals(old db, db)
 }
 
-// Like `pass_due_days`, this is given no ranges.
+// This is given no more than it needs, so that privacy.stet can tell that no range affects it.
 fn call_off_each(
-  edit questions: Questions,
+  edit questions: QuestionTable,
   season: Int,
   numbers: [Int],
   reason: Reason,
@@ -283,100 +190,4 @@ fn series_to_stop(db: State, number: Int) -> Series {
   }
 
   series
-}
-
-// Runs until the server stops.
-pub fn post_days_when_due() {
-  jobs.when_due(database, db => db.series.times(it => it.opens), post_next_day)
-}
-
-// This takes one day at a time, so that several series catch up side by side.
-fn post_next_day(edit db: State, edit tx: Tx, number: Int) {
-  // The rules would all hold if nothing were ever posted.
-  claim if (old db).series.row(number) is some(was)
-      and was.stopped is none
-      and was.outcomes.size < was.plan.schedule.days
-      and was.plan.schedule.first_deadline
-          + 24h * was.outcomes.size
-          - 24h * was.plan.schedule.days_ahead
-        <= tx.now {
-    db.series.row(number)?.outcomes.size == was.outcomes.size + 1
-  }
-
-  var series = db.series.get(number) else panic("a series that's due is there")
-  if not is_due(series, tx.now) { return }
-  if series.season != db.season { panic("a season has no days to post when it's finished") }
-  pass_day(edit db.questions, number, edit series, tx.now)
-  db.series.put(number, series)
-}
-
-fn is_due(series: Series, now: Moment) -> Bool {
-  series.next_opening() is some(opening) and opening <= now
-}
-
-// This is given no more than it needs, so that privacy.stet can tell that no range affects it.
-fn pass_due_days(edit questions: Questions, series_number: Int, edit series: Series, now: Moment) {
-  proved require series.outcomes.is_empty() and series.stopped is none
-  claim series == Series { ..old series, outcomes: series.outcomes } and not is_due(series, now)
-  claim has_posted(old questions, questions, series_number, series, now)
-
-  while is_due(series, now) {
-    invariant series == Series { ..old series, outcomes: series.outcomes }
-    invariant has_posted(old questions, questions, series_number, series, now)
-
-    pass_day(edit questions, series_number, edit series, now)
-  }
-}
-
-// Whether the questions that were added are just the series' days so far, each posted in time.
-spec fn has_posted(
-  before: Questions,
-  after: Questions,
-  series_number: Int,
-  series: Series,
-  now: Moment,
-) -> Bool {
-  schedule = series.plan.schedule
-  series.outcomes.size <= schedule.days
-    and (every number: Int {
-      identical(after.row(number), before.row(number))
-        or (before.row(number) is none
-          and after.row(number) is some(question)
-          and question.series_day is some(posted)
-          and posted.series == series_number
-          and series.outcomes.get(posted.day) == :posted(number)
-          and schedule.first_date.plus_days(posted.day) == posted.date
-          and schedule.opening(posted.day) <= now
-          and now + 1h <= question.deadline
-          and question == Question {
-            season: series.season,
-            terms: series.plan.terms,
-            deadline: schedule.deadline(posted.day),
-            series_day: posted,
-          })
-    })
-    and every day, outcome in series.outcomes {
-      match outcome {
-        :posted(number) => after.row(number)?.series_day is some(posted)
-          and posted.series == series_number
-          and posted.day == day
-        :missed => schedule.deadline(day) < now + 1h
-      }
-    }
-}
-
-// Posts the series' next day, or misses it if it's too late.
-fn pass_day(edit questions: Questions, series_number: Int, edit series: Series, now: Moment) {
-  day = series.outcomes.size
-  deadline = series.plan.schedule.deadline(day)
-  if deadline < now + least_notice { return series.outcomes.push(:missed) }
-  number = questions.size() + 1
-  questions.insert(number, Question {
-    season: series.season,
-    terms: series.plan.terms,
-    deadline,
-    series_day: SeriesDay { series: series_number, day, date: series.plan.schedule.date(day) },
-  })
-
-  series.outcomes.push(:posted(number))
 }

@@ -1,146 +1,25 @@
 import calls { Edit }
 import tasks
 import test_tabs { css, open_blank_tab }
-import server/scenarios { anonymous, becomes_true, kill, move_clock, wait }
+import server/scenarios { anonymous, becomes_true, wait }
 import ./helpers/accounts { id_of, invited, joined, sign_in_by_form, signed_in }
 import ./helpers/answering { answer }
 import ./helpers/contests { gust_series, short_season }
 import ./helpers/days { march, restart_at, wait_until }
-import ./helpers/leading { call_off, finish_first, gust_terms, plan_for, revise, score }
+import ./helpers/leading { finish_first, plan_for, revise, score }
 import ./helpers/looking { days_posted, first_series, ranges_seen }
-import ./home
 import ./main { play }
 import ./people
-import ./posting { Posting }
 import ./questions
+import ./series_list { Summary }
 import ./standings
-
-test "a series posts what's due at once, and each other day as it opens" with scenarios {
-  play(() => {
-    (_, ann, _, _) = gust_series()
-    expect ann.send(Server.home.board()).under_way.map(card => (card.number, card.deadline))
-      == [(1, march(2)), (2, march(3)), (3, march(4))]
-    expect first_series(ann).next_opening == march(2) and first_series(ann).days_left == 2
-
-    wait_until(march(2) - 1s)
-    expect days_posted(ann) == [2, 3, 4]
-    wait(2s)
-    expect days_posted(ann) == [2, 3, 4, 5]
-    wait_until(march(3) - 1s)
-    expect days_posted(ann) == [2, 3, 4, 5]
-    wait(2s)
-    last = ann.send(Server.questions.one(5))
-    expect last.card.deadline == march(6) and last.card.terms == gust_terms
-
-    wait_until(march(7))
-    expect days_posted(ann) == [2, 3, 4, 5, 6]
-    expect first_series(ann) is Summary { next_opening: none, days_left: 0, missed: [], .. }
-  })
-}
-
-test "after downtime a series catches up, but misses a day with under an hour left" with scenarios {
-  play(() => {
-    (_, ann, _, _) = gust_series()
-    (back_at, posted, missed): (Duration, List<Int>, List<Int>) =
-      each((22h, [2, 3, 4, 6], [5]), (23h + 30m, [2, 3, 4], [5, 6]))
-    wait_until(march(1) + 10h)
-    for moment in [march(5) + back_at, march(5) + back_at + 5m, march(8)] {
-      restart_at(moment)
-      expect days_posted(ann) == posted
-      expect first_series(ann).missed.map(date => Int(date.day)) == missed
-      expect first_series(ann).days_left == 0
-    }
-  })
-}
-
-test "several series catch up earliest first" with scenarios {
-  play(() => {
-    admin = signed_in("admin")
-    for first in [march(12), march(10) + 12h] {
-      _ = admin.send(Server.series.start(plan_for("Rainfall", first, 3, 7)))
-    }
-
-    restart_at(march(9))
-    expect admin.send(Server.home.board()).under_way.map(card => card.number) == [1, 2, 3, 4, 5, 6]
-  })
-}
-
-test "a day with exactly an hour left is posted, and one with less is missed" {
-  var db = State {}
-  plan = plan_for("Rainfall", march(2), 2, 1)
-  var series = Series { season: 1, plan, started: Signature { lead_id: "lee", at: march(1) } }
-  pass_day(edit db.questions, 1, edit series, march(2) - 1h)
-  pass_day(edit db.questions, 1, edit series, march(3) - 1h + 1ms)
-  expect series.outcomes == [:posted(1), :missed] and db.questions.size() == 1
-}
-
-test "setting the clock back posts no day again" with scenarios {
-  play(() => {
-    (_, ann, _, _) = gust_series()
-    wait_until(march(2) + 5m)
-    kill()
-    move_clock(-30m)
-    scenarios.start([])
-    wait(1h)
-    expect days_posted(ann) == [2, 3, 4, 5]
-  })
-}
-
-test "a day is posted once, even if the server crashes or its disk fails" with scenarios {
-  play(() => {
-    admin = signed_in("admin")
-    opening = Clock.now() + 5s
-    _ = admin.send(Server.series.start(plan_for("Rainfall", opening + 24h, 2, 1)))
-    simulate(() => wait(10s))
-    wait(2m)
-    expect days_posted(admin) == [2]
-  })
-}
-
-test "editing, postponing or calling off one day affects no other" with scenarios {
-  play(() => {
-    (admin, ann, _, _) = gust_series()
-    revise(admin, 1, posted => posted.deadline += 30h)
-    call_off(admin, 2)
-    revise(admin, 3, posted => posted.terms.multiple = 5)
-    wait_until(march(2) - 1s)
-    expect days_posted(ann) == [2, 3, 4]
-    wait(2s)
-    fourth = ann.send(Server.questions.one(4))
-    expect fourth.card.terms.multiple == 10 and fourth.card.deadline == march(5)
-    wait_until(march(4))
-    expect days_posted(ann) == [2, 3, 4, 5, 6]
-  })
-}
-
-test "a series lists just its own open questions, in order of number" with scenarios {
-  play(() => {
-    (admin, ann, _, _) = gust_series()
-    _ = admin.send(Server.posting.post(Posting { terms: gust_terms, deadline: march(9) }))
-    _ = admin.send(Server.series.start(plan_for("Strongest gust", march(8), 2, 7)))
-    revise(admin, 3, posted => posted.deadline = march(20))
-    call_off(admin, 2)
-    wait_until(march(2) + 1s)
-    listed = ann.send(Server.series.list(none)).series
-    expect listed.map(it => it.open.map(open => Int(open.date.day))) == [[8, 9], [4, 5]]
-    expect listed.map(it => it.open[0].number) == [5, 3]
-  })
-}
-
-test "a question isn't listed as open from its deadline on, even before it has been closed" {
-  var db = State {}
-  plan = plan_for("Rainfall", march(2), 2, 1)
-  var series = Series { season: 1, plan, started: Signature { lead_id: "lee", at: march(1) } }
-  pass_day(edit db.questions, 1, edit series, march(1))
-  expect open_questions(db, march(2) - 1ms).size == 1 and open_questions(db, march(2)).is_empty()
-}
 
 test "a series is refused unless a lead starts it, within the limits" with scenarios {
   play(() => {
     (admin, bo) = (signed_in("admin"), joined("Bo"))
     honest = Server.series.start(plan_for("Rainfall", march(2), 366, 7))
     expect bo.send(honest) fails e and e.kind is :forbidden
-    expect anonymous().send(Server.series.list(none)) fails e and e.kind is :signed_out
+    expect anonymous().send(Server.series_list.all(none)) fails e and e.kind is :signed_out
     for (part, altered) in [
       (`"days":366`, `"days":1`),
       (`"days":366`, `"days":367`),
@@ -155,7 +34,7 @@ test "a series is refused unless a lead starts it, within the limits" with scena
       and e.message == "The first deadline has to be at least an hour away."
     expect admin.send(Server.series.start(plan_for("Rainfall", march(400), 2, 1))) fails e
       and e.message.contains("over a year away")
-    expect admin.send(Server.series.list(none)).series.is_empty()
+    expect admin.send(Server.series_list.all(none)).series.is_empty()
 
     _ = admin.send(Server.series.start(plan_for("Rainfall", Clock.now() + 1h + 1s, 2, 1)))
     _ = admin.send(honest)
@@ -225,8 +104,8 @@ test "a series outlasts its lead, and holds the season open until it's stopped" 
       finish_first(admin)
       finished = ann.send(Server.standings.table(1)).season.finished else panic("it's signed")
       expect finished.lead_name == "Admin" and march(7) <= finished.at <= Clock.now()
-      expect ann.send(Server.series.list(none)).series.is_empty()
-      expect ann.send(Server.series.list(1)).series.size == 2
+      expect ann.send(Server.series_list.all(none)).series.is_empty()
+      expect ann.send(Server.series_list.all(1)).series.size == 2
     }
 
     wait_until(march(31) - 1s)
@@ -263,31 +142,6 @@ test "a question's date follows its title everywhere, and is the same in every t
       tab.visit(address)
       expect tab.texts(css(".row-link")) == [first]
     }
-  })
-}
-
-test "everyone sees a series' terms, who started it, and what's left or missed"
-    with scenarios, test_tabs {
-  play(() => {
-    (admin, _, bo, _) = gust_series()
-    _ = admin.send(Server.series.start(plan_for("Rainfall", march(4) + 6h, 30, 1)))
-    restart_at(march(5) + 22h)
-    tab = bo.open_tab("/")
-    tab.click("Series")
-    expect tab.texts(css(".series > .row")) == ["Rainfall Running", "Strongest gust Ended"]
-    expect tab.texts(css("[aria-label=Rainfall] .facts > div")) == [
-      "Next opening Mar 6, 6:00 AM (06:00 UTC)",
-      "Days left to post 27 of 30",
-      "Dates Mar 4, 2027 to Apr 2, 2027",
-      "First deadline Mar 4, 6:00 AM (06:00 UTC)",
-      "Each opens 1 day ahead",
-      "Charge Width + 10 × miss",
-      "Limits 0 to 120 kt",
-    ]
-    expect tab.texts(css(".series .alert"))
-      == ["Missed, so nobody pays: Mar 4 and Mar 5", "Missed, so nobody pays: Mar 5"]
-    expect tab.texts(css(".signatures"))[1] == "Started by Admin, Mar 1, 2027, 9:00 AM"
-    expect tab.count(css("main button")) == 0
   })
 }
 
@@ -368,7 +222,7 @@ test "each mistake in a series' schedule is explained at its field" with scenari
       expect tab.texts(css(".field .field-error")) == [reason]
     }
 
-    expect admin.send(Server.series.list(none)).series.is_empty()
+    expect admin.send(Server.series_list.all(none)).series.is_empty()
   })
 }
 

@@ -3,7 +3,7 @@ import icons { Icon }
 import locale
 import ../../src/account
 import ../../src/seasons
-import ../../src/series { Summary }
+import ../../src/series_list { Summary }
 import ./layout { Shell }
 import ./naming { By }
 import ./season_controls { SeasonPicker }
@@ -11,7 +11,7 @@ import ./stop_dialog { StopDialog }
 import ./wording
 
 view SeriesScreen(edit season: Int? = none) at "/series" in Shell {
-  live found = await Server.series.list(@season)
+  live found = await Server.series_list.all(@season)
   live all_seasons = await Server.seasons.list()
   live is_lead = await Server.account.is_lead()
 

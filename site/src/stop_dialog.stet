@@ -2,7 +2,8 @@
 import calls { Seen }
 import locale
 import widgets/dialog
-import ../../src/series { OpenQuestion, Remaining, Summary }
+import ../../src/series { Remaining }
+import ../../src/series_list { OpenQuestion, Summary }
 import ./layout { Field }
 import ./stand_aside { StandAside }
 

@@ -10,6 +10,7 @@ import ../questions { Card }
 import ../readings { Asked }
 import ../seasons
 import ../series { Remaining }
+import ../series_list
 import ../standings
 import ../state { Reason }
 
@@ -50,7 +51,7 @@ pub fn plan_for(title: Str, first_deadline: Moment, days: Int, days_ahead: Int) 
 
 // What the viewer would see on being asked to confirm that they're stopping the series.
 pub fn as_listed(viewer: TestClient, number: Int) -> Seen<Remaining> {
-  listed = viewer.send(Server.series.list(none)).series
+  listed = viewer.send(Server.series_list.all(none)).series
   shown = listed.first_where(it => it.number == number) else panic("there's no such series")
   Seen.of(Remaining { open: shown.open, days_left: shown.days_left })
 }

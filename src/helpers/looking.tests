@@ -3,7 +3,7 @@ import server/scenarios { TestClient }
 import ../../share/figures { written }
 import ../questions { Sheet }
 import ../state { Stage }
-import ../series { Summary }
+import ../series_list { Summary }
 import ../standings
 
 // What the viewer is told of each player's range.
@@ -43,7 +43,7 @@ pub fn days_posted(viewer: TestClient) -> List<Int> {
 }
 
 pub fn first_series(viewer: TestClient) -> Summary {
-  viewer.send(Server.series.list(none)).series.last() else panic("there's no series")
+  viewer.send(Server.series_list.all(none)).series.last() else panic("there's no series")
 }
 
 pub fn places(viewer: TestClient, season: Int? = none) -> List<Text> {
