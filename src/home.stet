@@ -8,6 +8,7 @@ import ./owed
 import ./players { players_in, same_players }
 import ./privacy
 import ./questions { Card, Sheet, card_for, is_true_card, is_true_sheet, sheet_for }
+import ./rounds
 import ./state { Question, State }
 
 // `under_way` has the open questions and then those that await a reading, each by deadline.
@@ -51,13 +52,6 @@ fn cards_in(db: State, user: User, season: Int) -> List<Card> {
 fn latest_result(db: State, user: User, season: Int) -> Sheet? {
   claim if result is some(sheet) { is_true_sheet(db, user, sheet) }
 
-  (number, question) = try last_scored(access.questions(db, user, season))
+  (number, question) = try rounds.in_scoring_order(access.questions(db, user, season)).last()
   sheet_for(db, user, number, question, players_in(db, user, season))
-}
-
-fn last_scored(asked: [(Int, Question)]) -> (Int, Question)? {
-  claim if result is some(found) { asked.has(found) }
-
-  scored = asked.filter(((_, question)) => question.stage is :scored(_))
-  scored.sorted_by(((_, question)) => question.readings[0].at).last()
 }

@@ -7,7 +7,7 @@ import ../share/figures { Amount, Figure, Multiple, Range }
 import ./owed
 import ./rounds { Round }
 import ./seasons { Season }
-import ./standings { Standing }
+import ./standings { Standing, Totals }
 import ./state { State }
 
 // `range` is none for a skip. `reach` is the farthest that anyone's range got from the reading,
@@ -49,7 +49,7 @@ export query of_player(user: User, db: State, player_id: Text, season_number: In
   }
 
   season = seasons.find(db, user, season_number)
-  (players, scored, rows) = standings.add_up(db, user, season.number)
+  Totals { players, scored, rows } = standings.add_up(db, user, season.number)
   standing = rows.first_where(row => row.player.id == player_id)
     else fail calls.not_found("They didn't play in that season.")
 
@@ -69,19 +69,18 @@ spec fn is_true_line(db: State, player_id: Text, line: RecordLine) -> Bool {
 }
 
 fn record_line(round: Round, position: Int) -> RecordLine {
-  question = round.question
-  :scored(reading) = question.stage else panic("only a scored round has a line")
-  ranges = round.marks.filter_map(mark => mark.range)
+  Round { number, question, reading, marks } = round
+  ranges = marks.filter_map(mark => mark.range)
   RecordLine {
-    number: round.number,
+    number,
     title: question.terms.title,
     date: question.series_day?.date,
     deadline: question.deadline,
     unit: question.terms.unit,
     multiple: question.terms.multiple,
-    range: round.marks[position].range,
+    range: marks[position].range,
     reading,
     reach: ranges.map(range => max(reading - range.low, range.high - reading)).max() else 0,
-    cost: round.marks[position].cost,
+    cost: marks[position].cost,
   }
 }

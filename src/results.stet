@@ -1,15 +1,14 @@
 // A season's settled questions.
-part proofs/results
-
 import fields
 import time
 import server/backend { User }
 import ../share/figures { Amount, Figure }
+import ./access
 import ./owed
 import ./players { Player, is_listed, is_roster, players_in }
-import ./rounds { Round }
+import ./rounds { Mark, Round }
 import ./seasons { Season }
-import ./state { State }
+import ./state { Question, State }
 
 // `reading` is none for a question that was called off.
 pub data ResultLine {
@@ -57,23 +56,12 @@ export query list(user: User, db: State, season_number: Int?) -> Results {
   season = seasons.find(db, user, season_number)
   players = players_in(db, user, season.number)
   you = players.find_where(player => player.id == user.id)
-  settled = rounds.in_season(db, user, season.number, players)
-    .filter(round => round.question.stage is :scored(_) | :called_off(_))
+  settled = access.questions(db, user, season.number)
+    .filter(((_, question)) => question.stage is :scored(_) | :called_off(_))
 
-  prove every round in settled { is_true_line(db, user.id, result_line(round, you)) } by {
-    line_is_true(db, user.id, players, round)
-  }
-
-  lines = settled.map(round => result_line(round, you))
-
-  // Each scored question is followed from its row, through its round, to its line.
-  prove every number: Int {
-    if owed.is_scored_in(db, season.number, number) {
-      any line in lines { line.number == number }
-    }
-  } by {
-    prove any (asked, _) in owed.questions(db, season.number) { asked == number }
-  }
+  lines = settled.map(((number, question)) => {
+    result_line(number, question, rounds.round_for(db, user, number, question, players), you)
+  })
 
   Results { season, names: players.map(player => player.name), lines }
 }
@@ -90,9 +78,10 @@ spec fn is_true_line(db: State, user_id: Text, line: ResultLine) -> Bool {
     }
 }
 
-// `you` is the reader's position among the players, if they're one.
-fn result_line(round: Round, you: Int?) -> ResultLine {
-  Round { number, question, marks } = round
+// A question that was called off has no round. `you` is the reader's position among the players, if
+// they're one.
+fn result_line(number: Int, question: Question, round: Round?, you: Int?) -> ResultLine {
+  marks: [Mark] = if round is some(scored) { scored.marks } else { [] }
   best_cost = marks.filter(mark => mark.range is not none).map(mark => mark.cost).min()
   var best = List<Int>()
   for i, mark in marks {
@@ -105,7 +94,7 @@ fn result_line(round: Round, you: Int?) -> ResultLine {
     date: question.series_day?.date,
     deadline: question.deadline,
     unit: question.terms.unit,
-    reading: if question.stage is :scored(reading) { reading } else { none },
+    reading: round?.reading,
     best,
     best_cost,
     your_cost: if you is some(position) { marks.get(position)?.cost } else { none },

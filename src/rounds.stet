@@ -3,7 +3,7 @@
 part proofs/rounds
 
 import server/backend { User }
-import ../share/figures { Amount, Range }
+import ../share/figures { Amount, Figure, Range }
 import ../share/scoring
 import ./access
 import ./owed
@@ -15,50 +15,72 @@ import ./state { Question, State }
 // `range` is none for a skip.
 pub data Mark { range: Range?, cost: Amount }
 
-// A scored question has a mark for each player, in the players' order. Any other has none.
-pub data Round { number: Int, question: Question, marks: List<Mark> }
+// A scored question, with a mark for each player, in the players' order.
+pub data Round { number: Int, question: Question, reading: Figure, marks: List<Mark> }
 
-// Whether it has the saved question, and each of those players' own range and charge.
+// Whether it has the saved question and its reading, and each of those players' range and charge.
 pub spec fn is_true_round(db: State, players: [Player], round: Round) -> Bool {
   db.questions.row(round.number) == round.question
-    and if round.question.stage is :scored(_) {
-      round.marks.size == players.size and every i, player in players {
-        round.marks[i].range == owed.range_of(db, round.number, player.id)
-          and round.marks[i].cost.units == owed.charge(db, round.number, round.question, player.id)
-      }
-    } else {
-      round.marks.is_empty()
+    and round.question.stage == :scored(round.reading)
+    and round.marks.size == players.size
+    and every i, player in players {
+      round.marks[i].range == owed.range_of(db, round.number, player.id)
+        and round.marks[i].cost.units == owed.charge(db, round.number, round.question, player.id)
     }
 }
 
-// Oldest first.
+// Just the scored questions, by when each got its first reading.
+pub fn in_scoring_order(take asked: List<(Int, Question)>) -> List<(Int, Question)> {
+  claim is_permutation(result, (old asked).filter(((_, question)) => question.stage is :scored(_)))
+
+  asked.retain(((_, question)) => question.stage is :scored(_))
+  asked.sort_by(((_, question)) => question.readings[0].at)
+  asked
+}
+
+// In scoring order.
 pub fn in_season(db: State, user: User, season: Int, players: [Player]) -> List<Round> {
   proved require is_roster(db, season, players)
-  claim result.map(round => (round.number, round.question)) == owed.questions(db, season)
+  claim is_permutation(
+    result.map(round => (round.number, round.question)),
+    owed.questions(db, season).filter(((_, question)) => question.stage is :scored(_)),
+  )
   claim every round in result { is_true_round(db, players, round) }
-  claim every i, (number, question) in owed.questions(db, season) {
-    identical(result[i], round_for(db, user, number, question, players))
+
+  spec in_order = in_scoring_order(access.questions(db, user, season))
+  claim result.size == in_order.size and every i, (number, question) in in_order {
+    identical(some(result[i]), round_for(db, user, number, question, players))
   }
 
-  access.questions(db, user, season)
-    .map(((number, question)) => { round_for(db, user, number, question, players) })
+  scored = in_scoring_order(access.questions(db, user, season))
+  var found = List<Round>()
+  for i, (number, question) in scored {
+    invariant found.size == i and every j, round in found {
+      identical(some(round), round_for(db, user, scored[j].0, scored[j].1, players))
+    }
+
+    if round_for(db, user, number, question, players) is some(round) { found.push(round) }
+  }
+
+  prove found.map(round => (round.number, round.question)) == scored
+  found
 }
 
-// Just the scored rounds, by when each got its first reading.
-pub fn in_scoring_order(take rounds: List<Round>) -> List<Round> {
-  claim is_permutation(result, (old rounds).filter(round => round.question.stage is :scored(_)))
-
-  rounds.retain(round => round.question.stage is :scored(_))
-  rounds.sort_by(round => round.question.readings[0].at)
-  rounds
-}
-
-fn round_for(db: State, user: User, number: Int, question: Question, players: [Player]) -> Round {
+// Returns none if the question isn't scored.
+pub fn round_for(
+  db: State,
+  user: User,
+  number: Int,
+  question: Question,
+  players: [Player],
+) -> Round? {
   proved require db.questions.row(number) == question and is_roster(db, question.season, players)
-  claim result.number == number and result.question == question
-  claim is_true_round(db, players, result)
+  claim (result is none) == (question.stage is not :scored(_))
+  claim if result is some(round) {
+    round.number == number and round.question == question and is_true_round(db, players, round)
+  }
 
-  :scored(reading) = question.stage else return Round { number, question, marks: [] }
+  :scored(reading) = question.stage else return none
   ranges = players.map(player => access.forecast(db, user, number, player.id)?.range)
   proof questions.charges_are_owed(
     db,
@@ -70,5 +92,5 @@ fn round_for(db: State, user: User, number: Int, question: Question, players: [P
   )
   costs = scoring.charges(ranges, reading, question.terms.multiple)
   marks = List.filled_by(ranges.size, i => Mark { range: ranges[i], cost: costs[i] })
-  Round { number, question, marks }
+  Round { number, question, reading, marks }
 }

@@ -1,5 +1,3 @@
-import calls
-import tasks
 import server/scenarios { kill, move_clock, wait }
 import ./helpers/accounts { signed_in }
 import ./helpers/contests { gust_series }

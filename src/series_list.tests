@@ -1,5 +1,3 @@
-import calls
-import tasks
 import test_tabs { css }
 import server/scenarios
 import ./helpers/contests { gust_series }

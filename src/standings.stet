@@ -60,7 +60,7 @@ export query table(user: User, db: State, number: Int?) -> Standings {
   }
 
   season = seasons.find(db, user, number)
-  (_, scored, rows) = add_up(db, user, season.number)
+  Totals { scored, rows, .. } = add_up(db, user, season.number)
   Standings {
     season,
     scores: seasons.scores(db, season.number),
@@ -79,32 +79,32 @@ pub spec fn are_true_standings(db: State, season: Int, rows: [Standing]) -> Bool
   }
 }
 
-// Returns the season's players, its scored rounds, and the standings that they add up to.
-pub fn add_up(db: State, user: User, season: Int) -> (List<Player>, List<Round>, List<Standing>) {
-  claim is_roster(db, season, result.0)
-  claim every round in result.1 {
-    rounds.is_true_round(db, result.0, round) and owed.is_scored_in(db, season, round.number)
+// A season's players, its rounds in scoring order, and the standings that those add up to.
+pub data Totals { players: List<Player>, scored: List<Round>, rows: List<Standing> }
+
+pub fn add_up(db: State, user: User, season: Int) -> Totals {
+  claim is_roster(db, season, result.players)
+  claim every round in result.scored {
+    rounds.is_true_round(db, result.players, round) and owed.is_scored_in(db, season, round.number)
   }
 
   claim every number: Int {
     if owed.is_scored_in(db, season, number) {
-      any round in result.1 { round.number == number }
+      any round in result.scored { round.number == number }
     }
   }
 
-  claim are_true_standings(db, season, result.2) and is_ranked(result.2)
+  claim are_true_standings(db, season, result.rows) and is_ranked(result.rows)
 
   players = players_in(db, user, season)
-  found = rounds.in_season(db, user, season, players)
-  spec every_round = found
-  scored = rounds.in_scoring_order(found)
+  scored = rounds.in_season(db, user, season, players)
   rows = rank_players(players, scored)
   prove every i, player in players { paid(scored, i) == owed.total(db, season, player.id) } by {
-    paid_is_owed(db, season, players, every_round, scored, i)
+    paid_is_owed(db, season, players, scored, i)
   }
 
   proof ranks_are_owed(db, season, players, rows)
-  (players, scored, rows)
+  Totals { players, scored, rows }
 }
 
 // Whether the rows are in order of total, and each rank counts the lower totals.
@@ -163,7 +163,6 @@ fn rank_players(players: [Player], scored: [Round]) -> List<Standing> {
 fn Tally.add(edit self, round: Round, position: Int) {
   claim @total.units == (old @total).units + paid_on(round, position)
 
-  :scored(reading) = round.question.stage else panic("only a scored round is added")
   cost = round.marks[position].cost
   @total += cost
   range = round.marks[position].range else {
@@ -174,9 +173,9 @@ fn Tally.add(edit self, round: Round, position: Int) {
 
   @for_width += scoring.width(range)
   @for_misses += cost - scoring.width(range)
-  if reading > range.high {
+  if round.reading > range.high {
     @above += 1
-  } else if reading < range.low {
+  } else if round.reading < range.low {
     @below += 1
   } else {
     @inside += 1

@@ -20,9 +20,9 @@ pub proof fn same_latest_result(db: State, other: State, user: User, season: Int
   if players_in(db, user, season) returns players
       and access.questions(db, user, season) returns asked
       and access.questions(other, user, season) returns also_asked
-      and last_scored(asked) returns last {
+      and rounds.in_scoring_order(asked) returns scored {
     prove identical(asked, also_asked)
-    if last is some((number, question)) {
+    if scored.last() is some((number, question)) {
       questions.same_sheet(db, other, user, number, question, players)
     }
   }

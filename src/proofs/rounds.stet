@@ -24,6 +24,15 @@ proof fn same_round(
 pub proof fn same_rounds(db: State, other: State, user: User, season: Int) {
   require privacy.differ_only_in_secrets(db, other, user.id)
   claim identical(players_in(db, user, season), players_in(other, user, season))
+  claim if players_in(db, user, season) returns players {
+    every (number, question) in owed.questions(db, season) {
+      identical(
+        round_for(db, user, number, question, players),
+        round_for(other, user, number, question, players),
+      )
+    }
+  }
+
   claim if players_in(db, user, season) returns players
       and in_season(db, user, season, players) returns first
       and in_season(other, user, season, players) returns second {
@@ -40,6 +49,18 @@ pub proof fn same_rounds(db: State, other: State, user: User, season: Int) {
         round_for(other, user, number, question, players),
       )
     } by {
+      same_round(db, other, user, number, question, players)
+    }
+  }
+
+  if players_in(db, user, season) returns players
+      and in_season(db, user, season, players) returns first
+      and in_season(other, user, season, players) returns second {
+    spec asked = access.questions(db, user, season)
+    prove identical(asked, access.questions(other, user, season))
+    spec scored = in_scoring_order(asked)
+    prove first.size == scored.size and second.size == scored.size
+    prove every i, (number, question) in scored { identical(first[i], second[i]) } by {
       same_round(db, other, user, number, question, players)
     }
   }

@@ -2,31 +2,24 @@
 part of standings
 
 // Adding up one position on a season's scored rounds, in any order, gives that player's total.
-proof fn paid_is_owed(
-  db: State,
-  season: Int,
-  players: [Player],
-  all: [Round],
-  scored: [Round],
-  position: Int,
-) {
+proof fn paid_is_owed(db: State, season: Int, players: [Player], scored: [Round], position: Int) {
   require 0 <= position < players.size
-  require all.map(round => (round.number, round.question)) == owed.questions(db, season)
-  require every round in all { rounds.is_true_round(db, players, round) }
-  require is_permutation(scored, all.filter(round => round.question.stage is :scored(_)))
+  require is_permutation(
+    scored.map(round => (round.number, round.question)),
+    owed.questions(db, season).filter(((_, question)) => question.stage is :scored(_)),
+  )
+  require every round in scored { rounds.is_true_round(db, players, round) }
   claim paid(scored, position) == owed.total(db, season, players[position].id)
 
   spec id = players[position].id
-  spec asked = owed.questions(db, season)
-  spec on_rounds =
-    all.map(round => if round.question.stage is :scored(_) { paid_on(round, position) } else { 0 })
-  spec by_rows = asked.map(((number, question)) => if question.stage is :scored(_) {
-    owed.charge(db, number, question, id)
-  } else {
-    0
-  })
-
-  prove on_rounds == by_rows
+  spec asked = scored.map(round => (round.number, round.question))
+  prove scored.map(round => paid_on(round, position))
+    == asked.map(((number, question)) => owed.charge(db, number, question, id))
+  permutation_sum(
+    asked,
+    owed.questions(db, season).filter(((_, question)) => question.stage is :scored(_)),
+    ((number, question)) => owed.charge(db, number, question, id),
+  )
 }
 
 // Rows that have the right totals, and are ranked by them, have the right ranks.
