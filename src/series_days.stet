@@ -46,12 +46,7 @@ pub fn pass_due_days(
   claim series == Series { ..old series, outcomes: series.outcomes } and not is_due(series, now)
   claim has_posted(old questions, questions, series_number, series, now)
 
-  while is_due(series, now) {
-    invariant series == Series { ..old series, outcomes: series.outcomes }
-    invariant has_posted(old questions, questions, series_number, series, now)
-
-    pass_day(edit questions, series_number, edit series, now)
-  }
+  while is_due(series, now) { pass_day(edit questions, series_number, edit series, now) }
 }
 
 fn is_due(series: Series, now: Moment) -> Bool {

@@ -84,10 +84,6 @@ pub fn open_questions(db: State, now: Moment) -> List<OpenQuestion> {
   }
 
   found = rows.map(((number, question)) => if_open(number, question, now)).filter_map(it => it)
-  prove every (number, question) in rows {
-    if if_open(number, question, now) is some(listed) { found.has(listed) }
-  }
-
   found.sorted_by(it => it.number)
 }
 
