@@ -69,8 +69,8 @@ pub fn forecast(db: State, user: User, number: Int, owner_id: Str) -> Forecast? 
     result is not none
   }
 
-  question = try db.questions.get(number)
-  if owner_id != user.id and not question.shows_ranges() { return none }
+  shows_ranges = try db.questions.read(number, question => question.shows_ranges())
+  if owner_id != user.id and not shows_ranges { return none }
   stored = try db.forecasts.get((number, Text(owner_id)))
   copy try stored.read(private_rows.read_as(owner_id))
 }

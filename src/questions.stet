@@ -146,10 +146,10 @@ pub fn sheet_for(
     entry.answer == forecasts.answer_of(db, user, number, entry.player.id)
   }
 
-  entries = players.map(player => Entry {
-    player,
-    has_answered: access.has_answered(db, user, number, player.id),
-    answer: forecasts.answer_of(db, user, number, player.id),
+  entries = players.map(player => {
+    answer = forecasts.answer_of(db, user, number, player.id)
+    has_answered = answer is not none or access.has_answered(db, user, number, player.id)
+    Entry { player, has_answered, answer }
   })
 
   proof if question.stage is :scored(reading) {

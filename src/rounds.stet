@@ -59,7 +59,7 @@ pub fn in_season(db: State, user: User, season: Int, players: [Player]) -> List<
       identical(some(round), round_for(db, user, scored[j].0, scored[j].1, players))
     }
 
-    if round_for(db, user, number, question, players) is some(round) { found.push(round) }
+    found.push(round_for(db, user, number, question, players) else continue)
   }
 
   prove found.map(round => (round.number, round.question)) == scored
