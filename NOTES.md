@@ -62,6 +62,7 @@ There are none.
 ### Answering
 - When answering ahead, a blank or unchanged row is left alone, and one with only one figure is refused. A row that I've typed in keeps my figures, and counts as changed when they differ from what's saved now. Any other follows my other devices.
 - On either form, unsaved figures are for the terms that they were typed for, even once they're put back after Back, a reload or a closed tab. If the lead has edited those, the next press saves nothing and says why. It's the same if a changed row's question has closed, or its range was changed on another device. The press after that leaves out a row that has closed, and saves the rest as they stand. A postponement stops nothing, and after a change of unit the figures aren't put back.
+- The page keeps unsaved figures, and their terms, in the browser's storage until they're saved or I sign out.
 - On a question's own form, I choose between my entry and another device's only where we've both changed it, and to different things. Withdrawing my range there clears it from the form, and keeps what I had typed and not saved.
 - The cost drawing on that form marks what its flat part costs, and at least one higher cost. Its scale grows once the range is wider than half of the limits.
 

@@ -1,86 +1,73 @@
 # Narrowest Forecast Wins
 
-A practice contest for weather forecasters. A lead posts a question, such as tomorrow's strongest gust, and each colleague seals a low and a high figure. At the deadline the ranges appear, stacked on a chart. Once the lead records the reading, each pays their range's width plus a multiple of any miss, and a skip pays what the worst answer did. The season's lowest total wins. A lead can also start a series, which posts the same question for each day, up to a week early, and forecasters can answer every open question in one press. A series that was badly put can have its open questions called off as it's stopped. NOTES.md has the rules in full.
+This web app is a practice contest for weather forecasters. A lead posts a question, such as tomorrow's strongest gust, and each colleague seals a low and a high figure, which stay hidden until the deadline. Once the lead records the reading, each pays their range's width plus a multiple of any miss. Whoever skipped pays what the worst answer did, and the season's lowest total wins.
 
-## Starting it
-    ADMIN_EMAIL=you@example.com ADMIN_PASSWORD=a-long-password stet run --watch
+A lead can also start a *series*, which posts the same question every day, and forecasters can answer all that are open in one press. NOTES.md has the rules in full.
 
-Open http://127.0.0.1:8081, and sign in with those to post the first question. Colleagues create their own accounts, or you invite them under People, where you can also make someone a lead. Leads don't play, and a player who is made one decides nothing while they're still in the standings. Admins can demote or disable each other. Nobody can choose a name that another account has, ignoring case and extra spaces. Letters that merely look alike, such as a Latin A and a Cyrillic А, count as different, and so do names that differ by an invisible character. `stet run` prints the mail that it would send, and needs Node 22.15 or later.
+## Play a question
+You need Stet, and Node 22.15 or later. Start the server in this folder:
+
+    ADMIN_EMAIL=lead@example.com ADMIN_PASSWORD=a-long-password stet run --watch
+
+1. Open http://127.0.0.1:8081, and sign in with that email and password.
+2. Press **Post a question**, and pick the template **Tomorrow's strongest gust at the airport**. Set the deadline ten minutes ahead, and press **Post**. Then sign out, from the menu at the top right.
+3. Press **Create an account**. Enter `ann@example.com`, `Ann` and `a-long-password`, and press **Join**. The server prints its mail in your terminal, so copy the code from under "Your code to join", and press **Join** again.
+4. Open the question, enter a low of 30 and a high of 40, press **Seal my range**, and sign out.
+5. Join in the same way as `bo@example.com`, named `Bo`. Seal 42 to 45, and sign out.
+6. Once the deadline has passed, sign in as the lead and open the question, which now shows both ranges. Enter a reading of 40, and press **Record the reading**.
+7. Press **Standings**. Ann is first with 10, her range's width, since a reading on either end is inside. Bo has 23, which is his width of 3 plus 10 times his miss of 2.
+
+Anyone who can confirm an email address may join, until the season has 100 players. Under **People**, a lead can invite more, and an admin can make someone a lead or demote or disable another admin. Leads don't play.
 
 ## What's proved
-`stet prove` shows these for every input. They're about the server, from the call that it gets to the reply that it gives. **The page is only tested,** including that it sends what you typed, and says truly what was on your screen. REVIEWS.md lists the bugs that were found there.
+`stet prove` shows these for every input. They're about the server, from the call that it gets to the reply that it gives. A season's *players* are the people in its standings.
 
-A season's *players* are the people in its standings. A question's *terms* are its wording, unit, limits and multiple.
+- **The charges and totals are right.** An answer costs its width plus the multiple times its miss, and a skip costs the same as the worst answer. Each player's charge, total and rank in a reply match src/owed.stet, which works them out again from the saved data. Every range counts, the standings leave out no player, and the results and records leave out no scored question.
+- **Sealed ranges stay secret.** The figures and reasoning of a range that's hidden from you make no difference to any reply or refusal about questions, ranges, series, results or seasons. Only closing a question reveals its ranges, which never happens before its deadline, and nothing hides them again.
+- **Ranges can't be tampered with.** Only its owner changes a range, within the question's limits, and never from the deadline on. While a question has an answer, it can be postponed but not otherwise edited.
+- **What's sent is what's saved.** A range, reading, question or series is accepted if it's valid, in time, and from an up-to-date screen of someone who may send it. It's saved just as it was sent. Several ranges are all saved, or none is.
+- **Only a lead who isn't a player decides.** Nobody else records a reading, calls a question off or finishes a season, and who did so is kept. A finished season's questions, ranges and players never change.
+- **A series keeps to its plan.** It posts each day at most once, as its lead set it, and never early, with under an hour left or once it's stopped. Stopping it changes nobody's total, and calls off either none of its questions or just its open ones, as the lead asked.
+- **Nobody is given a name that another account has,** unless they had it already, and only a lead sets someone else's.
 
-- **Charges** (share/scoring.stet). An answer costs its width plus the multiple times its miss, and a reading on either end is inside. A miss always costs more than stretching the range to cover it would have. A skip costs the same as the worst answer, or 0 if there was none.
-- **What people are told that they owe.** The replies match src/owed.stet, which works it out again from the saved data.
-  - A question's own screen, and the latest result, list each player once. Once its ranges are revealed, each player is shown with their own, and while it's scored, with their own charge.
-  - On a question's own screen, each range comes with its own reasoning, and you get yours while it's open too. The first screen gets every question that's open or awaits a reading, with your own range and how many have answered.
-  - The standings list each player once. A total is the sum of that player's charges for that season's scored questions. The lowest total ranks first and is listed first, and equal totals share a rank.
-  - A player's record has that same total and rank, and their range and charge for each scored question.
-  - The results have each scored question, with its reading and your own charge. They have none that's open, awaits a reading or is from another season.
-- **Hidden ranges** (src/access.stet, src/privacy.stet).
-  - You can read your own range at any time, and anyone else's only once the question has closed. Just one function can open a saved range, apart from the rules that check each change.
-  - The figures and the reasoning of a range that's hidden from you make no difference to any reply or refusal that you get, or to what else is saved. That's proved of every call about questions, ranges, series, results, standings and seasons.
-  - The calls about accounts can't open a range. That none of them checks a guess at one is only tested.
-- **What the server is sent is what it saves.**
-  - An accepted range, reading or question is saved just as it was sent, and no other is touched. A withdrawn range is gone.
-  - Each of those calls is accepted if it's valid, in time, from someone who may make it and from a screen that's up to date. So is calling a question off, or finishing a season.
-  - Calling a question off is refused if the screen had an older version of it. So is finishing a season with older readings, or withdrawing a range that has changed.
-- **Saving several ranges** (src/forecasts.stet). All are saved, each with the reasoning that it had, or else nothing changes. No other range is touched. They're accepted just if each would be by itself, and no question comes twice.
-- **Starting and stopping a series** (src/series.stet). A lead's series is accepted just if its first deadline is from an hour to a year away. It's saved as it was sent, and each day that's already due is posted with it. Any lead can stop one that has days left. That alone touches no question or range, and changes nobody's total.
-- **Calling off a series' open questions as it's stopped** (src/series.stet). Either the series is stopped and just its own open questions are called off, each with the reason, the lead and the time, or nothing changes. Their ranges stay hidden, and nobody's total changes. It's accepted just if the lead isn't a player, the series has days left, and the screen had its open questions and its days left right.
-- **Every change to the saved data** (src/rules.stet), which is also checked as it's saved:
-  - Only its owner adds, changes or withdraws a range, within the question's limits, and never from the deadline on. A lead enters none.
-  - A question never closes before its deadline, reopens or is deleted. While it has an answer, it can be postponed, but its terms are fixed.
-  - Only a lead edits a question, or posts one that isn't a day of a series.
-  - Only a lead who isn't a player records a reading or calls a question off, and a reading waits until the question has closed. Every reading is kept, and so is who called it off and when.
-  - A series posts each of its days at most once, with just the terms, the deadline and the date that its lead set. It never posts before the day opens, with under an hour left, once it's stopped or in another season. It misses a day only if under an hour is left. The date that a question is about never changes.
-  - Only a lead starts or stops a series, and who did so and when is kept. Nobody edits, removes or restarts one.
-  - Only closing a question reveals its ranges, and nothing hides them again. So after it's called off, everyone can see just the ranges and the reasoning that they could before.
-  - Everyone who has a range in a season is one of its players, so no range goes uncharged or is missed as the worst. That every other forecaster is a player too, and so pays for their skips, is only tested.
-  - Only a lead who isn't a player finishes a season, once each question is scored or called off and no series has days left. Who did so and when is kept. Its questions, series, ranges and players then never change.
-  - Nobody is given a name that another account has, even a disabled or invited one, unless they had it already. Which spellings count as the same name is only tested, and REVIEWS.md has some that get through.
-  - Only a lead sets someone else's name. Once a season has 100 players, nobody joins it by themselves unless they have a range in it.
+src/rules.stet has the rules that every change is proved to keep, and the server also checks them as it saves.
 
-### Where the proofs stop
-- They take Stet's store and sign-in on trust, and that each call is given its real caller and the right time.
-- They say what a call answers if it finishes, and nothing of its time or memory. One that panics saves nothing and gets a 500. "How large a season can be" says where memory runs out.
-- Who has answered isn't secret, and whoever can read the server's data folder can see every range.
-- They don't cover a call that's added later. It could reach a hidden range through one that may read ranges, so it needs its own proof in src/privacy.stet.
-- They cover the changes that this build makes, and none may skip them. Of the data that another release or a backup left, the server checks just that every range belongs to a player, and doesn't start if one doesn't.
+The proofs take Stet's store, sign-in and clock on trust, and say nothing of time or memory. A call that's added later needs its own proof in src/privacy.stet. Of the data that another release or a backup left, the server checks only that every range belongs to a player, and doesn't start if one doesn't.
 
 ## What's only tested
-- How a total is split into width, misses and skips, the counts of hits and misses, and the rank history. Those and the totals are compared with seasons worked out by hand and with a plain model, and the totals with 200 questions on the built server.
-- Who did best on each question, which result is the latest, that a record and the results list no question twice, the list of a question's readings, who is shown to have called it off or finished a season, the dates in the results and the records, and the names beside the figures.
-- What the list of series says, that a refusal to finish names the series, and which row a refused press is blamed on.
-- That no route at all gives a hidden range away. A scored season is played twice with a different secret, on a question that stays open, is called off, or is called off and then passes its deadline.
-- That a free name is accepted on each form, that a refused invitation sends no mail, and that a visitor can't test names.
-- That visitors see nothing, that only leads see email addresses, and who may invite, disable or promote whom.
-- That the jobs which close a question and post a series' next day run on time, and catch up earliest first after downtime, and that the roster follows people's accounts.
-- That each rule in src/rules.stet refuses a change that breaks it.
-- That data from the first release opens, with its equal names and its call-offs as they were. test/data/ has a small sample.
-- Races, lost replies, crashes, and a clock that's set back.
-- Everything on the page, including the charts, that it tells the server truly what was on the screen, and that the confirmation for stopping a series updates its list and keeps the reason.
-- That a press on either form saves just the figures that were typed, for the terms that they were typed for, or says why not, and that a conflict is raised only where there is one. src/typing.tests draws sequences of typing, other devices' saves, edits, Back and reloads. The page keeps those terms in the browser's storage, beside the figures, until they're saved or their owner signs out.
-- That no name changes the order of what's around it. test/drawn_names.py measures each screen in Chromium.
-- That a large season fits in a request's memory, at every stage, with everything that people write at its longest.
+`stet test --scripts` runs the tests, and needs Chromium and Python 3.
 
-Run the tests with `stet test --scripts`, which needs Chromium and Python 3.
+- **The whole page is only tested.** That includes the charts, how names are drawn, and that a press sends just what you typed, for the question as you saw it.
+- The tests compare the split of a total, the counts of hits and misses, and the rank history with a plain model. They also check the best answers and their cost, which result is the latest, the list of series, and the names, dates and past readings that are shown.
+- They check that visitors see nothing, who may invite, disable or promote whom, and which spellings count as the same name. They also check that no call about accounts gives a range away, and that every active forecaster is a player.
+- They check that questions close and days are posted on time, and try races, lost replies, crashes, a clock that's set back, large seasons and the first release's data.
+
+## Known limits
+- Anyone who joins can set what a skip costs with one wild answer. A lead can only call the whole question off.
+- A lead who is in the standings can still sway them, by stopping a series or disabling a rival.
+- A question can be postponed past the day that it's about, when its reading is already known.
+- A series that has posted all its days can't be stopped, so its open questions have to be called off one by one.
+- After an outage, a series may post a question with barely an hour left, and those who miss it pay for a skip.
+- A server clock that's briefly days ahead closes questions, reveals their ranges and misses a series' days, for good.
+- Whoever can read the server's data folder can read sealed ranges, even though the page says that a lead can't.
+- A name can look just like a colleague's, by a Cyrillic letter or an invisible character, or can draw as nothing. "Işık" and "IŞIK" count as different too.
+- A lead can't change an abusive name, even in a finished season.
+- A long name makes the top bar too wide on a tablet.
+- Figures that were set with the slider aren't put back after Back or a reload.
+- Suppose that two tabs have different unsaved figures for one question, the one that was typed in first is closed, and the lead then edits the question. A new tab can put that one's figures back, and seal them with no warning of the edit.
 
 ## How large a season can be
-A screen's work grows with players times questions, and each series adds a question a day. These sizes are all for 100 players who answer every question.
+These sizes are for 100 players who answer every question. Each series adds a question a day.
 
-- **The largest season that's been played in full has 3,660 questions,** which is ten series for a year, with the longest names and reasoning. Every screen loaded in Chromium in 2 s or less, even with 99 players tied on each question. One press then answered twenty more series, and once those were called off the season was finished. slow/largest_season.py does that, and is run by hand. It plays 1,830 questions unless it's given another number.
-- **The largest whose screens' data has been seen to load has 21,960,** in 1.4 s or less. That had the longest names and terms, but no reasoning, which those screens don't hold.
-- **Past that, a request runs out of memory and is refused with a 507.** The results were at 25,620 questions, the standings, the records and so the first screen at 32,940, and answering ahead at 43,920. Nothing is lost, but a season can't be finished from the page without its standings, so finish it before then.
-- **One press can send 2 MB,** which is about 700 rows if their questions have the longest wording. A larger one is refused as too large and saves nothing. Answering ahead still loads and saves with 1,830 questions open.
-- **The server keeps every season in memory.** With the longest reasoning that's about 450 MB for each 1,830 questions. Once three quarters of its memory is used, it refuses new answers with a 507.
+- **The largest season that's been played in full has 3,660 questions,** with the longest names and reasoning. Every screen loaded in Chromium in 2 s or less. slow/largest_season.py plays such a season, of 1,830 questions unless it's given another number, and is run by hand.
+- **The screens' data has been seen to load at 21,960 questions,** without reasoning, in 1.4 s or less. Requests ran out of memory and got a 507 at 25,620 for the results, at 32,940 for the standings, the records and the first screen, and at 43,920 for answering ahead. Nothing is lost, but the page can't finish a season without its standings, so finish it before then.
+- **One press can send 2 MB,** which is about 700 rows with the longest wording. A larger one is refused, and saves nothing.
+- **The server keeps every season in memory,** which takes about 450 MB for each 1,830 questions with the longest reasoning. Once three quarters of its memory is used, it refuses new answers with a 507.
 
 ## Reading the code
-Start with src/state.stet, which has the data, then src/rules.stet and src/access.stet. src/rounds.stet has the ranges and charges that a season is added up from. The other files in src/ export what the screens in site/src/ call, and share/ has what both use. src/owed.stet, src/privacy.stet and src/proofs/ are only for proofs, and proofs/found/ keeps those that took a long search. After changing a saved type, run `stet accept` and commit saved/.
+Start with src/state.stet, which has the data, and then src/rules.stet and src/access.stet. Most other files in src/ export what the screens in site/src/ call, and share/ has what both use. src/owed.stet, src/privacy.stet, src/proofs/ and proofs/ are only for proofs. AGENTS.md says what to keep to when you change something.
 
-The page uses Stet's data tables, range slider, dialogs, menus, toasts, tooltips, relative times, avatars and icons. The charts are drawn by hand, since Stet has no part for them. The first screen's five lowest totals are a plain list and not a data table, since there's nothing to sort, and the season is picked with a plain select, since its options need no markup. The rows for answering ahead aren't a data table or its grid either, since they're one form in a fixed order, whose fields all have to stay on the screen until one press saves them. A series has a card, since its terms and its missed days don't fit a row.
+The page uses Stet's own parts, except in five places. The charts are drawn by hand, since Stet has no part for them. The five lowest totals aren't a data table, since there's nothing to sort, and nor is a series, whose terms don't fit a row. The rows for answering ahead are one form, whose fields all have to stay on the screen. The season's picker is a plain select, since its options need no markup.
 
 ## Putting it online
 Stet's pages are experimental. Deadlines go by the server's clock, so keep that right.
